@@ -34,3 +34,10 @@ fieldset[name=code] { display: contents }
 .signed-in { flex-wrap: nowrap }
 .signed-in a { display: flex; flex: 1; align-items: center; gap: 0.5rem; min-width: 0; color: inherit; text-decoration: none }
 .signed-in .wide-only { overflow: hidden; text-overflow: ellipsis; white-space: nowrap }
+
+/* Parts that several screens have */
+.cards { display: grid; grid-template-columns: repeat(auto-fill, minmax(min(18rem, 100%), 1fr)); gap: 1rem; padding: 0; list-style: none }
+.cards > .card { display: flex; flex-direction: column; gap: 0.75rem; margin: 0; overflow-wrap: anywhere }
+.cards footer { margin-block-start: auto }
+.who { display: flex; align-items: center; gap: 0.75rem; min-width: 0 }
+.who small { display: block; color: var(--muted-foreground) }

@@ -1,3 +1,4 @@
+import calls { Seen }
 import server/access_test { Customer }
 import server/scenarios { anonymous }
 import server/two_worlds
@@ -37,7 +38,7 @@ fn set_up_users(name: Str) -> Customer {
   expect signed_out.post("/_calls/sign_out", "").status() == 204
   (leaver, leaver_id) = invited("left-{name}")
   chair.send(Server.people.set_role(leaver_id, :chair))
-  chair.send(Server.people.set_disabled(leaver_id, true))
+  chair.send(Server.people.remove(leaver_id, Seen.of(:admitted)))
   Customer {
     people: [user],
     staff: [copy chair],

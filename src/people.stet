@@ -1,8 +1,9 @@
-// What the chair does to other people's accounts. One chair can stand another down, but nobody can
+// How the chair decides who is in the circle. One chair can stand another down, but nobody can
 // change their own account, so a chair is always left.
 //
 // Nothing here sets a password or an address, since whoever can do that can sign in as anyone, and
 // read what's private to them. People choose their own passwords, by a link that's mailed to them.
+import calls { Seen }
 import server/backend { After, Staff, Tx }
 import server/members
 import server/password_reset
@@ -10,10 +11,10 @@ import ./account { UserName }
 import ./account_mail
 import ./roles
 import ./roles { Role }
-import ./state { database, Person, State }
+import ./state { database, Person, Standing, State }
 
 // If the role went to whoever joined first, a stranger could take over a new server. If no chair
-// can sign in, a new ADMIN_EMAIL adds another, who can then disable the old ones.
+// can sign in, a new ADMIN_EMAIL adds another, who can then remove the old ones.
 pub fn add_first_chair() {
   members.add_admin_from_env_with(
     "ADMIN_EMAIL",
@@ -31,22 +32,74 @@ pub data Account {
   name: Text,
   email: Text,
   role: Role,
+  standing: Standing,
   is_invited: Bool,
-  is_disabled: Bool,
-  may_change: Bool,
+  is_me: Bool,
 }
 
 export query list(staff: Staff) -> List<Account> {
-  database.members().list().items.map(member => Account {
-    id: member.id,
-    name: database.state().people.get(member.id)?.name else "",
-    email: member.name,
-    role: roles.with_rank(member.role),
-    is_invited: member.invited,
-    is_disabled: member.disabled,
-    may_change: member.id != staff.id,
+  db = database.state()
+  database.members().list().items.filter_map(member => {
+    Person { name, standing } = try db.people.get(member.id)
+    some(Account {
+      id: member.id,
+      name,
+      email: member.name,
+      role: roles.with_rank(member.role),
+      standing,
+      is_invited: member.invited,
+      is_me: member.id == staff.id,
+    })
   })
 }
+
+// This also brings back someone who was turned down or removed.
+export mutation admit(staff: Staff, edit db: State, edit tx: Tx, id: Text, seen: Seen<Standing>) {
+  person = person_as_seen(db, id, seen)
+  if person.standing is :admitted { return }
+  if person.standing is :removed {
+    members.enable(edit tx, id, members.as_staff(staff), database)
+  }
+
+  db.people.put(id, Person { ..person, standing: :admitted })
+}
+
+// They can still sign in, and so find out what was decided.
+export mutation turn_down(_: Staff, edit db: State, id: Text, seen: Seen<Standing>) {
+  person = person_as_seen(db, id, seen)
+  if person.standing is not :applied { fail calls.invalid("They aren't waiting to be admitted.") }
+  db.people.put(id, Person { ..person, standing: :turned_down })
+}
+
+// They're signed out and can't sign in. Their referrals and balances stay.
+export mutation remove(staff: Staff, edit db: State, edit tx: Tx, id: Text, seen: Seen<Standing>) {
+  person = person_as_seen(db, id, seen)
+  if person.standing is not :admitted { fail calls.invalid("They aren't in the circle.") }
+  if id == staff.id { fail calls.forbidden("Only another chair can remove you.") }
+  members.set_role(edit tx, id, Role.member.rank(), members.as_staff(staff), database)
+  members.disable(edit tx, id, members.as_staff(staff), database)
+  db.people.put(id, Person { ..person, standing: :removed })
+}
+
+fn person_as_seen(db: State, id: Str, seen: Seen<Standing>) -> Person {
+  person = db.people.get(id) else fail calls.not_found("That person has no account here.")
+  seen.check_unchanged(person.standing, message: "That has just been decided. Take another look.")
+  person
+}
+
+export mutation set_role(staff: Staff, edit db: State, edit tx: Tx, id: Text, role: Role) {
+  if not db.is_member(id) {
+    fail calls.invalid("Only a member of the circle can chair it.")
+  }
+
+  if id == staff.id {
+    fail calls.forbidden("Only another chair can stand you down.")
+  }
+
+  members.set_role(edit tx, id, role.rank(), members.as_staff(staff), database)
+}
+
+// ## Invitations
 
 // Adds a member, and mails them a link. Until they've used it, inviting them again sends a new one.
 // Checking the mail settings needs a port, which a transaction can't use. So this returns `After`,
@@ -66,26 +119,7 @@ Invitation is backend.Change {
 }
 
 // Removes someone who hasn't accepted, which ends their link and frees their address.
-export mutation withdraw(staff: Staff, edit db: State, edit tx: Tx, id: Text) {
+export mutation cancel_invitation(staff: Staff, edit db: State, edit tx: Tx, id: Text) {
   members.withdraw_invitation(edit tx, id, members.as_staff(staff), database)
   db.people.remove(id)
-}
-
-export mutation set_role(staff: Staff, edit _db: State, edit tx: Tx, id: Text, role: Role) {
-  members.set_role(edit tx, id, role.rank(), members.as_staff(staff), database)
-}
-
-// For someone who has left. They're signed out and can't sign in, and their rows stay.
-export mutation set_disabled(
-  staff: Staff,
-  edit _db: State,
-  edit tx: Tx,
-  id: Text,
-  is_disabled: Bool,
-) {
-  if is_disabled {
-    members.disable(edit tx, id, members.as_staff(staff), database)
-  } else {
-    members.enable(edit tx, id, members.as_staff(staff), database)
-  }
 }

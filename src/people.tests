@@ -1,6 +1,6 @@
-import test_tabs { open_tab }
-import server/scenarios { TestClient, anonymous, checkpoint }
-import ./account { mailed_code, signed_in }
+import test_tabs { css }
+import server/scenarios { TestClient, anonymous, becomes_true, checkpoint }
+import ./account { joined, mailed_code, signed_in }
 import ./main { play }
 import ./people
 import ./reset
@@ -13,36 +13,93 @@ pub fn invited(name: Str) -> (TestClient, Text) {
   (signed_in(name), id_of(chair, name))
 }
 
-fn id_of(chair: TestClient, name: Str) -> Text {
+pub fn id_of(chair: TestClient, name: Str) -> Text {
   everyone = chair.send(Server.people.list())
   copy (everyone.first_where(it => it.email == "{name}@example.com") else panic("not listed")).id
 }
 
-test "a chair can disable another, even the first, but not themselves" with scenarios {
+test "the chair admits one applicant and turns another down" with scenarios, test_tabs {
   play(() => {
-    ((ann, ann_id), first) = (invited("ann"), signed_in("chair"))
-    first.send(Server.people.set_role(ann_id, :chair))
-    ann.send(Server.people.set_disabled(id_of(ann, "chair"), true))
-    expect first.send(Server.people.list()) fails e and e.kind is :signed_out
-    expect ann.send(Server.people.set_disabled(ann_id, true)) fails e and e.kind is :forbidden
+    (ann, bo) = (joined("ann").open_tab("/"), joined("bo").open_tab("/"))
+    desk = signed_in("chair").open_tab("/chair")
+    expect desk.texts(css(".applicant h3")) == ["ann", "bo"]
+    desk.click("Admit ann")
+    desk.click("Turn down bo")
+    expect desk.is_visible("Nobody is waiting to join.")
+    expect becomes_true(15s, () => ann.is_visible("Hello, ann"))
+    expect becomes_true(15s, () => bo.is_visible("The chair hasn't admitted you"))
   })
 }
 
-test "the chair invites someone, appoints them, stands them down and disables them"
+test "nobody but the chair can admit an applicant" with scenarios {
+  play(() => {
+    (ann, (bo, _)) = (joined("ann"), invited("bo"))
+    admitting = Server.people.admit(id_of(signed_in("chair"), "ann"), Seen.of(:applied))
+    for caller in [copy ann, bo] {
+      expect caller.send(admitting) fails e and e.kind is :forbidden
+    }
+
+    expect ann.send(Server.account.me()).standing is :applied
+  })
+}
+
+test "a chair whose screen is behind can't overturn a decision unawares" with scenarios {
+  play(() => {
+    (ann, chair) = (joined("ann"), signed_in("chair"))
+    ann_id = id_of(chair, "ann")
+    chair.send(Server.people.turn_down(ann_id, Seen.of(:applied)))
+    expect chair.send(Server.people.admit(ann_id, Seen.of(:applied))) fails e
+      and e.message == "That has just been decided. Take another look."
+    expect chair.send(Server.people.set_role(ann_id, :chair)) fails e and e.kind is :invalid
+    expect ann.send(Server.account.me()).standing is :turned_down
+  })
+}
+
+test "a chair can remove another, who comes back as a member, but not themselves" with scenarios {
+  play(() => {
+    ((ann, ann_id), first) = (invited("ann"), signed_in("chair"))
+    first.send(Server.people.set_role(ann_id, :chair))
+    ann.send(Server.people.remove(id_of(ann, "chair"), Seen.of(:admitted)))
+    expect first.send(Server.people.list()) fails e and e.kind is :signed_out
+    expect ann.send(Server.people.remove(ann_id, Seen.of(:admitted))) fails e
+      and e.kind is :forbidden
+    expect ann.send(Server.people.set_role(ann_id, :member)) fails e and e.kind is :forbidden
+
+    ann.send(Server.people.admit(id_of(ann, "chair"), Seen.of(:removed)))
+    expect not signed_in("chair").send(Server.account.me()).is_chair
+  })
+}
+
+test "the chair invites someone, appoints them, stands them down and removes them"
     with scenarios, test_tabs {
   play(() => {
-    (office, since) = (signed_in("chair").open_tab("/people"), checkpoint())
-    office.type("Their name", "ann")
-    office.type("Their email", "ann@example.com")
-    office.click("Invite")
+    (desk, since) = (signed_in("chair").open_tab("/chair/people"), checkpoint())
+    desk.click("Invite someone")
+    desk.type("Their name", "ann")
+    desk.type("Their email", "ann@example.com")
+    desk.click("Send invitation")
+    expect desk.texts(css("td .badge")) == ["Invited", "Chair"]
     anonymous().send(Server.reset.set_password(mailed_code("ann", since), "a-password"))
+    expect becomes_true(15s, () => desk.texts(css("td .badge")) == ["Member", "Chair"])
 
     ann = signed_in("ann")
-    office.click("Make ann@example.com chair")
+    for label in ["Manage ann", "Make a chair", "Appoint"] { desk.click(label) }
     expect ann.send(Server.people.list()).size == 2
-    office.click("Make ann@example.com member")
+    for label in ["Manage ann", "Stand down as chair"] { desk.click(label) }
     expect ann.send(Server.people.list()) fails e and e.kind is :forbidden
-    office.click("Disable ann@example.com")
+    for label in ["Manage ann", "Remove from the circle", "Remove"] { desk.click(label) }
     expect ann.send(Server.people.list()) fails e and e.kind is :signed_out
+    expect desk.texts(css("td .badge")) == ["Removed", "Chair"]
+  })
+}
+
+test "a canceled invitation no longer works" with scenarios, test_tabs {
+  play(() => {
+    (chair, since) = (signed_in("chair"), checkpoint())
+    chair.send(Server.people.invite("ann", "ann@example.com"))
+    (code, desk) = (mailed_code("ann", since), chair.open_tab("/chair/people"))
+    for label in ["Manage ann", "Cancel the invitation"] { desk.click(label) }
+    expect desk.texts(css("td .badge")) == ["Chair"]
+    expect anonymous().send(Server.reset.set_password(code, "a-password")) fails _
   })
 }

@@ -60,7 +60,7 @@ view Navigation(me: Me) {
       <Icon name={icons.house}/>"Home"
     </a>
     if me.is_chair {
-      <a href="/people" aria-current={if @section == "people" { "page" }}>
+      <a href="/chair" aria-current={if @section == "chair" { "page" }}>
         <Icon name={icons.gavel}/>"Chair"
       </a>
     }

@@ -1,64 +1,134 @@
-// The chair's list of accounts. For anyone else the query is refused, and they get the error page.
-import ../../src/account
+// The chair's list of everyone who has an account.
+import calls
+import fields
+import icons { Icon }
+import extra/data_table { DataTable }
+import widgets/dialog
+import widgets/menus { Menu, MenuItem }
 import ../../src/people { Account }
-import ../../src/roles { Role }
 import ./layout { Field, Shell }
 
-view PeopleScreen() at "/people" in Shell {
-  live everyone = await Server.people.list()
+data Line { name: Text, email: Text, place: Text, id: Text }
+Line is fields.Fields
 
-  <title>"People"</title>
-  <h1>"People"</h1>
-  <ul class="list">
-    for person in @everyone { <PersonRow person={person}/> }
-  </ul>
-  <h2>"Invite someone"</h2>
-  <form
-    class="card"
-    on.submit={
-      await Server.people.invite(form)
-      form.reset()
-    }
-  >
-    <Field label="Their name" name="name" required autocomplete="off"/>
-    <Field label="Their email" name="email" type="email" required autocomplete="off"/>
-    <button class="primary">"Invite"</button>
-  </form>
+fn Line.new(account: Account) -> Line {
+  Line { name: account.name, email: account.email, place: place_of(account), id: account.id }
 }
 
-view PersonRow(person: Account) {
-  <li tabindex="-1">
-    <div>
-      "{person.name} ({person.email})"
-      <small>
-        {person.role.name}
-        if person.is_invited { ", invited" }
-      </small>
-    </div>
-    if person.may_change {
-      for role in Role.all.filter(it => it != person.role) key role {
-        <button
-          aria-label="Make {person.email} {role.name}"
-          on.click={await Server.people.set_role(person.id, role)}
-        >
-          "Make {role.name}"
-        </button>
-      }
-      verb = if person.is_disabled { "Enable" } else { "Disable" }
-      <button
-        aria-label="{verb} {person.email}"
-        on.click={await Server.people.set_disabled(person.id, not person.is_disabled)}
-      >
-        {verb}
-      </button>
-      if person.is_invited {
-        <button
-          aria-label="Delete {person.email}"
-          on.click={await Server.people.withdraw(person.id)}
-        >
-          "Delete"
-        </button>
+fn place_of(account: Account) -> Text {
+  match account.standing {
+    :applied => "Applicant"
+    :turned_down => "Turned down"
+    :removed => "Removed"
+    :admitted if account.is_invited => "Invited"
+    :admitted => if account.role is :chair { "Chair" } else { "Member" }
+  }
+}
+
+view PeopleScreen() at "/chair/people" in Shell {
+  live accounts = await Server.people.list()
+  live columns = [
+    data_table.column("name", "Name"),
+    data_table.column("email", "Email"),
+    data_table.column("place", "Standing", filter: true),
+    data_table.actions_column("Manage"),
+  ]
+  live table = data_table.table(
+    @accounts.map(account => Line(account)),
+    line => line.id,
+    @columns,
+    default_sort: "name",
+  )
+  var is_inviting = false
+
+  <title>"People"</title>
+  <header>
+    <hgroup><h1>"People"</h1><p>"Everyone who has applied or been invited."</p></hgroup>
+    <button class="primary" on.click={@is_inviting = true}>"Invite someone"</button>
+  </header>
+  <DataTable table={@table} label="People">
+    view cell(line, field) {
+      match field {
+        "place" => <span class="badge">{line.place}</span>
+        "actions" => {
+          if @accounts.first_where(it => it.id == line.id) is some(account) and not account.is_me {
+            <AccountMenu account={account}/>
+          }
+        }
+        else => "{@table.cell_text(line, field)}"
       }
     }
-  </li>
+  </DataTable>
+  if @is_inviting { <InviteDialog on.close={@is_inviting = false}/> }
+}
+
+view AccountMenu(account: Account) {
+  live decision = calls.deciding_on(account.standing)
+
+  action appoint() {
+    skip if running
+
+    detail = "A chair can admit and remove people, and can stand you down."
+    if await dialog.confirm("Make {account.name} a chair?", detail, accept: "Appoint") {
+      await Server.people.set_role(account.id, :chair)
+    }
+  }
+
+  action remove() {
+    skip if running
+
+    detail = "They won't be able to sign in or get referrals. Their balances stay."
+    if await dialog.confirm(
+      "Remove {account.name}?",
+      detail,
+      accept: "Remove",
+      is_destructive: true,
+    ) {
+      await Server.people.remove(account.id, @decision.seen)
+    }
+  }
+
+  <Menu aria-label="Manage {account.name}" class="ghost icon small">
+    view label() { <Icon name={icons.ellipsis}/> }
+    if account.is_invited {
+      <MenuItem on.click={await Server.people.cancel_invitation(account.id)}>
+        "Cancel the invitation"
+      </MenuItem>
+    } else if account.standing is not :admitted {
+      <MenuItem on.click={await Server.people.admit(account.id, @decision.seen)}>
+        "Admit to the circle"
+      </MenuItem>
+    } else {
+      if account.role is :chair {
+        <MenuItem on.click={await Server.people.set_role(account.id, :member)}>
+          "Stand down as chair"
+        </MenuItem>
+      } else {
+        <MenuItem on.click={appoint()}>"Make a chair"</MenuItem>
+      }
+      <MenuItem on.click={remove()}>"Remove from the circle"</MenuItem>
+    }
+  </Menu>
+}
+
+view InviteDialog(on.close) {
+  <dialog.Dialog aria-label="Invitation" on.close={on.close()}>
+    <form
+      on.submit={
+        await Server.people.invite(form)
+        on.close()
+      }
+    >
+      <hgroup>
+        <h2>"Invite a new member"</h2>
+        <p>"They'll get a link to choose a password, and won't have to apply."</p>
+      </hgroup>
+      <Field label="Their name" name="name" required autocomplete="off"/>
+      <Field label="Their email" name="email" type="email" required autocomplete="off"/>
+      <footer>
+        <button type="button" on.click={on.close()}>"Cancel"</button>
+        <button class="primary">"Send invitation"</button>
+      </footer>
+    </form>
+  </dialog.Dialog>
 }
