@@ -41,3 +41,8 @@ fieldset[name=code] { display: contents }
 .cards footer { margin-block-start: auto }
 .who { display: flex; align-items: center; gap: 0.75rem; min-width: 0 }
 .who small { display: block; color: var(--muted-foreground) }
+.contact { display: inline-flex; align-items: center; gap: 0.4rem; width: fit-content; text-decoration: none }
+.trades { --gap: 0.35rem }
+.form-width { width: 100%; max-width: 42rem }
+.trades-field { display: grid; gap: 0.35rem }
+.member-search { width: 16rem }

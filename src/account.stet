@@ -1,5 +1,5 @@
 // Joining, signing in, and a user's own account.
-import calls
+import calls { Edit }
 import server/backend { Password, Session, User }
 import ../share/joining { anyone_may_join }
 import ./access
@@ -9,11 +9,18 @@ import ./state { database, Person, Standing, State }
 
 pub type UserName = state.UserName
 
-pub data Me { name: Text, standing: Standing, is_chair: Bool }
+pub data Me { name: UserName, standing: Standing, is_chair: Bool }
 
 export query me(user: User, db: State) -> Me {
   Person { name, standing } = access.own_person(db, user)
   Me { name, standing, is_chair: roles.with_rank(user.role) is :chair }
+}
+
+export mutation rename(user: User, edit db: State, change: Edit<UserName>) -> UserName {
+  var person = access.own_person(db, user)
+  person.name = change.over(person.name)
+  db.people.put(user.id, person)
+  person.name
 }
 
 // The page calls this twice: the first call mails a code, and the second brings it. Without that, a

@@ -85,8 +85,8 @@ test "someone who joins has to wait, and a sign-out clears every tab" with scena
   play(() => {
     tab = open_tab("/")
     join_by_form(tab, "ann")
-    expect tab.is_visible("Your application is with the chair")
+    expect tab.is_visible("Tell the chair about your business")
     open_tab("/").click("Sign out")
-    expect tab.is_visible("Sign in") and not tab.is_visible("Your application is with the chair")
+    expect tab.is_visible("Sign in") and not tab.is_visible("Tell the chair about your business")
   })
 }

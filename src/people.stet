@@ -9,6 +9,7 @@ import server/members
 import server/password_reset
 import ./account { UserName }
 import ./account_mail
+import ./business { Business }
 import ./roles
 import ./roles { Role }
 import ./state { database, Person, Standing, State }
@@ -33,6 +34,7 @@ pub data Account {
   email: Text,
   role: Role,
   standing: Standing,
+  business: Business?,
   is_invited: Bool,
   is_me: Bool,
 }
@@ -47,6 +49,7 @@ export query list(staff: Staff) -> List<Account> {
       email: member.name,
       role: roles.with_rank(member.role),
       standing,
+      business: db.businesses.get(member.id),
       is_invited: member.invited,
       is_me: member.id == staff.id,
     })

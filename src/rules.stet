@@ -8,3 +8,7 @@ pub fn only_applies_or_renames(before: State, after: State, actor: Str) -> Bool 
     id == actor and new_person?.standing == (old_person?.standing else :applied)
   })
 }
+
+pub fn only_describes_own_business(before: State, after: State, actor: Str) -> Bool {
+  after.businesses.all_changes(before.businesses, (id, _, _) => id == actor)
+}

@@ -1,6 +1,7 @@
 // These tests break each rule on purpose. The mutations never do, so nothing else would notice if
 // one were weakened.
 import server/saved_state
+import ./business { Business }
 import ./roles { Role }
 import ./state { Person, Standing }
 
@@ -33,4 +34,9 @@ test "only the chair decides who is in the circle" {
   expect is_allowed(circle(), actor, db => set_standing(edit db, "di", :admitted)) == is_chair
   expect is_allowed(circle(), actor, db => set_standing(edit db, "bo", :removed)) == is_chair
   expect is_allowed(circle(), actor, db => db.people.remove("di")) == is_chair
+}
+
+test "only its owner describes a business" {
+  (actor, pipes) = (each("ann", "bo", "chair"), Business { name: "Pipes", trades: ["Plumber"] })
+  expect is_allowed(circle(), actor, db => db.businesses.put("ann", pipes)) == (actor == "ann")
 }

@@ -3,6 +3,7 @@
 import server/members
 import server/saved_state
 import server/store
+import ./business { Business }
 import ./roles { Role }
 import ./rules
 
@@ -16,7 +17,8 @@ pub type Standing = applied | admitted | turned_down | removed
 pub data Person { name: UserName, standing: Standing }
 
 pub type State {
-  pub people: store.Table<Text, Person> = store.Table(),  // by account id
+  pub people: store.Table<Text, Person> = store.Table(),        // by account id
+  pub businesses: store.Table<Text, Business> = store.Table(),  // by their owner's id
 }
 
 pub State is store.Tables
@@ -45,6 +47,12 @@ pub State is saved_state.Stored {
       tx.role >= Role.chair.rank() or rules.only_applies_or_renames(before, after, tx.user_id),
     )
     proved require kept_admissions
+
+    kept_businesses = tx.keeps_rule(
+      "only its owner describes a business",
+      rules.only_describes_own_business(before, after, tx.user_id),
+    )
+    proved require kept_businesses
   }
 }
 

@@ -3,6 +3,7 @@
 import calls
 import ../../src/people { Account }
 import ./layout { Shell }
+import ./parts { BusinessFacts }
 
 view ChairScreen() at "/chair" in Shell {
   live accounts = await Server.people.list()
@@ -30,6 +31,12 @@ view Applicant(account: Account) {
 
   <li class="card applicant">
     <hgroup><h3>{account.name}</h3><p>{account.email}</p></hgroup>
+    if account.business is some(described) {
+      <strong>{described.name}</strong>
+      <BusinessFacts listed={described}/>
+    } else {
+      <p class="muted">"They haven't described their business yet."</p>
+    }
     <footer class="row">
       <button
         class="primary"

@@ -59,6 +59,9 @@ view Navigation(me: Me) {
     <a href="/" aria-current={if @section == "" { "page" }}>
       <Icon name={icons.house}/>"Home"
     </a>
+    <a href="/members" aria-current={if @section == "members" { "page" }}>
+      <Icon name={icons.store}/>"Members"
+    </a>
     if me.is_chair {
       <a href="/chair" aria-current={if @section == "chair" { "page" }}>
         <Icon name={icons.gavel}/>"Chair"

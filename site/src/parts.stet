@@ -1,9 +1,17 @@
 // Small views that several screens draw.
-import avatar { Avatar }
+import icons { Icon }
+import ../../src/business { Business }
 
-// A person, with a line about them under their name.
-pub view Who(name: Str, detail: Str) {
-  <div class="who">
-    <Avatar name={name}/><div><strong>{name}</strong><small>{detail}</small></div>
+pub view BusinessFacts(listed: Business) {
+  <div class="row trades">
+    for i, trade in listed.trades key i { <span class="badge primary">{trade}</span> }
   </div>
+  if not listed.pitch.is_blank() { <p>{listed.pitch}</p> }
+  <PhoneLink number={listed.phone}/>
+}
+
+pub view PhoneLink(number: Str) {
+  if not number.is_blank() {
+    <a class="contact" href="tel:{number}"><Icon name={icons.phone}/>{number}</a>
+  }
 }

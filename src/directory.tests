@@ -1,0 +1,67 @@
+import test_tabs { css }
+import server/scenarios { TestClient }
+import ./account { joined, signed_in }
+import ./business { Trade }
+import ./main { play }
+import ./people { invited }
+
+with scenarios
+
+// Returns a member who has a business in this trade, and their id.
+pub fn trader(name: Str, trade: Trade) -> (TestClient, Text) {
+  (client, id) = invited(name)
+  theirs = Business { name: "{name} & Co", trades: [trade] }
+  _ = client.send(Server.directory.describe(Edit.of(none, some(theirs))))
+  (client, id)
+}
+
+test "an applicant describes their business, and is listed once they're admitted" with test_tabs {
+  play(() => {
+    (tab, (bo, _)) = (joined("ann").open_tab("/"), trader("bo", "Tiler"))
+    tab.type("Business name", "Ann's Pipes")
+    tab.click("Save business")
+    expect tab.is_visible("Choose from one to five trades.")
+    tab.type("Trades", "Plumber")
+    tab.press_in("Trades", "enter")
+    tab.click("Save business")
+    expect tab.is_visible("Your application is with the chair")
+    expect bo.send(Server.directory.trades()).is_empty()
+    expect bo.open_tab("/members").texts(css(".cards h3")) == ["bo & Co"]
+
+    desk = signed_in("chair").open_tab("/chair")
+    expect desk.has_text(css(".applicant"), "Ann's Pipes")
+    desk.click("Admit ann")
+    members = bo.open_tab("/members")
+    expect members.texts(css(".cards h3")) == ["Ann's Pipes", "bo & Co"]
+    members.type("Search members", "plumb")
+    expect members.texts(css(".cards h3")) == ["Ann's Pipes"]
+  })
+}
+
+test "each trade that others offer is listed once, however it's spelled" {
+  play(() => {
+    (ann, _) = trader("ann", "Plumber")
+    _ = (trader("bo", "Tiler"), trader("cy", "tiler "), trader("di", "baker"))
+    expect ann.send(Server.directory.trades()) == ["baker", "Tiler"]
+  })
+}
+
+test "an applicant can't see who is in the circle" {
+  play(() => {
+    ann = joined("ann")
+    expect ann.send(Server.directory.list()) fails e and e.kind is :forbidden
+    expect ann.send(Server.directory.trades()) fails e and e.kind is :forbidden
+  })
+}
+
+test "a member changes their name and their business" with test_tabs {
+  play(() => {
+    tab = trader("ann", "Plumber").0.open_tab("/account")
+    tab.type("Name", "Ann Lee")
+    tab.click("Save name")
+    tab.type("Business phone", "555 0101")
+    tab.click("Save business")
+    tab.click("Members")
+    expect tab.has_text(css(".cards"), "Ann Lee") and tab.is_visible("555 0101")
+  })
+}
