@@ -2,8 +2,10 @@
 // test the user themselves.
 import calls
 import server/backend { User }
+import server/private_rows { Private }
 import ./business { Business }
-import ./state { Person, State }
+import ./customer { Customer }
+import ./state { Person, Referral, State }
 
 // ## One's own rows
 // These are all that someone may see until they're admitted.
@@ -38,4 +40,55 @@ pub fn name_of(db: State, _viewer: Viewer, id: Str) -> Text {
 // The businesses of those who are in the circle now, each with its owner's id.
 pub fn businesses(db: State, _viewer: Viewer) -> List<(Text, Business)> {
   db.businesses.all().to_list().filter(((id, _)) => db.is_member(id))
+}
+
+// ## What only a referral's sender and receiver may see
+
+pub type Side = sender | receiver
+
+pub fn side_of(viewer: Viewer, theirs: Referral) -> Side {
+  if theirs.receiver_id == viewer.id { :receiver } else { :sender }
+}
+
+// Those that the viewer has given or received, oldest first.
+pub fn referral_ids(db: State, viewer: Viewer) -> List<Text> {
+  db.referrals.all_with_key(it => it.party, viewer.id).keys()
+}
+
+// An outsider gets the same answer whether or not the referral exists.
+pub fn referral(db: State, viewer: Viewer, id: Str) -> Referral {
+  if db.referrals.get(id) is some(found)
+      and (found.sender_id == viewer.id or found.receiver_id == viewer.id) {
+    return found
+  }
+
+  fail calls.not_found("That referral isn't in your book.")
+}
+
+// This is the only way into a private row, as main.stet claims.
+pub fn unlock<T: Copy + Owned>(db: State, viewer: Viewer, stored: Private<T>) -> T {
+  claim succeeds
+    == (db.referrals.get(stored.owner) is some(found)
+      and (viewer.id == found.sender_id or viewer.id == found.receiver_id))
+
+  _ = referral(db, viewer, stored.owner)
+  stored.read(private_rows.read_as(stored.owner)) else panic("it's read as its own owner")
+}
+
+pub fn customer(db: State, viewer: Viewer, id: Str) -> Customer {
+  _ = referral(db, viewer, id)
+  unlock(db, viewer, db.customers.get(id) else panic("a referral is saved with its customer"))
+}
+
+// ## What they may do
+// Each of these returns why the viewer may not, or none if they may. The queries ask too, so the
+// page offers only what the server would allow.
+
+pub fn correction_refusal(viewer: Viewer, theirs: Referral) -> Str? {
+  if theirs.sender_id != viewer.id { return "Only the sender can change the customer's details." }
+  if theirs.status is :unanswered | :accepted {
+    none
+  } else {
+    "This referral is closed, so its details can't change."
+  }
 }

@@ -1,10 +1,12 @@
 import calls { Seen }
-import server/access_test { Customer }
+import server/access_test
 import server/scenarios { anonymous }
 import server/two_worlds
 import ./account { joined, signed_in }
+import ./directory { trader }
 import ./main { play }
 import ./people { invited }
+import ./sending { lead, refer }
 
 // This fails if a user can see or change what's another's, or use what's only for the chair. It
 // finds each export by itself. What the circle is meant to share is listed here.
@@ -13,6 +15,9 @@ test "each route keeps users apart" with scenarios {
   access_test.run(play, set_up_users, [
     :shared("/_calls/account/join"),
     :shared("/_calls/reset/*"),
+    :shared_reply("/_calls/directory/list"),
+    :shared_reply("/_calls/directory/trades"),
+    :shared_input("/_calls/sending/send", "receiver_id"),
   ])
 }
 
@@ -31,18 +36,45 @@ test "only the chair can tell what a member's email address is" with scenarios {
   })
 }
 
-// This is called for each of two users, on one server. If the test can't make an export work, it
-// prints a line to add here, and a release waits for that.
-fn set_up_users(name: Str) -> Customer {
-  (user, signed_out, chair) = (joined(name), joined("old-{name}"), signed_in("chair"))
+test "nobody but the sender and the receiver can tell who a customer is" with scenarios {
+  set_time_limit(5m)
+  two_worlds.run(play, worlds => {
+    ((ann, _), (_, bo_id), (cy, _)) =
+      (trader("ann", "Plumber"), trader("bo", "Tiler"), trader("cy", "Tiler"))
+    other = Customer { name: "Mr Quinn", email: "quinn@example.com", job: "A kitchen floor" }
+    _ = worlds.secretly_either(
+      owner: ann,
+      outsiders: [cy, signed_in("chair"), joined("di"), anonymous()],
+      () => ann.post_call(Server.sending.send(bo_id, "Tiler", lead("Mrs Patel"))),
+      () => ann.post_call(Server.sending.send(bo_id, "Tiler", other)),
+    )
+
+    // Being refused for a repeat would tell Cy that the guess was right.
+    _ = refer(cy, bo_id, "Tiler", name: "Mrs Patel")
+  })
+}
+
+// The test keeps two pairs of members apart, and calls this for each. To it, a pair is a
+// "customer".
+fn set_up_users(name: Str) -> access_test.Customer {
+  ((sender, _), (receiver, receiver_id)) =
+    (trader(name, "Plumber"), trader("tiler-{name}", "Tiler"))
+  (signed_out, applicant, chair) = (joined("old-{name}"), joined("new-{name}"), signed_in("chair"))
   expect signed_out.post("/_calls/sign_out", "").status() == 204
-  (leaver, leaver_id) = invited("left-{name}")
-  chair.send(Server.people.set_role(leaver_id, :chair))
-  chair.send(Server.people.remove(leaver_id, Seen.of(:admitted)))
-  Customer {
-    people: [user],
+  (leaver, leaver_id) = trader("left-{name}", "Tiler")
+  for id in [receiver_id, copy leaver_id] { _ = refer(sender, id, "Tiler", name: "Mrs {name}") }
+
+  access_test.Customer {
+    people: [sender, receiver],
     staff: [copy chair],
     staff_only: ["/_calls/people/*"],
-    refused: [(signed_out, "/_calls/account/me"), (leaver, "/_calls/people/* /_calls/account/me")],
+    refused: [(signed_out, "/_calls/account/me"), (applicant, only_for_members)],
+    leavers: [(leaver, chair.new_call(Server.people.remove(leaver_id, Seen.of(:admitted))))],
   }
 }
+
+// An export that's added later has to refuse applicants too, unless it's listed here.
+const only_for_members = """
+  /_calls/* except /_calls/account/* /_calls/reset/* /_calls/session /_calls/sign_out
+  /_calls/directory/my_business /_calls/directory/describe
+  """

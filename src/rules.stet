@@ -1,6 +1,6 @@
 // The tests behind `State.rules`. Each compares the State before and after a change that `actor`
 // made. They share no helpers with the mutations, so one mistake can't get into both.
-import ./state { State }
+import ./state { Referral, State }
 
 // This is all that someone other than the chair may do to the list of people.
 pub fn only_applies_or_renames(before: State, after: State, actor: Str) -> Bool {
@@ -11,4 +11,29 @@ pub fn only_applies_or_renames(before: State, after: State, actor: Str) -> Bool 
 
 pub fn only_describes_own_business(before: State, after: State, actor: Str) -> Bool {
   after.businesses.all_changes(before.businesses, (id, _, _) => id == actor)
+}
+
+pub fn only_sends_as_self(before: State, after: State, actor: Str) -> Bool {
+  after.referrals.all_changes(before.referrals, (_, old_referral, new_referral) => {
+    (none, some(sent)) = (old_referral, new_referral) else return true
+    sent.sender_id == actor
+      and sent.receiver_id != actor
+      and sent.status is :unanswered
+      and before.people.get(sent.sender_id)?.standing == :admitted
+      and before.people.get(sent.receiver_id)?.standing == :admitted
+  })
+}
+
+pub fn keeps_referrals(before: State, after: State) -> Bool {
+  after.referrals.all_changes(before.referrals, (_, old_referral, new_referral) => {
+    was = old_referral else return true
+    new_referral is some(now) and now == Referral { ..was, status: now.status }
+  })
+}
+
+// A row with another owner would be shown to that referral's pair, so this tests the owner too.
+pub fn only_sender_writes_customer(before: State, after: State, actor: Str) -> Bool {
+  after.customers.all_changes(before.customers, (id, _, new_row) => {
+    new_row?.owner == id and after.referrals.get(id)?.sender_id == actor
+  })
 }

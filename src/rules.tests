@@ -1,9 +1,11 @@
 // These tests break each rule on purpose. The mutations never do, so nothing else would notice if
 // one were weakened.
+import server/private_rows { Private }
 import server/saved_state
 import ./business { Business }
+import ./customer { Customer }
 import ./roles { Role }
-import ./state { Person, Standing }
+import ./state { Person, Standing, Status }
 
 // Ann, Bo, Cy and the chair are members, and Di has applied.
 fn circle() -> State {
@@ -39,4 +41,46 @@ test "only the chair decides who is in the circle" {
 test "only its owner describes a business" {
   (actor, pipes) = (each("ann", "bo", "chair"), Business { name: "Pipes", trades: ["Plumber"] })
   expect is_allowed(circle(), actor, db => db.businesses.put("ann", pipes)) == (actor == "ann")
+}
+
+fn referral(sender_id: Str, receiver_id: Str, status: Status = :unanswered) -> Referral {
+  Referral { sender_id, receiver_id, trade: "Tiler", sent_at: Moment.epoch(), status }
+}
+
+// Ann has sent Bo the referral "1".
+fn with_referral(status: Status) -> State {
+  var db = circle()
+  db.referrals.put("1", referral("ann", "bo", status))
+  db
+}
+
+fn may_add(actor: Str, new: Referral) -> Bool {
+  is_allowed(circle(), actor, db => db.referrals.put("1", new))
+}
+
+test "a referral is sent by a member, in their own name, to another member" {
+  expect may_add("ann", referral("ann", "bo"))
+  expect not may_add(each("bo", "chair"), referral("ann", "bo"))
+  expect not may_add("ann", referral("ann", each("ann", "di", "nobody")))
+  expect not may_add("di", referral("di", "bo"))
+  expect not may_add("ann", referral("ann", "bo", :accepted))
+}
+
+test "a referral is never deleted, and only its status changes" {
+  (before, actor) = (with_referral(:unanswered), each("ann", "bo", "chair"))
+  expect not is_allowed(before, actor, db => db.referrals.remove("1"))
+  changed = each(
+    referral("ann", "cy"),
+    referral("cy", "bo"),
+    Referral { ..referral("ann", "bo"), trade: "Roofer" },
+    Referral { ..referral("ann", "bo"), sent_at: Moment.epoch() + 1h },
+  )
+  expect not is_allowed(before, actor, db => db.referrals.put("1", changed))
+}
+
+test "only the sender changes a customer's details" {
+  (actor, owner) = (each("ann", "bo", "chair"), each("1", "2"))
+  row = Private(owner, Customer { name: "Mrs Patel", phone: "555 0142", job: "Tiles" })
+  expect is_allowed(with_referral(:unanswered), actor, db => db.customers.put("1", row))
+    == (actor == "ann" and owner == "1")
 }

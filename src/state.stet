@@ -1,9 +1,11 @@
 // What the server saves. Rows are held in memory, and each change is synced to a log on disk before
 // the reply is sent. rules.stet has the rules that every change has to follow.
 import server/members
+import server/private_rows { Private }
 import server/saved_state
 import server/store
-import ./business { Business }
+import ./business { Business, Trade }
+import ./customer { Customer }
 import ./roles { Role }
 import ./rules
 
@@ -16,9 +18,33 @@ pub type Standing = applied | admitted | turned_down | removed
 // Others are shown a person's name, and never the address that they sign in with.
 pub data Person { name: UserName, standing: Standing }
 
+pub type Status = unanswered | accepted | won | lost | declined | withdrawn
+
+// This says nothing about the customer, who is in a table of their own.
+pub data Referral {
+  sender_id: Text,
+  receiver_id: Text,
+  trade: Trade,
+  sent_at: Moment,
+  status: Status,
+}
+
+pub data ReferralIndexes { party: store.Index<Text> }
+
+pub ReferralIndexes is store.Indexes<Text, Referral> {
+  fn add_keys(edit self, _id: Text, referral: Referral) {
+    @party.add(referral.sender_id)
+    @party.add(referral.receiver_id)
+  }
+}
+
 pub type State {
   pub people: store.Table<Text, Person> = store.Table(),        // by account id
   pub businesses: store.Table<Text, Business> = store.Table(),  // by their owner's id
+  pub referrals: store.Table<Text, Referral, store.InMemory, ReferralIndexes> = store.Table(),
+
+  // A private row's owner is its referral's id, and only `access.unlock` can look inside one.
+  pub customers: store.Table<Text, Private<Customer>> = store.Table(),  // by referral id
 }
 
 pub State is store.Tables
@@ -53,6 +79,24 @@ pub State is saved_state.Stored {
       rules.only_describes_own_business(before, after, tx.user_id),
     )
     proved require kept_businesses
+
+    kept_sending = tx.keeps_rule(
+      "a referral is sent by a member, in their own name, to another member",
+      rules.only_sends_as_self(before, after, tx.user_id),
+    )
+    proved require kept_sending
+
+    kept_record = tx.keeps_rule(
+      "a referral is never deleted, and only its status changes",
+      rules.keeps_referrals(before, after),
+    )
+    proved require kept_record
+
+    kept_customers = tx.keeps_rule(
+      "only the sender changes a customer's details",
+      rules.only_sender_writes_customer(before, after, tx.user_id),
+    )
+    proved require kept_customers
   }
 }
 

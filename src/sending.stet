@@ -1,0 +1,87 @@
+// Passing a customer to another member.
+import calls { Edit }
+import unicode
+import server/backend { Tx, User }
+import server/private_rows { Private }
+import ./access
+import ./access { Viewer }
+import ./business { Trade, trade_key }
+import ./customer { Customer }
+import ./state { Referral, State }
+
+// Returns the new referral's id.
+// allow(mass-assignment): the sender may set every field of a Customer.
+export mutation send(
+  user: User,
+  edit db: State,
+  edit tx: Tx,
+  receiver_id: Text,
+  trade: Text,
+  details: Customer,
+) -> Text {
+  viewer = access.viewer(db, user)
+  if receiver_id == viewer.id {
+    fail calls.invalid("You can't refer a customer to yourself.")
+  }
+
+  if not db.is_member(receiver_id) {
+    fail calls.invalid("They aren't in the circle. Choose someone else.")
+  }
+
+  referral = Referral {
+    sender_id: viewer.id,
+    receiver_id,
+    trade: offered_trade(db, receiver_id, trade),
+    sent_at: tx.now,
+    status: :unanswered,
+  }
+
+  check_not_repeated(db, viewer, referral, details)
+
+  id = tx.new_id()
+  db.referrals.insert(id, referral)
+  db.customers.insert(id, Private(id, details))
+  id
+}
+
+// The chair sees a referral's trade, so it's saved in the receiver's words. That way nothing that
+// the sender types reaches anyone else.
+fn offered_trade(db: State, receiver_id: Str, wanted: Str) -> Trade {
+  if db.businesses.get(receiver_id) is some(theirs)
+      and theirs.trades.first_where(it => trade_key(it) == trade_key(wanted)) is some(trade) {
+    return trade
+  }
+
+  fail calls.invalid("They don't offer that trade now. Choose someone else.")
+}
+
+// A job that was sent twice could be won twice.
+fn check_not_repeated(db: State, viewer: Viewer, new: Referral, details: Customer) {
+  for id in access.referral_ids(db, viewer) {
+    earlier = access.referral(db, viewer, id)
+    if earlier.status is not :unanswered | :accepted { continue }
+    if earlier.receiver_id != new.receiver_id or trade_key(earlier.trade) != trade_key(new.trade) {
+      continue
+    }
+
+    if is_same_job(access.customer(db, viewer, id), details) {
+      fail calls.invalid("You've already sent them this referral, and it's still open.")
+    }
+  }
+}
+
+fn is_same_job(first: Customer, second: Customer) -> Bool {
+  unicode.name_key(first.name) == unicode.name_key(second.name)
+    and unicode.name_key(first.job) == unicode.name_key(second.job)
+}
+
+// allow(mass-assignment): the sender may set every field of a Customer.
+export mutation correct(user: User, edit db: State, id: Text, change: Edit<Customer>) -> Customer {
+  viewer = access.viewer(db, user)
+  referral = access.referral(db, viewer, id)
+  if access.correction_refusal(viewer, referral) is some(reason) { fail calls.forbidden(reason) }
+
+  corrected = change.over(access.customer(db, viewer, id))
+  db.customers.put(id, Private(id, corrected))
+  corrected
+}

@@ -1,0 +1,99 @@
+import calls { Seen }
+import server/scenarios { TestClient, anonymous }
+import ./account { joined, signed_in }
+import ./customer { CustomerName }
+import ./directory { trader }
+import ./main { play }
+import ./people
+import ./referrals
+
+with scenarios
+
+pub fn lead(name: CustomerName) -> Customer {
+  Customer { name, phone: "555 0142", job: "Retile the bathroom" }
+}
+
+// Returns the new referral's id.
+pub fn refer(
+  sender: TestClient,
+  receiver_id: Str,
+  trade: Str,
+  name: CustomerName = "Mrs Patel",
+) -> Text {
+  sender.send(Server.sending.send(receiver_id, trade, lead(name)))
+}
+
+test "a referral is shown to its sender and its receiver, and to nobody else" {
+  play(() => {
+    ((ann, _), (bo, bo_id), (cy, _)) =
+      (trader("ann", "Plumber"), trader("bo", "Tiler"), trader("cy", "Tiler"))
+    id = refer(ann, bo_id, "TILER")
+    (given, received) = (ann.send(Server.referrals.one(id)), bo.send(Server.referrals.one(id)))
+    expect given.side is :sender and given.partner == "bo" and given.trade == "Tiler"
+    expect received.side is :receiver and received.partner == "ann"
+    expect given.customer == lead("Mrs Patel") and received.customer == lead("Mrs Patel")
+
+    for outsider in [cy, signed_in("chair")] {
+      expect outsider.send(Server.referrals.one(id)) fails e and e.kind is :not_found
+      expect outsider.send(Server.referrals.mine()).is_empty()
+    }
+
+    expect anonymous().send(Server.referrals.one(id)) fails e and e.kind is :signed_out
+  })
+}
+
+test "a referral only goes from a member to another who offers that trade" {
+  play(() => {
+    ((ann, ann_id), (_, bo_id)) = (trader("ann", "Plumber"), trader("bo", "Tiler"))
+    expect refer(joined("di"), bo_id, "Tiler") fails e and e.kind is :forbidden
+    expect refer(ann, ann_id, "Plumber") fails e and e.message.contains("to yourself")
+    expect refer(ann, bo_id, "Roofer") fails e and e.message.contains("don't offer that trade")
+    signed_in("chair").send(Server.people.remove(bo_id, Seen.of(:admitted)))
+    expect refer(ann, bo_id, "Tiler") fails e and e.message.contains("aren't in the circle")
+    expect ann.send(Server.referrals.mine()).is_empty()
+  })
+}
+
+test "an open referral can't be sent again, but another job or another receiver is fine" {
+  play(() => {
+    ((ann, _), (_, bo_id), (_, cy_id)) =
+      (trader("ann", "Plumber"), trader("bo", "Tiler"), trader("cy", "Tiler"))
+    _ = refer(ann, bo_id, "Tiler")
+    expect refer(ann, bo_id, "Tiler", name: "mrs patel ") fails e
+      and e.message.contains("already sent")
+    _ = refer(ann, cy_id, "Tiler")
+    _ = ann.send(Server.sending.send(bo_id, "Tiler", Customer {
+      ..lead("Mrs Patel"),
+      job: "The porch",
+    }))
+
+    expect ann.send(Server.referrals.mine()).size == 3
+  })
+}
+
+test "a referral is saved once, even if the server crashes or its disk fails" {
+  play(() => {
+    ((ann, _), (bo, bo_id)) = (trader("ann", "Plumber"), trader("bo", "Tiler"))
+    same_call = ann.with_header("idempotency-key", "first-referral")
+    sending = Server.sending.send(bo_id, "Tiler", lead("Mrs Patel"))
+    _ = simulate(() => same_call.post_call(sending))
+    _ = same_call.send(sending)
+    expect bo.send(Server.referrals.mine()).size == 1
+  })
+}
+
+test "only the sender corrects the details, and not from a screen that's behind" {
+  play(() => {
+    ((ann, _), (bo, bo_id)) = (trader("ann", "Plumber"), trader("bo", "Tiler"))
+    id = refer(ann, bo_id, "Tiler")
+    correcting = Server.sending.correct(id, Edit.of(lead("Mrs Patel"), lead("Ms Patel")))
+    expect bo.send(correcting) fails e and e.kind is :forbidden
+    expect signed_in("chair").send(correcting) fails e and e.kind is :not_found
+    _ = ann.send(correcting)
+
+    expect ann.send(
+      Server.sending.correct(id, Edit.of(lead("Mrs Patel"), lead("Dr Patel")))
+    ) fails e and e.code == "changed_elsewhere"
+    expect bo.send(Server.referrals.one(id)).customer.name == "Ms Patel"
+  })
+}
