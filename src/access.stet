@@ -5,7 +5,8 @@ import server/backend { User }
 import server/private_rows { Private }
 import ./business { Business }
 import ./customer { Customer }
-import ./state { Person, Referral, State }
+import ./lifecycle { Side, Status }
+import ./state { Entry, Person, Referral, State }
 
 // ## One's own rows
 // These are all that someone may see until they're admitted.
@@ -44,8 +45,6 @@ pub fn businesses(db: State, _viewer: Viewer) -> List<(Text, Business)> {
 
 // ## What only a referral's sender and receiver may see
 
-pub type Side = sender | receiver
-
 pub fn side_of(viewer: Viewer, theirs: Referral) -> Side {
   if theirs.receiver_id == viewer.id { :receiver } else { :sender }
 }
@@ -80,15 +79,39 @@ pub fn customer(db: State, viewer: Viewer, id: Str) -> Customer {
   unlock(db, viewer, db.customers.get(id) else panic("a referral is saved with its customer"))
 }
 
+pub fn history(db: State, viewer: Viewer, id: Str) -> List<Entry> {
+  _ = referral(db, viewer, id)
+  db.history.all().under(id).values().map(stored => unlock(db, viewer, stored))
+}
+
 // ## What they may do
 // Each of these returns why the viewer may not, or none if they may. The queries ask too, so the
 // page offers only what the server would allow.
 
 pub fn correction_refusal(viewer: Viewer, theirs: Referral) -> Str? {
   if theirs.sender_id != viewer.id { return "Only the sender can change the customer's details." }
-  if theirs.status is :unanswered | :accepted {
+  if theirs.status.is_open() {
     none
   } else {
     "This referral is closed, so its details can't change."
   }
+}
+
+pub fn move_refusal(db: State, viewer: Viewer, theirs: Referral, to: Status) -> Str? {
+  // The rules would all hold if every move were refused, so these say what's always allowed.
+  claim if viewer.id == theirs.receiver_id
+      and theirs.status is :unanswered
+      and to is :accepted | :declined {
+    result is none
+  }
+
+  claim if viewer.id == theirs.receiver_id and theirs.status is :accepted and to is :won | :lost {
+    result is none
+  }
+
+  // Otherwise the customer would be left with someone who can no longer sign in.
+  is_stranded = theirs.status is :accepted and not db.is_member(theirs.receiver_id)
+  if is_stranded and to is :withdrawn and viewer.id == theirs.sender_id { return none }
+
+  lifecycle.refusal(side_of(viewer, theirs), theirs.status, to)
 }

@@ -1,4 +1,4 @@
-import calls { Seen }
+import calls { Edit, Seen }
 import server/access_test
 import server/scenarios { anonymous }
 import server/two_worlds
@@ -6,7 +6,9 @@ import ./account { joined, signed_in }
 import ./directory { trader }
 import ./main { play }
 import ./people { invited }
+import ./progress { Terms, move_through }
 import ./sending { lead, refer }
+import ./referrals
 
 // This fails if a user can see or change what's another's, or use what's only for the chair. It
 // finds each export by itself. What the circle is meant to share is listed here.
@@ -42,15 +44,37 @@ test "nobody but the sender and the receiver can tell who a customer is" with sc
     ((ann, _), (_, bo_id), (cy, _)) =
       (trader("ann", "Plumber"), trader("bo", "Tiler"), trader("cy", "Tiler"))
     other = Customer { name: "Mr Quinn", email: "quinn@example.com", job: "A kitchen floor" }
+    chair = signed_in("chair")
     _ = worlds.secretly_either(
       owner: ann,
-      outsiders: [cy, signed_in("chair"), joined("di"), anonymous()],
+      outsiders: [cy, chair, joined("di"), anonymous()],
       () => ann.post_call(Server.sending.send(bo_id, "Tiler", lead("Mrs Patel"))),
       () => ann.post_call(Server.sending.send(bo_id, "Tiler", other)),
     )
 
-    // Being refused for a repeat would tell Cy that the guess was right.
-    _ = refer(cy, bo_id, "Tiler", name: "Mrs Patel")
+    // Each of these compares a guess with saved details, so a refusal could confirm it.
+    (id, guess) = (ann.send(Server.referrals.mine())[0].id, lead("Mrs Patel"))
+    seen = Seen.of(Terms { status: :unanswered, customer: guess })
+    for outsider in [cy, chair] {
+      _ = outsider.post_call(Server.sending.send(bo_id, "Tiler", guess))
+      _ = outsider.post_call(Server.sending.correct(id, Edit.of(guess, other)))
+      _ = outsider.post_call(Server.progress.move(id, seen, :accepted))
+    }
+  })
+}
+
+test "nobody but the sender and the receiver can tell what a note says" with scenarios {
+  set_time_limit(5m)
+  two_worlds.run(play, worlds => {
+    ((ann, _), (bo, bo_id), (cy, _)) =
+      (trader("ann", "Plumber"), trader("bo", "Tiler"), trader("cy", "Tiler"))
+    id = refer(ann, bo_id, "Tiler")
+    _ = worlds.secretly_either(
+      owner: bo,
+      outsiders: [cy, signed_in("chair")],
+      () => bo.post_call(Server.progress.add_note(id, "She pays on time")),
+      () => bo.post_call(Server.progress.add_note(id, "The key is under the mat")),
+    )
   })
 }
 
@@ -62,7 +86,11 @@ fn set_up_users(name: Str) -> access_test.Customer {
   (signed_out, applicant, chair) = (joined("old-{name}"), joined("new-{name}"), signed_in("chair"))
   expect signed_out.post("/_calls/sign_out", "").status() == 204
   (leaver, leaver_id) = trader("left-{name}", "Tiler")
-  for id in [receiver_id, copy leaver_id] { _ = refer(sender, id, "Tiler", name: "Mrs {name}") }
+  for id in [copy receiver_id, copy leaver_id] {
+    _ = refer(sender, id, "Tiler", name: "Mrs {name}")
+  }
+
+  move_through(receiver, refer(sender, receiver_id, "Tiler", name: "Mr {name}"), [:accepted, :won])
 
   access_test.Customer {
     people: [sender, receiver],

@@ -17,7 +17,8 @@ import ./people
 import ./routes
 import ./state { database }
 
-// Only access.unlock can look inside a saved customer. This doesn't cover a copy that it returns.
+// Only access.unlock can look inside a customer or a note. This doesn't cover a copy that it
+// returns.
 claim never uses private_rows.read_as except [access.unlock]
 
 fn main() {

@@ -1,9 +1,10 @@
 // Reading the referrals that a member has given and received.
 import server/backend { User }
 import ./access
-import ./access { Side, Viewer }
+import ./access { Viewer }
 import ./customer { Customer }
-import ./state { State, Status }
+import ./lifecycle { Side, Status }
+import ./state { Event, State }
 
 // `partner` is the name of the member on the other side.
 pub data Summary {
@@ -22,8 +23,29 @@ export query mine(user: User, db: State) -> List<Summary> {
   access.referral_ids(db, viewer).reversed().map(id => summarize(db, viewer, id))
 }
 
-export query one(user: User, db: State, id: Text) -> Summary {
-  summarize(db, access.viewer(db, user), id)
+pub data HistoryLine { author: Text, at: Moment, event: Event }
+
+// `moves` has the statuses that the viewer may move it to.
+pub data Dossier {
+  summary: Summary,
+  history: List<HistoryLine>,
+  moves: List<Status>,
+  may_correct: Bool,
+}
+
+export query one(user: User, db: State, id: Text) -> Dossier {
+  viewer = access.viewer(db, user)
+  referral = access.referral(db, viewer, id)
+  Dossier {
+    summary: summarize(db, viewer, id),
+    history: access.history(db, viewer, id).map(entry => HistoryLine {
+      author: access.name_of(db, viewer, entry.author_id),
+      at: entry.at,
+      event: entry.event,
+    }),
+    moves: Status.all.filter(to => access.move_refusal(db, viewer, referral, to) is none),
+    may_correct: access.correction_refusal(viewer, referral) is none,
+  }
 }
 
 fn summarize(db: State, viewer: Viewer, id: Str) -> Summary {

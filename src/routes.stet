@@ -5,6 +5,7 @@ import ./account
 import ./account_mail
 import ./directory
 import ./people
+import ./progress
 import ./referrals
 import ./reset
 import ./sending
@@ -22,6 +23,7 @@ pub fn add(edit router: backend.Router) {
   account.add_routes(edit router)
   directory.add_routes(edit router)
   people.add_routes(edit router)
+  progress.add_routes(edit router)
   referrals.add_routes(edit router)
   reset.add_routes(edit router)
   sending.add_routes(edit router)

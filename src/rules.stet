@@ -37,3 +37,32 @@ pub fn only_sender_writes_customer(before: State, after: State, actor: Str) -> B
     new_row?.owner == id and after.referrals.get(id)?.sender_id == actor
   })
 }
+
+pub fn only_right_side_moves(before: State, after: State, actor: Str) -> Bool {
+  after.referrals.all_changes(before.referrals, (_, old_referral, new_referral) => {
+    (some(was), some(now)) = (old_referral, new_referral) else return true
+    if now.status == was.status { return true }
+    if now.status is :withdrawn { actor == was.sender_id } else { actor == was.receiver_id }
+  })
+}
+
+pub fn moves_in_order(before: State, after: State) -> Bool {
+  after.referrals.all_changes(before.referrals, (_, old_referral, new_referral) => {
+    (some(was), some(now)) = (old_referral, new_referral) else return true
+    now.status == was.status or match was.status {
+      :unanswered => now.status is :accepted | :declined | :withdrawn
+      :accepted => now.status is :won | :lost | :withdrawn
+      :lost => now.status is :won
+      :won | :declined | :withdrawn => false
+    }
+  })
+}
+
+pub fn only_pair_adds_history(before: State, after: State, actor: Str) -> Bool {
+  after.history.all_changes(before.history, (key, old_row, new_row) => {
+    referral = after.referrals.get(key.0) else return false
+    old_row is none
+      and new_row?.owner == key.0
+      and (actor == referral.sender_id or actor == referral.receiver_id)
+  })
+}

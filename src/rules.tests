@@ -4,8 +4,9 @@ import server/private_rows { Private }
 import server/saved_state
 import ./business { Business }
 import ./customer { Customer }
+import ./lifecycle { Status }
 import ./roles { Role }
-import ./state { Person, Standing, Status }
+import ./state { Entry, Person, Standing }
 
 // Ann, Bo, Cy and the chair are members, and Di has applied.
 fn circle() -> State {
@@ -83,4 +84,38 @@ test "only the sender changes a customer's details" {
   row = Private(owner, Customer { name: "Mrs Patel", phone: "555 0142", job: "Tiles" })
   expect is_allowed(with_referral(:unanswered), actor, db => db.customers.put("1", row))
     == (actor == "ann" and owner == "1")
+}
+
+fn may_move(actor: Str, from: Status, to: Status) -> Bool {
+  is_allowed(with_referral(from), actor, db => { db = with_referral(to) })
+}
+
+test "only the receiver answers or records an outcome, and only the sender withdraws" {
+  actor = each("ann", "bo", "cy", "chair")
+  expect may_move(actor, :unanswered, each(:accepted, :declined)) == (actor == "bo")
+  expect may_move(actor, :accepted, each(:won, :lost)) == (actor == "bo")
+  expect may_move(actor, :unanswered, :withdrawn) == (actor == "ann")
+}
+
+test "an outcome follows acceptance, and won, declined and withdrawn are final" {
+  expect not may_move("bo", :unanswered, :won) and not may_move("bo", :unanswered, :lost)
+  (actor, from) = (each("ann", "bo"), each(Status.won, :declined, :withdrawn))
+  for to in Status.all { expect may_move(actor, from, to) == (to == from) }
+}
+
+test "only the pair add to a referral's history, and nobody rewrites it" {
+  var before = with_referral(:accepted)
+  (actor, owner) = (each("ann", "bo", "cy", "chair"), each("1", "2"))
+  row = Private(owner, Entry { author_id: actor, at: Moment.epoch(), event: :noted("Hello") })
+  expect is_allowed(before, actor, db => db.history.put(("1", "a"), row))
+    == (actor is "ann" | "bo" and owner == "1")
+
+  before.history.put(("1", "a"), Private("1", Entry {
+    author_id: actor,
+    at: Moment.epoch(),
+    event: :corrected,
+  }))
+
+  expect not is_allowed(before, actor, db => db.history.put(("1", "a"), row))
+  expect not is_allowed(before, actor, db => db.history.remove(("1", "a")))
 }

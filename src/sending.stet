@@ -41,6 +41,7 @@ export mutation send(
   id = tx.new_id()
   db.referrals.insert(id, referral)
   db.customers.insert(id, Private(id, details))
+  db.record(edit tx, id, :moved(:unanswered))
   id
 }
 
@@ -59,7 +60,7 @@ fn offered_trade(db: State, receiver_id: Str, wanted: Str) -> Trade {
 fn check_not_repeated(db: State, viewer: Viewer, new: Referral, details: Customer) {
   for id in access.referral_ids(db, viewer) {
     earlier = access.referral(db, viewer, id)
-    if earlier.status is not :unanswered | :accepted { continue }
+    if not earlier.status.is_open() { continue }
     if earlier.receiver_id != new.receiver_id or trade_key(earlier.trade) != trade_key(new.trade) {
       continue
     }
@@ -76,12 +77,23 @@ fn is_same_job(first: Customer, second: Customer) -> Bool {
 }
 
 // allow(mass-assignment): the sender may set every field of a Customer.
-export mutation correct(user: User, edit db: State, id: Text, change: Edit<Customer>) -> Customer {
+export mutation correct(
+  user: User,
+  edit db: State,
+  edit tx: Tx,
+  id: Text,
+  change: Edit<Customer>,
+) -> Customer {
   viewer = access.viewer(db, user)
   referral = access.referral(db, viewer, id)
   if access.correction_refusal(viewer, referral) is some(reason) { fail calls.forbidden(reason) }
 
-  corrected = change.over(access.customer(db, viewer, id))
-  db.customers.put(id, Private(id, corrected))
+  saved = access.customer(db, viewer, id)
+  corrected = change.over(saved)
+  if corrected != saved {
+    db.customers.put(id, Private(id, corrected))
+    db.record(edit tx, id, :corrected)
+  }
+
   corrected
 }

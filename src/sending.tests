@@ -28,7 +28,8 @@ test "a referral is shown to its sender and its receiver, and to nobody else" {
     ((ann, _), (bo, bo_id), (cy, _)) =
       (trader("ann", "Plumber"), trader("bo", "Tiler"), trader("cy", "Tiler"))
     id = refer(ann, bo_id, "TILER")
-    (given, received) = (ann.send(Server.referrals.one(id)), bo.send(Server.referrals.one(id)))
+    (given, received) =
+      (ann.send(Server.referrals.one(id)).summary, bo.send(Server.referrals.one(id)).summary)
     expect given.side is :sender and given.partner == "bo" and given.trade == "Tiler"
     expect received.side is :receiver and received.partner == "ann"
     expect given.customer == lead("Mrs Patel") and received.customer == lead("Mrs Patel")
@@ -94,6 +95,6 @@ test "only the sender corrects the details, and not from a screen that's behind"
     expect ann.send(
       Server.sending.correct(id, Edit.of(lead("Mrs Patel"), lead("Dr Patel")))
     ) fails e and e.code == "changed_elsewhere"
-    expect bo.send(Server.referrals.one(id)).customer.name == "Ms Patel"
+    expect bo.send(Server.referrals.one(id)).summary.customer.name == "Ms Patel"
   })
 }

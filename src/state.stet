@@ -6,6 +6,7 @@ import server/saved_state
 import server/store
 import ./business { Business, Trade }
 import ./customer { Customer }
+import ./lifecycle { Status }
 import ./roles { Role }
 import ./rules
 
@@ -17,8 +18,6 @@ pub type Standing = applied | admitted | turned_down | removed
 
 // Others are shown a person's name, and never the address that they sign in with.
 pub data Person { name: UserName, standing: Standing }
-
-pub type Status = unanswered | accepted | won | lost | declined | withdrawn
 
 // This says nothing about the customer, who is in a table of their own.
 pub data Referral {
@@ -38,13 +37,22 @@ pub ReferralIndexes is store.Indexes<Text, Referral> {
   }
 }
 
+pub type Note = Text
+  where not it.is_blank() and it.char_count() <= 2_000, "Write a note of up to 2,000 characters."
+
+// A referral's first event is its move to `unanswered`.
+pub type Event = moved(Status) | corrected | noted(Note)
+
+pub data Entry { author_id: Text, at: Moment, event: Event }
+
 pub type State {
   pub people: store.Table<Text, Person> = store.Table(),        // by account id
   pub businesses: store.Table<Text, Business> = store.Table(),  // by their owner's id
   pub referrals: store.Table<Text, Referral, store.InMemory, ReferralIndexes> = store.Table(),
 
   // A private row's owner is its referral's id, and only `access.unlock` can look inside one.
-  pub customers: store.Table<Text, Private<Customer>> = store.Table(),  // by referral id
+  pub customers: store.Table<Text, Private<Customer>> = store.Table(),     // by referral id
+  pub history: store.Table<(Text, Text), Private<Entry>> = store.Table(),  // by that and its own
 }
 
 pub State is store.Tables
@@ -97,7 +105,31 @@ pub State is saved_state.Stored {
       rules.only_sender_writes_customer(before, after, tx.user_id),
     )
     proved require kept_customers
+
+    kept_sides = tx.keeps_rule(
+      "only the receiver answers or records an outcome, and only the sender withdraws",
+      rules.only_right_side_moves(before, after, tx.user_id),
+    )
+    proved require kept_sides
+
+    kept_order = tx.keeps_rule(
+      "an outcome follows acceptance, and won, declined and withdrawn are final",
+      rules.moves_in_order(before, after),
+    )
+    proved require kept_order
+
+    kept_history = tx.keeps_rule(
+      "only the pair add to a referral's history, and nobody rewrites it",
+      rules.only_pair_adds_history(before, after, tx.user_id),
+    )
+    proved require kept_history
   }
 }
 
 pub fn State.is_member(self, id: Str) -> Bool { @people.get(id)?.standing == :admitted }
+
+// Adds to a referral's history, in the name of whoever is making the change.
+pub fn State.record(edit self, edit tx: saved_state.Tx, referral_id: Str, event: Event) {
+  entry = Entry { author_id: tx.user_id, at: tx.now, event }
+  @history.insert((referral_id, tx.new_id()), Private(referral_id, entry))
+}
