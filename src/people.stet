@@ -23,6 +23,7 @@ pub fn add_first_chair() {
     database,
     Role.chair.rank(),
     (draft, chair) => {
+      if draft.tx.role < Role.chair.rank() { panic("this change is made in the chair's role") }
       draft.state.people.insert(chair.id, Person { name: "The chair", standing: :admitted })
     },
   )
