@@ -43,6 +43,13 @@ pub fn businesses(db: State, _viewer: Viewer) -> List<(Text, Business)> {
   db.businesses.all().to_list().filter(((id, _)) => db.is_member(id))
 }
 
+pub fn wins(db: State, _viewer: Viewer, sender_id: Str, receiver_id: Str) -> Int {
+  db.wins.get((sender_id, receiver_id)) else 0
+}
+
+// Each is a sender's id and a receiver's.
+pub fn pairs_with_wins(db: State, _viewer: Viewer) -> List<(Text, Text)> { db.wins.all().keys() }
+
 // ## What only a referral's sender and receiver may see
 
 pub fn side_of(viewer: Viewer, theirs: Referral) -> Side {

@@ -17,6 +17,7 @@ test "each route keeps users apart" with scenarios {
   access_test.run(play, set_up_users, [
     :shared("/_calls/account/join"),
     :shared("/_calls/reset/*"),
+    :shared_reply("/_calls/balances/whole_circle"),
     :shared_reply("/_calls/directory/list"),
     :shared_reply("/_calls/directory/trades"),
     :shared_input("/_calls/sending/send", "receiver_id"),

@@ -26,6 +26,11 @@ export mutation move(
   seen.check_unchanged(Terms { status: referral.status, customer: access.customer(db, viewer, id) })
 
   db.referrals.put(id, Referral { ..referral, status: to })
+  if to is :won {
+    pair = (referral.sender_id, referral.receiver_id)
+    db.wins.put(pair, (db.wins.get(pair) else 0) + 1)
+  }
+
   db.record(edit tx, id, :moved(to))
   if note is some(text) { db.record(edit tx, id, :noted(text)) }
 }

@@ -66,3 +66,14 @@ pub fn only_pair_adds_history(before: State, after: State, actor: Str) -> Bool {
       and (actor == referral.sender_id or actor == referral.receiver_id)
   })
 }
+
+pub fn wins_add_up(before: State, after: State) -> Bool {
+  after.referrals.totals_match(
+    before.referrals,
+    key: referral => (referral.sender_id, referral.receiver_id),
+    amount: referral => if referral.status is :won { 1 } else { 0 },
+    totals: after.wins,
+    totals_before: before.wins,
+    total: count => count,
+  )
+}

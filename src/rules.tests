@@ -52,6 +52,7 @@ fn referral(sender_id: Str, receiver_id: Str, status: Status = :unanswered) -> R
 fn with_referral(status: Status) -> State {
   var db = circle()
   db.referrals.put("1", referral("ann", "bo", status))
+  if status is :won { db.wins.put(("ann", "bo"), 1) }
   db
 }
 
@@ -118,4 +119,16 @@ test "only the pair add to a referral's history, and nobody rewrites it" {
 
   expect not is_allowed(before, actor, db => db.history.put(("1", "a"), row))
   expect not is_allowed(before, actor, db => db.history.remove(("1", "a")))
+}
+
+test "a won referral counts exactly once, and no other counts" {
+  (pair, count) = (each(("ann", "bo"), ("bo", "ann")), each(0..=2))
+  is_saved = is_allowed(with_referral(:accepted), "bo", db => {
+    db.referrals.put("1", referral("ann", "bo", :won))
+    db.wins.put((pair.0, pair.1), count)
+  })
+
+  expect is_saved == (pair == ("ann", "bo") and count == 1)
+  expect not is_allowed(with_referral(:lost), "bo", db => db.wins.put(("ann", "bo"), 1))
+  expect not is_allowed(with_referral(:won), "bo", db => db.wins.remove(("ann", "bo")))
 }

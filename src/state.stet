@@ -50,6 +50,9 @@ pub type State {
   pub businesses: store.Table<Text, Business> = store.Table(),  // by their owner's id
   pub referrals: store.Table<Text, Referral, store.InMemory, ReferralIndexes> = store.Table(),
 
+  // How many of a sender's referrals to a receiver have been won, by their ids in that order.
+  pub wins: store.Table<(Text, Text), Size> = store.Table(),
+
   // A private row's owner is its referral's id, and only `access.unlock` can look inside one.
   pub customers: store.Table<Text, Private<Customer>> = store.Table(),     // by referral id
   pub history: store.Table<(Text, Text), Private<Entry>> = store.Table(),  // by that and its own
@@ -123,6 +126,15 @@ pub State is saved_state.Stored {
       rules.only_pair_adds_history(before, after, tx.user_id),
     )
     proved require kept_history
+  }
+
+  // This is proved too, and a new release tests it on the rows that it starts with.
+  fn invariants(before: State, after: State, edit checks: saved_state.Checks) {
+    kept_wins = checks.keeps_rule(
+      "a won referral counts exactly once, and no other counts",
+      rules.wins_add_up(before, after),
+    )
+    proved require kept_wins
   }
 }
 

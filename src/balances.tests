@@ -1,0 +1,67 @@
+import tasks
+import server/scenarios { TestClient, kill, start }
+import ./directory { trader }
+import ./main { play }
+import ./progress { move_through, moving }
+import ./sending { refer }
+
+with scenarios
+
+// Has `count` referrals from one member to another become paid work.
+pub fn win(sender: (TestClient, Text), receiver: (TestClient, Text), count: Int) {
+  theirs = receiver.0.send(Server.directory.my_business()) else panic("they have no business")
+  for _ in 0..count {
+    move_through(receiver.0, refer(sender.0, receiver.1, theirs.trades[0]), [:accepted, :won])
+  }
+}
+
+fn figures(member: TestClient) -> List<Text> {
+  member.send(Server.balances.mine())
+    .map(it => "{it.partner}: gave {it.given}, got {it.received}, owe {it.debt}")
+}
+
+test "only a won referral counts, and it counts for its sender" {
+  play(() => {
+    ((ann, _), (bo, bo_id)) = (trader("ann", "Plumber"), trader("bo", "Tiler"))
+    _ = refer(ann, bo_id, "Tiler", name: "Unanswered")
+    move_through(bo, refer(ann, bo_id, "Tiler", name: "Accepted"), [:accepted])
+    move_through(bo, refer(ann, bo_id, "Tiler"), [:declined])
+    move_through(ann, refer(ann, bo_id, "Tiler"), [:withdrawn])
+    lost = refer(ann, bo_id, "Tiler")
+    move_through(bo, lost, [:accepted, :lost])
+    expect figures(ann).is_empty() and figures(bo).is_empty()
+
+    move_through(bo, lost, [:won])
+    expect figures(ann) == ["bo: gave 1, got 0, owe -1"]
+    expect figures(bo) == ["ann: gave 0, got 1, owe 1"]
+  })
+}
+
+test "a win that's recorded from four devices at once counts once" {
+  play(() => {
+    simulate(only: [], () => {
+      ((ann, _), (bo, bo_id)) = (trader("ann", "Plumber"), trader("bo", "Tiler"))
+      id = refer(ann, bo_id, "Tiler")
+      move_through(bo, id, [:accepted])
+      winning = moving(bo, id, :won)
+      expect tasks.map_index(4, _ => bo.post_call(winning).status()).sorted()
+        == [200, 403, 403, 403]
+      expect figures(bo) == ["ann: gave 0, got 1, owe 1"]
+    })
+  })
+}
+
+test "a win counts once through a crash, a failing disk and a restart" {
+  play(() => {
+    ((ann, _), (bo, bo_id)) = (trader("ann", "Plumber"), trader("bo", "Tiler"))
+    id = refer(ann, bo_id, "Tiler")
+    move_through(bo, id, [:accepted])
+    (same_call, winning) = (bo.with_header("idempotency-key", "the-win"), moving(bo, id, :won))
+    _ = simulate(() => same_call.post_call(winning))
+    same_call.send(winning)
+    kill()
+    start([])
+    expect bo.send(winning) fails e and e.message.contains("already been recorded as won")
+    expect figures(bo) == ["ann: gave 0, got 1, owe 1"]
+  })
+}
