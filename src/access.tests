@@ -1,11 +1,11 @@
 import calls { Edit, Seen }
 import server/access_test
-import server/scenarios { anonymous }
+import server/scenarios { TestClient, anonymous }
 import server/two_worlds
 import ./account { joined, signed_in }
 import ./directory { trader }
 import ./main { play }
-import ./people { invited }
+import ./people { id_of, invited }
 import ./progress { Terms, move_through }
 import ./sending { lead, refer }
 import ./referrals
@@ -91,7 +91,9 @@ fn set_up_users(name: Str) -> access_test.Customer {
     _ = refer(sender, id, "Tiler", name: "Mrs {name}")
   }
 
-  move_through(receiver, refer(sender, receiver_id, "Tiler", name: "Mr {name}"), [:accepted, :won])
+  make_every_move(sender, receiver, receiver_id, name)
+  chair.send(Server.people.invite("late-{name}", "late-{name}@example.com"))
+  chair.send(Server.people.cancel_invitation(id_of(chair, "late-{name}")))
 
   access_test.Customer {
     people: [sender, receiver],
@@ -100,6 +102,17 @@ fn set_up_users(name: Str) -> access_test.Customer {
     refused: [(signed_out, "/_calls/account/me"), (applicant, only_for_members)],
     leavers: [(leaver, chair.new_call(Server.people.remove(leaver_id, Seen.of(:admitted))))],
   }
+}
+
+// The test can't make up these calls, so it copies them from here.
+fn make_every_move(sender: TestClient, receiver: TestClient, receiver_id: Str, name: Str) {
+  move_through(receiver, refer(sender, receiver_id, "Tiler", name: "Mr {name}"), [
+    :accepted, :lost, :won,
+  ])
+  move_through(sender, refer(sender, receiver_id, "Tiler", name: "Ms {name}"), [:withdrawn])
+  id = refer(sender, receiver_id, "Tiler", name: "Dr {name}")
+  seen = Seen.of(Terms { status: :unanswered, customer: lead("Dr {name}") })
+  receiver.send(Server.progress.move(id, seen, :declined, note: "Too far for {name}"))
 }
 
 // An export that's added later has to refuse applicants too, unless it's listed here.

@@ -25,9 +25,12 @@ pub fn balance_with(db: State, viewer: Viewer, partner_id: Str) -> Balance {
   }
 }
 
-// Two members are never both told that the other owes them, or shown different amounts.
-pub proof fn both_sides_agree(db: State, first: Viewer, second: Viewer) {
-  claim balance_with(db, first, second.id).debt == -balance_with(db, second, first.id).debt
+// Two members are never both told that the other owes them, or shown different amounts. Nothing
+// calls this, and `stet prove` proves it.
+pub fn both_sides_agree(db: State, first: Viewer, second: Viewer) -> Bool {
+  claim result
+
+  balance_with(db, first, second.id).debt == -balance_with(db, second, first.id).debt
 }
 
 // This has everyone with whom the viewer has had a won referral, even if they've since left. The
