@@ -40,6 +40,12 @@ pub fn name_of(db: State, _viewer: Viewer, id: Str) -> Text {
 
 // The businesses of those who are in the circle now, each with its owner's id.
 pub fn businesses(db: State, _viewer: Viewer) -> List<(Text, Business)> {
+  claim every id: Text {
+    if db.is_member(id) and db.businesses.row(id) is some(theirs) {
+      any it in result { it.0 == id and identical(it.1, theirs) }
+    }
+  }
+
   db.businesses.all().to_list().filter(((id, _)) => db.is_member(id))
 }
 
@@ -59,6 +65,10 @@ pub fn side_of(viewer: Viewer, theirs: Referral) -> Side {
 // Those that the viewer has given or received, oldest first.
 pub fn referral_ids(db: State, viewer: Viewer) -> List<Text> {
   db.referrals.all_with_key(it => it.party, viewer.id).keys()
+}
+
+pub fn referrals(db: State, viewer: Viewer) -> List<Referral> {
+  db.referrals.all_with_key(it => it.party, viewer.id).values()
 }
 
 // An outsider gets the same answer whether or not the referral exists.

@@ -20,6 +20,7 @@ test "each route keeps users apart" with scenarios {
     :shared_reply("/_calls/balances/whole_circle"),
     :shared_reply("/_calls/directory/list"),
     :shared_reply("/_calls/directory/trades"),
+    :shared_reply("/_calls/suggestions/for_trade"),
     :shared_input("/_calls/sending/send", "receiver_id"),
   ])
 }
@@ -91,9 +92,9 @@ fn set_up_users(name: Str) -> access_test.Customer {
     _ = refer(sender, id, "Tiler", name: "Mrs {name}")
   }
 
-  make_every_move(sender, receiver, receiver_id, name)
   chair.send(Server.people.invite("late-{name}", "late-{name}@example.com"))
   chair.send(Server.people.cancel_invitation(id_of(chair, "late-{name}")))
+  make_every_move(sender, receiver, receiver_id, name)
 
   access_test.Customer {
     people: [sender, receiver],
