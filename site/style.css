@@ -46,3 +46,35 @@ fieldset[name=code] { display: contents }
 .form-width { width: 100%; max-width: 42rem }
 .trades-field { display: grid; gap: 0.35rem }
 .member-search { width: 16rem }
+.field-pair { --column-width: 11rem; --gap: 1rem }
+
+/* One referral */
+.typed { white-space: pre-wrap; overflow-wrap: anywhere }
+.next-step {
+  display: flex;
+  flex-wrap: wrap;
+  align-items: center;
+  justify-content: space-between;
+  gap: 0.75rem 1.5rem;
+  padding: 1rem 1.25rem;
+  border-radius: var(--radius);
+  background: color-mix(in oklab, var(--primary) 9%, var(--background));
+}
+.next-step > p { font-weight: 500 }
+.next-step > .row:empty { display: none }
+.timeline { display: grid; gap: 0; padding: 0 0.3rem; list-style: none }
+.timeline li {
+  position: relative;
+  display: grid;
+  grid-template-columns: 1fr auto;
+  gap: 0.35rem 1rem;
+  margin: 0;
+  padding-block-end: 1rem;
+  padding-inline-start: 1.1rem;
+}
+.timeline li::before, .timeline li:not(:last-child)::after { content: ""; position: absolute }
+.timeline li::before { inset-inline-start: -0.3rem; top: 0.4rem; width: 0.6rem; height: 0.6rem; border-radius: 50%; background: var(--input) }
+.timeline li::after { inset-inline-start: -0.5px; inset-block: 1rem -0.4rem; width: 1px; background: var(--border) }
+.timeline li.won::before { background: var(--primary-text) }
+.timeline time { font-size: 0.85rem }
+.note { grid-column: 1 / -1; padding: 0.5rem 0.75rem; border-radius: var(--radius); background: var(--muted) }

@@ -25,7 +25,7 @@ pub view BusinessForm(saved: Business?, circle_trades: List<Text> = []) {
       toasts.show("Your business has been saved.", kind: :success)
     }
   >
-    <div class="columns">
+    <div class="columns field-pair">
       <Field label="Business name" value={edit @draft.name} required autocomplete="organization"/>
       <Field label="Business phone" type="tel" value={edit @draft.phone} autocomplete="tel"/>
     </div>

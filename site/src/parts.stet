@@ -1,6 +1,7 @@
 // Small views that several screens draw.
 import icons { Icon }
 import ../../src/business { Business }
+import ../../src/lifecycle { Status }
 
 pub view BusinessFacts(listed: Business) {
   <div class="row trades">
@@ -14,4 +15,24 @@ pub view PhoneLink(number: Str) {
   if not number.is_blank() {
     <a class="contact" href="tel:{number}"><Icon name={icons.phone}/>{number}</a>
   }
+}
+
+pub view StatusBadge(status: Status) {
+  <span
+    class="badge"
+    class.warning={status is :unanswered}
+    class.hue-2={status is :accepted}
+    class.success={status is :won}
+  >
+    {status_label(status)}
+  </span>
+}
+
+pub table status_label(status: Status) -> Str {
+  :unanswered => "Unanswered"
+  :accepted   => "Accepted"
+  :won        => "Won"
+  :lost       => "Lost"
+  :declined   => "Declined"
+  :withdrawn  => "Withdrawn"
 }

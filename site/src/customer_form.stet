@@ -1,0 +1,58 @@
+// The fields for a customer's details.
+import editing { Draft }
+import ../../src/customer { Customer }
+import ../../src/sending
+import ./layout { Field }
+
+// These are someone else's details, so they're kept out of the browser's autofill and its storage.
+pub view CustomerFields(edit details: Draft<Customer>) {
+  <Field
+    label="Customer's name"
+    value={edit @details.name}
+    required
+    autocomplete="off"
+    data-never-store=""
+  />
+  <div class="columns field-pair">
+    <Field
+      label="Phone"
+      type="tel"
+      value={edit @details.phone}
+      autocomplete="off"
+      data-never-store=""
+    />
+    <Field
+      label="Email"
+      type="email"
+      value={edit @details.email}
+      autocomplete="off"
+      data-never-store=""
+    />
+  </div>
+  <div>
+    <label>
+      "What they need"
+      <textarea rows="3" value={edit @details.job} required data-never-store=""></textarea>
+    </label>
+  </div>
+}
+
+pub view CorrectionForm(id: Text, saved: Customer, on.close) {
+  var draft = Draft.of(saved)
+
+  <form
+    class="card"
+    edits={edit @draft}
+    key={id}
+    on.submit={
+      await Server.sending.correct(id, form)
+      on.close()
+    }
+  >
+    <CustomerFields details={edit @draft}/>
+    <footer>
+      <button type="button" on.click={on.close()}>"Cancel"</button>
+      <button class="primary">"Save"</button>
+    </footer>
+  </form>
+}

@@ -1,0 +1,88 @@
+// The screens that show referrals, with a tab for each side.
+import test_tabs { css }
+import server/scenarios { becomes_true, wait }
+import ./account { signed_in }
+import ./balances
+import ./directory { trader }
+import ./main { play }
+import ./progress { move_through }
+import ./sending { refer }
+
+with scenarios, test_tabs
+
+test "the receiver accepts and wins a referral, and the sender's screen follows" {
+  play(() => {
+    ((ann, _), (bo, bo_id)) = (trader("ann", "Plumber"), trader("bo", "Tiler"))
+    address = "/referrals/{refer(ann, bo_id, "Tiler")}"
+    (sender, receiver) = (ann.open_tab(address), bo.open_tab(address))
+    expect sender.texts(css(".next-step button")) == ["Withdraw"]
+    expect receiver.is_visible("Referred to you by ann on Mar 1, 2027 · Tiler")
+    expect receiver.is_visible("Retile the bathroom") and receiver.is_visible("555 0142")
+
+    receiver.click("Accept")
+    receiver.type("Note", "I'm going on Friday.")
+    for label in ["Add note", "It became paid work", "Confirm the win"] { receiver.click(label) }
+    expect becomes_true(
+      15s,
+      () => sender.is_visible("This became paid work for bo, and you have the credit."),
+    )
+    expect sender.texts(css(".timeline p")) == [
+      "ann sent the referral",
+      "bo accepted it",
+      "bo wrote",
+      "I'm going on Friday.",
+      "bo confirmed that it became paid work",
+    ]
+    expect receiver.count(css(".next-step button")) == 0
+    expect signed_in("chair").open_tab(address).is_visible("That referral isn't in your book.")
+  })
+}
+
+test "the sender corrects the details, and the receiver declines, with a reason or without" {
+  play(() => {
+    ((ann, _), (bo, bo_id)) = (trader("ann", "Plumber"), trader("bo", "Tiler"))
+    address = "/referrals/{refer(ann, bo_id, "Tiler")}"
+    sender = ann.open_tab(address)
+    sender.click("Correct the details")
+    sender.type("Phone", "555 0199")
+    sender.click("Save")
+
+    (receiver, reason) = (bo.open_tab(address), each("", "I'm booked until May."))
+    expect receiver.is_visible("555 0199") and not receiver.is_visible("Correct the details")
+    receiver.click("Decline")
+    receiver.type("Tell ann why, if you like", reason)
+    receiver.click("Decline it")
+    expect becomes_true(15s, () => sender.is_visible("bo can't take this on."))
+    expect sender.texts(css(".note")).join("") == reason
+  })
+}
+
+test "a receiver whose acceptance is overtaken is told that the referral was withdrawn" {
+  play(() => {
+    ((ann, _), (bo, bo_id)) = (trader("ann", "Plumber"), trader("bo", "Tiler"))
+    address = "/referrals/{refer(ann, bo_id, "Tiler")}"
+    (sender, receiver) = (ann.open_tab(address), bo.open_tab(address))
+    sender.click("Withdraw")
+    receiver.set_network(:late_request(3s))
+    receiver.click("Accept")
+    sender.click("Withdraw it")
+    wait(10s)
+    expect receiver.is_visible("This referral has been withdrawn.")
+    expect receiver.texts(css(".timeline p")) == ["ann sent the referral", "ann withdrew it"]
+  })
+}
+
+test "a win counts once, whatever the network does" {
+  play(() => {
+    ((ann, _), (bo, bo_id)) = (trader("ann", "Plumber"), trader("bo", "Tiler"))
+    id = refer(ann, bo_id, "Tiler")
+    move_through(bo, id, [:accepted])
+    tab = bo.open_tab("/referrals/{id}")
+    for label in ["It came to nothing", "It became paid work"] { tab.click(label) }
+    tab.set_network(each(:lost_request(1), :lost_reply(1), :repeat(5s)))
+    tab.click("Confirm the win")
+    wait(45s)
+    expect tab.is_visible("This became paid work, and ann has the credit.")
+    expect bo.send(Server.balances.mine()).map(it => it.debt) == [1]
+  })
+}
