@@ -78,3 +78,24 @@ fieldset[name=code] { display: contents }
 .timeline li.won::before { background: var(--primary-text) }
 .timeline time { font-size: 0.85rem }
 .note { grid-column: 1 / -1; padding: 0.5rem 0.75rem; border-radius: var(--radius); background: var(--muted) }
+
+/* Referring */
+.trade-choices { --gap: 0.5rem }
+.trade-choices button { border-radius: 2rem }
+.trade-choices [aria-pressed=true] { border-color: var(--primary); background: var(--primary); color: var(--primary-foreground) }
+.suggestions { --gap: 0.6rem }
+.suggestion {
+  display: grid;
+  grid-template-columns: auto 1fr auto;
+  align-items: center;
+  gap: 0.4rem 0.75rem;
+  width: 100%;
+  padding: 0.8rem 1rem;
+  border: 1px solid var(--border);
+  border-radius: var(--radius);
+  background: var(--card);
+  cursor: pointer;
+  overflow-wrap: anywhere;
+}
+.suggestion:has(:checked) { border-color: var(--primary-text); box-shadow: 0 0 0 1px var(--primary-text) }
+.suggestion .about { grid-column: 2 / -1 }

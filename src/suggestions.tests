@@ -1,11 +1,14 @@
 import calls { Seen }
+import test_tabs { BrowserTab, css }
 import server/scenarios { TestClient }
 import ./account { signed_in }
 import ./balances { win }
 import ./directory { trader }
 import ./main { play }
 import ./people
-import ./sending { refer }
+import ./progress { move_through }
+import ./referrals
+import ./sending { lead, refer }
 
 with scenarios
 
@@ -40,5 +43,67 @@ test "a tie goes to whoever has fewer open referrals from you, but those never o
     expect tilers(ann.0) == ["cy 0", "bo 0"]
     win(ann, cy, 1)
     expect tilers(ann.0) == ["bo 0", "cy -1"]
+  })
+}
+
+// ## Through the page
+
+fn agree_and_send(tab: BrowserTab) {
+  tab.click("They're happy for me to pass this on")
+  tab.click("Send referral")
+}
+
+test "a member picks from the suggestions, and is told what's missing" with test_tabs {
+  play(() => {
+    (ann, bo, _, di) = (
+      trader("ann", "Plumber"),
+      trader("bo", "Tiler"),
+      trader("cy", "Tiler"),
+      trader("di", "Tiler"),
+    )
+    win(ann, bo, 1)
+    win(di, ann, 2)
+    _ = refer(ann.0, di.1, "Tiler")
+    tab = ann.0.open_tab("/refer")
+    tab.type("Customer's name", "Mr Quinn")
+    tab.type("What they need", "A kitchen floor")
+    tab.click("Tiler")
+    expect tab.texts(css(".suggestion strong")) == ["di", "cy", "bo"]
+    expect tab.texts(css(".suggestion .badge")) == ["You owe 2", "Level", "Owes you 1"]
+    expect tab.texts(css(".suggestion .about")) == ["Already has 1 open referral from you."]
+
+    agree_and_send(tab)
+    expect tab.is_visible("Choose a trade, and who should have the job.")
+    tab.click(css(".suggestion:nth-child(2) input"))
+    tab.click("Send referral")
+    expect tab.is_visible("Give a phone number or an email address, so that they can be reached.")
+    tab.type("Email", "quinn@example.com")
+    tab.click("Send referral")
+    expect tab.is_visible("cy hasn't answered yet.") and tab.is_visible("quinn@example.com")
+  })
+}
+
+test "a customer who was declined is passed on without being typed again" with test_tabs {
+  play(() => {
+    ((ann, _), (bo, bo_id), (cy, _)) =
+      (trader("ann", "Plumber"), trader("bo", "Tiler"), trader("cy", "Tiler"))
+    id = refer(ann, bo_id, "Tiler")
+    move_through(bo, id, [:declined])
+    tab = ann.open_tab("/referrals/{id}")
+    tab.click("Refer to someone else")
+    tab.click(css(".suggestion:nth-child(2) input"))
+    tab.click("Send referral")
+    expect cy.send(Server.referrals.mine()).is_empty()
+    agree_and_send(tab)
+    expect cy.send(Server.referrals.mine()).map(it => it.customer) == [lead("Mrs Patel")]
+  })
+}
+
+test "a member's card leads to the form with that member chosen" with test_tabs {
+  play(() => {
+    ((ann, _), _, _) = (trader("ann", "Plumber"), trader("bo", "Tiler"), trader("cy", "Tiler"))
+    tab = ann.open_tab("/members")
+    tab.click("Refer a customer to cy")
+    expect tab.is_visible("Only you and cy will see these details.")
   })
 }

@@ -8,6 +8,7 @@ import ./chair_screen
 import ./home_screen
 import ./members_screen
 import ./people_screen
+import ./refer_screen
 import ./referral_screen
 import ./reset_screens
 import ./sign_in { Welcome }

@@ -59,6 +59,9 @@ view Navigation(me: Me) {
     <a href="/" aria-current={if @section == "" { "page" }}>
       <Icon name={icons.house}/>"Home"
     </a>
+    <a href="/refer" aria-current={if @section == "refer" { "page" }}>
+      <Icon name={icons.send}/>"Refer"
+    </a>
     <a href="/members" aria-current={if @section == "members" { "page" }}>
       <Icon name={icons.store}/>"Members"
     </a>

@@ -62,5 +62,16 @@ view MemberCard(listing: Listing) {
       </div>
     </div>
     <BusinessFacts listed={listing.business}/>
+    if not listing.is_me {
+      <footer>
+        <a
+          class="button"
+          href="/refer?trade={listing.business.trades[0]}&to={listing.id}"
+          aria-label="Refer a customer to {listing.name}"
+        >
+          "Refer a customer"
+        </a>
+      </footer>
+    }
   </li>
 }

@@ -55,6 +55,9 @@ pub view NextStep(summary: Summary, moves: List<Status>) {
         </button>
       }
       if moves.has(:withdrawn) { <button on.click={withdraw()}>"Withdraw"</button> }
+      if summary.side is :sender and summary.status is :declined | :withdrawn | :lost {
+        <a class="button" href="/refer/{summary.id}">"Refer to someone else"</a>
+      }
     </div>
   </div>
   if @is_declining {

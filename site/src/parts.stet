@@ -36,3 +36,10 @@ pub table status_label(status: Status) -> Str {
   :declined   => "Declined"
   :withdrawn  => "Withdrawn"
 }
+
+// `debt` is how many referrals the reader owes, and is negative if they're owed.
+pub view DebtBadge(debt: Int) {
+  <span class="badge" class.warning={debt > 0} class.success={debt < 0}>
+    if debt > 0 { "You owe {debt}" } else if debt < 0 { "Owes you {-debt}" } else { "Level" }
+  </span>
+}
