@@ -99,3 +99,27 @@ fieldset[name=code] { display: contents }
 }
 .suggestion:has(:checked) { border-color: var(--primary-text); box-shadow: 0 0 0 1px var(--primary-text) }
 .suggestion .about { grid-column: 2 / -1 }
+
+/* Balances */
+.seesaws { margin: 0; padding: 0; list-style: none }
+.seesaw {
+  display: grid;
+  grid-template: "who them you debt" / 14rem 1fr 1fr 7rem;
+  align-items: center;
+  gap: 0.5rem 2px;
+  margin: 0;
+  padding-block: 0.75rem;
+  border-block-end: 1px solid var(--border);
+}
+.seesaw.legend { color: var(--muted-foreground); font-size: 0.85rem }
+.seesaw.legend span, .seesaw .number { padding-inline: 0.5rem }
+.seesaw .who { grid-area: who }
+.seesaw .badge { grid-area: debt; justify-self: end }
+.from-them, .from-you { display: flex; align-items: center }
+.from-them { grid-area: them; flex-direction: row-reverse }
+.from-you { grid-area: you }
+.bar { height: 1.1rem; border-radius: 3px; background: var(--primary) }
+.from-them .bar { background: #cf8f2e }
+@media (width < 60rem) {
+  .seesaw { grid-template: "who debt" "them you" / 1fr 1fr }
+}

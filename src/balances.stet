@@ -1,4 +1,5 @@
 // Each pair's balance of won referrals.
+import fields
 import server/backend { User }
 import ./access
 import ./access { Viewer }
@@ -57,6 +58,8 @@ pub data Pair {
   debtor_gave: Int,
   debt: Int,
 }
+
+pub Pair is fields.Fields
 
 // This has each pair once, and leaves out those who have had no won referral.
 export query whole_circle(user: User, db: State) -> List<Pair> {

@@ -1,4 +1,5 @@
 import tasks
+import test_tabs { css }
 import server/scenarios { TestClient, kill, start }
 import ./directory { trader }
 import ./main { play }
@@ -63,5 +64,33 @@ test "a win counts once through a crash, a failing disk and a restart" {
     start([])
     expect bo.send(winning) fails e and e.message.contains("already been recorded as won")
     expect figures(bo) == ["ann: gave 0, got 1, owe 1"]
+  })
+}
+
+test "the page shows a member's own balances, and each pair once" with test_tabs {
+  play(() => {
+    (ann, bo) = (trader("ann", "Plumber"), trader("bo", "Tiler"))
+    (cy, di) = (trader("cy", "Roofer"), trader("di", "Baker"))
+    expect ann.0.open_tab("/balances").has_text(css(".empty"), "has been won yet")
+    win(ann, bo, 4)
+    win(bo, ann, 1)
+    win(cy, ann, 2)
+    win(cy, di, 1)
+    win(di, cy, 1)
+
+    tab = ann.0.open_tab("/balances")
+    expect tab.texts(css(".seesaws strong")) == ["cy", "bo"]
+    expect tab.texts(css(".seesaws .badge")) == ["You owe 2", "Owes you 3"]
+    expect tab.texts(css(".seesaws .from-them")) == ["2", "1"]
+    expect tab.texts(css(".seesaws .from-you")) == ["0", "4"]
+    for (bar, width) in [("li:first-child .from-them", "40%"), ("li:last-child .from-you", "80%")] {
+      expect tab.attribute(css("{bar} .bar"), "style")?.contains(width) == true
+    }
+
+    tab.click("Whole circle")
+    cells = tab.texts(css("tbody td"))
+    expect cells[..8] == ["bo owes ann", "4", "1", "3", "ann owes cy", "2", "0", "2"]
+    expect cells[8] is "cy is level with di" | "di is level with cy"
+      and cells[9..] == ["1", "1", "0"]
   })
 }

@@ -86,3 +86,26 @@ test "a win counts once, whatever the network does" {
     expect bo.send(Server.balances.mine()).map(it => it.debt) == [1]
   })
 }
+
+test "the book lists a member's own referrals, newest first" {
+  play(() => {
+    ((ann, ann_id), (bo, bo_id), (cy, _)) =
+      (trader("ann", "Plumber"), trader("bo", "Tiler"), trader("cy", "Roofer"))
+    expect ann.open_tab("/referrals").is_visible("You haven't given or received any yet.")
+    move_through(bo, refer(ann, bo_id, "Tiler"), [:accepted, :won])
+    wait(24h)
+    _ = (refer(cy, ann_id, "Plumber", name: "Mr Quinn"), refer(cy, bo_id, "Tiler", name: "Dr Ray"))
+    wait(24h)
+    move_through(ann, refer(bo, ann_id, "Plumber", name: "Ms Sato"), [:declined])
+
+    tab = ann.open_tab("/referrals")
+    expect tab.is_visible("1 given, 2 received")
+    expect tab.texts(css("tbody td")).chunks(6).map(row => row.join(" | ")) == [
+      "Ms Sato | Received | bo | Plumber | Mar 3, 2027 | Declined",
+      "Mr Quinn | Received | cy | Plumber | Mar 2, 2027 | Unanswered",
+      "Mrs Patel | Given | bo | Tiler | Mar 1, 2027 | Won",
+    ]
+    tab.click("Mr Quinn")
+    expect tab.is_visible("Can you take this on? cy is waiting to hear.")
+  })
+}

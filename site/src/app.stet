@@ -4,6 +4,8 @@ import calls { CallError }
 import site
 import ./layout { Layout }
 import ./account_screen
+import ./balances_screen
+import ./book_screen
 import ./chair_screen
 import ./home_screen
 import ./members_screen

@@ -53,24 +53,21 @@ pub view Shell(children: view()) in Layout {
 }
 
 view Navigation(me: Me) {
-  live section = Text(router.segments().first() else "")
-
   <nav>
-    <a href="/" aria-current={if @section == "" { "page" }}>
-      <Icon name={icons.house}/>"Home"
-    </a>
-    <a href="/refer" aria-current={if @section == "refer" { "page" }}>
-      <Icon name={icons.send}/>"Refer"
-    </a>
-    <a href="/members" aria-current={if @section == "members" { "page" }}>
-      <Icon name={icons.store}/>"Members"
-    </a>
+    <NavLink section=""><Icon name={icons.house}/>"Home"</NavLink>
+    <NavLink section="referrals"><Icon name={icons.book_open}/>"Referrals"</NavLink>
+    <NavLink section="balances"><Icon name={icons.scale}/>"Balances"</NavLink>
+    <NavLink section="members"><Icon name={icons.store}/>"Members"</NavLink>
     if me.is_chair {
-      <a href="/chair" aria-current={if @section == "chair" { "page" }}>
-        <Icon name={icons.gavel}/>"Chair"
-      </a>
+      <NavLink section="chair"><Icon name={icons.gavel}/>"Chair"</NavLink>
     }
   </nav>
+}
+
+view NavLink(section: Str, children: view()) {
+  <a href="/{section}" aria-current={if (router.segments().first() else "") == section { "page" }}>
+    children()
+  </a>
 }
 
 // An input and its label. If what's typed is refused, Stet puts the reason after the label, inside
