@@ -5,6 +5,7 @@
 :root {
   --font-heading: "Iowan Old Style", "Palatino Linotype", Charter, Georgia, serif;
   --font-size: 15px;
+  --owing: #cf8f2e;
 }
 
 /* Signing in */
@@ -119,7 +120,19 @@ fieldset[name=code] { display: contents }
 .from-them { grid-area: them; flex-direction: row-reverse }
 .from-you { grid-area: you }
 .bar { height: 1.1rem; border-radius: 3px; background: var(--primary) }
-.from-them .bar { background: #cf8f2e }
+.from-them .bar { background: var(--owing) }
 @media (width < 60rem) {
   .seesaw { grid-template: "who debt" "them you" / 1fr 1fr }
 }
+
+/* The first screen */
+.sections { gap: 2rem }
+.sections > section { display: grid; grid-template-columns: minmax(0, 1fr); gap: 0.75rem }
+.sections header { display: flex; align-items: baseline; justify-content: space-between }
+.queue { display: grid; grid-template-columns: minmax(0, 1fr); gap: 0.6rem; padding: 0; list-style: none }
+.queue li { position: relative; display: grid; grid-template-columns: minmax(0, 1fr) auto; align-items: center; gap: 0.15rem 1rem; margin: 0; padding: 0.8rem 1rem }
+.queue li:hover { border-color: var(--primary-text) }
+.queue li.needs-answer { border-inline-start: 3px solid var(--owing) }
+.queue a { color: inherit; font-weight: 600; text-decoration: none }
+.queue a::after { content: ""; position: absolute; inset: 0 }
+.queue :is(p, small) { grid-column: 1 / -1; overflow: hidden; text-overflow: ellipsis; white-space: nowrap }

@@ -119,5 +119,5 @@ fn make_every_move(sender: TestClient, receiver: TestClient, receiver_id: Str, n
 // An export that's added later has to refuse applicants too, unless it's listed here.
 const only_for_members = """
   /_calls/* except /_calls/account/* /_calls/reset/* /_calls/session /_calls/sign_out
-  /_calls/directory/my_business /_calls/directory/describe
+  /_calls/directory/my_business /_calls/directory/describe /_calls/home/overview
   """

@@ -34,10 +34,13 @@ pub fn both_sides_agree(db: State, first: Viewer, second: Viewer) -> Bool {
   balance_with(db, first, second.id).debt == -balance_with(db, second, first.id).debt
 }
 
+export query mine(user: User, db: State) -> List<Balance> {
+  balances_of(db, access.viewer(db, user))
+}
+
 // This has everyone with whom the viewer has had a won referral, even if they've since left. The
 // largest debt is first.
-export query mine(user: User, db: State) -> List<Balance> {
-  viewer = access.viewer(db, user)
+pub fn balances_of(db: State, viewer: Viewer) -> List<Balance> {
   var partners = Set<Text>()
   for (sender_id, receiver_id) in access.pairs_with_wins(db, viewer) {
     if sender_id == viewer.id { partners.add(receiver_id) }

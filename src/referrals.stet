@@ -4,7 +4,7 @@ import ./access
 import ./access { Viewer }
 import ./customer { Customer }
 import ./lifecycle { Side, Status }
-import ./state { Event, State }
+import ./state { Entry, Event, State }
 
 // `partner` is the name of the member on the other side.
 pub data Summary {
@@ -17,13 +17,22 @@ pub data Summary {
   customer: Customer,
 }
 
-// Gives the newest first.
-export query mine(user: User, db: State) -> List<Summary> {
-  viewer = access.viewer(db, user)
-  access.referral_ids(db, viewer).reversed().map(id => summarize(db, viewer, id))
+export query mine(user: User, db: State) -> List<Summary> { book_of(db, access.viewer(db, user)) }
+
+// Gives the oldest first.
+pub fn book_of(db: State, viewer: Viewer) -> List<Summary> {
+  access.referral_ids(db, viewer).map(id => summarize(db, viewer, id))
 }
 
 pub data HistoryLine { author: Text, at: Moment, event: Event }
+
+pub fn HistoryLine.new(db: State, viewer: Viewer, entry: Entry) -> HistoryLine {
+  HistoryLine {
+    author: access.name_of(db, viewer, entry.author_id),
+    at: entry.at,
+    event: entry.event,
+  }
+}
 
 // `moves` has the statuses that the viewer may move it to.
 pub data Dossier {
@@ -38,11 +47,7 @@ export query one(user: User, db: State, id: Text) -> Dossier {
   referral = access.referral(db, viewer, id)
   Dossier {
     summary: summarize(db, viewer, id),
-    history: access.history(db, viewer, id).map(entry => HistoryLine {
-      author: access.name_of(db, viewer, entry.author_id),
-      at: entry.at,
-      event: entry.event,
-    }),
+    history: access.history(db, viewer, id).map(entry => HistoryLine(db, viewer, entry)),
     moves: Status.all.filter(to => access.move_refusal(db, viewer, referral, to) is none),
     may_correct: access.correction_refusal(viewer, referral) is none,
   }

@@ -29,7 +29,7 @@ test "the receiver accepts and wins a referral, and the sender's screen follows"
     expect sender.texts(css(".timeline p")) == [
       "ann sent the referral",
       "bo accepted it",
-      "bo wrote",
+      "bo left a note",
       "I'm going on Friday.",
       "bo confirmed that it became paid work",
     ]

@@ -5,6 +5,7 @@ import ./account
 import ./account_mail
 import ./balances
 import ./directory
+import ./home
 import ./people
 import ./progress
 import ./referrals
@@ -25,6 +26,7 @@ pub fn add(edit router: backend.Router) {
   account.add_routes(edit router)
   balances.add_routes(edit router)
   directory.add_routes(edit router)
+  home.add_routes(edit router)
   people.add_routes(edit router)
   progress.add_routes(edit router)
   referrals.add_routes(edit router)

@@ -37,7 +37,7 @@ pub view History(id: Text, lines: List<HistoryLine>, partner: Text) {
   </section>
 }
 
-table deed(event: Event) -> Str {
+pub table deed(event: Event) -> Str {
   :moved(:unanswered) => "sent the referral"
   :moved(:accepted)   => "accepted it"
   :moved(:declined)   => "declined it"
@@ -45,5 +45,5 @@ table deed(event: Event) -> Str {
   :moved(:won)        => "confirmed that it became paid work"
   :moved(:lost)       => "said that it didn't become paid work"
   :corrected          => "corrected the customer's details"
-  :noted(_)           => "wrote"
+  :noted(_)           => "left a note"
 }

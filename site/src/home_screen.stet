@@ -2,22 +2,25 @@
 import ../../src/account
 import ../../src/business { Business }
 import ../../src/directory
+import ../../src/home
 import ./business_form { BusinessForm }
 import ./layout { Shell }
+import ./overview { MemberHome }
 
 view HomeScreen() at "/" in Shell {
   live me = await Server.account.me()
   live my_business = await Server.directory.my_business()
+  live overview = await Server.home.overview()
 
-  match @me.standing {
-    :admitted => <h1>"Hello, {@me.name}"</h1>
-    :applied => <Application saved={@my_business}/>
-    :turned_down | :removed => {
-      <hgroup>
-        <h1>"The chair hasn't admitted you"</h1>
-        <p>"If you think that's a mistake, have a word with them. They can still let you in."</p>
-      </hgroup>
-    }
+  if @overview is some(overview) {
+    <MemberHome name={@me.name} overview={overview} is_listed={@my_business is not none}/>
+  } else if @me.standing is :applied {
+    <Application saved={@my_business}/>
+  } else if @me.standing is :turned_down {
+    <hgroup>
+      <h1>"The chair hasn't admitted you"</h1>
+      <p>"If you think that's a mistake, have a word with them. They can still let you in."</p>
+    </hgroup>
   }
 }
 

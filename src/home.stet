@@ -1,0 +1,57 @@
+// What a member sees first.
+import server/backend { User }
+import ./access
+import ./access { Viewer }
+import ./balances
+import ./balances { Balance }
+import ./referrals
+import ./referrals { HistoryLine, Summary }
+import ./state { State }
+
+// The last thing that happened to a referral, if the other side did it.
+pub data News { key referral_id: Text, customer: Text, line: HistoryLine }
+
+// In each list of referrals, the one that has waited longest is first.
+pub data Overview {
+  to_answer: List<Summary>,
+  to_settle: List<Summary>,
+  sent: List<Summary>,
+  balances: List<Balance>,
+  news: List<News>,
+}
+
+const max_news = 5
+
+// Someone who hasn't been admitted gets none and not a refusal, since they have a first screen too.
+export query overview(user: User, db: State) -> Overview? {
+  viewer = access.viewer(db, user) catch _ { return none }
+  book = referrals.book_of(db, viewer)
+  Overview {
+    to_answer: book.filter(it => it.side is :receiver and it.status is :unanswered),
+    to_settle: book.filter(it => it.side is :receiver and it.status is :accepted),
+    sent: book.filter(it => it.side is :sender and it.status.is_open()),
+    balances: balances.balances_of(db, viewer),
+    news: latest_news(db, viewer, book),
+  }
+}
+
+fn latest_news(db: State, viewer: Viewer, book: [Summary]) -> List<News> {
+  var news = List<News>()
+  for summary in book {
+    entries = access.history(db, viewer, summary.id)
+    last = entries.last() else continue
+
+    // A new referral is already at the top of the screen.
+    if last.author_id == viewer.id or last.event is :moved(:unanswered) { continue }
+    news.push(News {
+      referral_id: summary.id,
+      customer: summary.customer.name,
+      line: HistoryLine(db, viewer, last),
+    })
+  }
+
+  news.sort_by(it => it.line.at)
+  news.reverse()
+  news.truncate(max_news)
+  news
+}

@@ -1,0 +1,68 @@
+import test_tabs { css }
+import server/scenarios { wait }
+import ./account { joined, signed_in }
+import ./balances { win }
+import ./directory { trader }
+import ./main { play }
+import ./progress { move_through }
+import ./sending { refer }
+
+with scenarios, test_tabs
+
+test "the first screen has a member's totals, debts and open referrals" {
+  play(() => {
+    (ann, bo, cy) = (trader("ann", "Plumber"), trader("bo", "Tiler"), trader("cy", "Roofer"))
+    win(ann, bo, 5)
+    win(bo, ann, 1)
+    win(cy, ann, 2)
+    _ = (
+      refer(bo.0, ann.1, "Plumber", name: "First"),
+      refer(cy.0, ann.1, "Plumber", name: "Second"),
+    )
+    move_through(ann.0, refer(bo.0, ann.1, "Plumber", name: "Taken on"), [:accepted])
+    _ = refer(ann.0, bo.1, "Tiler", name: "Sent")
+    move_through(cy.0, refer(ann.0, cy.1, "Roofer", name: "Quoted"), [:accepted])
+    move_through(cy.0, refer(ann.0, cy.1, "Roofer", name: "Gone"), [:accepted, :lost])
+
+    tab = ann.0.open_tab("/")
+    expect tab.texts(css(".stats dd")) == ["5", "3", "2", "4"]
+    expect tab.texts(css("#to-answer a")) == ["First", "Second"]
+    expect tab.texts(css("#to-settle a")) == ["Taken on"]
+    expect tab.texts(css("#sent a")) == ["Sent", "Quoted"]
+    expect tab.texts(css("#debts li > *")) == ["cy", "You owe 2"]
+    expect tab.count(css("#news li")) == 5
+  })
+}
+
+test "the news has what the other side did last, newest first" {
+  play(() => {
+    ((ann, _), (bo, bo_id)) = (trader("ann", "Plumber"), trader("bo", "Tiler"))
+    (older, newer) =
+      (refer(ann, bo_id, "Tiler", name: "Older"), refer(ann, bo_id, "Tiler", name: "Newer"))
+    move_through(bo, newer, [:declined])
+    wait(2h)
+    bo.send(Server.progress.add_note(older, "Is it urgent?"))
+    wait(1h)
+    _ = refer(ann, bo_id, "Tiler")
+
+    tab = ann.open_tab("/")
+    expect tab.texts(css("#news a")) == ["Older", "Newer"]
+    expect tab.texts(css("#news small"))
+      == ["bo left a note · 1 hour ago", "bo declined it · 3 hours ago"]
+    expect bo.open_tab("/").count(css("#news li")) == 0
+  })
+}
+
+test "a new circle's chair is told what to do first" {
+  play(() => {
+    tab = signed_in("chair").open_tab("/")
+    expect tab.is_visible("List your business")
+      and tab.texts(css(".stats dd")) == ["0", "0", "0", "0"]
+    tab.click("Refer a customer")
+    expect tab.has_text(css(".empty"), "There's nobody to refer to")
+  })
+}
+
+test "an applicant gets no overview" {
+  play(() => { expect joined("ann").send(Server.home.overview()) is none })
+}
