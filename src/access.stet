@@ -1,7 +1,7 @@
 // Who may see and do what. Queries and mutations get their rows from these functions, and don't
 // test the user themselves.
 import calls
-import server/backend { User }
+import server/backend { Staff, User }
 import server/private_rows { Private }
 import ./business { Business }
 import ./customer { Customer }
@@ -55,6 +55,13 @@ pub fn wins(db: State, _viewer: Viewer, sender_id: Str, receiver_id: Str) -> Int
 
 // Each is a sender's id and a receiver's.
 pub fn pairs_with_wins(db: State, _viewer: Viewer) -> List<(Text, Text)> { db.wins.all().keys() }
+
+// ## What only the chair may see
+
+// Each has its id, and the oldest is first.
+pub fn unanswered(db: State, _chair: Staff) -> List<(Text, Referral)> {
+  db.referrals.all_by(it => it.unanswered_since).to_list()
+}
 
 // ## What only a referral's sender and receiver may see
 

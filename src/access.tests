@@ -99,7 +99,7 @@ fn set_up_users(name: Str) -> access_test.Customer {
   access_test.Customer {
     people: [sender, receiver],
     staff: [copy chair],
-    staff_only: ["/_calls/people/*"],
+    staff_only: ["/_calls/people/*", "/_calls/unanswered/*"],
     refused: [(signed_out, "/_calls/account/me"), (applicant, only_for_members)],
     leavers: [(leaver, chair.new_call(Server.people.remove(leaver_id, Seen.of(:admitted))))],
   }

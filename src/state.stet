@@ -28,12 +28,13 @@ pub data Referral {
   status: Status,
 }
 
-pub data ReferralIndexes { party: store.Index<Text> }
+pub data ReferralIndexes { party: store.Index<Text>, unanswered_since: store.Index<Moment> }
 
 pub ReferralIndexes is store.Indexes<Text, Referral> {
   fn add_keys(edit self, _id: Text, referral: Referral) {
     @party.add(referral.sender_id)
     @party.add(referral.receiver_id)
+    if referral.status is :unanswered { @unanswered_since.add(referral.sent_at) }
   }
 }
 

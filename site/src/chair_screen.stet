@@ -1,12 +1,16 @@
 // What's waiting for the chair. For anyone else the queries are refused, and they get the error
 // page.
 import calls
+import extra/data_table
+import widgets/relative_time { RelativeTime }
 import ../../src/people { Account }
+import ../../src/unanswered { Waiting }
 import ./layout { Shell }
 import ./parts { BusinessFacts }
 
 view ChairScreen() at "/chair" in Shell {
   live accounts = await Server.people.list()
+  live waiting = await Server.unanswered.list()
   live applicants = @accounts.filter(account => account.standing is :applied)
 
   <title>"Chair's desk"</title>
@@ -14,6 +18,13 @@ view ChairScreen() at "/chair" in Shell {
     <h1>"Chair's desk"</h1>
     <a class="button" href="/chair/people">"Manage people"</a>
   </header>
+  <section>
+    <hgroup>
+      <h2>"Unanswered referrals"</h2>
+      <p>"These are overdue after three days. Their customers stay private, even from you."</p>
+    </hgroup>
+    <UnansweredTable waiting={@waiting}/>
+  </section>
   <section>
     <h2>"Waiting to join"</h2>
     if @applicants.is_empty() {
@@ -24,6 +35,35 @@ view ChairScreen() at "/chair" in Shell {
       </ul>
     }
   </section>
+}
+
+view UnansweredTable(waiting: List<Waiting>) {
+  live columns = [
+    data_table.column("receiver", "Waiting for"),
+    data_table.column("sender", "From"),
+    data_table.column("trade", "Trade"),
+    data_table.column("sent_at", "Sent"),
+  ]
+  live table = data_table.table(waiting, it => it.id, @columns, default_sort: "sent_at")
+
+  <data_table.Table
+    table={@table}
+    label="Unanswered referrals"
+    empty="Every referral has been answered."
+  >
+    view cell(referral, field) {
+      match field {
+        "sent_at" => {
+          <span>
+            <RelativeTime at={referral.sent_at} is_past={true}/>
+            if referral.is_overdue { " " <span class="badge warning">"Overdue"</span> }
+          </span>
+        }
+        else => "{@table.cell_text(referral, field)}"
+      }
+    }
+  </data_table.Table>
+  if @table.page_count > 1 { <data_table.Footer table={@table}/> }
 }
 
 view Applicant(account: Account) {

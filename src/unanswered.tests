@@ -1,0 +1,30 @@
+import test_tabs { css }
+import server/scenarios { wait }
+import ./account { signed_in }
+import ./directory { trader }
+import ./main { play }
+import ./progress { move_through }
+import ./sending { refer }
+
+with scenarios, test_tabs
+
+test "the chair sees just the unanswered referrals, and which have waited three days" {
+  play(() => {
+    ((ann, ann_id), (bo, bo_id)) = (trader("ann", "Plumber"), trader("bo", "Tiler"))
+    move_through(bo, refer(ann, bo_id, "Tiler", name: "Mr Quinn"), [:accepted])
+    move_through(bo, refer(ann, bo_id, "Tiler"), [:declined])
+    move_through(ann, refer(ann, bo_id, "Tiler"), [:withdrawn])
+    _ = refer(ann, bo_id, "Tiler")
+    wait(2m)
+    _ = refer(bo, ann_id, "Plumber")
+    wait(72h - 1m)
+
+    desk = signed_in("chair").open_tab("/chair")
+    expect desk.texts(css("tbody td:nth-child(-n+3)"))
+      == ["bo", "ann", "Tiler", "ann", "bo", "Plumber"]
+    expect desk.texts(css("tr:first-child .badge")) == ["Overdue"]
+      and desk.count(css("td .badge")) == 1
+    expect not desk.received_text().contains("Patel")
+    expect ann.send(Server.unanswered.list()) fails e and e.kind is :forbidden
+  })
+}
