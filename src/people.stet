@@ -10,6 +10,7 @@ import server/password_reset
 import ./account { UserName }
 import ./account_mail
 import ./business { Business }
+import ./notices
 import ./roles
 import ./roles { Role }
 import ./state { database, Person, Standing, State }
@@ -66,6 +67,7 @@ export mutation admit(staff: Staff, edit db: State, edit tx: Tx, id: Text, seen:
   }
 
   db.people.put(id, Person { ..person, standing: :admitted })
+  notices.add(edit tx, :admitted(id))
 }
 
 // They can still sign in, and so find out what was decided.

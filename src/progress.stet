@@ -4,6 +4,7 @@ import server/backend { Tx, User }
 import ./access
 import ./customer { Customer }
 import ./lifecycle { Status }
+import ./notices
 import ./state { Note, Referral, State }
 
 // What a decision depends on. The page sends back what it showed, so nobody accepts a job that the
@@ -33,6 +34,15 @@ export mutation move(
 
   db.record(edit tx, id, :moved(to))
   if note is some(text) { db.record(edit tx, id, :noted(text)) }
+  if mail_topic(to) is some(topic) { notices.add(edit tx, :about(id, topic)) }
+}
+
+// These are the moves that the other side would want a mail about.
+table mail_topic(to: Status) -> notices.Topic? {
+  :won       => :won
+  :declined  => :declined
+  :withdrawn => :withdrawn
+  else       => none
 }
 
 export mutation add_note(user: User, edit db: State, edit tx: Tx, id: Text, note: Note) {

@@ -77,3 +77,7 @@ pub fn wins_add_up(before: State, after: State) -> Bool {
     total: count => count,
   )
 }
+
+pub fn sends_no_reminder(before: State, after: State) -> Bool {
+  after.reminders.all_changes(before.reminders, (_, _, _) => false)
+}

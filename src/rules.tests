@@ -132,3 +132,9 @@ test "a won referral counts exactly once, and no other counts" {
   expect not is_allowed(with_referral(:lost), "bo", db => db.wins.put(("ann", "bo"), 1))
   expect not is_allowed(with_referral(:won), "bo", db => db.wins.remove(("ann", "bo")))
 }
+
+test "only the chair sends reminders" {
+  actor = each("ann", "bo", "chair")
+  expect is_allowed(with_referral(:unanswered), actor, db => db.reminders.put("1", Moment.epoch()))
+    == (actor == "chair")
+}

@@ -7,6 +7,7 @@ import ./access
 import ./access { Viewer }
 import ./business { Trade, trade_key }
 import ./customer { Customer }
+import ./notices
 import ./state { Referral, State }
 
 // Returns the new referral's id.
@@ -42,6 +43,7 @@ export mutation send(
   db.referrals.insert(id, referral)
   db.customers.insert(id, Private(id, details))
   db.record(edit tx, id, :moved(:unanswered))
+  notices.add(edit tx, :about(id, :sent))
   id
 }
 

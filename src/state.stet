@@ -50,6 +50,7 @@ pub type State {
   pub people: store.Table<Text, Person> = store.Table(),        // by account id
   pub businesses: store.Table<Text, Business> = store.Table(),  // by their owner's id
   pub referrals: store.Table<Text, Referral, store.InMemory, ReferralIndexes> = store.Table(),
+  pub reminders: store.Table<Text, Moment> = store.Table(),  // the latest one, by referral id
 
   // How many of a sender's referrals to a receiver have been won, by their ids in that order.
   pub wins: store.Table<(Text, Text), Size> = store.Table(),
@@ -127,6 +128,12 @@ pub State is saved_state.Stored {
       rules.only_pair_adds_history(before, after, tx.user_id),
     )
     proved require kept_history
+
+    kept_reminders = tx.keeps_rule(
+      "only the chair sends reminders",
+      tx.role >= Role.chair.rank() or rules.sends_no_reminder(before, after),
+    )
+    proved require kept_reminders
   }
 
   // This is proved too, and a new release tests it on the rows that it starts with.

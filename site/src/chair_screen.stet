@@ -43,6 +43,7 @@ view UnansweredTable(waiting: List<Waiting>) {
     data_table.column("sender", "From"),
     data_table.column("trade", "Trade"),
     data_table.column("sent_at", "Sent"),
+    data_table.column("reminding", "Reminder", sortable: false),
   ]
   live table = data_table.table(waiting, it => it.id, @columns, default_sort: "sent_at")
 
@@ -59,11 +60,28 @@ view UnansweredTable(waiting: List<Waiting>) {
             if referral.is_overdue { " " <span class="badge warning">"Overdue"</span> }
           </span>
         }
+        "reminding" => <RemindButton referral={referral}/>
         else => "{@table.cell_text(referral, field)}"
       }
     }
   </data_table.Table>
   if @table.page_count > 1 { <data_table.Footer table={@table}/> }
+}
+
+view RemindButton(referral: Waiting) {
+  match referral.reminding {
+    :possible => {
+      <button
+        class="small"
+        aria-label="Remind {referral.receiver}"
+        on.click={await Server.unanswered.remind(referral.id)}
+      >
+        "Remind by email"
+      </button>
+    }
+    :too_soon => <span class="muted">"Reminded in the last day"</span>
+    :receiver_left => <span class="muted">"They've left the circle"</span>
+  }
 }
 
 view Applicant(account: Account) {

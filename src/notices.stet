@@ -1,0 +1,98 @@
+// The mail that brings people back to the book. A business often shares its inbox, so a mail names
+// only the other member, and leaves the customer behind a link.
+import error
+import json { Json }
+import smtp
+import server/jobs
+import server/mail
+import server/saved_state { Tx }
+import ./access
+import ./mail_settings
+import ./state { database, State }
+
+pub type Topic = sent | reminder | withdrawn | declined | won
+pub Topic is Json { is_saved = true }
+
+pub type Notice = admitted(person_id: Text) | about(referral_id: Text, topic: Topic)
+pub Notice is Json { is_saved = true }
+
+data Notices {}
+
+Notices is jobs.Queue {
+  name = "notices"
+  Value = Notice
+}
+
+// The notice is saved with the change that causes it, and is tried until it has been sent.
+pub fn add(edit tx: Tx, notice: Notice) { Notices {}.add(edit tx, copy tx.user_id, notice) }
+
+// This runs until the server stops. `account_mail.send_links` logs what's wrong with the settings.
+pub fn send_all() {
+  (mailer, site_url) = (mail_settings.mailer(), mail_settings.site_url()) catch _ { return }
+  Notices {}.run_calls(database, :one_peer, job => {
+    if compose(database.state(), job.value, site_url) is some(letter) {
+      post(mailer, letter, job.idempotency_key)
+    }
+  })
+}
+
+data Letter { recipient_id: Text, subject: Text, text: Text }
+
+// Returns none if there's no longer anything to say.
+fn compose(db: State, notice: Notice, site_url: Href) -> Letter? {
+  claim never uses access.unlock
+
+  match notice {
+    :admitted(person_id) => Letter {
+      recipient_id: person_id,
+      subject: "Welcome to the circle",
+      text: "The chair has admitted you, so you can now give and receive referrals.\n\n{site_url}\n",
+    }
+    :about(id, topic) => about_referral(db, id, topic, link: "{site_url}/referrals/{id}")
+  }
+}
+
+fn about_referral(db: State, id: Str, topic: Topic, link: Href) -> Letter? {
+  referral = try db.referrals.get(id)
+  if topic is :sent | :reminder and referral.status is not :unanswered { return none }
+
+  sender = (try db.people.get(referral.sender_id)).name
+  receiver = (try db.people.get(referral.receiver_id)).name
+  sentence = match topic {
+    :sent => "{sender} has referred a customer to you. Please accept or decline."
+    :reminder => "The chair asks you to accept or decline the referral from {sender}."
+    :withdrawn => "{sender} has withdrawn a referral, so please don't contact that customer."
+    :declined => "{receiver} can't take on your referral. You can pass it to someone else."
+    :won => "{receiver} has confirmed that your referral became paid work. You have the credit."
+  }
+
+  Letter {
+    recipient_id: if topic is :declined | :won { referral.sender_id } else { referral.receiver_id },
+    subject: subject_of(topic),
+    text: "{sentence}\n\n{link}\n",
+  }
+}
+
+table subject_of(topic: Topic) -> Str {
+  :sent      => "You have a new referral"
+  :reminder  => "A referral is waiting for your answer"
+  :withdrawn => "A referral has been withdrawn"
+  :declined  => "Your referral was declined"
+  :won       => "Your referral became paid work"
+}
+
+fn post(mailer: mail_settings.Mailer, letter: Letter, key: Str) {
+  account = database.members().get(letter.recipient_id) else return
+  if account.disabled { return }
+
+  address = smtp.Address.parse_international(account.name)
+    else fail jobs.give_up(error.other("bad address"))
+  message = smtp.Mail {
+    sender: smtp.Mailbox { name: "Referral Book", address: mailer.sender },
+    to: [smtp.Mailbox { name: "", address }],
+    subject: letter.subject,
+    text: letter.text,
+  }
+
+  with mail.Transport = mailer.relay { jobs.require_sent(mail.try_send(key, message)) }
+}
