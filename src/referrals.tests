@@ -91,7 +91,10 @@ test "the book lists a member's own referrals, newest first" {
   play(() => {
     ((ann, ann_id), (bo, bo_id), (cy, _)) =
       (trader("ann", "Plumber"), trader("bo", "Tiler"), trader("cy", "Roofer"))
-    expect ann.open_tab("/referrals").is_visible("You haven't given or received any yet.")
+    at_first = ann.open_tab("/referrals")
+    expect at_first.is_visible("You haven't given or received any yet.")
+    at_first.close()  // An open tab would make the waits slow.
+
     move_through(bo, refer(ann, bo_id, "Tiler"), [:accepted, :won])
     wait(24h)
     _ = (refer(cy, ann_id, "Plumber", name: "Mr Quinn"), refer(cy, bo_id, "Tiler", name: "Dr Ray"))
