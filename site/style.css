@@ -24,6 +24,7 @@
 .welcome ol { display: grid; gap: 0.5rem; color: var(--muted-foreground); font-size: 1.05rem }
 .wordmark { display: flex; align-items: center; gap: 0.5rem; color: var(--primary-text); font-size: 1.2rem; font-weight: 600 }
 .sign-in { width: 100%; max-width: 24rem; margin-inline: auto }
+.sign-in button { width: 100% }
 .signed-out { visibility: hidden }
 .sign-in-again { width: 26rem; border: 0; background: none; box-shadow: none }
 .sign-in-again[open] { display: grid; gap: 1rem }
@@ -39,14 +40,15 @@ fieldset[name=code] { display: contents }
 /* Parts that several screens have */
 .cards { display: grid; grid-template-columns: repeat(auto-fill, minmax(min(18rem, 100%), 1fr)); gap: 1rem; padding: 0; list-style: none }
 .cards > .card { display: flex; flex-direction: column; gap: 0.75rem; margin: 0; overflow-wrap: anywhere }
+:is(.cards, .queue, .timeline, .next-step, .sections) :is(p, h2, h3) { margin: 0 }
 .cards footer { margin-block-start: auto }
 .who { display: flex; align-items: center; gap: 0.75rem; min-width: 0 }
 .who small { display: block; color: var(--muted-foreground) }
 .contact { display: inline-flex; align-items: center; gap: 0.4rem; width: fit-content; text-decoration: none }
 .trades { --gap: 0.35rem }
-.form-width { width: 100%; max-width: 42rem }
+.form-width { width: 100%; max-width: 32rem }
 .trades-field { display: grid; gap: 0.35rem }
-.member-search { width: 16rem }
+main form > footer { padding-block-start: 0; border: 0 }
 .field-pair { --column-width: 11rem; --gap: 1rem }
 
 /* One referral */
@@ -62,6 +64,7 @@ fieldset[name=code] { display: contents }
   background: color-mix(in oklab, var(--primary) 9%, var(--background));
 }
 .next-step > p { font-weight: 500 }
+.next-step :is(button, .button):not(.primary) { background: var(--card); box-shadow: inset 0 0 0 1px var(--input) }
 .next-step > .row:empty { display: none }
 .timeline { display: grid; gap: 0; padding: 0 0.3rem; list-style: none }
 .timeline li {
@@ -99,7 +102,7 @@ fieldset[name=code] { display: contents }
   overflow-wrap: anywhere;
 }
 .suggestion:has(:checked) { border-color: var(--primary-text); box-shadow: 0 0 0 1px var(--primary-text) }
-.suggestion .about { grid-column: 2 / -1 }
+.suggestion .about { grid-column: 2 / -1; color: var(--muted-foreground) }
 
 /* Balances */
 .seesaws { margin: 0; padding: 0; list-style: none }
@@ -123,10 +126,17 @@ fieldset[name=code] { display: contents }
 .from-them .bar { background: var(--owing) }
 @media (width < 60rem) {
   .seesaw { grid-template: "who debt" "them you" / 1fr 1fr }
+  .seesaw.legend { grid-template: "them you" / 1fr 1fr }
 }
 
 /* The first screen */
-.sections { gap: 2rem }
+.overview { display: grid; gap: 2rem 2.5rem; align-items: start; margin-block-start: 2.25rem }
+@media (width >= 64rem) {
+  .overview { grid-template-columns: 3fr 2fr }
+}
+.sections { gap: 2rem; min-width: 0 }
+.sections ul { margin: 0 }
+#news small { white-space: normal }
 .sections > section { display: grid; grid-template-columns: minmax(0, 1fr); gap: 0.75rem }
 .sections header { display: flex; align-items: baseline; justify-content: space-between }
 .queue { display: grid; grid-template-columns: minmax(0, 1fr); gap: 0.6rem; padding: 0; list-style: none }

@@ -55,6 +55,7 @@ pub view Shell(children: view()) in Layout {
 view Navigation(me: Me) {
   <nav>
     <NavLink section=""><Icon name={icons.house}/>"Home"</NavLink>
+    <NavLink section="refer"><Icon name={icons.send}/>"Refer"</NavLink>
     <NavLink section="referrals"><Icon name={icons.book_open}/>"Referrals"</NavLink>
     <NavLink section="balances"><Icon name={icons.scale}/>"Balances"</NavLink>
     <NavLink section="members"><Icon name={icons.store}/>"Members"</NavLink>

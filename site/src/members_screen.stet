@@ -18,7 +18,6 @@ view MembersScreen(edit search: Text = "") at "/members" in Shell {
     </hgroup>
     <input
       type="search"
-      class="member-search"
       aria-label="Search members"
       placeholder="Name or trade"
       value={edit @search}

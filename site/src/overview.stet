@@ -19,8 +19,8 @@ pub view MemberHome(name: Text, overview: Overview, is_listed: Bool) {
     </div>
   }
   <Totals balances={overview.balances}/>
-  <div class="columns">
-    <div class="wide stack sections">
+  <div class="overview">
+    <div class="stack sections">
       <Queue
         id="to-answer"
         title="Waiting for your answer"
@@ -49,8 +49,8 @@ pub view MemberHome(name: Text, overview: Overview, is_listed: Bool) {
 
 view Totals(balances: List<Balance>) {
   <dl class="stats">
-    <div><dt>"Jobs that you found for others"</dt><dd>"{balances.sum(it => it.given)}"</dd></div>
-    <div><dt>"Jobs that they found for you"</dt><dd>"{balances.sum(it => it.received)}"</dd></div>
+    <div><dt>"Paid jobs given"</dt><dd>"{balances.sum(it => it.given)}"</dd></div>
+    <div><dt>"Paid jobs received"</dt><dd>"{balances.sum(it => it.received)}"</dd></div>
     <div><dt>"You owe"</dt><dd>"{balances.sum(it => max(it.debt, 0))}"</dd></div>
     <div><dt>"You're owed"</dt><dd>"{balances.sum(it => max(-it.debt, 0))}"</dd></div>
   </dl>

@@ -21,7 +21,7 @@ pub view StatusBadge(status: Status) {
   <span
     class="badge"
     class.warning={status is :unanswered}
-    class.hue-2={status is :accepted}
+    class.hue-1={status is :accepted}
     class.success={status is :won}
   >
     {status_label(status)}
