@@ -1,6 +1,6 @@
 import test_tabs { css }
 import server/scenarios { wait }
-import ./account { signed_in }
+import ./account { joined, signed_in }
 import ./directory { trader }
 import ./main { play }
 import ./progress { move_through }
@@ -26,5 +26,10 @@ test "the chair sees just the unanswered referrals, and which have waited three 
       and desk.count(css("td .badge")) == 1
     expect not desk.received_text().contains("Patel")
     expect ann.send(Server.unanswered.list()) fails e and e.kind is :forbidden
+
+    _ = (joined("cy"), joined("di"))
+    desk.visit("/")
+    expect desk.texts(css("#desk-notice p"))
+      == ["2 people are waiting to join. 1 referral is overdue for an answer."]
   })
 }

@@ -112,3 +112,25 @@ view Applicant(account: Account) {
     </footer>
   </li>
 }
+
+// This goes on the chair's first screen, so that nobody is left waiting unnoticed.
+pub view DeskNotice() {
+  live accounts = Server.people.list()
+  live waiting = Server.unanswered.list()
+  live applicants = @accounts?.count(it => it.standing is :applied) else 0
+  live overdue = @waiting?.count(it => it.is_overdue) else 0
+
+  if @applicants + @overdue > 0 {
+    <div class="next-step" id="desk-notice">
+      <p>
+        if @applicants > 0 {
+          "{@applicants.with_noun("person is", "people are")} waiting to join. "
+        }
+        if @overdue > 0 {
+          "{@overdue.with_noun("referral is", "referrals are")} overdue for an answer."
+        }
+      </p>
+      <a class="button" href="/chair">"Go to the chair's desk"</a>
+    </div>
+  }
+}

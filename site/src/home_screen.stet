@@ -13,7 +13,7 @@ view HomeScreen() at "/" in Shell {
   live overview = await Server.home.overview()
 
   if @overview is some(overview) {
-    <MemberHome name={@me.name} overview={overview} is_listed={@my_business is not none}/>
+    <MemberHome me={@me} overview={overview} is_listed={@my_business is not none}/>
   } else if @me.standing is :applied {
     <Application saved={@my_business}/>
   } else if @me.standing is :turned_down {

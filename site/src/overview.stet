@@ -1,15 +1,17 @@
 // A member's first screen: what's waiting for them, whom they owe, and what has just happened.
 import icons { Icon }
 import widgets/relative_time { RelativeTime }
+import ../../src/account { Me }
 import ../../src/balances { Balance }
 import ../../src/home { News, Overview }
 import ../../src/referrals { Summary }
+import ./chair_screen { DeskNotice }
 import ./history { deed }
 import ./parts { DebtBadge, StatusBadge }
 
-pub view MemberHome(name: Text, overview: Overview, is_listed: Bool) {
+pub view MemberHome(me: Me, overview: Overview, is_listed: Bool) {
   <header>
-    <h1>"Hello, {name}"</h1>
+    <h1>"Hello, {me.name}"</h1>
     <a class="button primary" href="/refer"><Icon name={icons.send}/>"Refer a customer"</a>
   </header>
   if not is_listed {
@@ -18,6 +20,7 @@ pub view MemberHome(name: Text, overview: Overview, is_listed: Bool) {
       <a class="button" href="/account">"List your business"</a>
     </div>
   }
+  if me.is_chair { <DeskNotice/> }
   <Totals balances={overview.balances}/>
   <div class="overview">
     <div class="stack sections">
