@@ -1,5 +1,6 @@
 import calls { Edit, Seen }
 import server/access_test
+import server/request_search
 import server/scenarios { TestClient, anonymous }
 import server/two_worlds
 import ./account { joined, signed_in }
@@ -80,7 +81,13 @@ test "nobody but the sender and the receiver can tell what a note says" with sce
   })
 }
 
-// The test keeps two pairs of members apart, and calls this for each. To it, a pair is a
+// This sends thousands of generated calls, and fails if one panics or breaks a rule.
+test "no call is missing a refusal" (seed: request_search.Seed) with scenarios {
+  set_time_limit(5m)
+  request_search.run(play, seed, set_up_users)
+}
+
+// The first test keeps two pairs of members apart, and calls this for each. To it, a pair is a
 // "customer".
 fn set_up_users(name: Str) -> access_test.Customer {
   ((sender, _), (receiver, receiver_id)) =
