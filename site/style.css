@@ -137,6 +137,7 @@ main form > footer { padding-block-start: 0; border: 0 }
 .sections { gap: 2rem; min-width: 0 }
 .sections ul { margin: 0 }
 #news small { white-space: normal }
+#news time { white-space: nowrap }
 .sections > section { display: grid; grid-template-columns: minmax(0, 1fr); gap: 0.75rem }
 .sections header { display: flex; align-items: baseline; justify-content: space-between }
 .queue { display: grid; grid-template-columns: minmax(0, 1fr); gap: 0.6rem; padding: 0; list-style: none }

@@ -11,6 +11,7 @@ pub data Summary {
   key id: Text,
   side: Side,
   partner: Text,
+  has_partner_left: Bool,
   trade: Text,
   status: Status,
   sent_at: Moment,
@@ -61,6 +62,7 @@ fn summarize(db: State, viewer: Viewer, id: Str) -> Summary {
     id,
     side,
     partner: access.name_of(db, viewer, partner_id),
+    has_partner_left: not db.is_member(partner_id),
     trade: referral.trade,
     status: referral.status,
     sent_at: referral.sent_at,

@@ -1,10 +1,12 @@
 // The screens that show referrals, with a tab for each side.
+import calls { Seen }
 import test_tabs { css }
 import server/scenarios { becomes_true, wait }
 import ./account { signed_in }
 import ./balances
 import ./directory { trader }
 import ./main { play }
+import ./people
 import ./progress { move_through }
 import ./sending { refer }
 
@@ -110,5 +112,19 @@ test "the book lists a member's own referrals, newest first" {
     ]
     tab.click("Mr Quinn")
     expect tab.is_visible("Can you take this on? cy is waiting to hear.")
+  })
+}
+
+test "a sender is told if the receiver of an open referral has left" {
+  play(() => {
+    ((ann, _), (bo, bo_id)) = (trader("ann", "Plumber"), trader("bo", "Tiler"))
+    id = refer(ann, bo_id, "Tiler")
+    if each(false, true) { move_through(bo, id, [:accepted]) }
+    signed_in("chair").send(Server.people.remove(bo_id, Seen.of(:admitted)))
+
+    tab = ann.open_tab("/referrals/{id}")
+    expect tab.has_text(css(".next-step"), "bo has left the circle.")
+    for label in ["Withdraw", "Withdraw it"] { tab.click(label) }
+    expect tab.is_visible("Refer to someone else")
   })
 }

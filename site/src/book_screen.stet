@@ -20,7 +20,7 @@ data Line {
 Line is fields.Fields
 
 fn Line.new(summary: Summary) -> Line {
-  Summary { id, side, partner, trade, sent_at, status, customer } = summary
+  Summary { id, side, partner, trade, sent_at, status, customer, .. } = summary
   direction = if side is :sender { "Given" } else { "Received" }
   Line { id, customer: customer.name, direction, partner, trade, sent_at, status }
 }

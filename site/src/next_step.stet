@@ -33,7 +33,7 @@ pub view NextStep(summary: Summary, moves: List<Status>) {
   }
 
   <div class="next-step">
-    <p role="status">{situation(summary, may_withdraw: moves.has(:withdrawn))}</p>
+    <p role="status">{situation(summary)}</p>
     <div class="row">
       if moves.has(:accepted) {
         <button
@@ -84,7 +84,7 @@ pub view NextStep(summary: Summary, moves: List<Status>) {
   }
 }
 
-fn situation(summary: Summary, may_withdraw: Bool) -> Text {
+fn situation(summary: Summary) -> Text {
   partner = summary.partner
   match (summary.side, summary.status) {
     (:receiver, :unanswered) => "Can you take this on? {partner} is waiting to hear."
@@ -94,9 +94,9 @@ fn situation(summary: Summary, may_withdraw: Bool) -> Text {
       "This came to nothing. If the customer comes back, you can still record it."
     (:receiver, :declined) => "You declined this referral."
     (:receiver, :withdrawn) => "{partner} withdrew this, so please don't contact the customer."
+    (:sender, :unanswered | :accepted) if summary.has_partner_left =>
+      "{partner} has left the circle. Withdraw this to pass the customer to someone else."
     (:sender, :unanswered) => "{partner} hasn't answered yet."
-    (:sender, :accepted) if may_withdraw =>
-      "{partner} accepted this, but has since left the circle."
     (:sender, :accepted) => "{partner} has accepted, and will say whether it becomes paid work."
     (:sender, :won) => "This became paid work for {partner}, and you have the credit."
     (:sender, :lost) => "This didn't become paid work, so it doesn't count in your balance."
