@@ -1,3 +1,4 @@
+import tasks
 import test_tabs { css }
 import server/scenarios { TestClient, anonymous, becomes_true, checkpoint }
 import ./account { joined, mailed_code, signed_in }
@@ -67,6 +68,21 @@ test "a chair can remove another, who comes back as a member, but not themselves
 
     ann.send(Server.people.admit(id_of(ann, "chair"), Seen.of(:removed)))
     expect not signed_in("chair").send(Server.account.me()).is_chair
+  })
+}
+
+test "when two chairs remove each other at once, one of them is left" with scenarios {
+  play(() => {
+    simulate(only: [], () => {
+      ((ann, ann_id), first) = (invited("ann"), signed_in("chair"))
+      first.send(Server.people.set_role(ann_id, :chair))
+      both = [
+        ann.new_call(Server.people.remove(id_of(ann, "chair"), Seen.of(:admitted))),
+        first.new_call(Server.people.remove(ann_id, Seen.of(:admitted))),
+      ]
+      _ = tasks.map_index(2, i => both[i].send())
+      expect [ann, first].count(it => it.post_call(Server.people.list()).status() == 200) == 1
+    })
   })
 }
 
