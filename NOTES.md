@@ -36,3 +36,17 @@ The brief leaves these open. Each says what the app does today.
 ### Balances
 10. A won referral counts exactly once in its pair's balance, to its sender's credit. No other referral counts.
 11. The suggestions for a trade are all the other members in that trade, with the one whom you owe most first.
+
+## Other rules that a user would notice
+- Someone whom the chair invites is a member at once, without applying.
+- A business has from one to five trades. Trades that differ only in case, or in the spaces around them, are the same.
+- A member gets referrals only in the trades that they list, but can send them without listing a business.
+- A referral needs the customer's name, what they need, and a phone number or an email address. The page also has the sender tick that the customer agrees, which isn't saved.
+- The same customer and job can't be sent to the same member, in the same trade, while the first referral is still open.
+- The sender can correct the details until the referral is closed, and withdraw it until it's answered. They can also withdraw an accepted one whose receiver has been removed.
+- A lost referral can still be recorded as won, since a customer may come back.
+- Of two members who are owed the same, the one with fewer open referrals from you is suggested first, and after that they go by name.
+- The chair sees each unanswered referral's sender, receiver, trade and date. It's overdue after 72 hours, and can have one reminder in 24 hours.
+- A member who is removed can't sign in, and isn't listed, suggested or mailed. Their referrals and balances stay, and the chair can admit them again.
+- No chair can remove themselves or stand themselves down, so there's always one left.
+- The receiver is mailed when a referral is sent, withdrawn or chased, the sender when it's declined or won, and an applicant when they're admitted. Notes aren't mailed.
