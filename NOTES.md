@@ -21,7 +21,7 @@ The brief leaves these open. Each says what the app does today.
 | The chair | All that a member may. Also admit, turn down, invite and remove people, appoint other chairs, and see and chase unanswered referrals, without their customers |
 
 ### The circle
-1. Only the chair decides who is in the circle.
+1. Only the chair decides who is in the circle. Someone who isn't in it can't change a referral, its customer or its history, even one of their own.
 2. Only its owner describes a business.
 
 ### Referrals
@@ -29,7 +29,7 @@ The brief leaves these open. Each says what the app does today.
 4. A referral is sent by a member, in their own name, to another member, and starts out unanswered.
 5. A referral is never deleted, and its sender, receiver, trade and date never change.
 6. Only the receiver accepts or declines a referral, and only the receiver records its outcome.
-7. Only the sender withdraws a referral, or changes its customer's details.
+7. Only the sender withdraws a referral, or changes its customer's details. They can correct the details until it's closed, and withdraw it until it's answered. They can also withdraw an accepted one whose receiver has been removed.
 8. A referral has an outcome only after it was accepted. One that's won, declined or withdrawn stays so.
 9. Only the sender and the receiver add to a referral's history, and nobody rewrites it.
 
@@ -43,7 +43,6 @@ The brief leaves these open. Each says what the app does today.
 - A member gets referrals only in the trades that they list, but can send them without listing a business.
 - A referral needs the customer's name, what they need, and a phone number or an email address. The page also has the sender tick that the customer agrees, which isn't saved.
 - The same customer and job can't be sent to the same member, in the same trade, while the first referral is still open.
-- The sender can correct the details until the referral is closed, and withdraw it until it's answered. They can also withdraw an accepted one whose receiver has been removed.
 - A lost referral can still be recorded as won, since a customer may come back.
 - Of two members who are owed the same, the one with fewer open referrals from you is suggested first, and after that they go by name.
 - The chair sees each unanswered referral's sender, receiver, trade and date. It's overdue after 72 hours, and can have one reminder in 24 hours.

@@ -2,6 +2,8 @@
 // made. They share no helpers with the mutations, so one mistake can't get into both.
 import ./state { Referral, State }
 
+fn is_admitted(db: State, id: Str) -> Bool { db.people.get(id)?.standing == :admitted }
+
 // This is all that someone other than the chair may do to the list of people.
 pub fn only_applies_or_renames(before: State, after: State, actor: Str) -> Bool {
   after.people.all_changes(before.people, (id, old_person, new_person) => {
@@ -19,9 +21,17 @@ pub fn only_sends_as_self(before: State, after: State, actor: Str) -> Bool {
     sent.sender_id == actor
       and sent.receiver_id != actor
       and sent.status is :unanswered
-      and before.people.get(sent.sender_id)?.standing == :admitted
-      and before.people.get(sent.receiver_id)?.standing == :admitted
+      and is_admitted(before, sent.sender_id)
+      and is_admitted(before, sent.receiver_id)
   })
+}
+
+// Someone who has been removed is still named by their referrals, so being a party isn't enough.
+pub fn only_members_touch_referrals(before: State, after: State, actor: Str) -> Bool {
+  is_admitted(before, actor)
+    or (after.referrals.all_changes(before.referrals, (_, _, _) => false)
+      and after.customers.all_changes(before.customers, (_, _, _) => false)
+      and after.history.all_changes(before.history, (_, _, _) => false))
 }
 
 pub fn keeps_referrals(before: State, after: State) -> Bool {
@@ -38,6 +48,13 @@ pub fn only_sender_writes_customer(before: State, after: State, actor: Str) -> B
   })
 }
 
+pub fn keeps_closed_customers(before: State, after: State) -> Bool {
+  after.customers.all_changes(before.customers, (id, _, _) => {
+    was = before.referrals.get(id) else return true
+    was.status is :unanswered | :accepted
+  })
+}
+
 pub fn only_right_side_moves(before: State, after: State, actor: Str) -> Bool {
   after.referrals.all_changes(before.referrals, (_, old_referral, new_referral) => {
     (some(was), some(now)) = (old_referral, new_referral) else return true
@@ -51,7 +68,8 @@ pub fn moves_in_order(before: State, after: State) -> Bool {
     (some(was), some(now)) = (old_referral, new_referral) else return true
     now.status == was.status or match was.status {
       :unanswered => now.status is :accepted | :declined | :withdrawn
-      :accepted => now.status is :won | :lost | :withdrawn
+      :accepted if now.status is :withdrawn => not is_admitted(before, was.receiver_id)
+      :accepted => now.status is :won | :lost
       :lost => now.status is :won
       :won | :declined | :withdrawn => false
     }

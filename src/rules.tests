@@ -3,7 +3,7 @@
 import server/private_rows { Private }
 import server/saved_state
 import ./business { Business }
-import ./customer { Customer }
+import ./customer { Customer, CustomerName }
 import ./lifecycle { Status }
 import ./roles { Role }
 import ./state { Entry, Person, Standing }
@@ -80,11 +80,17 @@ test "a referral is never deleted, and only its status changes" {
   expect not is_allowed(before, actor, db => db.referrals.put("1", changed))
 }
 
-test "only the sender changes a customer's details" {
+fn customer_row(owner: Str, name: CustomerName) -> Private<Customer> {
+  Private(owner, Customer { name, phone: "555 0142", job: "Tiles" })
+}
+
+test "only the sender changes a customer's details, and only until the referral is closed" {
   (actor, owner) = (each("ann", "bo", "chair"), each("1", "2"))
-  row = Private(owner, Customer { name: "Mrs Patel", phone: "555 0142", job: "Tiles" })
-  expect is_allowed(with_referral(:unanswered), actor, db => db.customers.put("1", row))
-    == (actor == "ann" and owner == "1")
+  row = customer_row(owner, "Ms Patel")
+  for status in Status.all {
+    expect is_allowed(with_referral(status), actor, db => db.customers.put("1", row))
+      == (actor == "ann" and owner == "1" and status is :unanswered | :accepted)
+  }
 }
 
 fn may_move(actor: Str, from: Status, to: Status) -> Bool {
@@ -99,9 +105,36 @@ test "only the receiver answers or records an outcome, and only the sender withd
 }
 
 test "an outcome follows acceptance, and won, declined and withdrawn are final" {
-  expect not may_move("bo", :unanswered, :won) and not may_move("bo", :unanswered, :lost)
-  (actor, from) = (each("ann", "bo"), each(Status.won, :declined, :withdrawn))
-  for to in Status.all { expect may_move(actor, from, to) == (to == from) }
+  var allowed = List<Text>()
+  for from in Status.all {
+    for to in Status.all.filter(it => it != from) {
+      for actor in ["ann", "bo", "cy", "chair"] {
+        if may_move(actor, from, to) { allowed.push("{actor}: {from.name} to {to.name}") }
+      }
+    }
+  }
+
+  expect allowed == [
+    "bo: unanswered to accepted",
+    "bo: unanswered to declined",
+    "ann: unanswered to withdrawn",
+    "bo: accepted to won",
+    "bo: accepted to lost",
+    "bo: lost to won",
+  ]
+  for status in Status.all {
+    expect may_move("ann", status, status) and may_move("bo", status, status)
+  }
+}
+
+test "an accepted referral is withdrawn only once its receiver has been removed" {
+  (actor, from) = (each("ann", "cy", "chair"), each(Status.accepted, :lost, :declined))
+  for standing in [Standing.admitted, :removed] {
+    var before = with_referral(from)
+    set_standing(edit before, "bo", standing)
+    expect is_allowed(before, actor, db => db.referrals.put("1", referral("ann", "bo", :withdrawn)))
+      == (actor == "ann" and from is :accepted and standing is :removed)
+  }
 }
 
 test "only the pair add to a referral's history, and nobody rewrites it" {
@@ -119,6 +152,21 @@ test "only the pair add to a referral's history, and nobody rewrites it" {
 
   expect not is_allowed(before, actor, db => db.history.put(("1", "a"), row))
   expect not is_allowed(before, actor, db => db.history.remove(("1", "a")))
+}
+
+test "only someone who is still a member changes a referral, its customer or its history" {
+  for standing in Standing.all {
+    var before = with_referral(:unanswered)
+    for id in ["ann", "bo"] { set_standing(edit before, id, standing) }
+    note = Private("1", Entry { author_id: "bo", at: Moment.epoch(), event: :noted("Hello") })
+    verdicts = [
+      is_allowed(before, "bo", db => db.referrals.put("1", referral("ann", "bo", :accepted))),
+      is_allowed(before, "ann", db => db.referrals.put("1", referral("ann", "bo", :withdrawn))),
+      is_allowed(before, "ann", db => db.customers.put("1", customer_row("1", "Ms Patel"))),
+      is_allowed(before, "bo", db => db.history.put(("1", "a"), note)),
+    ]
+    expect verdicts.all(it => it == (standing is :admitted))
+  }
 }
 
 test "a won referral counts exactly once, and no other counts" {

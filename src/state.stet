@@ -99,6 +99,12 @@ pub State is saved_state.Stored {
     )
     proved require kept_sending
 
+    kept_membership = tx.keeps_rule(
+      "only a member changes a referral, its customer or its history",
+      rules.only_members_touch_referrals(before, after, tx.user_id),
+    )
+    proved require kept_membership
+
     kept_record = tx.keeps_rule(
       "a referral is never deleted, and only its status changes",
       rules.keeps_referrals(before, after),
@@ -111,6 +117,12 @@ pub State is saved_state.Stored {
     )
     proved require kept_customers
 
+    kept_closed = tx.keeps_rule(
+      "a closed referral's customer never changes",
+      rules.keeps_closed_customers(before, after),
+    )
+    proved require kept_closed
+
     kept_sides = tx.keeps_rule(
       "only the receiver answers or records an outcome, and only the sender withdraws",
       rules.only_right_side_moves(before, after, tx.user_id),
@@ -118,7 +130,7 @@ pub State is saved_state.Stored {
     proved require kept_sides
 
     kept_order = tx.keeps_rule(
-      "an outcome follows acceptance, and won, declined and withdrawn are final",
+      "a referral moves in order, and isn't taken back from a member who accepted it",
       rules.moves_in_order(before, after),
     )
     proved require kept_order
