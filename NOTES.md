@@ -31,7 +31,7 @@ The brief leaves these open. Each says what the app does today.
 6. Only the receiver accepts or declines a referral, and only the receiver records its outcome.
 7. Only the sender withdraws a referral, or changes its customer's details. They can correct the details until it's closed, and withdraw it until it's answered. They can also withdraw an accepted one whose receiver has been removed.
 8. A referral has an outcome only after it was accepted. One that's won, declined or withdrawn stays so.
-9. Only the sender and the receiver add to a referral's history, and nobody rewrites it.
+9. Only the sender and the receiver add to a referral's history, each in their own name and with the real time, and nobody rewrites it. Each move and correction adds to it, and it has no move that wasn't made.
 
 ### Balances
 10. A won referral counts exactly once in its pair's balance, to its sender's credit. No other referral counts.

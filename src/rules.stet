@@ -1,5 +1,6 @@
 // The tests behind `State.rules`. Each compares the State before and after a change that `actor`
 // made. They share no helpers with the mutations, so one mistake can't get into both.
+import server/private_rows
 import ./state { Referral, State }
 
 fn is_admitted(db: State, id: Str) -> Bool { db.people.get(id)?.standing == :admitted }
@@ -83,6 +84,32 @@ pub fn only_pair_adds_history(before: State, after: State, actor: Str) -> Bool {
       and new_row?.owner == key.0
       and (actor == referral.sender_id or actor == referral.receiver_id)
   })
+}
+
+// This looks inside private rows, so main.stet lets only `State.rules` call it.
+pub fn entries_are_true(before: State, after: State, actor: Str, now: Moment) -> Bool {
+  after.history.all_changes(before.history, (key, _, new_row) => {
+    row = new_row else return true
+    entry = row.read(private_rows.read_as(key.0)) else return false
+    entry.author_id == actor and entry.at == now and match entry.event {
+      :moved(to) =>
+        after.referrals.get(key.0)?.status == to and before.referrals.get(key.0)?.status != to
+      :corrected => after.referrals.get(key.0)?.sender_id == actor
+      :noted(_) => true
+    }
+  })
+}
+
+pub fn records_changes(before: State, after: State) -> Bool {
+  after.referrals.all_changes(before.referrals, (id, _, _) => has_new_entry(before, after, id))
+    and after.customers.all_changes(
+      before.customers,
+      (id, _, _) => has_new_entry(before, after, id),
+    )
+}
+
+fn has_new_entry(before: State, after: State, id: Str) -> Bool {
+  after.history.count_under(id) > before.history.count_under(id)
 }
 
 pub fn wins_add_up(before: State, after: State) -> Bool {

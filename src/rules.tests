@@ -1,12 +1,13 @@
 // These tests break each rule on purpose. The mutations never do, so nothing else would notice if
-// one were weakened.
+// one were weakened. A bad change often breaks several, so each test names the rule that has to
+// refuse it.
 import server/private_rows { Private }
 import server/saved_state
 import ./business { Business }
 import ./customer { Customer, CustomerName }
 import ./lifecycle { Status }
 import ./roles { Role }
-import ./state { Entry, Person, Standing }
+import ./state { Entry, Event, Person, Standing }
 
 // Ann, Bo, Cy and the chair are members, and Di has applied.
 fn circle() -> State {
@@ -20,169 +21,233 @@ fn set_standing(edit db: State, id: Str, standing: Standing) {
   db.people.put(id, Person { name: "Someone", standing })
 }
 
-fn is_allowed(before: State, actor: Str, make_edit: fn(edit State)) -> Bool {
+// Returns the name of the first rule that the edit breaks, or none if it would be saved.
+fn broken_by(before: State, actor: Str, make_edit: fn(edit State)) -> Text? {
   role: Role = if actor == "chair" { :chair } else { :member }
   var after = copy before, tx = saved_state.fake_tx(actor, Moment.epoch(), role.rank())
   make_edit(edit after)
   saved_state.run_rules(before, after, edit tx)
-  tx.broken_rule is none
+  tx.broken_rule.map(it => Text(it.text()))
 }
 
+fn unless(is_allowed: Bool, rule: Str) -> Text? {
+  if is_allowed { none } else { Text(rule) }
+}
+
+// ## The circle
+
 test "only the chair decides who is in the circle" {
-  expect is_allowed(circle(), "ed", db => set_standing(edit db, "ed", :applied))
-  expect not is_allowed(circle(), "ed", db => set_standing(edit db, "ed", :admitted))
+  rule = "only the chair decides who is in the circle"
+  expect broken_by(circle(), "ed", db => set_standing(edit db, "ed", :applied)) is none
+  expect broken_by(circle(), "ed", db => set_standing(edit db, "ed", :admitted)) == rule
 
   actor = each("ann", "di", "chair")
-  is_chair = actor == "chair"
-  expect is_allowed(circle(), actor, db => set_standing(edit db, "di", :admitted)) == is_chair
-  expect is_allowed(circle(), actor, db => set_standing(edit db, "bo", :removed)) == is_chair
-  expect is_allowed(circle(), actor, db => db.people.remove("di")) == is_chair
+  expected = unless(actor == "chair", rule)
+  expect broken_by(circle(), actor, db => set_standing(edit db, "di", :admitted)) == expected
+  expect broken_by(circle(), actor, db => set_standing(edit db, "bo", :removed)) == expected
+  expect broken_by(circle(), actor, db => db.people.remove("di")) == expected
 }
 
 test "only its owner describes a business" {
   (actor, pipes) = (each("ann", "bo", "chair"), Business { name: "Pipes", trades: ["Plumber"] })
-  expect is_allowed(circle(), actor, db => db.businesses.put("ann", pipes)) == (actor == "ann")
+  expect broken_by(circle(), actor, db => db.businesses.put("ann", pipes))
+    == unless(actor == "ann", "only its owner describes a business")
 }
+
+// ## Referrals
 
 fn referral(sender_id: Str, receiver_id: Str, status: Status = :unanswered) -> Referral {
   Referral { sender_id, receiver_id, trade: "Tiler", sent_at: Moment.epoch(), status }
-}
-
-// Ann has sent Bo the referral "1".
-fn with_referral(status: Status) -> State {
-  var db = circle()
-  db.referrals.put("1", referral("ann", "bo", status))
-  if status is :won { db.wins.put(("ann", "bo"), 1) }
-  db
-}
-
-fn may_add(actor: Str, new: Referral) -> Bool {
-  is_allowed(circle(), actor, db => db.referrals.put("1", new))
-}
-
-test "a referral is sent by a member, in their own name, to another member" {
-  expect may_add("ann", referral("ann", "bo"))
-  expect not may_add(each("bo", "chair"), referral("ann", "bo"))
-  expect not may_add("ann", referral("ann", each("ann", "di", "nobody")))
-  expect not may_add("di", referral("di", "bo"))
-  expect not may_add("ann", referral("ann", "bo", :accepted))
-}
-
-test "a referral is never deleted, and only its status changes" {
-  (before, actor) = (with_referral(:unanswered), each("ann", "bo", "chair"))
-  expect not is_allowed(before, actor, db => db.referrals.remove("1"))
-  changed = each(
-    referral("ann", "cy"),
-    referral("cy", "bo"),
-    Referral { ..referral("ann", "bo"), trade: "Roofer" },
-    Referral { ..referral("ann", "bo"), sent_at: Moment.epoch() + 1h },
-  )
-  expect not is_allowed(before, actor, db => db.referrals.put("1", changed))
 }
 
 fn customer_row(owner: Str, name: CustomerName) -> Private<Customer> {
   Private(owner, Customer { name, phone: "555 0142", job: "Tiles" })
 }
 
-test "only the sender changes a customer's details, and only until the referral is closed" {
-  (actor, owner) = (each("ann", "bo", "chair"), each("1", "2"))
-  row = customer_row(owner, "Ms Patel")
-  for status in Status.all {
-    expect is_allowed(with_referral(status), actor, db => db.customers.put("1", row))
-      == (actor == "ann" and owner == "1" and status is :unanswered | :accepted)
+fn entry(author_id: Str, event: Event) -> Entry { Entry { author_id, at: Moment.epoch(), event } }
+
+// Ann has sent Bo the referral "1".
+fn with_referral(status: Status) -> State {
+  var db = circle()
+  db.referrals.put("1", referral("ann", "bo", status))
+  db.customers.put("1", customer_row("1", "Mrs Patel"))
+  if status is :won { db.wins.put(("ann", "bo"), 1) }
+  db
+}
+
+// Each of these makes a whole change to referral "1", and returns the rule that it breaks.
+
+fn sending(actor: Str, new: Referral) -> Text? {
+  broken_by(circle(), actor, db => {
+    db.referrals.put("1", new)
+    db.customers.put("1", customer_row("1", "Mrs Patel"))
+    db.history.put(("1", "a"), Private("1", entry(actor, :moved(new.status))))
+  })
+}
+
+fn moving(before: State, actor: Str, to: Status) -> Text? {
+  broken_by(before, actor, db => {
+    db.referrals.put("1", referral("ann", "bo", to))
+    db.wins = with_referral(to).wins
+    db.history.put(("1", "a"), Private("1", entry(actor, :moved(to))))
+  })
+}
+
+fn correcting(before: State, actor: Str, owner: Str = "1") -> Text? {
+  broken_by(before, actor, db => {
+    db.customers.put("1", customer_row(owner, "Ms Patel"))
+    db.history.put(("1", "a"), Private("1", entry(actor, :corrected)))
+  })
+}
+
+fn recording(before: State, actor: Str, new: Entry, owner: Str = "1") -> Text? {
+  broken_by(before, actor, db => db.history.put(("1", "a"), Private(owner, new)))
+}
+
+test "a referral is sent by a member, in their own name, to another member" {
+  rule = "a referral is sent by a member, in their own name, to another member"
+  expect sending("ann", referral("ann", "bo")) is none
+  expect sending(each("bo", "chair"), referral("ann", "bo")) == rule
+  expect sending("ann", referral("ann", each("ann", "di", "nobody"))) == rule
+  expect sending("di", referral("di", "bo")) == rule
+  expect sending("ann", referral("ann", "bo", :accepted)) == rule
+}
+
+test "only someone who is still a member changes a referral, its customer or its history" {
+  rule = "only a member changes a referral, its customer or its history"
+  for standing in Standing.all {
+    var before = with_referral(:unanswered)
+    for id in ["ann", "bo"] { set_standing(edit before, id, standing) }
+    expected = unless(standing is :admitted, rule)
+    expect moving(before, "bo", :accepted) == expected
+    expect moving(before, "ann", :withdrawn) == expected
+    expect correcting(before, "ann") == expected
+    expect recording(before, "bo", entry("bo", :noted("Hello"))) == expected
   }
 }
 
-fn may_move(actor: Str, from: Status, to: Status) -> Bool {
-  is_allowed(with_referral(from), actor, db => { db = with_referral(to) })
+test "a referral is never deleted, and only its status changes" {
+  rule = "a referral is never deleted, and only its status changes"
+  (before, actor) = (with_referral(:unanswered), each("ann", "bo", "chair"))
+  expect broken_by(before, actor, db => db.referrals.remove("1")) == rule
+  changed = each(
+    referral("ann", "cy"),
+    referral("cy", "bo"),
+    Referral { ..referral("ann", "bo"), trade: "Roofer" },
+    Referral { ..referral("ann", "bo"), sent_at: Moment.epoch() + 1h },
+  )
+  expect broken_by(before, actor, db => db.referrals.put("1", changed)) == rule
 }
+
+test "only the sender changes a customer's details, and only until the referral is closed" {
+  (actor, owner) = (each("ann", "bo", "chair"), each("1", "2"))
+  expect correcting(with_referral(:unanswered), actor, owner: owner)
+    == unless(actor == "ann" and owner == "1", "only the sender changes a customer's details")
+  for status in Status.all {
+    expect correcting(with_referral(status), "ann")
+      == unless(status is :unanswered | :accepted, "a closed referral's customer never changes")
+  }
+}
+
+const right_side = "only the receiver answers or records an outcome, and only the sender withdraws"
+const in_order = "a referral moves in order, and isn't taken back from a member who accepted it"
 
 test "only the receiver answers or records an outcome, and only the sender withdraws" {
   actor = each("ann", "bo", "cy", "chair")
-  expect may_move(actor, :unanswered, each(:accepted, :declined)) == (actor == "bo")
-  expect may_move(actor, :accepted, each(:won, :lost)) == (actor == "bo")
-  expect may_move(actor, :unanswered, :withdrawn) == (actor == "ann")
+  (unanswered, accepted) = (with_referral(:unanswered), with_referral(:accepted))
+  expect moving(unanswered, actor, each(:accepted, :declined)) == unless(actor == "bo", right_side)
+  expect moving(accepted, actor, each(:won, :lost)) == unless(actor == "bo", right_side)
+  expect moving(unanswered, actor, :withdrawn) == unless(actor == "ann", right_side)
 }
 
 test "an outcome follows acceptance, and won, declined and withdrawn are final" {
-  var allowed = List<Text>()
+  allowed: List<(Status, Status)> = [
+    (:unanswered, :accepted),
+    (:unanswered, :declined),
+    (:unanswered, :withdrawn),
+    (:accepted, :won),
+    (:accepted, :lost),
+    (:lost, :won),
+  ]
   for from in Status.all {
+    before = with_referral(from)
+    expect broken_by(before, "bo", db => { db = with_referral(from) }) is none
     for to in Status.all.filter(it => it != from) {
-      for actor in ["ann", "bo", "cy", "chair"] {
-        if may_move(actor, from, to) { allowed.push("{actor}: {from.name} to {to.name}") }
+      actor = if to is :withdrawn { "ann" } else { "bo" }
+      expect moving(before, actor, to) == unless(allowed.has((from, to)), in_order)
+      for other in ["ann", "bo", "cy", "chair"].filter(it => it != actor) {
+        expect moving(before, other, to) == right_side
       }
     }
-  }
-
-  expect allowed == [
-    "bo: unanswered to accepted",
-    "bo: unanswered to declined",
-    "ann: unanswered to withdrawn",
-    "bo: accepted to won",
-    "bo: accepted to lost",
-    "bo: lost to won",
-  ]
-  for status in Status.all {
-    expect may_move("ann", status, status) and may_move("bo", status, status)
   }
 }
 
 test "an accepted referral is withdrawn only once its receiver has been removed" {
-  (actor, from) = (each("ann", "cy", "chair"), each(Status.accepted, :lost, :declined))
-  for standing in [Standing.admitted, :removed] {
-    var before = with_referral(from)
-    set_standing(edit before, "bo", standing)
-    expect is_allowed(before, actor, db => db.referrals.put("1", referral("ann", "bo", :withdrawn)))
-      == (actor == "ann" and from is :accepted and standing is :removed)
-  }
+  (from, standing) = (each(Status.accepted, :lost, :declined), each(Standing.admitted, :removed))
+  var before = with_referral(from)
+  set_standing(edit before, "bo", standing)
+  expect moving(before, "ann", :withdrawn)
+    == unless(from is :accepted and standing is :removed, in_order)
+  expect moving(before, each("cy", "chair"), :withdrawn) == right_side
 }
+
+// ## Histories
 
 test "only the pair add to a referral's history, and nobody rewrites it" {
+  rule = "only the pair add to a referral's history, and nobody rewrites it"
   var before = with_referral(:accepted)
   (actor, owner) = (each("ann", "bo", "cy", "chair"), each("1", "2"))
-  row = Private(owner, Entry { author_id: actor, at: Moment.epoch(), event: :noted("Hello") })
-  expect is_allowed(before, actor, db => db.history.put(("1", "a"), row))
-    == (actor is "ann" | "bo" and owner == "1")
+  note = entry(actor, :noted("Hello"))
+  expect recording(before, actor, note, owner: owner)
+    == unless(actor is "ann" | "bo" and owner == "1", rule)
 
-  before.history.put(("1", "a"), Private("1", Entry {
-    author_id: actor,
-    at: Moment.epoch(),
-    event: :corrected,
-  }))
-
-  expect not is_allowed(before, actor, db => db.history.put(("1", "a"), row))
-  expect not is_allowed(before, actor, db => db.history.remove(("1", "a")))
+  before.history.put(("1", "a"), Private("1", entry(actor, :corrected)))
+  expect recording(before, actor, note, owner: owner) == rule
+  expect broken_by(before, actor, db => db.history.remove(("1", "a"))) == rule
 }
 
-test "only someone who is still a member changes a referral, its customer or its history" {
-  for standing in Standing.all {
-    var before = with_referral(:unanswered)
-    for id in ["ann", "bo"] { set_standing(edit before, id, standing) }
-    note = Private("1", Entry { author_id: "bo", at: Moment.epoch(), event: :noted("Hello") })
-    verdicts = [
-      is_allowed(before, "bo", db => db.referrals.put("1", referral("ann", "bo", :accepted))),
-      is_allowed(before, "ann", db => db.referrals.put("1", referral("ann", "bo", :withdrawn))),
-      is_allowed(before, "ann", db => db.customers.put("1", customer_row("1", "Ms Patel"))),
-      is_allowed(before, "bo", db => db.history.put(("1", "a"), note)),
-    ]
-    expect verdicts.all(it => it == (standing is :admitted))
+test "a history entry has its real author and time, and doesn't make up a move" {
+  rule = "a history entry has its real author and time, and doesn't make up a move"
+  before = with_referral(:accepted)
+  (actor, author) = (each("ann", "bo"), each("ann", "bo", "chair"))
+  expect recording(before, actor, entry(author, :noted("Hello"))) == unless(author == actor, rule)
+  for at in [Moment.epoch() - 1h, Moment.epoch() + 1h] {
+    expect recording(before, actor, Entry { ..entry(actor, :noted("Hello")), at }) == rule
   }
+
+  for to in Status.all {
+    expect recording(before, actor, entry(actor, :moved(to))) == rule
+  }
+
+  expect recording(before, "bo", entry("bo", :corrected)) == rule
 }
+
+test "each change to a referral or its customer adds to its history" {
+  rule = "each change to a referral or its customer adds to its history"
+  before = with_referral(:accepted)
+  expect broken_by(before, "bo", db => db.referrals.put("1", referral("ann", "bo", :lost))) == rule
+  expect broken_by(before, "ann", db => db.customers.put("1", customer_row("1", "Ms Patel")))
+    == rule
+}
+
+// ## Balances and reminders
 
 test "a won referral counts exactly once, and no other counts" {
+  rule = "a won referral counts exactly once, and no other counts"
   (pair, count) = (each(("ann", "bo"), ("bo", "ann")), each(0..=2))
-  is_saved = is_allowed(with_referral(:accepted), "bo", db => {
+  broken = broken_by(with_referral(:accepted), "bo", db => {
     db.referrals.put("1", referral("ann", "bo", :won))
+    db.history.put(("1", "a"), Private("1", entry("bo", :moved(:won))))
     db.wins.put((pair.0, pair.1), count)
   })
 
-  expect is_saved == (pair == ("ann", "bo") and count == 1)
-  expect not is_allowed(with_referral(:lost), "bo", db => db.wins.put(("ann", "bo"), 1))
-  expect not is_allowed(with_referral(:won), "bo", db => db.wins.remove(("ann", "bo")))
+  expect broken == unless(pair == ("ann", "bo") and count == 1, rule)
+  expect broken_by(with_referral(:lost), "bo", db => db.wins.put(("ann", "bo"), 1)) == rule
+  expect broken_by(with_referral(:won), "bo", db => db.wins.remove(("ann", "bo"))) == rule
 }
 
 test "only the chair sends reminders" {
   actor = each("ann", "bo", "chair")
-  expect is_allowed(with_referral(:unanswered), actor, db => db.reminders.put("1", Moment.epoch()))
-    == (actor == "chair")
+  expect broken_by(with_referral(:unanswered), actor, db => db.reminders.put("1", Moment.epoch()))
+    == unless(actor == "chair", "only the chair sends reminders")
 }

@@ -141,6 +141,18 @@ pub State is saved_state.Stored {
     )
     proved require kept_history
 
+    kept_truth = tx.keeps_rule(
+      "a history entry has its real author and time, and doesn't make up a move",
+      rules.entries_are_true(before, after, tx.user_id, tx.now),
+    )
+    proved require kept_truth
+
+    kept_recording = tx.keeps_rule(
+      "each change to a referral or its customer adds to its history",
+      rules.records_changes(before, after),
+    )
+    proved require kept_recording
+
     kept_reminders = tx.keeps_rule(
       "only the chair sends reminders",
       tx.role >= Role.chair.rank() or rules.sends_no_reminder(before, after),
