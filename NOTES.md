@@ -37,6 +37,10 @@ The brief leaves these open. Each says what the app does today.
 10. A won referral counts exactly once in its pair's balance, to its sender's credit. No other referral counts.
 11. The suggestions for a trade are all the other members in that trade, with the one whom you owe most first.
 
+### What's kept
+12. Each referral has its customer, and each customer and history entry has its referral.
+13. Nobody whom a referral, its history or a balance names is ever deleted. Anyone else is only deleted along with their account.
+
 ## Other rules that a user would notice
 - Someone whom the chair invites is a member at once, without applying.
 - A business has from one to five trades. Trades that differ only in case, or in the spaces around them, are the same.

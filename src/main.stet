@@ -19,7 +19,11 @@ import ./state { database }
 
 // Only access.unlock can look inside a customer or a note, apart from the rules, which show
 // nothing. This doesn't cover a copy that it returns.
-claim never uses private_rows.read_as except [access.unlock, state.State.rules]
+claim never uses private_rows.read_as except [
+  access.unlock,
+  state.State.rules,
+  state.State.invariants,
+]
 
 fn main() {
   system.private_file_modes()  // so that this machine's other users can't read what it saves

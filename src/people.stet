@@ -127,5 +127,11 @@ Invitation is backend.Change {
 // Removes someone who hasn't accepted, which ends their link and frees their address.
 export mutation cancel_invitation(staff: Staff, edit db: State, edit tx: Tx, id: Text) {
   members.withdraw_invitation(edit tx, id, members.as_staff(staff), database)
+  is_named = db.referrals.count_by(it => it.party, id) > 0
+    or db.wins.all().keys().any(pair => pair.0 == id or pair.1 == id)
+  if is_named {
+    panic("without signing in, nobody can send a referral, or list a trade to get one")
+  }
+
   db.people.remove(id)
 }

@@ -2,9 +2,12 @@ import tasks
 import test_tabs { css }
 import server/scenarios { TestClient, anonymous, becomes_true, checkpoint }
 import ./account { joined, mailed_code, signed_in }
+import ./directory { trader }
 import ./main { play }
 import ./people
+import ./referrals
 import ./reset
+import ./sending { refer }
 
 // Returns someone whom the chair has invited, and their account's id.
 pub fn invited(name: Str) -> (TestClient, Text) {
@@ -117,5 +120,29 @@ test "a canceled invitation no longer works" with scenarios, test_tabs {
     for label in ["Manage ann", "Cancel the invitation"] { desk.click(label) }
     expect desk.texts(css("td .badge")) == ["Chair"]
     expect anonymous().send(Server.reset.set_password(code, "a-password")) fails _
+  })
+}
+
+test "canceling an invitation can't delete anyone who has signed in" with scenarios {
+  play(() => {
+    ((ann, ann_id), (_, bo_id)) = (trader("ann", "Plumber"), trader("bo", "Tiler"))
+    (cy, chair, id) = (joined("cy"), signed_in("chair"), refer(ann, bo_id, "Tiler"))
+    chair.send(Server.people.remove(bo_id, Seen.of(:admitted)))
+    for person_id in [ann_id, bo_id, id_of(chair, "cy")] {
+      expect chair.post_call(Server.people.cancel_invitation(person_id)).status() == 409
+    }
+
+    expect ann.send(Server.referrals.one(id)).summary.partner == "bo"
+    expect cy.send(Server.account.me()).standing is :applied
+  })
+}
+
+test "someone whose invitation may still be canceled can't be sent a referral" with scenarios {
+  play(() => {
+    ((ann, _), chair) = (trader("ann", "Plumber"), signed_in("chair"))
+    chair.send(Server.people.invite("bo", "bo@example.com"))
+    bo_id = id_of(chair, "bo")
+    expect refer(ann, bo_id, each("Tiler", "")) fails e and e.kind is :invalid
+    chair.send(Server.people.cancel_invitation(bo_id))
   })
 }

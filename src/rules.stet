@@ -1,5 +1,6 @@
 // The tests behind `State.rules`. Each compares the State before and after a change that `actor`
 // made. They share no helpers with the mutations, so one mistake can't get into both.
+import server/members
 import server/private_rows
 import ./state { Referral, State }
 
@@ -9,6 +10,12 @@ fn is_admitted(db: State, id: Str) -> Bool { db.people.get(id)?.standing == :adm
 pub fn only_applies_or_renames(before: State, after: State, actor: Str) -> Bool {
   after.people.all_changes(before.people, (id, old_person, new_person) => {
     id == actor and new_person?.standing == (old_person?.standing else :applied)
+  })
+}
+
+pub fn keeps_people_with_accounts(before: State, after: State, accounts: members.Members) -> Bool {
+  after.people.all_changes(before.people, (id, _, new_person) => {
+    new_person is not none or accounts.get(id) is none
   })
 }
 
@@ -112,6 +119,14 @@ fn has_new_entry(before: State, after: State, id: Str) -> Bool {
   after.history.count_under(id) > before.history.count_under(id)
 }
 
+pub fn sends_no_reminder(before: State, after: State) -> Bool {
+  after.reminders.all_changes(before.reminders, (_, _, _) => false)
+}
+
+// ## Invariants
+// These are true of the rows themselves, whoever saved them. Those that `State.is_valid` rests on
+// are `inline`, so that its proof can see what they've tested.
+
 pub fn wins_add_up(before: State, after: State) -> Bool {
   after.referrals.totals_match(
     before.referrals,
@@ -123,6 +138,36 @@ pub fn wins_add_up(before: State, after: State) -> Bool {
   )
 }
 
-pub fn sends_no_reminder(before: State, after: State) -> Bool {
-  after.reminders.all_changes(before.reminders, (_, _, _) => false)
+pub inline fn referrals_have_customers(before: State, after: State) -> Bool {
+  after.referrals.all_changes(before.referrals, (id, old_referral, _) => {
+    old_referral is not none or after.customers.get(id)?.owner == id
+  })
+    and after.customers.all_changes(before.customers, (id, _, new_row) => {
+      new_row?.owner == id and after.referrals.has(id)
+    })
+}
+
+pub inline fn names_only_known_people(before: State, after: State) -> Bool {
+  State { people, referrals, wins, .. } = after
+  referrals.all_new_values(before.referrals, it => it.sender_id, id => people.has(id))
+    and referrals.all_new_values(before.referrals, it => it.receiver_id, id => people.has(id))
+    and wins.all_changes(before.wins, (pair, _, _) => people.has(pair.0) and people.has(pair.1))
+}
+
+pub inline fn keeps_named_people(before: State, after: State) -> Bool {
+  after.people.all_changes(before.people, (id, _, new_person) => {
+    if new_person is not none { return true }
+    after.referrals.count_by(it => it.party, id) == 0
+      and after.wins.all().keys().all(pair => pair.0 != id and pair.1 != id)
+  })
+}
+
+// This looks inside private rows, so main.stet lets only `State.invariants` call it.
+pub inline fn entries_belong_to_pair(before: State, after: State) -> Bool {
+  after.history.all_changes(before.history, (key, _, new_row) => {
+    row = new_row else return true
+    row.read(private_rows.read_as(key.0)) is some(entry)
+      and after.referrals.get(key.0) is some(referral)
+      and (entry.author_id == referral.sender_id or entry.author_id == referral.receiver_id)
+  })
 }

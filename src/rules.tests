@@ -1,13 +1,14 @@
 // These tests break each rule on purpose. The mutations never do, so nothing else would notice if
 // one were weakened. A bad change often breaks several, so each test names the rule that has to
 // refuse it.
+import server/password_reset
 import server/private_rows { Private }
 import server/saved_state
 import ./business { Business }
 import ./customer { Customer, CustomerName }
 import ./lifecycle { Status }
 import ./roles { Role }
-import ./state { Entry, Event, Person, Standing }
+import ./state { database, Entry, Event, Person, Standing }
 
 // Ann, Bo, Cy and the chair are members, and Di has applied.
 fn circle() -> State {
@@ -46,6 +47,23 @@ test "only the chair decides who is in the circle" {
   expect broken_by(circle(), actor, db => set_standing(edit db, "di", :admitted)) == expected
   expect broken_by(circle(), actor, db => set_standing(edit db, "bo", :removed)) == expected
   expect broken_by(circle(), actor, db => db.people.remove("di")) == expected
+}
+
+test "a person is only deleted along with their account" {
+  var before = circle(), tx = saved_state.fake_tx("chair", Moment.epoch(), Role.chair.rank())
+  invitee = password_reset.invite(edit tx, "ed@example.com", members.allowed_by_app(), database)
+  set_standing(edit before, invitee.id, :admitted)
+  var after = copy before
+  after.people.remove(invitee.id)
+
+  is_closed = each(true, false)
+  if is_closed {
+    members.withdraw_invitation(edit tx, invitee.id, members.allowed_by_app(), database)
+  }
+
+  saved_state.run_rules(before, after, edit tx)
+  expect tx.broken_rule.map(it => Text(it.text()))
+    == unless(is_closed, "a person is only deleted along with their account")
 }
 
 test "only its owner describes a business" {
@@ -250,4 +268,70 @@ test "only the chair sends reminders" {
   actor = each("ann", "bo", "chair")
   expect broken_by(with_referral(:unanswered), actor, db => db.reminders.put("1", Moment.epoch()))
     == unless(actor == "chair", "only the chair sends reminders")
+}
+
+// ## What rows refer to
+
+// A new release tests the rows that it starts with in this way, so they can be anything.
+fn broken_at_start(make_edit: fn(edit State)) -> List<Text> {
+  var rows = with_referral(:won)
+  rows.history.put(("1", "a"), Private("1", entry("bo", :moved(:won))))
+  make_edit(edit rows)
+
+  var broken = List<Text>()
+  if not referrals_have_customers(State {}, rows) { broken.push("customers") }
+  if not names_only_known_people(State {}, rows) { broken.push("people") }
+  if not entries_belong_to_pair(State {}, rows) { broken.push("history") }
+  broken
+}
+
+test "rows that refer to something that's missing are noticed at a start" {
+  expect broken_at_start(_ => {}).is_empty()
+  expect broken_at_start(db => db.referrals.put("2", referral("ann", "bo"))) == ["customers"]
+  expect broken_at_start(db => db.customers.put("1", customer_row("2", "Mr Quinn")))
+    == ["customers"]
+  expect broken_at_start(db => db.customers.put("2", customer_row("2", "Mr Quinn")))
+    == ["customers"]
+
+  for (first, second) in [("ann", "nobody"), ("nobody", "bo")] {
+    expect broken_at_start(db => db.wins.put((first, second), 1)) == ["people"]
+    broken = broken_at_start(db => {
+      db.referrals.put("2", referral(first, second))
+      db.customers.put("2", customer_row("2", "Mr Quinn"))
+    })
+
+    expect broken == ["people"]
+  }
+
+  for (id, owner, author) in [("1", "1", "cy"), ("1", "2", "bo"), ("2", "2", "bo")] {
+    row = Private(owner, entry(author, :corrected))
+    expect broken_at_start(db => db.history.put((id, "b"), row)) == ["history"]
+  }
+}
+
+test "a referral isn't saved without its customer, who is never deleted" {
+  broken = broken_by(circle(), "ann", db => {
+    db.referrals.put("1", referral("ann", "bo"))
+    db.history.put(("1", "a"), Private("1", entry("ann", :moved(:unanswered))))
+  })
+
+  expect broken == "each referral has its customer, and each customer their referral"
+  expect broken_by(
+    with_referral(:unanswered),
+    each("ann", "bo", "chair"),
+    db => db.customers.remove("1"),
+  ) == "only the sender changes a customer's details"
+}
+
+test "not even the chair can delete someone whom a referral or a count names" {
+  rule = "nobody whom a referral or a count names is deleted"
+  id = each("ann", "bo", "cy")
+  for status in Status.all {
+    expect broken_by(with_referral(status), "chair", db => db.people.remove(id))
+      == unless(id == "cy", rule)
+  }
+
+  var counted = circle()
+  counted.wins.put(("ann", "bo"), 0)
+  expect broken_by(counted, "chair", db => db.people.remove(id)) == unless(id == "cy", rule)
 }

@@ -87,6 +87,12 @@ pub State is saved_state.Stored {
     )
     proved require kept_admissions
 
+    // A proof can't see into the library's accounts, so this one is only checked as it runs.
+    tx.guard_rule(
+      "a person is only deleted along with their account",
+      rules.keeps_people_with_accounts(before, after, tx.members),
+    )
+
     kept_businesses = tx.keeps_rule(
       "only its owner describes a business",
       rules.only_describes_own_business(before, after, tx.user_id),
@@ -158,6 +164,12 @@ pub State is saved_state.Stored {
       tx.role >= Role.chair.rank() or rules.sends_no_reminder(before, after),
     )
     proved require kept_reminders
+
+    // A win copies its ids from a saved referral, so this invariant's proof rests on a valid State.
+    are_known = rules.names_only_known_people(before, after)
+    if not tx.skips_proof {
+      proved require if before.is_valid() { are_known }
+    }
   }
 
   // This is proved too, and a new release tests it on the rows that it starts with.
@@ -167,8 +179,75 @@ pub State is saved_state.Stored {
       rules.wins_add_up(before, after),
     )
     proved require kept_wins
+
+    kept_pairing = checks.keeps_rule(
+      "each referral has its customer, and each customer their referral",
+      rules.referrals_have_customers(before, after),
+    )
+    proved require kept_pairing
+
+    // Its proof is at the end of `rules`.
+    checks.guard_rule(
+      "a referral or a count only names people who exist",
+      rules.names_only_known_people(before, after),
+    )
+
+    kept_people = checks.keeps_rule(
+      "nobody whom a referral or a count names is deleted",
+      rules.keeps_named_people(before, after),
+    )
+    proved require kept_people
+
+    kept_authors = checks.keeps_rule(
+      "each history entry is by one of its referral's pair",
+      rules.entries_belong_to_pair(before, after),
+    )
+    proved require kept_authors
+
+    // So the State is always valid. Its three parts are easier to prove one at a time.
+    proved require if before.is_valid() and checks.have_passed() { after.has_whole_referrals() }
+    proved require if before.is_valid() and checks.have_passed() { after.has_whole_counts() }
+    proved require if before.is_valid() and checks.have_passed() { after.has_whole_history() }
   }
 }
+
+// What the invariants add up to: no row refers to one that's missing.
+pub spec fn State.is_valid(self) -> Bool {
+  @has_whole_referrals() and @has_whole_counts() and @has_whole_history()
+}
+
+spec fn State.has_whole_referrals(self) -> Bool {
+  every id: Text {
+    if @referrals.row(id) is some(referral) {
+      @customers.row(id)?.owner == id
+        and @people.row(referral.sender_id) is not none
+        and @people.row(referral.receiver_id) is not none
+    }
+  }
+}
+
+spec fn State.has_whole_counts(self) -> Bool {
+  every pair: (Text, Text) {
+    if @wins.row(pair) is not none {
+      @people.row(pair.0) is not none and @people.row(pair.1) is not none
+    }
+  }
+}
+
+spec fn State.has_whole_history(self) -> Bool {
+  every key: (Text, Text) {
+    if @history.row(key) is some(row) {
+      row.read(private_rows.read_as(key.0)) is some(entry) and @is_party(entry.author_id, key.0)
+    }
+  }
+}
+
+pub spec fn State.is_party(self, person_id: Text, referral_id: Text) -> Bool {
+  @referrals.row(referral_id) is some(referral)
+    and (referral.sender_id == person_id or referral.receiver_id == person_id)
+}
+
+pub proof fn new_state_is_valid() { claim State {}.is_valid() }
 
 pub fn State.is_member(self, id: Str) -> Bool { @people.get(id)?.standing == :admitted }
 
