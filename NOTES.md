@@ -36,10 +36,11 @@ The brief leaves these open. Each says what the app does today.
 ### Balances
 10. A won referral counts exactly once in its pair's balance, to its sender's credit. No other referral counts.
 11. The suggestions for a trade are all the other members in that trade, with the one whom you owe most first.
+12. Each pair that has had a won referral is shown once, and both of them see the same figures.
 
 ### What's kept
-12. Each referral has its customer, and each customer and history entry has its referral.
-13. Nobody whom a referral, its history or a balance names is ever deleted. Anyone else is only deleted along with their account.
+13. Each referral has its customer, and each customer and history entry has its referral.
+14. Nobody whom a referral, its history or a balance names is ever deleted. Anyone else is only deleted along with their account.
 
 ## Other rules that a user would notice
 - Someone whom the chair invites is a member at once, without applying.

@@ -54,7 +54,12 @@ pub fn wins(db: State, _viewer: Viewer, sender_id: Str, receiver_id: Str) -> Int
 }
 
 // Each is a sender's id and a receiver's.
-pub fn pairs_with_wins(db: State, _viewer: Viewer) -> List<(Text, Text)> { db.wins.all().keys() }
+pub fn pairs_with_wins(db: State, _viewer: Viewer) -> List<(Text, Text)> {
+  claim every ids: (Text, Text) { result.has(ids) == (db.wins.row(ids) is not none) }
+  claim result.all_distinct(ids => ids)
+
+  db.wins.all().keys()
+}
 
 // ## What only the chair may see
 

@@ -75,7 +75,12 @@ view PairsTable(pairs: List<Pair>) {
     data_table.column("debtor_gave", "Has given back"),
     data_table.column("debt", "Owes"),
   ]
-  live table = data_table.table(pairs, pair => pair.id, @columns, default_sort: "-debt")
+  live table = data_table.table(
+    pairs,
+    pair => "{pair.creditor_id} {pair.debtor_id}",
+    @columns,
+    default_sort: "-debt",
+  )
 
   <DataTable table={@table} label="Every pair's balance" empty="No referral has been won yet.">
     view cell(pair, field) {
