@@ -46,6 +46,8 @@ pub fn businesses(db: State, _viewer: Viewer) -> List<(Text, Business)> {
     }
   }
 
+  claim result.all_distinct(it => it.0)
+
   db.businesses.all().to_list().filter(((id, _)) => db.is_member(id))
 }
 
@@ -76,6 +78,8 @@ pub fn side_of(viewer: Viewer, theirs: Referral) -> Side {
 
 // Those that the viewer has given or received, oldest first.
 pub fn referral_ids(db: State, viewer: Viewer) -> List<Text> {
+  claim every id: Text { result.has(id) == db.is_party(viewer.id, id) }
+
   db.referrals.all_with_key(it => it.party, viewer.id).keys()
 }
 

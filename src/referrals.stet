@@ -18,10 +18,26 @@ pub data Summary {
   customer: Customer,
 }
 
-export query mine(user: User, db: State) -> List<Summary> { book_of(db, access.viewer(db, user)) }
+export query mine(user: User, db: State) -> List<Summary> {
+  claim if db.is_valid() { succeeds == (db.people.row(user.id)?.standing == :admitted) }
+
+  book_of(db, access.viewer(db, user))
+}
 
 // Gives the oldest first.
 pub fn book_of(db: State, viewer: Viewer) -> List<Summary> {
+  claim if succeeds {
+    every it in result { db.is_party(viewer.id, it.id) }
+  }
+
+  claim if succeeds {
+    every id: Text {
+      if db.is_party(viewer.id, id) {
+        any it in result { it.id == id }
+      }
+    }
+  }
+
   access.referral_ids(db, viewer).map(id => summarize(db, viewer, id))
 }
 
@@ -44,6 +60,10 @@ pub data Dossier {
 }
 
 export query one(user: User, db: State, id: Text) -> Dossier {
+  claim if db.is_valid() {
+    succeeds == (db.people.row(user.id)?.standing == :admitted and db.is_party(user.id, id))
+  }
+
   viewer = access.viewer(db, user)
   referral = access.referral(db, viewer, id)
   Dossier {

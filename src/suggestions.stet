@@ -10,6 +10,9 @@ import ./state { State }
 pub data Suggestion { balance: Balance, business: Business, open: Int }
 
 export query for_trade(user: User, db: State, trade: Text) -> List<Suggestion> {
+  claim succeeds == (db.people.row(user.id)?.standing == :admitted)
+  claim if succeeds { result == suggest(db, access.viewer(db, user), trade) }
+
   suggest(db, access.viewer(db, user), trade)
 }
 
@@ -20,7 +23,8 @@ pub fn suggest(db: State, viewer: Viewer, trade: Str) -> List<Suggestion> {
     it.balance.debt == owed(db, viewer.id, it.balance.partner_id)
   }
 
-  // Just the other members in that trade are suggested, and none of them is left out.
+  // Just the other members in that trade are suggested, each of them once.
+  claim result.all_distinct(it => it.balance.partner_id)
   claim every it in result { is_candidate(db, viewer.id, it.balance.partner_id, trade) }
   claim every id: Text {
     if is_candidate(db, viewer.id, id, trade) {

@@ -28,6 +28,17 @@ const time_between_reminders = 24h
 
 // The one that has waited longest is first.
 export query list(staff: Staff, db: State, now: Now) -> List<Waiting> {
+  claim succeeds == (db.people.row(User.of_staff(staff).id)?.standing == :admitted)
+  claim if succeeds {
+    every id: Text {
+      (any it in result { it.id == id }) == (db.referrals.row(id)?.status == :unanswered)
+    }
+  }
+
+  claim if succeeds {
+    every i in 1..result.size { result[i - 1].sent_at <= result[i].sent_at }
+  }
+
   viewer = access.viewer(db, User.of_staff(staff))
   access.unanswered(db, staff).map(((id, referral)) => Waiting {
     id,
