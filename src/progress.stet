@@ -21,6 +21,12 @@ export mutation move(
   to: Status,
   note: Note? = none,
 ) {
+  // The rules would all hold if this refused everything, or saved some other move.
+  claim if (old db).is_valid() and is_due_move(old db, user, id, seen, to) { succeeds }
+  claim if succeeds {
+    db.referrals.row(id)?.status == to and db.referrals.differs_only_at(old db.referrals, id)
+  }
+
   viewer = access.viewer(db, user)
   referral = access.referral(db, viewer, id)
   if access.move_refusal(db, viewer, referral, to) is some(reason) { fail calls.forbidden(reason) }
@@ -35,6 +41,27 @@ export mutation move(
   db.record(edit tx, id, :moved(to))
   if note is some(text) { db.record(edit tx, id, :noted(text)) }
   if mail_topic(to) is some(topic) { notices.add(edit tx, :about(id, topic)) }
+}
+
+// A member asks for a move that's theirs to make, from a screen that's up to date.
+spec fn is_due_move(db: State, user: User, id: Text, seen: Seen<Terms>, to: Status) -> Bool {
+  db.people.row(user.id)?.standing == :admitted
+    and db.referrals.row(id) is some(referral)
+    and is_their_move(db, user.id, referral, to)
+    and db.saved_customer(id) is some(customer)
+    and identical(seen, Seen.of(Terms { status: referral.status, customer }))
+}
+
+spec fn is_their_move(db: State, person_id: Text, referral: Referral, to: Status) -> Bool {
+  is_receiver = person_id == referral.receiver_id
+  is_sender = person_id == referral.sender_id and not is_receiver
+  match (referral.status, to) {
+    (:unanswered, :accepted | :declined) | (:accepted, :won | :lost) | (:lost, :won) => is_receiver
+    (:unanswered, :withdrawn) => is_sender
+    (:accepted, :withdrawn) =>
+      is_sender and db.people.row(referral.receiver_id)?.standing == :removed
+    else => false
+  }
 }
 
 // These are the moves that the other side would want a mail about.

@@ -20,6 +20,15 @@ export mutation send(
   trade: Text,
   details: Customer,
 ) -> Text {
+  // The rules can't see a request, so they'd let the customer go to some other member.
+  claim if succeeds {
+    (old db).referrals.row(result) is none
+      and db.referrals.row(result)?.receiver_id == receiver_id
+      and db.saved_customer(result) == details
+      and db.referrals.differs_only_at(old db.referrals, result)
+      and db.customers.differs_only_at(old db.customers, result)
+  }
+
   viewer = access.viewer(db, user)
   if receiver_id == viewer.id {
     fail calls.invalid("You can't refer a customer to yourself.")
@@ -86,6 +95,10 @@ export mutation correct(
   id: Text,
   change: Edit<Customer>,
 ) -> Customer {
+  claim if succeeds and (old db).is_valid() {
+    db.saved_customer(id) == result and db.customers.differs_only_at(old db.customers, id)
+  }
+
   viewer = access.viewer(db, user)
   referral = access.referral(db, viewer, id)
   if access.correction_refusal(viewer, referral) is some(reason) { fail calls.forbidden(reason) }

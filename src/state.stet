@@ -247,6 +247,10 @@ pub spec fn State.is_party(self, person_id: Text, referral_id: Text) -> Bool {
     and (referral.sender_id == person_id or referral.receiver_id == person_id)
 }
 
+pub spec fn State.saved_customer(self, id: Text) -> Customer? {
+  (try @customers.row(id)).read(private_rows.read_as(id))
+}
+
 pub proof fn new_state_is_valid() { claim State {}.is_valid() }
 
 pub fn State.is_member(self, id: Str) -> Bool { @people.get(id)?.standing == :admitted }
