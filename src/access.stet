@@ -5,6 +5,7 @@ import server/backend { Staff, User }
 import server/private_rows { Private }
 import ./business { Business }
 import ./customer { Customer }
+import ./history_rows
 import ./lifecycle { Side, Status }
 import ./state { Entry, Person, Referral, State }
 
@@ -113,8 +114,11 @@ pub fn customer(db: State, viewer: Viewer, id: Str) -> Customer {
 }
 
 pub fn history(db: State, viewer: Viewer, id: Str) -> List<Entry> {
+  claim if db.is_valid() { succeeds == db.is_party(viewer.id, id) }
+  claim if succeeds { identical(result, history_rows.saved_entries(db, id)) }
+
   _ = referral(db, viewer, id)
-  db.history.all().under(id).values().map(stored => unlock(db, viewer, stored))
+  history_rows.of(db, id).map(((_, stored)) => unlock(db, viewer, stored))
 }
 
 // ## What they may do

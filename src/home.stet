@@ -36,22 +36,28 @@ export query overview(user: User, db: State) -> Overview? {
 }
 
 fn latest_news(db: State, viewer: Viewer, book: [Summary]) -> List<News> {
-  var news = List<News>()
-  for summary in book {
-    entries = access.history(db, viewer, summary.id)
-    last = entries.last() else continue
+  newest(book.map(summary => news_of(db, viewer, summary)))
+}
 
-    // A new referral is already at the top of the screen.
-    if last.author_id == viewer.id or last.event is :moved(:unanswered) { continue }
-    news.push(News {
-      referral_id: summary.id,
-      customer: summary.customer.name,
-      line: HistoryLine(db, viewer, last),
-    })
-  }
-
+fn newest(found: [News?]) -> List<News> {
+  var news = found.filter_map(it => it)
   news.sort_by(it => it.line.at)
   news.reverse()
   news.truncate(max_news)
   news
+}
+
+pub fn news_of(db: State, viewer: Viewer, summary: Summary) -> News? {
+  claim if db.is_valid() { succeeds == db.is_party(viewer.id, summary.id) }
+
+  entries = access.history(db, viewer, summary.id)
+  last = try entries.last()
+
+  // A new referral is already at the top of the screen.
+  if last.author_id == viewer.id or last.event is :moved(:unanswered) { return none }
+  News {
+    referral_id: summary.id,
+    customer: summary.customer.name,
+    line: HistoryLine(db, viewer, last),
+  }
 }

@@ -26,6 +26,7 @@ export query mine(user: User, db: State) -> List<Summary> {
 
 // Gives the oldest first.
 pub fn book_of(db: State, viewer: Viewer) -> List<Summary> {
+  claim if db.is_valid() { succeeds }
   claim if succeeds {
     every it in result { db.is_party(viewer.id, it.id) }
   }
