@@ -105,6 +105,7 @@ export mutation correct(
 
   saved = access.customer(db, viewer, id)
   corrected = change.over(saved)
+  if not is_same_job(corrected, saved) { check_not_repeated(db, viewer, referral, corrected) }
   if corrected != saved {
     db.customers.put(id, Private(id, corrected))
     db.record(edit tx, id, :corrected)

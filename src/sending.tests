@@ -5,6 +5,7 @@ import ./customer { CustomerName }
 import ./directory { trader }
 import ./main { play }
 import ./people
+import ./progress { move_through }
 import ./referrals
 
 with scenarios
@@ -69,6 +70,20 @@ test "an open referral can't be sent again, but another job or another receiver 
     }))
 
     expect ann.send(Server.referrals.mine()).size == 3
+  })
+}
+
+test "a correction can't turn an open referral into a copy of another" {
+  play(() => {
+    ((ann, _), (bo, bo_id)) = (trader("ann", "Plumber"), trader("bo", "Tiler"))
+    (first, second) = (refer(ann, bo_id, "Tiler"), refer(ann, bo_id, "Tiler", name: "Mrs Patle"))
+    correcting = Server.sending.correct(second, Edit.of(lead("Mrs Patle"), lead("Mrs Patel")))
+    expect ann.send(correcting) fails e and e.message.contains("already sent")
+
+    // A referral isn't a copy of itself, or of one that's closed.
+    _ = ann.send(Server.sending.correct(first, Edit.of(lead("Mrs Patel"), lead("MRS PATEL"))))
+    move_through(bo, first, [:declined])
+    expect ann.send(correcting) == lead("Mrs Patel")
   })
 }
 
