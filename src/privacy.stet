@@ -1,7 +1,8 @@
 // Proves that no reply depends on the customer or the history of a referral that isn't the
 // caller's. Each function makes the same call on two States that differ only in those, and compares
 // the replies or refusals. Nothing calls this code, and `stet prove` proves it.
-import server/backend { Now, Staff, User }
+import calls { Edit, Seen }
+import server/backend { Now, Staff, Tx, User }
 import server/private_rows { Private }
 import server/store
 import ./access
@@ -11,8 +12,11 @@ import ./customer { Customer }
 import ./directory
 import ./history_rows { saved_entries, saved_rows }
 import ./home
+import ./lifecycle { Status }
+import ./progress
 import ./referrals
-import ./state { Entry, State }
+import ./sending
+import ./state { Entry, Note, State }
 import ./suggestions
 import ./unanswered
 
@@ -136,6 +140,93 @@ pub fn other_queries_keep_secrets(
     :unanswered(chair, now) => agree(db, secrets, it => unanswered.list(chair, it, now))
   }
 }
+
+// ## Mutations
+// The first three compare what the caller sent with a saved customer, so a refusal could confirm a
+// guess.
+
+inline fn writes_agree<T, E>(
+  db: State,
+  secrets: Secrets,
+  tx: Tx,
+  call: fn(edit State, edit Tx) -> T fails E,
+) -> ProofOnly<Bool> {
+  agree(db, secrets, before => {
+    var after = copy before, used = copy tx
+
+    // allow(lost-edit): only the reply is wanted.
+    call(edit after, edit used)
+  })
+}
+
+// This compares only the refusal, since the reply is a new id that the store picks.
+pub fn send_keeps_secrets(
+  db: State,
+  secrets: Secrets,
+  tx: Tx,
+  user: User,
+  receiver_id: Text,
+  trade: Text,
+  details: Customer,
+) -> ProofOnly<Bool> fails nothing {
+  proved require differ_only_for_others(db, secrets, user)
+  claim result
+
+  writes_agree(db, secrets, tx, (it, used) => {
+    _ = sending.send(user, edit it, edit used, receiver_id, trade, details)
+  })
+}
+
+pub fn correct_keeps_secrets(
+  db: State,
+  secrets: Secrets,
+  tx: Tx,
+  user: User,
+  id: Text,
+  change: Edit<Customer>,
+) -> ProofOnly<Bool> fails nothing {
+  proved require differ_only_for_others(db, secrets, user)
+  claim result
+
+  writes_agree(db, secrets, tx, (it, used) => sending.correct(user, edit it, edit used, id, change))
+}
+
+pub fn move_keeps_secrets(
+  db: State,
+  secrets: Secrets,
+  tx: Tx,
+  user: User,
+  id: Text,
+  seen: Seen<progress.Terms>,
+  to: Status,
+  note: Note?,
+) -> ProofOnly<Bool> fails nothing {
+  proved require differ_only_for_others(db, secrets, user)
+  claim result
+
+  writes_agree(
+    db,
+    secrets,
+    tx,
+    (it, used) => progress.move(user, edit it, edit used, id, seen, to, note: note),
+  )
+}
+
+pub fn add_note_keeps_secrets(
+  db: State,
+  secrets: Secrets,
+  tx: Tx,
+  user: User,
+  id: Text,
+  note: Note,
+) -> ProofOnly<Bool> fails nothing {
+  proved require differ_only_for_others(db, secrets, user)
+  claim result
+
+  writes_agree(db, secrets, tx, (it, used) => progress.add_note(user, edit it, edit used, id, note))
+}
+
+// ## Lemmas
 
 proof fn own_histories_agree(db: State, other: State, user: User) {
   require every key: (Text, Text) {

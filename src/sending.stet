@@ -69,17 +69,48 @@ fn offered_trade(db: State, receiver_id: Str, wanted: Str) -> Trade {
 
 // A job that was sent twice could be won twice.
 fn check_not_repeated(db: State, viewer: Viewer, new: Referral, details: Customer) {
-  for id in access.referral_ids(db, viewer) {
+  if has_open_copy(db, viewer, new, details) {
+    fail calls.invalid("You've already sent them this referral, and it's still open.")
+  }
+}
+
+fn has_open_copy(db: State, viewer: Viewer, new: Referral, details: Customer) -> Bool {
+  claim if db.is_valid() {
+    succeeds and result == any id: Text { is_open_copy(db, viewer.id, id, new, details) }
+  }
+
+  ids = access.referral_ids(db, viewer)
+  for at, id in ids {
+    invariant if db.is_valid() {
+      every it in ids[..at] { not is_open_copy(db, viewer.id, it, new, details) }
+    }
+
     earlier = access.referral(db, viewer, id)
     if not earlier.status.is_open() { continue }
     if earlier.receiver_id != new.receiver_id or trade_key(earlier.trade) != trade_key(new.trade) {
       continue
     }
 
-    if is_same_job(access.customer(db, viewer, id), details) {
-      fail calls.invalid("You've already sent them this referral, and it's still open.")
-    }
+    if is_same_job(access.customer(db, viewer, id), details) { return true }
   }
+
+  false
+}
+
+spec fn is_open_copy(
+  db: State,
+  person_id: Text,
+  id: Text,
+  new: Referral,
+  details: Customer,
+) -> Bool {
+  db.is_party(person_id, id)
+    and db.referrals.row(id) is some(earlier)
+    and earlier.status is :unanswered | :accepted
+    and earlier.receiver_id == new.receiver_id
+    and trade_key(earlier.trade) == trade_key(new.trade)
+    and db.saved_customer(id) is some(theirs)
+    and is_same_job(theirs, details)
 }
 
 fn is_same_job(first: Customer, second: Customer) -> Bool {
