@@ -36,7 +36,10 @@ pub fn viewer(db: State, user: User) -> Viewer {
 }
 
 pub fn name_of(db: State, _viewer: Viewer, id: Str) -> Text {
-  db.people.get(id)?.name else panic("only someone who has never signed in is ever deleted")
+  // The State is always valid, so this has each caller prove that it never reaches the panic.
+  proved require if db.is_valid() { db.people.row(id) is not none }
+
+  db.people.get(id)?.name else panic("nobody whom a saved row names is deleted")
 }
 
 // The businesses of those who are in the circle now, each with its owner's id.
@@ -110,11 +113,21 @@ pub fn unlock<T: Copy + Owned>(db: State, viewer: Viewer, stored: Private<T>) ->
 
 pub fn customer(db: State, viewer: Viewer, id: Str) -> Customer {
   _ = referral(db, viewer, id)
-  unlock(db, viewer, db.customers.get(id) else panic("a referral is saved with its customer"))
+  unlock(db, viewer, locked_customer(db, id))
+}
+
+fn locked_customer(db: State, id: Str) -> Private<Customer> {
+  proved require if db.is_valid() { db.customers.row(id) is not none }
+
+  db.customers.get(id) else panic("a referral is saved with its customer")
 }
 
 pub fn history(db: State, viewer: Viewer, id: Str) -> List<Entry> {
   claim if db.is_valid() { succeeds == db.is_party(viewer.id, id) }
+  claim if db.is_valid() and succeeds {
+    every it in result { db.is_party(it.author_id, id) }
+  }
+
   claim if succeeds { identical(result, history_rows.saved_entries(db, id)) }
 
   _ = referral(db, viewer, id)

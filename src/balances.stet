@@ -10,6 +10,7 @@ import ./state { State }
 pub data Balance { key partner_id: Text, partner: Text, given: Int, received: Int, debt: Int }
 
 pub fn balance_with(db: State, viewer: Viewer, partner_id: Str) -> Balance {
+  proved require if db.is_valid() { db.people.row(partner_id) is not none }
   claim result.partner_id == partner_id
   claim db.people.get(partner_id)?.name == result.partner
   claim result.given == (db.wins.get((viewer.id, partner_id)) else 0)
@@ -30,6 +31,7 @@ pub fn balance_with(db: State, viewer: Viewer, partner_id: Str) -> Balance {
 // Two members are never both told that the other owes them, or shown different amounts. Nothing
 // calls this, and `stet prove` proves it.
 pub fn both_sides_agree(db: State, first: Viewer, second: Viewer) -> Bool {
+  proved require db.people.has(first.id) and db.people.has(second.id)
   claim result
 
   balance_with(db, first, second.id).debt == -balance_with(db, second, first.id).debt

@@ -3,6 +3,7 @@ import server/backend { User }
 import ./access
 import ./access { Viewer }
 import ./customer { Customer }
+import ./history_rows { saved_entries }
 import ./lifecycle { Side, Status }
 import ./state { Entry, Event, State }
 
@@ -45,8 +46,27 @@ pub fn book_of(db: State, viewer: Viewer) -> List<Summary> {
 pub data HistoryLine { author: Text, at: Moment, event: Event }
 
 pub fn HistoryLine.new(db: State, viewer: Viewer, entry: Entry) -> HistoryLine {
+  proved require if db.is_valid() { db.people.row(entry.author_id) is not none }
+
   HistoryLine {
     author: access.name_of(db, viewer, entry.author_id),
+    at: entry.at,
+    event: entry.event,
+  }
+}
+
+fn history_of(db: State, viewer: Viewer, id: Str) -> List<HistoryLine> {
+  claim if db.is_valid() { succeeds == db.is_party(viewer.id, id) }
+  claim if succeeds {
+    identical(result, saved_entries(db, id).map(it => line_for(db, it)))
+  }
+
+  access.history(db, viewer, id).map(entry => HistoryLine(db, viewer, entry))
+}
+
+spec fn line_for(db: State, entry: Entry) -> HistoryLine {
+  HistoryLine {
+    author: db.people.row(entry.author_id)?.name else "",
     at: entry.at,
     event: entry.event,
   }
@@ -69,7 +89,7 @@ export query one(user: User, db: State, id: Text) -> Dossier {
   referral = access.referral(db, viewer, id)
   Dossier {
     summary: summarize(db, viewer, id),
-    history: access.history(db, viewer, id).map(entry => HistoryLine(db, viewer, entry)),
+    history: history_of(db, viewer, id),
     moves: Status.all.filter(to => access.move_refusal(db, viewer, referral, to) is none),
     may_correct: access.correction_refusal(viewer, referral) is none,
   }
