@@ -84,7 +84,40 @@ test "nobody but the sender and the receiver can tell what a note says" with sce
 // This sends thousands of generated calls, and fails if one panics or breaks a rule.
 test "no call is missing a refusal" (seed: request_search.Seed) with scenarios {
   set_time_limit(5m)
-  request_search.run(play, seed, set_up_users)
+  saved_below: [Str] = ["POST /_calls/people/admit", "POST /_calls/people/turn_down"]
+  request_search.run(play, seed, set_up_users, except: saved_below)
+}
+
+// A decision works only once on each person, so the search above seldom finds one to make.
+test "no decision of the chair's is missing a refusal" (seed: request_search.Seed) with scenarios {
+  set_time_limit(5m)
+  saved_above: [Str] = [
+    "POST /_calls/progress/add_note",
+    "POST /_calls/progress/move",
+    "POST /_calls/reset/set_password",
+    "POST /_calls/sending/correct",
+    "POST /_calls/sending/send",
+    "POST /_calls/unanswered/remind",
+  ]
+  request_search.run(play, seed, set_up_decisions, except: saved_above, requests: 300)
+}
+
+fn set_up_decisions(name: Str) -> access_test.Customer {
+  chair = signed_in("chair")
+  applicants = ["a", "b", "c", "d", "e"].map(it => joined("{it}-{name}"))
+  chair.send(Server.people.turn_down(id_of(chair, "b-{name}"), Seen.of(:applied)))
+  chair.send(Server.people.admit(id_of(chair, "a-{name}"), Seen.of(:applied)))
+
+  id = chair.send(Server.people.invite("late-{name}", "late-{name}@example.com"))
+  chair.send(Server.people.set_role(id, :chair))
+  chair.send(Server.people.remove(id, Seen.of(:admitted)))
+  chair.send(Server.people.admit(id, Seen.of(:removed)))
+  chair.send(Server.people.cancel_invitation(id))
+  access_test.Customer {
+    people: [copy applicants[0]],
+    staff: [chair],
+    staff_only: ["/_calls/people/*", "/_calls/unanswered/*"],
+  }
 }
 
 // The first test keeps two pairs of members apart, and calls this for each. To it, a pair is a
@@ -99,8 +132,8 @@ fn set_up_users(name: Str) -> access_test.Customer {
     _ = refer(sender, id, "Tiler", name: "Mrs {name}")
   }
 
-  chair.send(Server.people.invite("late-{name}", "late-{name}@example.com"))
-  chair.send(Server.people.cancel_invitation(id_of(chair, "late-{name}")))
+  late_id = chair.send(Server.people.invite("late-{name}", "late-{name}@example.com"))
+  chair.send(Server.people.cancel_invitation(late_id))
   make_every_move(sender, receiver, receiver_id, name)
 
   access_test.Customer {

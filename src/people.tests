@@ -12,9 +12,9 @@ import ./sending { refer }
 // Returns someone whom the chair has invited, and their account's id.
 pub fn invited(name: Str) -> (TestClient, Text) {
   (chair, since) = (signed_in("chair"), checkpoint())
-  chair.send(Server.people.invite(name, "{name}@example.com"))
+  id = chair.send(Server.people.invite(name, "{name}@example.com"))
   anonymous().send(Server.reset.set_password(mailed_code(name, since), "a-password"))
-  (signed_in(name), id_of(chair, name))
+  (signed_in(name), id)
 }
 
 pub fn id_of(chair: TestClient, name: Str) -> Text {
@@ -115,7 +115,7 @@ test "the chair invites someone, appoints them, stands them down and removes the
 test "a canceled invitation no longer works" with scenarios, test_tabs {
   play(() => {
     (chair, since) = (signed_in("chair"), checkpoint())
-    chair.send(Server.people.invite("ann", "ann@example.com"))
+    _ = chair.send(Server.people.invite("ann", "ann@example.com"))
     (code, desk) = (mailed_code("ann", since), chair.open_tab("/chair/people"))
     for label in ["Manage ann", "Cancel the invitation"] { desk.click(label) }
     expect desk.texts(css("td .badge")) == ["Chair"]
@@ -140,8 +140,7 @@ test "canceling an invitation can't delete anyone who has signed in" with scenar
 test "someone whose invitation may still be canceled can't be sent a referral" with scenarios {
   play(() => {
     ((ann, _), chair) = (trader("ann", "Plumber"), signed_in("chair"))
-    chair.send(Server.people.invite("bo", "bo@example.com"))
-    bo_id = id_of(chair, "bo")
+    bo_id = chair.send(Server.people.invite("bo", "bo@example.com"))
     expect refer(ann, bo_id, each("Tiler", "")) fails e and e.kind is :invalid
     chair.send(Server.people.cancel_invitation(bo_id))
   })

@@ -115,7 +115,7 @@ view InviteDialog(on.close) {
   <dialog.Dialog aria-label="Invitation" on.close={on.close()}>
     <form
       on.submit={
-        await Server.people.invite(form)
+        _ = await Server.people.invite(form)
         on.close()
       }
     >
