@@ -10,6 +10,7 @@ import ./people { id_of, invited }
 import ./progress { Terms, move_through }
 import ./sending { lead, refer }
 import ./referrals
+import ./unanswered
 
 // This fails if a user can see or change what's another's, or use what's only for the chair. It
 // finds each export by itself. What the circle is meant to share is listed here.
@@ -31,13 +32,18 @@ test "each route keeps users apart" with scenarios {
 test "only the chair can tell what a member's email address is" with scenarios {
   set_time_limit(5m)
   two_worlds.run(play, worlds => {
-    (chair, (bo, _)) = (signed_in("chair"), invited("bo"))
+    (chair, outsiders) = (signed_in("chair"), [invited("bo").0, anonymous()])
+    id = refer(outsiders[0], trader("cy", "Tiler").1, "Tiler")
     _ = worlds.secretly_either(
       owner: chair,
-      outsiders: [bo, anonymous()],
+      outsiders: outsiders,
       () => chair.post_call(Server.people.invite("Ann", "ann@example.com")),
       () => chair.post_call(Server.people.invite("Ann", "amy@example.com")),
     )
+
+    for account in chair.send(Server.people.list()).filter(it => it.name == "Ann") {
+      pry(outsiders, account.id, id)
+    }
   })
 }
 
@@ -47,22 +53,15 @@ test "nobody but the sender and the receiver can tell who a customer is" with sc
     ((ann, _), (_, bo_id), (cy, _)) =
       (trader("ann", "Plumber"), trader("bo", "Tiler"), trader("cy", "Tiler"))
     other = Customer { name: "Mr Quinn", email: "quinn@example.com", job: "A kitchen floor" }
-    chair = signed_in("chair")
+    outsiders = [cy, signed_in("chair"), joined("di"), anonymous()]
     _ = worlds.secretly_either(
       owner: ann,
-      outsiders: [cy, chair, joined("di"), anonymous()],
+      outsiders: outsiders,
       () => ann.post_call(Server.sending.send(bo_id, "Tiler", lead("Mrs Patel"))),
       () => ann.post_call(Server.sending.send(bo_id, "Tiler", other)),
     )
 
-    // Each of these compares a guess with saved details, so a refusal could confirm it.
-    (id, guess) = (ann.send(Server.referrals.mine())[0].id, lead("Mrs Patel"))
-    seen = Seen.of(Terms { status: :unanswered, customer: guess })
-    for outsider in [cy, chair] {
-      _ = outsider.post_call(Server.sending.send(bo_id, "Tiler", guess))
-      _ = outsider.post_call(Server.sending.correct(id, Edit.of(guess, other)))
-      _ = outsider.post_call(Server.progress.move(id, seen, :accepted))
-    }
+    pry(outsiders, bo_id, ann.send(Server.referrals.mine())[0].id)
   })
 }
 
@@ -71,14 +70,30 @@ test "nobody but the sender and the receiver can tell what a note says" with sce
   two_worlds.run(play, worlds => {
     ((ann, _), (bo, bo_id), (cy, _)) =
       (trader("ann", "Plumber"), trader("bo", "Tiler"), trader("cy", "Tiler"))
-    id = refer(ann, bo_id, "Tiler")
+    (id, outsiders) = (refer(ann, bo_id, "Tiler"), [cy, signed_in("chair")])
     _ = worlds.secretly_either(
       owner: bo,
-      outsiders: [cy, signed_in("chair")],
+      outsiders: outsiders,
       () => bo.post_call(Server.progress.add_note(id, "She pays on time")),
       () => bo.post_call(Server.progress.add_note(id, "The key is under the mat")),
     )
+
+    pry(outsiders, bo_id, id)
   })
+}
+
+// two_worlds can't make up these calls. The first three compare a guess with saved details, so a
+// refusal could confirm it.
+fn pry(outsiders: [TestClient], person_id: Str, referral_id: Str) {
+  guess = lead("Mrs Patel")
+  seen = Seen.of(Terms { status: :unanswered, customer: guess })
+  for outsider in outsiders {
+    _ = outsider.post_call(Server.sending.send(person_id, "Tiler", guess))
+    _ = outsider.post_call(Server.sending.correct(referral_id, Edit.of(guess, lead("Mr Quinn"))))
+    _ = outsider.post_call(Server.progress.move(referral_id, seen, :accepted))
+    _ = outsider.post_call(Server.unanswered.remind(referral_id))
+    _ = outsider.post_call(Server.people.cancel_invitation(person_id))
+  }
 }
 
 // This sends thousands of generated calls, and fails if one panics or breaks a rule.
