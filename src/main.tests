@@ -1,6 +1,15 @@
 // Scenes run the real main on a simulated network, disk and clock.
-import server/scenarios
-import ./account { joined }  // so that stet eval has it
+import calls { Edit, Seen }
+import server/scenarios { TestClient, kill, start }
+import ./account { joined, signed_in }  // so that stet eval has `joined`
+import ./balances
+import ./directory { trader }
+import ./lifecycle { Status }
+import ./progress { Terms }
+import ./referrals
+import ./sending { lead }
+import ./suggestions
+import ./unanswered
 
 // Starts the server and runs a scene. Put any settings that the server needs here, as in "LIMIT=5".
 pub fn play(scene: fn()) {
@@ -13,4 +22,182 @@ pub fn play(scene: fn()) {
   ]
 
   scenarios.run(main, settings: settings, scene)
+}
+
+// ## The server against a plain list
+// The model is written from NOTES.md. It keeps no counts, and works each balance out afresh.
+
+type Tiler = ann | bo | cy
+type Client = patel | quinn
+
+data Lead { id: Text, sender: Tiler, receiver: Tiler, client: Client, status: Status }
+data Model { leads: List<Lead> = [], removed: List<Tiler> = [] }
+
+fn Model.is_in(self, who: Tiler) -> Bool { not @removed.has(who) }
+
+fn Model.count(self, sender: Tiler, receiver: Tiler, statuses: [Status]) -> Int {
+  @leads.count(it => it.sender == sender and it.receiver == receiver and statuses.has(it.status))
+}
+
+fn Model.has_open(self, sender: Tiler, receiver: Tiler, client: Client) -> Bool {
+  @leads.any(it => {
+    (it.sender, it.receiver, it.client) == (sender, receiver, client)
+      and it.status is :unanswered | :accepted
+  })
+}
+
+fn Model.allows(self, who: Tiler, it: Lead, to: Status) -> Bool {
+  @is_in(who) and match to {
+    :unanswered => false
+    :accepted | :declined => who == it.receiver and it.status is :unanswered
+    :lost => who == it.receiver and it.status is :accepted
+    :won => who == it.receiver and it.status is :accepted | :lost
+    :withdrawn => who == it.sender
+      and (it.status is :unanswered or (it.status is :accepted and not @is_in(it.receiver)))
+  }
+}
+
+// A step picks one of the referrals so far by a number, which wraps around. Everyone tries each
+// move and correction, since few would be allowed if just one did.
+type Step =
+  | send(sender: Tiler, receiver: Tiler, Client)
+  | advance(pick: u8)
+  | move(pick: u8, Status)
+  | correct(pick: u8)
+  | remove_or_readmit(Tiler)
+  | crash
+
+type Steps = List<Step> where 8 <= it.size <= 24
+
+data Circle { chair: TestClient, tilers: List<(TestClient, Text)>, model: Model = Model {} }
+
+test "the server agrees with a plain list of referrals" (steps: Steps) with scenarios {
+  set_time_limit(5m)
+  play(() => {
+    var circle = Circle {
+      chair: signed_in("chair"),
+      tilers: Tiler.all.map(it => trader(it.name, "Tiler")),
+    }
+
+    circle.send(:ann, :bo, :patel)
+    circle.send(:bo, :ann, :patel)
+    circle.send(:ann, :bo, :quinn)
+    for step in steps {
+      circle.take_step(step)
+      circle.compare()
+    }
+  })
+}
+
+fn Circle.take_step(edit self, step: Step) {
+  size = @model.leads.size
+  match step {
+    :send(sender, receiver, client) => @send(sender, receiver, client)
+    :advance(pick) => {
+      at = pick % size
+      @move(at, if @model.leads[at].status is :unanswered { :accepted } else { :won })
+    }
+    :move(pick, to) => @move(pick % size, to)
+    :correct(pick) => @correct(pick % size)
+    :remove_or_readmit(who) => @remove_or_readmit(who)
+    :crash => {
+      kill()
+      start([])
+    }
+  }
+}
+
+fn Circle.send(edit self, sender: Tiler, receiver: Tiler, client: Client) {
+  sending = Server.sending.send(@tilers[Int(receiver)].1, "Tiler", lead(client.name))
+  sent = some(@tilers[Int(sender)].0.send(sending)) catch _ { none }
+  expect (sent is not none)
+    == (sender != receiver
+      and @model.is_in(sender)
+      and @model.is_in(receiver)
+      and not @model.has_open(sender, receiver, client))
+  if sent is some(id) {
+    @model.leads.push(Lead { id, sender, receiver, client, status: :unanswered })
+  }
+}
+
+fn Circle.move(edit self, at: Int, to: Status) {
+  for who in Tiler.all {
+    it = copy @model.leads[at]
+    seen = Seen.of(Terms { status: it.status, customer: lead(it.client.name) })
+    is_saved = @accepts(who, Server.progress.move(it.id, seen, to))
+    expect is_saved == @model.allows(who, it, to)
+    if is_saved { @model.leads[at].status = to }
+  }
+}
+
+fn Circle.correct(edit self, at: Int) {
+  for who in Tiler.all {
+    it = copy @model.leads[at]
+    other: Client = if it.client is :patel { :quinn } else { :patel }
+    change = Edit.of(lead(it.client.name), lead(other.name))
+    is_saved = @accepts(who, Server.sending.correct(it.id, change))
+    expect is_saved
+      == (who == it.sender
+        and @model.is_in(who)
+        and it.status is :unanswered | :accepted
+        and not @model.has_open(who, it.receiver, other))
+    if is_saved { @model.leads[at].client = other }
+  }
+}
+
+fn Circle.accepts<R: Owned>(self, who: Tiler, call: calls.ExportCall<R>) -> Bool {
+  status = @tilers[Int(who)].0.post_call(call).status()
+  expect status < 500
+  status == 200
+}
+
+fn Circle.remove_or_readmit(edit self, who: Tiler) {
+  id = copy @tilers[Int(who)].1
+  if @model.is_in(who) {
+    @chair.send(Server.people.remove(id, Seen.of(:admitted)))
+    @model.removed.push(who)
+  } else {
+    @chair.send(Server.people.admit(id, Seen.of(:removed)))
+    @model.removed.retain(it => it != who)
+    @tilers[Int(who)].0 = signed_in(who.name)
+  }
+}
+
+fn Circle.compare(self) {
+  expect @chair.send(Server.unanswered.list()).map(it => it.id)
+    == @model.leads.filter(it => it.status is :unanswered).map(it => it.id)
+  for who in Tiler.all.filter(it => @model.is_in(it)) {
+    compare_screens(@tilers[Int(who)].0, who, @model)
+  }
+}
+
+fn compare_screens(member: TestClient, me: Tiler, model: Model) {
+  book = model.leads.filter(it => it.sender == me or it.receiver == me)
+  expect member.send(Server.referrals.mine())
+      .map(it => "{it.id} {it.customer.name} {it.status.name}")
+    == book.map(it => "{it.id} {it.client.name} {it.status.name}")
+
+  var counts = List<(Text, Int, Int)>(), ranks = List<(Int, Int, Text)>()
+  for other in Tiler.all.filter(it => it != me) {
+    (gave, got) = (model.count(me, other, [:won]), model.count(other, me, [:won]))
+    if gave + got > 0 { counts.push((other.name, gave, got)) }
+    if model.is_in(other) {
+      ranks.push((gave - got, model.count(me, other, [:unanswered, :accepted]), other.name))
+    }
+  }
+
+  expect member.send(Server.balances.mine()).map(it => (it.partner, it.given, it.received))
+    == counts.sorted_by(it => it.1 - it.2)
+  suggested = member.send(Server.suggestions.for_trade("Tiler"))
+  expect suggested.map(it => (-it.balance.debt, it.open, it.balance.partner)) == ranks.sorted()
+
+  var in_table = List<(Text, Int, Int)>()
+  for it in member.send(Server.balances.whole_circle()) {
+    if it.creditor == me.name { in_table.push((it.debtor, it.creditor_gave, it.debtor_gave)) }
+    if it.debtor == me.name {
+      in_table.push((it.creditor, it.debtor_gave, it.creditor_gave))
+    }
+  }
+
+  expect in_table.sorted() == counts
 }
