@@ -81,7 +81,7 @@ export mutation turn_down(_: Staff, edit db: State, id: Text, seen: Seen<Standin
 export mutation remove(staff: Staff, edit db: State, edit tx: Tx, id: Text, seen: Seen<Standing>) {
   person = person_as_seen(db, id, seen)
   if person.standing is not :admitted { fail calls.invalid("They aren't in the circle.") }
-  if id == staff.id { fail calls.forbidden("Only another chair can remove you.") }
+  if id == tx.user_id { fail calls.forbidden("Only another chair can remove you.") }
   members.set_role(edit tx, id, Role.member.rank(), members.as_staff(staff), database)
   members.disable(edit tx, id, members.as_staff(staff), database)
   db.people.put(id, Person { ..person, standing: :removed })
@@ -127,6 +127,7 @@ Invitation is backend.Change {
 
 // Removes someone who hasn't accepted, which ends their link and frees their address.
 export mutation cancel_invitation(staff: Staff, edit db: State, edit tx: Tx, id: Text) {
+  if id == tx.user_id { fail calls.forbidden("Only another chair can remove you.") }
   members.withdraw_invitation(edit tx, id, members.as_staff(staff), database)
   is_named = db.referrals.count_by(it => it.party, id) > 0
     or db.wins.all().keys().any(pair => pair.0 == id or pair.1 == id)

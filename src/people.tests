@@ -67,6 +67,7 @@ test "a chair can remove another, who comes back as a member, but not themselves
     expect first.send(Server.people.list()) fails e and e.kind is :signed_out
     expect ann.send(Server.people.remove(ann_id, Seen.of(:admitted))) fails e
       and e.kind is :forbidden
+    expect ann.send(Server.people.cancel_invitation(ann_id)) fails e and e.kind is :forbidden
     expect ann.send(Server.people.set_role(ann_id, :member)) fails e and e.kind is :forbidden
 
     ann.send(Server.people.admit(id_of(ann, "chair"), Seen.of(:removed)))
@@ -82,6 +83,21 @@ test "when two chairs remove each other at once, one of them is left" with scena
       both = [
         ann.new_call(Server.people.remove(id_of(ann, "chair"), Seen.of(:admitted))),
         first.new_call(Server.people.remove(ann_id, Seen.of(:admitted))),
+      ]
+      _ = tasks.map_index(2, i => both[i].send())
+      expect [ann, first].count(it => it.post_call(Server.people.list()).status() == 200) == 1
+    })
+  })
+}
+
+test "when two chairs stand each other down at once, one of them is left" with scenarios {
+  play(() => {
+    simulate(only: [], () => {
+      ((ann, ann_id), first) = (invited("ann"), signed_in("chair"))
+      first.send(Server.people.set_role(ann_id, :chair))
+      both = [
+        ann.new_call(Server.people.set_role(id_of(ann, "chair"), :member)),
+        first.new_call(Server.people.set_role(ann_id, :member)),
       ]
       _ = tasks.map_index(2, i => both[i].send())
       expect [ann, first].count(it => it.post_call(Server.people.list()).status() == 200) == 1

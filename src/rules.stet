@@ -13,6 +13,11 @@ pub fn only_applies_or_renames(before: State, after: State, actor: Str) -> Bool 
   })
 }
 
+// Only a chair could, and the circle might then have none.
+pub fn keeps_actor_in_circle(before: State, after: State, actor: Str) -> Bool {
+  is_admitted(after, actor) or not is_admitted(before, actor)
+}
+
 pub fn keeps_people_with_accounts(before: State, after: State, accounts: members.Members) -> Bool {
   after.people.all_changes(before.people, (id, _, new_person) => {
     new_person is not none or accounts.get(id) is none

@@ -49,6 +49,15 @@ test "only the chair decides who is in the circle" {
   expect broken_by(circle(), actor, db => db.people.remove("di")) == expected
 }
 
+test "nobody takes themselves out of the circle" {
+  rule = "nobody takes themselves out of the circle"
+  expect broken_by(circle(), "chair", db => db.people.remove("chair")) == rule
+  for standing in Standing.all {
+    expect broken_by(circle(), "chair", db => set_standing(edit db, "chair", standing))
+      == unless(standing is :admitted, rule)
+  }
+}
+
 test "a person is only deleted along with their account" {
   var before = circle(), tx = saved_state.fake_tx("chair", Moment.epoch(), Role.chair.rank())
   invitee = password_reset.invite(edit tx, "ed@example.com", members.allowed_by_app(), database)

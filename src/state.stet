@@ -87,6 +87,12 @@ pub State is saved_state.Stored {
     )
     proved require kept_admissions
 
+    kept_actor = tx.keeps_rule(
+      "nobody takes themselves out of the circle",
+      rules.keeps_actor_in_circle(before, after, tx.user_id),
+    )
+    proved require kept_actor
+
     // A proof can't see into the library's accounts, so this one is only checked as it runs.
     tx.guard_rule(
       "a person is only deleted along with their account",
