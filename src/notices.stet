@@ -28,6 +28,8 @@ pub fn add(edit tx: Tx, notice: Notice) { Notices {}.add(edit tx, copy tx.user_i
 
 // This runs until the server stops. `account_mail.send_links` logs what's wrong with the settings.
 pub fn send_all() {
+  claim never uses access.unlock
+
   (mailer, site_url) = (mail_settings.mailer(), mail_settings.site_url()) catch _ { return }
   Notices {}.run_calls(database, :one_peer, job => {
     if compose(database.state(), job.value, site_url) is some(letter) {

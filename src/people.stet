@@ -14,6 +14,7 @@ import ./notices
 import ./roles
 import ./roles { Role }
 import ./state { database, Person, Standing, State }
+import ./access
 
 // If the role went to whoever joined first, a stranger could take over a new server. If no chair
 // can sign in, a new ADMIN_EMAIL adds another, who can then remove the old ones.
@@ -42,6 +43,8 @@ pub data Account {
 }
 
 export query list(staff: Staff) -> List<Account> {
+  claim never uses access.unlock
+
   db = database.state()
   database.members().list().items.filter_map(member => {
     Person { name, standing } = try db.people.get(member.id)

@@ -81,6 +81,17 @@ pub State is saved_state.Stored {
   // This runs after every change, and nothing is saved if a rule is broken. Each `proved require`
   // has `stet prove` show that no mutation, job or sign-up can break that rule.
   fn rules(before: State, after: State, edit tx: saved_state.Tx) {
+    // A new table won't compile until it's listed here. Give it a rule too.
+    State {
+      people: _,
+      businesses: _,
+      referrals: _,
+      reminders: _,
+      wins: _,
+      customers: _,
+      history: _,
+    } = after
+
     kept_admissions = tx.keeps_rule(
       "only the chair decides who is in the circle",
       tx.role >= Role.chair.rank() or rules.only_applies_or_renames(before, after, tx.user_id),
