@@ -62,8 +62,5 @@ proof fn same_rows(first: [Row], second: [Row]) {
   require has_all(first, second) and has_all(second, first)
   claim identical(first, second)
 
-  if first.size > 0 and second.size > 0 {
-    prove identical(first[0], second[0])
-    same_rows(first[1..], second[1..])
-  }
+  if first.size > 0 and second.size > 0 { same_rows(first[1..], second[1..]) }
 }

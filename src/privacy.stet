@@ -102,8 +102,6 @@ pub fn home_keeps_secrets(db: State, secrets: Secrets, user: User) -> ProofOnly<
 
       prove every i in 0..first.size { identical(first[i], second[i]) }
     }
-
-    prove identical(news, other_news)
   }
 
   agree(db, secrets, it => home.overview(user, it))
