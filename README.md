@@ -11,28 +11,36 @@ SPEC.md is the brief. NOTES.md has the rules, and the questions that the brief l
 Open http://127.0.0.1:8081 and sign in with those as the chair. Anyone else applies there, or is invited. `stet run` prints each email in place of sending it. It needs Node 22.15 or later, and so does `stet test`.
 
 ## What's proved
-These hold for every change that the server can make (src/state.stet and src/rules.stet):
+These hold for every change that the server can make, including any that's added later (src/state.stet and src/rules.stet):
 
-- Only the receiver accepts, declines or records an outcome, and only the sender withdraws a referral or changes its customer's details.
-- A pair's saved count goes up by one for each won referral, and changes for nothing else. An outcome follows acceptance, and a win is final.
-- A referral is sent by a member, in their own name, to another member. It's never deleted, and never changes hands.
-- Only its sender and receiver add to a referral's history, and nobody rewrites it.
-- Only a chair changes who is in the circle or records a reminder, and only its owner describes a business.
+- Only the receiver accepts, declines or records an outcome. An outcome follows acceptance, and a referral that's won, declined or withdrawn stays so.
+- Only the sender withdraws a referral, and never one that's accepted by someone who is still a member. Only the sender changes its customer's details, and never once it's closed.
+- A pair's saved count goes up by one for each won referral, and changes for nothing else.
+- A referral is sent by a member, in their own name, to another member. It's never deleted, and never changes hands. Someone who has been removed can't move it, correct it or add to it.
+- Only its sender and receiver add to a referral's history, each in their own name and with the real time, and nobody rewrites it. Every move and correction adds an entry, and no entry reports a move that wasn't made.
+- Each referral has its customer, and everyone whom a referral, a history or a count names is kept. So looking up their name or the customer never finds it missing.
+- Only a chair changes who is in the circle or records a reminder, no chair takes themselves out of it, and only its owner describes a business.
 
-These are proved of the functions that the queries and mutations call:
+These are proved of today's queries and mutations:
 
-- Just one function can open a saved customer or note, and it does so only for that referral's sender and receiver. That no reply, email or log passes a copy on is only tested.
-- A member's balance with another is the difference of their two saved counts, and both sides get the same figure. Which pairs are listed, and the whole circle's table, are only tested.
-- The suggestions are all the other members in the trade and nobody else, with the largest debt first. Matching a trade's spelling and breaking ties are only tested.
-- The check on moves always lets a receiver answer an unanswered referral, and record an accepted one's outcome. That the move is then saved is only tested.
+- **Privacy.** No query's reply or refusal depends on the customer or the history of a referral that isn't the caller's. Nor does the answer to a correction, a move or a note, or the refusal of a new referral (src/privacy.stet). The exception is the chair's list of people, which, like the mailer, is only known never to open those rows. Apart from the rules, just one function can open them, and it does so only for that referral's pair. That no mutation copies a customer into another table, an email or the log is only tested, and nothing covers how long a reply takes.
+- **Balances.** A member's own list has each partner with whom they have a saved count, once, with the largest debt first. The whole circle's table has each pair with a win, once, and never has the debt the wrong way round. Both show the saved counts beside the right names, so the two sides get the same figure.
+- **Suggestions** are all the other members in the trade, once each, and nobody else, with the largest debt first. Matching a trade's spelling and breaking ties are only tested.
+- **Lists.** A member's book has just the referrals that they've given or received. The chair's list has just the unanswered ones, oldest first. What each row says, such as that it's overdue, is only tested.
+- **Valid requests.** Members, and nobody else, get their book, their referrals, the balances and the suggestions. A member's own move is never refused if their screen is up to date, and what's saved is the move, the receiver or the customer that was asked for. That a valid new referral, correction or note is accepted is only tested.
 
-The proofs trust Stet's store, and its accounts to say who is calling and in what role.
+The proofs trust Stet's store, and its accounts to say who is calling and in what role. They're about calls that return, and don't rule out a full disk or a panic in a library.
+
+## What's checked as it runs
+- A change that deletes a person but leaves their account saves nothing.
+- Canceling an invitation is the only way to delete a person. It checks on every call that no referral or count names them, and panics if one does, and the proof above rests on that check.
+- A new release tests the rows that it starts with, and doesn't start if a count is wrong or a row refers to one that's missing.
 
 ## What's only tested
-Everything else: the page and the figures on it, sign-in, appointing chairs, keeping applicants out of the members' screens, the chair's list, and email. The tests also cover races, stale screens, lost replies and crashes. Whoever runs the server can read its files, which aren't encrypted.
+Everything else: the page and the figures on it, what's on the first screen, sign-in, that each account has a person, appointing chairs and that one is always left, refusing a repeated referral, keeping applicants out of the directory, and email. The tests compare the server with a plain list of referrals, search for a call that panics or breaks a rule, and cover races, stale screens, lost replies and crashes. Whoever runs the server can read its files, which aren't encrypted.
 
 ## Reading the code
-Start with src/state.stet for the data, src/lifecycle.stet for a referral's moves, and src/access.stet for who may see what. The other files in src/ export what the screens in site/src/ call, and each has its tests beside it. After changing a saved type, run `stet accept`.
+Start with src/state.stet for the data, src/lifecycle.stet for a referral's moves, and src/access.stet for who may see what. src/privacy.stet has only proofs. Most other files in src/ export what the screens in site/src/ call, and each has its tests beside it. After changing a saved type, run `stet accept`.
 
 The page uses Stet's look, data table, dialog, toasts, tooltips, tabs, menus, MultiSelect, relative time, avatars and icons. The wanted trade is picked from buttons and not a combobox, so that members see at a glance what the circle offers. The balance bars are drawn by hand, since there's no part for charts.
 

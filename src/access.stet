@@ -101,7 +101,7 @@ pub fn referral(db: State, viewer: Viewer, id: Str) -> Referral {
   fail calls.not_found("That referral isn't in your book.")
 }
 
-// This is the only way into a private row, as main.stet claims.
+// Outside the rules, this is the only way into a private row, as main.stet claims.
 pub fn unlock<T: Copy + Owned>(db: State, viewer: Viewer, stored: Private<T>) -> T {
   claim succeeds
     == (db.referrals.get(stored.owner) is some(found)
