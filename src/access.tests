@@ -100,7 +100,15 @@ fn pry(outsiders: [TestClient], person_id: Str, referral_id: Str) {
 test "no call is missing a refusal" (seed: request_search.Seed) with scenarios {
   set_time_limit(5m)
   saved_below: [Str] = ["POST /_calls/people/admit", "POST /_calls/people/turn_down"]
-  request_search.run(play, seed, set_up_users, except: saved_below)
+  request_search.run(play, seed, set_up_with_removal, except: saved_below)
+}
+
+// This adds an accepted referral whose receiver is removed, which chance would seldom reach.
+fn set_up_with_removal(name: Str) -> access_test.Customer {
+  (users, (gone, gone_id)) = (set_up_users(name), trader("gone-{name}", "Tiler"))
+  move_through(gone, refer(users.people[0], gone_id, "Tiler", name: "Miss {name}"), [:accepted])
+  users.staff[0].send(Server.people.remove(gone_id, Seen.of(:admitted)))
+  users
 }
 
 // A decision works only once on each person, so the search above seldom finds one to make.
