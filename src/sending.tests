@@ -87,6 +87,23 @@ test "a correction can't turn an open referral into a copy of another" {
   })
 }
 
+test "a lost referral can't be sent again, since both could then be won" {
+  play(() => {
+    ((ann, _), (bo, bo_id), (_, cy_id)) =
+      (trader("ann", "Plumber"), trader("bo", "Tiler"), trader("cy", "Tiler"))
+    (lost, other) = (refer(ann, bo_id, "Tiler"), refer(ann, bo_id, "Tiler", name: "Mr Quinn"))
+    move_through(bo, lost, [:accepted, :lost])
+    expect refer(ann, bo_id, "Tiler") fails e and e.message.contains("already sent")
+    correcting = Server.sending.correct(other, Edit.of(lead("Mr Quinn"), lead("Mrs Patel")))
+    expect ann.send(correcting) fails e and e.message.contains("already sent")
+
+    // It can go to someone else, and a job that's been paid for may be needed again.
+    _ = refer(ann, cy_id, "Tiler")
+    move_through(bo, lost, [:won])
+    _ = refer(ann, bo_id, "Tiler")
+  })
+}
+
 test "a referral is saved once, even if the server crashes or its disk fails" {
   play(() => {
     ((ann, _), (bo, bo_id)) = (trader("ann", "Plumber"), trader("bo", "Tiler"))
