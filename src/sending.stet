@@ -29,6 +29,10 @@ export mutation send(
       and db.customers.differs_only_at(old db.customers, result)
   }
 
+  claim if succeeds and (old db).is_valid() {
+    db.referrals.row(result) is some(sent) and not could_be_credited(old db, sent, details)
+  }
+
   viewer = access.viewer(db, user)
   if receiver_id == viewer.id {
     fail calls.invalid("You can't refer a customer to yourself.")
@@ -130,6 +134,13 @@ export mutation correct(
     db.saved_customer(id) == result and db.customers.differs_only_at(old db.customers, id)
   }
 
+  // It's still the same job, or else one that no other referral could earn the credit for.
+  claim if succeeds and (old db).is_valid() {
+    db.referrals.row(id) is some(sent)
+      and (old db).saved_customer(id) is some(was)
+      and (is_same_job(result, was) or not could_be_credited(old db, sent, result))
+  }
+
   viewer = access.viewer(db, user)
   referral = access.referral(db, viewer, id)
   if access.correction_refusal(viewer, referral) is some(reason) { fail calls.forbidden(reason) }
@@ -143,4 +154,18 @@ export mutation correct(
   }
 
   corrected
+}
+
+// Whether a saved referral could yet earn this pair a credit for this job. It goes by the statuses
+// that the rules make final, and not by which ones the code above looks at.
+spec fn could_be_credited(db: State, new: Referral, details: Customer) -> Bool {
+  any id: Text {
+    db.referrals.row(id) is some(earlier)
+      and earlier.status is not :won | :declined | :withdrawn
+      and earlier.sender_id == new.sender_id
+      and earlier.receiver_id == new.receiver_id
+      and trade_key(earlier.trade) == trade_key(new.trade)
+      and db.saved_customer(id) is some(theirs)
+      and is_same_job(theirs, details)
+  }
 }
