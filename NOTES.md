@@ -47,7 +47,7 @@ The brief leaves these open. Each says what the app does today.
 - A business has from one to five trades. Trades that differ only in case, or in the spaces around them, are the same.
 - A member gets referrals only in the trades that they list, but can send them without listing a business.
 - A referral needs the customer's name, what they need, and a phone number or an email address. The page also has the sender tick that the customer agrees, which isn't saved.
-- The same customer and job can't be sent to the same member, in the same trade, while the first referral is still open. Nor can a correction make one open referral a copy of another.
+- The same customer and job can't be sent to the same member, in the same trade, while the first referral can still be won, as a lost one can. Nor can a correction make such a copy. It goes by the customer's name and the job's wording, and ignores case.
 - A lost referral can still be recorded as won, since a customer may come back.
 - Of two members who are owed the same, the one with fewer open referrals from you is suggested first, and after that they go by name.
 - The chair sees each unanswered referral's sender, receiver, trade and date. It's overdue after 72 hours, and can have one reminder in 24 hours.

@@ -9,6 +9,7 @@ pub type Status = unanswered | accepted | won | lost | declined | withdrawn
 pub type Side = sender | receiver
 
 pub fn Status.is_open(self) -> Bool { self is :unanswered | :accepted }
+pub fn Status.can_be_won(self) -> Bool { self is :unanswered | :accepted | :lost }
 
 // Returns why that side may not make a move, or none if they may. The first row that matches wins.
 pub table refusal(side: Side, from: Status, to: Status) -> Str? {

@@ -39,10 +39,10 @@ fn Model.count(self, sender: Tiler, receiver: Tiler, statuses: [Status]) -> Int 
   @leads.count(it => it.sender == sender and it.receiver == receiver and statuses.has(it.status))
 }
 
-fn Model.has_open(self, sender: Tiler, receiver: Tiler, client: Client) -> Bool {
+fn Model.has_winnable(self, sender: Tiler, receiver: Tiler, client: Client) -> Bool {
   @leads.any(it => {
     (it.sender, it.receiver, it.client) == (sender, receiver, client)
-      and it.status is :unanswered | :accepted
+      and it.status is :unanswered | :accepted | :lost
   })
 }
 
@@ -114,7 +114,7 @@ fn Circle.send(edit self, sender: Tiler, receiver: Tiler, client: Client) {
     == (sender != receiver
       and @model.is_in(sender)
       and @model.is_in(receiver)
-      and not @model.has_open(sender, receiver, client))
+      and not @model.has_winnable(sender, receiver, client))
   if sent is some(id) {
     @model.leads.push(Lead { id, sender, receiver, client, status: :unanswered })
   }
@@ -140,7 +140,7 @@ fn Circle.correct(edit self, at: Int) {
       == (who == it.sender
         and @model.is_in(who)
         and it.status is :unanswered | :accepted
-        and not @model.has_open(who, it.receiver, other))
+        and not @model.has_winnable(who, it.receiver, other))
     if is_saved { @model.leads[at].client = other }
   }
 }

@@ -73,24 +73,26 @@ fn offered_trade(db: State, receiver_id: Str, wanted: Str) -> Trade {
 
 // A job that was sent twice could be won twice.
 fn check_not_repeated(db: State, viewer: Viewer, new: Referral, details: Customer) {
-  if has_open_copy(db, viewer, new, details) {
-    fail calls.invalid("You've already sent them this referral, and it's still open.")
+  if has_winnable_copy(db, viewer, new, details) {
+    fail calls.invalid(
+      "You've already sent them this referral, and it can still be won. Add a note to that one, or say how this job differs."
+    )
   }
 }
 
-fn has_open_copy(db: State, viewer: Viewer, new: Referral, details: Customer) -> Bool {
+fn has_winnable_copy(db: State, viewer: Viewer, new: Referral, details: Customer) -> Bool {
   claim if db.is_valid() {
-    succeeds and result == any id: Text { is_open_copy(db, viewer.id, id, new, details) }
+    succeeds and result == any id: Text { is_winnable_copy(db, viewer.id, id, new, details) }
   }
 
   ids = access.referral_ids(db, viewer)
   for at, id in ids {
     invariant if db.is_valid() {
-      every it in ids[..at] { not is_open_copy(db, viewer.id, it, new, details) }
+      every it in ids[..at] { not is_winnable_copy(db, viewer.id, it, new, details) }
     }
 
     earlier = access.referral(db, viewer, id)
-    if not earlier.status.is_open() { continue }
+    if not earlier.status.can_be_won() { continue }
     if earlier.receiver_id != new.receiver_id or trade_key(earlier.trade) != trade_key(new.trade) {
       continue
     }
@@ -101,7 +103,7 @@ fn has_open_copy(db: State, viewer: Viewer, new: Referral, details: Customer) ->
   false
 }
 
-spec fn is_open_copy(
+spec fn is_winnable_copy(
   db: State,
   person_id: Text,
   id: Text,
@@ -110,7 +112,7 @@ spec fn is_open_copy(
 ) -> Bool {
   db.is_party(person_id, id)
     and db.referrals.row(id) is some(earlier)
-    and earlier.status is :unanswered | :accepted
+    and earlier.status.can_be_won()
     and earlier.receiver_id == new.receiver_id
     and trade_key(earlier.trade) == trade_key(new.trade)
     and db.saved_customer(id) is some(theirs)
