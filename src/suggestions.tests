@@ -46,6 +46,22 @@ test "a tie goes to whoever has fewer open referrals from you, but those never o
   })
 }
 
+test "a wanted trade that's longer than any trade is refused before it's compared" {
+  play(() => {
+    ((ann, _), (_, bo_id)) = (trader("ann", "Plumber"), trader("bo", "é".repeat(40)))
+    details = `{"name": "Mrs Patel", "phone": "555 0142", "email": "", "job": "Tiles"}`
+    for size in [40, 41, 10_000] {
+      trade = "\"trade\": \"{"É".repeat(size)}\""
+      referral = "{trade}, \"receiver_id\": \"{bo_id}\", \"details\": {details}"
+      for (call, fields) in [("suggestions/for_trade", trade), ("sending/send", referral)] {
+        reply = ann.post("/_calls/{call}", "\{{fields}}")
+        expect reply.status() == if size == 40 { 200 } else { 400 }
+        expect reply.contains("40 characters") == (size > 40)
+      }
+    }
+  })
+}
+
 // ## Through the page
 
 fn agree_and_send(tab: BrowserTab) {
