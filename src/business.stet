@@ -17,7 +17,12 @@ pub data Business { name: BusinessName, trades: Trades, phone: Phone = "", pitch
 pub Business is Json
 
 // Members type their own trades, so "Tiler" and "tiler " have to be the same one.
-pub fn trade_key(trade: Str) -> Text { unicode.name_key(trade) }
+pub fn trade_key(trade: Str) -> Text {
+  // This is called in loops, where a long text would keep the server busy for seconds.
+  proved require trade.char_count() <= 40
+
+  unicode.name_key(trade)
+}
 
 pub fn Business.offers(self, wanted: Str) -> Bool {
   @trades.any(trade => trade_key(trade) == trade_key(wanted))
