@@ -8,6 +8,9 @@ pub type BusinessName = Text
 pub type Trade = Text
   where not it.is_blank() and it.char_count() <= 40, "Keep each trade to 40 characters."
 
+// What a member is looking for, which is empty until they've chosen.
+pub type WantedTrade = Text where it.char_count() <= 40, "No trade has over 40 characters."
+
 pub type Trades = List<Trade> where 1 <= it.size <= 5, "Choose from one to five trades."
 pub type Phone = Text where it.char_count() <= 40, "Keep the number to 40 characters."
 pub type Pitch = Text where it.char_count() <= 300, "Keep this to 300 characters."
@@ -24,7 +27,7 @@ pub fn trade_key(trade: Str) -> Text {
   unicode.name_key(trade)
 }
 
-pub fn Business.offers(self, wanted: Str) -> Bool {
+pub fn Business.offers(self, wanted: WantedTrade) -> Bool {
   @trades.any(trade => trade_key(trade) == trade_key(wanted))
 }
 

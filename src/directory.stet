@@ -2,7 +2,7 @@
 import calls { Edit }
 import server/backend { User }
 import ./access
-import ./business { Business, trade_key }
+import ./business { Business, Trade, trade_key }
 import ./state { State }
 
 pub data Listing { key id: Text, name: Text, business: Business, is_me: Bool }
@@ -18,9 +18,9 @@ export query list(user: User, db: State) -> List<Listing> {
 }
 
 // Each trade that another member offers, spelled as the first of them spells it.
-export query trades(user: User, db: State) -> List<Text> {
+export query trades(user: User, db: State) -> List<Trade> {
   viewer = access.viewer(db, user)
-  var spellings = Map<Text, Text>()
+  var spellings = Map<Text, Trade>()
   for (id, listed) in access.businesses(db, viewer) {
     if id == viewer.id { continue }
     for trade in listed.trades { _ = spellings.get_or_insert(trade_key(trade), trade) }

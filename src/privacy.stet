@@ -8,6 +8,7 @@ import server/store
 import ./access
 import ./account
 import ./balances
+import ./business { WantedTrade }
 import ./customer { Customer }
 import ./directory
 import ./history_rows { saved_entries, saved_rows }
@@ -113,7 +114,7 @@ pub type OtherQuery =
   | my_business
   | members
   | trades
-  | suggestions(trade: Text)
+  | suggestions(trade: WantedTrade)
   | my_balances
   | whole_circle
   | unanswered(Staff, Now)
@@ -164,7 +165,7 @@ pub fn send_keeps_secrets(
   tx: Tx,
   user: User,
   receiver_id: Text,
-  trade: Text,
+  trade: WantedTrade,
   details: Customer,
 ) -> ProofOnly<Bool> fails nothing {
   proved require differ_only_for_others(db, secrets, user)

@@ -2,6 +2,7 @@
 import server/backend { User }
 import ./access
 import ./access { Viewer }
+import ./business { Trade }
 import ./customer { Customer }
 import ./history_rows { saved_entries }
 import ./lifecycle { Side, Status }
@@ -13,7 +14,7 @@ pub data Summary {
   side: Side,
   partner: Text,
   has_partner_left: Bool,
-  trade: Text,
+  trade: Trade,
   status: Status,
   sent_at: Moment,
   customer: Customer,

@@ -5,7 +5,7 @@ import server/backend { Tx, User }
 import server/private_rows { Private }
 import ./access
 import ./access { Viewer }
-import ./business { Trade, trade_key }
+import ./business { Trade, WantedTrade, trade_key }
 import ./customer { Customer }
 import ./notices
 import ./state { Referral, State }
@@ -17,7 +17,7 @@ export mutation send(
   edit db: State,
   edit tx: Tx,
   receiver_id: Text,
-  trade: Text,
+  trade: WantedTrade,
   details: Customer,
 ) -> Text {
   // The rules can't see a request, so they'd let the customer go to some other member.
@@ -62,7 +62,7 @@ export mutation send(
 
 // The chair sees a referral's trade, so it's saved in the receiver's words. That way nothing that
 // the sender types reaches anyone else.
-fn offered_trade(db: State, receiver_id: Str, wanted: Str) -> Trade {
+fn offered_trade(db: State, receiver_id: Str, wanted: WantedTrade) -> Trade {
   if db.businesses.get(receiver_id) is some(theirs)
       and theirs.trades.first_where(it => trade_key(it) == trade_key(wanted)) is some(trade) {
     return trade

@@ -18,7 +18,7 @@ pub fn lead(name: CustomerName) -> Customer {
 pub fn refer(
   sender: TestClient,
   receiver_id: Str,
-  trade: Str,
+  trade: WantedTrade,
   name: CustomerName = "Mrs Patel",
 ) -> Text {
   sender.send(Server.sending.send(receiver_id, trade, lead(name)))

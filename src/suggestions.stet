@@ -3,20 +3,20 @@ import server/backend { User }
 import ./access
 import ./access { Viewer }
 import ./balances { Balance, balance_with }
-import ./business { Business }
+import ./business { Business, WantedTrade }
 import ./state { State }
 
 // `open` counts the viewer's referrals to them that have no outcome yet.
 pub data Suggestion { balance: Balance, business: Business, open: Int }
 
-export query for_trade(user: User, db: State, trade: Text) -> List<Suggestion> {
+export query for_trade(user: User, db: State, trade: WantedTrade) -> List<Suggestion> {
   claim succeeds == (db.people.row(user.id)?.standing == :admitted)
   claim if succeeds { result == suggest(db, access.viewer(db, user), trade) }
 
   suggest(db, access.viewer(db, user), trade)
 }
 
-pub fn suggest(db: State, viewer: Viewer, trade: Str) -> List<Suggestion> {
+pub fn suggest(db: State, viewer: Viewer, trade: WantedTrade) -> List<Suggestion> {
   // Nobody comes after someone who is owed less, and the debts that are shown are the saved ones.
   claim every i in 1..result.size { result[i - 1].balance.debt >= result[i].balance.debt }
   claim every it in result {
@@ -64,7 +64,7 @@ spec fn owed(db: State, debtor: Text, creditor: Text) -> Int {
   (db.wins.row((creditor, debtor)) else 0) - (db.wins.row((debtor, creditor)) else 0)
 }
 
-spec fn is_candidate(db: State, asker: Text, id: Text, trade: Str) -> Bool {
+spec fn is_candidate(db: State, asker: Text, id: Text, trade: WantedTrade) -> Bool {
   id != asker
     and db.people.row(id)?.standing == :admitted
     and db.businesses.row(id) is some(theirs)

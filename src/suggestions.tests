@@ -115,6 +115,14 @@ test "a customer who was declined is passed on without being typed again" with t
   })
 }
 
+test "a link with a trade that's too long opens the form with none chosen" with test_tabs {
+  play(() => {
+    ((ann, _), _) = (trader("ann", "Plumber"), trader("bo", "Tiler"))
+    tab = ann.open_tab("/refer?trade={"x".repeat(41)}")
+    expect tab.is_visible("Choose a trade to see whom you owe most.")
+  })
+}
+
 test "a member's card leads to the form with that member chosen" with test_tabs {
   play(() => {
     ((ann, _), _, _) = (trader("ann", "Plumber"), trader("bo", "Tiler"), trader("cy", "Tiler"))

@@ -6,6 +6,7 @@ import icons { Icon }
 import router
 import text_search
 import widgets/toasts
+import ../../src/business { Trade, WantedTrade }
 import ../../src/customer { Customer }
 import ../../src/directory
 import ../../src/referrals
@@ -15,7 +16,7 @@ import ./customer_form { CustomerFields }
 import ./layout { Shell }
 import ./parts { DebtBadge }
 
-view ReferScreen(trade: Text = "", to: Text = "") at "/refer" in Shell {
+view ReferScreen(trade: WantedTrade = "", to: Text = "") at "/refer" in Shell {
   live trades = await Server.directory.trades()
 
   <title>"Refer a customer"</title>
@@ -34,8 +35,8 @@ view ReferAgainScreen(id: Text) at "/refer/{id}" in Shell {
 }
 
 view Steps(
-  trades: List<Text>,
-  first_trade: Text,
+  trades: List<Trade>,
+  first_trade: WantedTrade,
   first_receiver: Text = "",
   known: Customer? = none,
 ) {
@@ -115,7 +116,7 @@ view Choice(suggestion: Suggestion, edit receiver_id: Text) {
   </label>
 }
 
-view SendForm(trade: Text, receiver: Suggestion?, known: Customer?) {
+view SendForm(trade: WantedTrade, receiver: Suggestion?, known: Customer?) {
   var draft =
     Draft<Customer>.blank().preset((edit new) => if known is some(details) { new.set(details) })
 
