@@ -92,3 +92,24 @@ test "the sender can take back an accepted referral once its receiver has been r
     expect ann.send(Server.referrals.one(id)).summary.status is :withdrawn
   })
 }
+
+test "a history of 200 lines takes no more notes or corrections, and can still be won" {
+  play(() => {
+    ((ann, _), (bo, bo_id)) = (trader("ann", "Plumber"), trader("bo", "Tiler"))
+    (id, other) = (refer(ann, bo_id, "Tiler"), refer(ann, bo_id, "Tiler", name: "Mr Quinn"))
+    noting = Server.progress.add_note(id, "Any news?")
+    for _ in 0..198 { ann.send(noting) }
+
+    // There's room for one more, which both of them want.
+    both = [ann.new_call(noting), bo.new_call(noting)]
+    expect tasks.map_index(2, i => both[i].send().status()).sorted() == [200, 400]
+    correcting = Server.sending.correct(id, calls.Edit.of(lead("Mrs Patel"), lead("Ms Patel")))
+    expect ann.send(correcting) fails e and e.message.contains("history is full")
+
+    ann.send(Server.progress.add_note(other, "Any news?"))
+    seen = Seen.of(Terms { status: :unanswered, customer: lead("Mrs Patel") })
+    bo.send(Server.progress.move(id, seen, :accepted, note: "On my way"))
+    move_through(bo, id, [:lost, :won])
+    expect bo.send(Server.referrals.one(id)).history.size == 204
+  })
+}

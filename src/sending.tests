@@ -1,5 +1,5 @@
 import calls { Seen }
-import server/scenarios { TestClient, anonymous }
+import server/scenarios { TestClient, anonymous, wait }
 import ./account { joined, signed_in }
 import ./customer { CustomerName }
 import ./directory { trader }
@@ -100,6 +100,21 @@ test "a lost referral can't be sent again, since both could then be won" {
     // It can go to someone else, and a job that's been paid for may be needed again.
     _ = refer(ann, cy_id, "Tiler")
     move_through(bo, lost, [:won])
+    _ = refer(ann, bo_id, "Tiler")
+  })
+}
+
+test "one member sends another at most 50 referrals in a day, even if they withdraw them" {
+  play(() => {
+    ((ann, ann_id), (bo, bo_id), (cy, cy_id)) =
+      (trader("ann", "Plumber"), trader("bo", "Tiler"), trader("cy", "Tiler"))
+    for _ in 0..50 { move_through(ann, refer(ann, bo_id, "Tiler"), [:withdrawn]) }
+    expect refer(ann, bo_id, "Tiler") fails e and e.message.contains("50 referrals")
+    _ = (refer(ann, cy_id, "Tiler"), refer(cy, bo_id, "Tiler"), refer(bo, ann_id, "Plumber"))
+
+    wait(14h)  // A scene starts at 09:00 UTC.
+    expect refer(ann, bo_id, "Tiler") fails e and e.message.contains("50 referrals")
+    wait(1h)
     _ = refer(ann, bo_id, "Tiler")
   })
 }
