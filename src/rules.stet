@@ -1,5 +1,6 @@
 // The tests behind `State.rules`. Each compares the State before and after a change that `actor`
 // made. They share no helpers with the mutations, so one mistake can't get into both.
+import time
 import server/members
 import server/private_rows
 import ./state { Referral, State }
@@ -122,6 +123,24 @@ pub fn records_changes(before: State, after: State) -> Bool {
 
 fn has_new_entry(before: State, after: State, id: Str) -> Bool {
   after.history.count_under(id) > before.history.count_under(id)
+}
+
+// A false date would get round the limit.
+pub fn sends_few_a_day(before: State, after: State, now: Moment) -> Bool {
+  after.referrals.all_changes(before.referrals, (_, old_referral, new_referral) => {
+    (none, some(sent)) = (old_referral, new_referral) else return true
+    today = (sent.sender_id, sent.receiver_id, time.date(now))
+    sent.sent_at == now and after.referrals.count_by(it => it.pair_and_day, today) <= 50
+  })
+}
+
+// A referral moves at most three times, so that can't go far.
+pub fn keeps_histories_short(before: State, after: State) -> Bool {
+  after.history.all_changes(before.history, (key, _, _) => {
+    size = after.history.count_under(key.0)
+    has_moved = after.referrals.get(key.0)?.status != before.referrals.get(key.0)?.status
+    size <= 200 or (has_moved and size <= before.history.count_under(key.0) + 2)
+  })
 }
 
 pub fn sends_no_reminder(before: State, after: State) -> Bool {

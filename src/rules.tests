@@ -257,6 +257,39 @@ test "each change to a referral or its customer adds to its history" {
     == rule
 }
 
+// ## Limits
+
+test "one member sends another at most 50 referrals in a day" {
+  rule = "one member sends another at most 50 referrals in a day"
+  (earlier, age) = (each(49, 50), each(0s, 1s))  // The tests' time is midnight.
+  var before = circle()
+  for i in 0..earlier {
+    sent = Referral { ..referral("ann", "bo", :withdrawn), sent_at: Moment.epoch() - age }
+    before.referrals.put("earlier {i}", sent)
+  }
+
+  broken = broken_by(before, "ann", db => {
+    db.referrals.put("1", referral("ann", "bo"))
+    db.customers.put("1", customer_row("1", "Mrs Patel"))
+    db.history.put(("1", "a"), Private("1", entry("ann", :moved(:unanswered))))
+  })
+
+  expect broken == unless(earlier == 49 or age == 1s, rule)
+  expect sending("ann", Referral { ..referral("ann", "bo"), sent_at: Moment.epoch() - 24h }) == rule
+}
+
+test "only a move and its note take a history past 200 entries" {
+  size = each(199, 200)
+  var before = with_referral(:accepted)
+  note = entry("ann", :noted("Hello"))
+  for i in 0..size { before.history.put(("1", "{i}"), Private("1", note)) }
+
+  expected = unless(size == 199, "only a move and its note take a history past 200 entries")
+  expect recording(before, "ann", note) == expected
+  expect correcting(before, "ann") == expected
+  expect moving(before, "bo", :won) is none
+}
+
 // ## Balances and reminders
 
 test "a won referral counts exactly once, and no other counts" {

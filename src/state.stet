@@ -1,5 +1,6 @@
 // What the server saves. Rows are held in memory, and each change is synced to a log on disk before
 // the reply is sent. rules.stet has the rules that every change has to follow.
+import time
 import server/members
 import server/private_rows { Private }
 import server/saved_state
@@ -28,12 +29,17 @@ pub data Referral {
   status: Status,
 }
 
-pub data ReferralIndexes { party: store.Index<Text>, unanswered_since: store.Index<Moment> }
+pub data ReferralIndexes {
+  party: store.Index<Text>,
+  unanswered_since: store.Index<Moment>,
+  pair_and_day: store.Index<(Text, Text, time.Date)>,
+}
 
 pub ReferralIndexes is store.Indexes<Text, Referral> {
   fn add_keys(edit self, _id: Text, referral: Referral) {
     @party.add(referral.sender_id)
     @party.add(referral.receiver_id)
+    @pair_and_day.add((referral.sender_id, referral.receiver_id, time.date(referral.sent_at)))
     if referral.status is :unanswered { @unanswered_since.add(referral.sent_at) }
   }
 }
@@ -175,6 +181,19 @@ pub State is saved_state.Stored {
       rules.records_changes(before, after),
     )
     proved require kept_recording
+
+    // Nothing is deleted, so without these two a member could make another's book too large to show.
+    kept_pace = tx.keeps_rule(
+      "one member sends another at most 50 referrals in a day",
+      rules.sends_few_a_day(before, after, tx.now),
+    )
+    proved require kept_pace
+
+    kept_short = tx.keeps_rule(
+      "only a move and its note take a history past 200 entries",
+      rules.keeps_histories_short(before, after),
+    )
+    proved require kept_short
 
     kept_reminders = tx.keeps_rule(
       "only the chair sends reminders",
