@@ -41,6 +41,8 @@ The brief leaves these open. Each says what the app does today.
 ### What's kept
 13. Each referral has its customer, and each customer and history entry has its referral.
 14. Nobody whom a referral, its history or a balance names is ever deleted. Anyone else is only deleted along with their account.
+15. One member sends another at most 50 referrals in a day, which ends at midnight UTC. Those that are withdrawn count too.
+16. A history of 200 entries takes no more notes or corrections. Its referral can still move.
 
 ## Other rules that a user would notice
 - Someone whom the chair invites is a member at once, without applying.

@@ -7,6 +7,7 @@ pub type Row = ((Text, Text), Private<Entry>)
 
 pub fn of(db: State, referral_id: Str) -> List<Row> {
   claim identical(result, saved_rows(db, referral_id))
+  claim result.size == db.history.count_under(referral_id)
 
   rows = db.history.all().under(referral_id).to_list()
   prove is_ascending(rows)

@@ -187,6 +187,7 @@ pub fn correct_keeps_secrets(
   proved require differ_only_for_others(db, secrets, user)
   claim result
 
+  proof own_histories_agree(db, with_secrets(db, secrets), user)
   writes_agree(db, secrets, tx, (it, used) => sending.correct(user, edit it, edit used, id, change))
 }
 
@@ -222,6 +223,7 @@ pub fn add_note_keeps_secrets(
   proved require differ_only_for_others(db, secrets, user)
   claim result
 
+  proof own_histories_agree(db, with_secrets(db, secrets), user)
   writes_agree(db, secrets, tx, (it, used) => progress.add_note(user, edit it, edit used, id, note))
 }
 

@@ -4,6 +4,7 @@ import server/backend { Tx, User }
 import ./access
 import ./customer { Customer }
 import ./lifecycle { Status }
+import ./limits
 import ./notices
 import ./state { Note, Referral, State }
 
@@ -74,5 +75,6 @@ table mail_topic(to: Status) -> notices.Topic? {
 
 export mutation add_note(user: User, edit db: State, edit tx: Tx, id: Text, note: Note) {
   _ = access.referral(db, access.viewer(db, user), id)
+  limits.check_history_has_room(db, id)
   db.record(edit tx, id, :noted(note))
 }

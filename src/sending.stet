@@ -7,6 +7,7 @@ import ./access
 import ./access { Viewer }
 import ./business { Trade, WantedTrade, trade_key }
 import ./customer { Customer }
+import ./limits
 import ./notices
 import ./state { Referral, State }
 
@@ -50,6 +51,7 @@ export mutation send(
     status: :unanswered,
   }
 
+  limits.check_may_send(db, referral)
   check_not_repeated(db, viewer, referral, details)
 
   id = tx.new_id()
@@ -136,6 +138,10 @@ export mutation correct(
     db.saved_customer(id) == result and db.customers.differs_only_at(old db.customers, id)
   }
 
+  claim if succeeds {
+    identical(db.history, (old db).history) or db.history.count_under(id) <= 200
+  }
+
   // It's still the same job, or else one that no other referral could earn the credit for.
   claim if succeeds and (old db).is_valid() {
     db.referrals.row(id) is some(sent)
@@ -149,12 +155,12 @@ export mutation correct(
 
   saved = access.customer(db, viewer, id)
   corrected = change.over(saved)
+  if corrected == saved { return saved }
+  limits.check_history_has_room(db, id)
   if not is_same_job(corrected, saved) { check_not_repeated(db, viewer, referral, corrected) }
-  if corrected != saved {
-    db.customers.put(id, Private(id, corrected))
-    db.record(edit tx, id, :corrected)
-  }
 
+  db.customers.put(id, Private(id, corrected))
+  db.record(edit tx, id, :corrected)
   corrected
 }
 

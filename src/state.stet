@@ -182,7 +182,7 @@ pub State is saved_state.Stored {
     )
     proved require kept_recording
 
-    // Nothing is deleted, so without these two a member could make another's book too large to show.
+    // Without these two, a member could make another's book too large to show.
     kept_pace = tx.keeps_rule(
       "one member sends another at most 50 referrals in a day",
       rules.sends_few_a_day(before, after, tx.now),
