@@ -134,6 +134,11 @@ pub fn history(db: State, viewer: Viewer, id: Str) -> List<Entry> {
   history_rows.of(db, id).map(((_, stored)) => unlock(db, viewer, stored))
 }
 
+pub fn last_entry(db: State, viewer: Viewer, id: Str) -> Entry? {
+  _ = referral(db, viewer, id)
+  unlock(db, viewer, try history_rows.last_of(db, id))
+}
+
 // ## What they may do
 // Each of these returns why the viewer may not, or none if they may. The queries ask too, so the
 // page offers only what the server would allow.

@@ -15,6 +15,14 @@ pub fn of(db: State, referral_id: Str) -> List<Row> {
   rows
 }
 
+// This copies only that row.
+pub fn last_of(db: State, referral_id: Str) -> Private<Entry>? {
+  claim identical(result, saved_rows(db, referral_id).last()?.1)
+
+  keys = db.history.keys_in(:under(referral_id))
+  db.history.get(try keys.last())
+}
+
 pub spec fn saved_rows(db: State, referral_id: Str) -> [Row] {
   claim is_ascending(result)
   claim every row in result {

@@ -50,8 +50,7 @@ fn newest(found: [News?]) -> List<News> {
 pub fn news_of(db: State, viewer: Viewer, summary: Summary) -> News? {
   claim if db.is_valid() { succeeds == db.is_party(viewer.id, summary.id) }
 
-  entries = access.history(db, viewer, summary.id)
-  last = try entries.last()
+  last = try access.last_entry(db, viewer, summary.id)
 
   // A new referral is already at the top of the screen.
   if last.author_id == viewer.id or last.event is :moved(:unanswered) { return none }

@@ -11,7 +11,7 @@ import ./balances
 import ./business { WantedTrade }
 import ./customer { Customer }
 import ./directory
-import ./history_rows { saved_entries, saved_rows }
+import ./history_rows { saved_rows }
 import ./home
 import ./lifecycle { Status }
 import ./progress
@@ -98,7 +98,7 @@ pub fn home_keeps_secrets(db: State, secrets: Secrets, user: User) -> ProofOnly<
     prove news is :replied(_) and other_news is :replied(_)
     if news is :replied(first) and other_news is :replied(second) {
       prove every i in 0..book.size {
-        identical(saved_entries(db, book[i].id), saved_entries(other, book[i].id))
+        identical(saved_rows(db, book[i].id), saved_rows(other, book[i].id))
       }
 
       prove every i in 0..first.size { identical(first[i], second[i]) }
