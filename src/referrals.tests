@@ -128,3 +128,12 @@ test "a sender is told if the receiver of an open referral has left" {
     expect tab.is_visible("Refer to someone else")
   })
 }
+
+test "a referral's title names the other member, since a browser keeps its titles" {
+  play(() => {
+    ((ann, _), (bo, bo_id)) = (trader("ann", "Plumber"), trader("bo", "Tiler"))
+    address = "/referrals/{refer(ann, bo_id, "Tiler")}"
+    expect ann.open_tab(address).title() == "Referral to bo"
+    expect bo.open_tab(address).title() == "Referral from ann"
+  })
+}
