@@ -1,7 +1,8 @@
 import calls { Edit, Seen }
+import test_tabs { BrowserTab, TabStorageArea }
 import server/access_test
 import server/request_search
-import server/scenarios { TestClient, anonymous }
+import server/scenarios { TestClient, anonymous, wait }
 import server/two_worlds
 import ./account { joined, signed_in }
 import ./directory { trader }
@@ -94,6 +95,44 @@ fn pry(outsiders: [TestClient], person_id: Str, referral_id: Str) {
     _ = outsider.post_call(Server.unanswered.remind(referral_id))
     _ = outsider.post_call(Server.people.cancel_invitation(person_id))
   }
+}
+
+test "no screen leaves a customer or a note where the browser keeps it" with scenarios, test_tabs {
+  play(() => {
+    ((ann, _), (bo, bo_id)) = (trader("ann", "Plumber"), trader("bo", "Tiler"))
+    details = Customer {
+      name: "secret",
+      phone: "secret",
+      email: "secret@example.com",
+      job: "secret",
+    }
+
+    id = ann.send(Server.sending.send(bo_id, "Tiler", details))
+    bo.send(Server.progress.add_note(id, "secret"))
+    if each(false, true) { move_through(bo, id, [:declined]) }
+
+    tab = each(ann, bo).open_tab("/")
+    for address in ["/", "/referrals", "/referrals/{id}", "/refer", "/refer/{id}", "/balances"] {
+      tab.visit(address)
+      if tab.is_visible("Correct the details") { tab.click("Correct the details") }
+      for label in ["Customer's name", "Phone", "Email", "What they need", "Note", "Search"] {
+        field = test_tabs.role(:field, name: label)
+        if tab.is_visible(field) { tab.type(field, "another secret") }
+      }
+
+      wait(5s)
+      expect not kept_by_browser(tab).contains("secret")
+    }
+  })
+}
+
+fn kept_by_browser(tab: BrowserTab) -> Text {
+  var kept = "{tab.title()} {tab.address()}"
+  for area in TabStorageArea.all {
+    for key in tab.stored_keys(area) { kept.add(" {key} {tab.stored(area, key) else ""}") }
+  }
+
+  kept
 }
 
 // This sends thousands of generated calls, and fails if one panics or breaks a rule.
