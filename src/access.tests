@@ -1,5 +1,5 @@
 import calls { Edit, Seen }
-import test_tabs { BrowserTab, TabStorageArea }
+import test_tabs { BrowserTab, TabStorageArea, css }
 import server/access_test
 import server/request_search
 import server/scenarios { TestClient, anonymous, wait }
@@ -114,14 +114,17 @@ test "no screen leaves a customer or a note where the browser keeps it" with sce
     tab = each(ann, bo).open_tab("/")
     for address in ["/", "/referrals", "/referrals/{id}", "/refer", "/refer/{id}", "/balances"] {
       tab.visit(address)
+      if address == "/referrals" { tab.type(css("input[type=search]"), "secret") }
       if tab.is_visible("Correct the details") { tab.click("Correct the details") }
-      for label in ["Customer's name", "Phone", "Email", "What they need", "Note", "Search"] {
+      for label in ["Customer's name", "Phone", "Email", "What they need", "Note"] {
         field = test_tabs.role(:field, name: label)
         if tab.is_visible(field) { tab.type(field, "another secret") }
       }
 
+      tab.hide()  // That's when a page stores what has been typed.
       wait(5s)
       expect not kept_by_browser(tab).contains("secret")
+      tab.show()
     }
   })
 }

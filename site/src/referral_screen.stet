@@ -11,8 +11,10 @@ import ./parts { PhoneLink, StatusBadge }
 view ReferralScreen(id: Text) at "/referrals/{id}" in Shell {
   live dossier = await Server.referrals.one(id)
   live summary = @dossier.summary
+  live direction = if @summary.side is :sender { "to" } else { "from" }
 
-  <title>{@summary.customer.name}</title>
+  // The browser keeps this after a sign-out, so it doesn't name the customer.
+  <title>"Referral {@direction} {@summary.partner}"</title>
   <header>
     <hgroup>
       <h1>{@summary.customer.name}</h1>
