@@ -137,3 +137,20 @@ test "a referral's title names the other member, since a browser keeps its title
     expect bo.open_tab(address).title() == "Referral from ann"
   })
 }
+
+test "a phone number's link dials that number, and anything else is only shown" {
+  (phone, link): (business.Phone, Text?) = each(
+    ("+44 (0)20 7946 0958", some("tel:+442079460958")),
+    ("555 0142", some("tel:5550142")),
+    ("555 0142 after 6", none),
+    ("**21*5550199#", none),
+  )
+  play(() => {
+    ((ann, _), (bo, bo_id)) = (trader("ann", "Plumber"), trader("bo", "Tiler"))
+    details = Customer { name: "Mrs Patel", phone, job: "Tiles" }
+    tab = bo.open_tab("/referrals/{ann.send(Server.sending.send(bo_id, "Tiler", details))}")
+    expect tab.is_visible(phone)
+    anchor = css(".customer a")
+    expect if link is none { tab.count(anchor) == 0 } else { tab.attribute(anchor, "href") == link }
+  })
+}
