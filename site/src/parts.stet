@@ -12,8 +12,10 @@ pub view BusinessFacts(listed: Business) {
 }
 
 pub view PhoneLink(number: Str) {
-  if not number.is_blank() {
-    <a class="contact" href="tel:{number}"><Icon name={icons.phone}/>{number}</a>
+  if Href.tel(number) is some(link) {
+    <a class="contact" href={link}><Icon name={icons.phone}/>{number}</a>
+  } else if not number.is_blank() {
+    <span class="contact"><Icon name={icons.phone}/>{number}</span>
   }
 }
 
