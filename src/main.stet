@@ -13,9 +13,13 @@ import server/http
 import server/private_rows
 import server/saved_state
 import ./access
+import ./home
 import ./people
 import ./privacy
+import ./progress
+import ./referrals
 import ./routes
+import ./sending
 import ./state { database }
 
 // Only access.unlock can look inside a customer or a note, apart from the rules, which show
@@ -24,6 +28,16 @@ claim never uses private_rows.read_as except [
   access.unlock,
   state.State.rules,
   state.State.invariants,
+]
+
+// Only the calls that privacy.stet covers can reach one, so add a new one there first.
+claim never uses access.unlock except [
+  home.overview,
+  progress.move,
+  referrals.mine,
+  referrals.one,
+  sending.correct,
+  sending.send,
 ]
 
 fn main() {
