@@ -1,6 +1,7 @@
 // Moving a referral along, and adding notes to it.
 import calls { Seen }
 import server/backend { Tx, User }
+import server/private_rows
 import ./access
 import ./customer { Customer }
 import ./lifecycle { Status }
@@ -27,6 +28,9 @@ export mutation move(
   claim if succeeds {
     db.referrals.row(id)?.status == to and db.referrals.differs_only_at(old db.referrals, id)
   }
+
+  claim if succeeds { db.changed_only(old db, id) }
+  claim if succeeds and note is some(text) { has_note(db, id, text) }
 
   viewer = access.viewer(db, user)
   referral = access.referral(db, viewer, id)
@@ -74,7 +78,22 @@ table mail_topic(to: Status) -> notices.Topic? {
 }
 
 export mutation add_note(user: User, edit db: State, edit tx: Tx, id: Text, note: Note) {
+  // The rules would let it go to another of the caller's referrals, and so to another member.
+  claim if succeeds { has_note(db, id, note) and db.changed_only(old db, id) }
+  claim succeeds
+    == (db.people.row(user.id)?.standing == :admitted
+      and db.is_party(user.id, id)
+      and (old db).history.count_under(id) < 200)
+
   _ = access.referral(db, access.viewer(db, user), id)
   limits.check_history_has_room(db, id)
   db.record(edit tx, id, :noted(note))
+}
+
+spec fn has_note(db: State, id: Text, note: Note) -> Bool {
+  any key: (Text, Text) {
+    key.0 == id
+      and db.history.row(key) is some(row)
+      and row.read(private_rows.read_as(id))?.event == :noted(note)
+  }
 }

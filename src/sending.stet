@@ -30,6 +30,15 @@ export mutation send(
       and db.customers.differs_only_at(old db.customers, result)
   }
 
+  // The chair sees the trade, so it's the receiver's own word for the one that was wanted.
+  claim if succeeds {
+    db.changed_only(old db, result)
+      and db.referrals.row(result) is some(sent)
+      and db.businesses.row(receiver_id) is some(theirs)
+      and theirs.trades.has(sent.trade)
+      and trade_key(sent.trade) == trade_key(trade)
+  }
+
   claim if succeeds and (old db).is_valid() {
     db.referrals.row(result) is some(sent) and not could_be_credited(old db, sent, details)
   }
@@ -138,6 +147,14 @@ export mutation correct(
     db.saved_customer(id) == result and db.customers.differs_only_at(old db.customers, id)
   }
 
+  claim if succeeds { db.changed_only(old db, id) }
+  claim if succeeds and (old db).is_valid() and (old db).saved_customer(id) is some(was) {
+    every asked: Customer {
+      if identical(change, Edit.of(was, asked)) { result == asked }
+    }
+  }
+
+  // The proof of the rule on a history's length needs this.
   claim if succeeds {
     identical(db.history, (old db).history) or db.history.count_under(id) <= 200
   }

@@ -287,6 +287,20 @@ pub spec fn State.saved_customer(self, id: Text) -> Customer? {
   (try @customers.row(id)).read(private_rows.read_as(id))
 }
 
+// No text has changed since `before`, apart from that referral's. So none went to anyone else.
+pub spec fn State.changed_only(self, before: State, referral_id: Text) -> Bool {
+  identical(@people, before.people)
+    and identical(@businesses, before.businesses)
+    and (every id: Text {
+      id == referral_id
+        or (identical(@referrals.row(id), before.referrals.row(id))
+          and identical(@customers.row(id), before.customers.row(id)))
+    })
+    and (every key: (Text, Text) {
+      key.0 == referral_id or identical(@history.row(key), before.history.row(key))
+    })
+}
+
 pub proof fn new_state_is_valid() { claim State {}.is_valid() }
 
 pub fn State.is_member(self, id: Str) -> Bool { @people.get(id)?.standing == :admitted }

@@ -23,6 +23,12 @@ pub fn suggest(db: State, viewer: Viewer, trade: WantedTrade) -> List<Suggestion
     it.balance.debt == owed(db, viewer.id, it.balance.partner_id)
   }
 
+  // The sender picks by name and business, so those have to be the receiver's.
+  claim every it in result {
+    db.people.row(it.balance.partner_id)?.name == it.balance.partner
+      and db.businesses.row(it.balance.partner_id) == it.business
+  }
+
   // Just the other members in that trade are suggested, each of them once.
   claim result.all_distinct(it => it.balance.partner_id)
   claim every it in result { is_candidate(db, viewer.id, it.balance.partner_id, trade) }
