@@ -55,11 +55,11 @@ fn compose(db: State, notice: Notice, site_url: Href) -> Letter? {
 }
 
 fn about_referral(db: State, id: Str, topic: Topic, link: Href) -> Letter? {
-  referral = try db.referrals.get(id)
+  referral = db.referrals.get(id) else panic("a referral is never deleted")
   if topic is :sent | :reminder and referral.status is not :unanswered { return none }
 
-  sender = (try db.people.get(referral.sender_id)).name
-  receiver = (try db.people.get(referral.receiver_id)).name
+  sender = db.people.get(referral.sender_id)?.name else panic("a sender is never deleted")
+  receiver = db.people.get(referral.receiver_id)?.name else panic("a receiver is never deleted")
   sentence = match topic {
     :sent => "{sender} has referred a customer to you. Please accept or decline."
     :reminder => "The chair asks you to accept or decline the referral from {sender}."

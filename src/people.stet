@@ -47,6 +47,7 @@ export query list(staff: Staff) -> List<Account> {
 
   db = database.state()
   database.members().list().items.filter_map(member => {
+    // Someone may have joined since `db` was read.
     Person { name, standing } = try db.people.get(member.id)
     some(Account {
       id: member.id,
