@@ -7,6 +7,9 @@ The brief leaves these open. Each says what the app does today.
 - **Can a win be taken back?** No, or a receiver could erase a debt. So a win that's recorded by mistake stays, and the page asks before it records one.
 - **Does the size of a job count?** No. Each won referral counts as one, and no prices are recorded.
 - **How long are a customer's details kept?** For good, and the receiver still sees them after declining, or after the sender withdraws. A circle that has promised customers to erase them needs a rule for when.
+- **When are two referrals the same job?** When the pair, the trade, the customer's name and the job's wording all match, and the first can still be won. So a job that's reworded, sent in two trades or sent again after its win earns two credits if the receiver confirms both. And a second Mr Smith, or next year's try at a lost job, has to be worded differently.
+- **May two members have the same name?** Yes, and anyone can rename themselves and their business at any time. So a member could pose as another and be sent their customers. To stop that, the chair would have to approve changes of name.
+- **Are the limits in rules 15 and 16 high enough?** They keep one member from making another's book too large to show. Someone who used them up every day for months could still do it, unless the chair removed them.
 
 ## Rules that must always hold
 
@@ -25,7 +28,7 @@ The brief leaves these open. Each says what the app does today.
 2. Only its owner describes a business.
 
 ### Referrals
-3. Only the sender and the receiver see a customer's details and the notes about them. The chair doesn't, and no email has them.
+3. Only the sender and the receiver see a customer's details and the notes about them. The chair doesn't, and no email has them. Nor does a page's title or address, or a browser's storage.
 4. A referral is sent by a member, in their own name, to another member, and starts out unanswered.
 5. A referral is never deleted, and its sender, receiver, trade and date never change.
 6. Only the receiver accepts or declines a referral, and only the receiver records its outcome.
@@ -49,7 +52,8 @@ The brief leaves these open. Each says what the app does today.
 - A business has from one to five trades. Trades that differ only in case, or in the spaces around them, are the same.
 - A member gets referrals only in the trades that they list, but can send them without listing a business.
 - A referral needs the customer's name, what they need, and a phone number or an email address. The page also has the sender tick that the customer agrees, which isn't saved.
-- The same customer and job can't be sent to the same member, in the same trade, while the first referral can still be won, as a lost one can. Nor can a correction make such a copy. It goes by the customer's name and the job's wording, and ignores case.
+- The same customer and job can't be sent to the same member, in the same trade, while the first referral can still be won, as a lost one can. Nor can a correction make such a copy. Case is ignored.
+- A phone number is a link to call only if it's just a number. One with words or an extension is shown as text.
 - A lost referral can still be recorded as won, since a customer may come back.
 - Of two members who are owed the same, the one with fewer open referrals from you is suggested first, and after that they go by name.
 - The chair sees each unanswered referral's sender, receiver, trade and date. It's overdue after 72 hours, and can have one reminder in 24 hours.

@@ -20,14 +20,16 @@ These hold for every change that the server can make, including any that's added
 - Only its sender and receiver add to a referral's history, each in their own name and with the real time, and nobody rewrites it. Every move and correction adds an entry, and no entry reports a move that wasn't made.
 - Each referral has its customer, and everyone whom a referral, a history or a count names is kept. So looking up their name or the customer never finds it missing.
 - Only a chair changes who is in the circle or records a reminder, no chair takes themselves out of it, and only its owner describes a business.
+- One member sends another at most 50 referrals in a day, and only a move adds to a history that has 200 entries. That the count is of the right pair and day is only tested.
 
 These are proved of today's queries and mutations:
 
-- **Privacy.** No query's reply or refusal depends on the customer or the history of a referral that isn't the caller's. Nor does the answer to a correction, a move or a note, or the refusal of a new referral (src/privacy.stet). The exception is the chair's list of people, which, like the mailer, is only known never to open those rows. Apart from the rules, just one function can open them, and it does so only for that referral's pair. That no mutation copies a customer into another table, an email or the log is only tested, and nothing covers how long a reply takes.
+- **Privacy.** No query's reply or refusal depends on the customer or the history of a referral that isn't the caller's. Nor does the answer to a correction, a move or a note, or the refusal of a new referral (src/privacy.stet). The exception is the chair's list of people, which, like the mailer, is only known never to open those rows. Apart from the rules, just one function can open them, it does so only for that referral's pair, and only the calls that this proof covers can reach it. Sending, correcting, moving or adding a note changes no other referral, and no person or business. That no customer gets into an email, the log or what a browser keeps is only tested, and nothing covers how long a reply takes.
 - **Balances.** A member's own list has each partner with whom they have a saved count, once, with the largest debt first. The whole circle's table has each pair with a win, once, and never has the debt the wrong way round. Both show the saved counts beside the right names, so the two sides get the same figure.
-- **Suggestions** are all the other members in the trade, once each, and nobody else, with the largest debt first. Matching a trade's spelling and breaking ties are only tested.
+- **Suggestions** are all the other members in the trade, once each, and nobody else, under their own names and businesses, with the largest debt first. Matching a trade's spelling and breaking ties are only tested.
+- **Repeats.** Neither a new referral nor a correction makes a copy of a job that could still earn the same sender a credit with that receiver, in that trade. What counts as the same job is only tested, and NOTES.md says where that stops.
 - **Lists.** A member's book has just the referrals that they've given or received. The chair's list has just the unanswered ones, oldest first. What each row says, such as that it's overdue, is only tested.
-- **Valid requests.** Members, and nobody else, get their book, their referrals, the balances and the suggestions. A member's own move is never refused if their screen is up to date, and what's saved is the move, the receiver or the customer that was asked for. That a valid new referral, correction or note is accepted is only tested.
+- **Valid requests.** Members, and nobody else, get their book, their referrals, the balances and the suggestions. A member's own move is never refused if their screen is up to date, nor is their note while the history has room. What's saved is the move, the note, the receiver, the trade or the customer that was asked for. That a valid new referral or correction is accepted is only tested.
 
 The proofs trust Stet's store, and its accounts to say who is calling and in what role. They're about calls that return, and don't rule out a full disk or a panic in a library.
 
@@ -37,7 +39,7 @@ The proofs trust Stet's store, and its accounts to say who is calling and in wha
 - A new release tests the rows that it starts with, and doesn't start if a count is wrong or a row refers to one that's missing.
 
 ## What's only tested
-Everything else: the page and the figures on it, what's on the first screen, sign-in, that each account has a person, appointing chairs and that one is always left, refusing a repeated referral, keeping applicants out of the directory, and email. The tests compare the server with a plain list of referrals, search for a call that panics or breaks a rule, and cover races, stale screens, lost replies and crashes. Whoever runs the server can read its files, which aren't encrypted.
+Everything else: the page and the figures on it, what's on the first screen, sign-in, that each account has a person, appointing chairs and that one is always left, keeping applicants out of the directory, and email. The tests compare the server with a plain list of referrals, search for a call that panics or breaks a rule, and cover races, stale screens, lost replies and crashes. Whoever runs the server can read its files, which aren't encrypted.
 
 ## Reading the code
 Start with src/state.stet for the data, src/lifecycle.stet for a referral's moves, and src/access.stet for who may see what. src/privacy.stet has only proofs. Most other files in src/ export what the screens in site/src/ call, and each has its tests beside it. After changing a saved type, run `stet accept`.
