@@ -137,9 +137,9 @@ pub fn sends_few_a_day(before: State, after: State, now: Moment) -> Bool {
 // A referral moves at most three times, so that can't go far.
 pub fn keeps_histories_short(before: State, after: State) -> Bool {
   after.history.all_changes(before.history, (key, _, _) => {
-    size = after.history.count_under(key.0)
+    (earlier, size) = (before.history.count_under(key.0), after.history.count_under(key.0))
     has_moved = after.referrals.get(key.0)?.status != before.referrals.get(key.0)?.status
-    size <= 200 or (has_moved and size <= before.history.count_under(key.0) + 2)
+    if has_moved { size <= earlier + 2 } else { size <= earlier + 1 and earlier < 200 }
   })
 }
 

@@ -154,11 +154,6 @@ export mutation correct(
     }
   }
 
-  // The proof of the rule on a history's length needs this.
-  claim if succeeds {
-    identical(db.history, (old db).history) or db.history.count_under(id) <= 200
-  }
-
   // It's still the same job, or else one that no other referral could earn the credit for.
   claim if succeeds and (old db).is_valid() {
     db.referrals.row(id) is some(sent)
