@@ -11,8 +11,11 @@ import ./sending { lead }
 import ./suggestions
 import ./unanswered
 
-// Starts the server and runs a scene. Put any settings that the server needs here, as in "LIMIT=5".
-pub fn play(scene: fn()) {
+// Starts the server and runs a scene.
+pub fn play(scene: fn()) { play_with_files([], scene) }
+
+// Put any settings that the server needs here, as in "LIMIT=5".
+pub fn play_with_files(files: [(Str, [u8])], scene: fn()) {
   settings: [Str] = [
     "ADMIN_EMAIL=chair@example.com",
     "ADMIN_PASSWORD=a-password",
@@ -21,7 +24,7 @@ pub fn play(scene: fn()) {
     "SITE_URL=https://app.example",
   ]
 
-  scenarios.run(main, settings: settings, scene)
+  scenarios.run(main, settings: settings, files: files, scene)
 }
 
 // ## The server against a plain list

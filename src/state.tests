@@ -1,0 +1,73 @@
+// A book that an earlier build saved, with names and an address that would now be refused.
+//
+// Ann's name has three lines, and Ed, who has applied, has one of two. Bo sent Mr Quinn to Ann, who
+// won the job. She then sent Mrs Patel to Bo, with "@" as the only contact.
+import test_tabs { css }
+import server/scenarios { TestClient, anonymous, checkpoint }
+import ./account { mailed_code, signed_in }
+import ./balances
+import ./main { play_with_files }
+import ./people
+import ./referrals
+import ./reset
+
+with scenarios
+
+const old_state_0: [u8] = embed "../test/old_book/state.0"
+const old_state_1: [u8] = embed "../test/old_book/state.1"
+const old_state_end: [u8] = embed "../test/old_book/state.end"
+
+pub fn play_old_book(scene: fn()) {
+  files: [(Str, [u8])] = [
+    ("data/state.0", old_state_0),
+    ("data/state.1", old_state_1),
+    ("data/state.end", old_state_end),
+  ]
+  play_with_files(files, scene)
+}
+
+// A scene can't check a real password's hash, so they choose their password again.
+pub fn returning(name: Str) -> TestClient {
+  since = checkpoint()
+  anonymous().send(Server.reset.send_link("{name}@example.com"))
+  anonymous().send(Server.reset.set_password(mailed_code(name, since), "a-password"))
+  signed_in(name)
+}
+
+const old_name = "Your fee is overdue.\n\nAnn"
+
+test "an old book opens with nothing lost" {
+  play_old_book(() => {
+    (chair, bo) = (returning("chair"), returning("bo"))
+    everyone = chair.send(Server.people.list())
+    expect everyone
+        .map(it => "{it.name}, {it.standing.name}, {it.business?.name else "-"}")
+        .sorted()
+      == [
+        "Bo, admitted, bo & Co",
+        "Ed\nLee, applied, -",
+        "The chair, admitted, -",
+        "{old_name}, admitted, ann & Co",
+      ]
+
+    book = bo.send(Server.referrals.mine())
+    expect book.map(it => it.customer) == [
+      Customer { name: "Mr Quinn", phone: "555 0142", job: "A leak" },
+      Customer { name: "Mrs Patel", email: "@", job: "Tiles" },
+    ]
+    expect bo.send(Server.referrals.one(book[0].id)).history.map(it => it.event)
+      == [:moved(:unanswered), :moved(:accepted), :noted("Going on Friday."), :moved(:won)]
+    expect bo.send(Server.balances.mine()).map(it => (it.given, it.received)) == [(1, 0)]
+  })
+}
+
+test "an old referral with no usable contact still opens and moves" with test_tabs {
+  play_old_book(() => {
+    bo = returning("bo")
+    tab = bo.open_tab("/")
+    tab.click("Mrs Patel")
+    expect tab.texts(css(".customer a")) == ["@"]
+    for label in ["Accept", "It became paid work", "Confirm the win"] { tab.click(label) }
+    expect bo.send(Server.balances.mine()).map(it => (it.given, it.received)) == [(1, 1)]
+  })
+}
