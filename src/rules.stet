@@ -19,6 +19,25 @@ pub fn keeps_actor_in_circle(before: State, after: State, actor: Str) -> Bool {
   is_admitted(after, actor) or not is_admitted(before, actor)
 }
 
+// Members pick a receiver by name, and the chair admits an applicant by it.
+pub fn only_right_person_renames(before: State, after: State, actor: Str, is_chair: Bool) -> Bool {
+  after.people.all_changes(before.people, (id, old_person, new_person) => {
+    (some(was), some(now)) = (old_person, new_person) else return true
+    now.name == was.name or match was.standing {
+      :admitted | :removed => is_chair
+      :applied | :turned_down => id == actor
+    }
+  })
+}
+
+// They could then rename themselves, in all of their referrals and balances.
+pub fn makes_no_member_an_applicant(before: State, after: State) -> Bool {
+  after.people.all_changes(before.people, (_, old_person, new_person) => {
+    (some(was), some(now)) = (old_person, new_person) else return true
+    was.standing is :applied | :turned_down or now.standing is :admitted | :removed
+  })
+}
+
 pub fn keeps_people_with_accounts(before: State, after: State, accounts: members.Members) -> Bool {
   after.people.all_changes(before.people, (id, _, new_person) => {
     new_person is not none or accounts.get(id) is none

@@ -8,7 +8,7 @@ import ./business { Business }
 import ./customer { Customer, CustomerName }
 import ./lifecycle { Status }
 import ./roles { Role }
-import ./state { database, Entry, Event, Person, Standing }
+import ./state { database, Entry, Event, Person, Standing, UserName }
 
 // Ann, Bo, Cy and the chair are members, and Di has applied.
 fn circle() -> State {
@@ -55,6 +55,33 @@ test "nobody takes themselves out of the circle" {
   for standing in Standing.all {
     expect broken_by(circle(), "chair", db => set_standing(edit db, "chair", standing))
       == unless(standing is :admitted, rule)
+  }
+}
+
+fn renaming(standing: Standing, actor: Str, name: UserName) -> Text? {
+  var before = circle()
+  set_standing(edit before, "di", standing)
+  broken_by(before, actor, db => db.people.put("di", Person { name, standing }))
+}
+
+test "only the chair renames a past or present member, and only an applicant themselves" {
+  rule = "only the chair renames a past or present member, and only an applicant themselves"
+  actor = each("di", "chair")
+  expect renaming(each(:admitted, :removed), actor, "Bo") == unless(actor == "chair", rule)
+  expect renaming(each(:applied, :turned_down), actor, "Bo") == unless(actor == "di", rule)
+  for standing in Standing.all {
+    expect renaming(standing, "bo", "Bo") == "only the chair decides who is in the circle"
+  }
+}
+
+test "nobody who has been in the circle is an applicant again" {
+  var before = circle()
+  set_standing(edit before, "bo", each(:admitted, :removed))
+  for to in Standing.all {
+    expect broken_by(before, "chair", db => set_standing(edit db, "bo", to)) == unless(
+      to is :admitted | :removed,
+      "nobody who has been in the circle is an applicant again",
+    )
   }
 }
 

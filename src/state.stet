@@ -110,6 +110,18 @@ pub State is saved_state.Stored {
     )
     proved require kept_actor
 
+    kept_names = tx.keeps_rule(
+      "only the chair renames a past or present member, and only an applicant themselves",
+      rules.only_right_person_renames(before, after, tx.user_id, tx.role >= Role.chair.rank()),
+    )
+    proved require kept_names
+
+    kept_past = tx.keeps_rule(
+      "nobody who has been in the circle is an applicant again",
+      rules.makes_no_member_an_applicant(before, after),
+    )
+    proved require kept_past
+
     // A proof can't see into the library's accounts, so this one is only checked as it runs.
     tx.guard_rule(
       "a person is only deleted along with their account",
