@@ -8,7 +8,6 @@ The brief leaves these open. Each says what the app does today.
 - **Does the size of a job count?** No. Each won referral counts as one, and no prices are recorded.
 - **How long are a customer's details kept?** For good, and the receiver still sees them after declining, or after the sender withdraws. A circle that has promised customers to erase them needs a rule for when.
 - **When are two referrals the same job?** When the pair, the trade, the customer's name and the job's wording all match, and the first can still be won. So a job that's reworded, sent in two trades or sent again after its win earns two credits if the receiver confirms both. And a second Mr Smith, or next year's try at a lost job, has to be worded differently.
-- **May two members have the same name?** Yes, and anyone can rename themselves and their business at any time. So a member could pose as another and be sent their customers. To stop that, the chair would have to approve changes of name.
 - **Are the limits in rules 15 and 16 high enough?** They keep one member from making another's book too large to show. Someone who used them up every day for months could still do it, unless the chair removed them.
 
 ## Rules that must always hold
@@ -17,7 +16,7 @@ The brief leaves these open. Each says what the app does today.
 | Who | May |
 |-|-|
 | A visitor | Apply to join, sign in and reset their password |
-| An applicant | Describe their own business, and nothing else until they're admitted |
+| An applicant | Describe their own business and change their own name, and nothing else until they're admitted |
 | A member | See the other members and every pair's balance, and refer customers |
 | A referral's sender | See its customer and history, add notes, correct the customer's details and withdraw it |
 | A referral's receiver | See its customer and history, add notes, accept or decline it, and record its outcome |
@@ -46,6 +45,10 @@ The brief leaves these open. Each says what the app does today.
 14. Nobody whom a referral, its history or a balance names is ever deleted. Anyone else is only deleted along with their account.
 15. One member sends another at most 50 referrals in a day, which ends at midnight UTC. Those that are withdrawn count too.
 16. A history of 200 entries takes no more notes or corrections. Its referral can still move.
+
+### Names and addresses
+17. Only a chair changes the name of someone who is or has been in the circle, and nobody goes back to being an applicant.
+18. An applicant, or one who was turned down, changes their own name, and nobody else does.
 
 ## Other rules that a user would notice
 - Someone whom the chair invites is a member at once, without applying.

@@ -18,6 +18,11 @@ pub fn own_person(db: State, user: User) -> Person {
 
 pub fn own_business(db: State, user: User) -> Business? { db.businesses.get(user.id) }
 
+// Members go by each other's names, so only the chair changes one.
+pub fn may_rename_self(db: State, user: User) -> Bool {
+  not own_person(db, user).standing.was_ever_admitted()
+}
+
 // ## What every member may see
 
 // A caller who has been admitted. Only this module can make one, so a query can't skip the check,

@@ -179,7 +179,7 @@ fn set_up_decisions(name: Str) -> access_test.Customer {
   chair.send(Server.people.admit(id, Seen.of(:removed)))
   chair.send(Server.people.cancel_invitation(id))
   access_test.Customer {
-    people: [copy applicants[0]],
+    people: copy applicants[..3],
     staff: [chair],
     staff_only: ["/_calls/people/*", "/_calls/unanswered/*"],
   }
@@ -202,7 +202,7 @@ fn set_up_users(name: Str) -> access_test.Customer {
   make_every_move(sender, receiver, receiver_id, name)
 
   access_test.Customer {
-    people: [sender, receiver],
+    people: [sender, receiver, copy applicant],
     staff: [copy chair],
     staff_only: ["/_calls/people/*", "/_calls/unanswered/*"],
     refused: [(signed_out, "/_calls/account/me"), (applicant, only_for_members)],

@@ -9,14 +9,23 @@ import ./state { database, Person, Standing, State }
 
 pub type UserName = state.UserName
 
-pub data Me { name: UserName, standing: Standing, is_chair: Bool }
+pub data Me { name: UserName, standing: Standing, is_chair: Bool, may_rename: Bool }
 
 export query me(user: User, db: State) -> Me {
   Person { name, standing } = access.own_person(db, user)
-  Me { name, standing, is_chair: roles.with_rank(user.role) is :chair }
+  Me {
+    name,
+    standing,
+    is_chair: roles.with_rank(user.role) is :chair,
+    may_rename: access.may_rename_self(db, user),
+  }
 }
 
 export mutation rename(user: User, edit db: State, change: Edit<UserName>) -> UserName {
+  if not access.may_rename_self(db, user) {
+    fail calls.forbidden("Only the chair can change a member's name, from the list of people.")
+  }
+
   var person = access.own_person(db, user)
   person.name = change.over(person.name)
   db.people.put(user.id, person)

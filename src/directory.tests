@@ -54,14 +54,14 @@ test "an applicant can't see who is in the circle" {
   })
 }
 
-test "a member changes their name and their business" with test_tabs {
+test "a member changes their business, and has to ask the chair about their name" with test_tabs {
   play(() => {
     tab = trader("ann", "Plumber").0.open_tab("/account")
-    tab.type("Name", "Ann Lee")
-    tab.click("Save name")
+    expect tab.texts(css(".own-name")) == ["ann"] and not tab.is_visible("Save name")
+    expect tab.is_visible("To change your name, ask the chair.")
     tab.type("Business phone", "555 0101")
     tab.click("Save business")
     tab.click("Members")
-    expect tab.has_text(css(".cards"), "Ann Lee") and tab.is_visible("555 0101")
+    expect tab.has_text(css(".cards"), "ann (you)") and tab.is_visible("555 0101")
   })
 }

@@ -1,10 +1,12 @@
 // Who may change a name, and what it may be.
-import calls { Edit }
+import calls { Edit, Seen }
+import test_tabs
 import server/scenarios { TestClient }
-import ./account
+import ./account { joined, signed_in }
 import ./business { Business }
 import ./directory { trader }
 import ./main { play }
+import ./people { id_of }
 import ./suggestions
 
 with scenarios
@@ -25,5 +27,19 @@ test "a member can rename their business, but not themselves" {
       Server.directory.describe(Edit.of(cy.send(Server.directory.my_business()), some(floors)))
     )
     expect tilers_for(ann) == ["bo, bo & Co", "cy, Cy's Floors"]
+  })
+}
+
+test "an applicant renames themselves, even after being turned down" with test_tabs {
+  play(() => {
+    (ed, chair) = (joined("ed"), signed_in("chair"))
+    if each(false, true) {
+      chair.send(Server.people.turn_down(id_of(chair, "ed"), Seen.of(:applied)))
+    }
+
+    tab = ed.open_tab("/account")
+    tab.type("Name", "Ed Lee")
+    tab.click("Save name")
+    expect ed.send(Server.account.me()).name == "Ed Lee"
   })
 }

@@ -124,6 +124,10 @@ data Invitation { name: UserName, email: Text }
 Invitation is backend.Change {
   fn save(self, staff: Staff, edit db: State, edit tx: Tx) -> Text {
     member = password_reset.invite(edit tx, @email, members.as_staff(staff), database)
+    if db.people.get(member.id) is some(earlier) and earlier.standing is not :admitted {
+      panic("only an invitation that's still open can be sent again")
+    }
+
     db.people.put(member.id, Person { name: @name, standing: :admitted })
     member.id
   }

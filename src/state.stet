@@ -17,6 +17,8 @@ pub type UserName = Text
 
 pub type Standing = applied | admitted | turned_down | removed
 
+pub fn Standing.was_ever_admitted(self) -> Bool { self is :admitted | :removed }
+
 // Others are shown a person's name, and never the address that they sign in with.
 pub data Person { name: UserName, standing: Standing }
 

@@ -13,7 +13,15 @@ view AccountScreen() at "/account" in Shell {
 
   <title>"Your account"</title>
   <h1>"Your account"</h1>
-  <section class="form-width"><h2>"You"</h2><NameForm name={@me.name}/></section>
+  <section class="form-width">
+    <h2>"You"</h2>
+    if @me.may_rename {
+      <NameForm name={@me.name}/>
+    } else {
+      <p class="own-name"><strong>{@me.name}</strong></p>
+      <p class="muted">"To change your name, ask the chair."</p>
+    }
+  </section>
   if @me.standing is :admitted { <BusinessSection saved={@my_business}/> }
   <section class="form-width"><h2>"Your password"</h2><PasswordForm/></section>
 }
