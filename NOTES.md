@@ -20,7 +20,7 @@ The brief leaves these open. Each says what the app does today.
 | A member | See the other members and every pair's balance, and refer customers |
 | A referral's sender | See its customer and history, add notes, correct the customer's details and withdraw it |
 | A referral's receiver | See its customer and history, add notes, accept or decline it, and record its outcome |
-| The chair | All that a member may. Also admit, turn down, invite and remove people, appoint other chairs, and see and chase unanswered referrals, without their customers |
+| The chair | All that a member may. Also admit, turn down, invite and remove people, rename anyone who is or has been in the circle, appoint other chairs, and see and chase unanswered referrals, without their customers |
 
 ### The circle
 1. Only the chair decides who is in the circle. Someone who isn't in it can't change a referral, its customer or its history, even one of their own.
@@ -49,9 +49,11 @@ The brief leaves these open. Each says what the app does today.
 ### Names and addresses
 17. Only a chair changes the name of someone who is or has been in the circle, and nobody goes back to being an applicant.
 18. An applicant, or one who was turned down, changes their own name, and nobody else does.
+19. A chair's rename changes nothing but that name, and is refused if the name has changed since they saw it.
 
 ## Other rules that a user would notice
-- Someone whom the chair invites is a member at once, without applying.
+- Someone whom the chair invites is a member at once, without applying. Inviting them again, before they've accepted, gives them the name in the new invitation.
+- A chair renames people, themselves too, from the list of people, and may give two the same name. The new name shows everywhere, even in past histories.
 - A business has from one to five trades. Trades that differ only in case, or in the spaces around them, are the same.
 - A member gets referrals only in the trades that they list, but can send them without listing a business.
 - A referral needs the customer's name, what they need, and a phone number or an email address. The page also has the sender tick that the customer agrees, which isn't saved.

@@ -1,12 +1,17 @@
 // Who may change a name, and what it may be.
 import calls { Edit, Seen }
-import test_tabs
-import server/scenarios { TestClient }
+import tasks
+import test_tabs { BrowserTab, css }
+import server/scenarios { TestClient, wait }
 import ./account { joined, signed_in }
+import ./balances
 import ./business { Business }
 import ./directory { trader }
 import ./main { play }
-import ./people { id_of }
+import ./people { id_of, invited }
+import ./progress { move_through }
+import ./referrals
+import ./sending { refer }
 import ./suggestions
 
 with scenarios
@@ -41,5 +46,108 @@ test "an applicant renames themselves, even after being turned down" with test_t
     tab.type("Name", "Ed Lee")
     tab.click("Save name")
     expect ed.send(Server.account.me()).name == "Ed Lee"
+  })
+}
+
+// ## The chair's renames
+
+fn type_new_name(desk: BrowserTab, shown: Str, name: Str) {
+  for label in ["Manage {shown}", "Rename"] { desk.click(label) }
+  desk.type("New name", name)
+}
+
+test "a new name shows wherever the old one did, and nothing else changes" with test_tabs {
+  play(() => {
+    ((ann, _), (bo, bo_id)) = (trader("ann", "Plumber"), trader("bo", "Tiler"))
+    ids = ["Mrs Patel", "Mr Quinn"].map(name => refer(ann, bo_id, "Tiler", name: name))
+    for id in ids { move_through(bo, id, [:accepted, :won]) }
+
+    desk = signed_in("chair").open_tab("/chair/people")
+    type_new_name(desk, "bo", "Bo Lind")
+    desk.click("Save name")
+    expect desk.is_visible("Manage Bo Lind") and not desk.is_visible("Save name")
+
+    expect ann.send(Server.balances.mine()).map(it => "{it.partner} {it.debt}") == ["Bo Lind -2"]
+    expect tilers_for(ann) == ["Bo Lind, bo & Co"]
+    for id in ids {
+      expect ann.send(Server.referrals.one(id)).history.map(it => it.author)
+        == ["ann", "Bo Lind", "Bo Lind"]
+    }
+
+    for client in [bo, signed_in("bo")] {
+      expect client.send(Server.account.me()).name == "Bo Lind"
+    }
+  })
+}
+
+test "the first chair renames themselves" with test_tabs {
+  play(() => {
+    desk = signed_in("chair").open_tab("/account")
+    for label in ["the list of people", "Manage The chair"] { desk.click(label) }
+    expect desk.texts(css("[role=menuitem]")) == ["Rename"]
+    desk.click("Rename")
+    desk.type("New name", "Dee Marsh")
+    for label in ["Save name", "Your account"] { desk.click(label) }
+    expect desk.texts(css(".own-name")) == ["Dee Marsh"]
+  })
+}
+
+test "the chair renames someone who is invited or removed, even to a name in use" with test_tabs {
+  play(() => {
+    (_, (_, cy_id), chair) = (invited("bo"), invited("cy"), signed_in("chair"))
+    chair.send(Server.people.remove(cy_id, Seen.of(:admitted)))
+    _ = (chair.send(Server.people.invite("di", "di@example.com")), joined("ed"))
+
+    desk = chair.open_tab("/chair/people")
+    for name in ["cy", "di"] {
+      type_new_name(desk, name, "bo")
+      desk.click("Save name")
+    }
+
+    expect desk.count("Manage bo") == 3
+    expect desk.texts(css("td .badge")) == ["Member", "Removed", "Invited", "Applicant", "Chair"]
+    desk.click("Manage ed")
+    expect not desk.is_visible("Rename")
+  })
+}
+
+test "a chair's rename is refused if another has just changed the name" with test_tabs {
+  play(() => {
+    ((ann, ann_id), (bo, _), chair) = (invited("ann"), invited("bo"), signed_in("chair"))
+    chair.send(Server.people.set_role(ann_id, :chair))
+    (first, second) = (chair.open_tab("/chair/people"), ann.open_tab("/chair/people"))
+    type_new_name(first, "bo", "Bo Lind")
+    type_new_name(second, "bo", "Bo Lund")
+
+    // The second save is either on its way already, or made once that page has had the news.
+    if each(false, true) {
+      second.set_network(:late_request(3s))
+      second.click("Save name")
+      first.click("Save name")
+      wait(15s)
+    } else {
+      first.click("Save name")
+      wait(15s)
+      second.click("Save name")
+    }
+
+    expect bo.send(Server.account.me()).name == "Bo Lind"
+    expect second.has_text(css("dialog form"), "This changed to “Bo Lind” while you were editing.")
+  })
+}
+
+test "when two chairs rename someone at once, just one of them does" {
+  play(() => {
+    simulate(only: [], () => {
+      ((ann, ann_id), (bo, bo_id), chair) = (invited("ann"), invited("bo"), signed_in("chair"))
+      chair.send(Server.people.set_role(ann_id, :chair))
+      both = [
+        chair.new_call(Server.people.rename(bo_id, Edit.of("bo", "Bo Lind"))),
+        ann.new_call(Server.people.rename(bo_id, Edit.of("bo", "Bo Lund"))),
+      ]
+      saved = tasks.map_index(2, i => both[i].send()).map(it => it.status() == 200)
+      expect saved[0] != saved[1]
+      expect bo.send(Server.account.me()).name == if saved[0] { "Bo Lind" } else { "Bo Lund" }
+    })
   })
 }

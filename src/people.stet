@@ -3,7 +3,7 @@
 //
 // Nothing here sets a password or an address, since whoever can do that can sign in as anyone, and
 // read what's private to them. People choose their own passwords, by a link that's mailed to them.
-import calls { Seen }
+import calls { Edit, Seen }
 import server/backend { After, Staff, Tx }
 import server/members
 import server/password_reset
@@ -33,7 +33,7 @@ pub fn add_first_chair() {
 
 pub data Account {
   key id: Text,
-  name: Text,
+  name: UserName,
   email: Text,
   role: Role,
   standing: Standing,
@@ -91,8 +91,12 @@ export mutation remove(staff: Staff, edit db: State, edit tx: Tx, id: Text, seen
   db.people.put(id, Person { ..person, standing: :removed })
 }
 
+fn person_with(db: State, id: Str) -> Person {
+  db.people.get(id) else fail calls.not_found("That person has no account here.")
+}
+
 fn person_as_seen(db: State, id: Str, seen: Seen<Standing>) -> Person {
-  person = db.people.get(id) else fail calls.not_found("That person has no account here.")
+  person = person_with(db, id)
   seen.check_unchanged(person.standing, message: "That has just been decided. Take another look.")
   person
 }
@@ -107,6 +111,27 @@ export mutation set_role(staff: Staff, edit db: State, edit tx: Tx, id: Text, ro
   }
 
   members.set_role(edit tx, id, role.rank(), members.as_staff(staff), database)
+}
+
+// Two people may have the same name, which is for the chair to judge.
+export mutation rename(_: Staff, edit db: State, id: Text, change: Edit<UserName>) -> UserName {
+  claim if succeeds { db.renamed_only(old db, id, result) }
+  claim every shown: UserName {
+    every asked: UserName {
+      if succeeds and identical(change, Edit.of(shown, asked)) {
+        (old db).people.row(id)?.name == shown and result == asked
+      }
+    }
+  }
+
+  person = person_with(db, id)
+  if not person.standing.was_ever_admitted() {
+    fail calls.forbidden("Until they're admitted, only they can change their name.")
+  }
+
+  name = change.over(person.name)
+  db.people.put(id, Person { ..person, name })
+  name
 }
 
 // ## Invitations

@@ -315,6 +315,14 @@ pub spec fn State.changed_only(self, before: State, referral_id: Text) -> Bool {
     })
 }
 
+// That person has this name, and nothing else has changed since `before`.
+pub spec fn State.renamed_only(self, before: State, id: Text, name: UserName) -> Bool {
+  before.people.row(id) is some(was)
+    and @people.row(id) == Person { ..was, name }
+    and @people.differs_only_at(before.people, id)
+    and identical(self, State { ..before, people: @people })
+}
+
 pub proof fn new_state_is_valid() { claim State {}.is_valid() }
 
 pub fn State.is_member(self, id: Str) -> Bool { @people.get(id)?.standing == :admitted }

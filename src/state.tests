@@ -71,3 +71,14 @@ test "an old referral with no usable contact still opens and moves" with test_ta
     expect bo.send(Server.balances.mine()).map(it => (it.given, it.received)) == [(1, 1)]
   })
 }
+
+test "the chair renames a member whose old name has several lines" with test_tabs {
+  play_old_book(() => {
+    desk = returning("chair").open_tab("/chair/people")
+    desk.click(css("[aria-label^='Manage Your fee']"))
+    desk.click("Rename")
+    desk.type("New name", "Ann")
+    desk.click("Save name")
+    expect returning("bo").send(Server.referrals.mine()).map(it => it.partner) == ["Ann", "Ann"]
+  })
+}

@@ -19,7 +19,13 @@ view AccountScreen() at "/account" in Shell {
       <NameForm name={@me.name}/>
     } else {
       <p class="own-name"><strong>{@me.name}</strong></p>
-      <p class="muted">"To change your name, ask the chair."</p>
+      <p class="muted">
+        if @me.is_chair {
+          "As a chair, you change names in " <a href="/chair/people">"the list of people"</a> "."
+        } else {
+          "To change your name, ask the chair."
+        }
+      </p>
     }
   </section>
   if @me.standing is :admitted { <BusinessSection saved={@my_business}/> }

@@ -1,5 +1,6 @@
 // The chair's list of everyone who has an account.
 import calls
+import editing { Draft }
 import fields
 import icons { Icon }
 import extra/data_table { DataTable }
@@ -40,6 +41,7 @@ view PeopleScreen() at "/chair/people" in Shell {
     default_sort: "name",
   )
   var is_inviting = false
+  var renaming_id: Text? = none
 
   <title>"People"</title>
   <header>
@@ -51,8 +53,8 @@ view PeopleScreen() at "/chair/people" in Shell {
       match field {
         "place" => <span class="badge">{line.place}</span>
         "actions" => {
-          if @accounts.first_where(it => it.id == line.id) is some(account) and not account.is_me {
-            <AccountMenu account={account}/>
+          if @accounts.first_where(it => it.id == line.id) is some(account) {
+            <AccountMenu account={account} on.rename={@renaming_id = account.id}/>
           }
         }
         else => "{@table.cell_text(line, field)}"
@@ -60,9 +62,12 @@ view PeopleScreen() at "/chair/people" in Shell {
     }
   </DataTable>
   if @is_inviting { <InviteDialog on.close={@is_inviting = false}/> }
+  if @accounts.first_where(it => it.id == @renaming_id) is some(account) {
+    <RenameDialog account={account} on.close={@renaming_id = none}/>
+  }
 }
 
-view AccountMenu(account: Account) {
+view AccountMenu(account: Account, on.rename) {
   live decision = calls.deciding_on(account.standing)
 
   action appoint() {
@@ -90,6 +95,9 @@ view AccountMenu(account: Account) {
 
   <Menu aria-label="Manage {account.name}" class="ghost icon small">
     view label() { <Icon name={icons.ellipsis}/> }
+    if account.standing is :admitted | :removed {
+      <MenuItem on.click={on.rename()}>"Rename"</MenuItem>
+    }
     if account.is_invited {
       <MenuItem on.click={await Server.people.cancel_invitation(account.id)}>
         "Cancel the invitation"
@@ -98,7 +106,7 @@ view AccountMenu(account: Account) {
       <MenuItem on.click={await Server.people.admit(account.id, @decision.seen)}>
         "Admit to the circle"
       </MenuItem>
-    } else {
+    } else if not account.is_me {
       if account.role is :chair {
         <MenuItem on.click={await Server.people.set_role(account.id, :member)}>
           "Stand down as chair"
@@ -109,6 +117,31 @@ view AccountMenu(account: Account) {
       <MenuItem on.click={remove()}>"Remove from the circle"</MenuItem>
     }
   </Menu>
+}
+
+view RenameDialog(account: Account, on.close) {
+  var draft = Draft.of(account.name)
+
+  <dialog.Dialog aria-label="Change of name" on.close={on.close()}>
+    <form
+      edits={edit @draft}
+      key={account.id}
+      on.submit={
+        await Server.people.rename(account.id, form)
+        on.close()
+      }
+    >
+      <hgroup>
+        <h2>"Rename {account.name}"</h2>
+        <p>"They sign in as {account.email}. The new name will show on their past referrals too."</p>
+      </hgroup>
+      <Field label="New name" value={edit @draft} required autocomplete="off"/>
+      <footer>
+        <button type="button" on.click={on.close()}>"Cancel"</button>
+        <button class="primary">"Save name"</button>
+      </footer>
+    </form>
+  </dialog.Dialog>
 }
 
 view InviteDialog(on.close) {
