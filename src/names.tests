@@ -2,12 +2,13 @@
 import calls { Edit, Seen }
 import tasks
 import test_tabs { BrowserTab, css }
-import server/scenarios { TestClient, wait }
+import server/scenarios { TestClient, checkpoint, wait }
 import ./account { joined, signed_in }
 import ./balances
 import ./business { Business }
 import ./directory { trader }
 import ./main { play }
+import ./notices { mail_to }
 import ./people { id_of, invited }
 import ./progress { move_through }
 import ./referrals
@@ -149,5 +150,42 @@ test "when two chairs rename someone at once, just one of them does" {
       expect saved[0] != saved[1]
       expect bo.send(Server.account.me()).name == if saved[0] { "Bo Lind" } else { "Bo Lund" }
     })
+  })
+}
+
+// ## Admissions
+
+fn click_admit(desk: BrowserTab, name: Str) {
+  if desk.address() == "/chair" { return desk.click("Admit {name}") }
+  for label in ["Manage {name}", "Admit to the circle"] { desk.click(label) }
+}
+
+test "an applicant is only admitted under the name that the chair saw" with test_tabs {
+  play(() => {
+    (ed, desk) = (joined("ed"), signed_in("chair").open_tab(each("/chair", "/chair/people")))
+    since = checkpoint()
+    desk.set_network(:late_request(3s))
+    click_admit(desk, "ed")
+    _ = ed.send(Server.account.rename(Edit.of("ed", "Bo")))
+    expect mail_to("ed", since).is_empty()
+    expect ed.send(Server.account.me()).standing is :applied
+    expect desk.is_visible("Their name has changed. Take another look.")
+
+    click_admit(desk, "Bo")
+    expect mail_to("ed", since).size == 1
+    expect ed.send(Server.account.rename(Edit.of("Bo", "ed"))) fails e and e.kind is :forbidden
+    expect ed.open_tab("/").is_visible("Hello, Bo")
+  })
+}
+
+test "a name that changes under the chair's eyes stops their next press" with test_tabs {
+  play(() => {
+    (ed, desk) = (joined("ed"), signed_in("chair").open_tab(each("/chair", "/chair/people")))
+    _ = ed.send(Server.account.rename(Edit.of("ed", "Zed")))
+    wait(15s)
+    click_admit(desk, "Zed")
+    expect ed.send(Server.account.me()).standing is :applied
+    click_admit(desk, "Zed")
+    expect ed.send(Server.account.me()).standing is :admitted
   })
 }
