@@ -7,7 +7,7 @@ import server/two_worlds
 import ./account { joined, signed_in }
 import ./directory { trader }
 import ./main { play }
-import ./people { id_of, invited }
+import ./people { id_of, invited, seen_as }
 import ./progress { Terms, move_through }
 import ./sending { lead, refer }
 import ./referrals
@@ -171,12 +171,12 @@ fn set_up_decisions(name: Str) -> access_test.Customer {
   chair = signed_in("chair")
   applicants = ["a", "b", "c", "d", "e"].map(it => joined("{it}-{name}"))
   chair.send(Server.people.turn_down(id_of(chair, "b-{name}"), Seen.of(:applied)))
-  chair.send(Server.people.admit(id_of(chair, "a-{name}"), Seen.of(:applied)))
+  chair.send(Server.people.admit(id_of(chair, "a-{name}"), seen_as("a-{name}", :applied)))
 
   id = chair.send(Server.people.invite("late-{name}", "late-{name}@example.com"))
   chair.send(Server.people.set_role(id, :chair))
   chair.send(Server.people.remove(id, Seen.of(:admitted)))
-  chair.send(Server.people.admit(id, Seen.of(:removed)))
+  chair.send(Server.people.admit(id, seen_as("late-{name}", :removed)))
   chair.send(Server.people.cancel_invitation(id))
   access_test.Customer {
     people: copy applicants[..3],

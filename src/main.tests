@@ -160,7 +160,7 @@ fn Circle.remove_or_readmit(edit self, who: Tiler) {
     @chair.send(Server.people.remove(id, Seen.of(:admitted)))
     @model.removed.push(who)
   } else {
-    @chair.send(Server.people.admit(id, Seen.of(:removed)))
+    @chair.send(Server.people.admit(id, people.seen_as(who.name, :removed)))
     @model.removed.retain(it => it != who)
     @tilers[Int(who)].0 = signed_in(who.name)
   }

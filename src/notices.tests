@@ -4,7 +4,7 @@ import server/scenarios { Checkpoint, checkpoint, wait }
 import ./account { joined, signed_in }
 import ./directory { trader }
 import ./main { play }
-import ./people { id_of }
+import ./people { id_of, seen_as }
 import ./progress { move_through }
 import ./sending { refer }
 import ./unanswered
@@ -45,7 +45,7 @@ test "an applicant is told when they're admitted, and someone who is removed hea
     ((ann, ann_id), (bo, bo_id)) = (trader("ann", "Plumber"), trader("bo", "Tiler"))
     (_, chair, id) = (joined("cy"), signed_in("chair"), refer(ann, bo_id, "Tiler"))
     since = checkpoint()
-    chair.send(Server.people.admit(id_of(chair, "cy"), Seen.of(:applied)))
+    chair.send(Server.people.admit(id_of(chair, "cy"), seen_as("cy", :applied)))
     chair.send(Server.people.remove(ann_id, Seen.of(:admitted)))
     move_through(bo, id, [:accepted, :won])
     expect mail_to("cy", since)

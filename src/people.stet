@@ -62,9 +62,18 @@ export query list(staff: Staff) -> List<Account> {
   })
 }
 
+// What an admission depends on. The page sends back what it showed.
+pub data Candidate { name: UserName, standing: Standing }
+
 // This also brings back someone who was turned down or removed.
-export mutation admit(staff: Staff, edit db: State, edit tx: Tx, id: Text, seen: Seen<Standing>) {
-  person = person_as_seen(db, id, seen)
+export mutation admit(staff: Staff, edit db: State, edit tx: Tx, id: Text, seen: Seen<Candidate>) {
+  // The rules can't see a request, so they don't know what name the chair was looking at.
+  claim if succeeds {
+    db.people.row(id) == Person { name: seen.value.name, standing: :admitted }
+      and db.people.differs_only_at(old db.people, id)
+  }
+
+  person = person_as_seen(db, id, Seen.of(seen.value.standing))
   if person.standing is :admitted { return }
   if person.standing is :removed {
     members.enable(edit tx, id, members.as_staff(staff), database)

@@ -22,6 +22,11 @@ pub fn id_of(chair: TestClient, name: Str) -> Text {
   copy (everyone.first_where(it => it.email == "{name}@example.com") else panic("not listed")).id
 }
 
+// What an admission sends back from the chair's screen.
+pub fn seen_as(name: UserName, standing: Standing) -> Seen<Candidate> {
+  Seen.of(Candidate { name, standing })
+}
+
 test "the chair admits one applicant and turns another down" with scenarios, test_tabs {
   play(() => {
     (ann, bo) = (joined("ann").open_tab("/"), joined("bo").open_tab("/"))
@@ -38,7 +43,7 @@ test "the chair admits one applicant and turns another down" with scenarios, tes
 test "nobody but the chair can admit an applicant" with scenarios {
   play(() => {
     (ann, (bo, _)) = (joined("ann"), invited("bo"))
-    admitting = Server.people.admit(id_of(signed_in("chair"), "ann"), Seen.of(:applied))
+    admitting = Server.people.admit(id_of(signed_in("chair"), "ann"), seen_as("ann", :applied))
     for caller in [copy ann, bo] {
       expect caller.send(admitting) fails e and e.kind is :forbidden
     }
@@ -52,7 +57,7 @@ test "a chair whose screen is behind can't overturn a decision unawares" with sc
     (ann, chair) = (joined("ann"), signed_in("chair"))
     ann_id = id_of(chair, "ann")
     chair.send(Server.people.turn_down(ann_id, Seen.of(:applied)))
-    expect chair.send(Server.people.admit(ann_id, Seen.of(:applied))) fails e
+    expect chair.send(Server.people.admit(ann_id, seen_as("ann", :applied))) fails e
       and e.message == "That has just been decided. Take another look."
     expect chair.send(Server.people.set_role(ann_id, :chair)) fails e and e.kind is :invalid
     expect ann.send(Server.account.me()).standing is :turned_down
@@ -70,7 +75,7 @@ test "a chair can remove another, who comes back as a member, but not themselves
     expect ann.send(Server.people.cancel_invitation(ann_id)) fails e and e.kind is :forbidden
     expect ann.send(Server.people.set_role(ann_id, :member)) fails e and e.kind is :forbidden
 
-    ann.send(Server.people.admit(id_of(ann, "chair"), Seen.of(:removed)))
+    ann.send(Server.people.admit(id_of(ann, "chair"), seen_as("The chair", :removed)))
     expect not signed_in("chair").send(Server.account.me()).is_chair
   })
 }

@@ -3,7 +3,7 @@
 import calls
 import extra/data_table
 import widgets/relative_time { RelativeTime }
-import ../../src/people { Account }
+import ../../src/people { Account, Candidate }
 import ../../src/unanswered { Waiting }
 import ./layout { Shell }
 import ./parts { BusinessFacts }
@@ -86,6 +86,7 @@ view RemindButton(referral: Waiting) {
 
 view Applicant(account: Account) {
   live decision = calls.deciding_on(account.standing)
+  live admission = calls.deciding_on(Candidate { name: account.name, standing: account.standing })
 
   <li class="card applicant">
     <hgroup><h3>{account.name}</h3><p>{account.email}</p></hgroup>
@@ -99,7 +100,7 @@ view Applicant(account: Account) {
       <button
         class="primary"
         aria-label="Admit {account.name}"
-        on.click={await Server.people.admit(account.id, @decision.seen)}
+        on.click={await Server.people.admit(account.id, @admission.seen)}
       >
         "Admit"
       </button>

@@ -6,7 +6,7 @@ import icons { Icon }
 import extra/data_table { DataTable }
 import widgets/dialog
 import widgets/menus { Menu, MenuItem }
-import ../../src/people { Account }
+import ../../src/people { Account, Candidate }
 import ./layout { Field, Shell }
 
 data Line { name: Text, email: Text, place: Text, id: Text }
@@ -69,6 +69,7 @@ view PeopleScreen() at "/chair/people" in Shell {
 
 view AccountMenu(account: Account, on.rename) {
   live decision = calls.deciding_on(account.standing)
+  live admission = calls.deciding_on(Candidate { name: account.name, standing: account.standing })
 
   action appoint() {
     skip if running
@@ -103,7 +104,7 @@ view AccountMenu(account: Account, on.rename) {
         "Cancel the invitation"
       </MenuItem>
     } else if account.standing is not :admitted {
-      <MenuItem on.click={await Server.people.admit(account.id, @decision.seen)}>
+      <MenuItem on.click={await Server.people.admit(account.id, @admission.seen)}>
         "Admit to the circle"
       </MenuItem>
     } else if not account.is_me {
@@ -133,7 +134,9 @@ view RenameDialog(account: Account, on.close) {
     >
       <hgroup>
         <h2>"Rename {account.name}"</h2>
-        <p>"They sign in as {account.email}. The new name will show on their past referrals too."</p>
+        <p>
+          "They sign in as {account.email}. The new name will show on their past referrals too."
+        </p>
       </hgroup>
       <Field label="New name" value={edit @draft} required autocomplete="off"/>
       <footer>
