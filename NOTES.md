@@ -50,6 +50,7 @@ The brief leaves these open. Each says what the app does today.
 17. Only a chair changes the name of someone who is or has been in the circle, and nobody goes back to being an applicant.
 18. An applicant, or one who was turned down, changes their own name, and nobody else does.
 19. A chair's rename changes nothing but that name, and is refused if the name has changed since they saw it.
+20. Nobody is admitted, or admitted again, under a name that the chair didn't see. The chair is told to look again.
 
 ## Other rules that a user would notice
 - Someone whom the chair invites is a member at once, without applying. Inviting them again, before they've accepted, gives them the name in the new invitation.

@@ -74,6 +74,11 @@ export mutation admit(staff: Staff, edit db: State, edit tx: Tx, id: Text, seen:
   }
 
   person = person_as_seen(db, id, Seen.of(seen.value.standing))
+  seen.check_unchanged(
+    Candidate { name: person.name, standing: person.standing },
+    message: "Their name has changed. Take another look.",
+  )
+
   if person.standing is :admitted { return }
   if person.standing is :removed {
     members.enable(edit tx, id, members.as_staff(staff), database)
