@@ -157,6 +157,7 @@ fn set_up_with_removal(name: Str) -> access_test.Customer {
 test "no decision of the chair's is missing a refusal" (seed: request_search.Seed) with scenarios {
   set_time_limit(5m)
   saved_above: [Str] = [
+    "POST /_calls/people/rename",
     "POST /_calls/progress/add_note",
     "POST /_calls/progress/move",
     "POST /_calls/reset/set_password",
@@ -198,6 +199,7 @@ fn set_up_users(name: Str) -> access_test.Customer {
   }
 
   late_id = chair.send(Server.people.invite("late-{name}", "late-{name}@example.com"))
+  _ = chair.send(Server.people.rename(late_id, Edit.of("late-{name}", "later-{name}")))
   chair.send(Server.people.cancel_invitation(late_id))
   make_every_move(sender, receiver, receiver_id, name)
 

@@ -9,10 +9,11 @@ import ./business { Business }
 import ./directory { trader }
 import ./main { play }
 import ./notices { mail_to }
-import ./people { id_of, invited }
+import ./people { id_of, invited, seen_as }
 import ./progress { move_through }
 import ./referrals
 import ./sending { refer }
+import ./state { Standing }
 import ./suggestions
 
 with scenarios
@@ -188,4 +189,61 @@ test "a name that changes under the chair's eyes stops their next press" with te
     click_admit(desk, "Zed")
     expect ed.send(Server.account.me()).standing is :admitted
   })
+}
+
+// ## Against a plain model
+// It's written from NOTES.md, and follows Ed. A step gives the name on the screen that it comes
+// from.
+
+type Alias = ed | bo
+
+type Step =
+  | rename_self(shown: Alias, to: Alias)
+  | rename(shown: Alias, to: Alias)
+  | admit(shown: Alias)
+  | turn_down
+  | remove
+
+type Steps = List<Step> where 8 <= it.size <= 24
+
+test "a person's name and standing follow a plain model" (steps: Steps) {
+  play(() => {
+    var ed = joined("ed"), name = Alias.ed, standing = Standing.applied, has_been_in = false
+    chair = signed_in("chair")
+    id = id_of(chair, "ed")
+    for step in steps {
+      match step {
+        :rename_self(shown, to) => {
+          attempt(ed, Server.account.rename(Edit.of(shown.name, to.name)))
+          attempt(ed, Server.people.rename(id, Edit.of(shown.name, to.name)))
+          if shown == name and not has_been_in { name = to }
+        }
+        :rename(shown, to) => {
+          attempt(chair, Server.people.rename(id, Edit.of(shown.name, to.name)))
+          if shown == name and has_been_in { name = to }
+        }
+        :admit(shown) => {
+          attempt(chair, Server.people.admit(id, seen_as(shown.name, standing)))
+          if shown == name {
+            (ed, standing, has_been_in) = (signed_in("ed"), :admitted, true)
+          }
+        }
+        :turn_down => {
+          attempt(chair, Server.people.turn_down(id, Seen.of(standing)))
+          if standing is :applied { standing = :turned_down }
+        }
+        :remove => {
+          attempt(chair, Server.people.remove(id, Seen.of(standing)))
+          if standing is :admitted { standing = :removed }
+        }
+      }
+
+      listed = chair.send(Server.people.list()).filter(it => it.id == id)
+      expect listed.map(it => (it.name, it.standing)) == [(name.name, standing)]
+    }
+  })
+}
+
+fn attempt<R: Owned>(client: TestClient, call: calls.ExportCall<R>) {
+  expect client.post_call(call).status() < 500
 }
