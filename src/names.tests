@@ -2,7 +2,7 @@
 import calls { Edit, Seen }
 import tasks
 import test_tabs { BrowserTab, css }
-import server/scenarios { TestClient, checkpoint, wait }
+import server/scenarios { TestClient, anonymous, checkpoint, wait }
 import ./account { joined, signed_in }
 import ./balances
 import ./business { Business }
@@ -13,7 +13,7 @@ import ./people { id_of, invited, seen_as }
 import ./progress { move_through }
 import ./referrals
 import ./sending { refer }
-import ./state { Standing }
+import ./state { Standing, UserName }
 import ./suggestions
 
 with scenarios
@@ -189,6 +189,33 @@ test "a name that changes under the chair's eyes stops their next press" with te
     click_admit(desk, "Zed")
     expect ed.send(Server.account.me()).standing is :admitted
   })
+}
+
+// ## What a name may be
+
+// Gives the name in an application, an invitation, an applicant's rename and a chair's rename, and
+// returns each reply's status.
+fn give_everywhere(name: UserName) -> List<Int> {
+  (ed, (_, bo_id), chair) = (joined("ed"), invited("bo"), signed_in("chair"))
+  [
+    anonymous().post_call(Server.account.join(name, "cy@example.com", "a-password", none)),
+    chair.post_call(Server.people.invite(name, "di@example.com")),
+    ed.post_call(Server.account.rename(Edit.of("ed", name))),
+    chair.post_call(Server.people.rename(bo_id, Edit.of("bo", name))),
+  ].map(it => it.status())
+}
+
+test "a name with a line break or another control character is refused everywhere" {
+  between =
+    each("\n\n", "\r", "\t", "\u{0}", "\u{7f}", "\u{85}", "\u{2028}", "\u{2029}", "\u{202e}")
+  play(() => {
+    expect give_everywhere("Your fee is overdue.{between}Ann") == [400, 400, 400, 400]
+  })
+}
+
+test "a name may have accents, punctuation and the joiners that some scripts need" {
+  name = each("Zoë O'Neil-Ångström", "علی\u{200c}رضا")
+  play(() => { expect give_everywhere(name) == [200, 200, 200, 200] })
 }
 
 // ## Against a plain model

@@ -7,9 +7,11 @@ import server/scenarios { TestClient, anonymous, checkpoint }
 import ./account { mailed_code, signed_in }
 import ./balances
 import ./main { play_with_files }
-import ./people
+import ./notices { mail_to }
+import ./people { id_of }
 import ./referrals
 import ./reset
+import ./sending { refer }
 
 with scenarios
 
@@ -80,5 +82,15 @@ test "the chair renames a member whose old name has several lines" with test_tab
     desk.type("New name", "Ann")
     desk.click("Save name")
     expect returning("bo").send(Server.referrals.mine()).map(it => it.partner) == ["Ann", "Ann"]
+  })
+}
+
+test "an old name adds no paragraph to a mail" {
+  play_old_book(() => {
+    (ann, bo_id) = (returning("ann"), id_of(returning("chair"), "bo"))
+    since = checkpoint()
+    _ = refer(ann, bo_id, "Tiler")
+    expect mail_to("bo", since)
+      == ["Your fee is overdue. Ann has referred a customer to you. Please accept or decline."]
   })
 }
