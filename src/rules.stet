@@ -3,6 +3,7 @@
 import time
 import server/members
 import server/private_rows
+import ./names { NewName }
 import ./state { Referral, State }
 
 fn is_admitted(db: State, id: Str) -> Bool { db.people.get(id)?.standing == :admitted }
@@ -36,6 +37,10 @@ pub fn makes_no_member_an_applicant(before: State, after: State) -> Bool {
     (some(was), some(now)) = (old_person, new_person) else return true
     was.standing is :applied | :turned_down or now.standing is :admitted | :removed
   })
+}
+
+pub fn gives_only_plain_names(before: State, after: State) -> Bool {
+  after.people.all_new_values(before.people, it => it.name, name => NewName.of(name) is not none)
 }
 
 pub fn keeps_people_with_accounts(before: State, after: State, accounts: members.Members) -> Bool {

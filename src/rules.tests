@@ -85,6 +85,19 @@ test "nobody who has been in the circle is an applicant again" {
   }
 }
 
+test "nobody is given a name with a line break, but one that's saved can stay" {
+  rule = "nobody is given a name with a line break or another control character"
+  expect renaming(:applied, "di", "Di\nLee") == rule
+  expect renaming(:admitted, "chair", "Di\nLee") == rule
+
+  ed = Person { name: "Ed\nLee", standing: :applied }
+  var before = circle()
+  expect broken_by(before, "ed", db => db.people.put("ed", ed)) == rule
+  before.people.put("ed", ed)
+  expect broken_by(before, "chair", db => db.people.put("ed", Person { ..ed, standing: :admitted }))
+    is none
+}
+
 test "a person is only deleted along with their account" {
   var before = circle(), tx = saved_state.fake_tx("chair", Moment.epoch(), Role.chair.rank())
   invitee = password_reset.invite(edit tx, "ed@example.com", members.allowed_by_app(), database)

@@ -124,6 +124,12 @@ pub State is saved_state.Stored {
     )
     proved require kept_past
 
+    kept_plain = tx.keeps_rule(
+      "nobody is given a name with a line break or another control character",
+      rules.gives_only_plain_names(before, after),
+    )
+    proved require kept_plain
+
     // A proof can't see into the library's accounts, so this one is only checked as it runs.
     tx.guard_rule(
       "a person is only deleted along with their account",
