@@ -4,6 +4,7 @@ import server/backend { Password, Session, User }
 import ../share/joining { anyone_may_join }
 import ./access
 import ./account_mail
+import ./names
 import ./roles
 import ./state { database, Person, Standing, State }
 
@@ -27,7 +28,7 @@ export mutation rename(user: User, edit db: State, change: Edit<UserName>) -> Us
   }
 
   var person = access.own_person(db, user)
-  person.name = change.over(person.name)
+  person.name = names.checked(change.over(person.name))
   db.people.put(user.id, person)
   person.name
 }
@@ -45,8 +46,9 @@ export mutation join(
 
   if not anyone_may_join { fail calls.forbidden("You need an invitation to join.") }
   account_mail.check_can_send()
+  applicant = Person { name: names.checked(name), standing: :applied }
   backend.sign_up_with_code(edit session, email, password, code, database, (draft, user) => {
-    draft.state.people.insert(user.id, Person { name, standing: :applied })
+    draft.state.people.insert(user.id, applicant)
   })
 }
 

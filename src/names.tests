@@ -213,6 +213,30 @@ test "a name with a line break or another control character is refused everywher
   })
 }
 
+test "each form shows why a name was refused" with test_tabs {
+  play(() => {
+    (visitor, applicant) = (test_tabs.open_tab("/"), joined("ed").open_tab("/account"))
+    visitor.click("Apply to join")
+    visitor.type("Email", "cy@example.com")
+    visitor.type("Password", "a-password")
+    expect_name_refused(visitor, "Name", "Join")
+    expect_name_refused(applicant, "Name", "Save name")
+
+    desk = signed_in("chair").open_tab("/chair/people")
+    for label in ["Manage The chair", "Rename"] { desk.click(label) }
+    expect_name_refused(desk, "New name", "Save name")
+    for label in ["Cancel", "Invite someone"] { desk.click(label) }
+    desk.type("Their email", "di@example.com")
+    expect_name_refused(desk, "Their name", "Send invitation")
+  })
+}
+
+fn expect_name_refused(tab: BrowserTab, field: Str, button: Str) {
+  tab.type(field, "Ann\tLee")
+  tab.click(button)
+  expect tab.screen().contains("Enter a name of one line, with no control characters.")
+}
+
 test "a name may have accents, punctuation and the joiners that some scripts need" {
   name = each("Zoë O'Neil-Ångström", "علی\u{200c}رضا")
   play(() => { expect give_everywhere(name) == [200, 200, 200, 200] })

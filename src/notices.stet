@@ -8,6 +8,7 @@ import server/mail
 import server/saved_state { Tx }
 import ./access
 import ./mail_settings
+import ./names
 import ./state { database, State }
 
 pub type Topic = sent | reminder | withdrawn | declined | won
@@ -58,8 +59,7 @@ fn about_referral(db: State, id: Str, topic: Topic, link: Href) -> Letter? {
   referral = db.referrals.get(id) else panic("a referral is never deleted")
   if topic is :sent | :reminder and referral.status is not :unanswered { return none }
 
-  sender = db.people.get(referral.sender_id)?.name else panic("a sender is never deleted")
-  receiver = db.people.get(referral.receiver_id)?.name else panic("a receiver is never deleted")
+  (sender, receiver) = (name_of(db, referral.sender_id), name_of(db, referral.receiver_id))
   sentence = match topic {
     :sent => "{sender} has referred a customer to you. Please accept or decline."
     :reminder => "The chair asks you to accept or decline the referral from {sender}."
@@ -73,6 +73,10 @@ fn about_referral(db: State, id: Str, topic: Topic, link: Href) -> Letter? {
     subject: subject_of(topic),
     text: "{sentence}\n\n{link}\n",
   }
+}
+
+fn name_of(db: State, id: Str) -> Text {
+  names.on_one_line(db.people.get(id)?.name else panic("nobody whom a referral names is deleted"))
 }
 
 table subject_of(topic: Topic) -> Str {

@@ -10,6 +10,7 @@ import server/password_reset
 import ./account { UserName }
 import ./account_mail
 import ./business { Business }
+import ./names
 import ./notices
 import ./roles
 import ./roles { Role }
@@ -143,7 +144,7 @@ export mutation rename(_: Staff, edit db: State, id: Text, change: Edit<UserName
     fail calls.forbidden("Until they're admitted, only they can change their name.")
   }
 
-  name = change.over(person.name)
+  name = names.checked(change.over(person.name))
   db.people.put(id, Person { ..person, name })
   name
 }
@@ -162,12 +163,13 @@ data Invitation { name: UserName, email: Text }
 
 Invitation is backend.Change {
   fn save(self, staff: Staff, edit db: State, edit tx: Tx) -> Text {
+    name = names.checked(@name)
     member = password_reset.invite(edit tx, @email, members.as_staff(staff), database)
     if db.people.get(member.id) is some(earlier) and earlier.standing is not :admitted {
       panic("only an invitation that's still open can be sent again")
     }
 
-    db.people.put(member.id, Person { name: @name, standing: :admitted })
+    db.people.put(member.id, Person { name, standing: :admitted })
     member.id
   }
 }
