@@ -1,7 +1,7 @@
 import calls { Seen }
 import server/scenarios { TestClient, anonymous, wait }
 import ./account { joined, signed_in }
-import ./customer { CustomerName }
+import ./customer { CustomerName, Email }
 import ./directory { trader }
 import ./main { play }
 import ./people
@@ -143,5 +143,28 @@ test "only the sender corrects the details, and not from a screen that's behind"
       Server.sending.correct(id, Edit.of(lead("Mrs Patel"), lead("Dr Patel")))
     ) fails e and e.code == "changed_elsewhere"
     expect bo.send(Server.referrals.one(id)).summary.customer.name == "Ms Patel"
+  })
+}
+
+fn reached_at(email: Email) -> Customer { Customer { name: "Mrs Patel", email, job: "Tiles" } }
+
+test "neither a referral nor a correction can give an address that reaches nobody" {
+  play(() => {
+    ((ann, _), (bo, bo_id)) = (trader("ann", "Plumber"), trader("bo", "Tiler"))
+    unusable =
+      ["@", "p@", "@example.com", "p q@example.com", "p@q@example.com"].map(it => reached_at(it))
+    for details in unusable {
+      expect ann.send(Server.sending.send(bo_id, "Tiler", details)) fails e and e.field == "email"
+    }
+
+    usable = reached_at("p@example.com")
+    id = ann.send(Server.sending.send(bo_id, "Tiler", usable))
+    for details in unusable {
+      expect ann.send(Server.sending.correct(id, Edit.of(usable, details))) fails e
+        and e.field == "email"
+    }
+
+    received = bo.send(Server.referrals.one(id))
+    expect received.summary.customer == usable and received.history.size == 1
   })
 }
