@@ -3,6 +3,7 @@
 import time
 import server/members
 import server/private_rows
+import ./customer { NewEmail }
 import ./names { NewName }
 import ./state { Referral, State }
 
@@ -90,6 +91,14 @@ pub fn keeps_closed_customers(before: State, after: State) -> Bool {
   after.customers.all_changes(before.customers, (id, _, _) => {
     was = before.referrals.get(id) else return true
     was.status is :unanswered | :accepted
+  })
+}
+
+// This looks inside private rows, so main.stet lets only `State.rules` call it.
+pub fn saves_only_usable_addresses(before: State, after: State) -> Bool {
+  after.customers.all_changes(before.customers, (id, _, new_row) => {
+    row = new_row else return true
+    row.read(private_rows.read_as(id)) is some(details) and NewEmail.of(details.email) is not none
   })
 }
 

@@ -216,6 +216,25 @@ test "only the sender changes a customer's details, and only until the referral 
   }
 }
 
+test "a new or corrected customer has a usable email address, or none" {
+  email = each("", "p@example.com", "@")
+  row = Private("1", Customer { name: "Mrs Patel", phone: "ask at the shop", email, job: "Tiles" })
+  expected = unless(email != "@", "a new or corrected customer has a usable email address, or none")
+  for before in [circle(), with_referral(:unanswered)] {
+    broken = broken_by(before, "ann", db => {
+      db.referrals.put("1", referral("ann", "bo"))
+      db.customers.put("1", row)
+      db.history.put(("1", "a"), Private("1", entry("ann", :corrected)))
+    })
+
+    expect broken == expected
+  }
+
+  var saved = with_referral(:unanswered)
+  saved.customers.put("1", row)
+  expect moving(saved, "bo", :accepted) is none
+}
+
 const right_side = "only the receiver answers or records an outcome, and only the sender withdraws"
 const in_order = "a referral moves in order, and isn't taken back from a member who accepted it"
 

@@ -172,6 +172,12 @@ pub State is saved_state.Stored {
     )
     proved require kept_closed
 
+    kept_addresses = tx.keeps_rule(
+      "a new or corrected customer has a usable email address, or none",
+      rules.saves_only_usable_addresses(before, after),
+    )
+    proved require kept_addresses
+
     kept_sides = tx.keeps_rule(
       "only the receiver answers or records an outcome, and only the sender withdraws",
       rules.only_right_side_moves(before, after, tx.user_id),
