@@ -52,6 +52,7 @@ The brief leaves these open. Each says what the app does today.
 19. A chair's rename changes nothing but that name, and is refused if the name has changed since they saw it.
 20. Nobody is admitted, or admitted again, under a name that the chair didn't see. The chair is told to look again.
 21. Nobody is given a name with a line break or another control character, such as a tab or a mark that changes the text's direction. One that's already saved stays, and a mail puts it on one line.
+22. In a new referral or a correction, an email address has exactly one "@", something on each side of it, and no spaces. Nothing more is checked. One that's already saved stays, and its referral still moves, but a correction has to mend or clear it.
 
 ## Other rules that a user would notice
 - Someone whom the chair invites is a member at once, without applying. Inviting them again, before they've accepted, gives them the name in the new invitation.

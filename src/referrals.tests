@@ -154,3 +154,28 @@ test "a phone number's link dials that number, and anything else is only shown" 
     expect if link is none { tab.count(anchor) == 0 } else { tab.attribute(anchor, "href") == link }
   })
 }
+
+test "both forms refuse an unusable address at its field, and check nothing more" {
+  play(() => {
+    ((ann, _), (_, bo_id)) = (trader("ann", "Plumber"), trader("bo", "Tiler"))
+    tab = ann.open_tab("/refer?trade=Tiler&to={bo_id}")
+    tab.type("Customer's name", "Mrs Patel")
+    tab.type("What they need", "Tiles")
+    tab.click("They're happy for me to pass this on")
+    for (button, usable) in [("Send referral", "p@example.com"), ("Save", "zoë@example.com")] {
+      tab.type("Email", "p@")
+      tab.click(button)
+      expect tab.attribute("Email", "aria-invalid") == "true"
+      expect tab.texts(css(".field-pair .field-error"))
+        == ["Enter an address such as name@example.com, with no spaces."]
+
+      tab.type("Email", usable)
+      tab.click(button)
+      expect tab.texts(css(".customer a")) == [usable]
+      tab.click("Correct the details")
+    }
+
+    expect tab.texts(css(".timeline p"))
+      == ["ann sent the referral", "ann corrected the customer's details"]
+  })
+}

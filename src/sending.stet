@@ -6,7 +6,7 @@ import server/private_rows { Private }
 import ./access
 import ./access { Viewer }
 import ./business { Trade, WantedTrade, trade_key }
-import ./customer { Customer }
+import ./customer { Customer, NewEmail }
 import ./limits
 import ./notices
 import ./state { Referral, State }
@@ -60,6 +60,7 @@ export mutation send(
     status: :unanswered,
   }
 
+  check_email(details)
   limits.check_may_send(db, referral)
   check_not_repeated(db, viewer, referral, details)
 
@@ -80,6 +81,12 @@ fn offered_trade(db: State, receiver_id: Str, wanted: WantedTrade) -> Trade {
   }
 
   fail calls.invalid("They don't offer that trade now. Choose someone else.")
+}
+
+fn check_email(details: Customer) {
+  if NewEmail.of(details.email) is none {
+    fail calls.invalid("Enter an address such as name@example.com, with no spaces.", field: "email")
+  }
 }
 
 // A job that was sent twice could be won twice.
@@ -167,6 +174,7 @@ export mutation correct(
 
   saved = access.customer(db, viewer, id)
   corrected = change.over(saved)
+  check_email(corrected)
   if corrected == saved { return saved }
   limits.check_history_has_room(db, id)
   if not is_same_job(corrected, saved) { check_not_repeated(db, viewer, referral, corrected) }

@@ -94,3 +94,16 @@ test "an old name adds no paragraph to a mail" {
       == ["Your fee is overdue. Ann has referred a customer to you. Please accept or decline."]
   })
 }
+
+test "a correction has to mend or clear an old address" with test_tabs {
+  play_old_book(() => {
+    tab = returning("ann").open_tab("/")
+    for label in ["Mrs Patel", "Correct the details"] { tab.click(label) }
+    tab.type("Phone", "ask at the shop")
+    tab.click("Save")
+    expect tab.attribute("Email", "aria-invalid") == "true"
+    tab.type("Email", each("", "p@example.com"))
+    tab.click("Save")
+    expect tab.is_visible("ask at the shop") and tab.count(css(".timeline li")) == 2
+  })
+}

@@ -21,9 +21,11 @@ pub view CustomerFields(edit details: Draft<Customer>) {
       autocomplete="off"
       data-never-store=""
     />
+    // With type="email", a browser would refuse addresses that the server takes.
     <Field
       label="Email"
-      type="email"
+      inputmode="email"
+      autocapitalize="none"
       value={edit @details.email}
       autocomplete="off"
       data-never-store=""
