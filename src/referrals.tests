@@ -129,6 +129,21 @@ test "a sender is told if the receiver of an open referral has left" {
   })
 }
 
+test "a receiver is told that the sender has left, and can still win the job" {
+  play(() => {
+    ((ann, ann_id), (bo, bo_id)) = (trader("ann", "Plumber"), trader("bo", "Tiler"))
+    id = refer(ann, bo_id, "Tiler")
+    signed_in("chair").send(Server.people.remove(ann_id, Seen.of(:admitted)))
+
+    tab = bo.open_tab("/referrals/{id}")
+    expect tab.texts(css(".next-step p"))
+      == ["ann has left the circle, but you can still accept or decline."]
+    expect tab.texts(css(".next-step button")) == ["Accept", "Decline"]
+    for label in ["Accept", "It became paid work", "Confirm the win"] { tab.click(label) }
+    expect bo.send(Server.balances.mine()).map(it => "{it.partner} {it.debt}") == ["ann 1"]
+  })
+}
+
 test "a referral's title names the other member, since a browser keeps its titles" {
   play(() => {
     ((ann, _), (bo, bo_id)) = (trader("ann", "Plumber"), trader("bo", "Tiler"))
