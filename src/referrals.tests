@@ -5,6 +5,7 @@ import server/scenarios { becomes_true, wait }
 import ./account { signed_in }
 import ./balances
 import ./directory { trader }
+import ./lifecycle { Status }
 import ./main { play }
 import ./people
 import ./progress { move_through }
@@ -141,6 +142,24 @@ test "a receiver is told that the sender has left, and can still win the job" {
     expect tab.texts(css(".next-step button")) == ["Accept", "Decline"]
     for label in ["Accept", "It became paid work", "Confirm the win"] { tab.click(label) }
     expect bo.send(Server.balances.mine()).map(it => "{it.partner} {it.debt}") == ["ann 1"]
+  })
+}
+
+test "at no stage is either side told to expect anything of someone who has left" {
+  path: List<Status> =
+    each([], [:declined], [:withdrawn], [:accepted], [:accepted, :lost], [:accepted, :won])
+  play(() => {
+    (ann, bo) = (trader("ann", "Plumber"), trader("bo", "Tiler"))
+    id = refer(ann.0, bo.1, "Tiler")
+    move_through(if path == [:withdrawn] { ann.0 } else { bo.0 }, id, path)
+    (reader, leaver_id) = each((ann.0, bo.1), (bo.0, ann.1))
+    tab = reader.open_tab("/referrals/{id}")
+    expect not tab.has_text(css(".next-step"), "has left")
+
+    signed_in("chair").send(Server.people.remove(leaver_id, Seen.of(:admitted)))
+    tab.reload()
+    told = tab.texts(css(".next-step p"))[0]
+    for words in ["waiting", "yet", "will"] { expect not told.contains(words) }
   })
 }
 
