@@ -66,5 +66,6 @@ The brief leaves these open. Each says what the app does today.
 - Of two members who are owed the same, the one with fewer open referrals from you is suggested first, and after that they go by name.
 - The chair sees each unanswered referral's sender, receiver, trade and date. It's overdue after 72 hours, and can have one reminder in 24 hours.
 - A member who is removed can't sign in, and isn't listed, suggested or mailed. Their referrals and balances stay, and the chair can admit them again.
+- If the sender of an unanswered referral is removed, its page tells the receiver so, and they can still accept or decline.
 - No chair can remove themselves or stand themselves down, so there's always one left.
 - The receiver is mailed when a referral is sent, withdrawn or chased, the sender when it's declined or won, and an applicant when they're admitted. Notes aren't mailed.

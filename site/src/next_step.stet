@@ -87,6 +87,8 @@ pub view NextStep(summary: Summary, moves: List<Status>) {
 fn situation(summary: Summary) -> Text {
   partner = summary.partner
   match (summary.side, summary.status) {
+    (:receiver, :unanswered) if summary.has_partner_left =>
+      "{partner} has left the circle, but you can still accept or decline."
     (:receiver, :unanswered) => "Can you take this on? {partner} is waiting to hear."
     (:receiver, :accepted) => "Get in touch with the customer, and then record how it turned out."
     (:receiver, :won) => "This became paid work, and {partner} has the credit."
