@@ -46,9 +46,9 @@ export mutation join(
 
   if not anyone_may_join { fail calls.forbidden("You need an invitation to join.") }
   account_mail.check_can_send()
-  applicant = Person { name: names.checked(name), standing: :applied }
+  new_name = names.checked(name)
   backend.sign_up_with_code(edit session, email, password, code, database, (draft, user) => {
-    draft.state.people.insert(user.id, applicant)
+    draft.state.people.insert(user.id, Person { name: new_name, standing: :applied })
   })
 }
 

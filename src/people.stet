@@ -133,8 +133,8 @@ export mutation rename(_: Staff, edit db: State, id: Text, change: Edit<UserName
   claim if succeeds { db.renamed_only(old db, id, result) }
   claim every shown: UserName {
     every asked: UserName {
-      if succeeds and identical(change, Edit.of(shown, asked)) {
-        (old db).people.row(id)?.name == shown and result == asked
+      if identical(change, Edit.of(shown, asked)) {
+        succeeds == is_due_rename(old db, id, shown, asked) and (fails or result == asked)
       }
     }
   }
@@ -147,6 +147,14 @@ export mutation rename(_: Staff, edit db: State, id: Text, change: Edit<UserName
   name = names.checked(change.over(person.name))
   db.people.put(id, Person { ..person, name })
   name
+}
+
+// The chair gives a past or present member a valid name, from a screen that's up to date.
+spec fn is_due_rename(db: State, id: Text, shown: UserName, asked: UserName) -> Bool {
+  db.people.row(id) is some(person)
+    and person.standing is :admitted | :removed
+    and person.name == shown
+    and names.NewName.of(asked) is not none
 }
 
 // ## Invitations
@@ -163,6 +171,10 @@ data Invitation { name: UserName, email: Text }
 
 Invitation is backend.Change {
   fn save(self, staff: Staff, edit db: State, edit tx: Tx) -> Text {
+    claim if succeeds {
+      db.people.row(result)?.name == @name and db.people.differs_only_at(old db.people, result)
+    }
+
     name = names.checked(@name)
     member = password_reset.invite(edit tx, @email, members.as_staff(staff), database)
     if db.people.get(member.id) is some(earlier) and earlier.standing is not :admitted {
