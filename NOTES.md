@@ -1,14 +1,7 @@
 # Notes
 
 ## Open questions
-The brief leaves these open. Each says what the app does today.
-
-- **Who sees a pair's balance?** Every member sees every pair's, as counts alone. If balances should be private to the pair, the "Whole circle" tab has to go.
-- **Can a win be taken back?** No, or a receiver could erase a debt. So a win that's recorded by mistake stays, and the page asks before it records one.
-- **Does the size of a job count?** No. Each won referral counts as one, and no prices are recorded.
-- **How long are a customer's details kept?** For good, and the receiver still sees them after declining, or after the sender withdraws. A circle that has promised customers to erase them needs a rule for when.
-- **When are two referrals the same job?** When the pair, the trade, the customer's name and the job's wording all match, and the first can still be won. So a job that's reworded, sent in two trades or sent again after its win earns two credits if the receiver confirms both. And a second Mr Smith, or next year's try at a lost job, has to be worded differently.
-- **Are the limits in rules 15 and 16 high enough?** They keep one member from making another's book too large to show. Someone who used them up every day for months could still do it, unless the chair removed them.
+There are none.
 
 ## Rules that must always hold
 
@@ -32,16 +25,16 @@ The brief leaves these open. Each says what the app does today.
 5. A referral is never deleted, and its sender, receiver, trade and date never change.
 6. Only the receiver accepts or declines a referral, and only the receiver records its outcome.
 7. Only the sender withdraws a referral, or changes its customer's details. They can correct the details until it's closed, and withdraw it until it's answered. They can also withdraw an accepted one whose receiver has been removed.
-8. A referral has an outcome only after it was accepted. One that's won, declined or withdrawn stays so.
+8. A referral has an outcome only after it was accepted. One that's won, declined or withdrawn stays so, even if a win was recorded by mistake.
 9. Only the sender and the receiver add to a referral's history, each in their own name and with the real time, and nobody rewrites it. Each move and correction adds to it, and it has no move that wasn't made.
 
 ### Balances
-10. A won referral counts exactly once in its pair's balance, to its sender's credit. No other referral counts.
+10. A won referral counts exactly once in its pair's balance, to its sender's credit, whatever the job's size. No other referral counts.
 11. The suggestions for a trade are all the other members in that trade, with the one whom you owe most first.
-12. Each pair that has had a won referral is shown once, and both of them see the same figures.
+12. Each pair that has had a won referral is shown once, and both of them see the same figures. Every member sees every pair's counts.
 
 ### What's kept
-13. Each referral has its customer, and each customer and history entry has its referral.
+13. Each referral has its customer, and each customer and history entry has its referral. A customer's details are kept for good, and both sides still see them after a decline or a withdrawal.
 14. Nobody whom a referral, its history or a balance names is ever deleted. Anyone else is only deleted along with their account.
 15. One member sends another at most 50 referrals in a day, which ends at midnight UTC. Those that are withdrawn count too.
 16. A history of 200 entries takes no more notes or corrections. Its referral can still move.
@@ -56,12 +49,14 @@ The brief leaves these open. Each says what the app does today.
 
 ## Other rules that a user would notice
 - Someone whom the chair invites is a member at once, without applying. Inviting them again, before they've accepted, gives them the name in the new invitation.
-- A chair renames people, themselves too, from the list of people, and may give two the same name. The new name shows everywhere, even in past histories.
+- A chair renames people, themselves too, from the list of people, and may give two the same name. The new name shows everywhere, even in past histories. A member's account screen shows their name, and says to ask the chair.
 - A business has from one to five trades. Trades that differ only in case, or in the spaces around them, are the same.
 - A member gets referrals only in the trades that they list, but can send them without listing a business.
 - A referral needs the customer's name, what they need, and a phone number or an email address. The page also has the sender tick that the customer agrees, which isn't saved.
-- The same customer and job can't be sent to the same member, in the same trade, while the first referral can still be won, as a lost one can. Nor can a correction make such a copy. Case is ignored.
+- The same customer and job can't be sent to the same member, in the same trade, while the first referral can still be won, as a lost one can. Nor can a correction make such a copy.
+- Two referrals are the same job when the pair, the trade, the customer's name and the job's wording all match, ignoring case. So a second Mr Smith has to be worded differently. If a job is reworded, sent in two trades or sent again after its win, the receiver's confirmation is the safeguard against a second credit.
 - A phone number is a link to call only if it's just a number. One with words or an extension is shown as text.
+- The page asks before it records a win, and no prices are recorded.
 - A lost referral can still be recorded as won, since a customer may come back.
 - Of two members who are owed the same, the one with fewer open referrals from you is suggested first, and after that they go by name.
 - The chair sees each unanswered referral's sender, receiver, trade and date. It's overdue after 72 hours, and can have one reminder in 24 hours.
