@@ -45,6 +45,7 @@ fieldset[name=code] { display: contents }
 .who { display: flex; align-items: center; gap: 0.75rem; min-width: 0 }
 .who small { display: block; color: var(--muted-foreground) }
 .contact { display: inline-flex; align-items: center; gap: 0.4rem; width: fit-content; text-decoration: none }
+.own-name, dialog hgroup { overflow-wrap: anywhere }
 .trades { --gap: 0.35rem }
 .form-width { width: 100%; max-width: 32rem }
 .trades-field { display: grid; gap: 0.35rem }
