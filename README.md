@@ -39,6 +39,7 @@ The proofs trust Stet's store, and its accounts to say who is calling and in wha
 ## What's checked as it runs
 - A change that deletes a person but leaves their account saves nothing.
 - Canceling an invitation is the only way to delete a person. It checks on every call that no referral or count names them, and panics if one does, and the proof above rests on that check.
+- An invitation checks on every call that it replaces nobody who is outside the circle, and panics if it would. Stet's accounts refuse that first, and the proof about applicants' names rests on this check.
 - A new release tests the rows that it starts with, and doesn't start if a count is wrong or a row refers to one that's missing.
 
 ## What's only tested

@@ -191,6 +191,22 @@ test "a name that changes under the chair's eyes stops their next press" with te
   })
 }
 
+test "an invitation can't rename or admit someone who has signed in or been removed" {
+  play(() => {
+    (_, _, (_, cy_id), chair) = (joined("ed"), invited("bo"), invited("cy"), signed_in("chair"))
+    di_id = chair.send(Server.people.invite("di", "di@example.com"))
+    for id in [cy_id, di_id] { chair.send(Server.people.remove(id, Seen.of(:admitted))) }
+
+    before = chair.send(Server.people.list())
+    for name in ["ed", "bo", "cy", "di"] {
+      expect chair.send(Server.people.invite("Ann", "{name}@example.com")) fails e
+        and e.kind is :invalid
+    }
+
+    expect chair.send(Server.people.list()) == before
+  })
+}
+
 // ## What a name may be
 
 // Gives the name in an application, an invitation, an applicant's rename and a chair's rename, and
