@@ -46,6 +46,15 @@ test "each trade that others offer is listed once, however it's spelled" {
   })
 }
 
+test "two businesses may have the same name" {
+  play(() => {
+    ((ann, _), (bo, _)) = (trader("ann", "Plumber"), invited("bo"))
+    same = Business { name: "ann & Co", trades: ["Plumber"] }
+    _ = bo.send(Server.directory.describe(Edit.of(none, some(same))))
+    expect ann.send(Server.directory.list()).map(it => it.business) == [same, same]
+  })
+}
+
 test "an applicant can't see who is in the circle" {
   play(() => {
     ann = joined("ann")

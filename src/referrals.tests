@@ -213,3 +213,29 @@ test "both forms refuse an unusable address at its field, and check nothing more
       == ["ann sent the referral", "ann corrected the customer's details"]
   })
 }
+
+test "both forms drop the spaces around an address, and refuse one inside it" {
+  play(() => {
+    ((ann, _), (_, bo_id)) = (trader("ann", "Plumber"), trader("bo", "Tiler"))
+    tab = ann.open_tab("/refer?trade=Tiler&to={bo_id}")
+    tab.type("Customer's name", "Mrs Patel")
+    tab.type("Phone", "555 0142")
+    tab.type("What they need", "Tiles")
+    tab.click("They're happy for me to pass this on")
+    for (button, typed, saved) in [
+      ("Send referral", "p@example.com ", "p@example.com"),
+      ("Save", " ", ""),
+      ("Save", "p@example.com ", "p@example.com"),
+      ("Save", " \u{a0}q@example.com", "q@example.com"),
+    ] {
+      tab.type("Email", "p q@example.com")
+      tab.click(button)
+      expect tab.attribute("Email", "aria-invalid") == "true"
+
+      tab.type("Email", typed)
+      tab.click(button)
+      expect ann.send(Server.referrals.mine()).map(it => it.customer.email) == [saved]
+      tab.click("Correct the details")
+    }
+  })
+}

@@ -1,5 +1,6 @@
 // The fields for a customer's details.
 import editing { Draft }
+import unicode
 import ../../src/customer { Customer }
 import ../../src/sending
 import ./layout { Field }
@@ -39,6 +40,12 @@ pub view CustomerFields(edit details: Draft<Customer>) {
   </div>
 }
 
+// A phone's keyboard adds a space after an address. Call this before `form` is read.
+pub fn trim_email(edit details: Draft<Customer>) {
+  typed = Text(details.email.text())
+  editing.enter(edit details.email, unicode.trim(typed))
+}
+
 pub view CorrectionForm(id: Text, saved: Customer, on.close) {
   var draft = Draft.of(saved)
 
@@ -47,6 +54,7 @@ pub view CorrectionForm(id: Text, saved: Customer, on.close) {
     edits={edit @draft}
     key={id}
     on.submit={
+      trim_email(edit @draft)
       await Server.sending.correct(id, form)
       on.close()
     }

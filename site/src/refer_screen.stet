@@ -12,7 +12,7 @@ import ../../src/directory
 import ../../src/referrals
 import ../../src/sending
 import ../../src/suggestions { Suggestion }
-import ./customer_form { CustomerFields }
+import ./customer_form { CustomerFields, trim_email }
 import ./layout { Shell }
 import ./parts { DebtBadge }
 
@@ -126,6 +126,7 @@ view SendForm(trade: WantedTrade, receiver: Suggestion?, known: Customer?) {
     on.submit={
       to = copy (receiver
         else fail calls.invalid("Choose a trade, and who should have the job.")).balance
+      trim_email(edit @draft)
       id = await Server.sending.send(to.partner_id, trade, form)
       toasts.show("Your referral is on its way to {to.partner}.", kind: :success)
       router.push("/referrals/{id}")
