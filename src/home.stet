@@ -1,5 +1,5 @@
 // What a member sees first.
-import server/backend { User }
+import server/backend { Now, User }
 import ./access
 import ./access { Viewer }
 import ./balances
@@ -23,9 +23,9 @@ pub data Overview {
 const max_news = 5
 
 // Someone who hasn't been admitted gets none and not a refusal, since they have a first screen too.
-export query overview(user: User, db: State) -> Overview? {
+export query overview(user: User, db: State, now: Now) -> Overview? {
   viewer = access.viewer(db, user) catch _ { return none }
-  book = referrals.book_of(db, viewer)
+  book = referrals.book_of(db, viewer, now)
   Overview {
     to_answer: book.filter(it => it.side is :receiver and it.status is :unanswered),
     to_settle: book.filter(it => it.side is :receiver and it.status is :accepted),

@@ -63,24 +63,29 @@ inline fn agree<T, E>(
 
 // ## Queries
 
-pub fn book_keeps_secrets(db: State, secrets: Secrets, user: User) -> ProofOnly<Bool>
+pub fn book_keeps_secrets(db: State, secrets: Secrets, user: User, now: Now) -> ProofOnly<Bool>
     fails nothing {
   proved require differ_only_for_others(db, secrets, user)
   claim result
 
-  agree(db, secrets, it => referrals.mine(user, it))
+  agree(db, secrets, it => referrals.mine(user, it, now))
 }
 
-pub fn referral_keeps_secrets(db: State, secrets: Secrets, user: User, id: Text) -> ProofOnly<Bool>
-    fails nothing {
+pub fn referral_keeps_secrets(
+  db: State,
+  secrets: Secrets,
+  user: User,
+  now: Now,
+  id: Text,
+) -> ProofOnly<Bool> fails nothing {
   proved require differ_only_for_others(db, secrets, user)
   claim result
 
   proof own_histories_agree(db, with_secrets(db, secrets), user)
-  agree(db, secrets, it => referrals.one(user, it, id))
+  agree(db, secrets, it => referrals.one(user, it, now, id))
 }
 
-pub fn home_keeps_secrets(db: State, secrets: Secrets, user: User) -> ProofOnly<Bool>
+pub fn home_keeps_secrets(db: State, secrets: Secrets, user: User, now: Now) -> ProofOnly<Bool>
     fails nothing {
   proved require differ_only_for_others(db, secrets, user)
   claim result
@@ -90,8 +95,8 @@ pub fn home_keeps_secrets(db: State, secrets: Secrets, user: User) -> ProofOnly<
 
   // This only leads the prover through the news, one referral at a time.
   if outcome(() => access.viewer(db, user)) is :replied(viewer)
-      and outcome(() => referrals.book_of(db, viewer)) is :replied(book) {
-    other_book = outcome(() => referrals.book_of(other, viewer))
+      and outcome(() => referrals.book_of(db, viewer, now)) is :replied(book) {
+    other_book = outcome(() => referrals.book_of(other, viewer, now))
     prove other_book is :replied(theirs) and identical(theirs, book)
     news = outcome(() => book.map(it => home.news_of(db, viewer, it)))
     other_news = outcome(() => book.map(it => home.news_of(other, viewer, it)))
@@ -105,7 +110,7 @@ pub fn home_keeps_secrets(db: State, secrets: Secrets, user: User) -> ProofOnly<
     }
   }
 
-  agree(db, secrets, it => home.overview(user, it))
+  agree(db, secrets, it => home.overview(user, it, now))
 }
 
 // Add a case for each new query that has nothing about customers.

@@ -7,7 +7,7 @@ import ./customer { Customer }
 import ./lifecycle { Status }
 import ./limits
 import ./notices
-import ./state { Note, Referral, State }
+import ./state { Note, Referral, State, first_due_date }
 
 // What a decision depends on. The page sends back what it showed, so nobody accepts a job that the
 // sender has since rewritten.
@@ -37,7 +37,8 @@ export mutation move(
   if access.move_refusal(db, viewer, referral, to) is some(reason) { fail calls.forbidden(reason) }
   seen.check_unchanged(Terms { status: referral.status, customer: access.customer(db, viewer, id) })
 
-  db.referrals.put(id, Referral { ..referral, status: to })
+  deadline = if to is :accepted { some(first_due_date(tx.now)) } else { referral.deadline }
+  db.referrals.put(id, Referral { ..referral, status: to, deadline })
   if to is :won {
     pair = (referral.sender_id, referral.receiver_id)
     db.wins.put(pair, (db.wins.get(pair) else 0) + 1)

@@ -1,5 +1,6 @@
 // Reading the referrals that a member has given and received.
-import server/backend { User }
+import time
+import server/backend { Now, User }
 import ./access
 import ./access { Viewer }
 import ./business { Trade }
@@ -7,6 +8,9 @@ import ./customer { Customer }
 import ./history_rows { saved_entries }
 import ./lifecycle { Side, Status }
 import ./state { Entry, Event, State }
+
+// When an accepted referral's outcome is due.
+pub data Due { date: time.Date, is_late: Bool }
 
 // `partner` is the name of the member on the other side.
 pub data Summary {
@@ -17,17 +21,18 @@ pub data Summary {
   trade: Trade,
   status: Status,
   sent_at: Moment,
+  due: Due?,
   customer: Customer,
 }
 
-export query mine(user: User, db: State) -> List<Summary> {
+export query mine(user: User, db: State, now: Now) -> List<Summary> {
   claim if db.is_valid() { succeeds == (db.people.row(user.id)?.standing == :admitted) }
 
-  book_of(db, access.viewer(db, user))
+  book_of(db, access.viewer(db, user), now)
 }
 
 // Gives the oldest first.
-pub fn book_of(db: State, viewer: Viewer) -> List<Summary> {
+pub fn book_of(db: State, viewer: Viewer, now: Moment) -> List<Summary> {
   claim if db.is_valid() { succeeds }
   claim if succeeds {
     every it in result { db.is_party(viewer.id, it.id) }
@@ -41,7 +46,7 @@ pub fn book_of(db: State, viewer: Viewer) -> List<Summary> {
     }
   }
 
-  access.referral_ids(db, viewer).map(id => summarize(db, viewer, id))
+  access.referral_ids(db, viewer).map(id => summarize(db, viewer, id, now))
 }
 
 pub data HistoryLine { author: Text, at: Moment, event: Event }
@@ -81,7 +86,7 @@ pub data Dossier {
   may_correct: Bool,
 }
 
-export query one(user: User, db: State, id: Text) -> Dossier {
+export query one(user: User, db: State, now: Now, id: Text) -> Dossier {
   claim if db.is_valid() {
     succeeds == (db.people.row(user.id)?.standing == :admitted and db.is_party(user.id, id))
   }
@@ -89,14 +94,14 @@ export query one(user: User, db: State, id: Text) -> Dossier {
   viewer = access.viewer(db, user)
   referral = access.referral(db, viewer, id)
   Dossier {
-    summary: summarize(db, viewer, id),
+    summary: summarize(db, viewer, id, now),
     history: history_of(db, viewer, id),
     moves: Status.all.filter(to => access.move_refusal(db, viewer, referral, to) is none),
     may_correct: access.correction_refusal(viewer, referral) is none,
   }
 }
 
-fn summarize(db: State, viewer: Viewer, id: Str) -> Summary {
+fn summarize(db: State, viewer: Viewer, id: Str, now: Moment) -> Summary {
   referral = access.referral(db, viewer, id)
   side = access.side_of(viewer, referral)
   partner_id = if side is :sender { referral.receiver_id } else { referral.sender_id }
@@ -108,6 +113,7 @@ fn summarize(db: State, viewer: Viewer, id: Str) -> Summary {
     trade: referral.trade,
     status: referral.status,
     sent_at: referral.sent_at,
+    due: referral.due_date().map(date => Due { date, is_late: referral.is_late(now) }),
     customer: access.customer(db, viewer, id),
   }
 }

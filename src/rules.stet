@@ -76,7 +76,8 @@ pub fn only_members_touch_referrals(before: State, after: State, actor: Str) -> 
 pub fn keeps_referrals(before: State, after: State) -> Bool {
   after.referrals.all_changes(before.referrals, (_, old_referral, new_referral) => {
     was = old_referral else return true
-    new_referral is some(now) and now == Referral { ..was, status: now.status }
+    new_referral is some(now)
+      and now == Referral { ..was, status: now.status, deadline: now.deadline }
   })
 }
 
@@ -120,6 +121,13 @@ pub fn moves_in_order(before: State, after: State) -> Bool {
       :lost => now.status is :won
       :won | :declined | :withdrawn => false
     }
+  })
+}
+
+pub fn gives_thirty_days(before: State, after: State, now: Moment) -> Bool {
+  after.referrals.all_changes(before.referrals, (_, old_referral, new_referral) => {
+    if old_referral?.status == :accepted or new_referral?.status != :accepted { return true }
+    new_referral?.deadline is some(due) and time.days_between(time.date(now), due) == 30
   })
 }
 

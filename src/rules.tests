@@ -127,6 +127,9 @@ fn referral(sender_id: Str, receiver_id: Str, status: Status = :unanswered) -> R
   Referral { sender_id, receiver_id, trade: "Tiler", sent_at: Moment.epoch(), status }
 }
 
+// The tests' time is the start of day 0.
+fn day(number: time.DayNumber) -> time.Date { time.Date.from_day_number(number) }
+
 fn customer_row(owner: Str, name: CustomerName) -> Private<Customer> {
   Private(owner, Customer { name, phone: "555 0142", job: "Tiles" })
 }
@@ -153,8 +156,9 @@ fn sending(actor: Str, new: Referral) -> Text? {
 }
 
 fn moving(before: State, actor: Str, to: Status) -> Text? {
+  deadline = if to is :accepted { some(day(30)) } else { none }
   broken_by(before, actor, db => {
-    db.referrals.put("1", referral("ann", "bo", to))
+    db.referrals.put("1", Referral { ..referral("ann", "bo", to), deadline })
     db.wins = with_referral(to).wins
     db.history.put(("1", "a"), Private("1", entry(actor, :moved(to))))
   })
@@ -193,8 +197,8 @@ test "only someone who is still a member changes a referral, its customer or its
   }
 }
 
-test "a referral is never deleted, and only its status changes" {
-  rule = "a referral is never deleted, and only its status changes"
+test "a referral is never deleted, and only its status and follow-up change" {
+  rule = "a referral is never deleted, and only its status and follow-up change"
   (before, actor) = (with_referral(:unanswered), each("ann", "bo", "chair"))
   expect broken_by(before, actor, db => db.referrals.remove("1")) == rule
   changed = each(
@@ -275,6 +279,19 @@ test "an accepted referral is withdrawn only once its receiver has been removed"
   expect moving(before, "ann", :withdrawn)
     == unless(from is :accepted and standing is :removed, in_order)
   expect moving(before, each("cy", "chair"), :withdrawn) == right_side
+}
+
+// ## Following up
+
+test "an outcome is first due 30 days after the day of acceptance" {
+  deadline = each(none, some(day(29)), some(day(30)), some(day(31)))
+  broken = broken_by(with_referral(:unanswered), "bo", db => {
+    db.referrals.put("1", Referral { ..referral("ann", "bo", :accepted), deadline })
+    db.history.put(("1", "a"), Private("1", entry("bo", :moved(:accepted))))
+  })
+
+  expect broken
+    == unless(deadline == day(30), "an outcome is first due 30 days after the day of acceptance")
 }
 
 // ## Histories

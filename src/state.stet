@@ -29,6 +29,27 @@ pub data Referral {
   trade: Trade,
   sent_at: Moment,
   status: Status,
+
+  // Read this with `due_date`. Acceptance sets it, but didn't in older books.
+  deadline: time.Date? = none,
+}
+
+const days_for_outcome = 30
+
+pub fn first_due_date(since: Moment) -> time.Date {
+  time.date(since).plus_days(days_for_outcome) else panic("the clock is before the year 9999")
+}
+
+// The last day for recording its outcome, in UTC.
+pub fn Referral.due_date(self) -> time.Date? {
+  claim (result is not none) == (@status is :accepted)
+
+  if @status is not :accepted { return none }
+  @deadline else first_due_date(@sent_at)
+}
+
+pub fn Referral.is_late(self, now: Moment) -> Bool {
+  @due_date() is some(due) and due < time.date(now)
 }
 
 pub data ReferralIndexes {
@@ -155,7 +176,7 @@ pub State is saved_state.Stored {
     proved require kept_membership
 
     kept_record = tx.keeps_rule(
-      "a referral is never deleted, and only its status changes",
+      "a referral is never deleted, and only its status and follow-up change",
       rules.keeps_referrals(before, after),
     )
     proved require kept_record
@@ -189,6 +210,12 @@ pub State is saved_state.Stored {
       rules.moves_in_order(before, after),
     )
     proved require kept_order
+
+    kept_first_date = tx.keeps_rule(
+      "an outcome is first due 30 days after the day of acceptance",
+      rules.gives_thirty_days(before, after, tx.now),
+    )
+    proved require kept_first_date
 
     kept_history = tx.keeps_rule(
       "only the pair add to a referral's history, and nobody rewrites it",

@@ -3,13 +3,14 @@
 // Ann's name has three lines, and Ed, who has applied, has one of two. Bo sent Mr Quinn to Ann, who
 // won the job. She then sent Mrs Patel to Bo, with "@" as the only contact.
 import test_tabs { css }
-import server/scenarios { TestClient, anonymous, checkpoint }
+import server/scenarios { TestClient, anonymous, checkpoint, kill, start }
 import ./account { mailed_code, signed_in }
 import ./balances
+import ./late { on, skip_to }
 import ./main { play_with_files }
 import ./notices { mail_to }
 import ./people { id_of }
-import ./referrals
+import ./referrals { Due }
 import ./reset
 import ./sending { refer }
 
@@ -105,5 +106,36 @@ test "a correction has to mend or clear an old address" with test_tabs {
     tab.type("Email", each("", "p@example.com"))
     tab.click("Save")
     expect tab.is_visible("ask at the shop") and tab.count(css(".timeline li")) == 2
+  })
+}
+
+// ## A book from before there were due dates
+// Ann sent Bo three referrals on 1 March. On 3 March he accepted Mrs Patel and won Mr Quinn, and he
+// hasn't answered about Dr Ray.
+
+const undated_state_0: [u8] = embed "../test/book_without_due_dates/state.0"
+const undated_state_1: [u8] = embed "../test/book_without_due_dates/state.1"
+const undated_state_end: [u8] = embed "../test/book_without_due_dates/state.end"
+
+fn play_undated_book(scene: fn()) {
+  files: [(Str, [u8])] = [
+    ("data/state.0", undated_state_0),
+    ("data/state.1", undated_state_1),
+    ("data/state.end", undated_state_end),
+  ]
+  play_with_files(files, scene)
+}
+
+test "a referral that an older book has as accepted is due 30 days after it was sent" {
+  play_undated_book(() => {
+    kill()
+    skip_to("04-15")
+    start([])
+    bo = signed_in("bo")
+    book = bo.send(Server.referrals.mine())
+    expect book.map(it => "{it.customer.name} {it.status.name}")
+      == ["Mrs Patel accepted", "Mr Quinn won", "Dr Ray unanswered"]
+    expect book.map(it => it.due) == [some(Due { date: on("03-31"), is_late: true }), none, none]
+    expect bo.send(Server.balances.mine()).map(it => "{it.partner} {it.debt}") == ["ann 1"]
   })
 }

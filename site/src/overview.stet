@@ -7,7 +7,7 @@ import ../../src/home { News, Overview }
 import ../../src/referrals { Summary }
 import ./chair_screen { DeskNotice }
 import ./history { deed }
-import ./parts { DebtBadge, StatusBadge }
+import ./parts { DebtBadge, DueDate, StatusBadge }
 
 pub view MemberHome(me: Me, overview: Overview, is_listed: Bool) {
   <header>
@@ -86,6 +86,7 @@ view QueueItem(summary: Summary) {
       "{summary.partner} · "
       <RelativeTime at={summary.sent_at} is_past={true}/>
     </small>
+    if summary.due is some(due) { <small><DueDate due={due}/></small> }
   </li>
 }
 

@@ -1,7 +1,9 @@
 // Small views that several screens draw.
 import icons { Icon }
+import locale
 import ../../src/business { Business }
 import ../../src/lifecycle { Status }
+import ../../src/referrals { Due }
 
 pub view BusinessFacts(listed: Business) {
   <div class="row trades">
@@ -37,6 +39,13 @@ pub table status_label(status: Status) -> Str {
   :lost       => "Lost"
   :declined   => "Declined"
   :withdrawn  => "Withdrawn"
+}
+
+pub view DueDate(due: Due) {
+  <span class="due">
+    "Outcome due {locale.date(due.date)}"
+    if due.is_late { " " <span class="badge danger">"Late"</span> }
+  </span>
 }
 
 // `debt` is how many referrals the reader owes, and is negative if they're owed.

@@ -3,6 +3,7 @@ import icons { Icon }
 import locale
 import ../../src/referrals { Dossier }
 import ./customer_form { CorrectionForm }
+import ./follow_up { FollowUp }
 import ./history { History }
 import ./layout { Shell }
 import ./next_step { NextStep }
@@ -26,6 +27,7 @@ view ReferralScreen(id: Text) at "/referrals/{id}" in Shell {
     <StatusBadge status={@summary.status}/>
   </header>
   <NextStep summary={@summary} moves={@dossier.moves}/>
+  if @summary.due is some(due) { <FollowUp due={due}/> }
   <div class="columns">
     <CustomerSection dossier={@dossier}/>
     <History id={id} lines={@dossier.history} partner={@summary.partner}/>

@@ -1,0 +1,1 @@
+// The accepted referrals whose outcome is late.
