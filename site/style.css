@@ -67,7 +67,7 @@ main form > footer { padding-block-start: 0; border: 0 }
 .next-step > p { font-weight: 500 }
 .next-step :is(button, .button):not(.primary) { background: var(--card); box-shadow: inset 0 0 0 1px var(--input) }
 .next-step > .row:empty { display: none }
-.follow-up { justify-content: space-between; padding-inline: 1.25rem }
+.follow-up { padding-inline: 1.25rem }
 .timeline { display: grid; gap: 0; padding: 0 0.3rem; list-style: none }
 .timeline li {
   position: relative;

@@ -157,6 +157,18 @@ pub fn correction_refusal(viewer: Viewer, theirs: Referral) -> Str? {
   }
 }
 
+const max_put_offs = 3
+
+pub fn put_off_refusal(viewer: Viewer, theirs: Referral) -> Str? {
+  if theirs.receiver_id != viewer.id { return "Only the receiver can put the due date off." }
+  if theirs.status is not :accepted { return "Only an accepted referral has a due date." }
+  if theirs.times_put_off < max_put_offs {
+    none
+  } else {
+    "This referral has been put off three times, which is the most."
+  }
+}
+
 pub fn move_refusal(db: State, viewer: Viewer, theirs: Referral, to: Status) -> Str? {
   // The rules would all hold if every move were refused, so these say what's always allowed.
   claim if viewer.id == theirs.receiver_id

@@ -17,7 +17,7 @@ pub fn check_may_send(db: State, new: Referral) {
   }
 }
 
-// A move doesn't ask, so nobody can block an outcome by filling the history.
+// A move or a new due date doesn't ask, so nobody can block one by filling the history.
 pub fn check_history_has_room(db: State, referral_id: Str) {
   claim succeeds == (db.history.count_under(referral_id) < max_history_entries)
 

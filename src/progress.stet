@@ -1,5 +1,6 @@
-// Moving a referral along, and adding notes to it.
+// Moving a referral along, putting it off, and adding notes to it.
 import calls { Seen }
+import time
 import server/backend { Tx, User }
 import server/private_rows
 import ./access
@@ -7,7 +8,7 @@ import ./customer { Customer }
 import ./lifecycle { Status }
 import ./limits
 import ./notices
-import ./state { Note, Referral, State, first_due_date }
+import ./state { Event, Note, Referral, State, first_due_date }
 
 // What a decision depends on. The page sends back what it showed, so nobody accepts a job that the
 // sender has since rewritten.
@@ -30,7 +31,7 @@ export mutation move(
   }
 
   claim if succeeds { db.changed_only(old db, id) }
-  claim if succeeds and note is some(text) { has_note(db, id, text) }
+  claim if succeeds and note is some(text) { has_event(db, id, :noted(text)) }
 
   viewer = access.viewer(db, user)
   referral = access.referral(db, viewer, id)
@@ -78,9 +79,83 @@ table mail_topic(to: Status) -> notices.Topic? {
   else       => none
 }
 
+const max_days_ahead = 90
+
+// `seen` is the due date that the page showed.
+export mutation put_off(
+  user: User,
+  edit db: State,
+  edit tx: Tx,
+  id: Text,
+  seen: Seen<time.Date>,
+  date: time.Date,
+) {
+  // The rules can't see a request, and would all hold if this refused everything.
+  claim every shown: time.Date {
+    if identical(seen, Seen.of(shown)) {
+      succeeds == is_valid_put_off(old db, user, id, shown, date, time.date((old tx).now))
+    }
+  }
+
+  claim if succeeds {
+    db.referrals.row(id)?.deadline == date and has_event(db, id, :put_off(date))
+  }
+
+  claim if succeeds {
+    db.changed_only(old db, id)
+      and db.referrals.row(id)?.status == (old db).referrals.row(id)?.status
+      and identical(db.wins, old db.wins)
+  }
+
+  viewer = access.viewer(db, user)
+  referral = access.referral(db, viewer, id)
+  if access.put_off_refusal(viewer, referral) is some(reason) { fail calls.forbidden(reason) }
+  due = referral.due_date() else panic("an accepted referral has a due date")
+  seen.check_unchanged(due, message: "The due date has changed. Take another look.")
+  check_new_date(date, due, today: time.date(tx.now))
+
+  times_put_off = referral.times_put_off + 1
+  db.referrals.put(id, Referral { ..referral, deadline: date, times_put_off })
+  db.record(edit tx, id, :put_off(date))
+}
+
+fn check_new_date(date: time.Date, due: time.Date, today: time.Date) {
+  if date < today {
+    fail calls.invalid("Choose a date that isn't in the past.", field: "date")
+  }
+
+  if date <= due {
+    fail calls.invalid("Choose a date after the present one.", field: "date")
+  }
+
+  if time.days_between(today, date) > max_days_ahead {
+    fail calls.invalid("Choose a date at most {max_days_ahead} days from today.", field: "date")
+  }
+}
+
+spec fn is_valid_put_off(
+  db: State,
+  user: User,
+  id: Text,
+  shown: time.Date,
+  date: time.Date,
+  today: time.Date,
+) -> Bool {
+  db.people.row(user.id)?.standing == :admitted
+    and db.referrals.row(id) is some(referral)
+    and referral.receiver_id == user.id
+    and referral.times_put_off < 3
+    and referral.due_date() == shown
+    and time.days_between(shown, date) > 0
+    and 0 <= time.days_between(today, date) <= 90
+}
+
 export mutation add_note(user: User, edit db: State, edit tx: Tx, id: Text, note: Note) {
   // The rules would let it go to another of the caller's referrals, and so to another member.
-  claim if succeeds { has_note(db, id, note) and db.changed_only(old db, id) }
+  claim if succeeds {
+    has_event(db, id, :noted(note)) and db.changed_only(old db, id)
+  }
+
   claim succeeds
     == (db.people.row(user.id)?.standing == :admitted
       and db.is_party(user.id, id)
@@ -91,10 +166,10 @@ export mutation add_note(user: User, edit db: State, edit tx: Tx, id: Text, note
   db.record(edit tx, id, :noted(note))
 }
 
-spec fn has_note(db: State, id: Text, note: Note) -> Bool {
+spec fn has_event(db: State, id: Text, event: Event) -> Bool {
   any key: (Text, Text) {
     key.0 == id
       and db.history.row(key) is some(row)
-      and row.read(private_rows.read_as(id))?.event == :noted(note)
+      and row.read(private_rows.read_as(id))?.event == event
   }
 }

@@ -1,10 +1,12 @@
 import tasks
+import test_tabs { css }
 import server/scenarios { TestClient }
 import ./account { signed_in }
 import ./directory { trader }
+import ./late { accepted_in_march, due_of, on, skip_to }
 import ./main { play }
 import ./people
-import ./referrals
+import ./referrals { Due }
 import ./sending { lead, refer }
 
 with scenarios
@@ -111,5 +113,96 @@ test "a history of 200 lines takes no more notes or corrections, and can still b
     bo.send(Server.progress.move(id, seen, :accepted, note: "On my way"))
     move_through(bo, id, [:lost, :won])
     expect bo.send(Server.referrals.one(id)).history.size == 204
+  })
+}
+
+// ## Putting it off
+
+pub fn putting_off(id: Str, shown: Str, day: Str) -> calls.ExportCall<()> {
+  Server.progress.put_off(id, Seen.of(on(shown)), on(day))
+}
+
+test "only the receiver puts a due date off, within its range, and three times at most" {
+  play(() => {
+    id = accepted_in_march().id
+    skip_to("04-10")
+    (ann, bo) = (signed_in("ann"), signed_in("bo"))
+    expect bo.send(putting_off(id, "04-02", "04-09")) fails e and e.message.contains("in the past")
+    expect bo.send(putting_off(id, "04-02", "07-10")) fails e and e.message.contains("90 days")
+    to_may = putting_off(id, "04-02", "05-01")
+    expect ann.send(to_may) fails e and e.kind is :forbidden
+    expect signed_in("chair").send(to_may) fails e and e.kind is :not_found
+    bo.send(to_may)
+    expect due_of(id) == Due { date: on("05-01"), is_late: false, times_put_off: 1 }
+
+    expect bo.send(putting_off(id, "04-02", "06-01")) fails e and e.code == "changed_elsewhere"
+    expect bo.send(putting_off(id, "05-01", "05-01")) fails e and e.message.contains("after the")
+    bo.send(putting_off(id, "05-01", "07-09"))
+    expect ann.send(Server.referrals.one(id)).history[2..].map(it => it.event)
+      == [:put_off(on("05-01")), :put_off(on("07-09"))]
+
+    skip_to("07-10")
+    expect due_of(id) == Due { date: on("07-09"), is_late: true, times_put_off: 2 }
+    (ann_in_july, bo_in_july) = (signed_in("ann"), signed_in("bo"))
+    noting = Server.progress.add_note(id, "Any news?")
+    for _ in 4..200 { ann_in_july.send(noting) }
+    expect ann_in_july.send(noting) fails e and e.message.contains("history is full")
+    bo_in_july.send(putting_off(id, "07-09", "08-01"))
+    expect bo_in_july.send(putting_off(id, "08-01", "08-02")) fails e
+      and e.message.contains("three times")
+
+    seen = bo_in_july.send(Server.referrals.one(id))
+    expect seen.history.size == 201 and seen.history[200].event == :put_off(on("08-01"))
+    expect seen.summary.status is :accepted and not seen.may_put_off
+  })
+}
+
+test "a late referral can be put off to today, and one with an outcome can't be put off" {
+  play(() => {
+    id = accepted_in_march().id
+    skip_to("04-10", 23h + 59m)
+    bo = signed_in("bo")
+    bo.send(putting_off(id, "04-02", "04-10"))
+    expect due_of(id)?.is_late == false
+    move_through(bo, id, [each(:won, :lost)])
+    expect bo.send(putting_off(id, "04-10", "05-01")) fails e and e.kind is :forbidden
+  })
+}
+
+test "of two new dates that are sent at once, just one is saved" {
+  play(() => {
+    (id, bo, days) = (accepted_in_march().id, signed_in("bo"), ["05-01", "05-02"])
+    simulate(only: [], () => {
+      both = days.map(day => bo.new_call(putting_off(id, "04-02", day)))
+      replies = tasks.map_index(2, i => both[i].send())
+      first = if replies[0].status() == 200 { 0 } else { 1 }
+      expect replies[first].status() == 200
+        and replies[1 - first].text_at("code") == "changed_elsewhere"
+      expect due_of(id) == Due { date: on(days[first]), is_late: false, times_put_off: 1 }
+    })
+  })
+}
+
+test "the receiver puts the date off on the page, and the sender sees that" with test_tabs {
+  play(() => {
+    id = accepted_in_march().id
+    skip_to("04-10")
+    tab = signed_in("bo").open_tab("/referrals/{id}")
+    tab.click("Put it off")
+    tab.type("New due date", "2027-07-10")
+    tab.click("Save the new date")
+    expect tab.texts(css(".field-error")) == ["Choose a date at most 90 days from today."]
+    tab.type("New due date", "2027-05-01")
+    tab.set_network(each(:ok, :lost_reply(1)))
+    tab.click("Save the new date")
+    scenarios.wait(15s)
+    expect tab.texts(css(".follow-up > *"))
+      == ["Outcome due May 1, 2027", "Put off 1 of 3 times", "Put it off"]
+
+    sender = signed_in("ann").open_tab("/")
+    expect sender.has_text(css("#news"), "bo put the due date off to May 1, 2027")
+    sender.visit("/referrals/{id}")
+    expect sender.texts(css(".timeline p"))[2..] == ["bo put the due date off to May 1, 2027"]
+    expect not sender.is_visible("Put it off")
   })
 }

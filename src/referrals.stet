@@ -10,7 +10,7 @@ import ./lifecycle { Side, Status }
 import ./state { Entry, Event, State }
 
 // When an accepted referral's outcome is due.
-pub data Due { date: time.Date, is_late: Bool }
+pub data Due { date: time.Date, is_late: Bool, times_put_off: Int = 0 }
 
 // `partner` is the name of the member on the other side.
 pub data Summary {
@@ -84,6 +84,7 @@ pub data Dossier {
   history: List<HistoryLine>,
   moves: List<Status>,
   may_correct: Bool,
+  may_put_off: Bool,
 }
 
 export query one(user: User, db: State, now: Now, id: Text) -> Dossier {
@@ -98,6 +99,7 @@ export query one(user: User, db: State, now: Now, id: Text) -> Dossier {
     history: history_of(db, viewer, id),
     moves: Status.all.filter(to => access.move_refusal(db, viewer, referral, to) is none),
     may_correct: access.correction_refusal(viewer, referral) is none,
+    may_put_off: access.put_off_refusal(viewer, referral) is none,
   }
 }
 
@@ -113,7 +115,11 @@ fn summarize(db: State, viewer: Viewer, id: Str, now: Moment) -> Summary {
     trade: referral.trade,
     status: referral.status,
     sent_at: referral.sent_at,
-    due: referral.due_date().map(date => Due { date, is_late: referral.is_late(now) }),
+    due: referral.due_date().map(date => Due {
+      date,
+      is_late: referral.is_late(now),
+      times_put_off: referral.times_put_off,
+    }),
     customer: access.customer(db, viewer, id),
   }
 }

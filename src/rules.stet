@@ -77,7 +77,12 @@ pub fn keeps_referrals(before: State, after: State) -> Bool {
   after.referrals.all_changes(before.referrals, (_, old_referral, new_referral) => {
     was = old_referral else return true
     new_referral is some(now)
-      and now == Referral { ..was, status: now.status, deadline: now.deadline }
+      and now == Referral {
+        ..was,
+        status: now.status,
+        deadline: now.deadline,
+        times_put_off: now.times_put_off,
+      }
   })
 }
 
@@ -131,6 +136,37 @@ pub fn gives_thirty_days(before: State, after: State, now: Moment) -> Bool {
   })
 }
 
+// The day by which it has to have an outcome, if it's accepted.
+fn due_day(referral: Referral) -> Int {
+  if referral.deadline is some(date) { return date.day_number() }
+  time.date(referral.sent_at).day_number() + 30
+}
+
+// The count goes up with each new date, and in no other way.
+pub fn only_receiver_puts_off(before: State, after: State, actor: Str) -> Bool {
+  after.referrals.all_changes(before.referrals, (_, old_referral, new_referral) => {
+    now = new_referral else return true
+    was = old_referral else return now.times_put_off == 0
+    if was.status is not :accepted or now.deadline == was.deadline {
+      return now.times_put_off == was.times_put_off
+    }
+
+    actor == was.receiver_id
+      and now.status is :accepted
+      and was.times_put_off < 3
+      and now.times_put_off == was.times_put_off + 1
+  })
+}
+
+pub fn puts_off_within_range(before: State, after: State, now: Moment) -> Bool {
+  after.referrals.all_changes(before.referrals, (_, old_referral, new_referral) => {
+    (some(was), some(changed)) = (old_referral, new_referral) else return true
+    if was.status is not :accepted or changed.deadline == was.deadline { return true }
+    today = time.date(now).day_number()
+    due_day(was) < due_day(changed) and today <= due_day(changed) <= today + 90
+  })
+}
+
 pub fn only_pair_adds_history(before: State, after: State, actor: Str) -> Bool {
   after.history.all_changes(before.history, (key, old_row, new_row) => {
     referral = after.referrals.get(key.0) else return false
@@ -150,8 +186,15 @@ pub fn entries_are_true(before: State, after: State, actor: Str, now: Moment) ->
         after.referrals.get(key.0)?.status == to and before.referrals.get(key.0)?.status != to
       :corrected => after.referrals.get(key.0)?.sender_id == actor
       :noted(_) => true
+      :put_off(date) =>
+        after.referrals.get(key.0)?.deadline == date and was_put_off(before, after, key.0)
     }
   })
+}
+
+fn was_put_off(before: State, after: State, id: Str) -> Bool {
+  (some(was), some(now)) = (before.referrals.get(id), after.referrals.get(id)) else return false
+  now.times_put_off > was.times_put_off
 }
 
 pub fn records_changes(before: State, after: State) -> Bool {
@@ -175,12 +218,13 @@ pub fn sends_few_a_day(before: State, after: State, now: Moment) -> Bool {
   })
 }
 
-// A referral moves at most three times, so that can't go far.
+// A referral moves at most three times, and is put off as often, so that can't go far.
 pub fn keeps_histories_short(before: State, after: State) -> Bool {
   after.history.all_changes(before.history, (key, _, _) => {
     (earlier, size) = (before.history.count_under(key.0), after.history.count_under(key.0))
     has_moved = after.referrals.get(key.0)?.status != before.referrals.get(key.0)?.status
-    if has_moved { size <= earlier + 2 } else { size <= earlier + 1 and earlier < 200 }
+    if has_moved { return size <= earlier + 2 }
+    size <= earlier + 1 and (earlier < 200 or was_put_off(before, after, key.0))
   })
 }
 

@@ -294,6 +294,51 @@ test "an outcome is first due 30 days after the day of acceptance" {
     == unless(deadline == day(30), "an outcome is first due 30 days after the day of acceptance")
 }
 
+// Bo has accepted referral "1".
+fn due_on(number: time.DayNumber, times_put_off: Size = 0) -> State {
+  var db = with_referral(:accepted)
+  accepted = referral("ann", "bo", :accepted)
+  db.referrals.put("1", Referral { ..accepted, deadline: day(number), times_put_off })
+  db
+}
+
+fn putting_off(before: State, actor: Str, number: time.DayNumber, count: Size = 1) -> Text? {
+  broken_by(before, actor, db => {
+    db.referrals = due_on(number, times_put_off: count).referrals
+    db.history.put(("1", "a"), Private("1", entry(actor, :put_off(day(number)))))
+  })
+}
+
+test "only the receiver changes a due date, and three times at most" {
+  rule = "only the receiver changes a due date, and three times at most"
+  for actor in ["ann", "bo", "cy", "chair"] {
+    expect putting_off(due_on(30), actor, 40) == unless(actor == "bo", rule)
+  }
+
+  (earlier, count) = (each(0..=3), each(0..=4))
+  before = due_on(30, times_put_off: earlier)
+  expect putting_off(before, "bo", 40, count: count)
+    == unless(count == earlier + 1 and count <= 3, rule)
+  expect broken_by(before, "bo", db => { db = due_on(30, times_put_off: count) })
+    == unless(count == earlier, rule)
+  expect sending("ann", Referral { ..referral("ann", "bo"), times_put_off: count })
+    == unless(count == 0, rule)
+}
+
+test "a new due date is later, isn't in the past, and is at most 90 days away" {
+  rule = "a new due date is later, isn't in the past, and is at most 90 days away"
+  for (due, asked, is_allowed) in [
+    (-9, -1, false), (-9, 0, true), (30, 29, false), (30, 31, true), (30, 90, true),
+    (30, 91, false),
+  ] {
+    expect putting_off(due_on(due), "bo", asked) == unless(is_allowed, rule)
+  }
+
+  // This one has no saved date, as in an older book.
+  asked = each(30, 31)
+  expect putting_off(with_referral(:accepted), "bo", asked) == unless(asked == 31, rule)
+}
+
 // ## Histories
 
 test "only the pair add to a referral's history, and nobody rewrites it" {
@@ -309,8 +354,8 @@ test "only the pair add to a referral's history, and nobody rewrites it" {
   expect broken_by(before, actor, db => db.history.remove(("1", "a"))) == rule
 }
 
-test "a history entry has its real author and time, and doesn't make up a move" {
-  rule = "a history entry has its real author and time, and doesn't make up a move"
+test "a history entry has its real author and time, and doesn't make up a move or a date" {
+  rule = "a history entry has its real author and time, and doesn't make up a move or a date"
   before = with_referral(:accepted)
   (actor, author) = (each("ann", "bo"), each("ann", "bo", "chair"))
   expect recording(before, actor, entry(author, :noted("Hello"))) == unless(author == actor, rule)
@@ -323,12 +368,14 @@ test "a history entry has its real author and time, and doesn't make up a move" 
   }
 
   expect recording(before, "bo", entry("bo", :corrected)) == rule
+  expect recording(due_on(30), actor, entry(actor, :put_off(day(each(30, 40))))) == rule
 }
 
 test "each change to a referral or its customer adds to its history" {
   rule = "each change to a referral or its customer adds to its history"
   before = with_referral(:accepted)
   expect broken_by(before, "bo", db => db.referrals.put("1", referral("ann", "bo", :lost))) == rule
+  expect broken_by(before, "bo", db => { db = due_on(40, times_put_off: 1) }) == rule
   expect broken_by(before, "ann", db => db.customers.put("1", customer_row("1", "Ms Patel")))
     == rule
 }
@@ -354,16 +401,18 @@ test "one member sends another at most 50 referrals in a day" {
   expect sending("ann", Referral { ..referral("ann", "bo"), sent_at: Moment.epoch() - 24h }) == rule
 }
 
-test "only a move and its note take a history past 200 entries" {
+test "only a move, its note or a new date takes a history past 200 entries" {
   size = each(199, 200)
   var before = with_referral(:accepted)
   note = entry("ann", :noted("Hello"))
   for i in 0..size { before.history.put(("1", "{i}"), Private("1", note)) }
 
-  expected = unless(size == 199, "only a move and its note take a history past 200 entries")
+  expected =
+    unless(size == 199, "only a move, its note or a new date takes a history past 200 entries")
   expect recording(before, "ann", note) == expected
   expect correcting(before, "ann") == expected
   expect moving(before, "bo", :won) is none
+  expect putting_off(before, "bo", 40) is none
 }
 
 // ## Balances and reminders

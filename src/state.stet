@@ -32,6 +32,7 @@ pub data Referral {
 
   // Read this with `due_date`. Acceptance sets it, but didn't in older books.
   deadline: time.Date? = none,
+  times_put_off: Size = 0,
 }
 
 const days_for_outcome = 30
@@ -71,7 +72,7 @@ pub type Note = Text
   where not it.is_blank() and it.char_count() <= 2_000, "Write a note of up to 2,000 characters."
 
 // A referral's first event is its move to `unanswered`.
-pub type Event = moved(Status) | corrected | noted(Note)
+pub type Event = moved(Status) | corrected | noted(Note) | put_off(time.Date)
 
 pub data Entry { author_id: Text, at: Moment, event: Event }
 
@@ -217,6 +218,18 @@ pub State is saved_state.Stored {
     )
     proved require kept_first_date
 
+    kept_dates = tx.keeps_rule(
+      "only the receiver changes a due date, and three times at most",
+      rules.only_receiver_puts_off(before, after, tx.user_id),
+    )
+    proved require kept_dates
+
+    kept_range = tx.keeps_rule(
+      "a new due date is later, isn't in the past, and is at most 90 days away",
+      rules.puts_off_within_range(before, after, tx.now),
+    )
+    proved require kept_range
+
     kept_history = tx.keeps_rule(
       "only the pair add to a referral's history, and nobody rewrites it",
       rules.only_pair_adds_history(before, after, tx.user_id),
@@ -224,7 +237,7 @@ pub State is saved_state.Stored {
     proved require kept_history
 
     kept_truth = tx.keeps_rule(
-      "a history entry has its real author and time, and doesn't make up a move",
+      "a history entry has its real author and time, and doesn't make up a move or a date",
       rules.entries_are_true(before, after, tx.user_id, tx.now),
     )
     proved require kept_truth
@@ -243,7 +256,7 @@ pub State is saved_state.Stored {
     proved require kept_pace
 
     kept_short = tx.keeps_rule(
-      "only a move and its note take a history past 200 entries",
+      "only a move, its note or a new date takes a history past 200 entries",
       rules.keeps_histories_short(before, after),
     )
     proved require kept_short

@@ -10,6 +10,7 @@ import ./late { on, skip_to }
 import ./main { play_with_files }
 import ./notices { mail_to }
 import ./people { id_of }
+import ./progress { putting_off }
 import ./referrals { Due }
 import ./reset
 import ./sending { refer }
@@ -137,5 +138,11 @@ test "a referral that an older book has as accepted is due 30 days after it was 
       == ["Mrs Patel accepted", "Mr Quinn won", "Dr Ray unanswered"]
     expect book.map(it => it.due) == [some(Due { date: on("03-31"), is_late: true }), none, none]
     expect bo.send(Server.balances.mine()).map(it => "{it.partner} {it.debt}") == ["ann 1"]
+
+    for (shown, day) in [("03-31", "05-01"), ("05-01", "05-02"), ("05-02", "05-03")] {
+      bo.send(putting_off(book[0].id, shown, day))
+    }
+
+    expect bo.send(putting_off(book[0].id, "05-03", "05-04")) fails e and e.kind is :forbidden
   })
 }

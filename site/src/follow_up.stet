@@ -1,10 +1,47 @@
 // When an accepted referral's outcome is due, and what each side can do about that.
+import calls
 import icons { Icon }
-import ../../src/referrals { Due }
+import locale
+import widgets/dialog
+import ../../src/progress
+import ../../src/referrals { Dossier, Due }
+import ./layout { Field }
 import ./parts { DueDate }
 
-pub view FollowUp(due: Due) {
+pub view FollowUp(dossier: Dossier, due: Due) {
+  live decision = calls.deciding_on(due.date)
+  var is_putting_off = false
+
   <div class="row follow-up">
     <span class="contact"><Icon name={icons.calendar_clock}/><DueDate due={due}/></span>
+    if due.times_put_off > 0 {
+      <small class="muted">"Put off {due.times_put_off} of 3 times"</small>
+    }
+    if dossier.may_put_off {
+      <button class="small end" on.click={@is_putting_off = true}>"Put it off"</button>
+    }
   </div>
+  if @is_putting_off {
+    <dialog.Dialog aria-label="Put the due date off" on.close={@is_putting_off = false}>
+      <form
+        on.submit={
+          await Server.progress.put_off(dossier.summary.id, @decision.seen, form)
+          @is_putting_off = false
+        }
+      >
+        <hgroup>
+          <h2>"Put the due date off"</h2>
+          <p>
+            "The outcome is due on {locale.date(due.date)}. You can put it off three times at most, each time to "
+            "a day up to 90 days from today. A day ends at midnight UTC."
+          </p>
+        </hgroup>
+        <Field label="New due date" name="date" type="date" required/>
+        <footer>
+          <button type="button" on.click={@is_putting_off = false}>"Cancel"</button>
+          <button class="primary">"Save the new date"</button>
+        </footer>
+      </form>
+    </dialog.Dialog>
+  }
 }

@@ -1,4 +1,5 @@
 // What has happened to a referral, and the notes that its pair have left each other.
+import locale
 import widgets/relative_time { RelativeTime }
 import ../../src/progress
 import ../../src/referrals { HistoryLine }
@@ -37,7 +38,7 @@ pub view History(id: Text, lines: List<HistoryLine>, partner: Text) {
   </section>
 }
 
-pub table deed(event: Event) -> Str {
+pub table deed(event: Event) -> Text {
   :moved(:unanswered) => "sent the referral"
   :moved(:accepted)   => "accepted it"
   :moved(:declined)   => "declined it"
@@ -46,4 +47,5 @@ pub table deed(event: Event) -> Str {
   :moved(:lost)       => "said that it didn't become paid work"
   :corrected          => "corrected the customer's details"
   :noted(_)           => "left a note"
+  :put_off(date)      => "put the due date off to {locale.date(date)}"
 }

@@ -27,7 +27,7 @@ view ReferralScreen(id: Text) at "/referrals/{id}" in Shell {
     <StatusBadge status={@summary.status}/>
   </header>
   <NextStep summary={@summary} moves={@dossier.moves}/>
-  if @summary.due is some(due) { <FollowUp due={due}/> }
+  if @summary.due is some(due) { <FollowUp dossier={@dossier} due={due}/> }
   <div class="columns">
     <CustomerSection dossier={@dossier}/>
     <History id={id} lines={@dossier.history} partner={@summary.partner}/>
