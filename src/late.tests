@@ -1,12 +1,16 @@
 // Following up an accepted referral. A session lasts 30 days, so people sign in for each step.
+import calls { Seen }
 import test_tabs { css }
 import time
-import server/scenarios { checkpoint, move_clock, wait }
+import server/scenarios { checkpoint, kill, move_clock, set_peer, start, wait }
 import ./account { signed_in }
+import ./balances
 import ./directory { trader }
 import ./lifecycle { Status }
 import ./main { play }
-import ./progress { move_through }
+import ./notices { mail_to }
+import ./people { seen_as }
+import ./progress { move_through, putting_off }
 import ./referrals { Due }
 import ./sending { refer }
 
@@ -72,5 +76,135 @@ test "a referral in any other status has no due date" {
     move_through(if path == [:withdrawn] { ann } else { bo }, id, path)
     skip_to("06-01")
     expect due_of(id) is none and due_of(id, "bo") is none
+  })
+}
+
+// ## The book's own mail
+
+pub const late_mail = "The referral from ann is late. Please record its outcome, or set a new date."
+
+test "the receiver gets one mail when it becomes late, and nothing else changes" {
+  play(() => {
+    id = accepted_in_march().id
+    signed_in("ann").send(Server.progress.add_note(id, "The key is under the mat"))
+    since = checkpoint()
+    skip_to("04-02", 23h + 59m)
+    expect mail_to("bo", since).is_empty()
+    wait(1m)
+    expect mail_to("bo", since) == [late_mail]
+    expect since.outgoing_calls("MAIL")[0].contains("https://app.example/referrals/{id}")
+
+    for day in ["04-04", "05-03"] { skip_to(day) }
+    expect mail_to("bo", since) == [late_mail] and mail_to("ann", since).is_empty()
+    for secret in ["Patel", "555 0142", "Retile", "under the mat"] {
+      expect since.places_reached(secret).is_empty()
+    }
+
+    ann = signed_in("ann")
+    seen = ann.send(Server.referrals.one(id))
+    expect seen.summary.status is :accepted and seen.history.size == 3
+    expect ann.send(Server.balances.mine()).is_empty()
+  })
+}
+
+test "each date that's missed gets a mail, and one that was put off in time doesn't" {
+  play(() => {
+    (id, since) = (accepted_in_march().id, checkpoint())
+    skip_to("04-10")
+    expect mail_to("bo", since) == [late_mail]
+    bo = signed_in("bo")
+    bo.send(putting_off(id, "04-02", "05-01"))
+    bo.send(putting_off(id, "05-01", "07-09"))
+    for day in ["05-02", "07-09"] { skip_to(day) }
+    expect mail_to("bo", since) == [late_mail]
+    skip_to("07-10", 0s)
+    expect mail_to("bo", since) == [late_mail, late_mail]
+  })
+}
+
+test "a server that was stopped mails what's still late when it starts, and only once" {
+  play(() => {
+    ((ann, _), (bo, bo_id)) = (trader("ann", "Plumber"), trader("bo", "Tiler"))
+    (first, second) = (refer(ann, bo_id, "Tiler"), refer(ann, bo_id, "Tiler", name: "Mr Quinn"))
+    skip_to("03-03")
+    for id in [copy first, copy second] { move_through(bo, id, [:accepted]) }
+    skip_to("03-30")
+    move_through(bo, second, [:lost])
+    skip_to("04-01")
+    since = checkpoint()
+    kill()
+    skip_to("04-06")
+    for _ in 0..2 {
+      start([])
+      expect mail_to("bo", since) == [late_mail]
+    }
+
+    expect since.outgoing_calls("MAIL")[0].contains(first) and due_of(second) is none
+    move_through(signed_in("bo"), second, [:won])
+  })
+}
+
+test "the mail isn't lost if the server crashes or its disk fails as the day ends" {
+  play(() => {
+    _ = accepted_in_march()
+    since = checkpoint()
+    skip_to("04-02", 23h + 59m + 55s)
+    simulate(only: [:crash, :power_loss, :error], () => wait(5s))
+    wait(3m)
+
+    // A crash can hide that the relay took a mail. The repeat then has the same id.
+    ids = since.outgoing_calls("MAIL bo@example.com").map(it => it.header("message-id"))
+    expect Set.of(ids).size == 1
+  })
+}
+
+test "a mail that's held up is dropped if the referral is no longer late" {
+  deed = each("nothing", "lose", "put off", "put off and miss")
+  play(() => {
+    (id, since) = (accepted_in_march().id, checkpoint())
+    set_peer("smtp", :down)
+    skip_to("04-03")
+    if deed == "lose" { move_through(signed_in("bo"), id, [:lost]) }
+    if deed.starts_with("put off") { signed_in("bo").send(putting_off(id, "04-02", "04-03")) }
+    if deed == "put off and miss" { skip_to("04-04") }
+    set_peer("smtp", :ok)
+    wait(15m)
+    expect mail_to("bo", since)
+      == List.filled(if deed is "nothing" | "put off and miss" { 1 } else { 0 }, Text(late_mail))
+  })
+}
+
+test "a removed receiver isn't mailed, even once they're back, until they miss another date" {
+  play(() => {
+    Scene { id, bo_id, .. } = accepted_in_march()
+    skip_to("03-20")
+    signed_in("chair").send(Server.people.remove(bo_id, Seen.of(:admitted)))
+    since = checkpoint()
+    skip_to("04-03")
+    expect mail_to("bo", since).is_empty() and due_of(id)?.is_late == true
+
+    skip_to("04-05")
+    signed_in("chair").send(Server.people.admit(bo_id, seen_as("bo", :removed)))
+    wait(20s)
+    start([])
+    expect mail_to("bo", since)
+      == ["The chair has admitted you, so you can now give and receive referrals."]
+    expect due_of(id)?.is_late == true
+
+    later = checkpoint()
+    signed_in("bo").send(putting_off(id, "04-02", "04-05"))
+    skip_to("04-06")
+    expect mail_to("bo", later) == [late_mail]
+  })
+}
+
+test "removing the sender doesn't stop the mail, or a new date" {
+  play(() => {
+    Scene { id, ann_id, .. } = accepted_in_march()
+    signed_in("chair").send(Server.people.remove(ann_id, Seen.of(:admitted)))
+    since = checkpoint()
+    skip_to("04-03")
+    expect mail_to("bo", since) == [late_mail]
+    signed_in("bo").send(putting_off(id, "04-02", "05-01"))
   })
 }

@@ -3,6 +3,7 @@
 import error
 import json { Json }
 import smtp
+import time
 import server/jobs
 import server/mail
 import server/saved_state { Tx }
@@ -14,7 +15,11 @@ import ./state { database, State }
 pub type Topic = sent | reminder | withdrawn | declined | won
 pub Topic is Json { is_saved = true }
 
-pub type Notice = admitted(person_id: Text) | about(referral_id: Text, topic: Topic)
+pub type Notice =
+  | admitted(person_id: Text)
+  | about(referral_id: Text, topic: Topic)
+  | late(referral_id: Text, due: time.Date)
+
 pub Notice is Json { is_saved = true }
 
 data Notices {}
@@ -52,6 +57,7 @@ fn compose(db: State, notice: Notice, site_url: Href) -> Letter? {
       text: "The chair has admitted you, so you can now give and receive referrals.\n\n{site_url}\n",
     }
     :about(id, topic) => about_referral(db, id, topic, link: "{site_url}/referrals/{id}")
+    :late(id, due) => about_outcome(db, id, due, link: "{site_url}/referrals/{id}")
   }
 }
 
@@ -72,6 +78,18 @@ fn about_referral(db: State, id: Str, topic: Topic, link: Href) -> Letter? {
     recipient_id: if topic is :declined | :won { referral.sender_id } else { referral.receiver_id },
     subject: subject_of(topic),
     text: "{sentence}\n\n{link}\n",
+  }
+}
+
+fn about_outcome(db: State, id: Str, due: time.Date, link: Href) -> Letter? {
+  referral = db.referrals.get(id) else panic("a referral is never deleted")
+  if referral.due_date() != due { return none }
+
+  sender = name_of(db, referral.sender_id)
+  Letter {
+    recipient_id: referral.receiver_id,
+    subject: "A referral's outcome is late",
+    text: "The referral from {sender} is late. Please record its outcome, or set a new date.\n\n{link}\n",
   }
 }
 

@@ -6,6 +6,7 @@ import ./account_mail
 import ./balances
 import ./directory
 import ./home
+import ./late
 import ./notices
 import ./people
 import ./progress
@@ -39,6 +40,7 @@ pub fn add(edit router: backend.Router) {
   backend.add_sign_out(edit router, database)
   router.background(() => account_mail.send_codes(database))
   router.background(() => account_mail.send_links(database))
+  router.background(() => late.watch_due_dates())
   router.background(() => notices.send_all())
 }
 

@@ -68,9 +68,15 @@ pub fn only_sends_as_self(before: State, after: State, actor: Str) -> Bool {
 // Someone who has been removed is still named by their referrals, so being a party isn't enough.
 pub fn only_members_touch_referrals(before: State, after: State, actor: Str) -> Bool {
   is_admitted(before, actor)
-    or (after.referrals.all_changes(before.referrals, (_, _, _) => false)
+    or (after.referrals.all_changes(before.referrals, (_, was, now) => is_only_marked(was, now))
       and after.customers.all_changes(before.customers, (_, _, _) => false)
       and after.history.all_changes(before.history, (_, _, _) => false))
+}
+
+// The book's note to itself that a date has gone by isn't a change that anyone sees.
+fn is_only_marked(old_referral: Referral?, new_referral: Referral?) -> Bool {
+  (some(was), some(now)) = (old_referral, new_referral) else return false
+  now == Referral { ..was, last_missed: now.last_missed }
 }
 
 pub fn keeps_referrals(before: State, after: State) -> Bool {
@@ -82,6 +88,7 @@ pub fn keeps_referrals(before: State, after: State) -> Bool {
         status: now.status,
         deadline: now.deadline,
         times_put_off: now.times_put_off,
+        last_missed: now.last_missed,
       }
   })
 }
@@ -167,6 +174,22 @@ pub fn puts_off_within_range(before: State, after: State, now: Moment) -> Bool {
   })
 }
 
+// An early mark would stop the book's mail, and one that was cleared would repeat it. A change that
+// the book makes by itself has no actor.
+pub fn marks_only_missed_dates(before: State, after: State, actor: Str, now: Moment) -> Bool {
+  after.referrals.all_changes(before.referrals, (_, old_referral, new_referral) => {
+    if new_referral?.last_missed == old_referral?.last_missed { return true }
+    actor.is_empty()
+      and old_referral is some(was)
+      and is_late(was, now)
+      and new_referral?.last_missed?.day_number() == due_day(was)
+  })
+}
+
+fn is_late(referral: Referral, now: Moment) -> Bool {
+  referral.status is :accepted and due_day(referral) < time.date(now).day_number()
+}
+
 pub fn only_pair_adds_history(before: State, after: State, actor: Str) -> Bool {
   after.history.all_changes(before.history, (key, old_row, new_row) => {
     referral = after.referrals.get(key.0) else return false
@@ -198,7 +221,9 @@ fn was_put_off(before: State, after: State, id: Str) -> Bool {
 }
 
 pub fn records_changes(before: State, after: State) -> Bool {
-  after.referrals.all_changes(before.referrals, (id, _, _) => has_new_entry(before, after, id))
+  after.referrals.all_changes(before.referrals, (id, was, now) => {
+    is_only_marked(was, now) or has_new_entry(before, after, id)
+  })
     and after.customers.all_changes(
       before.customers,
       (id, _, _) => has_new_entry(before, after, id),

@@ -339,6 +339,37 @@ test "a new due date is later, isn't in the past, and is at most 90 days away" {
   expect putting_off(with_referral(:accepted), "bo", asked) == unless(asked == 31, rule)
 }
 
+fn marking(before: State, actor: Str, last_missed: time.Date?) -> Text? {
+  broken_by(before, actor, db => _ =
+    db.referrals.update("1", it => { it.last_missed = last_missed }))
+}
+
+test "only the book marks a date as missed, and only once that has gone by" {
+  rule = "only the book marks a date as missed, and only once that has gone by"
+  for actor in ["", "ann", "bo", "di", "chair"] {
+    expect marking(due_on(-1), actor, day(-1)) == unless(actor == "", rule)
+  }
+
+  expect marking(due_on(0), "", day(0)) == rule
+  expect marking(due_on(-1), "", day(each(-2, 30))) == rule
+
+  var marked = due_on(-1), lost = due_on(-1)
+  _ = marked.referrals.update("1", it => { it.last_missed = day(-1) })
+  _ = lost.referrals.update("1", it => { it.status = :lost })
+  expect marking(marked, "", none) == rule and marking(lost, "", day(-1)) == rule
+  expect sending("ann", Referral { ..referral("ann", "bo"), last_missed: day(30) }) == rule
+}
+
+test "the book changes nothing else as it marks a date" {
+  broken = broken_by(due_on(-1), "", db => {
+    _ = db.referrals.update("1", it => {
+      it = Referral { ..it, last_missed: day(-1), status: :lost }
+    })
+  })
+
+  expect broken == "only a member changes a referral, its customer or its history"
+}
+
 // ## Histories
 
 test "only the pair add to a referral's history, and nobody rewrites it" {

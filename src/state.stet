@@ -33,6 +33,9 @@ pub data Referral {
   // Read this with `due_date`. Acceptance sets it, but didn't in older books.
   deadline: time.Date? = none,
   times_put_off: Size = 0,
+
+  // The latest due date that the book has seen go by, whether or not it could mail the receiver.
+  last_missed: time.Date? = none,
 }
 
 const days_for_outcome = 30
@@ -57,6 +60,7 @@ pub data ReferralIndexes {
   party: store.Index<Text>,
   unanswered_since: store.Index<Moment>,
   pair_and_day: store.Index<(Text, Text, time.Date)>,
+  goes_late: store.Due,
 }
 
 pub ReferralIndexes is store.Indexes<Text, Referral> {
@@ -65,6 +69,9 @@ pub ReferralIndexes is store.Indexes<Text, Referral> {
     @party.add(referral.receiver_id)
     @pair_and_day.add((referral.sender_id, referral.receiver_id, time.date(referral.sent_at)))
     if referral.status is :unanswered { @unanswered_since.add(referral.sent_at) }
+    if referral.due_date() is some(due) and referral.last_missed != due {
+      @goes_late.add(due.start_of_day() + 24h)
+    }
   }
 }
 
@@ -229,6 +236,12 @@ pub State is saved_state.Stored {
       rules.puts_off_within_range(before, after, tx.now),
     )
     proved require kept_range
+
+    kept_marks = tx.keeps_rule(
+      "only the book marks a date as missed, and only once that has gone by",
+      rules.marks_only_missed_dates(before, after, tx.user_id, tx.now),
+    )
+    proved require kept_marks
 
     kept_history = tx.keeps_rule(
       "only the pair add to a referral's history, and nobody rewrites it",

@@ -6,7 +6,7 @@ import test_tabs { css }
 import server/scenarios { TestClient, anonymous, checkpoint, kill, start }
 import ./account { mailed_code, signed_in }
 import ./balances
-import ./late { on, skip_to }
+import ./late { late_mail, on, skip_to }
 import ./main { play_with_files }
 import ./notices { mail_to }
 import ./people { id_of }
@@ -131,7 +131,10 @@ test "a referral that an older book has as accepted is due 30 days after it was 
   play_undated_book(() => {
     kill()
     skip_to("04-15")
+    since = checkpoint()
     start([])
+    expect mail_to("bo", since) == [late_mail]
+
     bo = signed_in("bo")
     book = bo.send(Server.referrals.mine())
     expect book.map(it => "{it.customer.name} {it.status.name}")
