@@ -1,6 +1,7 @@
 // Who may see and do what. Queries and mutations get their rows from these functions, and don't
 // test the user themselves.
 import calls
+import time
 import server/backend { Staff, User }
 import server/private_rows { Private }
 import ./business { Business }
@@ -77,6 +78,11 @@ pub fn pairs_with_wins(db: State, _viewer: Viewer) -> List<(Text, Text)> {
 // Each has its id, and the oldest is first.
 pub fn unanswered(db: State, _chair: Staff) -> List<(Text, Referral)> {
   db.referrals.all_by(it => it.unanswered_since).to_list()
+}
+
+// Each has its id. The earliest due is first, and then the earliest sent.
+pub fn late(db: State, _chair: Staff, now: Moment) -> List<(Text, Referral)> {
+  db.referrals.all_by(it => it.due_and_sent).before(time.date(now)).to_list()
 }
 
 // ## What only a referral's sender and receiver may see

@@ -182,7 +182,7 @@ fn set_up_decisions(name: Str) -> access_test.Customer {
   access_test.Customer {
     people: copy applicants[..3],
     staff: [chair],
-    staff_only: ["/_calls/people/*", "/_calls/unanswered/*"],
+    staff_only: ["/_calls/people/*", "/_calls/unanswered/*", "/_calls/late/list"],
   }
 }
 
@@ -206,7 +206,7 @@ fn set_up_users(name: Str) -> access_test.Customer {
   access_test.Customer {
     people: [sender, receiver, copy applicant],
     staff: [copy chair],
-    staff_only: ["/_calls/people/*", "/_calls/unanswered/*"],
+    staff_only: ["/_calls/people/*", "/_calls/unanswered/*", "/_calls/late/list"],
     refused: [(signed_out, "/_calls/account/me"), (applicant, only_for_members)],
     leavers: [(leaver, chair.new_call(Server.people.remove(leaver_id, Seen.of(:admitted))))],
   }

@@ -1,8 +1,68 @@
 // Chasing the accepted referrals whose outcome is late.
-import server/backend { Tx }
+import fields
+import time
+import server/backend { Now, Staff, Tx, User }
 import server/jobs
+import ./access
 import ./notices
 import ./state { database, Referral, State }
+
+// ## The chair's list
+
+// This has nothing about the customer.
+pub data LateReferral {
+  key id: Text,
+  sender: Text,
+  receiver: Text,
+  trade: Text,
+  due: time.Date,
+  times_put_off: Int,
+}
+
+pub LateReferral is fields.Fields
+
+export query list(staff: Staff, db: State, now: Now) -> List<LateReferral> {
+  claim succeeds == (db.people.row(User.of_staff(staff).id)?.standing == :admitted)
+  claim if succeeds {
+    every id: Text {
+      (any it in result { it.id == id }) == has_run_out(db, id, now)
+    }
+  }
+
+  claim if succeeds {
+    every it in result {
+      db.referrals.row(it.id) is some(saved)
+        and saved.due_date() == it.due
+        and saved.times_put_off == it.times_put_off
+    }
+  }
+
+  claim if succeeds {
+    every i in 1..result.size { result[i - 1].due <= result[i].due }
+  }
+
+  viewer = access.viewer(db, User.of_staff(staff))
+  access.late(db, staff, now).map(((id, referral)) => LateReferral {
+    id,
+    sender: access.name_of(db, viewer, referral.sender_id),
+    receiver: access.name_of(db, viewer, referral.receiver_id),
+    trade: referral.trade,
+    due: referral.due_date() else panic("a late referral has a due date"),
+    times_put_off: referral.times_put_off,
+  })
+}
+
+// What it means to be late, in the words of NOTES.md and without the code's helpers.
+spec fn has_run_out(db: State, id: Text, now: Moment) -> Bool {
+  db.referrals.row(id) is some(referral)
+    and referral.status is :accepted
+    and match referral.deadline {
+      some(due) => time.days_between(due, time.date(now)) > 0
+      none => time.days_between(time.date(referral.sent_at), time.date(now)) > 30
+    }
+}
+
+// ## The book's own mail
 
 // This runs until the server stops. At a start, it catches up with the dates that have gone by.
 pub fn watch_due_dates() {

@@ -10,7 +10,7 @@ import ./lifecycle { Status }
 import ./main { play }
 import ./notices { mail_to }
 import ./people { seen_as }
-import ./progress { move_through, putting_off }
+import ./progress { move_through, moving, putting_off }
 import ./referrals { Due }
 import ./sending { refer }
 
@@ -76,6 +76,71 @@ test "a referral in any other status has no due date" {
     move_through(if path == [:withdrawn] { ann } else { bo }, id, path)
     skip_to("06-01")
     expect due_of(id) is none and due_of(id, "bo") is none
+  })
+}
+
+// ## The chair's list
+
+pub fn late_ids() -> List<Text> { signed_in("chair").send(Server.late.list()).map(it => it.id) }
+
+test "it's on the chair's list from midnight, until it has a new date or an outcome" {
+  play(() => {
+    (id, _) = (accepted_in_march().id, trader("cy", "Tiler"))
+    skip_to("04-02", 23h + 59m)
+    expect late_ids().is_empty()
+    skip_to("04-03", 0s)
+    expect late_ids() == [id]
+    for name in ["ann", "bo", "cy"] {
+      expect signed_in(name).send(Server.late.list()) fails e and e.kind is :forbidden
+    }
+
+    bo = signed_in("bo")
+    bo.send(each(putting_off(id, "04-02", "04-03"), moving(bo, id, :won), moving(bo, id, :lost)))
+    expect late_ids().is_empty()
+  })
+}
+
+test "the desk has the earliest due first, then the earliest sent, and no customer" with test_tabs {
+  play(() => {
+    ((ann, ann_id), (bo, bo_id), (cy, cy_id)) =
+      (trader("ann", "Plumber"), trader("bo", "Tiler"), trader("cy", "Roofer"))
+    (moved, older, newer) =
+      (refer(ann, bo_id, "Tiler"), refer(bo, cy_id, "Roofer"), refer(cy, ann_id, "Plumber"))
+    move_through(ann, newer, [:accepted])
+    move_through(cy, older, [:accepted])
+    move_through(bo, moved, [:accepted])
+    bo.send(Server.progress.add_note(moved, "The key is under the mat"))
+    bo.send(putting_off(moved, "03-31", "04-01"))
+    bo.send(putting_off(moved, "04-01", "04-02"))
+    skip_to("03-20")
+    move_through(cy, refer(ann, cy_id, "Roofer"), [:accepted])
+    _ = refer(cy, bo_id, "Tiler")
+
+    skip_to("04-03")
+    expect late_ids() == [older, newer, moved]
+    desk = signed_in("chair").open_tab("/")
+    expect desk.texts(css("#desk-notice p"))
+      == ["1 referral is overdue for an answer. 3 referrals are late for an outcome."]
+    desk.click("Go to the chair's desk")
+    expect desk.texts(css("#late td:nth-child(-n+5)")).chunks(5).map(row => row.join(" | ")) == [
+      "cy | bo | Roofer | Mar 31, 2027 | 0",
+      "ann | cy | Plumber | Mar 31, 2027 | 0",
+      "bo | ann | Tiler | Apr 2, 2027 | 2",
+    ]
+    for secret in ["Patel", "555 0142", "Retile", "under the mat"] {
+      expect not desk.received_text().contains(secret)
+    }
+  })
+}
+
+test "a late referral is enough to bring the notice to the chair's first screen" with test_tabs {
+  play(() => {
+    _ = accepted_in_march()
+    skip_to("04-02", 23h + 59m)
+    desk = signed_in("chair").open_tab("/")
+    expect desk.count(css("#desk-notice")) == 0
+    wait(2m)
+    expect desk.texts(css("#desk-notice p")) == ["1 referral is late for an outcome."]
   })
 }
 

@@ -13,6 +13,7 @@ import ./customer { Customer }
 import ./directory
 import ./history_rows { saved_rows }
 import ./home
+import ./late
 import ./lifecycle { Status }
 import ./progress
 import ./referrals
@@ -123,6 +124,7 @@ pub type OtherQuery =
   | my_balances
   | whole_circle
   | unanswered(Staff, Now)
+  | late(Staff, Now)
 
 // These don't even depend on the user's own customers.
 pub fn other_queries_keep_secrets(
@@ -142,6 +144,7 @@ pub fn other_queries_keep_secrets(
     :my_balances => agree(db, secrets, it => balances.mine(user, it))
     :whole_circle => agree(db, secrets, it => balances.whole_circle(user, it))
     :unanswered(chair, now) => agree(db, secrets, it => unanswered.list(chair, it, now))
+    :late(chair, now) => agree(db, secrets, it => late.list(chair, it, now))
   }
 }
 

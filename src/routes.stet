@@ -30,6 +30,7 @@ pub fn add(edit router: backend.Router) {
   balances.add_routes(edit router)
   directory.add_routes(edit router)
   home.add_routes(edit router)
+  late.add_routes(edit router)
   people.add_routes(edit router)
   progress.add_routes(edit router)
   referrals.add_routes(edit router)

@@ -60,6 +60,7 @@ pub data ReferralIndexes {
   party: store.Index<Text>,
   unanswered_since: store.Index<Moment>,
   pair_and_day: store.Index<(Text, Text, time.Date)>,
+  due_and_sent: store.Index<(time.Date, Moment)>,
   goes_late: store.Due,
 }
 
@@ -69,8 +70,9 @@ pub ReferralIndexes is store.Indexes<Text, Referral> {
     @party.add(referral.receiver_id)
     @pair_and_day.add((referral.sender_id, referral.receiver_id, time.date(referral.sent_at)))
     if referral.status is :unanswered { @unanswered_since.add(referral.sent_at) }
-    if referral.due_date() is some(due) and referral.last_missed != due {
-      @goes_late.add(due.start_of_day() + 24h)
+    if referral.due_date() is some(due) {
+      @due_and_sent.add((due, referral.sent_at))
+      if referral.last_missed != due { @goes_late.add(due.start_of_day() + 24h) }
     }
   }
 }

@@ -1,8 +1,10 @@
 // What's waiting for the chair. For anyone else the queries are refused, and they get the error
 // page.
 import calls
+import locale
 import extra/data_table
 import widgets/relative_time { RelativeTime }
+import ../../src/late { LateReferral }
 import ../../src/people { Account, Candidate }
 import ../../src/unanswered { Waiting }
 import ./layout { Shell }
@@ -11,6 +13,7 @@ import ./parts { BusinessFacts }
 view ChairScreen() at "/chair" in Shell {
   live accounts = await Server.people.list()
   live waiting = await Server.unanswered.list()
+  live late_referrals = await Server.late.list()
   live applicants = @accounts.filter(account => account.standing is :applied)
 
   <title>"Chair's desk"</title>
@@ -24,6 +27,13 @@ view ChairScreen() at "/chair" in Shell {
       <p>"These are overdue after three days. Their customers stay private, even from you."</p>
     </hgroup>
     <UnansweredTable waiting={@waiting}/>
+  </section>
+  <section id="late">
+    <hgroup>
+      <h2>"Late referrals"</h2>
+      <p>"These were accepted, and their due date has gone by with no outcome."</p>
+    </hgroup>
+    <LateTable referrals={@late_referrals}/>
   </section>
   <section>
     <h2>"Waiting to join"</h2>
@@ -84,6 +94,27 @@ view RemindButton(referral: Waiting) {
   }
 }
 
+view LateTable(referrals: List<LateReferral>) {
+  live columns = [
+    data_table.column("receiver", "Waiting for"),
+    data_table.column("sender", "From"),
+    data_table.column("trade", "Trade"),
+    data_table.column("due", "Due"),
+    data_table.column("times_put_off", "Times put off", numeric: true),
+  ]
+  live table = data_table.table(referrals, it => it.id, @columns, default_sort: "due")
+
+  <data_table.Table table={@table} label="Late referrals" empty="No outcome is late.">
+    view cell(referral, field) {
+      match field {
+        "due" => "{locale.date(referral.due)}"
+        else => "{@table.cell_text(referral, field)}"
+      }
+    }
+  </data_table.Table>
+  if @table.page_count > 1 { <data_table.Footer table={@table}/> }
+}
+
 view Applicant(account: Account) {
   live decision = calls.deciding_on(account.standing)
   live admission = calls.deciding_on(Candidate { name: account.name, standing: account.standing })
@@ -118,17 +149,22 @@ view Applicant(account: Account) {
 pub view DeskNotice() {
   live accounts = Server.people.list()
   live waiting = Server.unanswered.list()
+  live late_referrals = Server.late.list()
   live applicants = @accounts?.count(it => it.standing is :applied) else 0
   live overdue = @waiting?.count(it => it.is_overdue) else 0
+  live late_count = @late_referrals?.size else 0
 
-  if @applicants + @overdue > 0 {
+  if @applicants + @overdue + @late_count > 0 {
     <div class="next-step" id="desk-notice">
       <p>
         if @applicants > 0 {
           "{@applicants.with_noun("person is", "people are")} waiting to join. "
         }
         if @overdue > 0 {
-          "{@overdue.with_noun("referral is", "referrals are")} overdue for an answer."
+          "{@overdue.with_noun("referral is", "referrals are")} overdue for an answer. "
+        }
+        if @late_count > 0 {
+          "{@late_count.with_noun("referral is", "referrals are")} late for an outcome."
         }
       </p>
       <a class="button" href="/chair">"Go to the chair's desk"</a>
