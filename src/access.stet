@@ -8,6 +8,7 @@ import ./business { Business }
 import ./customer { Customer }
 import ./history_rows
 import ./lifecycle { Side, Status }
+import ./roles
 import ./state { Entry, Person, Referral, State }
 
 // ## One's own rows
@@ -148,6 +149,20 @@ pub fn history(db: State, viewer: Viewer, id: Str) -> List<Entry> {
 pub fn last_entry(db: State, viewer: Viewer, id: Str) -> Entry? {
   _ = referral(db, viewer, id)
   unlock(db, viewer, try history_rows.last_of(db, id))
+}
+
+// ## What its sender and the chair may see
+
+// Gives a referral whose receiver the viewer may remind, if it's late. `rank` is the viewer's role.
+pub fn referral_to_chase(db: State, viewer: Viewer, rank: Int, id: Str) -> Referral {
+  if roles.with_rank(rank) is :chair and db.referrals.get(id) is some(found) { return found }
+
+  theirs = referral(db, viewer, id)
+  if theirs.sender_id != viewer.id {
+    fail calls.forbidden("Only the sender or a chair can send a reminder.")
+  }
+
+  theirs
 }
 
 // ## What they may do

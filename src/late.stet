@@ -1,11 +1,15 @@
 // Chasing the accepted referrals whose outcome is late.
+import calls
 import fields
 import time
-import server/backend { Now, Staff, Tx, User }
+import server/backend { After, Now, Staff, Tx, User }
 import server/jobs
 import ./access
+import ./account_mail
 import ./notices
+import ./roles { Role }
 import ./state { database, Referral, State }
+import ./unanswered { Reminding }
 
 // ## The chair's list
 
@@ -17,6 +21,7 @@ pub data LateReferral {
   trade: Text,
   due: time.Date,
   times_put_off: Int,
+  reminding: Reminding,
 }
 
 pub LateReferral is fields.Fields
@@ -49,6 +54,7 @@ export query list(staff: Staff, db: State, now: Now) -> List<LateReferral> {
     trade: referral.trade,
     due: referral.due_date() else panic("a late referral has a due date"),
     times_put_off: referral.times_put_off,
+    reminding: reminding_for(db, id, referral, now),
   })
 }
 
@@ -60,6 +66,58 @@ spec fn has_run_out(db: State, id: Text, now: Moment) -> Bool {
       some(due) => time.days_between(due, time.date(now)) > 0
       none => time.days_between(time.date(referral.sent_at), time.date(now)) > 30
     }
+}
+
+// ## Reminders
+
+const time_between_reminders = 168h
+
+pub fn reminding_for(db: State, id: Str, referral: Referral, now: Moment) -> Reminding {
+  if not db.is_member(referral.receiver_id) { return :receiver_left }
+  if db.late_reminders.get(id) is some(last) and now - last < time_between_reminders {
+    :too_soon
+  } else {
+    :possible
+  }
+}
+
+// Checking the mail settings needs a port, so Reminder's `save` is the transaction.
+export mutation remind(_: User, id: Text) -> After<Reminder, ()> {
+  account_mail.check_can_send()
+  After(Reminder { id })
+}
+
+data Reminder { id: Text }
+
+Reminder is backend.Change {
+  fn save(self, user: User, edit db: State, edit tx: Tx) {
+    // The rules would all hold if this refused everything, or mailed without saving the time.
+    claim succeeds == is_valid_reminder(old db, user, (old tx).role, @id, (old tx).now)
+    claim if succeeds { db.late_reminders.row(@id) == (old tx).now }
+    claim identical(db, State { ..old db, late_reminders: db.late_reminders })
+
+    viewer = access.viewer(db, user)
+    referral = access.referral_to_chase(db, viewer, tx.role, @id)
+    if not referral.is_late(tx.now) { fail calls.invalid("That referral isn't late.") }
+    match reminding_for(db, @id, referral, tx.now) {
+      :receiver_left => fail calls.invalid("They've left the circle, so they can't be reminded.")
+      :too_soon => fail calls.invalid("They've already been reminded in the last week.")
+      :possible => {}
+    }
+
+    due = referral.due_date() else panic("a late referral has a due date")
+    db.late_reminders.put(@id, tx.now)
+    notices.add(edit tx, :late(@id, due, asker_id: viewer.id))
+  }
+}
+
+spec fn is_valid_reminder(db: State, user: User, rank: Int, id: Text, now: Moment) -> Bool {
+  db.people.row(user.id)?.standing == :admitted
+    and db.referrals.row(id) is some(referral)
+    and (referral.sender_id == user.id or rank >= Role.chair.rank())
+    and db.people.row(referral.receiver_id)?.standing == :admitted
+    and has_run_out(db, id, now)
+    and (if db.late_reminders.row(id) is some(last) { now - last >= 168h } else { true })
 }
 
 // ## The book's own mail
@@ -77,5 +135,5 @@ fn mark_missed(edit db: State, edit tx: Tx, id: Str) {
   // The clock may just have been set back. A step that changes nothing is tried again.
   if not referral.is_late(tx.now) { return }
   db.referrals.put(id, Referral { ..referral, last_missed: due })
-  if db.is_member(referral.receiver_id) { notices.add(edit tx, :late(id, due)) }
+  if db.is_member(referral.receiver_id) { notices.add(edit tx, :late(id, due, asker_id: none)) }
 }

@@ -1,5 +1,6 @@
 // Following up an accepted referral. A session lasts 30 days, so people sign in for each step.
 import calls { Seen }
+import tasks
 import test_tabs { css }
 import time
 import server/scenarios { checkpoint, kill, move_clock, set_peer, start, wait }
@@ -13,6 +14,7 @@ import ./people { seen_as }
 import ./progress { move_through, moving, putting_off }
 import ./referrals { Due }
 import ./sending { refer }
+import ./unanswered
 
 with scenarios
 
@@ -271,5 +273,149 @@ test "removing the sender doesn't stop the mail, or a new date" {
     skip_to("04-03")
     expect mail_to("bo", since) == [late_mail]
     signed_in("bo").send(putting_off(id, "04-02", "05-01"))
+  })
+}
+
+// ## Reminders
+
+const from_ann =
+  "ann reminds you that their referral is late. Please record its outcome, or set a new date."
+
+fn from_chair(name: Str) -> Text {
+  "{name} reminds you, from the chair's desk, that the referral from ann is late. "
+    + "Please record its outcome, or set a new date."
+}
+
+// Returns why the reminder was refused, or none if it wasn't.
+fn remind_as(name: Str, id: Str) -> Text? {
+  signed_in(name).send(Server.late.remind(id)) catch e { return Text(e.message) }
+  none
+}
+
+const too_soon = "They've already been reminded in the last week."
+const not_late = "That referral isn't late."
+
+test "the sender and the chair share one reminder in 168 hours, until there's an outcome" {
+  play(() => {
+    (id, _) = (accepted_in_march().id, trader("cy", "Tiler"))
+    skip_to("04-02", 23h + 59m)
+    expect remind_as("ann", id) == not_late and remind_as("chair", id) == not_late
+
+    skip_to("04-05", 10h)
+    since = checkpoint()
+    expect remind_as("cy", id) == "That referral isn't in your book."
+    expect remind_as("bo", id) == "Only the sender or a chair can send a reminder."
+    expect remind_as("ann", id) is none
+    skip_to("04-12", 9h + 59m)
+    expect remind_as("chair", id) == too_soon and remind_as("ann", id) == too_soon
+    skip_to("04-12", 10h + 1s)
+    expect remind_as("cy", id) == "That referral isn't in your book."
+    expect remind_as("chair", id) is none
+    expect mail_to("bo", since) == [Text(from_ann), from_chair("The chair")]
+    for secret in ["Patel", "555 0142", "Retile"] { expect since.places_reached(secret).is_empty() }
+
+    bo = signed_in("bo")
+    expect bo.send(Server.referrals.one(id)).history.size == 2
+    move_through(bo, id, [:won])
+    skip_to("04-20")
+    expect due_of(id) is none and late_ids().is_empty() and remind_as("ann", id) == not_late
+    expect bo.send(Server.balances.mine()).map(it => "{it.partner} {it.debt}") == ["ann 1"]
+  })
+}
+
+test "a new date doesn't start the week afresh, and each referral has its own week" {
+  play(() => {
+    Scene { id, bo_id, .. } = accepted_in_march()
+    other = refer(signed_in("ann"), bo_id, "Tiler", name: "Mr Quinn")
+    move_through(signed_in("bo"), other, [:accepted])
+    skip_to("04-05")
+    expect remind_as("ann", id) is none
+    signed_in("bo").send(putting_off(id, "04-02", "04-05"))
+    skip_to("04-06")
+    expect remind_as("ann", id) == too_soon and remind_as("ann", other) is none
+  })
+}
+
+test "a reminder to answer is still the chair's alone, and is a separate matter" {
+  play(() => {
+    id = accepted_in_march().id
+    skip_to("04-03")
+    (ann, chair) = (signed_in("ann"), signed_in("chair"))
+    waiting = refer(ann, people.id_of(chair, "bo"), "Tiler", name: "Mr Quinn")
+    expect remind_as("ann", waiting) == not_late
+    expect ann.send(Server.unanswered.remind(waiting)) fails e and e.kind is :forbidden
+    chair.send(Server.unanswered.remind(waiting))
+    expect chair.send(Server.unanswered.remind(id)) fails e and e.message.contains("no longer")
+  })
+}
+
+test "when the sender and the chair remind at once, one mail goes" {
+  play(() => {
+    id = accepted_in_march().id
+    skip_to("04-05")
+    (askers, since) = ([signed_in("ann"), signed_in("chair")], checkpoint())
+    simulate(only: [], () => {
+      both = askers.map(it => it.new_call(Server.late.remind(id)))
+      codes = tasks.map_index(2, i => both[i].send().status())
+      expect codes.sorted() == [200, 400]
+      expect mail_to("bo", since)
+        == [if codes[0] == 200 { Text(from_ann) } else { from_chair("The chair") }]
+    })
+  })
+}
+
+test "another chair reminds in their own name, even if the sender has been removed" {
+  play(() => {
+    (Scene { id, ann_id, .. }, (_, di_id)) = (accepted_in_march(), trader("di", "Baker"))
+    signed_in("chair").send(Server.people.set_role(di_id, :chair))
+    signed_in("chair").send(Server.people.remove(ann_id, Seen.of(:admitted)))
+    skip_to("04-05")
+    since = checkpoint()
+    expect remind_as("di", id) is none
+    expect mail_to("bo", since) == [from_chair("di")]
+  })
+}
+
+test "the sender's page and the desk each have the button, or say why not" with test_tabs {
+  play(() => {
+    (id, button) = (accepted_in_march().id, "Remind bo about the outcome")
+    expect signed_in("ann").send(Server.referrals.one(id)).reminding is none
+    skip_to("04-05")
+    expect not signed_in("bo").open_tab("/referrals/{id}").is_visible(button)
+    tabs = [signed_in("ann").open_tab("/referrals/{id}"), signed_in("chair").open_tab("/chair")]
+    (presser, since) = (each(0, 1), checkpoint())
+    tabs[presser].click(button)
+    expect mail_to("bo", since) == [[Text(from_ann), from_chair("The chair")][presser]]
+    for tab in tabs {
+      expect tab.is_visible("Reminded in the last week") and not tab.is_visible(button)
+    }
+  })
+}
+
+test "a removed receiver is listed as gone, and can be reminded once they're back" with test_tabs {
+  play(() => {
+    Scene { id, bo_id, .. } = accepted_in_march()
+    skip_to("03-20")
+    signed_in("chair").send(Server.people.remove(bo_id, Seen.of(:admitted)))
+    skip_to("04-03")
+    desk = signed_in("chair").open_tab("/chair")
+    expect desk.texts(css("#late td"))
+      == ["bo", "ann", "Tiler", "Apr 2, 2027", "0", "They've left the circle"]
+    desk.close()
+    for name in ["ann", "chair"] {
+      expect remind_as(name, id) == "They've left the circle, so they can't be reminded."
+    }
+
+    if each(true, false) {
+      move_through(signed_in("ann"), id, [:withdrawn])
+      expect late_ids().is_empty()
+    } else {
+      skip_to("04-05")
+      signed_in("chair").send(Server.people.admit(bo_id, seen_as("bo", :removed)))
+      wait(20s)
+      since = checkpoint()
+      expect late_ids() == [id] and remind_as("ann", id) is none
+      expect mail_to("bo", since) == [from_ann]
+    }
   })
 }

@@ -18,7 +18,7 @@ pub Topic is Json { is_saved = true }
 pub type Notice =
   | admitted(person_id: Text)
   | about(referral_id: Text, topic: Topic)
-  | late(referral_id: Text, due: time.Date)
+  | late(referral_id: Text, due: time.Date, asker_id: Text?)  // The book's own has no asker.
 
 pub Notice is Json { is_saved = true }
 
@@ -57,7 +57,8 @@ fn compose(db: State, notice: Notice, site_url: Href) -> Letter? {
       text: "The chair has admitted you, so you can now give and receive referrals.\n\n{site_url}\n",
     }
     :about(id, topic) => about_referral(db, id, topic, link: "{site_url}/referrals/{id}")
-    :late(id, due) => about_outcome(db, id, due, link: "{site_url}/referrals/{id}")
+    :late(id, due, asker_id) =>
+      about_outcome(db, id, due, asker_id, link: "{site_url}/referrals/{id}")
   }
 }
 
@@ -81,20 +82,27 @@ fn about_referral(db: State, id: Str, topic: Topic, link: Href) -> Letter? {
   }
 }
 
-fn about_outcome(db: State, id: Str, due: time.Date, link: Href) -> Letter? {
+fn about_outcome(db: State, id: Str, due: time.Date, asker_id: Text?, link: Href) -> Letter? {
   referral = db.referrals.get(id) else panic("a referral is never deleted")
   if referral.due_date() != due { return none }
 
   sender = name_of(db, referral.sender_id)
+  sentence = match asker_id {
+    none => "The referral from {sender} is late."
+    some(asker) if asker == referral.sender_id =>
+      "{sender} reminds you that their referral is late."
+    some(chair) => "{name_of(db, chair)} reminds you, from the chair's desk, that the referral from {sender} is late."
+  }
+
   Letter {
     recipient_id: referral.receiver_id,
     subject: "A referral's outcome is late",
-    text: "The referral from {sender} is late. Please record its outcome, or set a new date.\n\n{link}\n",
+    text: "{sentence} Please record its outcome, or set a new date.\n\n{link}\n",
   }
 }
 
 fn name_of(db: State, id: Str) -> Text {
-  names.on_one_line(db.people.get(id)?.name else panic("nobody whom a referral names is deleted"))
+  names.on_one_line(db.people.get(id)?.name else panic("only an unused invitation is ever deleted"))
 }
 
 table subject_of(topic: Topic) -> Str {

@@ -6,8 +6,10 @@ import ./access { Viewer }
 import ./business { Trade }
 import ./customer { Customer }
 import ./history_rows { saved_entries }
+import ./late
 import ./lifecycle { Side, Status }
 import ./state { Entry, Event, State }
+import ./unanswered { Reminding }
 
 // When an accepted referral's outcome is due.
 pub data Due { date: time.Date, is_late: Bool, times_put_off: Int = 0 }
@@ -78,13 +80,15 @@ spec fn line_for(db: State, entry: Entry) -> HistoryLine {
   }
 }
 
-// `moves` has the statuses that the viewer may move it to.
+// `moves` has the statuses that the viewer may move it to. `reminding` is for its sender, while
+// it's late.
 pub data Dossier {
   summary: Summary,
   history: List<HistoryLine>,
   moves: List<Status>,
   may_correct: Bool,
   may_put_off: Bool,
+  reminding: Reminding?,
 }
 
 export query one(user: User, db: State, now: Now, id: Text) -> Dossier {
@@ -94,12 +98,14 @@ export query one(user: User, db: State, now: Now, id: Text) -> Dossier {
 
   viewer = access.viewer(db, user)
   referral = access.referral(db, viewer, id)
+  is_to_chase = access.side_of(viewer, referral) is :sender and referral.is_late(now)
   Dossier {
     summary: summarize(db, viewer, id, now),
     history: history_of(db, viewer, id),
     moves: Status.all.filter(to => access.move_refusal(db, viewer, referral, to) is none),
     may_correct: access.correction_refusal(viewer, referral) is none,
     may_put_off: access.put_off_refusal(viewer, referral) is none,
+    reminding: if is_to_chase { late.reminding_for(db, id, referral, now) } else { none },
   }
 }
 

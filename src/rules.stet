@@ -257,6 +257,30 @@ pub fn sends_no_reminder(before: State, after: State) -> Bool {
   after.reminders.all_changes(before.reminders, (_, _, _) => false)
 }
 
+pub fn only_chases_late(
+  before: State,
+  after: State,
+  actor: Str,
+  is_chair: Bool,
+  now: Moment,
+) -> Bool {
+  after.late_reminders.all_changes(before.late_reminders, (id, _, _) => {
+    referral = before.referrals.get(id) else return false
+    is_admitted(before, actor)
+      and (is_chair or actor == referral.sender_id)
+      and is_admitted(before, referral.receiver_id)
+      and is_late(referral, now)
+  })
+}
+
+// A false time, or a row that was deleted, would get round the limit.
+pub fn chases_once_a_week(before: State, after: State, now: Moment) -> Bool {
+  after.late_reminders.all_changes(before.late_reminders, (_, old_time, new_time) => {
+    if old_time is some(last) and now - last < 168h { return false }
+    new_time == now
+  })
+}
+
 // ## Invariants
 // These are true of the rows themselves, whoever saved them. Those that `State.is_valid` rests on
 // are `inline`, so that its proof can see what they've tested.

@@ -89,7 +89,10 @@ pub type State {
   pub people: store.Table<Text, Person> = store.Table(),        // by account id
   pub businesses: store.Table<Text, Business> = store.Table(),  // by their owner's id
   pub referrals: store.Table<Text, Referral, store.InMemory, ReferralIndexes> = store.Table(),
-  pub reminders: store.Table<Text, Moment> = store.Table(),  // the latest one, by referral id
+
+  // The latest reminder to answer, and the latest to record a late outcome, by referral id.
+  pub reminders: store.Table<Text, Moment> = store.Table(),
+  pub late_reminders: store.Table<Text, Moment> = store.Table(),
 
   // How many of a sender's referrals to a receiver have been won, by their ids in that order.
   pub wins: store.Table<(Text, Text), Size> = store.Table(),
@@ -126,6 +129,7 @@ pub State is saved_state.Stored {
       businesses: _,
       referrals: _,
       reminders: _,
+      late_reminders: _,
       wins: _,
       customers: _,
       history: _,
@@ -277,10 +281,22 @@ pub State is saved_state.Stored {
     proved require kept_short
 
     kept_reminders = tx.keeps_rule(
-      "only the chair sends reminders",
+      "only the chair sends reminders to answer",
       tx.role >= Role.chair.rank() or rules.sends_no_reminder(before, after),
     )
     proved require kept_reminders
+
+    kept_chasers = tx.keeps_rule(
+      "only its sender or a chair reminds a member about a late referral",
+      rules.only_chases_late(before, after, tx.user_id, tx.role >= Role.chair.rank(), tx.now),
+    )
+    proved require kept_chasers
+
+    kept_weekly = tx.keeps_rule(
+      "a late referral has one reminder in any 168 hours",
+      rules.chases_once_a_week(before, after, tx.now),
+    )
+    proved require kept_weekly
 
     // A win copies its ids from a saved referral, so this invariant's proof rests on a valid State.
     are_known = rules.names_only_known_people(before, after)

@@ -7,6 +7,7 @@ import widgets/relative_time { RelativeTime }
 import ../../src/late { LateReferral }
 import ../../src/people { Account, Candidate }
 import ../../src/unanswered { Waiting }
+import ./follow_up { LateReminder }
 import ./layout { Shell }
 import ./parts { BusinessFacts }
 
@@ -101,6 +102,7 @@ view LateTable(referrals: List<LateReferral>) {
     data_table.column("trade", "Trade"),
     data_table.column("due", "Due"),
     data_table.column("times_put_off", "Times put off", numeric: true),
+    data_table.column("reminding", "Reminder", sortable: false),
   ]
   live table = data_table.table(referrals, it => it.id, @columns, default_sort: "due")
 
@@ -108,6 +110,11 @@ view LateTable(referrals: List<LateReferral>) {
     view cell(referral, field) {
       match field {
         "due" => "{locale.date(referral.due)}"
+        "reminding" => <LateReminder
+          id={referral.id}
+          receiver={referral.receiver}
+          reminding={referral.reminding}
+        />
         else => "{@table.cell_text(referral, field)}"
       }
     }

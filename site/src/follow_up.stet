@@ -3,8 +3,10 @@ import calls
 import icons { Icon }
 import locale
 import widgets/dialog
+import ../../src/late
 import ../../src/progress
 import ../../src/referrals { Dossier, Due }
+import ../../src/unanswered { Reminding }
 import ./layout { Field }
 import ./parts { DueDate }
 
@@ -19,6 +21,15 @@ pub view FollowUp(dossier: Dossier, due: Due) {
     }
     if dossier.may_put_off {
       <button class="small end" on.click={@is_putting_off = true}>"Put it off"</button>
+    }
+    if dossier.reminding is some(reminding) {
+      <span class="end">
+        <LateReminder
+          id={dossier.summary.id}
+          receiver={dossier.summary.partner}
+          reminding={reminding}
+        />
+      </span>
     }
   </div>
   if @is_putting_off {
@@ -43,5 +54,21 @@ pub view FollowUp(dossier: Dossier, due: Due) {
         </footer>
       </form>
     </dialog.Dialog>
+  }
+}
+
+pub view LateReminder(id: Text, receiver: Text, reminding: Reminding) {
+  match reminding {
+    :possible => {
+      <button
+        class="small"
+        aria-label="Remind {receiver} about the outcome"
+        on.click={await Server.late.remind(id)}
+      >
+        "Remind by email"
+      </button>
+    }
+    :too_soon => <span class="muted">"Reminded in the last week"</span>
+    :receiver_left => <span class="muted">"They've left the circle"</span>
   }
 }
