@@ -120,7 +120,7 @@ pub type OtherQuery =
   | my_business
   | members
   | trades
-  | suggestions(trade: WantedTrade)
+  | suggestions(WantedTrade, Now)
   | my_balances
   | whole_circle
   | unanswered(Staff, Now)
@@ -140,7 +140,8 @@ pub fn other_queries_keep_secrets(
     :my_business => agree(db, secrets, it => directory.my_business(user, it))
     :members => agree(db, secrets, it => directory.list(user, it))
     :trades => agree(db, secrets, it => directory.trades(user, it))
-    :suggestions(trade) => agree(db, secrets, it => suggestions.for_trade(user, it, trade))
+    :suggestions(trade, now) =>
+      agree(db, secrets, it => suggestions.for_trade(user, it, now, trade))
     :my_balances => agree(db, secrets, it => balances.mine(user, it))
     :whole_circle => agree(db, secrets, it => balances.whole_circle(user, it))
     :unanswered(chair, now) => agree(db, secrets, it => unanswered.list(chair, it, now))

@@ -1,26 +1,32 @@
 // Whom to send a customer to.
-import server/backend { User }
+import server/backend { Now, User }
 import ./access
 import ./access { Viewer }
 import ./balances { Balance, balance_with }
 import ./business { Business, WantedTrade }
 import ./state { State }
 
-// `open` counts the viewer's referrals to them that have no outcome yet.
-pub data Suggestion { balance: Balance, business: Business, open: Int }
+// `open` counts the viewer's referrals to them that have no outcome yet, and `late` those that
+// are late.
+pub data Suggestion { balance: Balance, business: Business, open: Int, late: Int }
 
-export query for_trade(user: User, db: State, trade: WantedTrade) -> List<Suggestion> {
+export query for_trade(user: User, db: State, now: Now, trade: WantedTrade) -> List<Suggestion> {
   claim succeeds == (db.people.row(user.id)?.standing == :admitted)
-  claim if succeeds { result == suggest(db, access.viewer(db, user), trade) }
+  claim if succeeds { result == suggest(db, access.viewer(db, user), trade, now) }
 
-  suggest(db, access.viewer(db, user), trade)
+  suggest(db, access.viewer(db, user), trade, now)
 }
 
-pub fn suggest(db: State, viewer: Viewer, trade: WantedTrade) -> List<Suggestion> {
+pub fn suggest(db: State, viewer: Viewer, trade: WantedTrade, now: Moment) -> List<Suggestion> {
   // Nobody comes after someone who is owed less, and the debts that are shown are the saved ones.
   claim every i in 1..result.size { result[i - 1].balance.debt >= result[i].balance.debt }
   claim every it in result {
     it.balance.debt == owed(db, viewer.id, it.balance.partner_id)
+  }
+
+  // Of two who are owed the same, the one with fewer late referrals comes first.
+  claim every i in 1..result.size {
+    result[i - 1].balance.debt > result[i].balance.debt or result[i - 1].late <= result[i].late
   }
 
   // The sender picks by name and business, so those have to be the receiver's.
@@ -40,10 +46,12 @@ pub fn suggest(db: State, viewer: Viewer, trade: WantedTrade) -> List<Suggestion
 
   candidates =
     access.businesses(db, viewer).filter(((id, theirs)) => id != viewer.id and theirs.offers(trade))
+  still_open = access.referrals(db, viewer).filter(it => it.status.is_open())
   found = candidates.map(((id, theirs)) => Suggestion {
     balance: balance_with(db, viewer, id),
     business: theirs,
-    open: count_open(db, viewer, id),
+    open: still_open.count(it => it.receiver_id == id),
+    late: still_open.count(it => it.receiver_id == id and it.is_late(now)),
   })
 
   prove every id: Text {
@@ -59,11 +67,7 @@ pub fn suggest(db: State, viewer: Viewer, trade: WantedTrade) -> List<Suggestion
   }
 
   // Among those who are owed the same, this spreads the work around.
-  found.sorted_by(it => (-it.balance.debt, it.open, it.balance.partner[..]))
-}
-
-fn count_open(db: State, viewer: Viewer, receiver_id: Str) -> Int {
-  access.referrals(db, viewer).count(it => it.receiver_id == receiver_id and it.status.is_open())
+  found.sorted_by(it => (-it.balance.debt, it.late, it.open, it.balance.partner[..]))
 }
 
 spec fn owed(db: State, debtor: Text, creditor: Text) -> Int {

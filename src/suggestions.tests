@@ -4,6 +4,7 @@ import server/scenarios { TestClient }
 import ./account { signed_in }
 import ./balances { win }
 import ./directory { trader }
+import ./late { skip_to }
 import ./main { play }
 import ./people
 import ./progress { move_through }
@@ -96,6 +97,41 @@ test "a member picks from the suggestions, and is told what's missing" with test
     tab.type("Email", "quinn@example.com")
     tab.click("Send referral")
     expect tab.is_visible("cy hasn't answered yet.") and tab.is_visible("quinn@example.com")
+  })
+}
+
+test "fewer of your own late referrals breaks a tie, and never outweighs a debt" with test_tabs {
+  play(() => {
+    (ann, _) = (trader("ann", "Plumber"), trader("ed", "Roofer"))
+    (bo, cy, di) = (trader("bo", "Tiler"), trader("cy", "Tiler"), trader("di", "Tiler"))
+    win(di, ann, 2)
+    win(bo, ann, 1)
+    win(cy, ann, 1)
+    for (tiler, count) in [(di, 3), (bo, 1)] {
+      for i in 0..count {
+        move_through(tiler.0, refer(ann.0, tiler.1, "Tiler", name: "Mr {i}"), [:accepted])
+      }
+    }
+
+    // This one will be late too, but Ann is its receiver.
+    move_through(ann.0, refer(cy.0, ann.1, "Plumber"), [:accepted])
+    skip_to("03-20")
+    move_through(cy.0, refer(ann.0, cy.1, "Tiler"), [:accepted])
+    _ = refer(ann.0, cy.1, "Tiler", name: "Mr Quinn")
+    expect tilers(ann.0) == ["di 2", "bo 1", "cy 1"]
+
+    skip_to("04-01")
+    tab = signed_in("ann").open_tab("/refer?trade=Tiler")
+    expect tab.texts(css(".suggestion strong")) == ["di", "cy", "bo"]
+    expect tab.texts(css(".suggestion .about")) == [
+      "Already has 3 open referrals from you. 3 late",
+      "Already has 2 open referrals from you.",
+      "Already has 1 open referral from you. 1 late",
+    ]
+
+    other = signed_in("ed").open_tab("/refer?trade=Tiler")
+    expect other.texts(css(".suggestion strong")) == ["bo", "cy", "di"]
+    expect other.count(css(".suggestion .about")) == 0
   })
 }
 

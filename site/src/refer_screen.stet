@@ -111,6 +111,9 @@ view Choice(suggestion: Suggestion, edit receiver_id: Text) {
     if suggestion.open > 0 {
       <small class="about">
         "Already has {suggestion.open.with_noun("open referral", "open referrals")} from you."
+        if suggestion.late > 0 {
+          " " <span class="badge danger">"{suggestion.late} late"</span>
+        }
       </small>
     }
   </label>
