@@ -1,9 +1,11 @@
 // Scenes run the real main on a simulated network, disk and clock.
 import calls { Edit, Seen }
-import server/scenarios { TestClient, kill, start }
+import time
+import server/scenarios { Checkpoint, TestClient, checkpoint, day, kill, move_clock, start, wait }
 import ./account { joined, signed_in }  // so that stet eval has `joined`
 import ./balances
 import ./directory { trader }
+import ./late
 import ./lifecycle { Status }
 import ./progress { Terms }
 import ./referrals
@@ -33,8 +35,32 @@ pub fn play_with_files(files: [(Str, [u8])], scene: fn()) {
 type Tiler = ann | bo | cy
 type Client = patel | quinn
 
-data Lead { id: Text, sender: Tiler, receiver: Tiler, client: Client, status: Status }
-data Model { leads: List<Lead> = [], removed: List<Tiler> = [] }
+// Days are counted from 1 March. `dates` has each due date that it has had.
+data Lead {
+  id: Text,
+  sender: Tiler,
+  receiver: Tiler,
+  client: Client,
+  status: Status,
+  dates: List<Int> = [],
+  reminded_on: List<Int> = [],
+}
+
+fn Lead.due(self) -> Int? {
+  if @status is :accepted { @dates.last() } else { none }
+}
+
+fn date_of(number: Int) -> time.Date { late.on("03-01").plus_days(number) else panic("too far") }
+
+// `chased` has the receiver of each mail about a late referral.
+data Model {
+  leads: List<Lead> = [],
+  removed: List<Tiler> = [],
+  today: Int = 0,
+  chased: List<Tiler> = [],
+}
+
+fn Model.is_late(self, it: Lead) -> Bool { it.due() is some(due) and @today > due }
 
 fn Model.is_in(self, who: Tiler) -> Bool { not @removed.has(who) }
 
@@ -68,11 +94,35 @@ type Step =
   | move(pick: u8, Status)
   | correct(pick: u8)
   | remove_or_readmit(Tiler)
+  | put_off(pick: u8, DaysAhead)
+  | remind(pick: u8)
+  | pass(Span)
   | crash
+
+table DaysAhead | days: Int {
+  yesterday     | -1
+  today         | 0
+  month         | 30
+  most          | 90
+  too_many      | 91
+}
+
+table Span | days: Int {
+  night    | 1
+  six_days | 6
+  week     | 7
+  month    | 30
+  season   | 91
+}
 
 type Steps = List<Step> where 8 <= it.size <= 24
 
-data Circle { chair: TestClient, tilers: List<(TestClient, Text)>, model: Model = Model {} }
+data Circle {
+  chair: TestClient,
+  tilers: List<(TestClient, Text)>,
+  since: Checkpoint,
+  model: Model = Model {},
+}
 
 test "the server agrees with a plain list of referrals" (steps: Steps) with scenarios {
   set_time_limit(5m)
@@ -80,11 +130,17 @@ test "the server agrees with a plain list of referrals" (steps: Steps) with scen
     var circle = Circle {
       chair: signed_in("chair"),
       tilers: Tiler.all.map(it => trader(it.name, "Tiler")),
+      since: checkpoint(),
     }
 
     circle.send(:ann, :bo, :patel)
     circle.send(:bo, :ann, :patel)
     circle.send(:ann, :bo, :quinn)
+
+    // This one is on its last day, so that few runs pass without a late referral.
+    circle.send(:ann, :cy, :patel)
+    circle.move(3, :accepted)
+    circle.pass(30)
     for step in steps {
       circle.take_step(step)
       circle.compare()
@@ -103,6 +159,9 @@ fn Circle.take_step(edit self, step: Step) {
     :move(pick, to) => @move(pick % size, to)
     :correct(pick) => @correct(pick % size)
     :remove_or_readmit(who) => @remove_or_readmit(who)
+    :put_off(pick, ahead) => @put_off(@pick_accepted(pick), @model.today + ahead.days)
+    :remind(pick) => @remind(@pick_accepted(pick))
+    :pass(span) => @pass(span.days)
     :crash => {
       kill()
       start([])
@@ -130,6 +189,7 @@ fn Circle.move(edit self, at: Int, to: Status) {
     is_saved = @accepts(who, Server.progress.move(it.id, seen, to))
     expect is_saved == @model.allows(who, it, to)
     if is_saved { @model.leads[at].status = to }
+    if is_saved and to is :accepted { @model.leads[at].dates.push(@model.today + 30) }
   }
 }
 
@@ -145,6 +205,71 @@ fn Circle.correct(edit self, at: Int) {
         and it.status is :unanswered | :accepted
         and not @model.has_winnable(who, it.receiver, other))
     if is_saved { @model.leads[at].client = other }
+  }
+}
+
+// Picks among those that have ever been accepted, so some have an outcome by now.
+fn Circle.pick_accepted(self, pick: u8) -> Int {
+  var found = List<Int>()
+  for at, it in @model.leads {
+    if not it.dates.is_empty() { found.push(at) }
+  }
+
+  found[pick % found.size]
+}
+
+fn Circle.put_off(edit self, at: Int, to: Int) {
+  for who in Tiler.all {
+    it = copy @model.leads[at]
+    shown = it.dates[it.dates.size - 1]
+    is_saved = @accepts(who, Server.progress.put_off(it.id, Seen.of(date_of(shown)), date_of(to)))
+    expect is_saved
+      == (who == it.receiver
+        and @model.is_in(who)
+        and it.status is :accepted
+        and it.dates.size <= 3
+        and to > shown
+        and @model.today <= to <= @model.today + 90)
+    if is_saved { @model.leads[at].dates.push(to) }
+  }
+}
+
+// The chair, who is none here, tries last.
+fn Circle.remind(edit self, at: Int) {
+  for who in [some(Tiler.ann), some(:bo), some(:cy), none] {
+    it = copy @model.leads[at]
+    client = if who is some(tiler) { copy @tilers[Int(tiler)].0 } else { copy @chair }
+    status = client.post_call(Server.late.remind(it.id)).status()
+    is_allowed = (who is none or (who == it.sender and @model.is_in(it.sender)))
+      and @model.is_late(it)
+      and @model.is_in(it.receiver)
+      and it.reminded_on.all(earlier => @model.today - earlier >= 7)
+    expect status < 500 and (status == 200) == is_allowed
+    if is_allowed {
+      @model.leads[at].reminded_on.push(@model.today)
+      @model.chased.push(it.receiver)
+    }
+  }
+
+  wait(5s)
+}
+
+fn Circle.pass(edit self, days: Int) {
+  for _ in 0..days {
+    for it in copy @model.leads {
+      if it.due() == @model.today and @model.is_in(it.receiver) { @model.chased.push(it.receiver) }
+    }
+
+    @model.today += 1
+  }
+
+  move_clock(day * days)
+  wait(5s)
+
+  // Their sessions may have ended.
+  @chair = signed_in("chair")
+  for who in Tiler.all {
+    if @model.is_in(who) { @tilers[Int(who)].0 = signed_in(who.name) }
   }
 }
 
@@ -169,6 +294,16 @@ fn Circle.remove_or_readmit(edit self, who: Tiler) {
 fn Circle.compare(self) {
   expect @chair.send(Server.unanswered.list()).map(it => it.id)
     == @model.leads.filter(it => it.status is :unanswered).map(it => it.id)
+  expect @chair.send(Server.late.list()).map(it => (it.id, it.times_put_off))
+    == @model.leads
+      .filter(it => @model.is_late(it))
+      .sorted_by(it => it.due() else 0)
+      .map(it => (it.id, it.dates.size - 1))
+  for who in Tiler.all {
+    expect @since.outgoing_calls("MAIL {who.name}@example.com").count(it => it.contains("is late"))
+      == @model.chased.count(it => it == who)
+  }
+
   for who in Tiler.all.filter(it => @model.is_in(it)) {
     compare_screens(@tilers[Int(who)].0, who, @model)
   }
@@ -176,23 +311,29 @@ fn Circle.compare(self) {
 
 fn compare_screens(member: TestClient, me: Tiler, model: Model) {
   book = model.leads.filter(it => it.sender == me or it.receiver == me)
-  expect member.send(Server.referrals.mine())
-      .map(it => "{it.id} {it.customer.name} {it.status.name}")
+  shown = member.send(Server.referrals.mine())
+  expect shown.map(it => "{it.id} {it.customer.name} {it.status.name}")
     == book.map(it => "{it.id} {it.client.name} {it.status.name}")
+  expect shown.map(it => (it.due?.date, it.due?.is_late == true))
+    == book.map(it => (it.due().map(date_of), model.is_late(it)))
 
-  var counts = List<(Text, Int, Int)>(), ranks = List<(Int, Int, Text)>()
+  var counts = List<(Text, Int, Int)>(), ranks = List<(Int, Int, Int, Text)>()
   for other in Tiler.all.filter(it => it != me) {
     (gave, got) = (model.count(me, other, [:won]), model.count(other, me, [:won]))
     if gave + got > 0 { counts.push((other.name, gave, got)) }
     if model.is_in(other) {
-      ranks.push((gave - got, model.count(me, other, [:unanswered, :accepted]), other.name))
+      overdue = book.count(it => it.receiver == other and model.is_late(it))
+      ranks.push(
+        (gave - got, overdue, model.count(me, other, [:unanswered, :accepted]), other.name)
+      )
     }
   }
 
   expect member.send(Server.balances.mine()).map(it => (it.partner, it.given, it.received))
     == counts.sorted_by(it => it.1 - it.2)
   suggested = member.send(Server.suggestions.for_trade("Tiler"))
-  expect suggested.map(it => (-it.balance.debt, it.open, it.balance.partner)) == ranks.sorted()
+  expect suggested.map(it => (-it.balance.debt, it.late, it.open, it.balance.partner))
+    == ranks.sorted()
 
   var in_table = List<(Text, Int, Int)>()
   for it in member.send(Server.balances.whole_circle()) {
