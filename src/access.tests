@@ -2,13 +2,14 @@ import calls { Edit, Seen }
 import test_tabs { BrowserTab, TabStorageArea, css }
 import server/access_test
 import server/request_search
-import server/scenarios { TestClient, anonymous, wait }
+import server/scenarios { TestClient, anonymous, day, move_clock, wait }
 import server/two_worlds
 import ./account { joined, signed_in }
 import ./directory { trader }
+import ./late
 import ./main { play }
 import ./people { id_of, invited, seen_as }
-import ./progress { Terms, move_through }
+import ./progress { Terms, move_through, putting_off }
 import ./sending { lead, refer }
 import ./referrals
 import ./unanswered
@@ -34,7 +35,9 @@ test "only the chair can tell what a member's email address is" with scenarios {
   set_time_limit(5m)
   two_worlds.run(play, worlds => {
     (chair, outsiders) = (signed_in("chair"), [invited("bo").0, anonymous()])
-    id = refer(outsiders[0], trader("cy", "Tiler").1, "Tiler")
+    cy_id = trader("cy", "Tiler").1
+    id = refer(outsiders[0], cy_id, "Tiler")
+    late_id = late_referral("bo", "cy", cy_id)
     _ = worlds.secretly_either(
       owner: chair,
       outsiders: outsiders,
@@ -45,6 +48,8 @@ test "only the chair can tell what a member's email address is" with scenarios {
     for account in chair.send(Server.people.list()).filter(it => it.name == "Ann") {
       pry(outsiders, account.id, id)
     }
+
+    outsiders[0].send(Server.late.remind(late_id))
   })
 }
 
@@ -68,10 +73,12 @@ test "nobody but the sender and the receiver can tell who a customer is" with sc
 
 test "nobody but the sender and the receiver can tell what a note says" with scenarios {
   set_time_limit(5m)
+  is_late = each(false, true)
   two_worlds.run(play, worlds => {
     ((ann, _), (bo, bo_id), (cy, _)) =
       (trader("ann", "Plumber"), trader("bo", "Tiler"), trader("cy", "Tiler"))
-    (id, outsiders) = (refer(ann, bo_id, "Tiler"), [cy, signed_in("chair")])
+    id = if is_late { late_referral("ann", "bo", bo_id) } else { refer(ann, bo_id, "Tiler") }
+    outsiders = [cy, signed_in("chair")]
     _ = worlds.secretly_either(
       owner: bo,
       outsiders: outsiders,
@@ -93,6 +100,8 @@ fn pry(outsiders: [TestClient], person_id: Str, referral_id: Str) {
     _ = outsider.post_call(Server.sending.correct(referral_id, Edit.of(guess, lead("Mr Quinn"))))
     _ = outsider.post_call(Server.progress.move(referral_id, seen, :accepted))
     _ = outsider.post_call(Server.unanswered.remind(referral_id))
+    _ = outsider.post_call(Server.late.remind(referral_id))
+    _ = outsider.post_call(putting_off(referral_id, "03-31", "04-01"))
     _ = outsider.post_call(Server.people.cancel_invitation(person_id))
   }
 }
@@ -145,10 +154,10 @@ test "no call is missing a refusal" (seed: request_search.Seed) with scenarios {
   request_search.run(play, seed, set_up_with_removal, except: saved_below)
 }
 
-// This adds an accepted referral whose receiver is removed, which chance would seldom reach.
+// This adds a late referral whose receiver is removed, which chance would seldom reach.
 fn set_up_with_removal(name: Str) -> access_test.Customer {
-  (users, (gone, gone_id)) = (set_up_users(name), trader("gone-{name}", "Tiler"))
-  move_through(gone, refer(users.people[0], gone_id, "Tiler", name: "Miss {name}"), [:accepted])
+  (users, (_, gone_id)) = (set_up_users(name), trader("gone-{name}", "Tiler"))
+  _ = late_referral(name, "gone-{name}", gone_id, title: "Miss")
   users.staff[0].send(Server.people.remove(gone_id, Seen.of(:admitted)))
   users
 }
@@ -157,9 +166,11 @@ fn set_up_with_removal(name: Str) -> access_test.Customer {
 test "no decision of the chair's is missing a refusal" (seed: request_search.Seed) with scenarios {
   set_time_limit(5m)
   saved_above: [Str] = [
+    "POST /_calls/late/remind",
     "POST /_calls/people/rename",
     "POST /_calls/progress/add_note",
     "POST /_calls/progress/move",
+    "POST /_calls/progress/put_off",
     "POST /_calls/reset/set_password",
     "POST /_calls/sending/correct",
     "POST /_calls/sending/send",
@@ -218,9 +229,26 @@ fn make_every_move(sender: TestClient, receiver: TestClient, receiver_id: Str, n
     :accepted, :lost, :won,
   ])
   move_through(sender, refer(sender, receiver_id, "Tiler", name: "Ms {name}"), [:withdrawn])
-  id = refer(sender, receiver_id, "Tiler", name: "Dr {name}")
+  id = refer(sender, receiver_id, "Tiler", name: "Doc {name}")
+  _ = sender.send(Server.sending.correct(id, Edit.of(lead("Doc {name}"), lead("Dr {name}"))))
   seen = Seen.of(Terms { status: :unanswered, customer: lead("Dr {name}") })
   receiver.send(Server.progress.move(id, seen, :declined, note: "Too far for {name}"))
+
+  _ = late_referral(name, "tiler-{name}", receiver_id, title: "Sir")
+  chased = late_referral(name, "tiler-{name}", receiver_id, title: "Rev")
+  sender.send(Server.late.remind(chased))
+  due = late.due_of(chased, name)?.date else panic("it's accepted")
+  receiver.send(Server.progress.put_off(chased, Seen.of(due), late.on("03-10")))
+}
+
+// This goes back in time to accept it, since waiting a month would end everyone's session.
+fn late_referral(sender: Str, receiver: Str, receiver_id: Str, title: Str = "Mrs") -> Text {
+  move_clock(-day * 32)
+  id = refer(signed_in(sender), receiver_id, "Tiler", name: "{title} {sender}")
+  move_through(signed_in(receiver), id, [:accepted])
+  move_clock(day * 32)
+  wait(3s)
+  id
 }
 
 // An export that's added later has to refuse applicants too, unless it's listed here.
