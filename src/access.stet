@@ -83,7 +83,20 @@ pub fn unanswered(db: State, _chair: Staff) -> List<(Text, Referral)> {
 
 // Each has its id. The earliest due is first, and then the earliest sent.
 pub fn late(db: State, _chair: Staff, now: Moment) -> List<(Text, Referral)> {
-  db.referrals.all_by(it => it.due_and_sent).before(time.date(now)).to_list()
+  claim every it in result { identical(db.referrals.row(it.0), some(it.1)) }
+  claim every it in result { it.1.has_run_out(now) }
+  claim every id: Text {
+    if db.referrals.row(id)?.has_run_out(now) == true {
+      any it in result { it.0 == id }
+    }
+  }
+
+  claim every i in 1..result.size {
+    (result[i - 1].1.due_day(), result[i - 1].1.sent_at)
+      <= (result[i].1.due_day(), result[i].1.sent_at)
+  }
+
+  db.referrals.all_by(it => it.due_and_sent).before(Int(time.date(now).day_number())).to_list()
 }
 
 // ## What only a referral's sender and receiver may see

@@ -30,14 +30,14 @@ export query list(staff: Staff, db: State, now: Now) -> List<LateReferral> {
   claim succeeds == (db.people.row(User.of_staff(staff).id)?.standing == :admitted)
   claim if succeeds {
     every id: Text {
-      (any it in result { it.id == id }) == has_run_out(db, id, now)
+      (any it in result { it.id == id }) == (db.referrals.row(id)?.has_run_out(now) == true)
     }
   }
 
   claim if succeeds {
     every it in result {
       db.referrals.row(it.id) is some(saved)
-        and saved.due_date() == it.due
+        and saved.due_day() == it.due.day_number()
         and saved.times_put_off == it.times_put_off
     }
   }
@@ -56,16 +56,6 @@ export query list(staff: Staff, db: State, now: Now) -> List<LateReferral> {
     times_put_off: referral.times_put_off,
     reminding: reminding_for(db, id, referral, now),
   })
-}
-
-// What it means to be late, in the words of NOTES.md and without the code's helpers.
-spec fn has_run_out(db: State, id: Text, now: Moment) -> Bool {
-  db.referrals.row(id) is some(referral)
-    and referral.status is :accepted
-    and match referral.deadline {
-      some(due) => time.days_between(due, time.date(now)) > 0
-      none => time.days_between(time.date(referral.sent_at), time.date(now)) > 30
-    }
 }
 
 // ## Reminders
@@ -116,7 +106,7 @@ spec fn is_valid_reminder(db: State, user: User, rank: Int, id: Text, now: Momen
     and db.referrals.row(id) is some(referral)
     and (referral.sender_id == user.id or rank >= Role.chair.rank())
     and db.people.row(referral.receiver_id)?.standing == :admitted
-    and has_run_out(db, id, now)
+    and referral.has_run_out(now)
     and (if db.late_reminders.row(id) is some(last) { now - last >= 168h } else { true })
 }
 
@@ -129,6 +119,12 @@ pub fn watch_due_dates() {
 
 // The date is marked even if the receiver has been removed, so admitting them again sends nothing.
 fn mark_missed(edit db: State, edit tx: Tx, id: Str) {
+  claim identical(db, State { ..old db, referrals: db.referrals })
+  claim db.referrals.differs_only_at(old db.referrals, id)
+  claim if (old db).referrals.row(id) is some(was) {
+    db.referrals.row(id) is some(now) and now == Referral { ..was, last_missed: now.last_missed }
+  }
+
   referral = db.referrals.get(id) else panic("a referral is never deleted")
   due = referral.due_date() else panic("only an accepted referral goes late")
 

@@ -2,13 +2,12 @@
 import calls { Seen }
 import time
 import server/backend { Tx, User }
-import server/private_rows
 import ./access
 import ./customer { Customer }
 import ./lifecycle { Status }
 import ./limits
 import ./notices
-import ./state { Event, Note, Referral, State, first_due_date }
+import ./state { Note, Referral, State, first_due_date }
 
 // What a decision depends on. The page sends back what it showed, so nobody accepts a job that the
 // sender has since rewritten.
@@ -31,7 +30,7 @@ export mutation move(
   }
 
   claim if succeeds { db.changed_only(old db, id) }
-  claim if succeeds and note is some(text) { has_event(db, id, :noted(text)) }
+  claim if succeeds and note is some(text) { db.has_event(id, :noted(text)) }
 
   viewer = access.viewer(db, user)
   referral = access.referral(db, viewer, id)
@@ -98,7 +97,7 @@ export mutation put_off(
   }
 
   claim if succeeds {
-    db.referrals.row(id)?.deadline == date and has_event(db, id, :put_off(date))
+    db.referrals.row(id)?.deadline == date and db.has_event(id, :put_off(date))
   }
 
   claim if succeeds {
@@ -120,6 +119,10 @@ export mutation put_off(
 }
 
 fn check_new_date(date: time.Date, due: time.Date, today: time.Date) {
+  claim succeeds
+    == (due.day_number() < date.day_number()
+      and today.day_number() <= date.day_number() <= today.day_number() + 90)
+
   if date < today {
     fail calls.invalid("Choose a date that isn't in the past.", field: "date")
   }
@@ -153,7 +156,7 @@ spec fn is_valid_put_off(
 export mutation add_note(user: User, edit db: State, edit tx: Tx, id: Text, note: Note) {
   // The rules would let it go to another of the caller's referrals, and so to another member.
   claim if succeeds {
-    has_event(db, id, :noted(note)) and db.changed_only(old db, id)
+    db.has_event(id, :noted(note)) and db.changed_only(old db, id)
   }
 
   claim succeeds
@@ -164,12 +167,4 @@ export mutation add_note(user: User, edit db: State, edit tx: Tx, id: Text, note
   _ = access.referral(db, access.viewer(db, user), id)
   limits.check_history_has_room(db, id)
   db.record(edit tx, id, :noted(note))
-}
-
-spec fn has_event(db: State, id: Text, event: Event) -> Bool {
-  any key: (Text, Text) {
-    key.0 == id
-      and db.history.row(key) is some(row)
-      and row.read(private_rows.read_as(id))?.event == event
-  }
 }

@@ -41,26 +41,40 @@ pub data Referral {
 const days_for_outcome = 30
 
 pub fn first_due_date(since: Moment) -> time.Date {
+  claim result.day_number() == time.date(since).day_number() + 30
+
   time.date(since).plus_days(days_for_outcome) else panic("the clock is before the year 9999")
 }
 
 // The last day for recording its outcome, in UTC.
 pub fn Referral.due_date(self) -> time.Date? {
   claim (result is not none) == (@status is :accepted)
+  claim if result is some(due) { due.day_number() == @due_day() }
 
   if @status is not :accepted { return none }
   @deadline else first_due_date(@sent_at)
 }
 
 pub fn Referral.is_late(self, now: Moment) -> Bool {
+  claim result == @has_run_out(now)
+
   @due_date() is some(due) and due < time.date(now)
+}
+
+// These two say the same for claims, by the numbers of the days.
+pub spec fn Referral.due_day(self) -> Int {
+  if @deadline is some(date) { date.day_number() } else { time.date(@sent_at).day_number() + 30 }
+}
+
+pub spec fn Referral.has_run_out(self, now: Moment) -> Bool {
+  @status is :accepted and @due_day() < time.date(now).day_number()
 }
 
 pub data ReferralIndexes {
   party: store.Index<Text>,
   unanswered_since: store.Index<Moment>,
   pair_and_day: store.Index<(Text, Text, time.Date)>,
-  due_and_sent: store.Index<(time.Date, Moment)>,
+  due_and_sent: store.Index<(Int, Moment)>,  // The Int is the due date's day number.
   goes_late: store.Due,
 }
 
@@ -71,7 +85,7 @@ pub ReferralIndexes is store.Indexes<Text, Referral> {
     @pair_and_day.add((referral.sender_id, referral.receiver_id, time.date(referral.sent_at)))
     if referral.status is :unanswered { @unanswered_since.add(referral.sent_at) }
     if referral.due_date() is some(due) {
-      @due_and_sent.add((due, referral.sent_at))
+      @due_and_sent.add((due.day_number(), referral.sent_at))
       if referral.last_missed != due { @goes_late.add(due.start_of_day() + 24h) }
     }
   }
@@ -384,6 +398,14 @@ pub spec fn State.saved_customer(self, id: Text) -> Customer? {
   (try @customers.row(id)).read(private_rows.read_as(id))
 }
 
+pub spec fn State.has_event(self, id: Str, event: Event) -> Bool {
+  any key: (Text, Text) {
+    key.0 == id
+      and @history.row(key) is some(row)
+      and row.read(private_rows.read_as(id))?.event == event
+  }
+}
+
 // No text has changed since `before`, apart from that referral's. So none went to anyone else.
 pub spec fn State.changed_only(self, before: State, referral_id: Text) -> Bool {
   identical(@people, before.people)
@@ -412,6 +434,13 @@ pub fn State.is_member(self, id: Str) -> Bool { @people.get(id)?.standing == :ad
 
 // Adds to a referral's history, in the name of whoever is making the change.
 pub fn State.record(edit self, edit tx: saved_state.Tx, referral_id: Str, event: Event) {
+  claim @has_event(referral_id, event)
+
   entry = Entry { author_id: tx.user_id, at: tx.now, event }
-  @history.insert((referral_id, tx.new_id()), Private(referral_id, entry))
+  spec given = entry
+  row = Private(referral_id, entry)
+
+  // The proofs of the rules on histories need this, since an event can hold a date.
+  prove identical(row.read(private_rows.read_as(referral_id)), some(given))
+  @history.insert((referral_id, tx.new_id()), row)
 }
