@@ -206,3 +206,19 @@ test "the receiver puts the date off on the page, and the sender sees that" with
     expect not sender.is_visible("Put it off")
   })
 }
+
+test "a date that another tab has put off isn't put off again unseen" with test_tabs {
+  play(() => {
+    (id, bo) = (accepted_in_march().id, signed_in("bo"))
+    tab = bo.open_tab("/referrals/{id}")
+    tab.click("Put it off")
+    tab.type("New due date", "2027-05-20")
+    bo.send(putting_off(id, "04-02", "05-01"))
+    if each(false, true) { scenarios.wait(15s) }  // By then the tab has drawn the change.
+    tab.click("Save the new date")
+    expect due_of(id)?.date == on("05-01") and tab.count(css("dialog .form-error")) == 1
+
+    tab.click("Save the new date")
+    expect due_of(id)?.date == on("05-20")
+  })
+}

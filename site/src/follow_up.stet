@@ -43,8 +43,8 @@ pub view FollowUp(dossier: Dossier, due: Due) {
         <hgroup>
           <h2>"Put the due date off"</h2>
           <p>
-            "The outcome is due on {locale.date(due.date)}. You can put it off three times at most, each time to "
-            "a day up to 90 days from today. A day ends at midnight UTC."
+            "The due date is {locale.date(due.date)}. Choose a later one, up to 90 days from today. "
+            "You can do this three times at most. A day ends at midnight UTC."
           </p>
         </hgroup>
         <Field label="New due date" name="date" type="date" required/>
