@@ -1,7 +1,8 @@
 # Notes
 
 ## Open questions
-- Should a chair be able to send the reminder about a late referral that they received themselves? Today they can, since the ticket says that a chair may. It uses up that week's reminder, so the sender has to wait.
+- Should reopening give a referral a new due date? Today it gets back the one that it had, so one that's reopened after that date is late at once, and its receiver can put it off if they have any of their three left. A fresh 30 days would let a receiver change the date without end, by losing and reopening, which rule 25 forbids.
+- Should there be a limit on how often a referral is reopened? Today there's none, since the ticket gives none and rule 16 lets a full history's referral move. So a receiver who keeps losing and reopening one can make its history as long as they like, and the sender is mailed each time, until the chair removes them.
 
 ## Rules that must always hold
 
@@ -12,7 +13,7 @@
 | An applicant | Describe their own business and change their own name, and nothing else until they're admitted |
 | A member | See the other members and every pair's balance, and refer customers |
 | A referral's sender | See its customer and history, add notes, correct the customer's details, withdraw it, and remind its receiver while it's late |
-| A referral's receiver | See its customer and history, add notes, accept or decline it, put its due date off, and record its outcome |
+| A referral's receiver | See its customer and history, add notes, accept or decline it, put its due date off, record its outcome, and reopen it if it's lost |
 | The chair | All that a member may. Also admit, turn down, invite and remove people, rename anyone who is or has been in the circle, appoint other chairs, and see and chase unanswered and late referrals, without their customers |
 
 ### The circle
@@ -23,13 +24,13 @@
 3. Only the sender and the receiver see a customer's details and the notes about them. The chair doesn't, and no email has them. Nor does a page's title or address, or a browser's storage.
 4. A referral is sent by a member, in their own name, to another member, and starts out unanswered.
 5. A referral is never deleted, and its sender, receiver, trade and date of sending never change.
-6. Only the receiver accepts or declines a referral, and only the receiver records its outcome.
-7. Only the sender withdraws a referral, or changes its customer's details. They can correct the details until it's closed, and withdraw it until it's answered. They can also withdraw an accepted one whose receiver has been removed.
+6. Only the receiver accepts or declines a referral, and only the receiver records its outcome. Only they reopen it, and only if it's lost, which makes it accepted again.
+7. Only the sender withdraws a referral, or changes its customer's details. They can correct the details while it's unanswered or accepted, and withdraw it until it's answered. They can also withdraw an accepted one whose receiver has been removed.
 8. A referral has an outcome only after it was accepted. One that's won, declined or withdrawn stays so, even if a win was recorded by mistake.
-9. Only the sender and the receiver add to a referral's history, each in their own name and with the real time, and nobody rewrites it. Each move, correction and putting off adds to it, and it has no move or new date that wasn't made. No mail adds to it.
+9. Only the sender and the receiver add to a referral's history, each in their own name and with the real time, and nobody rewrites it. Each move, correction and putting off adds to it, and it has no move or new date that wasn't made. It calls a reopening that, and not an acceptance. No mail adds to it.
 
 ### Balances
-10. A won referral counts exactly once in its pair's balance, to its sender's credit, whatever the job's size. No other referral counts.
+10. A won referral counts exactly once in its pair's balance, to its sender's credit, whatever the job's size and however often it was reopened. No other referral counts, and reopening changes no balance.
 11. The suggestions for a trade are all the other members in that trade, with the one whom you owe most first.
 12. Each pair that has had a won referral is shown once, and both of them see the same figures. Every member sees every pair's counts.
 
@@ -37,7 +38,7 @@
 13. Each referral has its customer, and each customer and history entry has its referral. A customer's details are kept for good, and both sides still see them after a decline or a withdrawal.
 14. Nobody whom a referral, its history or a balance names is ever deleted. Anyone else is only deleted along with their account.
 15. One member sends another at most 50 referrals in a day, which ends at midnight UTC. Those that are withdrawn count too.
-16. A history of 200 entries takes no more notes or corrections. Its referral can still move, and be put off.
+16. A history of 200 entries takes no more notes or corrections. Its referral can still move, be reopened and be put off. A move can still bring a note with it, but not a reopening or any move after one, since those have no limit.
 
 ### Names and addresses
 17. Only a chair changes the name of someone who is or has been in the circle, and nobody goes back to being an applicant.
@@ -50,7 +51,7 @@
 ### Following up
 Days here end at midnight UTC.
 
-23. Every accepted referral has a due date, which starts out 30 days after the day it was accepted. It's late from the start of the next day. A referral in any other status has no due date, and is never late.
+23. Every accepted referral has a due date, which starts out 30 days after the day it was accepted. It's late from the start of the next day. A referral in any other status has no due date, and is never late. Reopening brings back the date that it had when it was lost, and doesn't reset the counts in rules 25 to 27.
 24. One that was accepted before the book had due dates is due 30 days after the day it was sent.
 25. Only its receiver changes a due date, and three times at most. The new date is later than the present one, isn't in the past, and is at most 90 days after today. It's refused if the date has changed since their screen showed it.
 26. The book mails the receiver once for each date missed: within the hour, or once the server is back if it's still late.
@@ -70,13 +71,15 @@ Days here end at midnight UTC.
 - Two referrals are the same job when the pair, the trade, the customer's name and the job's wording all match, ignoring case. So a second Mr Smith has to be worded differently. If a job is reworded, sent in two trades or sent again after its win, the receiver's confirmation is the safeguard against a second credit.
 - A phone number is a link to call only if it's just a number. One with words or an extension is shown as text.
 - The page asks before it records a win, and no prices are recorded.
-- A lost referral can still be recorded as won, since a customer may come back.
+- A lost referral can still be recorded as won without being reopened, since a customer may come back.
+- A move is refused from a screen that's out of date, even if the referral has since been reopened and is back in the status that the screen shows.
 - Of two members who are owed the same, the one with fewer late referrals from you is suggested first, then the one with fewer open ones, and after that they go by name. A suggestion says how many of yours are late, if any.
 - The chair sees each unanswered referral's sender, receiver, trade and date. It's overdue after 72 hours, and can have one reminder in 24 hours, which only a chair sends.
 - Both sides see a due date, and whether it's late, on the referral's page and on their first screen. The sender's reminder button is on the referral's page.
 - The chair sees each late referral's sender, receiver, trade, due date and how often it was put off, and its reminder's button or why there's none. The earliest due is first, and then the earliest sent. The notice on the chair's first screen counts them.
-- The book's own mail names the sender, and a reminder names who is asking too. Either is dropped if the referral gets an outcome or a new date before the mail can go.
+- A chair may send the reminder about a late referral that they received themselves. It uses up that week's reminder.
+- The book's own mail names the sender, and a reminder names who is asking too. Either is dropped if the referral has an outcome or a new date by the time the mail can go, and reopening doesn't bring it back.
 - A member who is removed can't sign in, and isn't listed, suggested or mailed. Their referrals and balances stay, and the chair can admit them again.
-- If the sender of an unanswered referral is removed, its page tells the receiver so, and they can still accept or decline.
+- If the sender of an unanswered referral is removed, its page tells the receiver so, and they can still accept or decline. A removed sender's lost referral can still be reopened.
 - No chair can remove themselves or stand themselves down, so there's always one left.
-- The receiver is mailed when a referral is sent, withdrawn, late or chased, the sender when it's declined or won, and an applicant when they're admitted. Notes and new due dates aren't mailed.
+- The receiver is mailed when a referral is sent, withdrawn, late or chased, the sender when it's declined, won or reopened, and an applicant when they're admitted. Notes and new due dates aren't mailed.
