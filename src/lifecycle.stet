@@ -1,7 +1,8 @@
 // The moves that a referral can make, and which side makes each.
 //
 //     unanswered ─┬─ accepted ─┬─ won
-//                 │            └─ lost ── won
+//                 │            └─ lost ─┬─ won
+//                 │                     └─ accepted (reopened)
 //                 ├─ declined
 //                 └─ withdrawn (by the sender)
 
@@ -15,8 +16,9 @@ pub fn Status.can_be_won(self) -> Bool { self is :unanswered | :accepted | :lost
 pub table refusal(side: Side, from: Status, to: Status) -> Str? {
   :receiver | :unanswered | :accepted or :declined => none
   :receiver | :accepted   | :won or :lost          => none
-  :receiver | :lost       | :won                   => none  // A customer may come back months later.
+  :receiver | :lost       | :won or :accepted      => none  // A customer may come back months later.
   :sender   | :unanswered | :withdrawn             => none
+  :sender   | :lost       | :accepted              => "Only the receiver can reopen a referral."
   :sender   | _           | :accepted or :declined => "Only the receiver can accept or decline a referral."
   :sender   | _           | :won or :lost          => "Only the receiver can record the outcome."
   :receiver | _           | :withdrawn             => "Only the sender can withdraw a referral."

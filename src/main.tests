@@ -78,7 +78,8 @@ fn Model.has_winnable(self, sender: Tiler, receiver: Tiler, client: Client) -> B
 fn Model.allows(self, who: Tiler, it: Lead, to: Status) -> Bool {
   @is_in(who) and match to {
     :unanswered => false
-    :accepted | :declined => who == it.receiver and it.status is :unanswered
+    :accepted => who == it.receiver and it.status is :unanswered | :lost
+    :declined => who == it.receiver and it.status is :unanswered
     :lost => who == it.receiver and it.status is :accepted
     :won => who == it.receiver and it.status is :accepted | :lost
     :withdrawn => who == it.sender
@@ -189,7 +190,9 @@ fn Circle.move(edit self, at: Int, to: Status) {
     is_saved = @accepts(who, Server.progress.move(it.id, seen, to))
     expect is_saved == @model.allows(who, it, to)
     if is_saved { @model.leads[at].status = to }
-    if is_saved and to is :accepted { @model.leads[at].dates.push(@model.today + 30) }
+    if is_saved and to is :accepted and it.status is :unanswered {
+      @model.leads[at].dates.push(@model.today + 30)
+    }
   }
 }
 

@@ -7,7 +7,7 @@ import ./customer { Customer }
 import ./lifecycle { Status }
 import ./limits
 import ./notices
-import ./state { Note, Referral, State, first_due_date }
+import ./state { Event, Note, Referral, State, first_due_date }
 
 // What a decision depends on. The page sends back what it showed, so nobody accepts a job that the
 // sender has since rewritten.
@@ -37,14 +37,23 @@ export mutation move(
   if access.move_refusal(db, viewer, referral, to) is some(reason) { fail calls.forbidden(reason) }
   seen.check_unchanged(Terms { status: referral.status, customer: access.customer(db, viewer, id) })
 
-  deadline = if to is :accepted { some(first_due_date(tx.now)) } else { referral.deadline }
+  is_reopening = referral.status is :lost and to is :accepted
+  event: Event = if is_reopening { :reopened } else { :moved(to) }
+
+  // If reopening gave a new date, a receiver could put the outcome off for ever.
+  deadline = if event is :moved(:accepted) {
+    some(first_due_date(tx.now))
+  } else {
+    referral.deadline
+  }
+
   db.referrals.put(id, Referral { ..referral, status: to, deadline })
   if to is :won {
     pair = (referral.sender_id, referral.receiver_id)
     db.wins.put(pair, (db.wins.get(pair) else 0) + 1)
   }
 
-  db.record(edit tx, id, :moved(to))
+  db.record(edit tx, id, event)
   if note is some(text) { db.record(edit tx, id, :noted(text)) }
   if mail_topic(to) is some(topic) { notices.add(edit tx, :about(id, topic)) }
 }
@@ -62,7 +71,8 @@ spec fn is_their_move(db: State, person_id: Text, referral: Referral, to: Status
   is_receiver = person_id == referral.receiver_id
   is_sender = person_id == referral.sender_id and not is_receiver
   match (referral.status, to) {
-    (:unanswered, :accepted | :declined) | (:accepted, :won | :lost) | (:lost, :won) => is_receiver
+    (:unanswered, :accepted | :declined) | (:accepted, :won | :lost) => is_receiver
+    (:lost, :won | :accepted) => is_receiver
     (:unanswered, :withdrawn) => is_sender
     (:accepted, :withdrawn) =>
       is_sender and db.people.row(referral.receiver_id)?.standing == :removed

@@ -27,7 +27,8 @@ test "each side is offered just the moves that the server allows them" {
     ([:declined], [], []),
     ([:withdrawn], [], []),
     ([:accepted], [], [:won, :lost]),
-    ([:accepted, :lost], [], [:won]),
+    ([:accepted, :lost], [], [:accepted, :won]),
+    ([:accepted, :lost, :accepted], [], [:won, :lost]),
     ([:accepted, :won], [], []),
   )
   play(() => {

@@ -130,7 +130,7 @@ pub fn moves_in_order(before: State, after: State) -> Bool {
       :unanswered => now.status is :accepted | :declined | :withdrawn
       :accepted if now.status is :withdrawn => not is_admitted(before, was.receiver_id)
       :accepted => now.status is :won | :lost
-      :lost => now.status is :won
+      :lost => now.status is :won | :accepted
       :won | :declined | :withdrawn => false
     }
   })
@@ -138,8 +138,16 @@ pub fn moves_in_order(before: State, after: State) -> Bool {
 
 pub fn gives_thirty_days(before: State, after: State, now: Moment) -> Bool {
   after.referrals.all_changes(before.referrals, (_, old_referral, new_referral) => {
-    if old_referral?.status == :accepted or new_referral?.status != :accepted { return true }
+    if old_referral?.status is some(:accepted | :lost) { return true }
+    if new_referral?.status != :accepted { return true }
     new_referral?.deadline is some(due) and time.days_between(time.date(now), due) == 30
+  })
+}
+
+// Otherwise losing and reopening would get round the limits on putting a date off.
+pub fn keeps_dates_of_lost(before: State, after: State) -> Bool {
+  after.referrals.all_changes(before.referrals, (_, old_referral, new_referral) => {
+    old_referral?.status != :lost or new_referral?.deadline == old_referral?.deadline
   })
 }
 
@@ -205,14 +213,20 @@ pub fn entries_are_true(before: State, after: State, actor: Str, now: Moment) ->
     row = new_row else return true
     entry = row.read(private_rows.read_as(key.0)) else return false
     entry.author_id == actor and entry.at == now and match entry.event {
-      :moved(to) =>
-        after.referrals.get(key.0)?.status == to and before.referrals.get(key.0)?.status != to
+      :moved(to) => after.referrals.get(key.0)?.status == to
+        and before.referrals.get(key.0)?.status != to
+        and not was_reopened(before, after, key.0)
+      :reopened => was_reopened(before, after, key.0)
       :corrected => after.referrals.get(key.0)?.sender_id == actor
       :noted(_) => true
       :put_off(date) =>
         after.referrals.get(key.0)?.deadline == date and was_put_off(before, after, key.0)
     }
   })
+}
+
+fn was_reopened(before: State, after: State, id: Str) -> Bool {
+  before.referrals.get(id)?.status == :lost and after.referrals.get(id)?.status == :accepted
 }
 
 fn was_put_off(before: State, after: State, id: Str) -> Bool {

@@ -156,11 +156,13 @@ fn sending(actor: Str, new: Referral) -> Text? {
 }
 
 fn moving(before: State, actor: Str, to: Status) -> Text? {
-  deadline = if to is :accepted { some(day(30)) } else { none }
+  is_reopening = before.referrals.get("1")?.status == :lost and to is :accepted
+  event: Event = if is_reopening { :reopened } else { :moved(to) }
+  deadline = if event is :moved(:accepted) { some(day(30)) } else { none }
   broken_by(before, actor, db => {
     db.referrals.put("1", Referral { ..referral("ann", "bo", to), deadline })
     db.wins = with_referral(to).wins
-    db.history.put(("1", "a"), Private("1", entry(actor, :moved(to))))
+    db.history.put(("1", "a"), Private("1", entry(actor, event)))
   })
 }
 
@@ -258,6 +260,7 @@ test "an outcome follows acceptance, and won, declined and withdrawn are final" 
     (:accepted, :won),
     (:accepted, :lost),
     (:lost, :won),
+    (:lost, :accepted),
   ]
   for from in Status.all {
     before = with_referral(from)
@@ -339,6 +342,29 @@ test "a new due date is later, isn't in the past, and is at most 90 days away" {
   expect putting_off(with_referral(:accepted), "bo", asked) == unless(asked == 31, rule)
 }
 
+// Bo has lost referral "1", which was due on day 40 after one putting off.
+fn lost_after_putting_off() -> State {
+  var db = due_on(40, times_put_off: 1)
+  _ = db.referrals.update("1", it => { it.status = :lost })
+  db
+}
+
+fn reopening(due: time.DayNumber = 40, count: Size = 1, event: Event = :reopened) -> Text? {
+  broken_by(lost_after_putting_off(), "bo", db => {
+    db.referrals = due_on(due, times_put_off: count).referrals
+    db.history.put(("1", "a"), Private("1", entry("bo", event)))
+  })
+}
+
+test "a reopened referral gets back the due date that it had, and no more chances to put it off" {
+  rule = "a reopened referral gets back the due date that it had"
+  expect reopening() is none and reopening(due: each(30, 41)) == rule
+  expect reopening(count: 0) == "only the receiver changes a due date, and three times at most"
+  expect broken_by(lost_after_putting_off(), "bo", db => {
+    _ = db.referrals.update("1", it => { it.deadline = day(41) })
+  }) == rule
+}
+
 fn marking(before: State, actor: Str, last_missed: time.Date?) -> Text? {
   broken_by(before, actor, db => _ =
     db.referrals.update("1", it => { it.last_missed = last_missed }))
@@ -398,6 +424,11 @@ test "a history entry has its real author and time, and doesn't make up a move o
     expect recording(before, actor, entry(actor, :moved(to))) == rule
   }
 
+  for status in Status.all {
+    expect recording(with_referral(status), actor, entry(actor, :reopened)) == rule
+  }
+
+  expect reopening(event: :moved(:accepted)) == rule
   expect recording(before, "bo", entry("bo", :corrected)) == rule
   expect recording(due_on(30), actor, entry(actor, :put_off(day(each(30, 40))))) == rule
 }

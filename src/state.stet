@@ -94,8 +94,8 @@ pub ReferralIndexes is store.Indexes<Text, Referral> {
 pub type Note = Text
   where not it.is_blank() and it.char_count() <= 2_000, "Write a note of up to 2,000 characters."
 
-// A referral's first event is its move to `unanswered`.
-pub type Event = moved(Status) | corrected | noted(Note) | put_off(time.Date)
+// A referral's first event is its move to `unanswered`. A move from lost to accepted is `reopened`.
+pub type Event = moved(Status) | corrected | noted(Note) | put_off(time.Date) | reopened
 
 pub data Entry { author_id: Text, at: Moment, event: Event }
 
@@ -244,6 +244,12 @@ pub State is saved_state.Stored {
       rules.gives_thirty_days(before, after, tx.now),
     )
     proved require kept_first_date
+
+    kept_lost_dates = tx.keeps_rule(
+      "a reopened referral gets back the due date that it had",
+      rules.keeps_dates_of_lost(before, after),
+    )
+    proved require kept_lost_dates
 
     kept_dates = tx.keeps_rule(
       "only the receiver changes a due date, and three times at most",

@@ -45,6 +45,7 @@ pub table deed(event: Event) -> Text {
   :moved(:withdrawn)  => "withdrew it"
   :moved(:won)        => "confirmed that it became paid work"
   :moved(:lost)       => "said that it didn't become paid work"
+  :reopened           => "reopened it"
   :corrected          => "corrected the customer's details"
   :noted(_)           => "left a note"
   :put_off(date)      => "put the due date off to {locale.date(date)}"

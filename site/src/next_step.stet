@@ -35,7 +35,11 @@ pub view NextStep(summary: Summary, moves: List<Status>) {
   <div class="next-step">
     <p role="status">{situation(summary)}</p>
     <div class="row">
-      if moves.has(:accepted) {
+      if moves.has(:accepted) and summary.status is :lost {
+        <button on.click={await Server.progress.move(summary.id, @decision.seen, :accepted)}>
+          "Reopen"
+        </button>
+      } else if moves.has(:accepted) {
         <button
           class="primary"
           on.click={await Server.progress.move(summary.id, @decision.seen, :accepted)}
@@ -93,7 +97,7 @@ fn situation(summary: Summary) -> Text {
     (:receiver, :accepted) => "Get in touch with the customer, and then record how it turned out."
     (:receiver, :won) => "This became paid work, and {partner} has the credit."
     (:receiver, :lost) =>
-      "This came to nothing. If the customer comes back, you can still record it."
+      "This came to nothing. If the customer comes back, you can reopen it or record the win."
     (:receiver, :declined) => "You declined this referral."
     (:receiver, :withdrawn) => "{partner} withdrew this, so please don't contact the customer."
     (:sender, :unanswered | :accepted) if summary.has_partner_left =>

@@ -1,0 +1,124 @@
+// Reopening a referral that came to nothing.
+import calls { Edit }
+import test_tabs { css }
+import server/scenarios
+import ./account { signed_in }
+import ./balances
+import ./customer { Customer }
+import ./directory { trader }
+import ./late { Scene, skip_to }
+import ./main { play }
+import ./progress { move_through, moving }
+import ./referrals
+import ./sending { lead, refer }
+import ./suggestions
+
+with scenarios
+
+// On 3 March, Ann refers Mrs Patel to Bo, who accepts and then records it as lost.
+fn lost_in_march() -> Scene {
+  skip_to("03-03")
+  ((ann, ann_id), (bo, bo_id)) = (trader("ann", "Plumber"), trader("bo", "Tiler"))
+  id = refer(ann, bo_id, "Tiler")
+  move_through(bo, id, [:accepted, :lost])
+  Scene { id, ann_id, bo_id }
+}
+
+fn status_of(id: Str) -> Status {
+  signed_in("bo").send(Server.referrals.one(id)).summary.status
+}
+
+fn debts_of(name: Str) -> List<Text> {
+  signed_in(name).send(Server.balances.mine()).map(it => "{it.partner} {it.debt}")
+}
+
+test "the receiver reopens it on its page, and it's open again for both" with test_tabs {
+  play(() => {
+    (address, ann) = ("/referrals/{lost_in_march().id}", signed_in("ann"))
+    expect ann.send(Server.suggestions.for_trade("Tiler")).map(it => it.open) == [0]
+    receiver = signed_in("bo").open_tab(address)
+    expect receiver.texts(css(".next-step button")) == ["Reopen", "It became paid work"]
+    receiver.click("Reopen")
+    expect receiver.texts(css(".next-step button")) == ["It became paid work", "It came to nothing"]
+
+    sender = ann.open_tab(address)
+    expect not sender.is_visible("Refer to someone else")
+    for (tab, queue) in [(copy receiver, "#to-settle"), (copy sender, "#sent")] {
+      expect tab.texts(css("main header .badge")) == ["Accepted"]
+      expect tab.texts(css(".due")) == ["Outcome due Apr 2, 2027"]
+      expect tab.texts(css(".timeline p")) == [
+        "ann sent the referral",
+        "bo accepted it",
+        "bo said that it didn't become paid work",
+        "bo reopened it",
+      ]
+      tab.visit("/")
+      expect tab.texts(css("{queue} a")) == ["Mrs Patel"]
+      expect tab.texts(css("{queue} .due")) == ["Outcome due Apr 2, 2027"]
+    }
+
+    expect sender.has_text(css("#news small"), "bo reopened it")
+    expect ann.send(Server.suggestions.for_trade("Tiler")).map(it => it.open) == [1]
+    expect debts_of("ann").is_empty() and debts_of("bo").is_empty()
+  })
+}
+
+test "the sender, another member and the chair can't reopen it" with test_tabs {
+  play(() => {
+    (id, ann) = (lost_in_march().id, signed_in("ann"))
+    expect ann.open_tab("/referrals/{id}").texts(css(".next-step .row > *"))
+      == ["Refer to someone else"]
+    reopening = moving(ann, id, :accepted)
+    expect ann.send(reopening) fails e and e.message == "Only the receiver can reopen a referral."
+    for outsider in [trader("cy", "Tiler").0, signed_in("chair")] {
+      expect outsider.send(reopening) fails e and e.kind is :not_found
+    }
+
+    expect status_of(id) is :lost
+  })
+}
+
+test "one that's reopened and then won counts once, and can't be reopened again" {
+  path: List<Status> = each([:accepted, :won], [:accepted, :lost, :won])
+  play(() => {
+    (id, bo) = (lost_in_march().id, signed_in("bo"))
+    move_through(bo, id, path)
+    expect bo.send(moving(bo, id, :accepted)) fails e and e.message.contains("recorded as won")
+    expect debts_of("bo") == ["ann 1"] and debts_of("ann") == ["bo -1"]
+  })
+}
+
+test "the sender can correct it once it's reopened, and can never send it again" {
+  play(() => {
+    (Scene { id, bo_id, .. }, ann) = (lost_in_march(), signed_in("ann"))
+    corrected = Customer { ..lead("Mrs Patel"), phone: "555 0199" }
+    correcting = Server.sending.correct(id, Edit.of(lead("Mrs Patel"), corrected))
+    expect ann.send(correcting) fails e and e.message.contains("is closed")
+    expect refer(ann, bo_id, "Tiler") fails e and e.message.contains("already sent")
+
+    move_through(signed_in("bo"), id, [:accepted])
+    _ = ann.send(correcting)
+    expect ann.send(Server.referrals.one(id)).summary.customer == corrected
+    expect refer(ann, bo_id, "Tiler") fails e and e.message.contains("already sent")
+  })
+}
+
+test "only a lost referral is reopened, and an acceptance is still called that" with test_tabs {
+  play(() => {
+    (bo_id, ann, bo) = (lost_in_march().bo_id, signed_in("ann"), signed_in("bo"))
+    ids = ["Mr Quinn", "Dr Ray", "Ms Sato"].map(name => refer(ann, bo_id, "Tiler", name: name))
+    move_through(bo, ids[0], [:declined])
+    move_through(ann, ids[1], [:withdrawn])
+    tab = bo.open_tab("/")
+    for id in ids[..2] {
+      tab.visit("/referrals/{id}")
+      expect tab.count(css(".next-step button")) == 0
+      expect bo.send(moving(bo, id, :accepted)) fails e and e.kind is :forbidden
+    }
+
+    tab.visit("/referrals/{ids[2]}")
+    expect tab.texts(css(".next-step button")) == ["Accept", "Decline"]
+    tab.click("Accept")
+    expect tab.texts(css(".timeline p")) == ["ann sent the referral", "bo accepted it"]
+  })
+}
