@@ -1,13 +1,15 @@
 // Reopening a referral that came to nothing.
-import calls { Edit }
+import calls { Edit, Seen }
 import test_tabs { css }
-import server/scenarios
+import server/scenarios { checkpoint }
 import ./account { signed_in }
 import ./balances
 import ./customer { Customer }
 import ./directory { trader }
 import ./late { Scene, skip_to }
 import ./main { play }
+import ./notices { mail_to }
+import ./people
 import ./progress { move_through, moving }
 import ./referrals
 import ./sending { lead, refer }
@@ -118,7 +120,34 @@ test "only a lost referral is reopened, and an acceptance is still called that" 
 
     tab.visit("/referrals/{ids[2]}")
     expect tab.texts(css(".next-step button")) == ["Accept", "Decline"]
+    scenarios.wait(20s)  // The mail about the decline has then gone.
+    since = checkpoint()
     tab.click("Accept")
     expect tab.texts(css(".timeline p")) == ["ann sent the referral", "bo accepted it"]
+    expect mail_to("ann", since).is_empty()
+  })
+}
+
+// ## The sender's mail
+
+const reopened_mail = "bo has reopened your referral."
+
+test "the sender gets one mail, with the link and without the customer" {
+  play(() => {
+    (id, since) = (lost_in_march().id, checkpoint())
+    move_through(signed_in("bo"), id, [:accepted])
+    expect mail_to("ann", since) == [reopened_mail] and mail_to("bo", since).is_empty()
+    expect since.outgoing_calls("MAIL")[0].contains("https://app.example/referrals/{id}")
+    for secret in ["Patel", "555 0142", "Retile"] { expect since.places_reached(secret).is_empty() }
+  })
+}
+
+test "a removed sender's referral is reopened, and they aren't mailed" {
+  play(() => {
+    Scene { id, ann_id, .. } = lost_in_march()
+    signed_in("chair").send(Server.people.remove(ann_id, Seen.of(:admitted)))
+    since = checkpoint()
+    move_through(signed_in("bo"), id, [:accepted])
+    expect status_of(id) is :accepted and mail_to("ann", since).is_empty()
   })
 }

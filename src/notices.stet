@@ -12,7 +12,7 @@ import ./mail_settings
 import ./names
 import ./state { database, State }
 
-pub type Topic = sent | reminder | withdrawn | declined | won
+pub type Topic = sent | reminder | withdrawn | declined | won | reopened
 pub Topic is Json { is_saved = true }
 
 pub type Notice =
@@ -73,10 +73,12 @@ fn about_referral(db: State, id: Str, topic: Topic, link: Href) -> Letter? {
     :withdrawn => "{sender} has withdrawn a referral, so please don't contact that customer."
     :declined => "{receiver} can't take on your referral. You can pass it to someone else."
     :won => "{receiver} has confirmed that your referral became paid work. You have the credit."
+    :reopened => "{receiver} has reopened your referral."
   }
 
+  is_for_sender = topic is :declined | :won | :reopened
   Letter {
-    recipient_id: if topic is :declined | :won { referral.sender_id } else { referral.receiver_id },
+    recipient_id: if is_for_sender { referral.sender_id } else { referral.receiver_id },
     subject: subject_of(topic),
     text: "{sentence}\n\n{link}\n",
   }
@@ -111,6 +113,7 @@ table subject_of(topic: Topic) -> Str {
   :withdrawn => "A referral has been withdrawn"
   :declined  => "Your referral was declined"
   :won       => "Your referral became paid work"
+  :reopened  => "Your referral has been reopened"
 }
 
 fn post(mailer: mail_settings.Mailer, letter: Letter, key: Str) {

@@ -55,7 +55,7 @@ export mutation move(
 
   db.record(edit tx, id, event)
   if note is some(text) { db.record(edit tx, id, :noted(text)) }
-  if mail_topic(to) is some(topic) { notices.add(edit tx, :about(id, topic)) }
+  if mail_topic(event) is some(topic) { notices.add(edit tx, :about(id, topic)) }
 }
 
 // A member asks for a move that's theirs to make, from a screen that's up to date.
@@ -81,11 +81,12 @@ spec fn is_their_move(db: State, person_id: Text, referral: Referral, to: Status
 }
 
 // These are the moves that the other side would want a mail about.
-table mail_topic(to: Status) -> notices.Topic? {
-  :won       => :won
-  :declined  => :declined
-  :withdrawn => :withdrawn
-  else       => none
+table mail_topic(event: Event) -> notices.Topic? {
+  :moved(:won)       => :won
+  :moved(:declined)  => :declined
+  :moved(:withdrawn) => :withdrawn
+  :reopened          => :reopened
+  else               => none
 }
 
 const max_days_ahead = 90
