@@ -1,5 +1,6 @@
 // Reopening a referral that came to nothing.
 import calls { Edit, Seen }
+import tasks
 import test_tabs { css }
 import server/scenarios { checkpoint }
 import ./account { signed_in }
@@ -149,5 +150,66 @@ test "a removed sender's referral is reopened, and they aren't mailed" {
     since = checkpoint()
     move_through(signed_in("bo"), id, [:accepted])
     expect status_of(id) is :accepted and mail_to("ann", since).is_empty()
+  })
+}
+
+// ## Screens that are out of date
+
+fn reopenings_in_history(id: Str) -> Int {
+  signed_in("bo").send(Server.referrals.one(id)).history.count(it => it.event is :reopened)
+}
+
+test "a second screen can't reopen it again, even if it's lost once more" with test_tabs {
+  (later_moves, status, refusal): (List<Status>, Status, Text) =
+    each(([], :accepted, "already been accepted"), ([:lost], :lost, "changed"))
+  play(() => {
+    (id, bo, since) = (lost_in_march().id, signed_in("bo"), checkpoint())
+    (first, second) = (bo.open_tab("/referrals/{id}"), bo.open_tab("/referrals/{id}"))
+    second.set_network(:late_request(5s))
+    second.click("Reopen")
+    first.click("Reopen")
+    move_through(bo, id, later_moves)
+    expect scenarios.becomes_true(10s, () => second.screen().contains(refusal))
+    expect status_of(id) == status and reopenings_in_history(id) == 1
+    expect mail_to("ann", since) == [reopened_mail]
+  })
+}
+
+test "a screen from before it was lost and reopened can't record an outcome" {
+  play(() => {
+    (id, bo) = (lost_in_march().id, signed_in("bo"))
+    move_through(bo, id, [:accepted])
+    stale = moving(bo, id, each(:won, :lost))
+    move_through(bo, id, [:lost, :accepted])
+    expect bo.send(stale) fails e and e.code == "changed_elsewhere"
+    expect status_of(id) is :accepted
+  })
+}
+
+test "one screen can lose and reopen it in turn, whatever the network does" with test_tabs {
+  play(() => {
+    (id, since) = (lost_in_march().id, checkpoint())
+    tab = signed_in("bo").open_tab("/referrals/{id}")
+    for label in ["Reopen", "It came to nothing"] { tab.click(label) }
+    tab.set_network(each(:ok, :lost_request(1), :lost_reply(1), :repeat(5s)))
+    tab.click("Reopen")
+    scenarios.wait(45s)
+    expect status_of(id) is :accepted and reopenings_in_history(id) == 2
+    expect mail_to("ann", since) == [reopened_mail, reopened_mail]
+  })
+}
+
+test "of a reopening and another move that are sent at once, just one is saved" {
+  other: Status = each(:accepted, :won)
+  play(() => {
+    (id, bo) = (lost_in_march().id, signed_in("bo"))
+    simulate(only: [], () => {
+      wanted = [Status.accepted, other]
+      both = wanted.map(to => bo.new_call(moving(bo, id, to)))
+      codes = tasks.map_index(2, i => both[i].send().status())
+      expect codes.count(it => it == 200) == 1 and codes.all(it => it < 500)
+      expect status_of(id) == wanted[if codes[0] == 200 { 0 } else { 1 }]
+      expect bo.send(Server.referrals.one(id)).history.size == 4
+    })
   })
 }

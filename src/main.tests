@@ -42,6 +42,7 @@ data Lead {
   receiver: Tiler,
   client: Client,
   status: Status,
+  times_reopened: Int = 0,
   dates: List<Int> = [],
   reminded_on: List<Int> = [],
 }
@@ -186,10 +187,16 @@ fn Circle.send(edit self, sender: Tiler, receiver: Tiler, client: Client) {
 fn Circle.move(edit self, at: Int, to: Status) {
   for who in Tiler.all {
     it = copy @model.leads[at]
-    seen = Seen.of(Terms { status: it.status, customer: lead(it.client.name) })
+    seen = Seen.of(Terms {
+      status: it.status,
+      customer: lead(it.client.name),
+      times_reopened: it.times_reopened,
+    })
+
     is_saved = @accepts(who, Server.progress.move(it.id, seen, to))
     expect is_saved == @model.allows(who, it, to)
     if is_saved { @model.leads[at].status = to }
+    if is_saved and to is :accepted and it.status is :lost { @model.leads[at].times_reopened += 1 }
     if is_saved and to is :accepted and it.status is :unanswered {
       @model.leads[at].dates.push(@model.today + 30)
     }

@@ -10,8 +10,8 @@ import ./notices
 import ./state { Event, Note, Referral, State, first_due_date }
 
 // What a decision depends on. The page sends back what it showed, so nobody accepts a job that the
-// sender has since rewritten.
-pub data Terms { status: Status, customer: Customer }
+// sender has since rewritten. Reopening brings a status back, so the count tells the two apart.
+pub data Terms { status: Status, customer: Customer, times_reopened: Int = 0 }
 
 // allow(mass-assignment): the Customer in `seen` is only compared, and is never saved.
 export mutation move(
@@ -35,10 +35,15 @@ export mutation move(
   viewer = access.viewer(db, user)
   referral = access.referral(db, viewer, id)
   if access.move_refusal(db, viewer, referral, to) is some(reason) { fail calls.forbidden(reason) }
-  seen.check_unchanged(Terms { status: referral.status, customer: access.customer(db, viewer, id) })
+  seen.check_unchanged(Terms {
+    status: referral.status,
+    customer: access.customer(db, viewer, id),
+    times_reopened: referral.times_reopened,
+  })
 
   is_reopening = referral.status is :lost and to is :accepted
   event: Event = if is_reopening { :reopened } else { :moved(to) }
+  times_reopened = referral.times_reopened + if is_reopening { 1 } else { 0 }
 
   // If reopening gave a new date, a receiver could put the outcome off for ever.
   deadline = if event is :moved(:accepted) {
@@ -47,7 +52,7 @@ export mutation move(
     referral.deadline
   }
 
-  db.referrals.put(id, Referral { ..referral, status: to, deadline })
+  db.referrals.put(id, Referral { ..referral, status: to, deadline, times_reopened })
   if to is :won {
     pair = (referral.sender_id, referral.receiver_id)
     db.wins.put(pair, (db.wins.get(pair) else 0) + 1)
@@ -64,7 +69,11 @@ spec fn is_due_move(db: State, user: User, id: Text, seen: Seen<Terms>, to: Stat
     and db.referrals.row(id) is some(referral)
     and is_their_move(db, user.id, referral, to)
     and db.saved_customer(id) is some(customer)
-    and identical(seen, Seen.of(Terms { status: referral.status, customer }))
+    and identical(seen, Seen.of(Terms {
+      status: referral.status,
+      customer,
+      times_reopened: referral.times_reopened,
+    }))
 }
 
 spec fn is_their_move(db: State, person_id: Text, referral: Referral, to: Status) -> Bool {

@@ -6,15 +6,15 @@ import ./directory { trader }
 import ./late { accepted_in_march, due_of, on, skip_to }
 import ./main { play }
 import ./people
-import ./referrals { Due }
+import ./referrals { Due, Summary }
 import ./sending { lead, refer }
 
 with scenarios
 
 // The call that the page would make, if it showed the referral as it is now.
 pub fn moving(party: TestClient, id: Str, to: Status) -> calls.ExportCall<()> {
-  shown = party.send(Server.referrals.one(id)).summary
-  Server.progress.move(id, Seen.of(Terms { status: shown.status, customer: shown.customer }), to)
+  Summary { status, customer, times_reopened, .. } = party.send(Server.referrals.one(id)).summary
+  Server.progress.move(id, Seen.of(Terms { status, customer, times_reopened }), to)
 }
 
 pub fn move_through(party: TestClient, id: Str, statuses: [Status]) {

@@ -22,6 +22,7 @@ pub data Summary {
   has_partner_left: Bool,
   trade: Trade,
   status: Status,
+  times_reopened: Int,
   sent_at: Moment,
   due: Due?,
   customer: Customer,
@@ -120,6 +121,7 @@ fn summarize(db: State, viewer: Viewer, id: Str, now: Moment) -> Summary {
     has_partner_left: not db.is_member(partner_id),
     trade: referral.trade,
     status: referral.status,
+    times_reopened: referral.times_reopened,
     sent_at: referral.sent_at,
     due: referral.due_date().map(date => Due {
       date,

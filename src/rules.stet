@@ -89,6 +89,7 @@ pub fn keeps_referrals(before: State, after: State) -> Bool {
         deadline: now.deadline,
         times_put_off: now.times_put_off,
         last_missed: now.last_missed,
+        times_reopened: now.times_reopened,
       }
   })
 }
@@ -133,6 +134,16 @@ pub fn moves_in_order(before: State, after: State) -> Bool {
       :lost => now.status is :won | :accepted
       :won | :declined | :withdrawn => false
     }
+  })
+}
+
+// The count is what tells a screen from before a reopening from one that's up to date.
+pub fn counts_reopenings(before: State, after: State) -> Bool {
+  after.referrals.all_changes(before.referrals, (_, old_referral, new_referral) => {
+    now = new_referral else return true
+    was = old_referral else return now.times_reopened == 0
+    added = if was.status is :lost and now.status is :accepted { 1 } else { 0 }
+    now.times_reopened == was.times_reopened + added
   })
 }
 

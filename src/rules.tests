@@ -159,8 +159,9 @@ fn moving(before: State, actor: Str, to: Status) -> Text? {
   is_reopening = before.referrals.get("1")?.status == :lost and to is :accepted
   event: Event = if is_reopening { :reopened } else { :moved(to) }
   deadline = if event is :moved(:accepted) { some(day(30)) } else { none }
+  times_reopened: Size = if is_reopening { 1 } else { 0 }
   broken_by(before, actor, db => {
-    db.referrals.put("1", Referral { ..referral("ann", "bo", to), deadline })
+    db.referrals.put("1", Referral { ..referral("ann", "bo", to), deadline, times_reopened })
     db.wins = with_referral(to).wins
     db.history.put(("1", "a"), Private("1", entry(actor, event)))
   })
@@ -284,6 +285,23 @@ test "an accepted referral is withdrawn only once its receiver has been removed"
   expect moving(before, each("cy", "chair"), :withdrawn) == right_side
 }
 
+test "each reopening is counted, and nothing else is" {
+  rule = "each reopening is counted, and nothing else is"
+  times_reopened: Size = each(0, 1, 2)
+  for (to, event, expected) in [(Status.accepted, Event.reopened, 1), (:won, :moved(:won), 0)] {
+    broken = broken_by(with_referral(:lost), "bo", db => {
+      db.referrals.put("1", Referral { ..referral("ann", "bo", to), times_reopened })
+      db.wins = with_referral(to).wins
+      db.history.put(("1", "a"), Private("1", entry("bo", event)))
+    })
+
+    expect broken == unless(times_reopened == expected, rule)
+  }
+
+  expect sending("ann", Referral { ..referral("ann", "bo"), times_reopened })
+    == unless(times_reopened == 0, rule)
+}
+
 // ## Following up
 
 test "an outcome is first due 30 days after the day of acceptance" {
@@ -352,6 +370,7 @@ fn lost_after_putting_off() -> State {
 fn reopening(due: time.DayNumber = 40, count: Size = 1, event: Event = :reopened) -> Text? {
   broken_by(lost_after_putting_off(), "bo", db => {
     db.referrals = due_on(due, times_put_off: count).referrals
+    _ = db.referrals.update("1", it => { it.times_reopened = 1 })
     db.history.put(("1", "a"), Private("1", entry("bo", event)))
   })
 }

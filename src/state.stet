@@ -36,6 +36,8 @@ pub data Referral {
 
   // The latest due date that the book has seen go by, whether or not it could mail the receiver.
   last_missed: time.Date? = none,
+
+  times_reopened: Size = 0,
 }
 
 const days_for_outcome = 30
@@ -238,6 +240,12 @@ pub State is saved_state.Stored {
       rules.moves_in_order(before, after),
     )
     proved require kept_order
+
+    kept_reopenings = tx.keeps_rule(
+      "each reopening is counted, and nothing else is",
+      rules.counts_reopenings(before, after),
+    )
+    proved require kept_reopenings
 
     kept_first_date = tx.keeps_rule(
       "an outcome is first due 30 days after the day of acceptance",
