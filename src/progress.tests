@@ -12,9 +12,9 @@ import ./sending { lead, refer }
 with scenarios
 
 // The call that the page would make, if it showed the referral as it is now.
-pub fn moving(party: TestClient, id: Str, to: Status) -> calls.ExportCall<()> {
+pub fn moving(party: TestClient, id: Str, to: Status, note: Note? = none) -> calls.ExportCall<()> {
   Summary { status, customer, times_reopened, .. } = party.send(Server.referrals.one(id)).summary
-  Server.progress.move(id, Seen.of(Terms { status, customer, times_reopened }), to)
+  Server.progress.move(id, Seen.of(Terms { status, customer, times_reopened }), to, note: note)
 }
 
 pub fn move_through(party: TestClient, id: Str, statuses: [Status]) {
@@ -114,6 +114,27 @@ test "a history of 200 lines takes no more notes or corrections, and can still b
     bo.send(Server.progress.move(id, seen, :accepted, note: "On my way"))
     move_through(bo, id, [:lost, :won])
     expect bo.send(Server.referrals.one(id)).history.size == 204
+  })
+}
+
+test "a full history's referral can be reopened, but that's no way to add more notes" {
+  play(() => {
+    ((ann, _), (bo, bo_id)) = (trader("ann", "Plumber"), trader("bo", "Tiler"))
+    id = refer(ann, bo_id, "Tiler")
+    move_through(bo, id, [:accepted, :lost])
+    bo.send(moving(bo, id, :accepted, note: "She rang back"))
+    move_through(bo, id, [:lost])
+    for _ in 6..200 { ann.send(Server.progress.add_note(id, "Any news?")) }
+
+    for to in [Status.accepted, :lost, :accepted, :won] {
+      expect bo.send(moving(bo, id, to, note: "One more")) fails e
+        and e.message.contains("history is full")
+      move_through(bo, id, [to])
+    }
+
+    history = bo.send(Server.referrals.one(id)).history.map(it => it.event)
+    expect history[3..5] == [:reopened, :noted("She rang back")]
+    expect history[200..] == [:reopened, :moved(:lost), :reopened, :moved(:won)]
   })
 }
 
