@@ -226,7 +226,7 @@ fn set_up_users(name: Str) -> access_test.Customer {
 // The test can't make up these calls, so it copies them from here.
 fn make_every_move(sender: TestClient, receiver: TestClient, receiver_id: Str, name: Str) {
   move_through(receiver, refer(sender, receiver_id, "Tiler", name: "Mr {name}"), [
-    :accepted, :lost, :won,
+    :accepted, :lost, :accepted, :lost, :won,
   ])
   move_through(sender, refer(sender, receiver_id, "Tiler", name: "Ms {name}"), [:withdrawn])
   id = refer(sender, receiver_id, "Tiler", name: "Doc {name}")

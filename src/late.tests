@@ -376,6 +376,17 @@ test "another chair reminds in their own name, even if the sender has been remov
   })
 }
 
+test "a chair can send the reminder about a referral that they received themselves" {
+  play(() => {
+    Scene { id, bo_id, .. } = accepted_in_march()
+    signed_in("chair").send(Server.people.set_role(bo_id, :chair))
+    skip_to("04-05")
+    since = checkpoint()
+    expect remind_as("bo", id) is none and remind_as("ann", id) == too_soon
+    expect mail_to("bo", since) == [from_chair("bo")]
+  })
+}
+
 test "the sender's page and the desk each have the button, or say why not" with test_tabs {
   play(() => {
     (id, button) = (accepted_in_march().id, "Remind bo about the outcome")

@@ -7,12 +7,12 @@ import ./account { signed_in }
 import ./balances
 import ./customer { Customer }
 import ./directory { trader }
-import ./late { Scene, skip_to }
+import ./late { Scene, due_of, late_ids, late_mail, on, skip_to }
 import ./main { play }
 import ./notices { mail_to }
 import ./people
-import ./progress { move_through, moving }
-import ./referrals
+import ./progress { move_through, moving, putting_off }
+import ./referrals { Due }
 import ./sending { lead, refer }
 import ./suggestions
 
@@ -211,5 +211,58 @@ test "of a reopening and another move that are sent at once, just one is saved" 
       expect status_of(id) == wanted[if codes[0] == 200 { 0 } else { 1 }]
       expect bo.send(Server.referrals.one(id)).history.size == 4
     })
+  })
+}
+
+// ## Following it up
+
+test "a reopened referral goes late, and is chased like any other" {
+  play(() => {
+    (id, since) = (lost_in_march().id, checkpoint())
+    move_through(signed_in("bo"), id, [:accepted])
+    skip_to("04-02", 23h + 59m)
+    expect late_ids().is_empty() and mail_to("bo", since).is_empty()
+    skip_to("04-03", 0s)
+    expect due_of(id) == Due { date: on("04-02"), is_late: true } and late_ids() == [id]
+    expect mail_to("bo", since) == [late_mail]
+
+    later = checkpoint()
+    signed_in("ann").send(Server.late.remind(id))
+    expect mail_to("bo", later) is [reminder] and reminder.starts_with("ann reminds you")
+  })
+}
+
+test "it gets its old date back, and if that has passed it's late until it's put off" {
+  (day, is_late) = each(("03-20", false), ("06-01", true))
+  play(() => {
+    (id, since) = (lost_in_march().id, checkpoint())
+    skip_to(day)
+    bo = signed_in("bo")
+    move_through(bo, id, [:accepted])
+    expect due_of(id) == Due { date: on("04-02"), is_late }
+    expect mail_to("bo", since) == List.filled(if is_late { 1 } else { 0 }, Text(late_mail))
+    bo.send(putting_off(id, "04-02", "06-15"))
+    expect due_of(id) == Due { date: on("06-15"), is_late: false, times_put_off: 1 }
+  })
+}
+
+test "losing and reopening buys no more time, and repeats no mail or reminder" {
+  play(() => {
+    id = lost_in_march().id
+    move_through(signed_in("bo"), id, [:accepted])
+    for (shown, day) in [("04-02", "04-03"), ("04-03", "04-04"), ("04-04", "04-05")] {
+      signed_in("bo").send(putting_off(id, shown, day))
+    }
+
+    skip_to("04-06")
+    (ann, bo) = (signed_in("ann"), signed_in("bo"))
+    ann.send(Server.late.remind(id))
+    scenarios.wait(20s)
+    since = checkpoint()
+    move_through(bo, id, [:lost, :accepted])
+    expect due_of(id) == Due { date: on("04-05"), is_late: true, times_put_off: 3 }
+    expect late_ids() == [id] and mail_to("bo", since).is_empty()
+    expect bo.send(putting_off(id, "04-05", "05-01")) fails e and e.message.contains("three times")
+    expect ann.send(Server.late.remind(id)) fails e and e.message.contains("in the last week")
   })
 }

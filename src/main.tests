@@ -35,7 +35,8 @@ pub fn play_with_files(files: [(Str, [u8])], scene: fn()) {
 type Tiler = ann | bo | cy
 type Client = patel | quinn
 
-// Days are counted from 1 March. `dates` has each due date that it has had.
+// Days are counted from 1 March. `dates` has each due date that it has had, and `missed` those that
+// it has been late for.
 data Lead {
   id: Text,
   sender: Tiler,
@@ -44,6 +45,7 @@ data Lead {
   status: Status,
   times_reopened: Int = 0,
   dates: List<Int> = [],
+  missed: List<Int> = [],
   reminded_on: List<Int> = [],
 }
 
@@ -53,17 +55,28 @@ fn Lead.due(self) -> Int? {
 
 fn date_of(number: Int) -> time.Date { late.on("03-01").plus_days(number) else panic("too far") }
 
-// `chased` has the receiver of each mail about a late referral.
+// `chased` has the receiver of each mail about a late referral, and `told` of each about a reopening.
 data Model {
   leads: List<Lead> = [],
   removed: List<Tiler> = [],
   today: Int = 0,
   chased: List<Tiler> = [],
+  told: List<Tiler> = [],
 }
 
 fn Model.is_late(self, it: Lead) -> Bool { it.due() is some(due) and @today > due }
 
 fn Model.is_in(self, who: Tiler) -> Bool { not @removed.has(who) }
+
+// A date can be missed by time passing, or by a reopening after it.
+fn Model.notice_missed_dates(edit self) {
+  for at, it in copy @leads {
+    if it.due() is some(due) and @today > due and not it.missed.has(due) {
+      @leads[at].missed.push(due)
+      if @is_in(it.receiver) { @chased.push(it.receiver) }
+    }
+  }
+}
 
 fn Model.count(self, sender: Tiler, receiver: Tiler, statuses: [Status]) -> Int {
   @leads.count(it => it.sender == sender and it.receiver == receiver and statuses.has(it.status))
@@ -94,6 +107,7 @@ type Step =
   | send(sender: Tiler, receiver: Tiler, Client)
   | advance(pick: u8)
   | move(pick: u8, Status)
+  | lose_or_reopen(pick: u8)
   | correct(pick: u8)
   | remove_or_readmit(Tiler)
   | put_off(pick: u8, DaysAhead)
@@ -142,6 +156,10 @@ test "the server agrees with a plain list of referrals" (steps: Steps) with scen
     // This one is on its last day, so that few runs pass without a late referral.
     circle.send(:ann, :cy, :patel)
     circle.move(3, :accepted)
+
+    // And this one is lost, so that few pass without a reopening.
+    circle.send(:cy, :bo, :patel)
+    for to in [Status.accepted, :lost] { circle.move(4, to) }
     circle.pass(30)
     for step in steps {
       circle.take_step(step)
@@ -159,6 +177,10 @@ fn Circle.take_step(edit self, step: Step) {
       @move(at, if @model.leads[at].status is :unanswered { :accepted } else { :won })
     }
     :move(pick, to) => @move(pick % size, to)
+    :lose_or_reopen(pick) => {
+      at = @pick_accepted(pick)
+      @move(at, if @model.leads[at].status is :lost { :accepted } else { :lost })
+    }
     :correct(pick) => @correct(pick % size)
     :remove_or_readmit(who) => @remove_or_readmit(who)
     :put_off(pick, ahead) => @put_off(@pick_accepted(pick), @model.today + ahead.days)
@@ -196,7 +218,13 @@ fn Circle.move(edit self, at: Int, to: Status) {
     is_saved = @accepts(who, Server.progress.move(it.id, seen, to))
     expect is_saved == @model.allows(who, it, to)
     if is_saved { @model.leads[at].status = to }
-    if is_saved and to is :accepted and it.status is :lost { @model.leads[at].times_reopened += 1 }
+    if is_saved and to is :accepted and it.status is :lost {
+      @model.leads[at].times_reopened += 1
+      if @model.is_in(it.sender) { @model.told.push(it.sender) }
+      @model.notice_missed_dates()
+      wait(5s)
+    }
+
     if is_saved and to is :accepted and it.status is :unanswered {
       @model.leads[at].dates.push(@model.today + 30)
     }
@@ -265,14 +293,8 @@ fn Circle.remind(edit self, at: Int) {
 }
 
 fn Circle.pass(edit self, days: Int) {
-  for _ in 0..days {
-    for it in copy @model.leads {
-      if it.due() == @model.today and @model.is_in(it.receiver) { @model.chased.push(it.receiver) }
-    }
-
-    @model.today += 1
-  }
-
+  @model.today += days
+  @model.notice_missed_dates()
   move_clock(day * days)
   wait(5s)
 
@@ -310,8 +332,9 @@ fn Circle.compare(self) {
       .sorted_by(it => it.due() else 0)
       .map(it => (it.id, it.dates.size - 1))
   for who in Tiler.all {
-    expect @since.outgoing_calls("MAIL {who.name}@example.com").count(it => it.contains("is late"))
-      == @model.chased.count(it => it == who)
+    mails = @since.outgoing_calls("MAIL {who.name}@example.com")
+    expect mails.count(it => it.contains("is late")) == @model.chased.count(it => it == who)
+    expect mails.count(it => it.contains("has reopened")) == @model.told.count(it => it == who)
   }
 
   for who in Tiler.all.filter(it => @model.is_in(it)) {
