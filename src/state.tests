@@ -10,7 +10,7 @@ import ./late { late_mail, on, skip_to }
 import ./main { play_with_files }
 import ./notices { mail_to }
 import ./people { id_of }
-import ./progress { putting_off }
+import ./progress { move_through, putting_off }
 import ./referrals { Due }
 import ./reset
 import ./sending { refer }
@@ -147,5 +147,40 @@ test "a referral that an older book has as accepted is due 30 days after it was 
     }
 
     expect bo.send(putting_off(book[0].id, "05-03", "05-04")) fails e and e.kind is :forbidden
+  })
+}
+
+// ## A book from before a referral could be reopened
+// This is the book above, a build later. Bo has lost Mrs Patel, who has no saved due date. He also
+// accepted Dr Ray, put that off to 1 May, and then lost it.
+
+const lost_state_0: [u8] = embed "../test/book_before_reopening/state.0"
+const lost_state_1: [u8] = embed "../test/book_before_reopening/state.1"
+const lost_state_end: [u8] = embed "../test/book_before_reopening/state.end"
+
+test "a referral that an older book has as lost is reopened, with the due date that it had" {
+  files: [(Str, [u8])] = [
+    ("data/state.0", lost_state_0),
+    ("data/state.1", lost_state_1),
+    ("data/state.end", lost_state_end),
+  ]
+  play_with_files(files, () => {
+    skip_to("03-20")
+    (bo, since) = (signed_in("bo"), checkpoint())
+    lost = bo.send(Server.referrals.mine()).filter(it => it.status is :lost)
+    expect lost.map(it => it.customer.name) == ["Mrs Patel", "Dr Ray"]
+    for it in lost { move_through(bo, it.id, [:accepted]) }
+    expect mail_to("ann", since) == List.filled(2, "bo has reopened your referral.")
+
+    kill()
+    start([])
+    expect bo.send(Server.referrals.mine()).map(it => it.due) == [
+      some(Due { date: on("03-31"), is_late: false }),
+      none,
+      some(Due { date: on("05-01"), is_late: false, times_put_off: 1 }),
+    ]
+    expect bo.send(Server.referrals.one(lost[0].id)).history.map(it => it.event)
+      == [:moved(:unanswered), :moved(:accepted), :moved(:lost), :reopened]
+    expect bo.send(Server.balances.mine()).map(it => "{it.partner} {it.debt}") == ["ann 1"]
   })
 }

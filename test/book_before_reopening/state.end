@@ -1,0 +1,2 @@
+
+2393517795 19862 16 4 8927
