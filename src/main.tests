@@ -55,7 +55,8 @@ fn Lead.due(self) -> Int? {
 
 fn date_of(number: Int) -> time.Date { late.on("03-01").plus_days(number) else panic("too far") }
 
-// `chased` has the receiver of each mail about a late referral, and `told` of each about a reopening.
+// `chased` has the receiver of each mail about a late referral, and `told` of each about a
+// reopening.
 data Model {
   leads: List<Lead> = [],
   removed: List<Tiler> = [],

@@ -34,6 +34,26 @@ export mutation move(
 
   claim if succeeds { db.changed_only(old db, id) }
   claim if succeeds and note is some(text) { db.has_event(id, :noted(text)) }
+  claim if succeeds and to is :accepted and (old db).referrals.row(id)?.status == :lost {
+    db.has_event(id, :reopened)
+  }
+
+  // Nobody gains a credit or more time by losing a referral and reopening it.
+  claim if succeeds and to is not :won { identical(db.wins, old db.wins) }
+  claim if succeeds and (old db).referrals.row(id) is some(was) and was.status is not :unanswered {
+    db.referrals.row(id) is some(now)
+      and now.due_day() == was.due_day()
+      and now.times_put_off == was.times_put_off
+  }
+
+  // Nothing is moved from a screen that has missed a move.
+  claim every shown: Terms {
+    if succeeds and identical(seen, Seen.of(shown)) {
+      (old db).referrals.row(id) is some(was)
+        and was.status == shown.status
+        and was.times_reopened == shown.times_reopened
+    }
+  }
 
   viewer = access.viewer(db, user)
   referral = access.referral(db, viewer, id)

@@ -6,7 +6,12 @@ import ../../src/progress { Terms }
 import ../../src/referrals { Summary }
 
 pub view NextStep(summary: Summary, moves: List<Status>) {
-  live decision = calls.deciding_on(Terms { status: summary.status, customer: summary.customer, times_reopened: summary.times_reopened })
+  live decision = calls.deciding_on(Terms {
+    status: summary.status,
+    customer: summary.customer,
+    times_reopened: summary.times_reopened,
+  })
+
   var is_declining = false
 
   action win() {
