@@ -51,7 +51,7 @@
 ### Following up
 Days here end at midnight UTC.
 
-23. Every accepted referral has a due date, which starts out 30 days after the day it was accepted. It's late from the start of the next day. A referral in any other status has no due date, and is never late. Reopening brings back the date that it had when it was lost, and doesn't reset the counts in rules 25 to 27.
+23. Every accepted referral has a due date, which starts out 30 days after the day it was accepted. It's late from the start of the next day. A referral in any other status has no due date, and is never late. Reopening brings back the date that it had when it was lost, and gives it no more puttings off, no second mail for that date and no fresh week for reminders.
 24. One that was accepted before the book had due dates is due 30 days after the day it was sent.
 25. Only its receiver changes a due date, and three times at most. The new date is later than the present one, isn't in the past, and is at most 90 days after today. It's refused if the date has changed since their screen showed it.
 26. The book mails the receiver once for each date missed: within the hour, or once the server is back if it's still late.
@@ -78,7 +78,7 @@ Days here end at midnight UTC.
 - Both sides see a due date, and whether it's late, on the referral's page and on their first screen. The sender's reminder button is on the referral's page.
 - The chair sees each late referral's sender, receiver, trade, due date and how often it was put off, and its reminder's button or why there's none. The earliest due is first, and then the earliest sent. The notice on the chair's first screen counts them.
 - A chair may send the reminder about a late referral that they received themselves. It uses up that week's reminder.
-- The book's own mail names the sender, and a reminder names who is asking too. Either is dropped if the referral has an outcome or a new date by the time the mail can go, and reopening doesn't bring it back.
+- The book's own mail names the sender, and a reminder names who is asking too. Either is dropped if the referral has an outcome or a new date by the time the mail can go. One that was dropped isn't sent after a reopening.
 - A member who is removed can't sign in, and isn't listed, suggested or mailed. Their referrals and balances stay, and the chair can admit them again.
 - If the sender of an unanswered referral is removed, its page tells the receiver so, and they can still accept or decline. A removed sender's lost referral can still be reopened.
 - No chair can remove themselves or stand themselves down, so there's always one left.

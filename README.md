@@ -1,6 +1,6 @@
 # Referral Book
 
-A referral book for a circle of local businesses. A member passes a customer to another, who accepts or declines, and later records whether it became paid work. Only then does the sender get credit. The book shows each pair's balance, and when you need a tiler, it suggests the one whom you owe most. An accepted referral's outcome is due in 30 days, which the receiver can put off three times. Once it's late, the book mails them, and the sender or the chair can send reminders. The chair admits members, changes their names, and chases referrals that are left unanswered or late.
+A referral book for a circle of local businesses. A member passes a customer to another, who accepts or declines, and later records whether it became paid work. Only then does the sender get credit. If it came to nothing, the receiver can reopen it. The book shows each pair's balance, and when you need a tiler, it suggests the one whom you owe most. An accepted referral's outcome is due in 30 days, which the receiver can put off three times. Once it's late, the book mails them, and the sender or the chair can send reminders. The chair admits members, changes their names, and chases referrals that are left unanswered or late.
 
 SPEC.md is the brief. NOTES.md has the rules.
 
@@ -14,17 +14,18 @@ Open http://127.0.0.1:8081 and sign in with those as the chair. Anyone else appl
 These hold for every change that the server can make, including any that's added later (src/state.stet and src/rules.stet):
 
 - Only the receiver accepts, declines or records an outcome. An outcome follows acceptance, and a referral that's won, declined or withdrawn stays so.
-- Only the sender withdraws a referral, and never one that's accepted by someone who is still a member. Only the sender changes its customer's details, and never once it's closed.
+- Only its receiver reopens a referral, and only one that's lost. That changes no balance, and the history never calls it an acceptance. It gets back the due date that it had, and no more chances to put that off.
+- Only the sender withdraws a referral, and never one that's accepted by someone who is still a member. Only the sender changes its customer's details, and only while it's unanswered or accepted.
 - A pair's saved count goes up by one for each won referral, and changes for nothing else.
 - A referral is sent by a member, in their own name, to another member. It's never deleted, and never changes hands. Someone who has been removed can't move it, correct it or add to it.
 - Only its sender and receiver add to a referral's history, each in their own name and with the real time, and nobody rewrites it. Every move, correction and new due date adds an entry, and no entry reports a move or a date that wasn't made.
-- A referral is first due 30 days after the day it's accepted. Only its receiver changes that, three times at most, and only to a later day that isn't past and is at most 90 days away.
+- A referral is first due 30 days after the day it's first accepted. Only its receiver changes that, three times at most however often it's reopened, and only to a later day that isn't past and is at most 90 days away.
 - Only its sender or a chair records a reminder about an outcome, only while that's late and its receiver is a member, and once in any 168 hours. Only the book marks a due date as missed, which is what stops a second mail, and only once that date has gone by.
 - Each referral has its customer, and everyone whom a referral, a history or a count names is kept. So looking up their name or the customer never finds it missing.
 - Only a chair changes who is in the circle or records a reminder to answer, no chair takes themselves out of it, and only its owner describes a business.
 - Only a chair changes the name of someone who is or has been in the circle, and nobody goes back to being an applicant. Nobody else changes the name of an applicant, or of one who was turned down.
 - Every new name passes the check for line breaks and other control characters, and every new or corrected customer passes the check of their email address. What those two checks accept is only tested, and older names and addresses may fail them.
-- One member sends another at most 50 referrals in a day, and only a move or a new due date adds to a history that has 200 entries. That the count is of the right pair and day is only tested.
+- One member sends another at most 50 referrals in a day, and only a move or a new due date adds to a history that has 200 entries. Such a move can bring a note only if the referral has never been reopened. Reopenings have no limit, so a history's length has none. That the count is of the right pair and day is only tested.
 
 These are proved of today's queries and mutations:
 
@@ -35,7 +36,7 @@ These are proved of today's queries and mutations:
 - **Repeats.** Neither a new referral nor a correction makes a copy of a job that could still earn the same sender a credit with that receiver, in that trade. What counts as the same job is only tested, and NOTES.md says where that stops.
 - **Lists.** A member's book has just the referrals that they've given or received. One of the chair's lists has just the unanswered ones, oldest first. The other has just the late ones, earliest due first, each with its due date and how often it was put off. The order of those that were due on the same day, and what else a row says, such as that it's overdue, are only tested.
 - **Following up.** Every accepted referral has a due date, and no other has. A new date is accepted just when the receiver asks for a valid one from a screen that's up to date, however full the history is. That date is saved and recorded, and no status or count changes. If mail is set up, a reminder is accepted just when the rules above allow it. Neither a reminder nor the mark on a missed date changes anything else in the book. That the mails go, when, to whom and how often, is only tested, and so is the date that each side is shown.
-- **Valid requests.** Members, and nobody else, get their book, their referrals, the balances and the suggestions. A member's own move is never refused if their screen is up to date, nor is their note while the history has room. What's saved is the move, the note, the receiver, the trade or the customer that was asked for. That a valid new referral or correction is accepted is only tested.
+- **Valid requests.** Members, and nobody else, get their book, their referrals, the balances and the suggestions. A member's own move is never refused if their screen is up to date, unless it brings a note to a full history at or after a reopening. Nor is their note while the history has room. A move is refused if it was decided on another status, or before the latest reopening, and that the page sends what it showed is only tested. What's saved is the move, the reopening, the note, the receiver, the trade or the customer that was asked for. That a valid new referral or correction is accepted is only tested.
 
 The proofs trust Stet's store, and its accounts to say who is calling and in what role. They're about calls that return, and don't rule out a full disk or a panic in a library.
 
@@ -46,7 +47,7 @@ The proofs trust Stet's store, and its accounts to say who is calling and in wha
 - A new release tests the rows that it starts with, and doesn't start if a count is wrong or a row refers to one that's missing.
 
 ## What's only tested
-Everything else: the page and the figures on it, what's on the first screen, sign-in, that each account has a person, appointing chairs and that one is always left, keeping applicants out of the directory, email, and that books from earlier builds (test/old_book and test/book_without_due_dates) still open. The tests compare the server with plain models of referrals and of names, search for a call that panics or breaks a rule, and cover races, stale screens, lost replies and crashes. Whoever runs the server can read its files, which aren't encrypted.
+Everything else: the page and the figures on it, what's on the first screen, sign-in, that each account has a person, appointing chairs and that one is always left, keeping applicants out of the directory, email, and that books from earlier builds (test/old_book, test/book_without_due_dates and test/book_before_reopening) still open. The tests compare the server with plain models of referrals and of names, search for a call that panics or breaks a rule, and cover races, stale screens, lost replies and crashes. Whoever runs the server can read its files, which aren't encrypted.
 
 ## Reading the code
 Start with src/state.stet for the data, src/lifecycle.stet for a referral's moves, src/late.stet for chasing its outcome, and src/access.stet for who may see what. src/privacy.stet has only proofs. Most other files in src/ export what the screens in site/src/ call, and each has its tests beside it. After changing a saved type, run `stet accept`.
@@ -58,7 +59,7 @@ Stet's pages are experimental.
 
 **Calls have no rate limit,** apart from those that Stet's accounts put on signing in and the like. Anyone can apply, and can then call as fast as the server answers. If you need a limit, set one in your proxy, or see `config` in src/routes.stet.
 
-**Back up a book from before there were due dates** before this release first opens it. Each accepted referral that was sent over 30 days ago then gets its mail at once, and the earlier release won't start on the book after that.
+**Back up a book from before there were due dates** before this release first opens it. Each accepted referral that was sent over 30 days ago then gets its mail at once, and the earlier release won't start on the book after that. Back up one from before there was reopening too, since going back to that release takes the backup.
 
 For a hosting service, run `stet release --verify --target x86_64-linux-gnu` and then `stet deploy docker`, which adds a Dockerfile and out/backup. Ship everything in out/, and give it these settings. `stet doc DEPLOY BACKUPS` has the rest.
 - HOST=0.0.0.0 serves other machines, and PORT is 8080 by default. HOSTS lists the names that people call it by, separated by commas, such as notes.example.com or a router's nas.lan or nas.fritz.box. The server refuses any other, apart from an address or a local name such as localhost.
