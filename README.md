@@ -11,38 +11,44 @@ SPEC.md is the brief. NOTES.md has the rules.
 Open http://127.0.0.1:8081 and sign in with those as the chair. Anyone else applies there, or is invited. `stet run` prints each email in place of sending it. It needs Node 22.15 or later, and so does `stet test`.
 
 ## What's proved
-These hold for every change that the server can make, including any that's added later (src/state.stet and src/rules.stet):
+The proofs are about the server. What the page shows and sends, and every email, is only tested. The proofs trust Stet's store, and its accounts to say who is calling and in what role. They don't rule out a call failing on a full disk or a panic in a library.
 
-- Only the receiver accepts, declines or records an outcome. An outcome follows acceptance, and a referral that's won, declined or withdrawn stays so.
-- Only its receiver reopens a referral, and only one that's lost. That changes no balance, and the history never calls it an acceptance. It gets back the due date that it had, and no more chances to put that off.
-- Only the sender withdraws a referral, and never one that's accepted by someone who is still a member. Only the sender changes its customer's details, and only while it's unanswered or accepted.
-- A pair's saved count goes up by one for each won referral, and changes for nothing else.
-- A referral is sent by a member, in their own name, to another member. It's never deleted, and never changes hands. Someone who has been removed can't move it, correct it or add to it.
-- Only its sender and receiver add to a referral's history, each in their own name and with the real time, and nobody rewrites it. Every move, correction and new due date adds an entry, and no entry reports a move or a date that wasn't made.
-- A referral is first due 30 days after the day it's first accepted. Only its receiver changes that, three times at most however often it's reopened, and only to a later day that isn't past and is at most 90 days away.
-- Only its sender or a chair records a reminder about an outcome, only while that's late and its receiver is a member, and once in any 168 hours. Only the book marks a due date as missed, which is what stops a second mail, and only once that date has gone by.
-- Each referral has its customer, and everyone whom a referral, a history or a count names is kept. So looking up their name or the customer never finds it missing.
-- Only a chair changes who is in the circle or records a reminder to answer, no chair takes themselves out of it, and only its owner describes a business.
-- Only a chair changes the name of someone who is or has been in the circle, and nobody goes back to being an applicant. Nobody else changes the name of an applicant, or of one who was turned down.
-- Every new name passes the check for line breaks and other control characters, and every new or corrected customer passes the check of their email address. What those two checks accept is only tested, and older names and addresses may fail them.
-- One member sends another at most 50 referrals in a day, and only a move or a new due date adds to a history that has 200 entries. Such a move can bring a note only if the referral has never been reopened. Reopenings have no limit, so a history's length has none. That the count is of the right pair and day is only tested.
+### What can be saved
+These hold for every change that the server can make, including any that's added later (src/state.stet and src/rules.stet).
 
-These are proved of today's queries and mutations:
+- **Sending.** A referral is sent by a member, in their own name, to another member. It's never deleted, and never changes hands. One member sends another at most 50 in a day, though counting that pair's referrals for that day is only tested.
+- **Answers and outcomes.** Only the receiver accepts, declines or records an outcome. An outcome follows acceptance, and a referral that's won, declined or withdrawn stays so.
+- **Reopening.** Only the receiver reopens a referral, and only one that's lost. That changes no balance, and the history never calls it an acceptance. It gets back the due date that it had, and no more chances to put that off.
+- **Withdrawing and correcting.** Only the sender withdraws a referral, and never one that's accepted by someone who is still a member. Only the sender changes its customer's details, and only while it's unanswered or accepted.
+- **Credit.** A won referral counts exactly once in its pair's count of wins, and nothing else counts.
+- **History.** Only the sender and the receiver add to a referral's history, each in their own name and with the real time, and nobody rewrites it. No entry reports a move or a due date that wasn't made. Every move, correction and new due date adds an entry, but that a move's or a correction's entry says what was done is only tested.
+- **Full histories.** Once a history has 200 entries, only a move or a new due date adds to it, and a move can bring a note only if the referral has never been reopened. Reopening has no limit, so a history can still grow without end.
+- **Due dates.** Accepting a referral makes it due 30 days after that day. Only the receiver changes the date, three times at most, and only to a later day that isn't past and is at most 90 days away.
+- **Reminders.** Only the sender or a chair can ask for a reminder about an outcome, and between them once in any 168 hours. The referral has to be late, and its receiver still a member. Only a chair can ask for a reminder to answer, and its limit of one a day is only tested. Nobody can stop the book's own mail by marking a date as missed: only the book does that, and only once the date has gone by.
+- **The circle.** Only a chair changes who is in the circle, and no chair takes themselves out of it. Someone who has been removed can't move a referral, correct it or add to it. Only its owner describes a business.
+- **Names.** Only a chair renames someone who is or has been in the circle, and such a person never becomes an applicant again. An applicant, or one who was turned down, is renamed only by themselves.
+- **Valid names and addresses.** Each new name for a person is checked for line breaks and other control characters, and each new or corrected customer's email address is checked too. What those checks accept is only tested, and older names and addresses may fail them.
+- **Nothing goes missing.** Each referral keeps its customer, and nobody whom a referral, a history or a count of wins names is deleted.
 
-- **Privacy.** No query's reply or refusal depends on the customer or the history of a referral that isn't the caller's. Nor does the answer to a correction, a move or a note, or the refusal of a new referral (src/privacy.stet). The exception is the chair's list of people, which, like the mailer, is only known never to open those rows. Apart from the rules, just one function can open them, it does so only for that referral's pair, and only the calls that this proof covers can reach it. Sending, correcting, moving or adding a note changes no other referral, and no person or business. That no customer gets into an email, the log or what a browser keeps is only tested, and nothing covers how long a reply takes.
-- **Names.** An admission admits just that person, and only under the name that the chair's page sent. An invitation saves the name that the chair typed. A chair's rename is accepted just when the person is or has been in the circle, still has the name that the page sent, and is given a valid one. It saves that name, and changes nothing else in the book. That the page sends the name it showed, and that a valid admission or an applicant's own rename is accepted, are only tested.
-- **Balances.** A member's own list has each partner with whom they have a saved count, once, with the largest debt first. The whole circle's table has each pair with a win, once, and never has the debt the wrong way round. Both show the saved counts beside the right names, so the two sides get the same figure.
-- **Suggestions** are all the other members in the trade, once each, and nobody else, under their own names and businesses, with the largest debt first. Of two who are owed the same, the one that shows fewer late referrals is first. Counting those, matching a trade's spelling and breaking other ties are only tested.
-- **Repeats.** Neither a new referral nor a correction makes a copy of a job that could still earn the same sender a credit with that receiver, in that trade. What counts as the same job is only tested, and NOTES.md says where that stops.
-- **Lists.** A member's book has just the referrals that they've given or received. One of the chair's lists has just the unanswered ones, oldest first. The other has just the late ones, earliest due first, each with its due date and how often it was put off. The order of those that were due on the same day, and what else a row says, such as that it's overdue, are only tested.
-- **Following up.** Every accepted referral has a due date, and no other has. A new date is accepted just when the receiver asks for a valid one from a screen that's up to date, however full the history is. That date is saved and recorded, and no status or count changes. If mail is set up, a reminder is accepted just when the rules above allow it. Neither a reminder nor the mark on a missed date changes anything else in the book. That the mails go, when, to whom and how often, is only tested, and so is the date that each side is shown.
-- **Valid requests.** Members, and nobody else, get their book, their referrals, the balances and the suggestions. A member's own move is never refused if their screen is up to date, unless it brings a note to a full history at or after a reopening. Nor is their note while the history has room. A move is refused if it was decided on another status, or before the latest reopening, and that the page sends what it showed is only tested. What's saved is the move, the reopening, the note, the receiver, the trade or the customer that was asked for. That a valid new referral or correction is accepted is only tested.
+### What the server answers
+These are proved of the calls that it has today.
 
-The proofs trust Stet's store, and its accounts to say who is calling and in what role. They're about calls that return, and don't rule out a full disk or a panic in a library.
+- **Privacy** (src/privacy.stet). Nothing that someone can look up depends on the customer or the history of a referral that isn't theirs. Nor does the answer to their correction, move or note, or the refusal of their new referral. Other calls and the mailer can't open a customer or a history at all. Sending, correcting, moving or adding a note changes no other referral, and no person or business, so nothing is copied there. That no customer gets into an email, the log or what a browser keeps is only tested, and nothing covers how long a reply takes.
+- **Who gets in.** Members, and nobody else, can get their referrals, the balances and the suggestions.
+- **Balances.** A member's own list has each partner with whom they've had a win, once, with the largest debt first. The whole circle's table has each pair with a win, once, and never has the debt the wrong way round. Both give the saved counts beside the right names, so the two sides get the same figure.
+- **Suggestions** are all the other members in the trade, once each, under their own names and businesses, with the largest debt first. Of two who are owed the same, the one that shows fewer late referrals is first. Counting those, matching a trade's spelling and breaking other ties are only tested.
+- **Repeats.** Neither a new referral nor a correction makes a copy of a job that could still earn the same sender a credit with that receiver, in that trade. What counts as the same job is only tested, and a small change of wording makes it another job (see NOTES.md).
+- **Lists.** The chair's two lists have just the unanswered referrals, oldest first, and just the late ones, earliest due first. Each late one has its due date and how often it was put off. The search for a member's own referrals finds just those that they've given or received, but passing them on to their list and first screen is only tested. So is all else that a list or a referral's page says, such as its customer, its status or that it's overdue.
+- **Moves and notes.** A move that's a member's to make is accepted from a screen that's up to date, unless it brings a note that a full history can't take. Their note is accepted while the history has room. A move is refused from a screen that shows another status, or has missed a reopening. That it's refused after a correction that the screen missed is only tested.
+- **What's saved** is the move, note, receiver, trade or customer that was asked for. That a valid new referral or correction is accepted is only tested.
+- **Following up.** Every accepted referral has a due date, and no other has. A new date is accepted exactly when the receiver asks for a valid one from a screen that's up to date, however full the history is. It's saved and put in the history. A reminder about an outcome is accepted exactly when the rules above allow it. No new date, reminder about an outcome or missed date changes a status or a balance.
+- **Admitting and renaming.** An admission admits just that person, and only under the name that the chair's page sent. An invitation saves the name that it was given. A chair's rename changes that name and nothing else. It's accepted exactly when the person is or has been in the circle, still has the name that the page sent, and is given a valid one. That a valid admission or an applicant's own rename is accepted is only tested.
+
+An invitation and a reminder begin with a step that's only tested, which checks that mail is set up and hands the request on.
 
 ## What's checked as it runs
 - A change that deletes a person but leaves their account saves nothing.
-- Canceling an invitation is the only way to delete a person. It checks on every call that no referral or count names them, and panics if one does, and the proof above rests on that check.
+- Canceling an invitation is the only way to delete a person. It checks on every call that no referral or count names them, and panics if one does, and the proof that nothing goes missing rests on that check.
 - An invitation checks on every call that it replaces nobody who is outside the circle, and panics if it would. Stet's accounts refuse that first, and the proof about applicants' names rests on this check.
 - A new release tests the rows that it starts with, and doesn't start if a count is wrong or a row refers to one that's missing.
 
