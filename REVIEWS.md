@@ -42,3 +42,40 @@ Each of these was seen. None breaks a rule, and some were chosen on purpose, but
 6. **An applicant loses what they're typing if the chair admits them just then.** Their business form vanishes, and the one on the account screen is empty.
 7. **A name can look blank, or just like another's.** An applicant could take a name that's only U+3164 or a soft hyphen, or "Bo" followed by a zero-width space. The chair still decides whether to admit them.
 8. **Customers' details are plain text in the server's files,** as README.md says. So if the chair also runs the server or keeps its backups, they can read them.
+
+## 8 January 2027, a second review, of commit 4d1f38c
+
+This looked where the first didn't. The code hasn't changed, so that one's bugs and points still stand. Tried on the built server, with Chromium and a local mail relay, and in scenes:
+- What Chromium's own files hold after a sign-out, Back when another member has signed in, and a session that ends under a dialog.
+- The main screens at widths of 360, 800 and 1,280 pixels, the tables' searches, the trades field, and two tabs correcting one customer.
+- Applying, inviting, a changed password, a chair who is stood down, odd email addresses, an ADMIN_EMAIL that's taken, wrong mail settings, and one busy mailbox among good ones.
+- A lost reply to a new referral, a note, an invitation and a reminder, and a restart with the clock set back.
+- 40 members and 9,750 referrals, sent all at once. All 780 balances matched a separate count, before and after a kill. A member with 2,112 referrals got each screen in under two seconds.
+- A store that's cut short, altered or missing, which is refused, one that's in use, which is waited for, and one behind a link, which works.
+
+Backups and the Dockerfile weren't tried, since `stet deploy docker` needs a tool that wasn't installed.
+
+### Bugs, worst first
+
+**1. Customers' names, jobs and notes stay in the browser's files after a sign-out.**
+- Input: in an ordinary Chromium profile, and not a private window, Ann goes to Referrals, types "Mrs Patel" in Search, and opens that referral. She signs out and closes the browser.
+- Right answer: the browser has kept nothing about the customer. Rule 3 says that "a browser's storage" has neither a customer's details nor the notes, and a business may share its computer.
+- What it did: "Mrs Patel" was saved in plain text, in the `autofill` table of the profile's `Default/Web Data` and in `Default/Sessions`. Each of these, in a fresh profile and with a few seconds' pause before sending or leaving, also left its text in `Default/Sessions` (as UTF-16):
+  - Sending a referral left "What they need": "Porch at 12 Elm Road".
+  - Adding a note left "Key is under the mat".
+  - Declining left the reason: "She never pays".
+  - Just opening "Correct the details" left the saved job, with nothing typed.
+- It takes someone who can read those files: Back showed the next member nothing. The form's name and phone fields weren't kept, and the page's own local and session storage were clean. The test "no screen leaves a customer or a note where the browser keeps it" passes.
+
+**2. On an upright tablet, the suggested members' names are broken into a letter or two a line.**
+- Input: Ann owes Bo Jensen, of Jensen Tiling, one referral. In a window 780 to 820 pixels wide, she goes to Refer and picks "Tiler".
+- Right answer: she can read who is suggested, as she can at 768 and 1,024 pixels. This is where she chooses who gets the customer.
+- What it did: at 810 pixels, it showed "Bo / Je / ns / en / Je / ns / en / Tili / ng" on nine lines. At 800, his name had one letter on each line. At 810, the address margaret.richardson@btinternet.com also runs out of its card on a referral's page, into the history.
+
+### For the owner to decide
+Each of these was seen, and none breaks a rule.
+
+1. **A correction can replace the whole customer, and the old details are gone.** Bo accepted Mrs Patel. Ann changed the name, the number and the job to Mr Quinn's. It stayed accepted, Bo wasn't mailed, and he could no longer find Mrs Patel's number. The history says only that Ann "corrected the customer's details".
+2. **Typing a trade and pressing Enter can pick another trade.** An applicant typed "IT", pressed Enter and saved, and was an Architect. The list offered only Architect and Locksmith, and not what was typed. "Cleaner" likewise became another member's "Carpet cleaner". The wrong trade does show before it's saved, and leaving the field keeps what was typed.
+3. **A sender isn't told that their receiver has been removed.** Ann got no mail, and her first screen still showed her customer as waiting for Cy. Only the referral's own page says to withdraw it. When Ann was removed too, it stayed on the chair's desk, where nobody can clear it without admitting one of them again.
+4. **Two members with one name can't be told apart in the balances.** The circle's table said "Bo owes Bo". If their businesses have one name too, which a member can arrange without the chair, their suggestions look the same as well.
