@@ -66,3 +66,26 @@ test "a new circle's chair is told what to do first" {
 test "an applicant gets no overview" {
   play(() => { expect joined("ann").send(Server.home.overview()) is none })
 }
+
+test "Home opens the first screen, from the side bar and from a phone's bottom bar" {
+  width = each(390, 1280)
+  play(() => {
+    ((ann, _), (bo, bo_id)) = (trader("ann", "Plumber"), trader("bo", "Tiler"))
+    (id, tab) = (refer(ann, bo_id, "Tiler"), bo.open_tab("/"))
+    tab.resize(width, 800)
+    expect (tab.bounding_box(css("nav a", text: "Home")).y > 700.0) == (width == 390)
+    for address in [
+      "/refer",
+      "/referrals",
+      "/referrals/{id}",
+      "/balances",
+      "/members",
+      "/account",
+    ] {
+      tab.visit(address)
+      tab.click("Home")
+      expect tab.is_visible("Hello, bo") and tab.texts(css("#to-answer a")) == ["Mrs Patel"]
+      expect tab.texts(css("nav [aria-current=page]")) == ["Home"]
+    }
+  })
+}
