@@ -1,0 +1,68 @@
+// What has to be true of every screen.
+import test_tabs { BrowserTab, css }
+import server/scenarios
+import ./account { joined, signed_in }
+import ./balances { win }
+import ./customer { Customer }
+import ./directory { trader }
+import ./main { play }
+import ./people
+import ./progress { move_through }
+import ./sending { lead, refer }
+
+with scenarios, test_tabs
+
+// Returns a tab for Bo, who is a chair, and each screen's address. Add a new screen here.
+fn every_screen() -> (BrowserTab, List<Text>) {
+  (ann, bo, _) = (trader("ann", "Plumber"), trader("bo", "Tiler"), joined("cy"))
+  signed_in("chair").send(Server.people.set_role(bo.1, :chair))
+  win(ann, bo, 1)
+  details = Customer { ..lead("Mr Quinn"), email: "quinn@example.com" }
+  sent = bo.0.send(Server.sending.send(ann.1, "Plumber", details))
+  ids = ["Mrs Patel", "Dr Ray", "Ms Sato"].map(name => refer(ann.0, bo.1, "Tiler", name: name))
+  move_through(bo.0, ids[1], [:accepted])
+  move_through(ann.0, ids[2], [:withdrawn])
+
+  addresses: List<Text> = [
+    "/", "/refer?trade=Plumber", "/refer/{sent}", "/referrals", "/referrals/{sent}", "/balances",
+    "/balances?scope=circle", "/members", "/account", "/chair", "/chair/people",
+  ]
+  (bo.0.open_tab("/"), addresses + ids.map(id => "/referrals/{id}"))
+}
+
+// ## Links
+
+table Link  | label: Str  | heading: Str {
+  home      | "Home"      | "Hello, bo"
+  refer     | "Refer"     | "Refer a customer"
+  referrals | "Referrals" | "Your referrals"
+  balances  | "Balances"  | "Balances"
+  members   | "Members"   | "Members"
+  chair     | "Chair"     | "Chair's desk"
+}
+
+test "from every screen, each link in the navigation opens its own, and is marked as current" {
+  (width, link) = (each(390, 1280), Link.all[each(0..Link.all.size)])
+  play(() => {
+    (tab, addresses) = every_screen()
+    tab.resize(width, 800)
+    for address in addresses {
+      tab.visit(address)
+      expect tab.texts(css("header nav a")) == Link.all.map(it => Text(it.label))
+      tab.click(css("header nav a", text: link.label))
+      expect tab.texts(css("h1")) == [link.heading]
+      expect tab.texts(css("header nav [aria-current=page]")) == [link.label]
+    }
+  })
+}
+
+// A link whose data doesn't fit in its address is drawn without one, and looks like any other.
+test "every link on every screen has an address" {
+  play(() => {
+    (tab, addresses) = every_screen()
+    for address in addresses {
+      tab.visit(address)
+      expect tab.texts(css("a:not([href])")) == []
+    }
+  })
+}
