@@ -42,16 +42,20 @@ table Link  | label: Str  | heading: Str {
 }
 
 test "from every screen, each link in the navigation opens its own, and is marked as current" {
-  (width, link) = (each(390, 1280), Link.all[each(0..Link.all.size)])
+  set_time_limit(5m)
+  width = each(390, 1280)
   play(() => {
     (tab, addresses) = every_screen()
     tab.resize(width, 800)
     for address in addresses {
       tab.visit(address)
       expect tab.texts(css("header nav a")) == Link.all.map(it => Text(it.label))
-      tab.click(css("header nav a", text: link.label))
-      expect tab.texts(css("h1")) == [link.heading]
-      expect tab.texts(css("header nav [aria-current=page]")) == [link.label]
+      for link in Link.all {
+        tab.click(css("header nav a", text: link.label))
+        expect tab.texts(css("h1")) == [link.heading]
+        expect tab.texts(css("header nav [aria-current=page]")) == [link.label]
+        if tab.address() != address { tab.back() }
+      }
     }
   })
 }

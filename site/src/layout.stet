@@ -56,21 +56,22 @@ pub view Shell(children: view()) in Layout {
 
 view Navigation(me: Me) {
   <nav>
-    <NavLink section=""><Icon name={icons.house}/>"Home"</NavLink>
-    <NavLink section="refer"><Icon name={icons.send}/>"Refer"</NavLink>
-    <NavLink section="referrals"><Icon name={icons.book_open}/>"Referrals"</NavLink>
-    <NavLink section="balances"><Icon name={icons.scale}/>"Balances"</NavLink>
-    <NavLink section="members"><Icon name={icons.store}/>"Members"</NavLink>
+    <NavLink address="/"><Icon name={icons.house}/>"Home"</NavLink>
+    <NavLink address="/refer"><Icon name={icons.send}/>"Refer"</NavLink>
+    <NavLink address="/referrals"><Icon name={icons.book_open}/>"Referrals"</NavLink>
+    <NavLink address="/balances"><Icon name={icons.scale}/>"Balances"</NavLink>
+    <NavLink address="/members"><Icon name={icons.store}/>"Members"</NavLink>
     if me.is_chair {
-      <NavLink section="chair"><Icon name={icons.gavel}/>"Chair"</NavLink>
+      <NavLink address="/chair"><Icon name={icons.gavel}/>"Chair"</NavLink>
     }
   </nav>
 }
 
-view NavLink(section: Str, children: view()) {
-  <a href="/{section}" aria-current={if (router.segments().first() else "") == section { "page" }}>
-    children()
-  </a>
+// A link is also current on the screens whose addresses are under its own.
+view NavLink(address: Href, children: view()) {
+  live section = "/{router.segments().first() else ""}"
+
+  <a href={address} aria-current={if @section == "{address}" { "page" }}>children()</a>
 }
 
 // An input and its label. If what's typed is refused, Stet puts the reason after the label, inside
