@@ -239,3 +239,16 @@ test "both forms drop the spaces around an address, and refuse one inside it" {
     }
   })
 }
+
+test "an email address is a link to write to, unless it's too odd to be one" {
+  (email, link): (customer.Email, Text?) =
+    each(("p@example.com", some("mailto:p@example.com")), ("p@example.com,", none))
+  play(() => {
+    ((ann, _), (bo, bo_id)) = (trader("ann", "Plumber"), trader("bo", "Tiler"))
+    details = Customer { name: "Mrs Patel", email, job: "Tiles" }
+    tab = bo.open_tab("/referrals/{ann.send(Server.sending.send(bo_id, "Tiler", details))}")
+    expect tab.is_visible(email)
+    anchor = css(".customer a")
+    expect if link is none { tab.count(anchor) == 0 } else { tab.attribute(anchor, "href") == link }
+  })
+}

@@ -51,15 +51,21 @@ view CustomerSection(dossier: Dossier) {
       <div class="card stack">
         <p class="typed">{@customer.job}</p>
         <PhoneLink number={@customer.phone}/>
-        if not @customer.email.is_empty() {
-          <a class="contact" href="mailto:{@customer.email}">
-            <Icon name={icons.mail}/>{@customer.email}
-          </a>
-        }
+        if not @customer.email.is_empty() { <EmailLink address={@customer.email}/> }
       </div>
     }
     <small class="contact muted">
       <Icon name={icons.lock}/>"Only you and {dossier.summary.partner} can see this page."
     </small>
   </section>
+}
+
+// The server takes some addresses that can't go in a link.
+view EmailLink(address: Str) {
+  link: Href = "mailto:{address}"
+  if link.is_valid() {
+    <a class="contact" href={link}><Icon name={icons.mail}/>{address}</a>
+  } else {
+    <span class="contact"><Icon name={icons.mail}/>{address}</span>
+  }
 }
