@@ -1,8 +1,9 @@
 import calls { Seen }
 import test_tabs
-import server/scenarios { Checkpoint, checkpoint, wait }
+import server/scenarios { Checkpoint, checkpoint, day, kill, set_peer, start, wait }
 import ./account { joined, signed_in }
 import ./directory { trader }
+import ./late { accepted_in_march, late_mail, skip_to }
 import ./main { play }
 import ./people { id_of, seen_as }
 import ./progress { move_through }
@@ -74,5 +75,75 @@ test "the chair can remind a receiver once a day, until they answer" with test_t
     chair.send(reminding)
     move_through(bo, id, [:accepted])
     expect chair.send(reminding) fails e and e.message.contains("no longer waiting")
+  })
+}
+
+// ## When the relay is down
+
+const sent_mail = "ann has referred a customer to you. Please accept or decline."
+const won_mail = "bo has confirmed that your referral became paid work. You have the credit."
+
+test "the mail about a missed date goes once the relay is back, days or months later" {
+  is_until_july = each(false, true)
+  play(() => {
+    (_, since) = (accepted_in_march(), checkpoint())
+    skip_to("04-02")
+    set_peer("smtp", :down)
+    wait(day * 5)
+    if is_until_july {
+      wait(day * 30)
+      kill()
+      start([])
+      wait(day * 56)
+    }
+
+    set_peer("smtp", :ok)
+    wait(day)
+    expect mail_to("bo", since) == [late_mail]
+  })
+}
+
+test "after a win during an outage, the sender hears of it, and the receiver isn't chased" {
+  play(() => {
+    (id, since) = (accepted_in_march().id, checkpoint())
+    skip_to("04-02")
+    set_peer("smtp", :down)
+    wait(day * 4)
+    move_through(signed_in("bo"), id, [:won])
+    wait(day)
+    set_peer("smtp", :ok)
+    wait(day)
+    expect mail_to("ann", since) == [won_mail] and mail_to("bo", since).is_empty()
+  })
+}
+
+test "the mail about a new referral goes after ten days without a relay" {
+  play(() => {
+    ((ann, _), (_, bo_id), since) = (trader("ann", "Plumber"), trader("bo", "Tiler"), checkpoint())
+    set_peer("smtp", :down)
+    _ = refer(ann, bo_id, "Tiler")
+    wait(day * 10)
+    set_peer("smtp", :ok)
+    wait(day)
+    expect mail_to("bo", since) == [sent_mail]
+  })
+}
+
+test "a mail that's refused for good isn't tried again, and holds up no other" {
+  code = each(550, 552)
+  play(() => {
+    ((ann, _), (_, bo_id), (_, cy_id)) =
+      (trader("ann", "Plumber"), trader("bo", "Tiler"), trader("cy", "Tiler"))
+    set_peer("smtp", :status(code))
+    _ = refer(ann, bo_id, "Tiler")
+    wait(5s)
+
+    set_peer("smtp", :ok)
+    since = checkpoint()
+    _ = refer(ann, cy_id, "Tiler")
+    expect mail_to("cy", since) == [sent_mail]
+    start([])
+    wait(day * 5)
+    expect mail_to("bo", since).is_empty()
   })
 }
