@@ -1,6 +1,6 @@
 import calls { Seen }
 import test_tabs
-import server/scenarios { Checkpoint, checkpoint, day, kill, set_peer, start, wait }
+import server/scenarios { Checkpoint, PeerResponse, checkpoint, day, kill, set_peer, start, wait }
 import ./account { joined, signed_in }
 import ./directory { trader }
 import ./late { accepted_in_march, late_mail, skip_to }
@@ -145,5 +145,73 @@ test "a mail that's refused for good isn't tried again, and holds up no other" {
     start([])
     wait(day * 5)
     expect mail_to("bo", since).is_empty()
+  })
+}
+
+table Trouble | response: PeerResponse {
+  unreachable | :down
+  silent      | :stall
+  hanging_up  | :drop
+  closing     | :status(421)
+  deferring   | :status(451)
+  wants_login | :status(530)
+}
+
+table Length | days: Int {
+  night      | 1
+  four_days  | 4
+  season     | 91
+  years      | 4_000
+}
+
+data Spell { trouble: Trouble, length: Length, ends_in_restart: Bool }
+type Outage = List<Spell> where 1 <= it.size <= 3
+
+test "after any outage, each mail that still has something to say goes once" (outage: Outage) {
+  set_time_limit(5m)
+  play(() => {
+    (late_id, ann, bo, chair) =
+      (accepted_in_march().id, signed_in("ann"), signed_in("bo"), signed_in("chair"))
+    (_, (_, di_id), bo_id) = (joined("cy"), trader("di", "Tiler"), id_of(chair, "bo"))
+    wait(20s)
+
+    // This leaves one of every kind waiting. Di's, and all but one of those about a new referral,
+    // no longer have anything to say.
+    set_peer("smtp", :down)
+    chair.send(Server.people.admit(id_of(chair, "cy"), seen_as("cy", :applied)))
+    ids = ["A", "B", "C", "D"].map(name => refer(ann, bo_id, "Tiler", name: name))
+    chair.send(Server.unanswered.remind(ids[0]))
+    move_through(ann, ids[1], [:withdrawn])
+    move_through(bo, ids[2], [:declined])
+    move_through(bo, ids[3], [:accepted, :lost, :accepted, :won])
+    _ = refer(ann, di_id, "Tiler")
+    chair.send(Server.people.remove(di_id, Seen.of(:admitted)))
+    skip_to("04-03")
+    signed_in("ann").send(Server.late.remind(late_id))
+
+    for spell in outage {
+      set_peer("smtp", spell.trouble.response)
+      wait(day * spell.length.days, jumps: 20)
+      if spell.ends_in_restart { start([]) }
+    }
+
+    since = checkpoint()
+    set_peer("smtp", :ok)
+    wait(day)
+    expect mail_to("ann", since).sorted() == [
+      "bo can't take on your referral. You can pass it to someone else.",
+      won_mail,
+      "bo has reopened your referral.",
+    ]
+    expect mail_to("bo", since).sorted() == [
+      "The chair asks you to accept or decline the referral from ann.",
+      late_mail,
+      sent_mail,
+      "ann has withdrawn a referral, so please don't contact that customer.",
+      "ann reminds you that their referral is late. Please record its outcome, or set a new date.",
+    ]
+    expect mail_to("cy", since)
+      == ["The chair has admitted you, so you can now give and receive referrals."]
+    expect mail_to("di", since).is_empty()
   })
 }
