@@ -3,6 +3,7 @@
 ## Open questions
 - Should reopening give a referral a new due date? Today it gets back the one that it had, so one that's reopened after that date is late at once, and its receiver can put it off if they have any of their three left. A fresh 30 days would let a receiver change the date without end, by losing and reopening, which rule 25 forbids.
 - Should there be a limit on how often a referral is reopened? Today there's none, since the ticket gives none and rule 16 lets a full history's referral move. So a receiver who keeps losing and reopening one can make its history as long as they like, and the sender is mailed each time, until the chair removes them.
+- Is a refusal such as "554 5.7.1" one for good? A relay answers that way both for a mail that it takes for spam, and for a spent quota or a wrong setting, which pass. Rule 31 mustn't lose a mail in the second case, so today such a mail is tried again every few minutes, for as long as it has something to say.
 
 ## Rules that must always hold
 
@@ -54,11 +55,14 @@ Days here end at midnight UTC.
 23. Every accepted referral has a due date, which starts out 30 days after the day it was accepted. It's late from the start of the next day. A referral in any other status has no due date, and is never late. Reopening brings back the date that it had when it was lost, and gives it no more puttings off, no second mail for that date and no fresh week for reminders.
 24. One that was accepted before the book had due dates is due 30 days after the day it was sent.
 25. Only its receiver changes a due date, and three times at most. The new date is later than the present one, isn't in the past, and is at most 90 days after today. It's refused if the date has changed since their screen showed it.
-26. The book mails the receiver once for each date missed: within the hour, or once the server is back if it's still late.
+26. The book mails the receiver once for each date missed: within the hour, or once the server and the relay are back if it's still late.
 27. Only its sender or a chair has a late referral's receiver reminded, and between them once in any 168 hours, even if its date changes. The book's own mail and reminders to answer don't count towards that.
 28. The chair's list has exactly the late referrals, and neither it nor any mail has a customer's details or a note.
 29. No due date or reminder ever changes a referral's status or a balance.
 30. A removed receiver's referrals still become late, but they aren't reminded or mailed. A mail that they missed isn't sent if they're admitted again. Removing the sender doesn't stop the follow-up.
+
+### Mail
+31. No outage of the relay, however long, loses a mail about a referral or an admission that still has something to say. One that the relay refuses for good isn't tried again, and holds up no other.
 
 ## Other rules that a user would notice
 - Someone whom the chair invites is a member at once, without applying. Inviting them again, before they've accepted, gives them the name in the new invitation.
@@ -78,6 +82,7 @@ Days here end at midnight UTC.
 - Both sides see a due date, and whether it's late, on the referral's page and on their first screen. The sender's reminder button is on the referral's page.
 - The chair sees each late referral's sender, receiver, trade, due date and how often it was put off, and its reminder's button or why there's none. The earliest due is first, and then the earliest sent. The notice on the chair's first screen counts them.
 - A chair may send the reminder about a late referral that they received themselves. It uses up that week's reminder.
+- The mail about a new referral, or a reminder to answer it, is dropped if the referral has been answered or withdrawn by the time the mail can go.
 - The book's own mail names the sender, and a reminder names who is asking too. Either is dropped if the referral has an outcome or a new date by the time the mail can go. One that was dropped isn't sent after a reopening.
 - A member who is removed can't sign in, and isn't listed, suggested or mailed. Their referrals and balances stay, and the chair can admit them again.
 - If the sender of an unanswered referral is removed, its page tells the receiver so, and they can still accept or decline. A removed sender's lost referral can still be reopened.

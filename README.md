@@ -65,6 +65,8 @@ Stet's pages are experimental.
 
 **Calls have no rate limit,** apart from those that Stet's accounts put on signing in and the like. Anyone can apply, and can then call as fast as the server answers. If you need a limit, set one in your proxy, or see `config` in src/routes.stet.
 
+**A mail that the relay refuses for good is lost,** as with "552 mailbox full" or an unknown address, and only the log says so. Any other mail about a referral or an admission waits for the relay, however long it's down. That includes one whose refusal may be about a sending limit or a setting, such as "554 5.7.1", which is tried every few minutes. A mail with a code or a link for a password doesn't wait like that, so ask for another.
+
 **Back up a book from before there were due dates** before this release first opens it. Each accepted referral that was sent over 30 days ago then gets its mail at once, and the earlier release won't start on the book after that. Back up one from before there was reopening too, since going back to that release takes the backup.
 
 For a hosting service, run `stet release --verify --target x86_64-linux-gnu` and then `stet deploy docker`, which adds a Dockerfile and out/backup. Ship everything in out/, and give it these settings. `stet doc DEPLOY BACKUPS` has the rest.

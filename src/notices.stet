@@ -29,7 +29,8 @@ Notices is jobs.Queue {
   Value = Notice
 }
 
-// The notice is saved with the change that causes it, and is tried until it has been sent.
+// The notice is saved with the change that causes it, and is tried until the relay has taken it or
+// refused it for good, however long that takes.
 pub fn add(edit tx: Tx, notice: Notice) { Notices {}.add(edit tx, copy tx.user_id, notice) }
 
 // This runs until the server stops. `account_mail.send_links` logs what's wrong with the settings.
@@ -37,7 +38,7 @@ pub fn send_all() {
   claim never uses access.unlock
 
   (mailer, site_url) = (mail_settings.mailer(), mail_settings.site_url()) catch _ { return }
-  Notices {}.run_calls(database, :one_peer, job => {
+  Notices {}.run_calls(database, :one_peer, options: jobs.Options { give_up: :not_ever }, job => {
     if compose(database.state(), job.value, site_url) is some(letter) {
       post(mailer, letter, job.idempotency_key)
     }
@@ -129,5 +130,11 @@ fn post(mailer: mail_settings.Mailer, letter: Letter, key: Str) {
     text: letter.text,
   }
 
-  with mail.Transport = mailer.relay { jobs.require_sent(mail.try_send(key, message)) }
+  with mail.Transport = mailer.relay {
+    match mail.try_send(key, message) {
+      // In a queue that never gives up, `require_sent` would retry even a refusal for good.
+      :give_up(reason, _) => fail jobs.give_up(reason)
+      verdict => jobs.require_sent(verdict)
+    }
+  }
 }

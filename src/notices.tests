@@ -155,6 +155,7 @@ table Trouble | response: PeerResponse {
   closing     | :status(421)
   deferring   | :status(451)
   wants_login | :status(530)
+  over_limit  | :status(554)
 }
 
 table Length | days: Int {
