@@ -129,6 +129,24 @@ test "only a lost referral is reopened, and an acceptance is still called that" 
   })
 }
 
+// ## Three times at most
+
+test "after three reopenings it can't have a fourth, and can still be won" with test_tabs {
+  play(() => {
+    (id, bo, since) = (lost_in_march().id, signed_in("bo"), checkpoint())
+    for _ in 0..3 { move_through(bo, id, [:accepted, :lost]) }
+    expect bo.send(moving(bo, id, :accepted)) fails e and e.message.contains("three times")
+    expect bo.send(Server.referrals.one(id)).history.size == 9
+    expect mail_to("ann", since) == List.filled(3, Text(reopened_mail))
+
+    tab = bo.open_tab("/referrals/{id}")
+    expect tab.has_text(css(".next-step p"), "reopened three times")
+    expect tab.texts(css(".next-step button")) == ["It became paid work"]
+    for label in ["It became paid work", "Confirm the win"] { tab.click(label) }
+    expect debts_of("bo") == ["ann 1"]
+  })
+}
+
 // ## The sender's mail
 
 const reopened_mail = "bo has reopened your referral."

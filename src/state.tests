@@ -10,7 +10,7 @@ import ./late { late_mail, on, skip_to }
 import ./main { play_with_files }
 import ./notices { mail_to }
 import ./people { id_of }
-import ./progress { move_through, putting_off }
+import ./progress { move_through, moving, putting_off }
 import ./referrals { Due }
 import ./reset
 import ./sending { refer }
@@ -181,6 +181,41 @@ test "a referral that an older book has as lost is reopened, with the due date t
     ]
     expect bo.send(Server.referrals.one(lost[0].id)).history.map(it => it.event)
       == [:moved(:unanswered), :moved(:accepted), :moved(:lost), :reopened]
+    expect bo.send(Server.balances.mine()).map(it => "{it.partner} {it.debt}") == ["ann 1"]
+  })
+}
+
+// ## A book from before reopening had a limit
+// Bo has lost both of Ann's referrals. He had reopened Mrs Patel twice, and Mr Quinn five times.
+
+const reopened_state_0: [u8] = embed "../test/book_with_many_reopenings/state.0"
+const reopened_state_1: [u8] = embed "../test/book_with_many_reopenings/state.1"
+const reopened_state_end: [u8] = embed "../test/book_with_many_reopenings/state.end"
+
+test "an older book's reopenings count, and one with more than three still opens" with test_tabs {
+  files: [(Str, [u8])] = [
+    ("data/state.0", reopened_state_0),
+    ("data/state.1", reopened_state_1),
+    ("data/state.end", reopened_state_end),
+  ]
+  play_with_files(files, () => {
+    skip_to("03-20")
+    bo = signed_in("bo")
+    ids = bo.send(Server.referrals.mine()).map(it => it.id)
+    for (id, times) in [(copy ids[0], 2), (copy ids[1], 5)] {
+      var events: List<Event> = [:moved(:unanswered), :moved(:accepted), :moved(:lost)]
+      for _ in 0..times { events.extend([:reopened, :moved(:lost)]) }
+      expect bo.send(Server.referrals.one(id)).history.map(it => it.event) == events
+    }
+
+    move_through(bo, ids[0], [:accepted, :lost])
+    for id in ids {
+      expect bo.send(moving(bo, id, :accepted)) fails e and e.message.contains("three times")
+    }
+
+    tab = bo.open_tab("/referrals/{ids[1]}")
+    expect tab.has_text(css(".next-step p"), "reopened three times")
+    for label in ["It became paid work", "Confirm the win"] { tab.click(label) }
     expect bo.send(Server.balances.mine()).map(it => "{it.partner} {it.debt}") == ["ann 1"]
   })
 }

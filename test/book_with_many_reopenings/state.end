@@ -1,0 +1,2 @@
+
+4237177776 31648 49 2 5444
