@@ -147,6 +147,14 @@ pub fn counts_reopenings(before: State, after: State) -> Bool {
   })
 }
 
+// An older book may have a referral that has had more.
+pub fn limits_reopenings(before: State, after: State) -> Bool {
+  after.referrals.all_changes(before.referrals, (_, old_referral, new_referral) => {
+    (some(was), some(now)) = (old_referral, new_referral) else return true
+    was.status is not :lost or now.status is not :accepted or was.times_reopened < 3
+  })
+}
+
 pub fn gives_thirty_days(before: State, after: State, now: Moment) -> Bool {
   after.referrals.all_changes(before.referrals, (_, old_referral, new_referral) => {
     if old_referral?.status is some(:accepted | :lost) { return true }
@@ -278,6 +286,34 @@ pub fn keeps_histories_short(before: State, after: State) -> Bool {
     if has_moved and may_bring_note { return size <= earlier + 2 }
     size <= earlier + 1 and (earlier < 200 or has_moved or was_put_off(before, after, key.0))
   })
+}
+
+// Whatever takes a history past 200 entries has to use up something that its referral has only so
+// much of. So no series of changes, by any call, makes a history longer than its ceiling.
+pub fn raises_no_ceiling(before: State, after: State) -> Bool {
+  after.history.all_changes(before.history, (key, _, _) => keeps_ceiling(before, after, key.0))
+    and after.referrals.all_changes(
+      before.referrals,
+      (id, _, _) => keeps_ceiling(before, after, id),
+    )
+}
+
+fn keeps_ceiling(before: State, after: State, id: Str) -> Bool {
+  (some(was), some(now)) = (before.referrals.get(id), after.referrals.get(id)) else return true
+  ceiling(now, after.history.count_under(id)) <= ceiling(was, before.history.count_under(id))
+}
+
+// The most entries that a history of this size can come to have, if each move brings a note.
+fn ceiling(referral: Referral, size: Size) -> Int {
+  reopenings_left = max(3 - referral.times_reopened, 0)
+  moves_left = match referral.status {
+    :unanswered => 3 + 2 * reopenings_left
+    :accepted => 2 + 2 * reopenings_left
+    :lost => 1 + 2 * reopenings_left
+    :won | :declined | :withdrawn => 0
+  }
+
+  max(size, 200) + 2 * moves_left + max(3 - referral.times_put_off, 0)
 }
 
 pub fn sends_no_reminder(before: State, after: State) -> Bool {

@@ -302,6 +302,21 @@ test "each reopening is counted, and nothing else is" {
     == unless(times_reopened == 0, rule)
 }
 
+test "a referral is reopened three times at most, and one that has had more can still be won" {
+  (earlier, to): (Size, Status) = (each(2, 3, 5), each(:accepted, :won))
+  var before = with_referral(:lost)
+  _ = before.referrals.update("1", it => { it.times_reopened = earlier })
+  broken = broken_by(before, "bo", db => {
+    times_reopened = earlier + if to is :accepted { 1 } else { 0 }
+    event: Event = if to is :accepted { :reopened } else { :moved(to) }
+    db.referrals.put("1", Referral { ..referral("ann", "bo", to), times_reopened })
+    db.wins = with_referral(to).wins
+    db.history.put(("1", "a"), Private("1", entry("bo", event)))
+  })
+
+  expect broken == unless(earlier == 2 or to is :won, "a referral is reopened three times at most")
+}
+
 // ## Following up
 
 test "an outcome is first due 30 days after the day of acceptance" {
@@ -514,6 +529,28 @@ test "once a referral is reopened, a move's note doesn't go into a history of 20
     not has_note or size == 199 or times_reopened == 0,
     "only a move, its note or a new date takes a history past 200 entries",
   )
+}
+
+// The other rules refuse these changes first, so this asks the rule itself.
+test "every history has a bound, which is 221 entries for a new referral" {
+  expect ceiling(referral("ann", "bo"), 1) == 221
+
+  var before = with_referral(:lost)
+  _ = before.referrals.update("1", it => { it.times_reopened = 3 })
+  note = Private("1", entry("bo", :noted("Hello")))
+  for i in 0..200 { before.history.put(("1", "{i}"), note) }
+
+  (status, times_reopened, added, is_kept): (Status, Size, Int, Bool) = each(
+    (:won, 3, 2, true),
+    (:won, 3, 3, false),
+    (:lost, 3, 1, false),
+    (:accepted, 4, 1, false),
+    (:lost, 0, 0, false),
+  )
+  var after = copy before
+  after.referrals.put("1", Referral { ..referral("ann", "bo", status), times_reopened })
+  for i in 0..added { after.history.put(("1", "new {i}"), note) }
+  expect raises_no_ceiling(before, after) == is_kept
 }
 
 // ## Balances and reminders

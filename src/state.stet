@@ -247,6 +247,12 @@ pub State is saved_state.Stored {
     )
     proved require kept_reopenings
 
+    kept_few = tx.keeps_rule(
+      "a referral is reopened three times at most",
+      rules.limits_reopenings(before, after),
+    )
+    proved require kept_few
+
     kept_first_date = tx.keeps_rule(
       "an outcome is first due 30 days after the day of acceptance",
       rules.gives_thirty_days(before, after, tx.now),
@@ -295,7 +301,7 @@ pub State is saved_state.Stored {
     )
     proved require kept_recording
 
-    // Without these two, a member could make another's book too large to show.
+    // Without these three, a member could make another's book too large to show.
     kept_pace = tx.keeps_rule(
       "one member sends another at most 50 referrals in a day",
       rules.sends_few_a_day(before, after, tx.now),
@@ -307,6 +313,9 @@ pub State is saved_state.Stored {
       rules.keeps_histories_short(before, after),
     )
     proved require kept_short
+
+    kept_bound = tx.keeps_rule("every history has a bound", rules.raises_no_ceiling(before, after))
+    proved require kept_bound
 
     kept_reminders = tx.keeps_rule(
       "only the chair sends reminders to answer",
