@@ -1,8 +1,6 @@
 # Notes
 
 ## Open questions
-- Should reopening give a referral a new due date? Today it gets back the one that it had, so one that's reopened after that date is late at once, and its receiver can put it off if they have any of their three left. A fresh 30 days would let a receiver change the date without end, by losing and reopening, which rule 25 forbids.
-- Should there be a limit on how often a referral is reopened? Today there's none, since the ticket gives none and rule 16 lets a full history's referral move. So a receiver who keeps losing and reopening one can make its history as long as they like, and the sender is mailed each time, until the chair removes them.
 - Is a refusal such as "554 5.7.1" one for good? A relay answers that way both for a mail that it takes for spam, and for a spent quota or a wrong setting, which pass. Rule 31 mustn't lose a mail in the second case, so today such a mail is tried again every few minutes, for as long as it has something to say.
 
 ## Rules that must always hold
@@ -14,7 +12,7 @@
 | An applicant | Describe their own business and change their own name, and nothing else until they're admitted |
 | A member | See the other members and every pair's balance, and refer customers |
 | A referral's sender | See its customer and history, add notes, correct the customer's details, withdraw it, and remind its receiver while it's late |
-| A referral's receiver | See its customer and history, add notes, accept or decline it, put its due date off, record its outcome, and reopen it if it's lost |
+| A referral's receiver | See its customer and history, add notes, accept or decline it, put its due date off, record its outcome, and reopen it if it's lost, three times at most |
 | The chair | All that a member may. Also admit, turn down, invite and remove people, rename anyone who is or has been in the circle, appoint other chairs, and see and chase unanswered and late referrals, without their customers |
 
 ### The circle
@@ -25,7 +23,7 @@
 3. Only the sender and the receiver see a customer's details and the notes about them. The chair doesn't, and no email has them. Nor does a page's title or address, or a browser's storage.
 4. A referral is sent by a member, in their own name, to another member, and starts out unanswered.
 5. A referral is never deleted, and its sender, receiver, trade and date of sending never change.
-6. Only the receiver accepts or declines a referral, and only the receiver records its outcome. Only they reopen it, and only if it's lost, which makes it accepted again.
+6. Only the receiver accepts or declines a referral, and only the receiver records its outcome. Only they reopen it, and only if it's lost, which makes it accepted again. None is reopened once it has had three reopenings, counting those from before there was a limit. It can still be won, and its page tells the receiver why it can't be reopened.
 7. Only the sender withdraws a referral, or changes its customer's details. They can correct the details while it's unanswered or accepted, and withdraw it until it's answered. They can also withdraw an accepted one whose receiver has been removed.
 8. A referral has an outcome only after it was accepted. One that's won, declined or withdrawn stays so, even if a win was recorded by mistake.
 9. Only the sender and the receiver add to a referral's history, each in their own name and with the real time, and nobody rewrites it. Each move, correction and putting off adds to it, and it has no move or new date that wasn't made. It calls a reopening that, and not an acceptance. No mail adds to it.
@@ -39,7 +37,7 @@
 13. Each referral has its customer, and each customer and history entry has its referral. A customer's details are kept for good, and both sides still see them after a decline or a withdrawal.
 14. Nobody whom a referral, its history or a balance names is ever deleted. Anyone else is only deleted along with their account.
 15. One member sends another at most 50 referrals in a day, which ends at midnight UTC. Those that are withdrawn count too.
-16. A history of 200 entries takes no more notes or corrections. Its referral can still move, be reopened and be put off. A move can still bring a note with it, but not a reopening or any move after one, since those have no limit.
+16. A history of 200 entries takes no more notes or corrections. Its referral can still move, be reopened and be put off. Any move can still bring a note with it. Moves and new dates have their limits, so every history has a bound.
 
 ### Names and addresses
 17. Only a chair changes the name of someone who is or has been in the circle, and nobody goes back to being an applicant.

@@ -1,6 +1,6 @@
 # Referral Book
 
-A referral book for a circle of local businesses. A member passes a customer to another, who accepts or declines, and later records whether it became paid work. Only then does the sender get credit. If it came to nothing, the receiver can reopen it. The book shows each pair's balance, and when you need a tiler, it suggests the one whom you owe most. An accepted referral's outcome is due in 30 days, which the receiver can put off three times. Once it's late, the book mails them, and the sender or the chair can send reminders. The chair admits members, changes their names, and chases referrals that are left unanswered or late.
+A referral book for a circle of local businesses. A member passes a customer to another, who accepts or declines, and later records whether it became paid work. Only then does the sender get credit. If it came to nothing, the receiver can reopen it, three times at most. The book shows each pair's balance, and when you need a tiler, it suggests the one whom you owe most. An accepted referral's outcome is due in 30 days, which the receiver can put off three times. Once it's late, the book mails them, and the sender or the chair can send reminders. The chair admits members, changes their names, and chases referrals that are left unanswered or late.
 
 SPEC.md is the brief. NOTES.md has the rules.
 
@@ -18,11 +18,11 @@ These hold for every change that the server can make, including any that's added
 
 - **Sending.** A referral is sent by a member, in their own name, to another member. It's never deleted, and never changes hands. One member sends another at most 50 in a day, though counting that pair's referrals for that day is only tested.
 - **Answers and outcomes.** Only the receiver accepts, declines or records an outcome. An outcome follows acceptance, and a referral that's won, declined or withdrawn stays so.
-- **Reopening.** Only the receiver reopens a referral, and only one that's lost. That changes no balance, and the history never calls it an acceptance. It gets back the due date that it had, and no more chances to put that off.
+- **Reopening.** Only the receiver reopens a referral, and only one that's lost and has had fewer than three reopenings. That changes no balance, and the history never calls it an acceptance. It gets back the due date that it had, and no more chances to put that off.
 - **Withdrawing and correcting.** Only the sender withdraws a referral, and never one that's accepted by someone who is still a member. Only the sender changes its customer's details, and only while it's unanswered or accepted.
 - **Credit.** A won referral counts exactly once in its pair's count of wins, and nothing else counts.
 - **History.** Only the sender and the receiver add to a referral's history, each in their own name and with the real time, and nobody rewrites it. No entry reports a move or a due date that wasn't made. Every move, correction and new due date adds an entry, but that a move's or a correction's entry says what was done is only tested.
-- **Full histories.** Once a history has 200 entries, only a move or a new due date adds to it, and a move can bring a note only if the referral has never been reopened. Reopening has no limit, so a history can still grow without end.
+- **Full histories.** Once a history has 200 entries, only a move, with one note at most, or a new due date adds to it. Each of those uses up one of the few that its referral has left, so every history has a bound. That comes to 221 entries, or more for one that an older book has as reopened over three times.
 - **Due dates.** Accepting a referral makes it due 30 days after that day. Only the receiver changes the date, three times at most, and only to a later day that isn't past and is at most 90 days away.
 - **Reminders.** Only the sender or a chair can ask for a reminder about an outcome, and between them once in any 168 hours. The referral has to be late, and its receiver still a member. Only a chair can ask for a reminder to answer, and its limit of one a day is only tested. Nobody can stop the book's own mail by marking a date as missed: only the book does that, and only once the date has gone by.
 - **The circle.** Only a chair changes who is in the circle, and no chair takes themselves out of it. Someone who has been removed can't move a referral, correct it or add to it. Only its owner describes a business.
@@ -39,7 +39,7 @@ These are proved of the calls that it has today.
 - **Suggestions** are all the other members in the trade, once each, under their own names and businesses, with the largest debt first. Of two who are owed the same, the one that shows fewer late referrals is first. Counting those, matching a trade's spelling and breaking other ties are only tested.
 - **Repeats.** Neither a new referral nor a correction makes a copy of a job that could still earn the same sender a credit with that receiver, in that trade. What counts as the same job is only tested, and a small change of wording makes it another job (see NOTES.md).
 - **Lists.** The chair's two lists have just the unanswered referrals, oldest first, and just the late ones, earliest due first. Each late one has its due date and how often it was put off. The search for a member's own referrals finds just those that they've given or received, but passing them on to their list and first screen is only tested. So is all else that a list or a referral's page says, such as its customer, its status or that it's overdue.
-- **Moves and notes.** A move that's a member's to make is accepted from a screen that's up to date, unless it brings a note that a full history can't take. Their note is accepted while the history has room. A move is refused from a screen that shows another status, or has missed a reopening. That it's refused after a correction that the screen missed is only tested.
+- **Moves and notes.** A move that's a member's to make is accepted from a screen that's up to date, with its note, however full the history is. A note on its own is accepted while the history has room. A move is refused from a screen that shows another status, or has missed a reopening. That it's refused after a correction that the screen missed is only tested.
 - **What's saved** is the move, note, receiver, trade or customer that was asked for. That a valid new referral or correction is accepted is only tested.
 - **Following up.** Every accepted referral has a due date, and no other has. A new date is accepted exactly when the receiver asks for a valid one from a screen that's up to date, however full the history is. It's saved and put in the history. A reminder about an outcome is accepted exactly when the rules above allow it. No new date, reminder about an outcome or missed date changes a status or a balance.
 - **Admitting and renaming.** An admission admits just that person, and only under the name that the chair's page sent. An invitation saves the name that it was given. A chair's rename changes that name and nothing else. It's accepted exactly when the person is or has been in the circle, still has the name that the page sent, and is given a valid one. That a valid admission or an applicant's own rename is accepted is only tested.
@@ -53,7 +53,7 @@ An invitation and a reminder begin with a step that's only tested, which checks 
 - A new release tests the rows that it starts with, and doesn't start if a count is wrong or a row refers to one that's missing.
 
 ## What's only tested
-Everything else: the page and the figures on it, what's on the first screen, sign-in, that each account has a person, appointing chairs and that one is always left, keeping applicants out of the directory, email, and that books from earlier builds (test/old_book, test/book_without_due_dates and test/book_before_reopening) still open. The tests compare the server with plain models of referrals and of names, search for a call that panics or breaks a rule, and cover races, stale screens, lost replies and crashes. Whoever runs the server can read its files, which aren't encrypted.
+Everything else: the page and the figures on it, what's on the first screen, sign-in, that each account has a person, appointing chairs and that one is always left, keeping applicants out of the directory, email, and that books from earlier builds (test/old_book, test/book_without_due_dates, test/book_before_reopening and test/book_with_many_reopenings) still open. The tests compare the server with plain models of referrals and of names, search for a call that panics or breaks a rule, and cover races, stale screens, lost replies and crashes. Whoever runs the server can read its files, which aren't encrypted.
 
 ## Reading the code
 Start with src/state.stet for the data, src/lifecycle.stet for a referral's moves, src/late.stet for chasing its outcome, and src/access.stet for who may see what. src/privacy.stet has only proofs. Most other files in src/ export what the screens in site/src/ call, and each has its tests beside it. After changing a saved type, run `stet accept`.

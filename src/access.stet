@@ -203,6 +203,8 @@ pub fn put_off_refusal(viewer: Viewer, theirs: Referral) -> Str? {
   }
 }
 
+const max_reopenings = 3
+
 pub fn move_refusal(db: State, viewer: Viewer, theirs: Referral, to: Status) -> Str? {
   // The rules would all hold if every move were refused, so these say what's always allowed.
   claim if viewer.id == theirs.receiver_id
@@ -219,5 +221,10 @@ pub fn move_refusal(db: State, viewer: Viewer, theirs: Referral, to: Status) -> 
   is_stranded = theirs.status is :accepted and not db.is_member(theirs.receiver_id)
   if is_stranded and to is :withdrawn and viewer.id == theirs.sender_id { return none }
 
-  lifecycle.refusal(side_of(viewer, theirs), theirs.status, to)
+  if lifecycle.refusal(side_of(viewer, theirs), theirs.status, to) is some(reason) { return reason }
+  if theirs.status is :lost and to is :accepted and theirs.times_reopened >= max_reopenings {
+    "This referral has already been reopened three times, which is the most."
+  } else {
+    none
+  }
 }

@@ -2,7 +2,7 @@
 //
 //     unanswered ─┬─ accepted ─┬─ won
 //                 │            └─ lost ─┬─ won
-//                 │                     └─ accepted (reopened)
+//                 │                     └─ accepted (reopened, three times at most)
 //                 ├─ declined
 //                 └─ withdrawn (by the sender)
 

@@ -93,7 +93,8 @@ fn Model.has_winnable(self, sender: Tiler, receiver: Tiler, client: Client) -> B
 fn Model.allows(self, who: Tiler, it: Lead, to: Status) -> Bool {
   @is_in(who) and match to {
     :unanswered => false
-    :accepted => who == it.receiver and it.status is :unanswered | :lost
+    :accepted => who == it.receiver
+      and (it.status is :unanswered or (it.status is :lost and it.times_reopened < 3))
     :declined => who == it.receiver and it.status is :unanswered
     :lost => who == it.receiver and it.status is :accepted
     :won => who == it.receiver and it.status is :accepted | :lost
@@ -158,9 +159,16 @@ test "the server agrees with a plain list of referrals" (steps: Steps) with scen
     circle.send(:ann, :cy, :patel)
     circle.move(3, :accepted)
 
-    // And this one is lost, so that few pass without a reopening.
+    // This one is lost, so that few pass without a reopening.
     circle.send(:cy, :bo, :patel)
     for to in [Status.accepted, :lost] { circle.move(4, to) }
+
+    // And this one has had all of its reopenings.
+    circle.send(:bo, :cy, :patel)
+    for _ in 0..4 {
+      for to in [Status.accepted, :lost] { circle.move(5, to) }
+    }
+
     circle.pass(30)
     for step in steps {
       circle.take_step(step)

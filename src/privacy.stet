@@ -213,7 +213,6 @@ pub fn move_keeps_secrets(
   proved require differ_only_for_others(db, secrets, user)
   claim result
 
-  proof own_histories_agree(db, with_secrets(db, secrets), user)
   writes_agree(
     db,
     secrets,

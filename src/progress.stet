@@ -24,10 +24,7 @@ export mutation move(
   note: Note? = none,
 ) {
   // The rules would all hold if this refused everything, or saved some other move.
-  claim if (old db).is_valid() and is_due_move(old db, user, id, seen, to) {
-    succeeds == (note is none or takes_note_with_move(old db, id, to))
-  }
-
+  claim if (old db).is_valid() and is_due_move(old db, user, id, seen, to) { succeeds }
   claim if succeeds {
     db.referrals.row(id)?.status == to and db.referrals.differs_only_at(old db.referrals, id)
   }
@@ -68,9 +65,6 @@ export mutation move(
   event: Event = if is_reopening { :reopened } else { :moved(to) }
   times_reopened = referral.times_reopened + if is_reopening { 1 } else { 0 }
 
-  // Reopening has no limit, so from then on a move mustn't be a way to add notes without end.
-  if note is not none and times_reopened > 0 { limits.check_history_has_room(db, id) }
-
   // If reopening gave a new date, a receiver could put the outcome off for ever.
   deadline = if event is :moved(:accepted) {
     some(first_due_date(tx.now))
@@ -107,19 +101,13 @@ spec fn is_their_move(db: State, person_id: Text, referral: Referral, to: Status
   is_sender = person_id == referral.sender_id and not is_receiver
   match (referral.status, to) {
     (:unanswered, :accepted | :declined) | (:accepted, :won | :lost) => is_receiver
-    (:lost, :won | :accepted) => is_receiver
+    (:lost, :won) => is_receiver
+    (:lost, :accepted) => is_receiver and referral.times_reopened < 3
     (:unanswered, :withdrawn) => is_sender
     (:accepted, :withdrawn) =>
       is_sender and db.people.row(referral.receiver_id)?.standing == :removed
     else => false
   }
-}
-
-spec fn takes_note_with_move(db: State, id: Text, to: Status) -> Bool {
-  db.history.count_under(id) < 200
-    or (db.referrals.row(id) is some(referral)
-      and referral.times_reopened == 0
-      and not (referral.status is :lost and to is :accepted))
 }
 
 // These are the moves that the other side would want a mail about.

@@ -117,24 +117,38 @@ test "a history of 200 lines takes no more notes or corrections, and can still b
   })
 }
 
-test "a full history's referral can be reopened, but that's no way to add more notes" {
+test "a reopening, and a move after one, can each bring a note to a full history" {
   play(() => {
     ((ann, _), (bo, bo_id)) = (trader("ann", "Plumber"), trader("bo", "Tiler"))
     id = refer(ann, bo_id, "Tiler")
     move_through(bo, id, [:accepted, :lost])
-    bo.send(moving(bo, id, :accepted, note: "She rang back"))
-    move_through(bo, id, [:lost])
-    for _ in 6..200 { ann.send(Server.progress.add_note(id, "Any news?")) }
+    noting = Server.progress.add_note(id, "Any news?")
+    for _ in 3..200 { ann.send(noting) }
 
-    for to in [Status.accepted, :lost, :accepted, :won] {
-      expect bo.send(moving(bo, id, to, note: "One more")) fails e
-        and e.message.contains("history is full")
-      move_through(bo, id, [to])
+    bo.send(moving(bo, id, :accepted, note: "She rang back"))
+    bo.send(moving(bo, id, :lost, note: "Too dear"))
+    expect bo.send(noting) fails e and e.message.contains("history is full")
+    expect bo.send(Server.referrals.one(id)).history[200..].map(it => it.event)
+      == [:reopened, :noted("She rang back"), :moved(:lost), :noted("Too dear")]
+  })
+}
+
+test "the longest history has 221 entries" {
+  play(() => {
+    ((ann, _), (bo, bo_id)) = (trader("ann", "Plumber"), trader("bo", "Tiler"))
+    id = refer(ann, bo_id, "Tiler")
+    for _ in 1..200 { ann.send(Server.progress.add_note(id, "Any news?")) }
+    bo.send(moving(bo, id, :accepted, note: "On my way"))
+    for (shown, day) in [("03-31", "04-01"), ("04-01", "04-02"), ("04-02", "04-03")] {
+      bo.send(putting_off(id, shown, day))
     }
 
-    history = bo.send(Server.referrals.one(id)).history.map(it => it.event)
-    expect history[3..5] == [:reopened, :noted("She rang back")]
-    expect history[200..] == [:reopened, :moved(:lost), :reopened, :moved(:won)]
+    for to in [Status.lost, :accepted, :lost, :accepted, :lost, :accepted, :lost, :won] {
+      bo.send(moving(bo, id, to, note: "One more"))
+    }
+
+    seen = bo.send(Server.referrals.one(id))
+    expect seen.history.size == 221 and seen.moves.is_empty()
   })
 }
 

@@ -276,15 +276,12 @@ pub fn sends_few_a_day(before: State, after: State, now: Moment) -> Bool {
   })
 }
 
-// Until it's reopened, a referral moves at most three times, so their notes can't go far. After
-// that it can move any number of times.
 pub fn keeps_histories_short(before: State, after: State) -> Bool {
   after.history.all_changes(before.history, (key, _, _) => {
     (earlier, size) = (before.history.count_under(key.0), after.history.count_under(key.0))
     has_moved = after.referrals.get(key.0)?.status != before.referrals.get(key.0)?.status
-    may_bring_note = earlier < 200 or after.referrals.get(key.0)?.times_reopened == 0
-    if has_moved and may_bring_note { return size <= earlier + 2 }
-    size <= earlier + 1 and (earlier < 200 or has_moved or was_put_off(before, after, key.0))
+    if has_moved { return size <= earlier + 2 }
+    size <= earlier + 1 and (earlier < 200 or was_put_off(before, after, key.0))
   })
 }
 

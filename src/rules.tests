@@ -511,24 +511,22 @@ test "only a move, its note or a new date takes a history past 200 entries" {
   expect putting_off(before, "bo", 40) is none
 }
 
-test "once a referral is reopened, a move's note doesn't go into a history of 200 entries" {
+test "a move brings one note at most into a history of 200 entries, even after a reopening" {
   (size, times_reopened): (Int, Size) = (each(199, 200), each(0, 1))
   var before = with_referral(:accepted)
   _ = before.referrals.update("1", it => { it.times_reopened = times_reopened })
   note = entry("bo", :noted("Hello"))
   for i in 0..size { before.history.put(("1", "{i}"), Private("1", note)) }
 
-  has_note = each(false, true)
+  notes = each(0..=2)
   broken = broken_by(before, "bo", db => {
     _ = db.referrals.update("1", it => { it.status = :lost })
     db.history.put(("1", "a"), Private("1", entry("bo", :moved(:lost))))
-    if has_note { db.history.put(("1", "b"), Private("1", note)) }
+    for i in 0..notes { db.history.put(("1", "b{i}"), Private("1", note)) }
   })
 
-  expect broken == unless(
-    not has_note or size == 199 or times_reopened == 0,
-    "only a move, its note or a new date takes a history past 200 entries",
-  )
+  expect broken
+    == unless(notes <= 1, "only a move, its note or a new date takes a history past 200 entries")
 }
 
 // The other rules refuse these changes first, so this asks the rule itself.

@@ -38,7 +38,7 @@ pub view NextStep(summary: Summary, moves: List<Status>) {
   }
 
   <div class="next-step">
-    <p role="status">{situation(summary)}</p>
+    <p role="status">{situation(summary, moves)}</p>
     <div class="row">
       if moves.has(:accepted) and summary.status is :lost {
         <button on.click={await Server.progress.move(summary.id, @decision.seen, :accepted)}>
@@ -93,7 +93,7 @@ pub view NextStep(summary: Summary, moves: List<Status>) {
   }
 }
 
-fn situation(summary: Summary) -> Text {
+fn situation(summary: Summary, moves: [Status]) -> Text {
   partner = summary.partner
   match (summary.side, summary.status) {
     (:receiver, :unanswered) if summary.has_partner_left =>
@@ -101,6 +101,8 @@ fn situation(summary: Summary) -> Text {
     (:receiver, :unanswered) => "Can you take this on? {partner} is waiting to hear."
     (:receiver, :accepted) => "Get in touch with the customer, and then record how it turned out."
     (:receiver, :won) => "This became paid work, and {partner} has the credit."
+    (:receiver, :lost) if not moves.has(:accepted) =>
+      "This came to nothing. It has already been reopened three times, which is the most. If the customer comes back, you can still record the win."
     (:receiver, :lost) =>
       "This came to nothing. If the customer comes back, you can reopen it or record the win."
     (:receiver, :declined) => "You declined this referral."
