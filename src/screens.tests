@@ -70,3 +70,37 @@ test "every link on every screen has an address" {
     }
   })
 }
+
+// ## Fields
+
+const text_field = ":is(textarea, input:not([type=checkbox], [type=radio], [type=date]))"
+
+// The first keeps a field out of the browser's autofill and its saved sessions, which
+// test/browser_files.mjs checks in Chromium. The second keeps it out of the page's own storage.
+const safeguards: List<Text> = [
+  "[autocomplete=off], form[autocomplete=off] :not([autocomplete])",
+  "[data-never-store], [data-never-store] *",
+]
+
+const only_about_members: List<Text> = [
+  "/balances?scope=circle", "/members", "/account", "/chair/people",
+]
+
+test "nothing remembers a field's text, except on the screens that have no customer or note" {
+  play(() => {
+    (tab, addresses) = every_screen()
+    var remembering = List<Text>()
+    for address in addresses.filter(it => not only_about_members.has(it)) {
+      tab.visit(address)
+      for opener in ["Correct the details", "Decline", "Put it off"] {
+        if tab.is_visible(opener) { tab.click(opener) }
+      }
+
+      if safeguards.any(it => tab.count(css("{text_field}:not({it})")) > 0) {
+        remembering.push(tab.title())
+      }
+    }
+
+    expect remembering == []
+  })
+}
