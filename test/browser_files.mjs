@@ -32,6 +32,7 @@ const visits = {
   async search(tab) {
     await tab.click("Referrals");
     await tab.type("[type=search]", patel.name);
+    await tab.pressEnter();
     await pause();
     await tab.click(patel.name);
     await tab.waitForText("The customer");

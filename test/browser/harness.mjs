@@ -150,15 +150,18 @@ class Browser {
   // Runs a function in the page.
   async run(action, ...args) {
     const expression = `(${action})(...${JSON.stringify(args)})`;
-    const options = { expression, returnByValue: true, awaitPromise: true };
+    const options = { expression, returnByValue: true, userGesture: true };
     const { result, exceptionDetails } = await this.send("Runtime.evaluate", options);
     if (exceptionDetails) throw new Error(exceptionDetails.exception.description);
     return result.value;
   }
 
-  // The page may be loading afresh, as it does after a sign-in, and a run then fails.
+  // A page that the server drew may drop a click until its script has taken it over. A run fails
+  // if the page is loading afresh, as it does after a sign-in.
   runUntil(what, action) {
-    return until(what, () => this.run(action, what).catch(() => null));
+    const isReady = () => document.readyState === "complete" && !document.body.ariaBusy;
+    const attempt = async () => (await this.run(isReady)) && this.run(action, what);
+    return until(what, () => attempt().catch(() => false));
   }
 
   waitFor(selector) {
@@ -179,27 +182,26 @@ class Browser {
     return this.send("Emulation.setDeviceMetricsOverride", metrics);
   }
 
-  async click(label) {
-    const point = await this.runUntil(label, (wanted) => {
+  click(label) {
+    return this.runUntil(label, (wanted) => {
       const control = [...document.querySelectorAll("a, button, label")].find(
         (it) => it.checkVisibility() && (it.ariaLabel ?? it.innerText.trim()) === wanted,
       );
-      control.scrollIntoView({ block: "center", behavior: "instant" });
-      const { x, y, width, height } = control.getBoundingClientRect();
-      const middle = { x: x + width / 2, y: y + height / 2 };
-      return control.contains(document.elementFromPoint(middle.x, middle.y)) && middle;
+      control?.click();
+      return control !== undefined;
     });
-    for (const type of ["mousePressed", "mouseReleased"]) {
-      await this.send("Input.dispatchMouseEvent", { type, ...point, button: "left", clickCount: 1 });
-    }
   }
 
   // Chromium only remembers what seems to come from a keyboard.
   async type(selector, text) {
     await this.waitFor(selector);
-    await this.run((it) => document.querySelector(it).select(), selector);
     await this.run((it) => document.querySelector(it).focus(), selector);
     for (const key of text) await this.send("Input.dispatchKeyEvent", { type: "char", text: key });
+  }
+
+  async pressEnter() {
+    const key = { key: "Enter", windowsVirtualKeyCode: 13, text: "\r" };
+    await this.send("Input.dispatchKeyEvent", { type: "keyDown", ...key });
   }
 
   async close() {
