@@ -20,7 +20,7 @@
 2. Only its owner describes a business.
 
 ### Referrals
-3. Only the sender and the receiver see a customer's details and the notes about them. The chair doesn't, and no email has them. Nor does a page's title or address, or a browser's storage.
+3. Only the sender and the receiver see a customer's details and the notes about them. The chair doesn't, and no email has them. Nor does a page's title or address, or a browser's storage. After a sign-out, the browser's own files have none of them either, from any field, including the search of a member's referrals.
 4. A referral is sent by a member, in their own name, to another member, and starts out unanswered.
 5. A referral is never deleted, and its sender, receiver, trade and date of sending never change.
 6. Only the receiver accepts or declines a referral, and only the receiver records its outcome. Only they reopen it, and only if it's lost, which makes it accepted again. None is reopened once it has had three reopenings, counting those from before there was a limit. It can still be won, and its page tells the receiver why it can't be reopened.

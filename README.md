@@ -65,6 +65,8 @@ Stet's pages are experimental.
 
 **Calls have no rate limit,** apart from those that Stet's accounts put on signing in and the like. Anyone can apply, and can then call as fast as the server answers. If you need a limit, set one in your proxy, or see `config` in src/routes.stet.
 
+**The page can only ask a browser to forget.** It marks each field that can hold a customer's details or a note, and Chromium then keeps none of them in its files. No other browser has been tried. The page can't erase what a browser kept from an earlier release, so on a shared computer, clear its history and autofill data once. Nor can it reach what an extension or a phone's keyboard keeps, or what a member copies, prints or saves.
+
 **A mail that the relay refuses for good is lost,** as with "552 mailbox full" or an unknown address, and only the log says so. Any other mail about a referral or an admission waits for the relay, however long it's down. That includes one whose refusal may be about a sending limit or a setting, such as "554 5.7.1", which is tried every few minutes. A mail with a code or a link for a password doesn't wait like that, so ask for another.
 
 **Back up a book from before there were due dates** before this release first opens it. Each accepted referral that was sent over 30 days ago then gets its mail at once, and the earlier release won't start on the book after that. Back up one from before there was reopening too, since going back to that release takes the backup.

@@ -52,6 +52,9 @@ fieldset[name=code] { display: contents }
 main form > footer { padding-block-start: 0; border: 0 }
 .field-pair { --column-width: 11rem; --gap: 1rem }
 
+/* Your referrals */
+.book { display: block; max-width: none }
+
 /* One referral */
 .typed { white-space: pre-wrap; overflow-wrap: anywhere }
 .next-step {

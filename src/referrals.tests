@@ -252,3 +252,17 @@ test "an email address is a link to write to, unless it's too odd to be one" {
     expect if link is none { tab.count(anchor) == 0 } else { tab.attribute(anchor, "href") == link }
   })
 }
+
+test "a search finds a customer, and stays as it is after Enter" {
+  play(() => {
+    ((ann, _), (_, bo_id)) = (trader("ann", "Plumber"), trader("bo", "Tiler"))
+    _ = (refer(ann, bo_id, "Tiler"), refer(ann, bo_id, "Tiler", name: "Mr Quinn"))
+    tab = ann.open_tab("/referrals")
+    tab.type("Search", "Mrs Patel")
+    if each(false, true) { tab.press_in("Search", "enter") }
+    wait(1s)
+    expect tab.texts(css("tbody a")) == ["Mrs Patel"] and tab.address() == "/referrals"
+    tab.click("Mrs Patel")
+    expect tab.is_visible("Retile the bathroom")
+  })
+}

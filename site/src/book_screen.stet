@@ -52,14 +52,18 @@ view BookScreen() at "/referrals" in Shell {
     </hgroup>
     <a class="button primary" href="/refer">"Refer a customer"</a>
   </header>
-  <DataTable table={@table} label="Your referrals" empty="You haven't given or received any yet.">
-    view cell(line, field) {
-      match field {
-        "customer" => <a class="row-link" href="/referrals/{line.id}">{line.customer}</a>
-        "sent_at" => "{locale.moment_date(line.sent_at)}"
-        "status" => <StatusBadge status={line.status}/>
-        else => "{@table.cell_text(line, field)}"
+
+  // The search takes a customer's name, and only a form round it can tell the browser to forget it.
+  <form class="book" autocomplete="off" data-never-store="" on.submit={}>
+    <DataTable table={@table} label="Your referrals" empty="You haven't given or received any yet.">
+      view cell(line, field) {
+        match field {
+          "customer" => <a class="row-link" href="/referrals/{line.id}">{line.customer}</a>
+          "sent_at" => "{locale.moment_date(line.sent_at)}"
+          "status" => <StatusBadge status={line.status}/>
+          else => "{@table.cell_text(line, field)}"
+        }
       }
-    }
-  </DataTable>
+    </DataTable>
+  </form>
 }

@@ -3,7 +3,7 @@ import editing { Draft }
 import unicode
 import ../../src/customer { Customer }
 import ../../src/sending
-import ./layout { Field }
+import ./layout { Field, PrivateText }
 
 // These are someone else's details, so they're kept out of the browser's autofill and its storage.
 pub view CustomerFields(edit details: Draft<Customer>) {
@@ -35,7 +35,7 @@ pub view CustomerFields(edit details: Draft<Customer>) {
   <div>
     <label>
       "What they need"
-      <textarea rows="3" value={edit @details.job} required data-never-store=""></textarea>
+      <PrivateText rows="3" value={edit @details.job} required/>
     </label>
   </div>
 }

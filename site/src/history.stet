@@ -4,6 +4,7 @@ import widgets/relative_time { RelativeTime }
 import ../../src/progress
 import ../../src/referrals { HistoryLine }
 import ../../src/state { Event }
+import ./layout { PrivateText }
 
 pub view History(id: Text, lines: List<HistoryLine>, partner: Text) {
   <section>
@@ -24,14 +25,13 @@ pub view History(id: Text, lines: List<HistoryLine>, partner: Text) {
       }
     >
       <div>
-        <textarea
+        <PrivateText
           name="note"
           rows="2"
           aria-label="Note"
           placeholder="Write a note for {partner}"
           required
-          data-never-store=""
-        ></textarea>
+        />
       </div>
       <footer><button>"Add note"</button></footer>
     </form>

@@ -77,3 +77,7 @@ view NavLink(address: Href, children: view()) {
 // An input and its label. If what's typed is refused, Stet puts the reason after the label, inside
 // the div.
 pub view Field(label: Str, ...input) {<div><label>{label} <input .../></label></div>}
+
+// A textarea for a customer's details or a note. Businesses share computers, and without these
+// attributes its text would stay in the browser's saved sessions, and in the page's storage.
+pub view PrivateText(...textarea) {<textarea autocomplete="off" data-never-store="" ...></textarea>}

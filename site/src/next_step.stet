@@ -4,6 +4,7 @@ import widgets/dialog
 import ../../src/lifecycle { Status }
 import ../../src/progress { Terms }
 import ../../src/referrals { Summary }
+import ./layout { PrivateText }
 
 pub view NextStep(summary: Summary, moves: List<Status>) {
   live decision = calls.deciding_on(Terms {
@@ -81,7 +82,7 @@ pub view NextStep(summary: Summary, moves: List<Status>) {
         <div>
           <label>
             "Tell {summary.partner} why, if you like"
-            <textarea name="note" rows="3" data-never-store=""></textarea>
+            <PrivateText name="note" rows="3"/>
           </label>
         </div>
         <footer>
