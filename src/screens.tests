@@ -1,8 +1,10 @@
 // What has to be true of every screen.
+import calls { Edit }
 import test_tabs { BrowserTab, css }
 import server/scenarios
 import ./account { joined, signed_in }
 import ./balances { win }
+import ./business { Business }
 import ./customer { Customer }
 import ./directory { trader }
 import ./main { play }
@@ -102,5 +104,46 @@ test "nothing remembers a field's text, except on the screens that have no custo
     }
 
     expect remembering == []
+  })
+}
+
+// ## Widths
+
+const widths = [360, 768, 780, 800, 810, 820, 1024, 1280]
+
+test "a suggestion's names and debt can be read at each width" {
+  play(() => {
+    (ann, bo) = (trader("ann", "Plumber"), trader("bo", "Tiler"))
+    _ = signed_in("chair").send(Server.people.rename(bo.1, Edit.of("bo", "Bo Jensen")))
+    was = bo.0.send(Server.directory.my_business())
+    tiling = Business { name: "Jensen Tiling", trades: ["Tiler"] }
+    _ = bo.0.send(Server.directory.describe(Edit.of(was, some(tiling))))
+    win(bo, ann, 1)
+
+    tab = ann.0.open_tab("/refer")
+    tab.click("Tiler")
+    for width in widths {
+      tab.resize(width, 900)
+      card = tab.bounding_box(css(".suggestion"))
+      for text in ["Bo Jensen", "Jensen Tiling", "You owe 1"] {
+        box = tab.bounding_box(css(".suggestion :is(strong, small, .badge)", text: text))
+        expect box.height < 30.0  // That's one line.
+        expect card.x <= box.x and box.x + box.width <= card.x + card.width
+      }
+    }
+  })
+}
+
+test "a customer's long address stays inside its card at each width" {
+  play(() => {
+    ((ann, _), (_, bo_id)) = (trader("ann", "Plumber"), trader("bo", "Tiler"))
+    details = Customer { ..lead("Mrs Patel"), email: "margaret.richardson@btinternet.com" }
+    tab = ann.open_tab("/referrals/{ann.send(Server.sending.send(bo_id, "Tiler", details))}")
+    for width in widths {
+      tab.resize(width, 900)
+      (card, link) = (css(".customer .card"), css(".customer a", text: details.email))
+      (outer, inner) = (tab.bounding_box(card), tab.bounding_box(link))
+      expect inner.x + inner.width <= outer.x + outer.width and not tab.overflows_horizontally(card)
+    }
   })
 }
