@@ -81,6 +81,11 @@ export async function member(chair, name, email, business) {
   return joined;
 }
 
+export async function apply(name, email) {
+  await post("account/join", { name, email, password, code: null });
+  await post("account/join", { name, email, password, code: await mailedCode(email) });
+}
+
 export function refer(sender, receiver, trade, details) {
   return sender.call("sending/send", { receiver_id: receiver.id, trade, details });
 }
