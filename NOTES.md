@@ -72,6 +72,7 @@ Days here end at midnight UTC.
 - The same customer and job can't be sent to the same member, in the same trade, while the first referral can still be won, as a lost one can. Nor can a correction make such a copy.
 - Two referrals are the same job when the pair, the trade, the customer's name and the job's wording all match, ignoring case. So a second Mr Smith has to be worded differently. If a job is reworded, sent in two trades or sent again after its win, the receiver's confirmation is the safeguard against a second credit.
 - A phone number is a link to call only if it's just a number. One with words or an extension is shown as text.
+- From 360 to 1,280 pixels wide, a name breaks only between words, unless one is too long for its card, or for its column in the balances' chart. A long email address wraps inside its card.
 - The page asks before it records a win, and no prices are recorded.
 - A lost referral can still be recorded as won without being reopened, since a customer may come back.
 - A move is refused from a screen that's out of date, even if the referral has since been reopened and is back in the status that the screen shows.

@@ -37,15 +37,33 @@ fieldset[name=code] { display: contents }
 .signed-in a { display: flex; flex: 1; align-items: center; gap: 0.5rem; min-width: 0; color: inherit; text-decoration: none }
 .signed-in .wide-only { overflow: hidden; text-overflow: ellipsis; white-space: nowrap }
 
+/* Long words. One is split only if it's too long for its card. So text that has something beside it
+   keeps the width of its longest word, and its row wraps when that leaves too little room. */
+main { overflow-wrap: anywhere }
+main > .columns { --column-width: 18rem }
+main :is(hgroup, .next-step) > p { max-width: none }
+.who > :last-child, .list > li > div, .timeline li > :first-child, .queue li > a {
+  flex: 1;
+  min-width: auto;
+  max-width: 100%;
+  overflow-wrap: break-word;
+}
+@media (width <= 48rem) {
+  .data-table td:first-child { min-width: auto; max-width: 100%; overflow-wrap: break-word }
+  .data-table td.name { display: flex; flex-wrap: wrap; column-gap: 0.5rem; padding-inline-start: 0 }
+  .data-table td.name::before { margin-inline-start: 0 }
+}
+
 /* Parts that several screens have */
 .cards { display: grid; grid-template-columns: repeat(auto-fill, minmax(min(18rem, 100%), 1fr)); gap: 1rem; padding: 0; list-style: none }
-.cards > .card { display: flex; flex-direction: column; gap: 0.75rem; margin: 0; overflow-wrap: anywhere }
+.cards > .card { display: flex; flex-direction: column; gap: 0.75rem; margin: 0 }
 :is(.cards, .queue, .timeline, .next-step, .sections) :is(p, h2, h3) { margin: 0 }
 .cards footer { margin-block-start: auto }
-.who { display: flex; align-items: center; gap: 0.75rem; min-width: 0 }
+.who { display: flex; flex-wrap: wrap; align-items: center; gap: 0.4rem 0.75rem; min-width: 0 }
 .who small { display: block; color: var(--muted-foreground) }
 .contact { display: inline-flex; align-items: center; gap: 0.4rem; width: fit-content; text-decoration: none }
-.own-name, dialog hgroup { overflow-wrap: anywhere }
+.contact svg { flex: none }
+dialog hgroup { overflow-wrap: anywhere }
 .trades { --gap: 0.35rem }
 .form-width { width: 100%; max-width: 32rem }
 .trades-field { display: grid; gap: 0.35rem }
@@ -56,7 +74,7 @@ main form > footer { padding-block-start: 0; border: 0 }
 .book { display: block; max-width: none }
 
 /* One referral */
-.typed { white-space: pre-wrap; overflow-wrap: anywhere }
+.typed { white-space: pre-wrap }
 .next-step {
   display: flex;
   flex-wrap: wrap;
@@ -71,11 +89,11 @@ main form > footer { padding-block-start: 0; border: 0 }
 .next-step :is(button, .button):not(.primary) { background: var(--card); box-shadow: inset 0 0 0 1px var(--input) }
 .next-step > .row:empty { display: none }
 .follow-up { padding-inline: 1.25rem }
-.timeline { display: grid; gap: 0; padding: 0 0.3rem; list-style: none }
+.timeline { display: grid; grid-template-columns: minmax(0, 1fr); gap: 0; padding: 0 0.3rem; list-style: none }
 .timeline li {
   position: relative;
-  display: grid;
-  grid-template-columns: 1fr auto;
+  display: flex;
+  flex-wrap: wrap;
   gap: 0.35rem 1rem;
   margin: 0;
   padding-block-end: 1rem;
@@ -86,7 +104,7 @@ main form > footer { padding-block-start: 0; border: 0 }
 .timeline li::after { inset-inline-start: -0.5px; inset-block: 1rem -0.4rem; width: 1px; background: var(--border) }
 .timeline li.won::before { background: var(--primary-text) }
 .timeline time { font-size: 0.85rem }
-.note { grid-column: 1 / -1; padding: 0.5rem 0.75rem; border-radius: var(--radius); background: var(--muted) }
+.note { width: 100%; padding: 0.5rem 0.75rem; border-radius: var(--radius); background: var(--muted) }
 
 /* Referring */
 .trade-choices { --gap: 0.5rem }
@@ -94,8 +112,8 @@ main form > footer { padding-block-start: 0; border: 0 }
 .trade-choices [aria-pressed=true] { border-color: var(--primary); background: var(--primary); color: var(--primary-foreground) }
 .suggestions { --gap: 0.6rem }
 .suggestion {
-  display: grid;
-  grid-template-columns: auto 1fr auto;
+  display: flex;
+  flex-wrap: wrap;
   align-items: center;
   gap: 0.4rem 0.75rem;
   width: 100%;
@@ -104,10 +122,12 @@ main form > footer { padding-block-start: 0; border: 0 }
   border-radius: var(--radius);
   background: var(--card);
   cursor: pointer;
-  overflow-wrap: anywhere;
 }
 .suggestion:has(:checked) { border-color: var(--primary-text); box-shadow: 0 0 0 1px var(--primary-text) }
-.suggestion .about { grid-column: 2 / -1; color: var(--muted-foreground) }
+.suggestion .who { display: contents }
+.suggestion .who > :last-child { flex-basis: 6.5rem }
+.suggestion > .badge { margin-inline-start: auto }
+.suggestion .about { width: 100%; padding-inline-start: 1.9rem; color: var(--muted-foreground) }
 
 /* Balances */
 .seesaws { margin: 0; padding: 0; list-style: none }
@@ -130,7 +150,7 @@ main form > footer { padding-block-start: 0; border: 0 }
 .bar { height: 1.1rem; border-radius: 3px; background: var(--primary) }
 .from-them .bar { background: var(--owing) }
 @media (width < 60rem) {
-  .seesaw { grid-template: "who debt" "them you" / 1fr 1fr }
+  .seesaw { grid-template: "who who debt" "them you you" / calc(50% - 1px) 1fr auto }
   .seesaw.legend { grid-template: "them you" / 1fr 1fr }
 }
 
@@ -146,9 +166,9 @@ main form > footer { padding-block-start: 0; border: 0 }
 .sections > section { display: grid; grid-template-columns: minmax(0, 1fr); gap: 0.75rem }
 .sections header { display: flex; align-items: baseline; justify-content: space-between }
 .queue { display: grid; grid-template-columns: minmax(0, 1fr); gap: 0.6rem; padding: 0; list-style: none }
-.queue li { position: relative; display: grid; grid-template-columns: minmax(0, 1fr) auto; align-items: center; gap: 0.15rem 1rem; margin: 0; padding: 0.8rem 1rem }
+.queue li { position: relative; display: flex; flex-wrap: wrap; align-items: center; gap: 0.15rem 1rem; margin: 0; padding: 0.8rem 1rem }
 .queue li:hover { border-color: var(--primary-text) }
 .queue li.needs-answer { border-inline-start: 3px solid var(--owing) }
 .queue a { color: inherit; font-weight: 600; text-decoration: none }
 .queue a::after { content: ""; position: absolute; inset: 0 }
-.queue :is(p, small) { grid-column: 1 / -1; overflow: hidden; text-overflow: ellipsis; white-space: nowrap }
+.queue :is(p, small) { width: 100%; overflow: hidden; text-overflow: ellipsis; white-space: nowrap }

@@ -70,7 +70,11 @@ function faultsOnScreen() {
     if (!card || !parent.checkVisibility() || parent.closest(".sr-only, thead")) continue;
 
     const [box, style] = [card.getBoundingClientRect(), getComputedStyle(card)];
-    const room = card.clientWidth - parseFloat(style.paddingLeft) - parseFloat(style.paddingRight);
+    let room = card.clientWidth - parseFloat(style.paddingLeft) - parseFloat(style.paddingRight);
+
+    // A row of the balances' chart is no card. Its name has a column, so that the bars line up.
+    if (card.matches(".seesaw")) room = 14 * 16;
+
     let isShortened = false;
     for (let it = parent; it !== card; it = it.parentElement) {
       isShortened ||= getComputedStyle(it).textOverflow === "ellipsis";

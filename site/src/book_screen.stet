@@ -32,7 +32,7 @@ view BookScreen() at "/referrals" in Shell {
   live columns = [
     data_table.column("customer", "Customer"),
     data_table.column("direction", "Direction", filter: true),
-    data_table.column("partner", "Member", filter: true),
+    data_table.column("partner", "Member", filter: true, cell_class: "name"),
     data_table.column("trade", "Trade"),
     data_table.column("sent_at", "Sent"),
     data_table.column("status", "Status", options: @statuses, cell_class: "card-top"),

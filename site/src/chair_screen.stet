@@ -51,7 +51,7 @@ view ChairScreen() at "/chair" in Shell {
 view UnansweredTable(waiting: List<Waiting>) {
   live columns = [
     data_table.column("receiver", "Waiting for"),
-    data_table.column("sender", "From"),
+    data_table.column("sender", "From", cell_class: "name"),
     data_table.column("trade", "Trade"),
     data_table.column("sent_at", "Sent"),
     data_table.column("reminding", "Reminder", sortable: false),
@@ -98,7 +98,7 @@ view RemindButton(referral: Waiting) {
 view LateTable(referrals: List<LateReferral>) {
   live columns = [
     data_table.column("receiver", "Waiting for"),
-    data_table.column("sender", "From"),
+    data_table.column("sender", "From", cell_class: "name"),
     data_table.column("trade", "Trade"),
     data_table.column("due", "Due"),
     data_table.column("times_put_off", "Times put off", numeric: true),
