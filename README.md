@@ -53,10 +53,10 @@ An invitation and a reminder begin with a step that's only tested, which checks 
 - A new release tests the rows that it starts with, and doesn't start if a count is wrong or a row refers to one that's missing.
 
 ## What's only tested
-Everything else: the page and the figures on it, what's on the first screen, sign-in, that each account has a person, appointing chairs and that one is always left, keeping applicants out of the directory, email, and that books from earlier builds (test/old_book, test/book_without_due_dates, test/book_before_reopening and test/book_with_many_reopenings) still open. The tests compare the server with plain models of referrals and of names, search for a call that panics or breaks a rule, and cover races, stale screens, lost replies and crashes. Whoever runs the server can read its files, which aren't encrypted.
+Everything else: the page and the figures on it, what's on the first screen, sign-in, that each account has a person, appointing chairs and that one is always left, keeping applicants out of the directory, email, and that books from earlier builds (test/old_book, test/book_without_due_dates, test/book_before_reopening and test/book_with_many_reopenings) still open. The tests compare the server with plain models of referrals and of names, search for a call that panics or breaks a rule, and cover races, stale screens, lost replies, crashes and outages of the mail relay. Two scripts drive the built server in Chromium: test/browser_files.mjs searches its files for customers after a sign-out, and test/widths.mjs looks for split words and text that runs out of its card. Whoever runs the server can read its files, which aren't encrypted.
 
 ## Reading the code
-Start with src/state.stet for the data, src/lifecycle.stet for a referral's moves, src/late.stet for chasing its outcome, and src/access.stet for who may see what. src/privacy.stet has only proofs. Most other files in src/ export what the screens in site/src/ call, and each has its tests beside it. After changing a saved type, run `stet accept`.
+Start with src/state.stet for the data, src/lifecycle.stet for a referral's moves, src/late.stet for chasing its outcome, and src/access.stet for who may see what. src/privacy.stet has only proofs. Most other files in src/ export what the screens in site/src/ call, and each has its tests beside it. src/screens.tests has what must be true of every screen. After changing a saved type, run `stet accept`.
 
 The page uses Stet's look, data table, dialog, toasts, tooltips, tabs, menus, MultiSelect, relative time, avatars and icons. The wanted trade is picked from buttons and not a combobox, so that members see at a glance what the circle offers. The balance bars are drawn by hand, since there's no part for charts.
 
