@@ -22,7 +22,7 @@ These hold for every change that the server can make, including any that's added
 - **Withdrawing and correcting.** Only the sender withdraws a referral, and never one that's accepted by someone who is still a member. Only the sender changes its customer's details, and only while it's unanswered or accepted.
 - **Credit.** A won referral counts exactly once in its pair's count of wins, and nothing else counts.
 - **History.** Only the sender and the receiver add to a referral's history, each in their own name and with the real time, and nobody rewrites it. No entry reports a move or a due date that wasn't made. Every move, correction and new due date adds an entry, but that a move's or a correction's entry says what was done is only tested.
-- **Full histories.** Once a history has 200 entries, only a move, with one note at most, or a new due date adds to it. Each of those uses up one of the few that its referral has left, so every history has a bound. That comes to 221 entries, or more for one that an older book has as reopened over three times.
+- **Full histories.** Once a history has 200 entries, only a move or a new due date adds to it: two entries at most for a move and its note, and one for a date. Each of those uses up one of the few that its referral has left, so every history has a bound. That comes to 221 entries, or more for one that an older book has as reopened over three times.
 - **Due dates.** Accepting a referral makes it due 30 days after that day. Only the receiver changes the date, three times at most, and only to a later day that isn't past and is at most 90 days away.
 - **Reminders.** Only the sender or a chair can ask for a reminder about an outcome, and between them once in any 168 hours. The referral has to be late, and its receiver still a member. Only a chair can ask for a reminder to answer, and its limit of one a day is only tested. Nobody can stop the book's own mail by marking a date as missed: only the book does that, and only once the date has gone by.
 - **The circle.** Only a chair changes who is in the circle, and no chair takes themselves out of it. Someone who has been removed can't move a referral, correct it or add to it. Only its owner describes a business.

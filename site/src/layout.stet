@@ -71,7 +71,9 @@ view Navigation(me: Me) {
 view NavLink(address: Href, children: view()) {
   live section = "/{router.segments().first() else ""}"
 
-  <a href={address} aria-current={if @section == "{address}" { "page" }}>children()</a>
+  <a href={address} aria-current={if @section == "{address}" { "page" }}>
+    children()
+  </a>
 }
 
 // An input and its label. If what's typed is refused, Stet puts the reason after the label, inside

@@ -102,8 +102,7 @@ fn situation(summary: Summary, moves: [Status]) -> Text {
     (:receiver, :unanswered) => "Can you take this on? {partner} is waiting to hear."
     (:receiver, :accepted) => "Get in touch with the customer, and then record how it turned out."
     (:receiver, :won) => "This became paid work, and {partner} has the credit."
-    (:receiver, :lost) if not moves.has(:accepted) =>
-      "This came to nothing. It has already been reopened three times, which is the most. If the customer comes back, you can still record the win."
+    (:receiver, :lost) if not moves.has(:accepted) => "This came to nothing. It has already been reopened three times, which is the most. If the customer comes back, you can still record the win."
     (:receiver, :lost) =>
       "This came to nothing. If the customer comes back, you can reopen it or record the win."
     (:receiver, :declined) => "You declined this referral."

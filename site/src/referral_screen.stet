@@ -63,6 +63,7 @@ view CustomerSection(dossier: Dossier) {
 // The server takes some addresses that can't go in a link.
 view EmailLink(address: Str) {
   link: Href = "mailto:{address}"
+
   if link.is_valid() {
     <a class="contact" href={link}><Icon name={icons.mail}/>{address}</a>
   } else {
