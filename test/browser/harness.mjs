@@ -16,6 +16,10 @@ process.on("exit", () => {
 });
 process.on("SIGTERM", () => process.exit(1));
 
+// test/play.sh starts when these scripts do, and takes about a second. If they keep the machine busy
+// then, it often fails to remove its Chromium's profile (ENOTEMPTY), so they let it finish first.
+await sleep(10_000);
+
 async function until(what, find) {
   for (let tries = 0; tries < 1200; tries++) {
     const found = await find();
