@@ -4,13 +4,15 @@ import server/access_test
 import server/request_search
 import server/scenarios { TestClient, anonymous, day, move_clock, wait }
 import server/two_worlds
-import ./account { joined, signed_in }
-import ./directory { trader }
 import ./late
 import ./main { play }
-import ./people { id_of, invited, seen_as }
-import ./progress { Terms, move_through, putting_off }
-import ./sending { lead, refer }
+import ./people
+import ./progress { Terms }
+import ./scenes {
+  due_of, id_of, invited, joined, lead, move_through, on, putting_off, refer, seen_as, signed_in,
+  trader,
+}
+import ./sending
 import ./referrals
 import ./unanswered
 
@@ -237,8 +239,8 @@ fn make_every_move(sender: TestClient, receiver: TestClient, receiver_id: Str, n
   _ = late_referral(name, "tiler-{name}", receiver_id, title: "Sir")
   chased = late_referral(name, "tiler-{name}", receiver_id, title: "Rev")
   sender.send(Server.late.remind(chased))
-  due = late.due_of(chased, name)?.date else panic("it's accepted")
-  receiver.send(Server.progress.put_off(chased, Seen.of(due), late.on("03-10")))
+  due = due_of(chased, name)?.date else panic("it's accepted")
+  receiver.send(Server.progress.put_off(chased, Seen.of(due), on("03-10")))
 }
 
 // This goes back in time to accept it, since waiting a month would end everyone's session.

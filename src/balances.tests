@@ -1,20 +1,10 @@
 import tasks
 import test_tabs { css }
 import server/scenarios { TestClient, kill, start }
-import ./directory { trader }
 import ./main { play }
-import ./progress { move_through, moving }
-import ./sending { refer }
+import ./scenes { move_through, moving, refer, trader, win }
 
 with scenarios
-
-// Has `count` referrals from one member to another become paid work.
-pub fn win(sender: (TestClient, Text), receiver: (TestClient, Text), count: Int) {
-  theirs = receiver.0.send(Server.directory.my_business()) else panic("they have no business")
-  for _ in 0..count {
-    move_through(receiver.0, refer(sender.0, receiver.1, theirs.trades[0]), [:accepted, :won])
-  }
-}
 
 fn figures(member: TestClient) -> List<Text> {
   member.send(Server.balances.mine())

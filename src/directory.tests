@@ -1,19 +1,10 @@
 import test_tabs { css }
 import server/scenarios { TestClient }
-import ./account { joined, signed_in }
 import ./business { Trade }
 import ./main { play }
-import ./people { invited }
+import ./scenes { invited, joined, signed_in, trader }
 
 with scenarios
-
-// Returns a member who has a business in this trade, and their id.
-pub fn trader(name: Str, trade: Trade) -> (TestClient, Text) {
-  (client, id) = invited(name)
-  theirs = Business { name: "{name} & Co", trades: [trade] }
-  _ = client.send(Server.directory.describe(Edit.of(none, some(theirs))))
-  (client, id)
-}
 
 test "an applicant describes their business, and is listed once they're admitted" with test_tabs {
   play(() => {

@@ -1,11 +1,8 @@
 import test_tabs { css }
 import server/scenarios { wait }
-import ./account { joined, signed_in }
-import ./balances { win }
-import ./directory { trader }
 import ./main { play }
-import ./progress { move_through }
-import ./sending { refer }
+import ./progress
+import ./scenes { joined, move_through, refer, signed_in, trader, win }
 
 with scenarios, test_tabs
 

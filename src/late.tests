@@ -2,46 +2,20 @@
 import calls { Seen }
 import tasks
 import test_tabs { css }
-import time
 import server/scenarios { checkpoint, kill, move_clock, set_peer, start, wait }
-import ./account { signed_in }
 import ./balances
-import ./directory { trader }
 import ./lifecycle { Status }
 import ./main { play }
-import ./notices { mail_to }
-import ./people { seen_as }
-import ./progress { move_through, moving, putting_off }
+import ./people
+import ./progress
 import ./referrals { Due }
-import ./sending { refer }
+import ./scenes {
+  Scene, accepted_in_march, due_of, id_of, late_ids, late_mail, mail_to, move_through, moving, on,
+  putting_off, refer, seen_as, signed_in, skip_to, trader,
+}
 import ./unanswered
 
 with scenarios
-
-// A day in 2027, such as "04-02".
-pub fn on(day: Str) -> time.Date { time.Date.parse("2027-{day}") else panic("not a date") }
-
-// Sets the server's clock, and gives its jobs time to notice.
-pub fn skip_to(day: Str, time_of_day: Duration = 9h) {
-  move_clock(Duration.from_ms((on(day).start_of_day() + time_of_day).ms() - checkpoint().at))
-  wait(3s)
-}
-
-pub data Scene { id: Text, ann_id: Text, bo_id: Text }
-
-// Ann sends Bo a referral on 1 March, and he accepts it on 3 March.
-pub fn accepted_in_march() -> Scene {
-  ((ann, ann_id), (bo, bo_id)) = (trader("ann", "Plumber"), trader("bo", "Tiler"))
-  id = refer(ann, bo_id, "Tiler")
-  expect due_of(id) is none
-  skip_to("03-03")
-  move_through(bo, id, [:accepted])
-  Scene { id, ann_id, bo_id }
-}
-
-pub fn due_of(id: Str, reader: Str = "ann") -> Due? {
-  signed_in(reader).send(Server.referrals.one(id)).summary.due
-}
 
 test "both sides see the due date on both screens, and that it's late from the next midnight"
     with test_tabs {
@@ -82,8 +56,6 @@ test "a referral in any other status has no due date" {
 }
 
 // ## The chair's list
-
-pub fn late_ids() -> List<Text> { signed_in("chair").send(Server.late.list()).map(it => it.id) }
 
 test "it's on the chair's list from midnight, until it has a new date or an outcome" {
   play(() => {
@@ -147,8 +119,6 @@ test "a late referral is enough to bring the notice to the chair's first screen"
 }
 
 // ## The book's own mail
-
-pub const late_mail = "The referral from ann is late. Please record its outcome, or set a new date."
 
 test "the receiver gets one mail when it becomes late, and nothing else changes" {
   play(() => {
@@ -341,7 +311,7 @@ test "a reminder to answer is still the chair's alone, and is a separate matter"
     id = accepted_in_march().id
     skip_to("04-03")
     (ann, chair) = (signed_in("ann"), signed_in("chair"))
-    waiting = refer(ann, people.id_of(chair, "bo"), "Tiler", name: "Mr Quinn")
+    waiting = refer(ann, id_of(chair, "bo"), "Tiler", name: "Mr Quinn")
     expect remind_as("ann", waiting) == not_late
     expect ann.send(Server.unanswered.remind(waiting)) fails e and e.kind is :forbidden
     chair.send(Server.unanswered.remind(waiting))

@@ -3,17 +3,17 @@ import calls { Edit, Seen }
 import tasks
 import test_tabs { css }
 import server/scenarios { checkpoint }
-import ./account { signed_in }
 import ./balances
 import ./customer { Customer }
-import ./directory { trader }
-import ./late { Scene, due_of, late_ids, late_mail, on, skip_to }
+import ./late
 import ./main { play }
-import ./notices { mail_to }
 import ./people
-import ./progress { move_through, moving, putting_off }
 import ./referrals { Due }
-import ./sending { lead, refer }
+import ./scenes {
+  Scene, due_of, late_ids, late_mail, lead, mail_to, move_through, moving, on, putting_off, refer,
+  signed_in, skip_to, trader,
+}
+import ./sending
 import ./suggestions
 
 with scenarios

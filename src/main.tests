@@ -2,14 +2,13 @@
 import calls { Edit, Seen }
 import time
 import server/scenarios { Checkpoint, TestClient, checkpoint, day, kill, move_clock, start, wait }
-import ./account { joined, signed_in }  // so that stet eval has `joined`
 import ./balances
-import ./directory { trader }
 import ./late
 import ./lifecycle { Status }
 import ./progress { Terms }
 import ./referrals
-import ./sending { lead }
+import ./scenes { joined, lead, on, seen_as, signed_in, trader }  // `joined` is for stet eval.
+import ./sending
 import ./suggestions
 import ./unanswered
 
@@ -53,7 +52,7 @@ fn Lead.due(self) -> Int? {
   if @status is :accepted { @dates.last() } else { none }
 }
 
-fn date_of(number: Int) -> time.Date { late.on("03-01").plus_days(number) else panic("too far") }
+fn date_of(number: Int) -> time.Date { on("03-01").plus_days(number) else panic("too far") }
 
 // `chased` has the receiver of each mail about a late referral, and `told` of each about a
 // reopening.
@@ -326,7 +325,7 @@ fn Circle.remove_or_readmit(edit self, who: Tiler) {
     @chair.send(Server.people.remove(id, Seen.of(:admitted)))
     @model.removed.push(who)
   } else {
-    @chair.send(Server.people.admit(id, people.seen_as(who.name, :removed)))
+    @chair.send(Server.people.admit(id, seen_as(who.name, :removed)))
     @model.removed.retain(it => it != who)
     @tilers[Int(who)].0 = signed_in(who.name)
   }

@@ -3,16 +3,14 @@ import calls { Edit, Seen }
 import tasks
 import test_tabs { BrowserTab, css }
 import server/scenarios { TestClient, anonymous, checkpoint, wait }
-import ./account { joined, signed_in }
+import ./account
 import ./balances
 import ./business { Business }
-import ./directory { trader }
+import ./directory
 import ./main { play }
-import ./notices { mail_to }
-import ./people { id_of, invited, seen_as }
-import ./progress { move_through }
+import ./people
 import ./referrals
-import ./sending { refer }
+import ./scenes { id_of, invited, joined, mail_to, move_through, refer, seen_as, signed_in, trader }
 import ./state { Standing, UserName }
 import ./suggestions
 

@@ -1,22 +1,16 @@
 import calls { Seen }
 import test_tabs
 import server/scenarios { Checkpoint, PeerResponse, checkpoint, day, kill, set_peer, start, wait }
-import ./account { joined, signed_in }
-import ./directory { trader }
-import ./late { accepted_in_march, late_mail, skip_to }
+import ./late
 import ./main { play }
-import ./people { id_of, seen_as }
-import ./progress { move_through }
-import ./sending { refer }
+import ./people
+import ./scenes {
+  accepted_in_march, id_of, joined, late_mail, mail_to, move_through, refer, seen_as, signed_in,
+  skip_to, trader,
+}
 import ./unanswered
 
 with scenarios
-
-// The first line of each mail that they've been sent.
-pub fn mail_to(name: Str, since: Checkpoint) -> List<Text> {
-  wait(20s)
-  since.outgoing_calls("MAIL {name}@example.com").map(sent => Text(sent.body.lines()[0]))
-}
 
 test "each side is mailed what concerns them, with a link and without the customer" {
   play(() => {

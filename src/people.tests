@@ -1,31 +1,12 @@
 import tasks
 import test_tabs { css }
 import server/scenarios { TestClient, anonymous, becomes_true, checkpoint }
-import ./account { joined, mailed_code, signed_in }
-import ./directory { trader }
+import ./account
 import ./main { play }
 import ./people
 import ./referrals
 import ./reset
-import ./sending { refer }
-
-// Returns someone whom the chair has invited, and their account's id.
-pub fn invited(name: Str) -> (TestClient, Text) {
-  (chair, since) = (signed_in("chair"), checkpoint())
-  id = chair.send(Server.people.invite(name, "{name}@example.com"))
-  anonymous().send(Server.reset.set_password(mailed_code(name, since), "a-password"))
-  (signed_in(name), id)
-}
-
-pub fn id_of(chair: TestClient, name: Str) -> Text {
-  everyone = chair.send(Server.people.list())
-  copy (everyone.first_where(it => it.email == "{name}@example.com") else panic("not listed")).id
-}
-
-// What an admission sends back from the chair's screen.
-pub fn seen_as(name: UserName, standing: Standing) -> Seen<Candidate> {
-  Seen.of(Candidate { name, standing })
-}
+import ./scenes { id_of, invited, joined, mailed_code, refer, seen_as, signed_in, trader }
 
 test "the chair admits one applicant and turns another down" with scenarios, test_tabs {
   play(() => {

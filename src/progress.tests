@@ -1,25 +1,16 @@
 import tasks
 import test_tabs { css }
 import server/scenarios { TestClient }
-import ./account { signed_in }
-import ./directory { trader }
-import ./late { accepted_in_march, due_of, on, skip_to }
 import ./main { play }
 import ./people
 import ./referrals { Due, Summary }
-import ./sending { lead, refer }
+import ./scenes {
+  accepted_in_march, due_of, lead, move_through, moving, on, putting_off, refer, signed_in, skip_to,
+  trader,
+}
+import ./sending
 
 with scenarios
-
-// The call that the page would make, if it showed the referral as it is now.
-pub fn moving(party: TestClient, id: Str, to: Status, note: Note? = none) -> calls.ExportCall<()> {
-  Summary { status, customer, times_reopened, .. } = party.send(Server.referrals.one(id)).summary
-  Server.progress.move(id, Seen.of(Terms { status, customer, times_reopened }), to, note: note)
-}
-
-pub fn move_through(party: TestClient, id: Str, statuses: [Status]) {
-  for status in statuses { party.send(moving(party, id, status)) }
-}
 
 test "each side is offered just the moves that the server allows them" {
   (path, for_sender, for_receiver): (List<Status>, List<Status>, List<Status>) = each(
@@ -153,10 +144,6 @@ test "the longest history has 221 entries" {
 }
 
 // ## Putting it off
-
-pub fn putting_off(id: Str, shown: Str, day: Str) -> calls.ExportCall<()> {
-  Server.progress.put_off(id, Seen.of(on(shown)), on(day))
-}
 
 test "only the receiver puts a due date off, within its range, and three times at most" {
   play(() => {

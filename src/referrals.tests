@@ -2,14 +2,12 @@
 import calls { Seen }
 import test_tabs { css }
 import server/scenarios { becomes_true, wait }
-import ./account { signed_in }
 import ./balances
-import ./directory { trader }
 import ./lifecycle { Status }
 import ./main { play }
 import ./people
-import ./progress { move_through }
-import ./sending { refer }
+import ./scenes { move_through, refer, signed_in, trader }
+import ./sending
 
 with scenarios, test_tabs
 

@@ -2,15 +2,13 @@
 import calls { Edit }
 import test_tabs { BrowserTab, css }
 import server/scenarios
-import ./account { joined, signed_in }
-import ./balances { win }
 import ./business { Business }
 import ./customer { Customer }
-import ./directory { trader }
+import ./directory
 import ./main { play }
 import ./people
-import ./progress { move_through }
-import ./sending { lead, refer }
+import ./scenes { joined, lead, move_through, refer, signed_in, trader, win }
+import ./sending
 
 with scenarios, test_tabs
 

@@ -1,28 +1,12 @@
 import calls { Seen }
 import server/scenarios { TestClient, anonymous, wait }
-import ./account { joined, signed_in }
 import ./customer { CustomerName, Email }
-import ./directory { trader }
 import ./main { play }
 import ./people
-import ./progress { move_through }
 import ./referrals
+import ./scenes { joined, lead, move_through, refer, signed_in, trader }
 
 with scenarios
-
-pub fn lead(name: CustomerName) -> Customer {
-  Customer { name, phone: "555 0142", job: "Retile the bathroom" }
-}
-
-// Returns the new referral's id.
-pub fn refer(
-  sender: TestClient,
-  receiver_id: Str,
-  trade: WantedTrade,
-  name: CustomerName = "Mrs Patel",
-) -> Text {
-  sender.send(Server.sending.send(receiver_id, trade, lead(name)))
-}
 
 test "a referral is shown to its sender and its receiver, and to nobody else" {
   play(() => {

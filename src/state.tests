@@ -4,16 +4,15 @@
 // won the job. She then sent Mrs Patel to Bo, with "@" as the only contact.
 import test_tabs { css }
 import server/scenarios { TestClient, anonymous, checkpoint, kill, start }
-import ./account { mailed_code, signed_in }
 import ./balances
-import ./late { late_mail, on, skip_to }
 import ./main { play_with_files }
-import ./notices { mail_to }
-import ./people { id_of }
-import ./progress { move_through, moving, putting_off }
+import ./people
 import ./referrals { Due }
 import ./reset
-import ./sending { refer }
+import ./scenes {
+  id_of, late_mail, mail_to, mailed_code, move_through, moving, on, putting_off, refer, signed_in,
+  skip_to,
+}
 
 with scenarios
 
@@ -21,7 +20,7 @@ const old_state_0: [u8] = embed "../test/old_book/state.0"
 const old_state_1: [u8] = embed "../test/old_book/state.1"
 const old_state_end: [u8] = embed "../test/old_book/state.end"
 
-pub fn play_old_book(scene: fn()) {
+fn play_old_book(scene: fn()) {
   files: [(Str, [u8])] = [
     ("data/state.0", old_state_0),
     ("data/state.1", old_state_1),
@@ -31,7 +30,7 @@ pub fn play_old_book(scene: fn()) {
 }
 
 // A scene can't check a real password's hash, so they choose their password again.
-pub fn returning(name: Str) -> TestClient {
+fn returning(name: Str) -> TestClient {
   since = checkpoint()
   anonymous().send(Server.reset.send_link("{name}@example.com"))
   anonymous().send(Server.reset.set_password(mailed_code(name, since), "a-password"))

@@ -1,15 +1,10 @@
 import calls { Seen }
 import test_tabs { BrowserTab, css }
 import server/scenarios { TestClient }
-import ./account { signed_in }
-import ./balances { win }
-import ./directory { trader }
-import ./late { skip_to }
 import ./main { play }
 import ./people
-import ./progress { move_through }
 import ./referrals
-import ./sending { lead, refer }
+import ./scenes { lead, move_through, refer, signed_in, skip_to, trader, win }
 
 with scenarios
 

@@ -1,10 +1,7 @@
 import test_tabs { css }
 import server/scenarios { wait }
-import ./account { joined, signed_in }
-import ./directory { trader }
 import ./main { play }
-import ./progress { move_through }
-import ./sending { refer }
+import ./scenes { joined, move_through, refer, signed_in, trader }
 
 with scenarios, test_tabs
 
