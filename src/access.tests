@@ -9,8 +9,8 @@ import ./main { play }
 import ./people
 import ./progress { Terms }
 import ./scenes {
-  due_of, id_of, invited, joined, lead, move_through, on, putting_off, refer, seen_as, signed_in,
-  trader,
+  Actor, ann_and_bo, due_of, invited, joined, lead, move_through, on, putting_off, refer, seen_as,
+  signed_in, trader,
 }
 import ./sending
 import ./referrals
@@ -36,12 +36,11 @@ test "each route keeps users apart" with scenarios {
 test "only the chair can tell what a member's email address is" with scenarios {
   set_time_limit(5m)
   two_worlds.run(play, worlds => {
-    (chair, outsiders) = (signed_in("chair"), [invited("bo").0, anonymous()])
-    cy_id = trader("cy", "Tiler").1
-    id = refer(outsiders[0], cy_id, "Tiler")
-    late_id = late_referral("bo", "cy", cy_id)
+    (chair, bo, cy) = (signed_in("chair"), invited("bo"), trader("cy", "Tiler"))
+    (id, late_id) = (refer(bo, cy, "Tiler"), late_referral(bo, cy))
+    outsiders = [bo.client, anonymous()]
     _ = worlds.secretly_either(
-      owner: chair,
+      owner: chair.client,
       outsiders: outsiders,
       () => chair.post_call(Server.people.invite("Ann", "ann@example.com")),
       () => chair.post_call(Server.people.invite("Ann", "amy@example.com")),
@@ -51,25 +50,25 @@ test "only the chair can tell what a member's email address is" with scenarios {
       pry(outsiders, account.id, id)
     }
 
-    outsiders[0].send(Server.late.remind(late_id))
+    bo.send(Server.late.remind(late_id))
   })
 }
 
 test "nobody but the sender and the receiver can tell who a customer is" with scenarios {
   set_time_limit(5m)
   two_worlds.run(play, worlds => {
-    ((ann, _), (_, bo_id), (cy, _)) =
-      (trader("ann", "Plumber"), trader("bo", "Tiler"), trader("cy", "Tiler"))
+    (ann, bo) = ann_and_bo()
+    cy = trader("cy", "Tiler")
     other = Customer { name: "Mr Quinn", email: "quinn@example.com", job: "A kitchen floor" }
-    outsiders = [cy, signed_in("chair"), joined("di"), anonymous()]
+    outsiders = [cy.client, signed_in("chair").client, joined("di").client, anonymous()]
     _ = worlds.secretly_either(
-      owner: ann,
+      owner: ann.client,
       outsiders: outsiders,
-      () => ann.post_call(Server.sending.send(bo_id, "Tiler", lead("Mrs Patel"))),
-      () => ann.post_call(Server.sending.send(bo_id, "Tiler", other)),
+      () => ann.post_call(Server.sending.send(bo.id, "Tiler", lead("Mrs Patel"))),
+      () => ann.post_call(Server.sending.send(bo.id, "Tiler", other)),
     )
 
-    pry(outsiders, bo_id, ann.send(Server.referrals.mine())[0].id)
+    pry(outsiders, bo.id, ann.send(Server.referrals.mine())[0].id)
   })
 }
 
@@ -77,18 +76,18 @@ test "nobody but the sender and the receiver can tell what a note says" with sce
   set_time_limit(5m)
   is_late = each(false, true)
   two_worlds.run(play, worlds => {
-    ((ann, _), (bo, bo_id), (cy, _)) =
-      (trader("ann", "Plumber"), trader("bo", "Tiler"), trader("cy", "Tiler"))
-    id = if is_late { late_referral("ann", "bo", bo_id) } else { refer(ann, bo_id, "Tiler") }
-    outsiders = [cy, signed_in("chair")]
+    (ann, bo) = ann_and_bo()
+    cy = trader("cy", "Tiler")
+    id = if is_late { late_referral(ann, bo) } else { refer(ann, bo, "Tiler") }
+    outsiders = [cy.client, signed_in("chair").client]
     _ = worlds.secretly_either(
-      owner: bo,
+      owner: bo.client,
       outsiders: outsiders,
       () => bo.post_call(Server.progress.add_note(id, "She pays on time")),
       () => bo.post_call(Server.progress.add_note(id, "The key is under the mat")),
     )
 
-    pry(outsiders, bo_id, id)
+    pry(outsiders, bo.id, id)
   })
 }
 
@@ -110,7 +109,7 @@ fn pry(outsiders: [TestClient], person_id: Str, referral_id: Str) {
 
 test "no screen leaves a customer or a note where the browser keeps it" with scenarios, test_tabs {
   play(() => {
-    ((ann, _), (bo, bo_id)) = (trader("ann", "Plumber"), trader("bo", "Tiler"))
+    (ann, bo) = ann_and_bo()
     details = Customer {
       name: "secret",
       phone: "secret",
@@ -118,7 +117,7 @@ test "no screen leaves a customer or a note where the browser keeps it" with sce
       job: "secret",
     }
 
-    id = ann.send(Server.sending.send(bo_id, "Tiler", details))
+    id = ann.send(Server.sending.send(bo.id, "Tiler", details))
     bo.send(Server.progress.add_note(id, "secret"))
     if each(false, true) { move_through(bo, id, [:declined]) }
 
@@ -158,9 +157,9 @@ test "no call is missing a refusal" (seed: request_search.Seed) with scenarios {
 
 // This adds a late referral whose receiver is removed, which chance would seldom reach.
 fn set_up_with_removal(name: Str) -> access_test.Customer {
-  (users, (_, gone_id)) = (set_up_users(name), trader("gone-{name}", "Tiler"))
-  _ = late_referral(name, "gone-{name}", gone_id, title: "Miss")
-  users.staff[0].send(Server.people.remove(gone_id, Seen.of(:admitted)))
+  (users, gone) = (set_up_users(name), trader("gone-{name}", "Tiler"))
+  _ = late_referral(signed_in(name), gone, title: "Miss")
+  users.staff[0].send(Server.people.remove(gone.id, Seen.of(:admitted)))
   users
 }
 
@@ -187,67 +186,70 @@ fn set_up_decisions(name: Str) -> access_test.Customer {
   chair.send(Server.people.turn_down(id_of(chair, "b-{name}"), Seen.of(:applied)))
   chair.send(Server.people.admit(id_of(chair, "a-{name}"), seen_as("a-{name}", :applied)))
 
-  id = chair.send(Server.people.invite("late-{name}", "late-{name}@example.com"))
+  id = chair.send(Server.people.invite("guest-{name}", "guest-{name}@example.com"))
   chair.send(Server.people.set_role(id, :chair))
   chair.send(Server.people.remove(id, Seen.of(:admitted)))
-  chair.send(Server.people.admit(id, seen_as("late-{name}", :removed)))
+  chair.send(Server.people.admit(id, seen_as("guest-{name}", :removed)))
   chair.send(Server.people.cancel_invitation(id))
   access_test.Customer {
-    people: copy applicants[..3],
-    staff: [chair],
+    people: applicants[..3].map(it => it.client),
+    staff: [chair.client],
     staff_only: ["/_calls/people/*", "/_calls/unanswered/*", "/_calls/late/list"],
   }
+}
+
+// This looks them up in a reply, where the search can follow the id.
+fn id_of(chair: Actor, name: Str) -> Text {
+  everyone = chair.send(Server.people.list())
+  copy (everyone.first_where(it => it.email == "{name}@example.com") else panic("not listed")).id
 }
 
 // The first test keeps two pairs of members apart, and calls this for each. To it, a pair is a
 // "customer".
 fn set_up_users(name: Str) -> access_test.Customer {
-  ((sender, _), (receiver, receiver_id)) =
-    (trader(name, "Plumber"), trader("tiler-{name}", "Tiler"))
+  (sender, receiver) = (trader(name, "Plumber"), trader("tiler-{name}", "Tiler"))
   (signed_out, applicant, chair) = (joined("old-{name}"), joined("new-{name}"), signed_in("chair"))
-  expect signed_out.post("/_calls/sign_out", "").status() == 204
-  (leaver, leaver_id) = trader("left-{name}", "Tiler")
-  for id in [copy receiver_id, copy leaver_id] {
-    _ = refer(sender, id, "Tiler", name: "Mrs {name}")
-  }
+  expect signed_out.client.post("/_calls/sign_out", "").status() == 204
+  leaver = trader("left-{name}", "Tiler")
+  for tiler in [receiver, leaver] { _ = refer(sender, tiler, "Tiler", name: "Mrs {name}") }
 
-  late_id = chair.send(Server.people.invite("late-{name}", "late-{name}@example.com"))
-  _ = chair.send(Server.people.rename(late_id, Edit.of("late-{name}", "later-{name}")))
-  chair.send(Server.people.cancel_invitation(late_id))
-  make_every_move(sender, receiver, receiver_id, name)
+  invitee_id = chair.send(Server.people.invite("guest-{name}", "guest-{name}@example.com"))
+  _ = chair.send(Server.people.rename(invitee_id, Edit.of("guest-{name}", "renamed-{name}")))
+  chair.send(Server.people.cancel_invitation(invitee_id))
+  make_every_move(sender, receiver, name)
 
   access_test.Customer {
-    people: [sender, receiver, copy applicant],
-    staff: [copy chair],
+    people: [sender.client, receiver.client, applicant.client],
+    staff: [chair.client],
     staff_only: ["/_calls/people/*", "/_calls/unanswered/*", "/_calls/late/list"],
-    refused: [(signed_out, "/_calls/account/me"), (applicant, only_for_members)],
-    leavers: [(leaver, chair.new_call(Server.people.remove(leaver_id, Seen.of(:admitted))))],
+    refused: [(signed_out.client, "/_calls/account/me"), (applicant.client, only_for_members)],
+    leavers: [(leaver.client, chair.new_call(Server.people.remove(leaver.id, Seen.of(:admitted))))],
   }
 }
 
 // The test can't make up these calls, so it copies them from here.
-fn make_every_move(sender: TestClient, receiver: TestClient, receiver_id: Str, name: Str) {
-  move_through(receiver, refer(sender, receiver_id, "Tiler", name: "Mr {name}"), [
+fn make_every_move(sender: Actor, receiver: Actor, name: Str) {
+  move_through(receiver, refer(sender, receiver, "Tiler", name: "Mr {name}"), [
     :accepted, :lost, :accepted, :lost, :won,
   ])
-  move_through(sender, refer(sender, receiver_id, "Tiler", name: "Ms {name}"), [:withdrawn])
-  id = refer(sender, receiver_id, "Tiler", name: "Doc {name}")
+  move_through(sender, refer(sender, receiver, "Tiler", name: "Ms {name}"), [:withdrawn])
+  id = refer(sender, receiver, "Tiler", name: "Doc {name}")
   _ = sender.send(Server.sending.correct(id, Edit.of(lead("Doc {name}"), lead("Dr {name}"))))
   seen = Seen.of(Terms { status: :unanswered, customer: lead("Dr {name}") })
   receiver.send(Server.progress.move(id, seen, :declined, note: "Too far for {name}"))
 
-  _ = late_referral(name, "tiler-{name}", receiver_id, title: "Sir")
-  chased = late_referral(name, "tiler-{name}", receiver_id, title: "Rev")
+  _ = late_referral(sender, receiver, title: "Sir")
+  chased = late_referral(sender, receiver, title: "Rev")
   sender.send(Server.late.remind(chased))
   due = due_of(chased, name)?.date else panic("it's accepted")
   receiver.send(Server.progress.put_off(chased, Seen.of(due), on("03-10")))
 }
 
 // This goes back in time to accept it, since waiting a month would end everyone's session.
-fn late_referral(sender: Str, receiver: Str, receiver_id: Str, title: Str = "Mrs") -> Text {
+fn late_referral(sender: Actor, receiver: Actor, title: Str = "Mrs") -> Text {
   move_clock(-day * 32)
-  id = refer(signed_in(sender), receiver_id, "Tiler", name: "{title} {sender}")
-  move_through(signed_in(receiver), id, [:accepted])
+  id = refer(signed_in(sender.name), receiver, "Tiler", name: "{title} {sender.name}")
+  move_through(signed_in(receiver.name), id, [:accepted])
   move_clock(day * 32)
   wait(3s)
   id

@@ -1,24 +1,24 @@
 import tasks
 import test_tabs { css }
-import server/scenarios { TestClient, kill, start }
+import server/scenarios { kill, start }
 import ./main { play }
-import ./scenes { move_through, moving, refer, trader, win }
+import ./scenes { Actor, ann_and_bo, move_through, moving, refer, trader, win }
 
 with scenarios
 
-fn figures(member: TestClient) -> List<Text> {
+fn figures(member: Actor) -> List<Text> {
   member.send(Server.balances.mine())
     .map(it => "{it.partner}: gave {it.given}, got {it.received}, owe {it.debt}")
 }
 
 test "only a won referral counts, and it counts for its sender" {
   play(() => {
-    ((ann, _), (bo, bo_id)) = (trader("ann", "Plumber"), trader("bo", "Tiler"))
-    _ = refer(ann, bo_id, "Tiler", name: "Unanswered")
-    move_through(bo, refer(ann, bo_id, "Tiler", name: "Accepted"), [:accepted])
-    move_through(bo, refer(ann, bo_id, "Tiler"), [:declined])
-    move_through(ann, refer(ann, bo_id, "Tiler"), [:withdrawn])
-    lost = refer(ann, bo_id, "Tiler")
+    (ann, bo) = ann_and_bo()
+    _ = refer(ann, bo, "Tiler", name: "Unanswered")
+    move_through(bo, refer(ann, bo, "Tiler", name: "Accepted"), [:accepted])
+    move_through(bo, refer(ann, bo, "Tiler"), [:declined])
+    move_through(ann, refer(ann, bo, "Tiler"), [:withdrawn])
+    lost = refer(ann, bo, "Tiler")
     move_through(bo, lost, [:accepted, :lost])
     expect figures(ann).is_empty() and figures(bo).is_empty()
 
@@ -31,8 +31,8 @@ test "only a won referral counts, and it counts for its sender" {
 test "a win that's recorded from four devices at once counts once" {
   play(() => {
     simulate(only: [], () => {
-      ((ann, _), (bo, bo_id)) = (trader("ann", "Plumber"), trader("bo", "Tiler"))
-      id = refer(ann, bo_id, "Tiler")
+      (ann, bo) = ann_and_bo()
+      id = refer(ann, bo, "Tiler")
       move_through(bo, id, [:accepted])
       winning = moving(bo, id, :won)
       expect tasks.map_index(4, _ => bo.post_call(winning).status()).sorted()
@@ -44,10 +44,11 @@ test "a win that's recorded from four devices at once counts once" {
 
 test "a win counts once through a crash, a failing disk and a restart" {
   play(() => {
-    ((ann, _), (bo, bo_id)) = (trader("ann", "Plumber"), trader("bo", "Tiler"))
-    id = refer(ann, bo_id, "Tiler")
+    (ann, bo) = ann_and_bo()
+    id = refer(ann, bo, "Tiler")
     move_through(bo, id, [:accepted])
-    (same_call, winning) = (bo.with_header("idempotency-key", "the-win"), moving(bo, id, :won))
+    (same_call, winning) =
+      (bo.client.with_header("idempotency-key", "the-win"), moving(bo, id, :won))
     _ = simulate(() => same_call.post_call(winning))
     same_call.send(winning)
     kill()
@@ -59,16 +60,16 @@ test "a win counts once through a crash, a failing disk and a restart" {
 
 test "the page shows a member's own balances, and each pair once" with test_tabs {
   play(() => {
-    (ann, bo) = (trader("ann", "Plumber"), trader("bo", "Tiler"))
+    (ann, bo) = ann_and_bo()
     (cy, di) = (trader("cy", "Roofer"), trader("di", "Baker"))
-    expect ann.0.open_tab("/balances").has_text(css(".empty"), "has been won yet")
+    expect ann.open_tab("/balances").has_text(css(".empty"), "has been won yet")
     win(ann, bo, 4)
     win(bo, ann, 1)
     win(cy, ann, 2)
     win(cy, di, 1)
     win(di, cy, 1)
 
-    tab = ann.0.open_tab("/balances")
+    tab = ann.open_tab("/balances")
     expect tab.texts(css(".seesaws strong")) == ["cy", "bo"]
     expect tab.texts(css(".seesaws .badge")) == ["You owe 2", "Owes you 3"]
     expect tab.texts(css(".seesaws .from-them")) == ["2", "1"]

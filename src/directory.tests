@@ -1,6 +1,6 @@
 import test_tabs { css }
-import server/scenarios { TestClient }
-import ./business { Trade }
+import server/scenarios
+import ./business
 import ./main { play }
 import ./scenes { invited, joined, signed_in, trader }
 
@@ -8,7 +8,7 @@ with scenarios
 
 test "an applicant describes their business, and is listed once they're admitted" with test_tabs {
   play(() => {
-    (tab, (bo, _)) = (joined("ann").open_tab("/"), trader("bo", "Tiler"))
+    (tab, bo) = (joined("ann").open_tab("/"), trader("bo", "Tiler"))
     tab.type("Business name", "Ann's Pipes")
     tab.click("Save business")
     expect tab.is_visible("Choose from one to five trades.")
@@ -31,7 +31,7 @@ test "an applicant describes their business, and is listed once they're admitted
 
 test "each trade that others offer is listed once, however it's spelled" {
   play(() => {
-    (ann, _) = trader("ann", "Plumber")
+    ann = trader("ann", "Plumber")
     _ = (trader("bo", "Tiler"), trader("cy", "tiler "), trader("di", "baker"))
     expect ann.send(Server.directory.trades()) == ["baker", "Tiler"]
   })
@@ -39,7 +39,7 @@ test "each trade that others offer is listed once, however it's spelled" {
 
 test "two businesses may have the same name" {
   play(() => {
-    ((ann, _), (bo, _)) = (trader("ann", "Plumber"), invited("bo"))
+    (ann, bo) = (trader("ann", "Plumber"), invited("bo"))
     same = Business { name: "ann & Co", trades: ["Plumber"] }
     _ = bo.send(Server.directory.describe(Edit.of(none, some(same))))
     expect ann.send(Server.directory.list()).map(it => it.business) == [same, same]
@@ -56,7 +56,7 @@ test "an applicant can't see who is in the circle" {
 
 test "a member changes their business, and has to ask the chair about their name" with test_tabs {
   play(() => {
-    tab = trader("ann", "Plumber").0.open_tab("/account")
+    tab = trader("ann", "Plumber").open_tab("/account")
     expect tab.texts(css(".own-name")) == ["ann"] and not tab.is_visible("Save name")
     expect tab.is_visible("To change your name, ask the chair.")
     tab.type("Business phone", "555 0101")

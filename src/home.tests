@@ -2,26 +2,24 @@ import test_tabs { css }
 import server/scenarios { wait }
 import ./main { play }
 import ./progress
-import ./scenes { joined, move_through, refer, signed_in, trader, win }
+import ./scenes { ann_and_bo, joined, move_through, refer, signed_in, trader, win }
 
 with scenarios, test_tabs
 
 test "the first screen has a member's totals, debts and open referrals" {
   play(() => {
-    (ann, bo, cy) = (trader("ann", "Plumber"), trader("bo", "Tiler"), trader("cy", "Roofer"))
+    (ann, bo) = ann_and_bo()
+    cy = trader("cy", "Roofer")
     win(ann, bo, 5)
     win(bo, ann, 1)
     win(cy, ann, 2)
-    _ = (
-      refer(bo.0, ann.1, "Plumber", name: "First"),
-      refer(cy.0, ann.1, "Plumber", name: "Second"),
-    )
-    move_through(ann.0, refer(bo.0, ann.1, "Plumber", name: "Taken on"), [:accepted])
-    _ = refer(ann.0, bo.1, "Tiler", name: "Sent")
-    move_through(cy.0, refer(ann.0, cy.1, "Roofer", name: "Quoted"), [:accepted])
-    move_through(cy.0, refer(ann.0, cy.1, "Roofer", name: "Gone"), [:accepted, :lost])
+    _ = (refer(bo, ann, "Plumber", name: "First"), refer(cy, ann, "Plumber", name: "Second"))
+    move_through(ann, refer(bo, ann, "Plumber", name: "Taken on"), [:accepted])
+    _ = refer(ann, bo, "Tiler", name: "Sent")
+    move_through(cy, refer(ann, cy, "Roofer", name: "Quoted"), [:accepted])
+    move_through(cy, refer(ann, cy, "Roofer", name: "Gone"), [:accepted, :lost])
 
-    tab = ann.0.open_tab("/")
+    tab = ann.open_tab("/")
     expect tab.texts(css(".stats dd")) == ["5", "3", "2", "4"]
     expect tab.texts(css("#to-answer a")) == ["First", "Second"]
     expect tab.texts(css("#to-settle a")) == ["Taken on"]
@@ -33,14 +31,14 @@ test "the first screen has a member's totals, debts and open referrals" {
 
 test "the news has what the other side did last, newest first" {
   play(() => {
-    ((ann, _), (bo, bo_id)) = (trader("ann", "Plumber"), trader("bo", "Tiler"))
+    (ann, bo) = ann_and_bo()
     (older, newer) =
-      (refer(ann, bo_id, "Tiler", name: "Older"), refer(ann, bo_id, "Tiler", name: "Newer"))
+      (refer(ann, bo, "Tiler", name: "Older"), refer(ann, bo, "Tiler", name: "Newer"))
     move_through(bo, newer, [:declined])
     wait(2h)
     bo.send(Server.progress.add_note(older, "Is it urgent?"))
     wait(1h)
-    _ = refer(ann, bo_id, "Tiler")
+    _ = refer(ann, bo, "Tiler")
 
     tab = ann.open_tab("/")
     expect tab.texts(css("#news a")) == ["Older", "Newer"]
@@ -67,8 +65,8 @@ test "an applicant gets no overview" {
 test "Home opens the first screen, from the side bar and from a phone's bottom bar" {
   width = each(390, 1280)
   play(() => {
-    ((ann, _), (bo, bo_id)) = (trader("ann", "Plumber"), trader("bo", "Tiler"))
-    (id, tab) = (refer(ann, bo_id, "Tiler"), bo.open_tab("/"))
+    (ann, bo) = ann_and_bo()
+    (id, tab) = (refer(ann, bo, "Tiler"), bo.open_tab("/"))
     tab.resize(width, 800)
     expect (tab.bounding_box(css("nav a", text: "Home")).y > 700.0) == (width == 390)
     for address in [

@@ -2,7 +2,7 @@
 import calls { Seen }
 import tasks
 import test_tabs { css }
-import server/scenarios { checkpoint, kill, move_clock, set_peer, start, wait }
+import server/scenarios { checkpoint, kill, set_peer, start, wait }
 import ./balances
 import ./lifecycle { Status }
 import ./main { play }
@@ -10,8 +10,8 @@ import ./people
 import ./progress
 import ./referrals { Due }
 import ./scenes {
-  Scene, accepted_in_march, due_of, id_of, late_ids, late_mail, mail_to, move_through, moving, on,
-  putting_off, refer, seen_as, signed_in, skip_to, trader,
+  Scene, accepted_in_march, ann_and_bo, due_of, late_ids, late_mail, mail_to, move_through, moving,
+  on, putting_off, refer, seen_as, signed_in, skip_to, trader,
 }
 import ./unanswered
 
@@ -36,8 +36,8 @@ test "both sides see the due date on both screens, and that it's late from the n
 
 test "the 30 days are counted from the day of acceptance in UTC, whatever the hour" {
   play(() => {
-    ((ann, _), (bo, bo_id)) = (trader("ann", "Plumber"), trader("bo", "Tiler"))
-    id = refer(ann, bo_id, "Tiler")
+    (ann, bo) = ann_and_bo()
+    id = refer(ann, bo, "Tiler")
     skip_to("03-03", each(0s, 23h + 59m))
     move_through(bo, id, [:accepted])
     expect due_of(id) == Due { date: on("04-02"), is_late: false }
@@ -47,8 +47,8 @@ test "the 30 days are counted from the day of acceptance in UTC, whatever the ho
 test "a referral in any other status has no due date" {
   path: List<Status> = each([], [:declined], [:withdrawn], [:accepted, :lost], [:accepted, :won])
   play(() => {
-    ((ann, _), (bo, bo_id)) = (trader("ann", "Plumber"), trader("bo", "Tiler"))
-    id = refer(ann, bo_id, "Tiler")
+    (ann, bo) = ann_and_bo()
+    id = refer(ann, bo, "Tiler")
     move_through(if path == [:withdrawn] { ann } else { bo }, id, path)
     skip_to("06-01")
     expect due_of(id) is none and due_of(id, "bo") is none
@@ -76,10 +76,10 @@ test "it's on the chair's list from midnight, until it has a new date or an outc
 
 test "the desk has the earliest due first, then the earliest sent, and no customer" with test_tabs {
   play(() => {
-    ((ann, ann_id), (bo, bo_id), (cy, cy_id)) =
-      (trader("ann", "Plumber"), trader("bo", "Tiler"), trader("cy", "Roofer"))
+    (ann, bo) = ann_and_bo()
+    cy = trader("cy", "Roofer")
     (moved, older, newer) =
-      (refer(ann, bo_id, "Tiler"), refer(bo, cy_id, "Roofer"), refer(cy, ann_id, "Plumber"))
+      (refer(ann, bo, "Tiler"), refer(bo, cy, "Roofer"), refer(cy, ann, "Plumber"))
     move_through(ann, newer, [:accepted])
     move_through(cy, older, [:accepted])
     move_through(bo, moved, [:accepted])
@@ -87,8 +87,8 @@ test "the desk has the earliest due first, then the earliest sent, and no custom
     bo.send(putting_off(moved, "03-31", "04-01"))
     bo.send(putting_off(moved, "04-01", "04-02"))
     skip_to("03-20")
-    move_through(cy, refer(ann, cy_id, "Roofer"), [:accepted])
-    _ = refer(cy, bo_id, "Tiler")
+    move_through(cy, refer(ann, cy, "Roofer"), [:accepted])
+    _ = refer(cy, bo, "Tiler")
 
     skip_to("04-03")
     expect late_ids() == [older, newer, moved]
@@ -161,8 +161,8 @@ test "each date that's missed gets a mail, and one that was put off in time does
 
 test "a server that was stopped mails what's still late when it starts, and only once" {
   play(() => {
-    ((ann, _), (bo, bo_id)) = (trader("ann", "Plumber"), trader("bo", "Tiler"))
-    (first, second) = (refer(ann, bo_id, "Tiler"), refer(ann, bo_id, "Tiler", name: "Mr Quinn"))
+    (ann, bo) = ann_and_bo()
+    (first, second) = (refer(ann, bo, "Tiler"), refer(ann, bo, "Tiler", name: "Mr Quinn"))
     skip_to("03-03")
     for id in [copy first, copy second] { move_through(bo, id, [:accepted]) }
     skip_to("03-30")
@@ -213,15 +213,15 @@ test "a mail that's held up is dropped if the referral is no longer late" {
 
 test "a removed receiver isn't mailed, even once they're back, until they miss another date" {
   play(() => {
-    Scene { id, bo_id, .. } = accepted_in_march()
+    Scene { id, bo, .. } = accepted_in_march()
     skip_to("03-20")
-    signed_in("chair").send(Server.people.remove(bo_id, Seen.of(:admitted)))
+    signed_in("chair").send(Server.people.remove(bo.id, Seen.of(:admitted)))
     since = checkpoint()
     skip_to("04-03")
     expect mail_to("bo", since).is_empty() and due_of(id)?.is_late == true
 
     skip_to("04-05")
-    signed_in("chair").send(Server.people.admit(bo_id, seen_as("bo", :removed)))
+    signed_in("chair").send(Server.people.admit(bo.id, seen_as("bo", :removed)))
     wait(20s)
     start([])
     expect mail_to("bo", since)
@@ -237,8 +237,8 @@ test "a removed receiver isn't mailed, even once they're back, until they miss a
 
 test "removing the sender doesn't stop the mail, or a new date" {
   play(() => {
-    Scene { id, ann_id, .. } = accepted_in_march()
-    signed_in("chair").send(Server.people.remove(ann_id, Seen.of(:admitted)))
+    Scene { id, ann, .. } = accepted_in_march()
+    signed_in("chair").send(Server.people.remove(ann.id, Seen.of(:admitted)))
     since = checkpoint()
     skip_to("04-03")
     expect mail_to("bo", since) == [late_mail]
@@ -295,8 +295,8 @@ test "the sender and the chair share one reminder in 168 hours, until there's an
 
 test "a new date doesn't start the week afresh, and each referral has its own week" {
   play(() => {
-    Scene { id, bo_id, .. } = accepted_in_march()
-    other = refer(signed_in("ann"), bo_id, "Tiler", name: "Mr Quinn")
+    Scene { id, bo, .. } = accepted_in_march()
+    other = refer(signed_in("ann"), bo, "Tiler", name: "Mr Quinn")
     move_through(signed_in("bo"), other, [:accepted])
     skip_to("04-05")
     expect remind_as("ann", id) is none
@@ -308,10 +308,10 @@ test "a new date doesn't start the week afresh, and each referral has its own we
 
 test "a reminder to answer is still the chair's alone, and is a separate matter" {
   play(() => {
-    id = accepted_in_march().id
+    Scene { id, bo, .. } = accepted_in_march()
     skip_to("04-03")
     (ann, chair) = (signed_in("ann"), signed_in("chair"))
-    waiting = refer(ann, id_of(chair, "bo"), "Tiler", name: "Mr Quinn")
+    waiting = refer(ann, bo, "Tiler", name: "Mr Quinn")
     expect remind_as("ann", waiting) == not_late
     expect ann.send(Server.unanswered.remind(waiting)) fails e and e.kind is :forbidden
     chair.send(Server.unanswered.remind(waiting))
@@ -336,9 +336,9 @@ test "when the sender and the chair remind at once, one mail goes" {
 
 test "another chair reminds in their own name, even if the sender has been removed" {
   play(() => {
-    (Scene { id, ann_id, .. }, (_, di_id)) = (accepted_in_march(), trader("di", "Baker"))
-    signed_in("chair").send(Server.people.set_role(di_id, :chair))
-    signed_in("chair").send(Server.people.remove(ann_id, Seen.of(:admitted)))
+    (Scene { id, ann, .. }, di) = (accepted_in_march(), trader("di", "Baker"))
+    signed_in("chair").send(Server.people.set_role(di.id, :chair))
+    signed_in("chair").send(Server.people.remove(ann.id, Seen.of(:admitted)))
     skip_to("04-05")
     since = checkpoint()
     expect remind_as("di", id) is none
@@ -348,8 +348,8 @@ test "another chair reminds in their own name, even if the sender has been remov
 
 test "a chair can send the reminder about a referral that they received themselves" {
   play(() => {
-    Scene { id, bo_id, .. } = accepted_in_march()
-    signed_in("chair").send(Server.people.set_role(bo_id, :chair))
+    Scene { id, bo, .. } = accepted_in_march()
+    signed_in("chair").send(Server.people.set_role(bo.id, :chair))
     skip_to("04-05")
     since = checkpoint()
     expect remind_as("bo", id) is none and remind_as("ann", id) == too_soon
@@ -375,9 +375,9 @@ test "the sender's page and the desk each have the button, or say why not" with 
 
 test "a removed receiver is listed as gone, and can be reminded once they're back" with test_tabs {
   play(() => {
-    Scene { id, bo_id, .. } = accepted_in_march()
+    Scene { id, bo, .. } = accepted_in_march()
     skip_to("03-20")
-    signed_in("chair").send(Server.people.remove(bo_id, Seen.of(:admitted)))
+    signed_in("chair").send(Server.people.remove(bo.id, Seen.of(:admitted)))
     skip_to("04-03")
     desk = signed_in("chair").open_tab("/chair")
     expect desk.texts(css("#late td"))
@@ -392,7 +392,7 @@ test "a removed receiver is listed as gone, and can be reminded once they're bac
       expect late_ids().is_empty()
     } else {
       skip_to("04-05")
-      signed_in("chair").send(Server.people.admit(bo_id, seen_as("bo", :removed)))
+      signed_in("chair").send(Server.people.admit(bo.id, seen_as("bo", :removed)))
       wait(20s)
       since = checkpoint()
       expect late_ids() == [id] and remind_as("ann", id) is none

@@ -10,8 +10,8 @@ import ./main { play }
 import ./people
 import ./referrals { Due }
 import ./scenes {
-  Scene, due_of, late_ids, late_mail, lead, mail_to, move_through, moving, on, putting_off, refer,
-  signed_in, skip_to, trader,
+  Scene, ann_and_bo, due_of, late_ids, late_mail, lead, mail_to, move_through, moving, on,
+  putting_off, refer, signed_in, skip_to, trader,
 }
 import ./sending
 import ./suggestions
@@ -21,10 +21,10 @@ with scenarios
 // On 3 March, Ann refers Mrs Patel to Bo, who accepts and then records it as lost.
 fn lost_in_march() -> Scene {
   skip_to("03-03")
-  ((ann, ann_id), (bo, bo_id)) = (trader("ann", "Plumber"), trader("bo", "Tiler"))
-  id = refer(ann, bo_id, "Tiler")
+  (ann, bo) = ann_and_bo()
+  id = refer(ann, bo, "Tiler")
   move_through(bo, id, [:accepted, :lost])
-  Scene { id, ann_id, bo_id }
+  Scene { id, ann, bo }
 }
 
 fn status_of(id: Str) -> Status {
@@ -73,7 +73,7 @@ test "the sender, another member and the chair can't reopen it" with test_tabs {
       == ["Refer to someone else"]
     reopening = moving(ann, id, :accepted)
     expect ann.send(reopening) fails e and e.message == "Only the receiver can reopen a referral."
-    for outsider in [trader("cy", "Tiler").0, signed_in("chair")] {
+    for outsider in [trader("cy", "Tiler"), signed_in("chair")] {
       expect outsider.send(reopening) fails e and e.kind is :not_found
     }
 
@@ -93,23 +93,23 @@ test "one that's reopened and then won counts once, and can't be reopened again"
 
 test "the sender can correct it once it's reopened, and can never send it again" {
   play(() => {
-    (Scene { id, bo_id, .. }, ann) = (lost_in_march(), signed_in("ann"))
+    (Scene { id, bo, .. }, ann) = (lost_in_march(), signed_in("ann"))
     corrected = Customer { ..lead("Mrs Patel"), phone: "555 0199" }
     correcting = Server.sending.correct(id, Edit.of(lead("Mrs Patel"), corrected))
     expect ann.send(correcting) fails e and e.message.contains("is closed")
-    expect refer(ann, bo_id, "Tiler") fails e and e.message.contains("already sent")
+    expect refer(ann, bo, "Tiler") fails e and e.message.contains("already sent")
 
     move_through(signed_in("bo"), id, [:accepted])
     _ = ann.send(correcting)
     expect ann.send(Server.referrals.one(id)).summary.customer == corrected
-    expect refer(ann, bo_id, "Tiler") fails e and e.message.contains("already sent")
+    expect refer(ann, bo, "Tiler") fails e and e.message.contains("already sent")
   })
 }
 
 test "only a lost referral is reopened, and an acceptance is still called that" with test_tabs {
   play(() => {
-    (bo_id, ann, bo) = (lost_in_march().bo_id, signed_in("ann"), signed_in("bo"))
-    ids = ["Mr Quinn", "Dr Ray", "Ms Sato"].map(name => refer(ann, bo_id, "Tiler", name: name))
+    Scene { ann, bo, .. } = lost_in_march()
+    ids = ["Mr Quinn", "Dr Ray", "Ms Sato"].map(name => refer(ann, bo, "Tiler", name: name))
     move_through(bo, ids[0], [:declined])
     move_through(ann, ids[1], [:withdrawn])
     tab = bo.open_tab("/")
@@ -163,8 +163,8 @@ test "the sender gets one mail, with the link and without the customer" {
 
 test "a removed sender's referral is reopened, and they aren't mailed" {
   play(() => {
-    Scene { id, ann_id, .. } = lost_in_march()
-    signed_in("chair").send(Server.people.remove(ann_id, Seen.of(:admitted)))
+    Scene { id, ann, .. } = lost_in_march()
+    signed_in("chair").send(Server.people.remove(ann.id, Seen.of(:admitted)))
     since = checkpoint()
     move_through(signed_in("bo"), id, [:accepted])
     expect status_of(id) is :accepted and mail_to("ann", since).is_empty()

@@ -1,13 +1,15 @@
 // Scenes run the real main on a simulated network, disk and clock.
 import calls { Edit, Seen }
 import time
-import server/scenarios { Checkpoint, TestClient, checkpoint, day, kill, move_clock, start, wait }
+import server/scenarios { Checkpoint, checkpoint, day, kill, move_clock, start, wait }
 import ./balances
 import ./late
 import ./lifecycle { Status }
 import ./progress { Terms }
 import ./referrals
-import ./scenes { joined, lead, on, seen_as, signed_in, trader }  // `joined` is for stet eval.
+
+// `joined` is for stet eval.
+import ./scenes { Actor, joined, lead, on, seen_as, signed_in, trader }
 import ./sending
 import ./suggestions
 import ./unanswered
@@ -134,12 +136,7 @@ table Span | days: Int {
 
 type Steps = List<Step> where 8 <= it.size <= 24
 
-data Circle {
-  chair: TestClient,
-  tilers: List<(TestClient, Text)>,
-  since: Checkpoint,
-  model: Model = Model {},
-}
+data Circle { chair: Actor, tilers: List<Actor>, since: Checkpoint, model: Model = Model {} }
 
 test "the server agrees with a plain list of referrals" (steps: Steps) with scenarios {
   set_time_limit(5m)
@@ -202,8 +199,8 @@ fn Circle.take_step(edit self, step: Step) {
 }
 
 fn Circle.send(edit self, sender: Tiler, receiver: Tiler, client: Client) {
-  sending = Server.sending.send(@tilers[Int(receiver)].1, "Tiler", lead(client.name))
-  sent = some(@tilers[Int(sender)].0.send(sending)) catch _ { none }
+  sending = Server.sending.send(@tilers[Int(receiver)].id, "Tiler", lead(client.name))
+  sent = some(@tilers[Int(sender)].send(sending)) catch _ { none }
   expect (sent is not none)
     == (sender != receiver
       and @model.is_in(sender)
@@ -284,8 +281,8 @@ fn Circle.put_off(edit self, at: Int, to: Int) {
 fn Circle.remind(edit self, at: Int) {
   for who in [some(Tiler.ann), some(:bo), some(:cy), none] {
     it = copy @model.leads[at]
-    client = if who is some(tiler) { copy @tilers[Int(tiler)].0 } else { copy @chair }
-    status = client.post_call(Server.late.remind(it.id)).status()
+    asker = if who is some(tiler) { copy @tilers[Int(tiler)] } else { copy @chair }
+    status = asker.post_call(Server.late.remind(it.id)).status()
     is_allowed = (who is none or (who == it.sender and @model.is_in(it.sender)))
       and @model.is_late(it)
       and @model.is_in(it.receiver)
@@ -309,25 +306,25 @@ fn Circle.pass(edit self, days: Int) {
   // Their sessions may have ended.
   @chair = signed_in("chair")
   for who in Tiler.all {
-    if @model.is_in(who) { @tilers[Int(who)].0 = signed_in(who.name) }
+    if @model.is_in(who) { @tilers[Int(who)] = signed_in(who.name) }
   }
 }
 
 fn Circle.accepts<R: Owned>(self, who: Tiler, call: calls.ExportCall<R>) -> Bool {
-  status = @tilers[Int(who)].0.post_call(call).status()
+  status = @tilers[Int(who)].post_call(call).status()
   expect status < 500
   status == 200
 }
 
 fn Circle.remove_or_readmit(edit self, who: Tiler) {
-  id = copy @tilers[Int(who)].1
+  id = copy @tilers[Int(who)].id
   if @model.is_in(who) {
     @chair.send(Server.people.remove(id, Seen.of(:admitted)))
     @model.removed.push(who)
   } else {
     @chair.send(Server.people.admit(id, seen_as(who.name, :removed)))
     @model.removed.retain(it => it != who)
-    @tilers[Int(who)].0 = signed_in(who.name)
+    @tilers[Int(who)] = signed_in(who.name)
   }
 }
 
@@ -346,11 +343,11 @@ fn Circle.compare(self) {
   }
 
   for who in Tiler.all.filter(it => @model.is_in(it)) {
-    compare_screens(@tilers[Int(who)].0, who, @model)
+    compare_screens(@tilers[Int(who)], who, @model)
   }
 }
 
-fn compare_screens(member: TestClient, me: Tiler, model: Model) {
+fn compare_screens(member: Actor, me: Tiler, model: Model) {
   book = model.leads.filter(it => it.sender == me or it.receiver == me)
   shown = member.send(Server.referrals.mine())
   expect shown.map(it => "{it.id} {it.customer.name} {it.status.name}")

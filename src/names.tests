@@ -2,7 +2,7 @@
 import calls { Edit, Seen }
 import tasks
 import test_tabs { BrowserTab, css }
-import server/scenarios { TestClient, anonymous, checkpoint, wait }
+import server/scenarios { anonymous, checkpoint, wait }
 import ./account
 import ./balances
 import ./business { Business }
@@ -10,21 +10,23 @@ import ./directory
 import ./main { play }
 import ./people
 import ./referrals
-import ./scenes { id_of, invited, joined, mail_to, move_through, refer, seen_as, signed_in, trader }
+import ./scenes {
+  Actor, ann_and_bo, invited, joined, mail_to, move_through, refer, seen_as, signed_in, trader,
+}
 import ./state { Standing, UserName }
 import ./suggestions
 
 with scenarios
 
-fn tilers_for(member: TestClient) -> List<Text> {
+fn tilers_for(member: Actor) -> List<Text> {
   member.send(Server.suggestions.for_trade("Tiler"))
     .map(it => "{it.balance.partner}, {it.business.name}")
 }
 
 test "a member can rename their business, but not themselves" {
   play(() => {
-    ((ann, _), _, (cy, _)) =
-      (trader("ann", "Plumber"), trader("bo", "Tiler"), trader("cy", "Tiler"))
+    (ann, _) = ann_and_bo()
+    cy = trader("cy", "Tiler")
     expect cy.send(Server.account.rename(Edit.of("cy", "bo"))) fails e and e.kind is :forbidden
 
     floors = Business { name: "Cy's Floors", trades: ["Tiler"] }
@@ -39,7 +41,7 @@ test "an applicant renames themselves, even after being turned down" with test_t
   play(() => {
     (ed, chair) = (joined("ed"), signed_in("chair"))
     if each(false, true) {
-      chair.send(Server.people.turn_down(id_of(chair, "ed"), Seen.of(:applied)))
+      chair.send(Server.people.turn_down(ed.id, Seen.of(:applied)))
     }
 
     tab = ed.open_tab("/account")
@@ -58,8 +60,8 @@ fn type_new_name(desk: BrowserTab, shown: Str, name: Str) {
 
 test "a new name shows wherever the old one did, and nothing else changes" with test_tabs {
   play(() => {
-    ((ann, _), (bo, bo_id)) = (trader("ann", "Plumber"), trader("bo", "Tiler"))
-    ids = ["Mrs Patel", "Mr Quinn"].map(name => refer(ann, bo_id, "Tiler", name: name))
+    (ann, bo) = ann_and_bo()
+    ids = ["Mrs Patel", "Mr Quinn"].map(name => refer(ann, bo, "Tiler", name: name))
     for id in ids { move_through(bo, id, [:accepted, :won]) }
 
     desk = signed_in("chair").open_tab("/chair/people")
@@ -94,8 +96,8 @@ test "the first chair renames themselves" with test_tabs {
 
 test "the chair renames someone who is invited or removed, even to a name in use" with test_tabs {
   play(() => {
-    (_, (_, cy_id), chair) = (invited("bo"), invited("cy"), signed_in("chair"))
-    chair.send(Server.people.remove(cy_id, Seen.of(:admitted)))
+    (_, cy, chair) = (invited("bo"), invited("cy"), signed_in("chair"))
+    chair.send(Server.people.remove(cy.id, Seen.of(:admitted)))
     _ = (chair.send(Server.people.invite("di", "di@example.com")), joined("ed"))
 
     desk = chair.open_tab("/chair/people")
@@ -113,8 +115,8 @@ test "the chair renames someone who is invited or removed, even to a name in use
 
 test "a chair's rename is refused if another has just changed the name" with test_tabs {
   play(() => {
-    ((ann, ann_id), (bo, _), chair) = (invited("ann"), invited("bo"), signed_in("chair"))
-    chair.send(Server.people.set_role(ann_id, :chair))
+    (ann, bo, chair) = (invited("ann"), invited("bo"), signed_in("chair"))
+    chair.send(Server.people.set_role(ann.id, :chair))
     (first, second) = (chair.open_tab("/chair/people"), ann.open_tab("/chair/people"))
     type_new_name(first, "bo", "Bo Lind")
     type_new_name(second, "bo", "Bo Lund")
@@ -139,11 +141,11 @@ test "a chair's rename is refused if another has just changed the name" with tes
 test "when two chairs rename someone at once, just one of them does" {
   play(() => {
     simulate(only: [], () => {
-      ((ann, ann_id), (bo, bo_id), chair) = (invited("ann"), invited("bo"), signed_in("chair"))
-      chair.send(Server.people.set_role(ann_id, :chair))
+      (ann, bo, chair) = (invited("ann"), invited("bo"), signed_in("chair"))
+      chair.send(Server.people.set_role(ann.id, :chair))
       both = [
-        chair.new_call(Server.people.rename(bo_id, Edit.of("bo", "Bo Lind"))),
-        ann.new_call(Server.people.rename(bo_id, Edit.of("bo", "Bo Lund"))),
+        chair.new_call(Server.people.rename(bo.id, Edit.of("bo", "Bo Lind"))),
+        ann.new_call(Server.people.rename(bo.id, Edit.of("bo", "Bo Lund"))),
       ]
       saved = tasks.map_index(2, i => both[i].send()).map(it => it.status() == 200)
       expect saved[0] != saved[1]
@@ -191,9 +193,9 @@ test "a name that changes under the chair's eyes stops their next press" with te
 
 test "an invitation can't rename or admit someone who has signed in or been removed" {
   play(() => {
-    (_, _, (_, cy_id), chair) = (joined("ed"), invited("bo"), invited("cy"), signed_in("chair"))
+    (_, _, cy, chair) = (joined("ed"), invited("bo"), invited("cy"), signed_in("chair"))
     di_id = chair.send(Server.people.invite("di", "di@example.com"))
-    for id in [cy_id, di_id] { chair.send(Server.people.remove(id, Seen.of(:admitted))) }
+    for id in [cy.id, di_id] { chair.send(Server.people.remove(id, Seen.of(:admitted))) }
 
     before = chair.send(Server.people.list())
     for name in ["ed", "bo", "cy", "di"] {
@@ -210,12 +212,12 @@ test "an invitation can't rename or admit someone who has signed in or been remo
 // Gives the name in an application, an invitation, an applicant's rename and a chair's rename, and
 // returns each reply's status.
 fn give_everywhere(name: UserName) -> List<Int> {
-  (ed, (_, bo_id), chair) = (joined("ed"), invited("bo"), signed_in("chair"))
+  (ed, bo, chair) = (joined("ed"), invited("bo"), signed_in("chair"))
   [
     anonymous().post_call(Server.account.join(name, "cy@example.com", "a-password", none)),
     chair.post_call(Server.people.invite(name, "di@example.com")),
     ed.post_call(Server.account.rename(Edit.of("ed", name))),
-    chair.post_call(Server.people.rename(bo_id, Edit.of("bo", name))),
+    chair.post_call(Server.people.rename(bo.id, Edit.of("bo", name))),
   ].map(it => it.status())
 }
 
@@ -275,7 +277,7 @@ test "a person's name and standing follow a plain model" (steps: Steps) {
   play(() => {
     var ed = joined("ed"), name = Alias.ed, standing = Standing.applied, has_been_in = false
     chair = signed_in("chair")
-    id = id_of(chair, "ed")
+    id = ed.id
     for step in steps {
       match step {
         :rename_self(shown, to) => {
@@ -309,6 +311,6 @@ test "a person's name and standing follow a plain model" (steps: Steps) {
   })
 }
 
-fn attempt<R: Owned>(client: TestClient, call: calls.ExportCall<R>) {
+fn attempt<R: Owned>(client: Actor, call: calls.ExportCall<R>) {
   expect client.post_call(call).status() < 500
 }

@@ -1,12 +1,12 @@
 import calls { Seen }
 import test_tabs
-import server/scenarios { Checkpoint, PeerResponse, checkpoint, day, kill, set_peer, start, wait }
+import server/scenarios { PeerResponse, checkpoint, day, kill, set_peer, start, wait }
 import ./late
 import ./main { play }
 import ./people
 import ./scenes {
-  accepted_in_march, id_of, joined, late_mail, mail_to, move_through, refer, seen_as, signed_in,
-  skip_to, trader,
+  Scene, accepted_in_march, ann_and_bo, joined, late_mail, mail_to, move_through, refer, seen_as,
+  signed_in, skip_to, trader,
 }
 import ./unanswered
 
@@ -14,9 +14,9 @@ with scenarios
 
 test "each side is mailed what concerns them, with a link and without the customer" {
   play(() => {
-    ((ann, _), (bo, bo_id)) = (trader("ann", "Plumber"), trader("bo", "Tiler"))
+    (ann, bo) = ann_and_bo()
     since = checkpoint()
-    ids = ["Mrs", "Mr", "Dr"].map(title => refer(ann, bo_id, "Tiler", name: "{title} Patel"))
+    ids = ["Mrs", "Mr", "Dr"].map(title => refer(ann, bo, "Tiler", name: "{title} Patel"))
     expect mail_to("bo", since)
       == List.filled(3, "ann has referred a customer to you. Please accept or decline.")
 
@@ -37,11 +37,11 @@ test "each side is mailed what concerns them, with a link and without the custom
 
 test "an applicant is told when they're admitted, and someone who is removed hears no more" {
   play(() => {
-    ((ann, ann_id), (bo, bo_id)) = (trader("ann", "Plumber"), trader("bo", "Tiler"))
-    (_, chair, id) = (joined("cy"), signed_in("chair"), refer(ann, bo_id, "Tiler"))
+    (ann, bo) = ann_and_bo()
+    (cy, chair, id) = (joined("cy"), signed_in("chair"), refer(ann, bo, "Tiler"))
     since = checkpoint()
-    chair.send(Server.people.admit(id_of(chair, "cy"), seen_as("cy", :applied)))
-    chair.send(Server.people.remove(ann_id, Seen.of(:admitted)))
+    chair.send(Server.people.admit(cy.id, seen_as("cy", :applied)))
+    chair.send(Server.people.remove(ann.id, Seen.of(:admitted)))
     move_through(bo, id, [:accepted, :won])
     expect mail_to("cy", since)
       == ["The chair has admitted you, so you can now give and receive referrals."]
@@ -51,8 +51,8 @@ test "an applicant is told when they're admitted, and someone who is removed hea
 
 test "the chair can remind a receiver once a day, until they answer" with test_tabs {
   play(() => {
-    ((ann, _), (bo, bo_id)) = (trader("ann", "Plumber"), trader("bo", "Tiler"))
-    (chair, id) = (signed_in("chair"), refer(ann, bo_id, "Tiler"))
+    (ann, bo) = ann_and_bo()
+    (chair, id) = (signed_in("chair"), refer(ann, bo, "Tiler"))
     wait(1h)
     (desk, since, reminding) =
       (chair.open_tab("/chair"), checkpoint(), Server.unanswered.remind(id))
@@ -113,9 +113,10 @@ test "after a win during an outage, the sender hears of it, and the receiver isn
 
 test "the mail about a new referral goes after ten days without a relay" {
   play(() => {
-    ((ann, _), (_, bo_id), since) = (trader("ann", "Plumber"), trader("bo", "Tiler"), checkpoint())
+    (ann, bo) = ann_and_bo()
+    since = checkpoint()
     set_peer("smtp", :down)
-    _ = refer(ann, bo_id, "Tiler")
+    _ = refer(ann, bo, "Tiler")
     wait(day * 10)
     set_peer("smtp", :ok)
     wait(day)
@@ -126,15 +127,15 @@ test "the mail about a new referral goes after ten days without a relay" {
 test "a mail that's refused for good isn't tried again, and holds up no other" {
   code = each(550, 552)
   play(() => {
-    ((ann, _), (_, bo_id), (_, cy_id)) =
-      (trader("ann", "Plumber"), trader("bo", "Tiler"), trader("cy", "Tiler"))
+    (ann, bo) = ann_and_bo()
+    cy = trader("cy", "Tiler")
     set_peer("smtp", :status(code))
-    _ = refer(ann, bo_id, "Tiler")
+    _ = refer(ann, bo, "Tiler")
     wait(5s)
 
     set_peer("smtp", :ok)
     since = checkpoint()
-    _ = refer(ann, cy_id, "Tiler")
+    _ = refer(ann, cy, "Tiler")
     expect mail_to("cy", since) == [sent_mail]
     start([])
     wait(day * 5)
@@ -165,22 +166,21 @@ type Outage = List<Spell> where 1 <= it.size <= 3
 test "after any outage, each mail that still has something to say goes once" (outage: Outage) {
   set_time_limit(5m)
   play(() => {
-    (late_id, ann, bo, chair) =
-      (accepted_in_march().id, signed_in("ann"), signed_in("bo"), signed_in("chair"))
-    (_, (_, di_id), bo_id) = (joined("cy"), trader("di", "Tiler"), id_of(chair, "bo"))
+    Scene { id: late_id, ann, bo } = accepted_in_march()
+    (chair, cy, di) = (signed_in("chair"), joined("cy"), trader("di", "Tiler"))
     wait(20s)
 
     // This leaves one of every kind waiting. Di's, and all but one of those about a new referral,
     // no longer have anything to say.
     set_peer("smtp", :down)
-    chair.send(Server.people.admit(id_of(chair, "cy"), seen_as("cy", :applied)))
-    ids = ["A", "B", "C", "D"].map(name => refer(ann, bo_id, "Tiler", name: name))
+    chair.send(Server.people.admit(cy.id, seen_as("cy", :applied)))
+    ids = ["A", "B", "C", "D"].map(name => refer(ann, bo, "Tiler", name: name))
     chair.send(Server.unanswered.remind(ids[0]))
     move_through(ann, ids[1], [:withdrawn])
     move_through(bo, ids[2], [:declined])
     move_through(bo, ids[3], [:accepted, :lost, :accepted, :won])
-    _ = refer(ann, di_id, "Tiler")
-    chair.send(Server.people.remove(di_id, Seen.of(:admitted)))
+    _ = refer(ann, di, "Tiler")
+    chair.send(Server.people.remove(di.id, Seen.of(:admitted)))
     skip_to("04-03")
     signed_in("ann").send(Server.late.remind(late_id))
 

@@ -1,12 +1,15 @@
 import tasks
 import test_tabs { css }
-import server/scenarios { TestClient, anonymous, becomes_true, checkpoint }
+import server/scenarios { anonymous, becomes_true, checkpoint }
 import ./account
 import ./main { play }
 import ./people
 import ./referrals
 import ./reset
-import ./scenes { id_of, invited, joined, mailed_code, refer, seen_as, signed_in, trader }
+import ./scenes {
+  ann_and_bo, invited, joined, lead, mailed_code, refer, seen_as, signed_in, trader,
+}
+import ./sending
 
 test "the chair admits one applicant and turns another down" with scenarios, test_tabs {
   play(() => {
@@ -23,8 +26,8 @@ test "the chair admits one applicant and turns another down" with scenarios, tes
 
 test "nobody but the chair can admit an applicant" with scenarios {
   play(() => {
-    (ann, (bo, _)) = (joined("ann"), invited("bo"))
-    admitting = Server.people.admit(id_of(signed_in("chair"), "ann"), seen_as("ann", :applied))
+    (ann, bo) = (joined("ann"), invited("bo"))
+    admitting = Server.people.admit(ann.id, seen_as("ann", :applied))
     for caller in [copy ann, bo] {
       expect caller.send(admitting) fails e and e.kind is :forbidden
     }
@@ -36,27 +39,26 @@ test "nobody but the chair can admit an applicant" with scenarios {
 test "a chair whose screen is behind can't overturn a decision unawares" with scenarios {
   play(() => {
     (ann, chair) = (joined("ann"), signed_in("chair"))
-    ann_id = id_of(chair, "ann")
-    chair.send(Server.people.turn_down(ann_id, Seen.of(:applied)))
-    expect chair.send(Server.people.admit(ann_id, seen_as("ann", :applied))) fails e
+    chair.send(Server.people.turn_down(ann.id, Seen.of(:applied)))
+    expect chair.send(Server.people.admit(ann.id, seen_as("ann", :applied))) fails e
       and e.message == "That has just been decided. Take another look."
-    expect chair.send(Server.people.set_role(ann_id, :chair)) fails e and e.kind is :invalid
+    expect chair.send(Server.people.set_role(ann.id, :chair)) fails e and e.kind is :invalid
     expect ann.send(Server.account.me()).standing is :turned_down
   })
 }
 
 test "a chair can remove another, who comes back as a member, but not themselves" with scenarios {
   play(() => {
-    ((ann, ann_id), first) = (invited("ann"), signed_in("chair"))
-    first.send(Server.people.set_role(ann_id, :chair))
-    ann.send(Server.people.remove(id_of(ann, "chair"), Seen.of(:admitted)))
+    (ann, first) = (invited("ann"), signed_in("chair"))
+    first.send(Server.people.set_role(ann.id, :chair))
+    ann.send(Server.people.remove(first.id, Seen.of(:admitted)))
     expect first.send(Server.people.list()) fails e and e.kind is :signed_out
-    expect ann.send(Server.people.remove(ann_id, Seen.of(:admitted))) fails e
+    expect ann.send(Server.people.remove(ann.id, Seen.of(:admitted))) fails e
       and e.kind is :forbidden
-    expect ann.send(Server.people.cancel_invitation(ann_id)) fails e and e.kind is :forbidden
-    expect ann.send(Server.people.set_role(ann_id, :member)) fails e and e.kind is :forbidden
+    expect ann.send(Server.people.cancel_invitation(ann.id)) fails e and e.kind is :forbidden
+    expect ann.send(Server.people.set_role(ann.id, :member)) fails e and e.kind is :forbidden
 
-    ann.send(Server.people.admit(id_of(ann, "chair"), seen_as("The chair", :removed)))
+    ann.send(Server.people.admit(first.id, seen_as("The chair", :removed)))
     expect not signed_in("chair").send(Server.account.me()).is_chair
   })
 }
@@ -64,11 +66,11 @@ test "a chair can remove another, who comes back as a member, but not themselves
 test "when two chairs remove each other at once, one of them is left" with scenarios {
   play(() => {
     simulate(only: [], () => {
-      ((ann, ann_id), first) = (invited("ann"), signed_in("chair"))
-      first.send(Server.people.set_role(ann_id, :chair))
+      (ann, first) = (invited("ann"), signed_in("chair"))
+      first.send(Server.people.set_role(ann.id, :chair))
       both = [
-        ann.new_call(Server.people.remove(id_of(ann, "chair"), Seen.of(:admitted))),
-        first.new_call(Server.people.remove(ann_id, Seen.of(:admitted))),
+        ann.new_call(Server.people.remove(first.id, Seen.of(:admitted))),
+        first.new_call(Server.people.remove(ann.id, Seen.of(:admitted))),
       ]
       _ = tasks.map_index(2, i => both[i].send())
       expect [ann, first].count(it => it.post_call(Server.people.list()).status() == 200) == 1
@@ -79,11 +81,11 @@ test "when two chairs remove each other at once, one of them is left" with scena
 test "when two chairs stand each other down at once, one of them is left" with scenarios {
   play(() => {
     simulate(only: [], () => {
-      ((ann, ann_id), first) = (invited("ann"), signed_in("chair"))
-      first.send(Server.people.set_role(ann_id, :chair))
+      (ann, first) = (invited("ann"), signed_in("chair"))
+      first.send(Server.people.set_role(ann.id, :chair))
       both = [
-        ann.new_call(Server.people.set_role(id_of(ann, "chair"), :member)),
-        first.new_call(Server.people.set_role(ann_id, :member)),
+        ann.new_call(Server.people.set_role(first.id, :member)),
+        first.new_call(Server.people.set_role(ann.id, :member)),
       ]
       _ = tasks.map_index(2, i => both[i].send())
       expect [ann, first].count(it => it.post_call(Server.people.list()).status() == 200) == 1
@@ -127,10 +129,10 @@ test "a canceled invitation no longer works" with scenarios, test_tabs {
 
 test "canceling an invitation can't delete anyone who has signed in" with scenarios {
   play(() => {
-    ((ann, ann_id), (_, bo_id)) = (trader("ann", "Plumber"), trader("bo", "Tiler"))
-    (cy, chair, id) = (joined("cy"), signed_in("chair"), refer(ann, bo_id, "Tiler"))
-    chair.send(Server.people.remove(bo_id, Seen.of(:admitted)))
-    for person_id in [ann_id, bo_id, id_of(chair, "cy")] {
+    (ann, bo) = ann_and_bo()
+    (cy, chair, id) = (joined("cy"), signed_in("chair"), refer(ann, bo, "Tiler"))
+    chair.send(Server.people.remove(bo.id, Seen.of(:admitted)))
+    for person_id in [ann.id, bo.id, cy.id] {
       expect chair.post_call(Server.people.cancel_invitation(person_id)).status() == 409
     }
 
@@ -141,9 +143,10 @@ test "canceling an invitation can't delete anyone who has signed in" with scenar
 
 test "someone whose invitation may still be canceled can't be sent a referral" with scenarios {
   play(() => {
-    ((ann, _), chair) = (trader("ann", "Plumber"), signed_in("chair"))
+    (ann, chair) = (trader("ann", "Plumber"), signed_in("chair"))
     bo_id = chair.send(Server.people.invite("bo", "bo@example.com"))
-    expect refer(ann, bo_id, each("Tiler", "")) fails e and e.kind is :invalid
+    sending = Server.sending.send(bo_id, each("Tiler", ""), lead("Mrs Patel"))
+    expect ann.send(sending) fails e and e.kind is :invalid
     chair.send(Server.people.cancel_invitation(bo_id))
   })
 }

@@ -1,12 +1,12 @@
 import tasks
 import test_tabs { css }
-import server/scenarios { TestClient }
+import server/scenarios
 import ./main { play }
 import ./people
-import ./referrals { Due, Summary }
+import ./referrals { Due }
 import ./scenes {
-  accepted_in_march, due_of, lead, move_through, moving, on, putting_off, refer, signed_in, skip_to,
-  trader,
+  accepted_in_march, ann_and_bo, due_of, lead, move_through, moving, on, putting_off, refer,
+  signed_in, skip_to, trader,
 }
 import ./sending
 
@@ -23,10 +23,10 @@ test "each side is offered just the moves that the server allows them" {
     ([:accepted, :won], [], []),
   )
   play(() => {
-    ((ann, _), (bo, bo_id)) = (trader("ann", "Plumber"), trader("bo", "Tiler"))
+    (ann, bo) = ann_and_bo()
     for i, (party, allowed) in [(copy ann, for_sender), (copy bo, for_receiver)] {
       for to in Status.all {
-        id = refer(ann, bo_id, "Tiler", name: "{to.name} {i}")
+        id = refer(ann, bo, "Tiler", name: "{to.name} {i}")
         move_through(if path == [:withdrawn] { ann } else { bo }, id, path)
         expect party.send(Server.referrals.one(id)).moves == allowed
         expect (party.post_call(moving(party, id, to)).status() == 200) == allowed.has(to)
@@ -37,9 +37,9 @@ test "each side is offered just the moves that the server allows them" {
 
 test "another member or the chair can't move a referral or add a note to it" {
   play(() => {
-    ((ann, _), (bo, bo_id)) = (trader("ann", "Plumber"), trader("bo", "Tiler"))
-    id = refer(ann, bo_id, "Tiler")
-    for outsider in [trader("cy", "Tiler").0, signed_in("chair")] {
+    (ann, bo) = ann_and_bo()
+    id = refer(ann, bo, "Tiler")
+    for outsider in [trader("cy", "Tiler"), signed_in("chair")] {
       expect outsider.send(moving(bo, id, :accepted)) fails e and e.kind is :not_found
       expect outsider.send(Server.progress.add_note(id, "Hello")) fails e and e.kind is :not_found
     }
@@ -48,8 +48,8 @@ test "another member or the chair can't move a referral or add a note to it" {
 
 test "a job that was rewritten isn't accepted unread, and a closed one can't be rewritten" {
   play(() => {
-    ((ann, _), (bo, bo_id)) = (trader("ann", "Plumber"), trader("bo", "Tiler"))
-    (id, first) = (refer(ann, bo_id, "Tiler"), lead("Mrs Patel"))
+    (ann, bo) = ann_and_bo()
+    (id, first) = (refer(ann, bo, "Tiler"), lead("Mrs Patel"))
     (accepting, larger) = (moving(bo, id, :accepted), Customer { ..first, job: "The whole house" })
     _ = ann.send(Server.sending.correct(id, calls.Edit.of(first, larger)))
     expect bo.send(accepting) fails e and e.code == "changed_elsewhere"
@@ -65,8 +65,8 @@ test "a job that was rewritten isn't accepted unread, and a closed one can't be 
 test "when the sender withdraws as the receiver accepts, just one of them succeeds" {
   play(() => {
     simulate(only: [], () => {
-      ((ann, _), (bo, bo_id)) = (trader("ann", "Plumber"), trader("bo", "Tiler"))
-      id = refer(ann, bo_id, "Tiler")
+      (ann, bo) = ann_and_bo()
+      id = refer(ann, bo, "Tiler")
       both = [ann.new_call(moving(ann, id, :withdrawn)), bo.new_call(moving(bo, id, :accepted))]
       codes = tasks.map_index(2, i => both[i].send().status())
       status = ann.send(Server.referrals.one(id)).summary.status
@@ -78,10 +78,10 @@ test "when the sender withdraws as the receiver accepts, just one of them succee
 
 test "the sender can take back an accepted referral once its receiver has been removed" {
   play(() => {
-    ((ann, _), (bo, bo_id)) = (trader("ann", "Plumber"), trader("bo", "Tiler"))
-    id = refer(ann, bo_id, "Tiler")
+    (ann, bo) = ann_and_bo()
+    id = refer(ann, bo, "Tiler")
     move_through(bo, id, [:accepted])
-    signed_in("chair").send(Server.people.remove(bo_id, Seen.of(:admitted)))
+    signed_in("chair").send(Server.people.remove(bo.id, Seen.of(:admitted)))
     move_through(ann, id, [:withdrawn])
     expect ann.send(Server.referrals.one(id)).summary.status is :withdrawn
   })
@@ -89,8 +89,8 @@ test "the sender can take back an accepted referral once its receiver has been r
 
 test "a history of 200 lines takes no more notes or corrections, and can still be won" {
   play(() => {
-    ((ann, _), (bo, bo_id)) = (trader("ann", "Plumber"), trader("bo", "Tiler"))
-    (id, other) = (refer(ann, bo_id, "Tiler"), refer(ann, bo_id, "Tiler", name: "Mr Quinn"))
+    (ann, bo) = ann_and_bo()
+    (id, other) = (refer(ann, bo, "Tiler"), refer(ann, bo, "Tiler", name: "Mr Quinn"))
     noting = Server.progress.add_note(id, "Any news?")
     for _ in 0..198 { ann.send(noting) }
 
@@ -110,8 +110,8 @@ test "a history of 200 lines takes no more notes or corrections, and can still b
 
 test "a reopening, and a move after one, can each bring a note to a full history" {
   play(() => {
-    ((ann, _), (bo, bo_id)) = (trader("ann", "Plumber"), trader("bo", "Tiler"))
-    id = refer(ann, bo_id, "Tiler")
+    (ann, bo) = ann_and_bo()
+    id = refer(ann, bo, "Tiler")
     move_through(bo, id, [:accepted, :lost])
     noting = Server.progress.add_note(id, "Any news?")
     for _ in 3..200 { ann.send(noting) }
@@ -126,8 +126,8 @@ test "a reopening, and a move after one, can each bring a note to a full history
 
 test "the longest history has 221 entries" {
   play(() => {
-    ((ann, _), (bo, bo_id)) = (trader("ann", "Plumber"), trader("bo", "Tiler"))
-    id = refer(ann, bo_id, "Tiler")
+    (ann, bo) = ann_and_bo()
+    id = refer(ann, bo, "Tiler")
     for _ in 1..200 { ann.send(Server.progress.add_note(id, "Any news?")) }
     bo.send(moving(bo, id, :accepted, note: "On my way"))
     for (shown, day) in [("03-31", "04-01"), ("04-01", "04-02"), ("04-02", "04-03")] {

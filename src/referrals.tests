@@ -6,15 +6,15 @@ import ./balances
 import ./lifecycle { Status }
 import ./main { play }
 import ./people
-import ./scenes { move_through, refer, signed_in, trader }
+import ./scenes { ann_and_bo, move_through, refer, signed_in, trader }
 import ./sending
 
 with scenarios, test_tabs
 
 test "the receiver accepts and wins a referral, and the sender's screen follows" {
   play(() => {
-    ((ann, _), (bo, bo_id)) = (trader("ann", "Plumber"), trader("bo", "Tiler"))
-    address = "/referrals/{refer(ann, bo_id, "Tiler")}"
+    (ann, bo) = ann_and_bo()
+    address = "/referrals/{refer(ann, bo, "Tiler")}"
     (sender, receiver) = (ann.open_tab(address), bo.open_tab(address))
     expect sender.texts(css(".next-step button")) == ["Withdraw"]
     expect receiver.is_visible("Referred to you by ann on Mar 1, 2027 · Tiler")
@@ -41,8 +41,8 @@ test "the receiver accepts and wins a referral, and the sender's screen follows"
 
 test "the sender corrects the details, and the receiver declines, with a reason or without" {
   play(() => {
-    ((ann, _), (bo, bo_id)) = (trader("ann", "Plumber"), trader("bo", "Tiler"))
-    address = "/referrals/{refer(ann, bo_id, "Tiler")}"
+    (ann, bo) = ann_and_bo()
+    address = "/referrals/{refer(ann, bo, "Tiler")}"
     sender = ann.open_tab(address)
     sender.click("Correct the details")
     sender.type("Phone", "555 0199")
@@ -60,8 +60,8 @@ test "the sender corrects the details, and the receiver declines, with a reason 
 
 test "a receiver whose acceptance is overtaken is told that the referral was withdrawn" {
   play(() => {
-    ((ann, _), (bo, bo_id)) = (trader("ann", "Plumber"), trader("bo", "Tiler"))
-    address = "/referrals/{refer(ann, bo_id, "Tiler")}"
+    (ann, bo) = ann_and_bo()
+    address = "/referrals/{refer(ann, bo, "Tiler")}"
     (sender, receiver) = (ann.open_tab(address), bo.open_tab(address))
     sender.click("Withdraw")
     receiver.set_network(:late_request(3s))
@@ -75,8 +75,8 @@ test "a receiver whose acceptance is overtaken is told that the referral was wit
 
 test "a win counts once, whatever the network does" {
   play(() => {
-    ((ann, _), (bo, bo_id)) = (trader("ann", "Plumber"), trader("bo", "Tiler"))
-    id = refer(ann, bo_id, "Tiler")
+    (ann, bo) = ann_and_bo()
+    id = refer(ann, bo, "Tiler")
     move_through(bo, id, [:accepted])
     tab = bo.open_tab("/referrals/{id}")
     for label in ["It came to nothing", "It became paid work"] { tab.click(label) }
@@ -90,17 +90,17 @@ test "a win counts once, whatever the network does" {
 
 test "the book lists a member's own referrals, newest first" {
   play(() => {
-    ((ann, ann_id), (bo, bo_id), (cy, _)) =
-      (trader("ann", "Plumber"), trader("bo", "Tiler"), trader("cy", "Roofer"))
+    (ann, bo) = ann_and_bo()
+    cy = trader("cy", "Roofer")
     at_first = ann.open_tab("/referrals")
     expect at_first.is_visible("You haven't given or received any yet.")
     at_first.close()  // An open tab would make the waits slow.
 
-    move_through(bo, refer(ann, bo_id, "Tiler"), [:accepted, :won])
+    move_through(bo, refer(ann, bo, "Tiler"), [:accepted, :won])
     wait(24h)
-    _ = (refer(cy, ann_id, "Plumber", name: "Mr Quinn"), refer(cy, bo_id, "Tiler", name: "Dr Ray"))
+    _ = (refer(cy, ann, "Plumber", name: "Mr Quinn"), refer(cy, bo, "Tiler", name: "Dr Ray"))
     wait(24h)
-    move_through(ann, refer(bo, ann_id, "Plumber", name: "Ms Sato"), [:declined])
+    move_through(ann, refer(bo, ann, "Plumber", name: "Ms Sato"), [:declined])
 
     tab = ann.open_tab("/referrals")
     expect tab.is_visible("1 given, 2 received")
@@ -116,10 +116,10 @@ test "the book lists a member's own referrals, newest first" {
 
 test "a sender is told if the receiver of an open referral has left" {
   play(() => {
-    ((ann, _), (bo, bo_id)) = (trader("ann", "Plumber"), trader("bo", "Tiler"))
-    id = refer(ann, bo_id, "Tiler")
+    (ann, bo) = ann_and_bo()
+    id = refer(ann, bo, "Tiler")
     if each(false, true) { move_through(bo, id, [:accepted]) }
-    signed_in("chair").send(Server.people.remove(bo_id, Seen.of(:admitted)))
+    signed_in("chair").send(Server.people.remove(bo.id, Seen.of(:admitted)))
 
     tab = ann.open_tab("/referrals/{id}")
     expect tab.has_text(css(".next-step"), "bo has left the circle.")
@@ -130,9 +130,9 @@ test "a sender is told if the receiver of an open referral has left" {
 
 test "a receiver is told that the sender has left, and can still win the job" {
   play(() => {
-    ((ann, ann_id), (bo, bo_id)) = (trader("ann", "Plumber"), trader("bo", "Tiler"))
-    id = refer(ann, bo_id, "Tiler")
-    signed_in("chair").send(Server.people.remove(ann_id, Seen.of(:admitted)))
+    (ann, bo) = ann_and_bo()
+    id = refer(ann, bo, "Tiler")
+    signed_in("chair").send(Server.people.remove(ann.id, Seen.of(:admitted)))
 
     tab = bo.open_tab("/referrals/{id}")
     expect tab.texts(css(".next-step p"))
@@ -147,14 +147,14 @@ test "at no stage is either side told to expect anything of someone who has left
   path: List<Status> =
     each([], [:declined], [:withdrawn], [:accepted], [:accepted, :lost], [:accepted, :won])
   play(() => {
-    (ann, bo) = (trader("ann", "Plumber"), trader("bo", "Tiler"))
-    id = refer(ann.0, bo.1, "Tiler")
-    move_through(if path == [:withdrawn] { ann.0 } else { bo.0 }, id, path)
-    (reader, leaver_id) = each((ann.0, bo.1), (bo.0, ann.1))
+    (ann, bo) = ann_and_bo()
+    id = refer(ann, bo, "Tiler")
+    move_through(if path == [:withdrawn] { ann } else { bo }, id, path)
+    (reader, leaver) = each((ann, bo), (bo, ann))
     tab = reader.open_tab("/referrals/{id}")
     expect not tab.has_text(css(".next-step"), "has left")
 
-    signed_in("chair").send(Server.people.remove(leaver_id, Seen.of(:admitted)))
+    signed_in("chair").send(Server.people.remove(leaver.id, Seen.of(:admitted)))
     tab.reload()
     told = tab.texts(css(".next-step p"))[0]
     for words in ["waiting", "yet", "will"] { expect not told.contains(words) }
@@ -163,8 +163,8 @@ test "at no stage is either side told to expect anything of someone who has left
 
 test "a referral's title names the other member, since a browser keeps its titles" {
   play(() => {
-    ((ann, _), (bo, bo_id)) = (trader("ann", "Plumber"), trader("bo", "Tiler"))
-    address = "/referrals/{refer(ann, bo_id, "Tiler")}"
+    (ann, bo) = ann_and_bo()
+    address = "/referrals/{refer(ann, bo, "Tiler")}"
     expect ann.open_tab(address).title() == "Referral to bo"
     expect bo.open_tab(address).title() == "Referral from ann"
   })
@@ -178,9 +178,9 @@ test "a phone number's link dials that number, and anything else is only shown" 
     ("**21*5550199#", none),
   )
   play(() => {
-    ((ann, _), (bo, bo_id)) = (trader("ann", "Plumber"), trader("bo", "Tiler"))
+    (ann, bo) = ann_and_bo()
     details = Customer { name: "Mrs Patel", phone, job: "Tiles" }
-    tab = bo.open_tab("/referrals/{ann.send(Server.sending.send(bo_id, "Tiler", details))}")
+    tab = bo.open_tab("/referrals/{ann.send(Server.sending.send(bo.id, "Tiler", details))}")
     expect tab.is_visible(phone)
     anchor = css(".customer a")
     expect if link is none { tab.count(anchor) == 0 } else { tab.attribute(anchor, "href") == link }
@@ -189,8 +189,8 @@ test "a phone number's link dials that number, and anything else is only shown" 
 
 test "both forms refuse an unusable address at its field, and check nothing more" {
   play(() => {
-    ((ann, _), (_, bo_id)) = (trader("ann", "Plumber"), trader("bo", "Tiler"))
-    tab = ann.open_tab("/refer?trade=Tiler&to={bo_id}")
+    (ann, bo) = ann_and_bo()
+    tab = ann.open_tab("/refer?trade=Tiler&to={bo.id}")
     tab.type("Customer's name", "Mrs Patel")
     tab.type("What they need", "Tiles")
     tab.click("They're happy for me to pass this on")
@@ -214,8 +214,8 @@ test "both forms refuse an unusable address at its field, and check nothing more
 
 test "both forms drop the spaces around an address, and refuse one inside it" {
   play(() => {
-    ((ann, _), (_, bo_id)) = (trader("ann", "Plumber"), trader("bo", "Tiler"))
-    tab = ann.open_tab("/refer?trade=Tiler&to={bo_id}")
+    (ann, bo) = ann_and_bo()
+    tab = ann.open_tab("/refer?trade=Tiler&to={bo.id}")
     tab.type("Customer's name", "Mrs Patel")
     tab.type("Phone", "555 0142")
     tab.type("What they need", "Tiles")
@@ -242,9 +242,9 @@ test "an email address is a link to write to, unless it's too odd to be one" {
   (email, link): (customer.Email, Text?) =
     each(("p@example.com", some("mailto:p@example.com")), ("p@example.com,", none))
   play(() => {
-    ((ann, _), (bo, bo_id)) = (trader("ann", "Plumber"), trader("bo", "Tiler"))
+    (ann, bo) = ann_and_bo()
     details = Customer { name: "Mrs Patel", email, job: "Tiles" }
-    tab = bo.open_tab("/referrals/{ann.send(Server.sending.send(bo_id, "Tiler", details))}")
+    tab = bo.open_tab("/referrals/{ann.send(Server.sending.send(bo.id, "Tiler", details))}")
     expect tab.is_visible(email)
     anchor = css(".customer a")
     expect if link is none { tab.count(anchor) == 0 } else { tab.attribute(anchor, "href") == link }
@@ -253,8 +253,8 @@ test "an email address is a link to write to, unless it's too odd to be one" {
 
 test "a search finds a customer, and stays as it is after Enter" {
   play(() => {
-    ((ann, _), (_, bo_id)) = (trader("ann", "Plumber"), trader("bo", "Tiler"))
-    _ = (refer(ann, bo_id, "Tiler"), refer(ann, bo_id, "Tiler", name: "Mr Quinn"))
+    (ann, bo) = ann_and_bo()
+    _ = (refer(ann, bo, "Tiler"), refer(ann, bo, "Tiler", name: "Mr Quinn"))
     tab = ann.open_tab("/referrals")
     tab.type("Search", "Mrs Patel")
     if each(false, true) { tab.press_in("Search", "enter") }

@@ -3,11 +3,11 @@
 //
 // `Server.FILE.NAME(…)` makes the call that the page would. `send` sends it and returns the result,
 // or fails as it would on the page. `post_call` returns the whole reply.
-import calls { Edit, Seen }
+import calls { Edit, ExportCall, Seen }
 import test_tabs { BrowserTab }
 import time
 import server/scenarios {
-  Checkpoint, Reply, TestClient, anonymous, as_user, becomes_true, checkpoint, last_as_reply,
+  Call, Checkpoint, Reply, TestClient, anonymous, as_user, becomes_true, checkpoint, last_as_reply,
   move_clock, wait,
 }
 import ./account
@@ -25,10 +25,25 @@ import ./state { Note, Standing, UserName }
 
 // ## People
 
+// Someone who is signed in. `name` is what the scene calls them, and starts their email address.
+pub data Actor { name: Text, id: Text, client: TestClient }
+
+// `login` is the reply to their joining or signing in.
+fn Actor.new(name: Str, login: Reply) -> Actor {
+  Actor { name, id: login.header("stet-signed-in"), client: as_user(name).with_login(login) }
+}
+
+pub fn Actor.send<T: Owned>(self, call: ExportCall<T>) -> T { @client.send(call) }
+pub fn Actor.post_call<T: Owned>(self, call: ExportCall<T>) -> Reply { @client.post_call(call) }
+pub fn Actor.new_call<T: Owned>(self, call: ExportCall<T>) -> Call { @client.new_call(call) }
+
+pub fn Actor.open_tab(self, address: Str, browser: Str = "") -> BrowserTab {
+  @client.open_tab(address, browser: browser)
+}
+
 // The settings in `play` add the chair, who is `signed_in("chair")`.
-pub fn signed_in(name: Str) -> TestClient {
-  signing_in = Server.account.sign_in("{name}@example.com", "a-password")
-  as_user(name).with_login(anonymous().post_call(signing_in))
+pub fn signed_in(name: Str) -> Actor {
+  Actor(name, anonymous().post_call(Server.account.sign_in("{name}@example.com", "a-password")))
 }
 
 pub fn sign_in_by_form(tab: BrowserTab, name: Str, password: Str) {
@@ -38,36 +53,34 @@ pub fn sign_in_by_form(tab: BrowserTab, name: Str, password: Str) {
 }
 
 // Returns someone who has applied, and is waiting for the chair.
-pub fn joined(name: Str) -> TestClient {
+pub fn joined(name: Str) -> Actor {
   since = checkpoint()
   _ = post_join(name, none)
-  as_user(name).with_login(post_join(name, mailed_code(name, since)))
+  Actor(name, post_join(name, mailed_code(name, since)))
 }
 
 pub fn post_join(name: Str, code: Text?) -> Reply {
   anonymous().post_call(Server.account.join(name, "{name}@example.com", "a-password", code))
 }
 
-// Returns someone whom the chair has invited, and their account's id.
-pub fn invited(name: Str) -> (TestClient, Text) {
+// Returns someone whom the chair has invited, and who has chosen a password.
+pub fn invited(name: Str) -> Actor {
   (chair, since) = (signed_in("chair"), checkpoint())
-  id = chair.send(Server.people.invite(name, "{name}@example.com"))
+  _ = chair.send(Server.people.invite(name, "{name}@example.com"))
   anonymous().send(Server.reset.set_password(mailed_code(name, since), "a-password"))
-  (signed_in(name), id)
+  signed_in(name)
 }
 
-// Returns a member who has a business in this trade, and their id.
-pub fn trader(name: Str, trade: Trade) -> (TestClient, Text) {
-  (client, id) = invited(name)
+// Returns a member who has a business in this trade.
+pub fn trader(name: Str, trade: Trade) -> Actor {
+  member = invited(name)
   theirs = Business { name: "{name} & Co", trades: [trade] }
-  _ = client.send(Server.directory.describe(Edit.of(none, some(theirs))))
-  (client, id)
+  _ = member.send(Server.directory.describe(Edit.of(none, some(theirs))))
+  member
 }
 
-pub fn id_of(chair: TestClient, name: Str) -> Text {
-  everyone = chair.send(Server.people.list())
-  copy (everyone.first_where(it => it.email == "{name}@example.com") else panic("not listed")).id
-}
+// Most scenes have these two.
+pub fn ann_and_bo() -> (Actor, Actor) { (trader("ann", "Plumber"), trader("bo", "Tiler")) }
 
 // What an admission sends back from the chair's screen.
 pub fn seen_as(name: UserName, standing: Standing) -> Seen<Candidate> {
@@ -82,29 +95,29 @@ pub fn lead(name: CustomerName) -> Customer {
 
 // Returns the new referral's id.
 pub fn refer(
-  sender: TestClient,
-  receiver_id: Str,
+  sender: Actor,
+  receiver: Actor,
   trade: WantedTrade,
   name: CustomerName = "Mrs Patel",
 ) -> Text {
-  sender.send(Server.sending.send(receiver_id, trade, lead(name)))
+  sender.send(Server.sending.send(receiver.id, trade, lead(name)))
 }
 
 // The call that the page would make, if it showed the referral as it is now.
-pub fn moving(party: TestClient, id: Str, to: Status, note: Note? = none) -> calls.ExportCall<()> {
+pub fn moving(party: Actor, id: Str, to: Status, note: Note? = none) -> ExportCall<()> {
   Summary { status, customer, times_reopened, .. } = party.send(Server.referrals.one(id)).summary
   Server.progress.move(id, Seen.of(Terms { status, customer, times_reopened }), to, note: note)
 }
 
-pub fn move_through(party: TestClient, id: Str, statuses: [Status]) {
+pub fn move_through(party: Actor, id: Str, statuses: [Status]) {
   for status in statuses { party.send(moving(party, id, status)) }
 }
 
 // Has `count` referrals from one member to another become paid work.
-pub fn win(sender: (TestClient, Text), receiver: (TestClient, Text), count: Int) {
-  theirs = receiver.0.send(Server.directory.my_business()) else panic("they have no business")
+pub fn win(sender: Actor, receiver: Actor, count: Int) {
+  theirs = receiver.send(Server.directory.my_business()) else panic("they have no business")
   for _ in 0..count {
-    move_through(receiver.0, refer(sender.0, receiver.1, theirs.trades[0]), [:accepted, :won])
+    move_through(receiver, refer(sender, receiver, theirs.trades[0]), [:accepted, :won])
   }
 }
 
@@ -120,19 +133,19 @@ pub fn skip_to(day: Str, time_of_day: Duration = 9h) {
   wait(3s)
 }
 
-pub data Scene { id: Text, ann_id: Text, bo_id: Text }
+pub data Scene { id: Text, ann: Actor, bo: Actor }
 
 // Ann sends Bo a referral on 1 March, and he accepts it on 3 March.
 pub fn accepted_in_march() -> Scene {
-  ((ann, ann_id), (bo, bo_id)) = (trader("ann", "Plumber"), trader("bo", "Tiler"))
-  id = refer(ann, bo_id, "Tiler")
+  (ann, bo) = ann_and_bo()
+  id = refer(ann, bo, "Tiler")
   expect due_of(id) is none
   skip_to("03-03")
   move_through(bo, id, [:accepted])
-  Scene { id, ann_id, bo_id }
+  Scene { id, ann, bo }
 }
 
-pub fn putting_off(id: Str, shown: Str, day: Str) -> calls.ExportCall<()> {
+pub fn putting_off(id: Str, shown: Str, day: Str) -> ExportCall<()> {
   Server.progress.put_off(id, Seen.of(on(shown)), on(day))
 }
 

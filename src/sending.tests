@@ -1,18 +1,18 @@
 import calls { Seen }
-import server/scenarios { TestClient, anonymous, wait }
-import ./customer { CustomerName, Email }
+import server/scenarios { anonymous, wait }
+import ./customer { Email }
 import ./main { play }
 import ./people
 import ./referrals
-import ./scenes { joined, lead, move_through, refer, signed_in, trader }
+import ./scenes { ann_and_bo, joined, lead, move_through, refer, signed_in, trader }
 
 with scenarios
 
 test "a referral is shown to its sender and its receiver, and to nobody else" {
   play(() => {
-    ((ann, _), (bo, bo_id), (cy, _)) =
-      (trader("ann", "Plumber"), trader("bo", "Tiler"), trader("cy", "Tiler"))
-    id = refer(ann, bo_id, "TILER")
+    (ann, bo) = ann_and_bo()
+    cy = trader("cy", "Tiler")
+    id = refer(ann, bo, "TILER")
     (given, received) =
       (ann.send(Server.referrals.one(id)).summary, bo.send(Server.referrals.one(id)).summary)
     expect given.side is :sender and given.partner == "bo" and given.trade == "Tiler"
@@ -30,25 +30,25 @@ test "a referral is shown to its sender and its receiver, and to nobody else" {
 
 test "a referral only goes from a member to another who offers that trade" {
   play(() => {
-    ((ann, ann_id), (_, bo_id)) = (trader("ann", "Plumber"), trader("bo", "Tiler"))
-    expect refer(joined("di"), bo_id, "Tiler") fails e and e.kind is :forbidden
-    expect refer(ann, ann_id, "Plumber") fails e and e.message.contains("to yourself")
-    expect refer(ann, bo_id, "Roofer") fails e and e.message.contains("don't offer that trade")
-    signed_in("chair").send(Server.people.remove(bo_id, Seen.of(:admitted)))
-    expect refer(ann, bo_id, "Tiler") fails e and e.message.contains("aren't in the circle")
+    (ann, bo) = ann_and_bo()
+    expect refer(joined("di"), bo, "Tiler") fails e and e.kind is :forbidden
+    expect refer(ann, ann, "Plumber") fails e and e.message.contains("to yourself")
+    expect refer(ann, bo, "Roofer") fails e and e.message.contains("don't offer that trade")
+    signed_in("chair").send(Server.people.remove(bo.id, Seen.of(:admitted)))
+    expect refer(ann, bo, "Tiler") fails e and e.message.contains("aren't in the circle")
     expect ann.send(Server.referrals.mine()).is_empty()
   })
 }
 
 test "an open referral can't be sent again, but another job or another receiver is fine" {
   play(() => {
-    ((ann, _), (_, bo_id), (_, cy_id)) =
-      (trader("ann", "Plumber"), trader("bo", "Tiler"), trader("cy", "Tiler"))
-    _ = refer(ann, bo_id, "Tiler")
-    expect refer(ann, bo_id, "Tiler", name: "mrs patel ") fails e
+    (ann, bo) = ann_and_bo()
+    cy = trader("cy", "Tiler")
+    _ = refer(ann, bo, "Tiler")
+    expect refer(ann, bo, "Tiler", name: "mrs patel ") fails e
       and e.message.contains("already sent")
-    _ = refer(ann, cy_id, "Tiler")
-    _ = ann.send(Server.sending.send(bo_id, "Tiler", Customer {
+    _ = refer(ann, cy, "Tiler")
+    _ = ann.send(Server.sending.send(bo.id, "Tiler", Customer {
       ..lead("Mrs Patel"),
       job: "The porch",
     }))
@@ -59,8 +59,8 @@ test "an open referral can't be sent again, but another job or another receiver 
 
 test "a correction can't turn an open referral into a copy of another" {
   play(() => {
-    ((ann, _), (bo, bo_id)) = (trader("ann", "Plumber"), trader("bo", "Tiler"))
-    (first, second) = (refer(ann, bo_id, "Tiler"), refer(ann, bo_id, "Tiler", name: "Mrs Patle"))
+    (ann, bo) = ann_and_bo()
+    (first, second) = (refer(ann, bo, "Tiler"), refer(ann, bo, "Tiler", name: "Mrs Patle"))
     correcting = Server.sending.correct(second, Edit.of(lead("Mrs Patle"), lead("Mrs Patel")))
     expect ann.send(correcting) fails e and e.message.contains("already sent")
 
@@ -73,41 +73,41 @@ test "a correction can't turn an open referral into a copy of another" {
 
 test "a lost referral can't be sent again, since both could then be won" {
   play(() => {
-    ((ann, _), (bo, bo_id), (_, cy_id)) =
-      (trader("ann", "Plumber"), trader("bo", "Tiler"), trader("cy", "Tiler"))
-    (lost, other) = (refer(ann, bo_id, "Tiler"), refer(ann, bo_id, "Tiler", name: "Mr Quinn"))
+    (ann, bo) = ann_and_bo()
+    cy = trader("cy", "Tiler")
+    (lost, other) = (refer(ann, bo, "Tiler"), refer(ann, bo, "Tiler", name: "Mr Quinn"))
     move_through(bo, lost, [:accepted, :lost])
-    expect refer(ann, bo_id, "Tiler") fails e and e.message.contains("already sent")
+    expect refer(ann, bo, "Tiler") fails e and e.message.contains("already sent")
     correcting = Server.sending.correct(other, Edit.of(lead("Mr Quinn"), lead("Mrs Patel")))
     expect ann.send(correcting) fails e and e.message.contains("already sent")
 
     // It can go to someone else, and a job that's been paid for may be needed again.
-    _ = refer(ann, cy_id, "Tiler")
+    _ = refer(ann, cy, "Tiler")
     move_through(bo, lost, [:won])
-    _ = refer(ann, bo_id, "Tiler")
+    _ = refer(ann, bo, "Tiler")
   })
 }
 
 test "one member sends another at most 50 referrals in a day, even if they withdraw them" {
   play(() => {
-    ((ann, ann_id), (bo, bo_id), (cy, cy_id)) =
-      (trader("ann", "Plumber"), trader("bo", "Tiler"), trader("cy", "Tiler"))
-    for _ in 0..50 { move_through(ann, refer(ann, bo_id, "Tiler"), [:withdrawn]) }
-    expect refer(ann, bo_id, "Tiler") fails e and e.message.contains("50 referrals")
-    _ = (refer(ann, cy_id, "Tiler"), refer(cy, bo_id, "Tiler"), refer(bo, ann_id, "Plumber"))
+    (ann, bo) = ann_and_bo()
+    cy = trader("cy", "Tiler")
+    for _ in 0..50 { move_through(ann, refer(ann, bo, "Tiler"), [:withdrawn]) }
+    expect refer(ann, bo, "Tiler") fails e and e.message.contains("50 referrals")
+    _ = (refer(ann, cy, "Tiler"), refer(cy, bo, "Tiler"), refer(bo, ann, "Plumber"))
 
     wait(14h)  // A scene starts at 09:00 UTC.
-    expect refer(ann, bo_id, "Tiler") fails e and e.message.contains("50 referrals")
+    expect refer(ann, bo, "Tiler") fails e and e.message.contains("50 referrals")
     wait(1h)
-    _ = refer(ann, bo_id, "Tiler")
+    _ = refer(ann, bo, "Tiler")
   })
 }
 
 test "a referral is saved once, even if the server crashes or its disk fails" {
   play(() => {
-    ((ann, _), (bo, bo_id)) = (trader("ann", "Plumber"), trader("bo", "Tiler"))
-    same_call = ann.with_header("idempotency-key", "first-referral")
-    sending = Server.sending.send(bo_id, "Tiler", lead("Mrs Patel"))
+    (ann, bo) = ann_and_bo()
+    same_call = ann.client.with_header("idempotency-key", "first-referral")
+    sending = Server.sending.send(bo.id, "Tiler", lead("Mrs Patel"))
     _ = simulate(() => same_call.post_call(sending))
     _ = same_call.send(sending)
     expect bo.send(Server.referrals.mine()).size == 1
@@ -116,8 +116,8 @@ test "a referral is saved once, even if the server crashes or its disk fails" {
 
 test "only the sender corrects the details, and not from a screen that's behind" {
   play(() => {
-    ((ann, _), (bo, bo_id)) = (trader("ann", "Plumber"), trader("bo", "Tiler"))
-    id = refer(ann, bo_id, "Tiler")
+    (ann, bo) = ann_and_bo()
+    id = refer(ann, bo, "Tiler")
     correcting = Server.sending.correct(id, Edit.of(lead("Mrs Patel"), lead("Ms Patel")))
     expect bo.send(correcting) fails e and e.kind is :forbidden
     expect signed_in("chair").send(correcting) fails e and e.kind is :not_found
@@ -134,15 +134,15 @@ fn reached_at(email: Email) -> Customer { Customer { name: "Mrs Patel", email, j
 
 test "neither a referral nor a correction can give an address that reaches nobody" {
   play(() => {
-    ((ann, _), (bo, bo_id)) = (trader("ann", "Plumber"), trader("bo", "Tiler"))
+    (ann, bo) = ann_and_bo()
     unusable =
       ["@", "p@", "@example.com", "p q@example.com", "p@q@example.com"].map(it => reached_at(it))
     for details in unusable {
-      expect ann.send(Server.sending.send(bo_id, "Tiler", details)) fails e and e.field == "email"
+      expect ann.send(Server.sending.send(bo.id, "Tiler", details)) fails e and e.field == "email"
     }
 
     usable = reached_at("p@example.com")
-    id = ann.send(Server.sending.send(bo_id, "Tiler", usable))
+    id = ann.send(Server.sending.send(bo.id, "Tiler", usable))
     for details in unusable {
       expect ann.send(Server.sending.correct(id, Edit.of(usable, details))) fails e
         and e.field == "email"

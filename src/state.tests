@@ -3,14 +3,14 @@
 // Ann's name has three lines, and Ed, who has applied, has one of two. Bo sent Mr Quinn to Ann, who
 // won the job. She then sent Mrs Patel to Bo, with "@" as the only contact.
 import test_tabs { css }
-import server/scenarios { TestClient, anonymous, checkpoint, kill, start }
+import server/scenarios { anonymous, checkpoint, kill, start }
 import ./balances
 import ./main { play_with_files }
 import ./people
 import ./referrals { Due }
 import ./reset
 import ./scenes {
-  id_of, late_mail, mail_to, mailed_code, move_through, moving, on, putting_off, refer, signed_in,
+  Actor, late_mail, mail_to, mailed_code, move_through, moving, on, putting_off, refer, signed_in,
   skip_to,
 }
 
@@ -30,7 +30,7 @@ fn play_old_book(scene: fn()) {
 }
 
 // A scene can't check a real password's hash, so they choose their password again.
-fn returning(name: Str) -> TestClient {
+fn returning(name: Str) -> Actor {
   since = checkpoint()
   anonymous().send(Server.reset.send_link("{name}@example.com"))
   anonymous().send(Server.reset.set_password(mailed_code(name, since), "a-password"))
@@ -88,9 +88,9 @@ test "the chair renames a member whose old name has several lines" with test_tab
 
 test "an old name adds no paragraph to a mail" {
   play_old_book(() => {
-    (ann, bo_id) = (returning("ann"), id_of(returning("chair"), "bo"))
+    (ann, bo) = (returning("ann"), returning("bo"))
     since = checkpoint()
-    _ = refer(ann, bo_id, "Tiler")
+    _ = refer(ann, bo, "Tiler")
     expect mail_to("bo", since)
       == ["Your fee is overdue. Ann has referred a customer to you. Please accept or decline."]
   })

@@ -1,19 +1,19 @@
 import test_tabs { css }
 import server/scenarios { wait }
 import ./main { play }
-import ./scenes { joined, move_through, refer, signed_in, trader }
+import ./scenes { ann_and_bo, joined, move_through, refer, signed_in }
 
 with scenarios, test_tabs
 
 test "the chair sees just the unanswered referrals, and which have waited three days" {
   play(() => {
-    ((ann, ann_id), (bo, bo_id)) = (trader("ann", "Plumber"), trader("bo", "Tiler"))
-    move_through(bo, refer(ann, bo_id, "Tiler", name: "Mr Quinn"), [:accepted])
-    move_through(bo, refer(ann, bo_id, "Tiler"), [:declined])
-    move_through(ann, refer(ann, bo_id, "Tiler"), [:withdrawn])
-    _ = refer(ann, bo_id, "Tiler")
+    (ann, bo) = ann_and_bo()
+    move_through(bo, refer(ann, bo, "Tiler", name: "Mr Quinn"), [:accepted])
+    move_through(bo, refer(ann, bo, "Tiler"), [:declined])
+    move_through(ann, refer(ann, bo, "Tiler"), [:withdrawn])
+    _ = refer(ann, bo, "Tiler")
     wait(2m)
-    _ = refer(bo, ann_id, "Plumber")
+    _ = refer(bo, ann, "Plumber")
     wait(72h - 1m)
 
     desk = signed_in("chair").open_tab("/chair")
