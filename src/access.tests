@@ -8,10 +8,7 @@ import ./late
 import ./main { play }
 import ./people
 import ./progress { Terms }
-import ./scenes {
-  Actor, ann_and_bo, due_of, invited, joined, lead, move_through, on, putting_off, refer, seen_as,
-  signed_in, trader,
-}
+import ./scenes { Actor, ann_and_bo, due_of, invited, joined, lead, move_through, on, private_note, putting_off, refer, removing, seen_as, signed_in, trader }
 import ./sending
 import ./referrals
 import ./unanswered
@@ -84,7 +81,7 @@ test "nobody but the sender and the receiver can tell what a note says" with sce
       owner: bo.client,
       outsiders: outsiders,
       () => bo.post_call(Server.progress.add_note(id, "She pays on time")),
-      () => bo.post_call(Server.progress.add_note(id, "The key is under the mat")),
+      () => bo.post_call(Server.progress.add_note(id, private_note)),
     )
 
     pry(outsiders, bo.id, id)
@@ -159,7 +156,7 @@ test "no call is missing a refusal" (seed: request_search.Seed) with scenarios {
 fn set_up_with_removal(name: Str) -> access_test.Customer {
   (users, gone) = (set_up_users(name), trader("gone-{name}", "Tiler"))
   _ = late_referral(signed_in(name), gone, title: "Miss")
-  users.staff[0].send(Server.people.remove(gone.id, Seen.of(:admitted)))
+  users.staff[0].send(removing(gone.id))
   users
 }
 
@@ -188,7 +185,7 @@ fn set_up_decisions(name: Str) -> access_test.Customer {
 
   id = chair.send(Server.people.invite("guest-{name}", "guest-{name}@example.com"))
   chair.send(Server.people.set_role(id, :chair))
-  chair.send(Server.people.remove(id, Seen.of(:admitted)))
+  chair.send(removing(id))
   chair.send(Server.people.admit(id, seen_as("guest-{name}", :removed)))
   chair.send(Server.people.cancel_invitation(id))
   access_test.Customer {
@@ -223,7 +220,7 @@ fn set_up_users(name: Str) -> access_test.Customer {
     staff: [chair.client],
     staff_only: ["/_calls/people/*", "/_calls/unanswered/*", "/_calls/late/list"],
     refused: [(signed_out.client, "/_calls/account/me"), (applicant.client, only_for_members)],
-    leavers: [(leaver.client, chair.new_call(Server.people.remove(leaver.id, Seen.of(:admitted))))],
+    leavers: [(leaver.client, chair.new_call(removing(leaver.id)))],
   }
 }
 

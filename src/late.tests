@@ -1,17 +1,17 @@
 // Following up an accepted referral. A session lasts 30 days, so people sign in for each step.
-import calls { Seen }
+import calls
 import tasks
 import test_tabs { css }
 import server/scenarios { checkpoint, kill, set_peer, start, wait }
 import ./balances
 import ./lifecycle { Status }
 import ./main { play }
-import ./people
 import ./progress
 import ./referrals { Due }
 import ./scenes {
-  Scene, accepted_in_march, ann_and_bo, due_of, late_ids, late_mail, mail_to, move_through, moving,
-  on, putting_off, refer, seen_as, signed_in, skip_to, trader,
+  Scene, accepted_in_march, admit, admitted_mail, ann_and_bo, debts_of, due_of, late_ids, late_mail,
+  leaked_secrets, mail_to, make_chair, move_through, moving, on, outcome_reminder, private_note,
+  putting_off, refer, remove, secrets, signed_in, skip_to, trader,
 }
 import ./unanswered
 
@@ -83,7 +83,7 @@ test "the desk has the earliest due first, then the earliest sent, and no custom
     move_through(ann, newer, [:accepted])
     move_through(cy, older, [:accepted])
     move_through(bo, moved, [:accepted])
-    bo.send(Server.progress.add_note(moved, "The key is under the mat"))
+    bo.send(Server.progress.add_note(moved, private_note))
     bo.send(putting_off(moved, "03-31", "04-01"))
     bo.send(putting_off(moved, "04-01", "04-02"))
     skip_to("03-20")
@@ -101,9 +101,7 @@ test "the desk has the earliest due first, then the earliest sent, and no custom
       "ann | cy | Plumber | Mar 31, 2027 | 0",
       "bo | ann | Tiler | Apr 2, 2027 | 2",
     ]
-    for secret in ["Patel", "555 0142", "Retile", "under the mat"] {
-      expect not desk.received_text().contains(secret)
-    }
+    for secret in secrets { expect not desk.received_text().contains(secret) }
   })
 }
 
@@ -123,7 +121,7 @@ test "a late referral is enough to bring the notice to the chair's first screen"
 test "the receiver gets one mail when it becomes late, and nothing else changes" {
   play(() => {
     id = accepted_in_march().id
-    signed_in("ann").send(Server.progress.add_note(id, "The key is under the mat"))
+    signed_in("ann").send(Server.progress.add_note(id, private_note))
     since = checkpoint()
     skip_to("04-02", 23h + 59m)
     expect mail_to("bo", since).is_empty()
@@ -133,9 +131,7 @@ test "the receiver gets one mail when it becomes late, and nothing else changes"
 
     for day in ["04-04", "05-03"] { skip_to(day) }
     expect mail_to("bo", since) == [late_mail] and mail_to("ann", since).is_empty()
-    for secret in ["Patel", "555 0142", "Retile", "under the mat"] {
-      expect since.places_reached(secret).is_empty()
-    }
+    expect leaked_secrets(since).is_empty()
 
     ann = signed_in("ann")
     seen = ann.send(Server.referrals.one(id))
@@ -207,7 +203,7 @@ test "a mail that's held up is dropped if the referral is no longer late" {
     set_peer("smtp", :ok)
     wait(15m)
     expect mail_to("bo", since)
-      == List.filled(if deed is "nothing" | "put off and miss" { 1 } else { 0 }, Text(late_mail))
+      == List.filled(if deed is "nothing" | "put off and miss" { 1 } else { 0 }, late_mail)
   })
 }
 
@@ -215,17 +211,16 @@ test "a removed receiver isn't mailed, even once they're back, until they miss a
   play(() => {
     Scene { id, bo, .. } = accepted_in_march()
     skip_to("03-20")
-    signed_in("chair").send(Server.people.remove(bo.id, Seen.of(:admitted)))
+    remove(bo)
     since = checkpoint()
     skip_to("04-03")
     expect mail_to("bo", since).is_empty() and due_of(id)?.is_late == true
 
     skip_to("04-05")
-    signed_in("chair").send(Server.people.admit(bo.id, seen_as("bo", :removed)))
+    admit(bo, :removed)
     wait(20s)
     start([])
-    expect mail_to("bo", since)
-      == ["The chair has admitted you, so you can now give and receive referrals."]
+    expect mail_to("bo", since) == [admitted_mail]
     expect due_of(id)?.is_late == true
 
     later = checkpoint()
@@ -238,7 +233,7 @@ test "a removed receiver isn't mailed, even once they're back, until they miss a
 test "removing the sender doesn't stop the mail, or a new date" {
   play(() => {
     Scene { id, ann, .. } = accepted_in_march()
-    signed_in("chair").send(Server.people.remove(ann.id, Seen.of(:admitted)))
+    remove(ann)
     since = checkpoint()
     skip_to("04-03")
     expect mail_to("bo", since) == [late_mail]
@@ -248,10 +243,7 @@ test "removing the sender doesn't stop the mail, or a new date" {
 
 // ## Reminders
 
-const from_ann =
-  "ann reminds you that their referral is late. Please record its outcome, or set a new date."
-
-fn from_chair(name: Str) -> Text {
+fn reminder_from_chair(name: Str) -> Text {
   "{name} reminds you, from the chair's desk, that the referral from ann is late. "
     + "Please record its outcome, or set a new date."
 }
@@ -281,15 +273,15 @@ test "the sender and the chair share one reminder in 168 hours, until there's an
     skip_to("04-12", 10h + 1s)
     expect remind_as("cy", id) == "That referral isn't in your book."
     expect remind_as("chair", id) is none
-    expect mail_to("bo", since) == [Text(from_ann), from_chair("The chair")]
-    for secret in ["Patel", "555 0142", "Retile"] { expect since.places_reached(secret).is_empty() }
+    expect mail_to("bo", since) == [outcome_reminder, reminder_from_chair("The chair")]
+    expect leaked_secrets(since).is_empty()
 
     bo = signed_in("bo")
     expect bo.send(Server.referrals.one(id)).history.size == 2
     move_through(bo, id, [:won])
     skip_to("04-20")
     expect due_of(id) is none and late_ids().is_empty() and remind_as("ann", id) == not_late
-    expect bo.send(Server.balances.mine()).map(it => "{it.partner} {it.debt}") == ["ann 1"]
+    expect debts_of(bo) == ["ann 1"]
   })
 }
 
@@ -329,7 +321,7 @@ test "when the sender and the chair remind at once, one mail goes" {
       codes = tasks.map_index(2, i => both[i].send().status())
       expect codes.sorted() == [200, 400]
       expect mail_to("bo", since)
-        == [if codes[0] == 200 { Text(from_ann) } else { from_chair("The chair") }]
+        == [if codes[0] == 200 { outcome_reminder } else { reminder_from_chair("The chair") }]
     })
   })
 }
@@ -337,23 +329,23 @@ test "when the sender and the chair remind at once, one mail goes" {
 test "another chair reminds in their own name, even if the sender has been removed" {
   play(() => {
     (Scene { id, ann, .. }, di) = (accepted_in_march(), trader("di", "Baker"))
-    signed_in("chair").send(Server.people.set_role(di.id, :chair))
-    signed_in("chair").send(Server.people.remove(ann.id, Seen.of(:admitted)))
+    make_chair(di)
+    remove(ann)
     skip_to("04-05")
     since = checkpoint()
     expect remind_as("di", id) is none
-    expect mail_to("bo", since) == [from_chair("di")]
+    expect mail_to("bo", since) == [reminder_from_chair("di")]
   })
 }
 
 test "a chair can send the reminder about a referral that they received themselves" {
   play(() => {
     Scene { id, bo, .. } = accepted_in_march()
-    signed_in("chair").send(Server.people.set_role(bo.id, :chair))
+    make_chair(bo)
     skip_to("04-05")
     since = checkpoint()
     expect remind_as("bo", id) is none and remind_as("ann", id) == too_soon
-    expect mail_to("bo", since) == [from_chair("bo")]
+    expect mail_to("bo", since) == [reminder_from_chair("bo")]
   })
 }
 
@@ -366,7 +358,7 @@ test "the sender's page and the desk each have the button, or say why not" with 
     tabs = [signed_in("ann").open_tab("/referrals/{id}"), signed_in("chair").open_tab("/chair")]
     (presser, since) = (each(0, 1), checkpoint())
     tabs[presser].click(button)
-    expect mail_to("bo", since) == [[Text(from_ann), from_chair("The chair")][presser]]
+    expect mail_to("bo", since) == [[outcome_reminder, reminder_from_chair("The chair")][presser]]
     for tab in tabs {
       expect tab.is_visible("Reminded in the last week") and not tab.is_visible(button)
     }
@@ -377,7 +369,7 @@ test "a removed receiver is listed as gone, and can be reminded once they're bac
   play(() => {
     Scene { id, bo, .. } = accepted_in_march()
     skip_to("03-20")
-    signed_in("chair").send(Server.people.remove(bo.id, Seen.of(:admitted)))
+    remove(bo)
     skip_to("04-03")
     desk = signed_in("chair").open_tab("/chair")
     expect desk.texts(css("#late td"))
@@ -392,11 +384,11 @@ test "a removed receiver is listed as gone, and can be reminded once they're bac
       expect late_ids().is_empty()
     } else {
       skip_to("04-05")
-      signed_in("chair").send(Server.people.admit(bo.id, seen_as("bo", :removed)))
+      admit(bo, :removed)
       wait(20s)
       since = checkpoint()
       expect late_ids() == [id] and remind_as("ann", id) is none
-      expect mail_to("bo", since) == [from_ann]
+      expect mail_to("bo", since) == [outcome_reminder]
     }
   })
 }

@@ -1,17 +1,16 @@
 // Reopening a referral that came to nothing.
-import calls { Edit, Seen }
+import calls { Edit }
 import tasks
 import test_tabs { css }
 import server/scenarios { checkpoint }
-import ./balances
 import ./customer { Customer }
 import ./late
 import ./main { play }
-import ./people
 import ./referrals { Due }
 import ./scenes {
-  Scene, ann_and_bo, due_of, late_ids, late_mail, lead, mail_to, move_through, moving, on,
-  putting_off, refer, signed_in, skip_to, trader,
+  Scene, ann_and_bo, debts_of, due_of, late_ids, late_mail, lead, leaked_secrets, mail_to,
+  move_through, moving, on, outcome_reminder, putting_off, refer, remove, reopened_mail, signed_in,
+  skip_to, trader,
 }
 import ./sending
 import ./suggestions
@@ -31,15 +30,12 @@ fn status_of(id: Str) -> Status {
   signed_in("bo").send(Server.referrals.one(id)).summary.status
 }
 
-fn debts_of(name: Str) -> List<Text> {
-  signed_in(name).send(Server.balances.mine()).map(it => "{it.partner} {it.debt}")
-}
-
 test "the receiver reopens it on its page, and it's open again for both" with test_tabs {
   play(() => {
-    (address, ann) = ("/referrals/{lost_in_march().id}", signed_in("ann"))
+    Scene { id, ann, bo } = lost_in_march()
+    address = "/referrals/{id}"
     expect ann.send(Server.suggestions.for_trade("Tiler")).map(it => it.open) == [0]
-    receiver = signed_in("bo").open_tab(address)
+    receiver = bo.open_tab(address)
     expect receiver.texts(css(".next-step button")) == ["Reopen", "It became paid work"]
     receiver.click("Reopen")
     expect receiver.texts(css(".next-step button")) == ["It became paid work", "It came to nothing"]
@@ -62,13 +58,13 @@ test "the receiver reopens it on its page, and it's open again for both" with te
 
     expect sender.has_text(css("#news small"), "bo reopened it")
     expect ann.send(Server.suggestions.for_trade("Tiler")).map(it => it.open) == [1]
-    expect debts_of("ann").is_empty() and debts_of("bo").is_empty()
+    expect debts_of(ann).is_empty() and debts_of(bo).is_empty()
   })
 }
 
 test "the sender, another member and the chair can't reopen it" with test_tabs {
   play(() => {
-    (id, ann) = (lost_in_march().id, signed_in("ann"))
+    Scene { id, ann, .. } = lost_in_march()
     expect ann.open_tab("/referrals/{id}").texts(css(".next-step .row > *"))
       == ["Refer to someone else"]
     reopening = moving(ann, id, :accepted)
@@ -84,16 +80,16 @@ test "the sender, another member and the chair can't reopen it" with test_tabs {
 test "one that's reopened and then won counts once, and can't be reopened again" {
   path: List<Status> = each([:accepted, :won], [:accepted, :lost, :won])
   play(() => {
-    (id, bo) = (lost_in_march().id, signed_in("bo"))
+    Scene { id, ann, bo } = lost_in_march()
     move_through(bo, id, path)
     expect bo.send(moving(bo, id, :accepted)) fails e and e.message.contains("recorded as won")
-    expect debts_of("bo") == ["ann 1"] and debts_of("ann") == ["bo -1"]
+    expect debts_of(bo) == ["ann 1"] and debts_of(ann) == ["bo -1"]
   })
 }
 
 test "the sender can correct it once it's reopened, and can never send it again" {
   play(() => {
-    (Scene { id, bo, .. }, ann) = (lost_in_march(), signed_in("ann"))
+    Scene { id, ann, bo } = lost_in_march()
     corrected = Customer { ..lead("Mrs Patel"), phone: "555 0199" }
     correcting = Server.sending.correct(id, Edit.of(lead("Mrs Patel"), corrected))
     expect ann.send(correcting) fails e and e.message.contains("is closed")
@@ -133,23 +129,21 @@ test "only a lost referral is reopened, and an acceptance is still called that" 
 
 test "after three reopenings it can't have a fourth, and can still be won" with test_tabs {
   play(() => {
-    (id, bo, since) = (lost_in_march().id, signed_in("bo"), checkpoint())
+    (Scene { id, bo, .. }, since) = (lost_in_march(), checkpoint())
     for _ in 0..3 { move_through(bo, id, [:accepted, :lost]) }
     expect bo.send(moving(bo, id, :accepted)) fails e and e.message.contains("three times")
     expect bo.send(Server.referrals.one(id)).history.size == 9
-    expect mail_to("ann", since) == List.filled(3, Text(reopened_mail))
+    expect mail_to("ann", since) == List.filled(3, reopened_mail)
 
     tab = bo.open_tab("/referrals/{id}")
     expect tab.has_text(css(".next-step p"), "reopened three times")
     expect tab.texts(css(".next-step button")) == ["It became paid work"]
     for label in ["It became paid work", "Confirm the win"] { tab.click(label) }
-    expect debts_of("bo") == ["ann 1"]
+    expect debts_of(bo) == ["ann 1"]
   })
 }
 
 // ## The sender's mail
-
-const reopened_mail = "bo has reopened your referral."
 
 test "the sender gets one mail, with the link and without the customer" {
   play(() => {
@@ -157,14 +151,14 @@ test "the sender gets one mail, with the link and without the customer" {
     move_through(signed_in("bo"), id, [:accepted])
     expect mail_to("ann", since) == [reopened_mail] and mail_to("bo", since).is_empty()
     expect since.outgoing_calls("MAIL")[0].contains("https://app.example/referrals/{id}")
-    for secret in ["Patel", "555 0142", "Retile"] { expect since.places_reached(secret).is_empty() }
+    expect leaked_secrets(since).is_empty()
   })
 }
 
 test "a removed sender's referral is reopened, and they aren't mailed" {
   play(() => {
     Scene { id, ann, .. } = lost_in_march()
-    signed_in("chair").send(Server.people.remove(ann.id, Seen.of(:admitted)))
+    remove(ann)
     since = checkpoint()
     move_through(signed_in("bo"), id, [:accepted])
     expect status_of(id) is :accepted and mail_to("ann", since).is_empty()
@@ -181,7 +175,7 @@ test "a second screen can't reopen it again, even if it's lost once more" with t
   (later_moves, status, refusal): (List<Status>, Status, Text) =
     each(([], :accepted, "already been accepted"), ([:lost], :lost, "changed"))
   play(() => {
-    (id, bo, since) = (lost_in_march().id, signed_in("bo"), checkpoint())
+    (Scene { id, bo, .. }, since) = (lost_in_march(), checkpoint())
     (first, second) = (bo.open_tab("/referrals/{id}"), bo.open_tab("/referrals/{id}"))
     second.set_network(:late_request(5s))
     second.click("Reopen")
@@ -195,7 +189,7 @@ test "a second screen can't reopen it again, even if it's lost once more" with t
 
 test "a screen from before it was lost and reopened can't record an outcome" {
   play(() => {
-    (id, bo) = (lost_in_march().id, signed_in("bo"))
+    Scene { id, bo, .. } = lost_in_march()
     move_through(bo, id, [:accepted])
     stale = moving(bo, id, each(:won, :lost))
     move_through(bo, id, [:lost, :accepted])
@@ -220,7 +214,7 @@ test "one screen can lose and reopen it in turn, whatever the network does" with
 test "of a reopening and another move that are sent at once, just one is saved" {
   other: Status = each(:accepted, :won)
   play(() => {
-    (id, bo) = (lost_in_march().id, signed_in("bo"))
+    Scene { id, bo, .. } = lost_in_march()
     simulate(only: [], () => {
       wanted = [Status.accepted, other]
       both = wanted.map(to => bo.new_call(moving(bo, id, to)))
@@ -246,7 +240,7 @@ test "a reopened referral goes late, and is chased like any other" {
 
     later = checkpoint()
     signed_in("ann").send(Server.late.remind(id))
-    expect mail_to("bo", later) is [reminder] and reminder.starts_with("ann reminds you")
+    expect mail_to("bo", later) == [outcome_reminder]
   })
 }
 
@@ -258,7 +252,7 @@ test "it gets its old date back, and if that has passed it's late until it's put
     bo = signed_in("bo")
     move_through(bo, id, [:accepted])
     expect due_of(id) == Due { date: on("04-02"), is_late }
-    expect mail_to("bo", since) == List.filled(if is_late { 1 } else { 0 }, Text(late_mail))
+    expect mail_to("bo", since) == List.filled(if is_late { 1 } else { 0 }, late_mail)
     bo.send(putting_off(id, "04-02", "06-15"))
     expect due_of(id) == Due { date: on("06-15"), is_late: false, times_put_off: 1 }
   })

@@ -9,7 +9,7 @@ import ./progress { Terms }
 import ./referrals
 
 // `joined` is for stet eval.
-import ./scenes { Actor, joined, lead, on, seen_as, signed_in, trader }
+import ./scenes { Actor, joined, lead, on, removing, seen_as, signed_in, trader }
 import ./sending
 import ./suggestions
 import ./unanswered
@@ -319,7 +319,7 @@ fn Circle.accepts<R: Owned>(self, who: Tiler, call: calls.ExportCall<R>) -> Bool
 fn Circle.remove_or_readmit(edit self, who: Tiler) {
   id = copy @tilers[Int(who)].id
   if @model.is_in(who) {
-    @chair.send(Server.people.remove(id, Seen.of(:admitted)))
+    @chair.send(removing(id))
     @model.removed.push(who)
   } else {
     @chair.send(Server.people.admit(id, seen_as(who.name, :removed)))

@@ -4,14 +4,14 @@ import tasks
 import test_tabs { BrowserTab, css }
 import server/scenarios { anonymous, checkpoint, wait }
 import ./account
-import ./balances
 import ./business { Business }
 import ./directory
 import ./main { play }
 import ./people
 import ./referrals
 import ./scenes {
-  Actor, ann_and_bo, invited, joined, mail_to, move_through, refer, seen_as, signed_in, trader,
+  Actor, admit, ann_and_bo, debts_of, invited, joined, mail_to, make_chair, move_through, refer,
+  remove, removing, seen_as, signed_in, trader,
 }
 import ./state { Standing, UserName }
 import ./suggestions
@@ -69,7 +69,7 @@ test "a new name shows wherever the old one did, and nothing else changes" with 
     desk.click("Save name")
     expect desk.is_visible("Manage Bo Lind") and not desk.is_visible("Save name")
 
-    expect ann.send(Server.balances.mine()).map(it => "{it.partner} {it.debt}") == ["Bo Lind -2"]
+    expect debts_of(ann) == ["Bo Lind -2"]
     expect tilers_for(ann) == ["Bo Lind, bo & Co"]
     for id in ids {
       expect ann.send(Server.referrals.one(id)).history.map(it => it.author)
@@ -97,7 +97,7 @@ test "the first chair renames themselves" with test_tabs {
 test "the chair renames someone who is invited or removed, even to a name in use" with test_tabs {
   play(() => {
     (_, cy, chair) = (invited("bo"), invited("cy"), signed_in("chair"))
-    chair.send(Server.people.remove(cy.id, Seen.of(:admitted)))
+    remove(cy)
     _ = (chair.send(Server.people.invite("di", "di@example.com")), joined("ed"))
 
     desk = chair.open_tab("/chair/people")
@@ -116,7 +116,7 @@ test "the chair renames someone who is invited or removed, even to a name in use
 test "a chair's rename is refused if another has just changed the name" with test_tabs {
   play(() => {
     (ann, bo, chair) = (invited("ann"), invited("bo"), signed_in("chair"))
-    chair.send(Server.people.set_role(ann.id, :chair))
+    make_chair(ann)
     (first, second) = (chair.open_tab("/chair/people"), ann.open_tab("/chair/people"))
     type_new_name(first, "bo", "Bo Lind")
     type_new_name(second, "bo", "Bo Lund")
@@ -142,7 +142,7 @@ test "when two chairs rename someone at once, just one of them does" {
   play(() => {
     simulate(only: [], () => {
       (ann, bo, chair) = (invited("ann"), invited("bo"), signed_in("chair"))
-      chair.send(Server.people.set_role(ann.id, :chair))
+      make_chair(ann)
       both = [
         chair.new_call(Server.people.rename(bo.id, Edit.of("bo", "Bo Lind"))),
         ann.new_call(Server.people.rename(bo.id, Edit.of("bo", "Bo Lund"))),
@@ -195,7 +195,7 @@ test "an invitation can't rename or admit someone who has signed in or been remo
   play(() => {
     (_, _, cy, chair) = (joined("ed"), invited("bo"), invited("cy"), signed_in("chair"))
     di_id = chair.send(Server.people.invite("di", "di@example.com"))
-    for id in [cy.id, di_id] { chair.send(Server.people.remove(id, Seen.of(:admitted))) }
+    for id in [cy.id, di_id] { chair.send(removing(id)) }
 
     before = chair.send(Server.people.list())
     for name in ["ed", "bo", "cy", "di"] {

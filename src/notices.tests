@@ -1,12 +1,12 @@
-import calls { Seen }
+import calls
 import test_tabs
 import server/scenarios { PeerResponse, checkpoint, day, kill, set_peer, start, wait }
 import ./late
 import ./main { play }
-import ./people
 import ./scenes {
-  Scene, accepted_in_march, ann_and_bo, joined, late_mail, mail_to, move_through, refer, seen_as,
-  signed_in, skip_to, trader,
+  Scene, accepted_in_march, admit, admitted_mail, ann_and_bo, answer_reminder, declined_mail,
+  joined, late_mail, leaked_secrets, mail_to, move_through, outcome_reminder, refer, remove,
+  reopened_mail, sent_mail, signed_in, skip_to, trader, withdrawn_mail, won_mail,
 }
 import ./unanswered
 
@@ -17,21 +17,16 @@ test "each side is mailed what concerns them, with a link and without the custom
     (ann, bo) = ann_and_bo()
     since = checkpoint()
     ids = ["Mrs", "Mr", "Dr"].map(title => refer(ann, bo, "Tiler", name: "{title} Patel"))
-    expect mail_to("bo", since)
-      == List.filled(3, "ann has referred a customer to you. Please accept or decline.")
+    expect mail_to("bo", since) == List.filled(3, sent_mail)
 
     later = checkpoint()
     move_through(bo, ids[0], [:accepted, :won])
     move_through(bo, ids[1], [:declined])
     move_through(ann, ids[2], [:withdrawn])
-    expect mail_to("bo", later)
-      == ["ann has withdrawn a referral, so please don't contact that customer."]
-    expect mail_to("ann", later).sorted() == [
-      "bo can't take on your referral. You can pass it to someone else.",
-      "bo has confirmed that your referral became paid work. You have the credit.",
-    ]
+    expect mail_to("bo", later) == [withdrawn_mail]
+    expect mail_to("ann", later).sorted() == [declined_mail, won_mail]
     expect since.outgoing_calls("MAIL").all(it => it.contains("https://app.example/referrals/"))
-    for secret in ["Patel", "555 0142", "Retile"] { expect since.places_reached(secret).is_empty() }
+    expect leaked_secrets(since).is_empty()
   })
 }
 
@@ -40,11 +35,10 @@ test "an applicant is told when they're admitted, and someone who is removed hea
     (ann, bo) = ann_and_bo()
     (cy, chair, id) = (joined("cy"), signed_in("chair"), refer(ann, bo, "Tiler"))
     since = checkpoint()
-    chair.send(Server.people.admit(cy.id, seen_as("cy", :applied)))
-    chair.send(Server.people.remove(ann.id, Seen.of(:admitted)))
+    admit(cy, :applied)
+    remove(ann)
     move_through(bo, id, [:accepted, :won])
-    expect mail_to("cy", since)
-      == ["The chair has admitted you, so you can now give and receive referrals."]
+    expect mail_to("cy", since) == [admitted_mail]
     expect mail_to("ann", since).is_empty()
   })
 }
@@ -62,8 +56,7 @@ test "the chair can remind a receiver once a day, until they answer" with test_t
     desk.close()
     wait(23h)
     expect chair.send(reminding) fails e and e.message.contains("in the last day")
-    expect mail_to("bo", since)
-      == ["The chair asks you to accept or decline the referral from ann."]
+    expect mail_to("bo", since) == [answer_reminder]
 
     wait(1h)
     chair.send(reminding)
@@ -73,9 +66,6 @@ test "the chair can remind a receiver once a day, until they answer" with test_t
 }
 
 // ## When the relay is down
-
-const sent_mail = "ann has referred a customer to you. Please accept or decline."
-const won_mail = "bo has confirmed that your referral became paid work. You have the credit."
 
 test "the mail about a missed date goes once the relay is back, days or months later" {
   is_until_july = each(false, true)
@@ -173,14 +163,14 @@ test "after any outage, each mail that still has something to say goes once" (ou
     // This leaves one of every kind waiting. Di's, and all but one of those about a new referral,
     // no longer have anything to say.
     set_peer("smtp", :down)
-    chair.send(Server.people.admit(cy.id, seen_as("cy", :applied)))
+    admit(cy, :applied)
     ids = ["A", "B", "C", "D"].map(name => refer(ann, bo, "Tiler", name: name))
     chair.send(Server.unanswered.remind(ids[0]))
     move_through(ann, ids[1], [:withdrawn])
     move_through(bo, ids[2], [:declined])
     move_through(bo, ids[3], [:accepted, :lost, :accepted, :won])
     _ = refer(ann, di, "Tiler")
-    chair.send(Server.people.remove(di.id, Seen.of(:admitted)))
+    remove(di)
     skip_to("04-03")
     signed_in("ann").send(Server.late.remind(late_id))
 
@@ -193,20 +183,10 @@ test "after any outage, each mail that still has something to say goes once" (ou
     since = checkpoint()
     set_peer("smtp", :ok)
     wait(day)
-    expect mail_to("ann", since).sorted() == [
-      "bo can't take on your referral. You can pass it to someone else.",
-      won_mail,
-      "bo has reopened your referral.",
-    ]
-    expect mail_to("bo", since).sorted() == [
-      "The chair asks you to accept or decline the referral from ann.",
-      late_mail,
-      sent_mail,
-      "ann has withdrawn a referral, so please don't contact that customer.",
-      "ann reminds you that their referral is late. Please record its outcome, or set a new date.",
-    ]
-    expect mail_to("cy", since)
-      == ["The chair has admitted you, so you can now give and receive referrals."]
+    expect mail_to("ann", since).sorted() == [declined_mail, won_mail, reopened_mail]
+    expect mail_to("bo", since).sorted()
+      == [answer_reminder, late_mail, sent_mail, withdrawn_mail, outcome_reminder]
+    expect mail_to("cy", since) == [admitted_mail]
     expect mail_to("di", since).is_empty()
   })
 }

@@ -7,7 +7,8 @@ import ./people
 import ./referrals
 import ./reset
 import ./scenes {
-  ann_and_bo, invited, joined, lead, mailed_code, refer, seen_as, signed_in, trader,
+  ann_and_bo, invited, joined, lead, mailed_code, refer, remove, removing, seen_as, signed_in,
+  trader,
 }
 import ./sending
 
@@ -51,10 +52,9 @@ test "a chair can remove another, who comes back as a member, but not themselves
   play(() => {
     (ann, first) = (invited("ann"), signed_in("chair"))
     first.send(Server.people.set_role(ann.id, :chair))
-    ann.send(Server.people.remove(first.id, Seen.of(:admitted)))
+    ann.send(removing(first.id))
     expect first.send(Server.people.list()) fails e and e.kind is :signed_out
-    expect ann.send(Server.people.remove(ann.id, Seen.of(:admitted))) fails e
-      and e.kind is :forbidden
+    expect ann.send(removing(ann.id)) fails e and e.kind is :forbidden
     expect ann.send(Server.people.cancel_invitation(ann.id)) fails e and e.kind is :forbidden
     expect ann.send(Server.people.set_role(ann.id, :member)) fails e and e.kind is :forbidden
 
@@ -68,10 +68,7 @@ test "when two chairs remove each other at once, one of them is left" with scena
     simulate(only: [], () => {
       (ann, first) = (invited("ann"), signed_in("chair"))
       first.send(Server.people.set_role(ann.id, :chair))
-      both = [
-        ann.new_call(Server.people.remove(first.id, Seen.of(:admitted))),
-        first.new_call(Server.people.remove(ann.id, Seen.of(:admitted))),
-      ]
+      both = [ann.new_call(removing(first.id)), first.new_call(removing(ann.id))]
       _ = tasks.map_index(2, i => both[i].send())
       expect [ann, first].count(it => it.post_call(Server.people.list()).status() == 200) == 1
     })
@@ -131,7 +128,7 @@ test "canceling an invitation can't delete anyone who has signed in" with scenar
   play(() => {
     (ann, bo) = ann_and_bo()
     (cy, chair, id) = (joined("cy"), signed_in("chair"), refer(ann, bo, "Tiler"))
-    chair.send(Server.people.remove(bo.id, Seen.of(:admitted)))
+    remove(bo)
     for person_id in [ann.id, bo.id, cy.id] {
       expect chair.post_call(Server.people.cancel_invitation(person_id)).status() == 409
     }

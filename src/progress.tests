@@ -2,10 +2,9 @@ import tasks
 import test_tabs { css }
 import server/scenarios
 import ./main { play }
-import ./people
 import ./referrals { Due }
 import ./scenes {
-  accepted_in_march, ann_and_bo, due_of, lead, move_through, moving, on, putting_off, refer,
+  accepted_in_march, ann_and_bo, due_of, lead, move_through, moving, on, putting_off, refer, remove,
   signed_in, skip_to, trader,
 }
 import ./sending
@@ -81,7 +80,7 @@ test "the sender can take back an accepted referral once its receiver has been r
     (ann, bo) = ann_and_bo()
     id = refer(ann, bo, "Tiler")
     move_through(bo, id, [:accepted])
-    signed_in("chair").send(Server.people.remove(bo.id, Seen.of(:admitted)))
+    remove(bo)
     move_through(ann, id, [:withdrawn])
     expect ann.send(Server.referrals.one(id)).summary.status is :withdrawn
   })

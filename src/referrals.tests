@@ -1,12 +1,11 @@
 // The screens that show referrals, with a tab for each side.
-import calls { Seen }
+import calls
 import test_tabs { css }
 import server/scenarios { becomes_true, wait }
 import ./balances
 import ./lifecycle { Status }
 import ./main { play }
-import ./people
-import ./scenes { ann_and_bo, move_through, refer, signed_in, trader }
+import ./scenes { ann_and_bo, debts_of, move_through, refer, remove, signed_in, trader }
 import ./sending
 
 with scenarios, test_tabs
@@ -119,7 +118,7 @@ test "a sender is told if the receiver of an open referral has left" {
     (ann, bo) = ann_and_bo()
     id = refer(ann, bo, "Tiler")
     if each(false, true) { move_through(bo, id, [:accepted]) }
-    signed_in("chair").send(Server.people.remove(bo.id, Seen.of(:admitted)))
+    remove(bo)
 
     tab = ann.open_tab("/referrals/{id}")
     expect tab.has_text(css(".next-step"), "bo has left the circle.")
@@ -132,14 +131,14 @@ test "a receiver is told that the sender has left, and can still win the job" {
   play(() => {
     (ann, bo) = ann_and_bo()
     id = refer(ann, bo, "Tiler")
-    signed_in("chair").send(Server.people.remove(ann.id, Seen.of(:admitted)))
+    remove(ann)
 
     tab = bo.open_tab("/referrals/{id}")
     expect tab.texts(css(".next-step p"))
       == ["ann has left the circle, but you can still accept or decline."]
     expect tab.texts(css(".next-step button")) == ["Accept", "Decline"]
     for label in ["Accept", "It became paid work", "Confirm the win"] { tab.click(label) }
-    expect bo.send(Server.balances.mine()).map(it => "{it.partner} {it.debt}") == ["ann 1"]
+    expect debts_of(bo) == ["ann 1"]
   })
 }
 
@@ -154,7 +153,7 @@ test "at no stage is either side told to expect anything of someone who has left
     tab = reader.open_tab("/referrals/{id}")
     expect not tab.has_text(css(".next-step"), "has left")
 
-    signed_in("chair").send(Server.people.remove(leaver.id, Seen.of(:admitted)))
+    remove(leaver)
     tab.reload()
     told = tab.texts(css(".next-step p"))[0]
     for words in ["waiting", "yet", "will"] { expect not told.contains(words) }

@@ -11,6 +11,7 @@ import server/scenarios {
   move_clock, wait,
 }
 import ./account
+import ./balances
 import ./business { Business, Trade, WantedTrade }
 import ./customer { Customer, CustomerName }
 import ./directory
@@ -87,10 +88,34 @@ pub fn seen_as(name: UserName, standing: Standing) -> Seen<Candidate> {
   Seen.of(Candidate { name, standing })
 }
 
+// The first chair does each of these three.
+
+pub fn admit(person: Actor, standing: Standing) {
+  signed_in("chair").send(Server.people.admit(person.id, seen_as(person.name, standing)))
+}
+
+pub fn make_chair(member: Actor) {
+  signed_in("chair").send(Server.people.set_role(member.id, :chair))
+}
+
+pub fn remove(member: Actor) { signed_in("chair").send(removing(member.id)) }
+
+pub fn removing(id: Str) -> ExportCall<()> { Server.people.remove(id, Seen.of(:admitted)) }
+
 // ## Referrals
 
 pub fn lead(name: CustomerName) -> Customer {
   Customer { name, phone: "555 0142", job: "Retile the bathroom" }
+}
+
+pub const private_note = "The key is under the mat"
+
+// What would give away Mrs Patel's `lead`, or that note.
+pub const secrets: List<Text> = ["Patel", "555 0142", "Retile", "under the mat"]
+
+// Those that have reached a mail, the log or the metrics.
+pub fn leaked_secrets(since: Checkpoint) -> List<Text> {
+  secrets.filter(it => not since.places_reached(it).is_empty())
 }
 
 // Returns the new referral's id.
@@ -119,6 +144,11 @@ pub fn win(sender: Actor, receiver: Actor, count: Int) {
   for _ in 0..count {
     move_through(receiver, refer(sender, receiver, theirs.trades[0]), [:accepted, :won])
   }
+}
+
+// Each is a partner's name, and how many the member owes them, as in "ann 1".
+pub fn debts_of(member: Actor) -> List<Text> {
+  member.send(Server.balances.mine()).map(it => "{it.partner} {it.debt}")
 }
 
 // ## Dates
@@ -172,4 +202,26 @@ pub fn mailed_code(name: Str, since: Checkpoint) -> Text {
   Text(line.cut('#').1 else line)
 }
 
-pub const late_mail = "The referral from ann is late. Please record its outcome, or set a new date."
+// How each mail starts, when Ann has sent the referral to Bo.
+pub const admitted_mail: Text =
+  "The chair has admitted you, so you can now give and receive referrals."
+
+pub const sent_mail: Text = "ann has referred a customer to you. Please accept or decline."
+
+pub const withdrawn_mail: Text =
+  "ann has withdrawn a referral, so please don't contact that customer."
+
+pub const declined_mail: Text = "bo can't take on your referral. You can pass it to someone else."
+
+pub const won_mail: Text =
+  "bo has confirmed that your referral became paid work. You have the credit."
+
+pub const reopened_mail: Text = "bo has reopened your referral."
+
+pub const late_mail: Text =
+  "The referral from ann is late. Please record its outcome, or set a new date."
+
+pub const answer_reminder: Text = "The chair asks you to accept or decline the referral from ann."
+
+pub const outcome_reminder: Text =
+  "ann reminds you that their referral is late. Please record its outcome, or set a new date."

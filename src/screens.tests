@@ -7,7 +7,7 @@ import ./customer { Customer }
 import ./directory
 import ./main { play }
 import ./people
-import ./scenes { ann_and_bo, joined, lead, move_through, refer, signed_in, win }
+import ./scenes { ann_and_bo, joined, lead, make_chair, move_through, refer, signed_in, win }
 import ./sending
 
 with scenarios, test_tabs
@@ -16,7 +16,7 @@ with scenarios, test_tabs
 fn every_screen() -> (BrowserTab, List<Text>) {
   (ann, bo) = ann_and_bo()
   _ = joined("cy")
-  signed_in("chair").send(Server.people.set_role(bo.id, :chair))
+  make_chair(bo)
   win(ann, bo, 1)
   details = Customer { ..lead("Mr Quinn"), email: "quinn@example.com" }
   sent = bo.send(Server.sending.send(ann.id, "Plumber", details))

@@ -1,10 +1,9 @@
-import calls { Seen }
+import calls
 import server/scenarios { anonymous, wait }
 import ./customer { Email }
 import ./main { play }
-import ./people
 import ./referrals
-import ./scenes { ann_and_bo, joined, lead, move_through, refer, signed_in, trader }
+import ./scenes { ann_and_bo, joined, lead, move_through, refer, remove, signed_in, trader }
 
 with scenarios
 
@@ -34,7 +33,7 @@ test "a referral only goes from a member to another who offers that trade" {
     expect refer(joined("di"), bo, "Tiler") fails e and e.kind is :forbidden
     expect refer(ann, ann, "Plumber") fails e and e.message.contains("to yourself")
     expect refer(ann, bo, "Roofer") fails e and e.message.contains("don't offer that trade")
-    signed_in("chair").send(Server.people.remove(bo.id, Seen.of(:admitted)))
+    remove(bo)
     expect refer(ann, bo, "Tiler") fails e and e.message.contains("aren't in the circle")
     expect ann.send(Server.referrals.mine()).is_empty()
   })

@@ -10,8 +10,8 @@ import ./people
 import ./referrals { Due }
 import ./reset
 import ./scenes {
-  Actor, late_mail, mail_to, mailed_code, move_through, moving, on, putting_off, refer, signed_in,
-  skip_to,
+  Actor, debts_of, late_mail, mail_to, mailed_code, move_through, moving, on, putting_off, refer,
+  reopened_mail, signed_in, skip_to,
 }
 
 with scenarios
@@ -139,7 +139,7 @@ test "a referral that an older book has as accepted is due 30 days after it was 
     expect book.map(it => "{it.customer.name} {it.status.name}")
       == ["Mrs Patel accepted", "Mr Quinn won", "Dr Ray unanswered"]
     expect book.map(it => it.due) == [some(Due { date: on("03-31"), is_late: true }), none, none]
-    expect bo.send(Server.balances.mine()).map(it => "{it.partner} {it.debt}") == ["ann 1"]
+    expect debts_of(bo) == ["ann 1"]
 
     for (shown, day) in [("03-31", "05-01"), ("05-01", "05-02"), ("05-02", "05-03")] {
       bo.send(putting_off(book[0].id, shown, day))
@@ -169,7 +169,7 @@ test "a referral that an older book has as lost is reopened, with the due date t
     lost = bo.send(Server.referrals.mine()).filter(it => it.status is :lost)
     expect lost.map(it => it.customer.name) == ["Mrs Patel", "Dr Ray"]
     for it in lost { move_through(bo, it.id, [:accepted]) }
-    expect mail_to("ann", since) == List.filled(2, "bo has reopened your referral.")
+    expect mail_to("ann", since) == List.filled(2, reopened_mail)
 
     kill()
     start([])
@@ -180,7 +180,7 @@ test "a referral that an older book has as lost is reopened, with the due date t
     ]
     expect bo.send(Server.referrals.one(lost[0].id)).history.map(it => it.event)
       == [:moved(:unanswered), :moved(:accepted), :moved(:lost), :reopened]
-    expect bo.send(Server.balances.mine()).map(it => "{it.partner} {it.debt}") == ["ann 1"]
+    expect debts_of(bo) == ["ann 1"]
   })
 }
 
@@ -215,6 +215,6 @@ test "an older book's reopenings count, and one with more than three still opens
     tab = bo.open_tab("/referrals/{ids[1]}")
     expect tab.has_text(css(".next-step p"), "reopened three times")
     for label in ["It became paid work", "Confirm the win"] { tab.click(label) }
-    expect bo.send(Server.balances.mine()).map(it => "{it.partner} {it.debt}") == ["ann 1"]
+    expect debts_of(bo) == ["ann 1"]
   })
 }

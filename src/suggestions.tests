@@ -1,10 +1,11 @@
-import calls { Seen }
+import calls
 import test_tabs { BrowserTab, css }
 import server/scenarios
 import ./main { play }
-import ./people
 import ./referrals
-import ./scenes { Actor, ann_and_bo, lead, move_through, refer, signed_in, skip_to, trader, win }
+import ./scenes {
+  Actor, ann_and_bo, lead, move_through, refer, remove, signed_in, skip_to, trader, win,
+}
 
 with scenarios
 
@@ -24,7 +25,7 @@ test "the largest debt is first, and only other members in that trade are sugges
     win(roofer, ann, 4)
     expect tilers(ann) == ["di 2", "cy 1", "ed 0", "bo -1"]
 
-    signed_in("chair").send(Server.people.remove(di.id, Seen.of(:admitted)))
+    remove(di)
     expect tilers(ann) == ["cy 1", "ed 0", "bo -1"]
     expect ann.send(Server.suggestions.for_trade(each("", "Baker"))).is_empty()
   })
