@@ -8,11 +8,7 @@ import ./lifecycle { Status }
 import ./main { play }
 import ./progress
 import ./referrals { Due }
-import ./scenes {
-  Scene, accepted_in_march, admit, admitted_mail, ann_and_bo, debts_of, due_of, late_ids, late_mail,
-  leaked_secrets, mail_to, make_chair, move_through, moving, on, outcome_reminder, private_note,
-  putting_off, refer, remove, secrets, signed_in, skip_to, trader,
-}
+import ./scenes { Scene, accepted_in_march, admit, admitted_mail, ann_and_bo, debts_of, due_of, late_ids, late_mail, leaked_secrets, mail_to, make_chair, move_through, moving, on, outcome_reminder, private_note, putting_off, refer, remove, secrets, signed_in, skip_to, trader }
 import ./unanswered
 
 with scenarios

@@ -8,8 +8,7 @@ import ./lifecycle { Status }
 import ./progress { Terms }
 import ./referrals
 
-// `joined` is for stet eval.
-import ./scenes { Actor, joined, lead, on, removing, seen_as, signed_in, trader }
+import ./scenes { Actor, joined, lead, on, removing, seen_as, signed_in, trader }  // `joined` is for stet eval.
 import ./sending
 import ./suggestions
 import ./unanswered
@@ -17,7 +16,7 @@ import ./unanswered
 // Starts the server and runs a scene.
 pub fn play(scene: fn()) { play_with_files([], scene) }
 
-// Put any settings that the server needs here, as in "LIMIT=5".
+// The server starts with these files on its disk.
 pub fn play_with_files(files: [(Str, [u8])], scene: fn()) {
   settings: [Str] = [
     "ADMIN_EMAIL=chair@example.com",

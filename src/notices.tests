@@ -3,11 +3,7 @@ import test_tabs
 import server/scenarios { PeerResponse, checkpoint, day, kill, set_peer, start, wait }
 import ./late
 import ./main { play }
-import ./scenes {
-  Scene, accepted_in_march, admit, admitted_mail, ann_and_bo, answer_reminder, declined_mail,
-  joined, late_mail, leaked_secrets, mail_to, move_through, outcome_reminder, refer, remove,
-  reopened_mail, sent_mail, signed_in, skip_to, trader, withdrawn_mail, won_mail,
-}
+import ./scenes { Scene, accepted_in_march, admit, admitted_mail, ann_and_bo, answer_reminder, declined_mail, joined, late_mail, leaked_secrets, mail_to, move_through, outcome_reminder, refer, remove, reopened_mail, sent_mail, signed_in, skip_to, trader, withdrawn_mail, won_mail }
 import ./unanswered
 
 with scenarios

@@ -1,7 +1,4 @@
-// A book that an earlier build saved, with names and an address that would now be refused.
-//
-// Ann's name has three lines, and Ed, who has applied, has one of two. Bo sent Mr Quinn to Ann, who
-// won the job. She then sent Mrs Patel to Bo, with "@" as the only contact.
+// The books in test/ were saved by earlier builds, and each has to open in this one.
 import test_tabs { css }
 import server/scenarios { anonymous, checkpoint, kill, start }
 import ./balances
@@ -16,17 +13,9 @@ import ./scenes {
 
 with scenarios
 
-const old_state_0: [u8] = embed "../test/old_book/state.0"
-const old_state_1: [u8] = embed "../test/old_book/state.1"
-const old_state_end: [u8] = embed "../test/old_book/state.end"
-
-fn play_old_book(scene: fn()) {
-  files: [(Str, [u8])] = [
-    ("data/state.0", old_state_0),
-    ("data/state.1", old_state_1),
-    ("data/state.end", old_state_end),
-  ]
-  play_with_files(files, scene)
+fn play_book(book: [(Str, [u8])], scene: fn()) {
+  paths = book.map(((name, _)) => "data/{name}")
+  play_with_files(List.filled_by(book.size, i => (paths[i][..], book[i].1)), scene)
 }
 
 // A scene can't check a real password's hash, so they choose their password again.
@@ -37,10 +26,15 @@ fn returning(name: Str) -> Actor {
   signed_in(name)
 }
 
+// ## A book with names and an address that would now be refused
+// Ann's name has three lines, and Ed, who has applied, has one of two. Bo sent Mr Quinn to Ann, who
+// won the job. She then sent Mrs Patel to Bo, with "@" as the only contact.
+
+const old_book = embed "../test/old_book/"
 const old_name = "Your fee is overdue.\n\nAnn"
 
 test "an old book opens with nothing lost" {
-  play_old_book(() => {
+  play_book(old_book, () => {
     (chair, bo) = (returning("chair"), returning("bo"))
     everyone = chair.send(Server.people.list())
     expect everyone
@@ -65,7 +59,7 @@ test "an old book opens with nothing lost" {
 }
 
 test "an old referral with no usable contact still opens and moves" with test_tabs {
-  play_old_book(() => {
+  play_book(old_book, () => {
     bo = returning("bo")
     tab = bo.open_tab("/")
     tab.click("Mrs Patel")
@@ -76,7 +70,7 @@ test "an old referral with no usable contact still opens and moves" with test_ta
 }
 
 test "the chair renames a member whose old name has several lines" with test_tabs {
-  play_old_book(() => {
+  play_book(old_book, () => {
     desk = returning("chair").open_tab("/chair/people")
     desk.click(css("[aria-label^='Manage Your fee']"))
     desk.click("Rename")
@@ -87,7 +81,7 @@ test "the chair renames a member whose old name has several lines" with test_tab
 }
 
 test "an old name adds no paragraph to a mail" {
-  play_old_book(() => {
+  play_book(old_book, () => {
     (ann, bo) = (returning("ann"), returning("bo"))
     since = checkpoint()
     _ = refer(ann, bo, "Tiler")
@@ -97,7 +91,7 @@ test "an old name adds no paragraph to a mail" {
 }
 
 test "a correction has to mend or clear an old address" with test_tabs {
-  play_old_book(() => {
+  play_book(old_book, () => {
     tab = returning("ann").open_tab("/")
     for label in ["Mrs Patel", "Correct the details"] { tab.click(label) }
     tab.type("Phone", "ask at the shop")
@@ -113,21 +107,10 @@ test "a correction has to mend or clear an old address" with test_tabs {
 // Ann sent Bo three referrals on 1 March. On 3 March he accepted Mrs Patel and won Mr Quinn, and he
 // hasn't answered about Dr Ray.
 
-const undated_state_0: [u8] = embed "../test/book_without_due_dates/state.0"
-const undated_state_1: [u8] = embed "../test/book_without_due_dates/state.1"
-const undated_state_end: [u8] = embed "../test/book_without_due_dates/state.end"
-
-fn play_undated_book(scene: fn()) {
-  files: [(Str, [u8])] = [
-    ("data/state.0", undated_state_0),
-    ("data/state.1", undated_state_1),
-    ("data/state.end", undated_state_end),
-  ]
-  play_with_files(files, scene)
-}
+const book_without_due_dates = embed "../test/book_without_due_dates/"
 
 test "a referral that an older book has as accepted is due 30 days after it was sent" {
-  play_undated_book(() => {
+  play_book(book_without_due_dates, () => {
     kill()
     skip_to("04-15")
     since = checkpoint()
@@ -153,17 +136,10 @@ test "a referral that an older book has as accepted is due 30 days after it was 
 // This is the book above, a build later. Bo has lost Mrs Patel, who has no saved due date. He also
 // accepted Dr Ray, put that off to 1 May, and then lost it.
 
-const lost_state_0: [u8] = embed "../test/book_before_reopening/state.0"
-const lost_state_1: [u8] = embed "../test/book_before_reopening/state.1"
-const lost_state_end: [u8] = embed "../test/book_before_reopening/state.end"
+const book_before_reopening = embed "../test/book_before_reopening/"
 
 test "a referral that an older book has as lost is reopened, with the due date that it had" {
-  files: [(Str, [u8])] = [
-    ("data/state.0", lost_state_0),
-    ("data/state.1", lost_state_1),
-    ("data/state.end", lost_state_end),
-  ]
-  play_with_files(files, () => {
+  play_book(book_before_reopening, () => {
     skip_to("03-20")
     (bo, since) = (signed_in("bo"), checkpoint())
     lost = bo.send(Server.referrals.mine()).filter(it => it.status is :lost)
@@ -187,17 +163,10 @@ test "a referral that an older book has as lost is reopened, with the due date t
 // ## A book from before reopening had a limit
 // Bo has lost both of Ann's referrals. He had reopened Mrs Patel twice, and Mr Quinn five times.
 
-const reopened_state_0: [u8] = embed "../test/book_with_many_reopenings/state.0"
-const reopened_state_1: [u8] = embed "../test/book_with_many_reopenings/state.1"
-const reopened_state_end: [u8] = embed "../test/book_with_many_reopenings/state.end"
+const book_with_many_reopenings = embed "../test/book_with_many_reopenings/"
 
 test "an older book's reopenings count, and one with more than three still opens" with test_tabs {
-  files: [(Str, [u8])] = [
-    ("data/state.0", reopened_state_0),
-    ("data/state.1", reopened_state_1),
-    ("data/state.end", reopened_state_end),
-  ]
-  play_with_files(files, () => {
+  play_book(book_with_many_reopenings, () => {
     skip_to("03-20")
     bo = signed_in("bo")
     ids = bo.send(Server.referrals.mine()).map(it => it.id)

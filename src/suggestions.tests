@@ -3,9 +3,7 @@ import test_tabs { BrowserTab, css }
 import server/scenarios
 import ./main { play }
 import ./referrals
-import ./scenes {
-  Actor, ann_and_bo, lead, move_through, refer, remove, signed_in, skip_to, trader, win,
-}
+import ./scenes { Actor, ann_and_bo, lead, move_through, refer, remove, signed_in, skip_to, trader, win }
 
 with scenarios
 
