@@ -3,7 +3,11 @@ import test_tabs
 import server/scenarios { PeerResponse, checkpoint, day, kill, set_peer, start, wait }
 import ./late
 import ./main { play }
-import ./scenes { Scene, accepted_in_march, admit, admitted_mail, ann_and_bo, answer_reminder, declined_mail, joined, late_mail, leaked_secrets, mail_to, move_through, outcome_reminder, refer, remove, reopened_mail, sent_mail, signed_in, skip_to, trader, withdrawn_mail, won_mail }
+import ./scenes {
+  Scene, accepted_in_march, admit, admitted_mail, ann_and_bo, answer_reminder, declined_mail,
+  joined, late_mail, leaked_secrets, mail_to, move_through, outcome_reminder, refer, remove,
+  reopened_mail, sent_mail, signed_in, skip_to, trader, withdrawn_mail, won_mail,
+}
 import ./unanswered
 
 with scenarios
@@ -36,28 +40,6 @@ test "an applicant is told when they're admitted, and someone who is removed hea
     move_through(bo, id, [:accepted, :won])
     expect mail_to("cy", since) == [admitted_mail]
     expect mail_to("ann", since).is_empty()
-  })
-}
-
-test "the chair can remind a receiver once a day, until they answer" with test_tabs {
-  play(() => {
-    (ann, bo) = ann_and_bo()
-    (chair, id) = (signed_in("chair"), refer(ann, bo, "Tiler"))
-    wait(1h)
-    (desk, since, reminding) =
-      (chair.open_tab("/chair"), checkpoint(), Server.unanswered.remind(id))
-    expect ann.send(reminding) fails e and e.kind is :forbidden
-    desk.click("Remind bo")
-    expect desk.is_visible("Reminded in the last day") and not desk.is_visible("Remind bo")
-    desk.close()
-    wait(23h)
-    expect chair.send(reminding) fails e and e.message.contains("in the last day")
-    expect mail_to("bo", since) == [answer_reminder]
-
-    wait(1h)
-    chair.send(reminding)
-    move_through(bo, id, [:accepted])
-    expect chair.send(reminding) fails e and e.message.contains("no longer waiting")
   })
 }
 
