@@ -2,7 +2,7 @@ import tasks
 import test_tabs { css }
 import server/scenarios { kill, start }
 import ./main { play }
-import ./scenes { Actor, ann_and_bo, move_through, moving, refer, trader, win }
+import ./scenes { Actor, ann_and_bo, debts_of, move_through, moving, refer, trader, win }
 
 with scenarios
 
@@ -25,6 +25,17 @@ test "only a won referral counts, and it counts for its sender" {
     move_through(bo, lost, [:won])
     expect figures(ann) == ["bo: gave 1, got 0, owe -1"]
     expect figures(bo) == ["ann: gave 0, got 1, owe 1"]
+  })
+}
+
+test "a customer who was lost and passed on can be won by both members" {
+  play(() => {
+    (ann, bo) = ann_and_bo()
+    (cy, lost) = (trader("cy", "Tiler"), refer(ann, bo, "Tiler"))
+    move_through(bo, lost, [:accepted, :lost])
+    move_through(cy, refer(ann, cy, "Tiler"), [:accepted, :won])
+    move_through(bo, lost, [:won])
+    expect debts_of(bo) == ["ann 1"] and debts_of(cy) == ["ann 1"]
   })
 }
 

@@ -155,6 +155,21 @@ test "each date that's missed gets a mail, and one that was put off in time does
   })
 }
 
+test "the mail offers a new date even when the page has none left to offer" with test_tabs {
+  play(() => {
+    Scene { id, bo, .. } = accepted_in_march()
+    for (shown, day) in [("04-02", "04-03"), ("04-03", "04-04"), ("04-04", "04-05")] {
+      bo.send(putting_off(id, shown, day))
+    }
+
+    since = checkpoint()
+    skip_to("04-06")
+    expect mail_to("bo", since) == [late_mail]
+    tab = signed_in("bo").open_tab("/referrals/{id}")
+    expect tab.is_visible("Put off 3 of 3 times") and not tab.is_visible("Put it off")
+  })
+}
+
 test "a server that was stopped mails what's still late when it starts, and only once" {
   play(() => {
     (ann, bo) = ann_and_bo()

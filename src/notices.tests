@@ -43,6 +43,40 @@ test "an applicant is told when they're admitted, and someone who is removed hea
   })
 }
 
+// The subject of each mail that `deed` causes.
+fn subjects_after(deed: fn()) -> List<Text> {
+  wait(20s)
+  since = checkpoint()
+  deed()
+  wait(20s)
+  since.outgoing_calls("MAIL").map(it => it.header("subject"))
+}
+
+test "each kind of mail has its subject" {
+  play(() => {
+    Scene { id, ann, bo } = accepted_in_march()
+    (chair, cy) = (signed_in("chair"), joined("cy"))
+    (first, second) = (refer(ann, bo, "Tiler", name: "A"), refer(ann, bo, "Tiler", name: "B"))
+    expect subjects_after(() => _ = refer(ann, bo, "Tiler", name: "C"))
+      == ["You have a new referral"]
+    expect subjects_after(() => chair.send(Server.unanswered.remind(first)))
+      == ["A referral is waiting for your answer"]
+    expect subjects_after(() => move_through(ann, first, [:withdrawn]))
+      == ["A referral has been withdrawn"]
+    expect subjects_after(() => move_through(bo, second, [:declined]))
+      == ["Your referral was declined"]
+    expect subjects_after(() => move_through(bo, id, [:lost, :accepted]))
+      == ["Your referral has been reopened"]
+    expect subjects_after(() => admit(cy, :applied)) == ["Welcome to the circle"]
+
+    expect subjects_after(() => skip_to("04-03")) == ["A referral's outcome is late"]
+    expect subjects_after(() => signed_in("ann").send(Server.late.remind(id)))
+      == ["A referral's outcome is late"]
+    expect subjects_after(() => move_through(signed_in("bo"), id, [:won]))
+      == ["Your referral became paid work"]
+  })
+}
+
 // ## When the relay is down
 
 test "the mail about a missed date goes once the relay is back, days or months later" {

@@ -1,12 +1,12 @@
 // Both kinds of reminder. A session lasts 30 days, so people sign in for each step.
 import tasks
-import test_tabs { css }
+import test_tabs { BrowserTab, css }
 import server/scenarios { checkpoint, wait }
 import ./late
 import ./main { play }
 import ./referrals
 import ./scenes {
-  Scene, accepted_in_march, admit, ann_and_bo, answer_reminder, debts_of, due_of, late_ids,
+  Actor, Scene, accepted_in_march, admit, ann_and_bo, answer_reminder, debts_of, due_of, late_ids,
   leaked_secrets, mail_to, make_chair, move_through, outcome_reminder, putting_off, refer, remove,
   signed_in, skip_to, trader,
 }
@@ -179,15 +179,57 @@ test "a removed receiver is listed as gone, and can be reminded once they're bac
 
 // ## The two side by side
 
+// On 3 April, Bo is late with Mrs Patel, and Ann refers Mr Quinn to him too. Returns Bo, and the
+// ids of those two referrals.
+fn late_and_unanswered() -> (Actor, Text, Text) {
+  Scene { id, bo, .. } = accepted_in_march()
+  skip_to("04-03")
+  (bo, id, refer(signed_in("ann"), bo, "Tiler", name: "Mr Quinn"))
+}
+
 test "a reminder to answer is the chair's alone, and is a separate matter" {
   play(() => {
-    Scene { id, bo, .. } = accepted_in_march()
-    skip_to("04-03")
+    (_, late_id, unanswered_id) = late_and_unanswered()
     (ann, chair) = (signed_in("ann"), signed_in("chair"))
-    waiting = refer(ann, bo, "Tiler", name: "Mr Quinn")
-    expect remind_of_outcome("ann", waiting) == not_late
-    expect ann.send(Server.unanswered.remind(waiting)) fails e and e.kind is :forbidden
-    chair.send(Server.unanswered.remind(waiting))
-    expect chair.send(Server.unanswered.remind(id)) fails e and e.message.contains("no longer")
+    expect remind_of_outcome("ann", unanswered_id) == not_late
+    expect ann.send(Server.unanswered.remind(unanswered_id)) fails e and e.kind is :forbidden
+    chair.send(Server.unanswered.remind(unanswered_id))
+    expect chair.send(Server.unanswered.remind(late_id)) fails e and e.message.contains("no longer")
+  })
+}
+
+// What the desk has under "Reminder", for the unanswered referrals and then for the late ones.
+fn reminder_cells(desk: BrowserTab) -> List<Text> { desk.texts(css("tbody td:last-child")) }
+
+test "each kind has its own button on the desk, and its own time to wait" with test_tabs {
+  play(() => {
+    _ = late_and_unanswered()
+    wait(20s)  // The mail about Mr Quinn has then gone.
+    (desk, since) = (signed_in("chair").open_tab("/chair"), checkpoint())
+    expect reminder_cells(desk) == ["Remind by email", "Remind by email"]
+    desk.click("Remind bo")
+    expect reminder_cells(desk) == ["Reminded in the last day", "Remind by email"]
+    desk.click("Remind bo about the outcome")
+    expect reminder_cells(desk) == ["Reminded in the last day", "Reminded in the last week"]
+    expect mail_to("bo", since) == [answer_reminder, reminder_from_chair("The chair")]
+
+    desk.close()
+    wait(24h)
+    expect reminder_cells(signed_in("chair").open_tab("/chair"))
+      == ["Remind by email", "Reminded in the last week"]
+  })
+}
+
+test "each kind has its own refusal if the receiver has been removed" with test_tabs {
+  play(() => {
+    (bo, late_id, unanswered_id) = late_and_unanswered()
+    remove(bo)
+    chair = signed_in("chair")
+    expect reminder_cells(chair.open_tab("/chair"))
+      == ["They've left the circle", "They've left the circle"]
+    expect chair.send(Server.unanswered.remind(unanswered_id)) fails e
+      and e.message == "They've left the circle, so its sender should withdraw it."
+    expect chair.send(Server.late.remind(late_id)) fails e
+      and e.message == "They've left the circle, so they can't be reminded."
   })
 }

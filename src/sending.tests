@@ -2,6 +2,7 @@ import calls
 import server/scenarios { anonymous, wait }
 import ./customer { Email }
 import ./main { play }
+import ./progress
 import ./referrals
 import ./scenes { ann_and_bo, joined, lead, move_through, refer, remove, signed_in, trader }
 
@@ -126,6 +127,16 @@ test "only the sender corrects the details, and not from a screen that's behind"
       Server.sending.correct(id, Edit.of(lead("Mrs Patel"), lead("Dr Patel")))
     ) fails e and e.code == "changed_elsewhere"
     expect bo.send(Server.referrals.one(id)).summary.customer.name == "Ms Patel"
+  })
+}
+
+test "a correction that changes nothing is accepted, even if the history is full" {
+  play(() => {
+    (ann, bo) = ann_and_bo()
+    (id, same) = (refer(ann, bo, "Tiler"), lead("Mrs Patel"))
+    for _ in 1..200 { ann.send(Server.progress.add_note(id, "Any news?")) }
+    expect ann.send(Server.sending.correct(id, Edit.of(same, same))) == same
+    expect ann.send(Server.referrals.one(id)).history.size == 200
   })
 }
 

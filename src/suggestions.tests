@@ -1,9 +1,13 @@
 import calls
+import calls { Edit }
 import test_tabs { BrowserTab, css }
 import server/scenarios
 import ./main { play }
+import ./people
 import ./referrals
-import ./scenes { Actor, ann_and_bo, lead, move_through, refer, remove, signed_in, skip_to, trader, win }
+import ./scenes {
+  Actor, ann_and_bo, lead, move_through, refer, remove, signed_in, skip_to, trader, win,
+}
 
 with scenarios
 
@@ -38,6 +42,17 @@ test "a tie goes to whoever has fewer open referrals from you, but those never o
     expect tilers(ann) == ["cy 0", "bo 0"]
     win(ann, cy, 1)
     expect tilers(ann) == ["bo 0", "cy -1"]
+  })
+}
+
+test "names that tie go by character code" {
+  play(() => {
+    (ann, chair) = (trader("ann", "Plumber"), signed_in("chair"))
+    for (login, name) in [("emile", "Émile"), ("souza", "de Souza"), ("zoe", "Zoe"), ("bo", "Bo")] {
+      _ = chair.send(Server.people.rename(trader(login, "Tiler").id, Edit.of(login, name)))
+    }
+
+    expect tilers(ann) == ["Bo 0", "Zoe 0", "de Souza 0", "Émile 0"]
   })
 }
 

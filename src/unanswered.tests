@@ -30,3 +30,14 @@ test "the chair sees just the unanswered referrals, and which have waited three 
       == ["2 people are waiting to join. 1 referral is overdue for an answer."]
   })
 }
+
+test "the desk shows 25 unanswered referrals to a page" {
+  play(() => {
+    (ann, bo) = ann_and_bo()
+    for i in 0..30 { _ = refer(ann, bo, "Tiler", name: "Mr {i}") }
+    desk = signed_in("chair").open_tab("/chair")
+    expect desk.count("Remind bo") == 25 and desk.screen().contains("1–25 of 30")
+    desk.click("Next page")
+    expect desk.count("Remind bo") == 5 and desk.screen().contains("26–30 of 30")
+  })
+}
