@@ -203,28 +203,26 @@ pub fn put_off_refusal(viewer: Viewer, theirs: Referral) -> Str? {
   }
 }
 
-const max_reopenings = 3
-
 pub fn move_refusal(db: State, viewer: Viewer, theirs: Referral, to: Status) -> Str? {
-  // The rules would all hold if every move were refused, so these say what's always allowed.
-  claim if viewer.id == theirs.receiver_id
-      and theirs.status is :unanswered
-      and to is :accepted | :declined {
-    result is none
-  }
+  // The rules would all hold if every move were refused, so this says what's always allowed.
+  claim if is_their_move(db, viewer.id, theirs, to) { result is none }
 
-  claim if viewer.id == theirs.receiver_id and theirs.status is :accepted and to is :won | :lost {
-    result is none
-  }
+  has_receiver_left = not db.is_member(theirs.receiver_id)
+  side = side_of(viewer, theirs)
+  lifecycle.refusal(side, theirs.status, to, theirs.times_reopened, has_receiver_left)
+}
 
-  // Otherwise the customer would be left with someone who can no longer sign in.
-  is_stranded = theirs.status is :accepted and not db.is_member(theirs.receiver_id)
-  if is_stranded and to is :withdrawn and viewer.id == theirs.sender_id { return none }
-
-  if lifecycle.refusal(side_of(viewer, theirs), theirs.status, to) is some(reason) { return reason }
-  if theirs.status is :lost and to is :accepted and theirs.times_reopened >= max_reopenings {
-    "This referral has already been reopened three times, which is the most."
-  } else {
-    none
+// The moves in NOTES.md, for the claims. They check `lifecycle.refusal`, so this doesn't use it.
+pub spec fn is_their_move(db: State, person_id: Text, referral: Referral, to: Status) -> Bool {
+  is_receiver = person_id == referral.receiver_id
+  is_sender = person_id == referral.sender_id and not is_receiver
+  match (referral.status, to) {
+    (:unanswered, :accepted | :declined) | (:accepted, :won | :lost) => is_receiver
+    (:lost, :won) => is_receiver
+    (:lost, :accepted) => is_receiver and referral.times_reopened < 3
+    (:unanswered, :withdrawn) => is_sender
+    (:accepted, :withdrawn) =>
+      is_sender and db.people.row(referral.receiver_id)?.standing == :removed
+    else => false
   }
 }

@@ -13,7 +13,6 @@ import ./scenes {
   leaked_secrets, mail_to, move_through, moving, on, private_note, putting_off, refer, remove,
   secrets, signed_in, skip_to, trader,
 }
-import ./unanswered
 
 with scenarios
 

@@ -8,7 +8,8 @@ import ./lifecycle { Status }
 import ./progress { Terms }
 import ./referrals
 
-import ./scenes { Actor, joined, lead, on, removing, seen_as, signed_in, trader }  // `joined` is for stet eval.
+// `joined` is for stet eval.
+import ./scenes { Actor, joined, lead, on, removing, seen_as, signed_in, trader }
 import ./sending
 import ./suggestions
 import ./unanswered

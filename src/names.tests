@@ -9,7 +9,10 @@ import ./directory
 import ./main { play }
 import ./people
 import ./referrals
-import ./scenes { Actor, admit, ann_and_bo, debts_of, invited, joined, mail_to, make_chair, move_through, refer, remove, removing, seen_as, signed_in, trader }
+import ./scenes {
+  Actor, admit, ann_and_bo, debts_of, invited, joined, mail_to, make_chair, move_through, refer,
+  remove, removing, seen_as, signed_in, trader,
+}
 import ./state { Standing, UserName }
 import ./suggestions
 

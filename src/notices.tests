@@ -1,5 +1,4 @@
 import calls
-import test_tabs
 import server/scenarios { PeerResponse, checkpoint, day, kill, set_peer, start, wait }
 import ./late
 import ./main { play }

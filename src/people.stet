@@ -134,7 +134,7 @@ export mutation rename(_: Staff, edit db: State, id: Text, change: Edit<UserName
   claim every shown: UserName {
     every asked: UserName {
       if identical(change, Edit.of(shown, asked)) {
-        succeeds == is_due_rename(old db, id, shown, asked) and (fails or result == asked)
+        succeeds == is_valid_rename(old db, id, shown, asked) and (fails or result == asked)
       }
     }
   }
@@ -150,7 +150,7 @@ export mutation rename(_: Staff, edit db: State, id: Text, change: Edit<UserName
 }
 
 // The chair gives a past or present member a valid name, from a screen that's up to date.
-spec fn is_due_rename(db: State, id: Text, shown: UserName, asked: UserName) -> Bool {
+spec fn is_valid_rename(db: State, id: Text, shown: UserName, asked: UserName) -> Bool {
   db.people.row(id) is some(person)
     and person.standing is :admitted | :removed
     and person.name == shown

@@ -24,7 +24,7 @@ export mutation move(
   note: Note? = none,
 ) {
   // The rules would all hold if this refused everything, or saved some other move.
-  claim if (old db).is_valid() and is_due_move(old db, user, id, seen, to) { succeeds }
+  claim if (old db).is_valid() and is_valid_move(old db, user, id, seen, to) { succeeds }
   claim if succeeds {
     db.referrals.row(id)?.status == to and db.referrals.differs_only_at(old db.referrals, id)
   }
@@ -38,9 +38,9 @@ export mutation move(
   // Nobody gains a credit or more time by losing a referral and reopening it.
   claim if succeeds and to is not :won { identical(db.wins, old db.wins) }
   claim if succeeds and (old db).referrals.row(id) is some(was) and was.status is not :unanswered {
-    db.referrals.row(id) is some(now)
-      and now.due_day() == was.due_day()
-      and now.times_put_off == was.times_put_off
+    db.referrals.row(id) is some(changed)
+      and changed.due_day() == was.due_day()
+      and changed.times_put_off == was.times_put_off
   }
 
   // Nothing is moved from a screen that has missed a move.
@@ -61,7 +61,7 @@ export mutation move(
     times_reopened: referral.times_reopened,
   })
 
-  is_reopening = referral.status is :lost and to is :accepted
+  is_reopening = lifecycle.is_reopening(referral.status, to)
   event: Event = if is_reopening { :reopened } else { :moved(to) }
   times_reopened = referral.times_reopened + if is_reopening { 1 } else { 0 }
 
@@ -84,30 +84,16 @@ export mutation move(
 }
 
 // A member asks for a move that's theirs to make, from a screen that's up to date.
-spec fn is_due_move(db: State, user: User, id: Text, seen: Seen<Terms>, to: Status) -> Bool {
+spec fn is_valid_move(db: State, user: User, id: Text, seen: Seen<Terms>, to: Status) -> Bool {
   db.people.row(user.id)?.standing == :admitted
     and db.referrals.row(id) is some(referral)
-    and is_their_move(db, user.id, referral, to)
+    and access.is_their_move(db, user.id, referral, to)
     and db.saved_customer(id) is some(customer)
     and identical(seen, Seen.of(Terms {
       status: referral.status,
       customer,
       times_reopened: referral.times_reopened,
     }))
-}
-
-spec fn is_their_move(db: State, person_id: Text, referral: Referral, to: Status) -> Bool {
-  is_receiver = person_id == referral.receiver_id
-  is_sender = person_id == referral.sender_id and not is_receiver
-  match (referral.status, to) {
-    (:unanswered, :accepted | :declined) | (:accepted, :won | :lost) => is_receiver
-    (:lost, :won) => is_receiver
-    (:lost, :accepted) => is_receiver and referral.times_reopened < 3
-    (:unanswered, :withdrawn) => is_sender
-    (:accepted, :withdrawn) =>
-      is_sender and db.people.row(referral.receiver_id)?.standing == :removed
-    else => false
-  }
 }
 
 // These are the moves that the other side would want a mail about.

@@ -3,7 +3,10 @@ import test_tabs { css }
 import server/scenarios
 import ./main { play }
 import ./referrals { Due }
-import ./scenes { accepted_in_march, ann_and_bo, due_of, lead, move_through, moving, on, putting_off, refer, remove, signed_in, skip_to, trader }
+import ./scenes {
+  accepted_in_march, ann_and_bo, due_of, lead, move_through, moving, on, putting_off, refer, remove,
+  signed_in, skip_to, trader,
+}
 import ./sending
 
 with scenarios

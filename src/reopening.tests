@@ -8,7 +8,11 @@ import ./late
 import ./lifecycle { Status }
 import ./main { play }
 import ./referrals { Due }
-import ./scenes { Scene, ann_and_bo, debts_of, due_of, late_ids, late_mail, lead, leaked_secrets, mail_to, move_through, moving, on, outcome_reminder, putting_off, refer, remove, reopened_mail, signed_in, skip_to, trader }
+import ./scenes {
+  Scene, ann_and_bo, debts_of, due_of, late_ids, late_mail, lead, leaked_secrets, mail_to,
+  move_through, moving, on, outcome_reminder, putting_off, refer, remove, reopened_mail, signed_in,
+  skip_to, trader,
+}
 import ./sending
 import ./suggestions
 

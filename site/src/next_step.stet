@@ -1,7 +1,7 @@
 // Where a referral stands, and the buttons that move it along. The server says which to offer.
 import calls
 import widgets/dialog
-import ../../src/lifecycle { Status }
+import ../../src/lifecycle { Status, is_reopening }
 import ../../src/progress { Terms }
 import ../../src/referrals { Summary }
 import ./layout { PrivateText }
@@ -13,6 +13,7 @@ pub view NextStep(summary: Summary, moves: List<Status>) {
     times_reopened: summary.times_reopened,
   })
 
+  live may_reopen = moves.any(to => is_reopening(summary.status, to))
   var is_declining = false
 
   action win() {
@@ -39,9 +40,9 @@ pub view NextStep(summary: Summary, moves: List<Status>) {
   }
 
   <div class="next-step">
-    <p role="status">{situation(summary, moves)}</p>
+    <p role="status">{situation(summary, @may_reopen)}</p>
     <div class="row">
-      if moves.has(:accepted) and summary.status is :lost {
+      if @may_reopen {
         <button on.click={await Server.progress.move(summary.id, @decision.seen, :accepted)}>
           "Reopen"
         </button>
@@ -94,7 +95,7 @@ pub view NextStep(summary: Summary, moves: List<Status>) {
   }
 }
 
-fn situation(summary: Summary, moves: [Status]) -> Text {
+fn situation(summary: Summary, may_reopen: Bool) -> Text {
   partner = summary.partner
   match (summary.side, summary.status) {
     (:receiver, :unanswered) if summary.has_partner_left =>
@@ -102,7 +103,7 @@ fn situation(summary: Summary, moves: [Status]) -> Text {
     (:receiver, :unanswered) => "Can you take this on? {partner} is waiting to hear."
     (:receiver, :accepted) => "Get in touch with the customer, and then record how it turned out."
     (:receiver, :won) => "This became paid work, and {partner} has the credit."
-    (:receiver, :lost) if not moves.has(:accepted) => "This came to nothing. It has already been reopened three times, which is the most. If the customer comes back, you can still record the win."
+    (:receiver, :lost) if not may_reopen => "This came to nothing. It has already been reopened three times, which is the most. If the customer comes back, you can still record the win."
     (:receiver, :lost) =>
       "This came to nothing. If the customer comes back, you can reopen it or record the win."
     (:receiver, :declined) => "You declined this referral."
