@@ -8,7 +8,10 @@ import ./late
 import ./main { play }
 import ./people
 import ./progress { Terms }
-import ./scenes { Actor, ann_and_bo, due_of, invited, joined, lead, move_through, on, private_note, putting_off, refer, removing, seen_as, signed_in, trader }
+import ./scenes {
+  Actor, ann_and_bo, due_of, invited, joined, lead, move_through, on, private_note, putting_off,
+  refer, removing, seen_as, signed_in, trader,
+}
 import ./sending
 import ./referrals
 import ./unanswered

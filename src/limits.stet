@@ -21,6 +21,8 @@ pub fn check_may_send(db: State, new: Referral) {
 pub fn check_history_has_room(db: State, referral_id: Str) {
   claim succeeds == (db.history.count_under(referral_id) < max_history_entries)
 
+  // `count_under` would be quicker, but privacy.stet couldn't then prove that this refusal doesn't
+  // depend on other referrals' histories. A proof only knows which rows are counted from a walk.
   if history_rows.of(db, referral_id).size >= max_history_entries {
     fail calls.invalid("This referral's history is full, so it takes no more notes or corrections.")
   }

@@ -6,7 +6,10 @@ import ./main { play }
 import ./people
 import ./referrals
 import ./reset
-import ./scenes { ann_and_bo, invited, joined, lead, mailed_code, refer, remove, removing, seen_as, signed_in, trader }
+import ./scenes {
+  ann_and_bo, invited, joined, lead, mailed_code, refer, remove, removing, seen_as, signed_in,
+  trader,
+}
 import ./sending
 
 test "the chair admits one applicant and turns another down" with scenarios, test_tabs {

@@ -6,7 +6,10 @@
 import calls { Edit, ExportCall, Seen }
 import test_tabs { BrowserTab }
 import time
-import server/scenarios { Call, Checkpoint, Reply, TestClient, anonymous, as_user, becomes_true, checkpoint, last_as_reply, move_clock, wait }
+import server/scenarios {
+  Call, Checkpoint, Reply, TestClient, anonymous, as_user, becomes_true, checkpoint, last_as_reply,
+  move_clock, wait,
+}
 import ./account
 import ./balances
 import ./business { Business, Trade, WantedTrade }

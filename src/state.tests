@@ -6,7 +6,10 @@ import ./main { play_with_files }
 import ./people
 import ./referrals { Due }
 import ./reset
-import ./scenes { Actor, debts_of, late_mail, mail_to, mailed_code, move_through, moving, on, putting_off, refer, reopened_mail, signed_in, skip_to }
+import ./scenes {
+  Actor, debts_of, late_mail, mail_to, mailed_code, move_through, moving, on, putting_off, refer,
+  reopened_mail, signed_in, skip_to,
+}
 
 with scenarios
 
