@@ -167,7 +167,7 @@ pub fn last_entry(db: State, viewer: Viewer, id: Str) -> Entry? {
 // ## What its sender and the chair may see
 
 // Gives a referral whose receiver the viewer may remind, if it's late. `rank` is the viewer's role.
-pub fn referral_to_chase(db: State, viewer: Viewer, rank: Int, id: Str) -> Referral {
+pub fn referral_for_outcome_reminder(db: State, viewer: Viewer, rank: Int, id: Str) -> Referral {
   if roles.with_rank(rank) is :chair and db.referrals.get(id) is some(found) { return found }
 
   theirs = referral(db, viewer, id)

@@ -239,10 +239,10 @@ fn make_every_move(sender: Actor, receiver: Actor, name: Str) {
   receiver.send(Server.progress.move(id, seen, :declined, note: "Too far for {name}"))
 
   _ = late_referral(sender, receiver, title: "Sir")
-  chased = late_referral(sender, receiver, title: "Rev")
-  sender.send(Server.late.remind(chased))
-  due = due_of(chased, name)?.date else panic("it's accepted")
-  receiver.send(Server.progress.put_off(chased, Seen.of(due), on("03-10")))
+  reminded = late_referral(sender, receiver, title: "Rev")
+  sender.send(Server.late.remind(reminded))
+  due = due_of(reminded, name)?.date else panic("it's accepted")
+  receiver.send(Server.progress.put_off(reminded, Seen.of(due), on("03-10")))
 }
 
 // This goes back in time to accept it, since waiting a month would end everyone's session.

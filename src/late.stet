@@ -1,5 +1,4 @@
-// Chasing the accepted referrals whose outcome is late.
-import calls
+// The accepted referrals whose outcome is late.
 import fields
 import time
 import server/backend { After, Now, Staff, Tx, User }
@@ -7,9 +6,8 @@ import server/jobs
 import ./access
 import ./account_mail
 import ./notices
-import ./roles { Role }
+import ./reminders { OutcomeReminder, Reminding }
 import ./state { database, Referral, State }
-import ./unanswered { Reminding }
 
 // ## The chair's list
 
@@ -54,60 +52,16 @@ export query list(staff: Staff, db: State, now: Now) -> List<LateReferral> {
     trade: referral.trade,
     due: referral.due_date() else panic("a late referral has a due date"),
     times_put_off: referral.times_put_off,
-    reminding: reminding_for(db, id, referral, now),
+    reminding: reminders.reminding_for(db, :outcome, id, referral, now),
   })
 }
 
-// ## Reminders
+// ## The reminder about an outcome
 
-const time_between_reminders = 168h
-
-pub fn reminding_for(db: State, id: Str, referral: Referral, now: Moment) -> Reminding {
-  if not db.is_member(referral.receiver_id) { return :receiver_left }
-  if db.late_reminders.get(id) is some(last) and now - last < time_between_reminders {
-    :too_soon
-  } else {
-    :possible
-  }
-}
-
-// Checking the mail settings needs a port, so Reminder's `save` is the transaction.
-export mutation remind(_: User, id: Text) -> After<Reminder, ()> {
+// Checking the mail settings needs a port, so OutcomeReminder's `save` is the transaction.
+export mutation remind(_: User, id: Text) -> After<OutcomeReminder, ()> {
   account_mail.check_can_send()
-  After(Reminder { id })
-}
-
-data Reminder { id: Text }
-
-Reminder is backend.Change {
-  fn save(self, user: User, edit db: State, edit tx: Tx) {
-    // The rules would all hold if this refused everything, or mailed without saving the time.
-    claim succeeds == is_valid_reminder(old db, user, (old tx).role, @id, (old tx).now)
-    claim if succeeds { db.late_reminders.row(@id) == (old tx).now }
-    claim identical(db, State { ..old db, late_reminders: db.late_reminders })
-
-    viewer = access.viewer(db, user)
-    referral = access.referral_to_chase(db, viewer, tx.role, @id)
-    if not referral.is_late(tx.now) { fail calls.invalid("That referral isn't late.") }
-    match reminding_for(db, @id, referral, tx.now) {
-      :receiver_left => fail calls.invalid("They've left the circle, so they can't be reminded.")
-      :too_soon => fail calls.invalid("They've already been reminded in the last week.")
-      :possible => {}
-    }
-
-    due = referral.due_date() else panic("a late referral has a due date")
-    db.late_reminders.put(@id, tx.now)
-    notices.add(edit tx, :late(@id, due, asker_id: viewer.id))
-  }
-}
-
-spec fn is_valid_reminder(db: State, user: User, rank: Int, id: Text, now: Moment) -> Bool {
-  db.people.row(user.id)?.standing == :admitted
-    and db.referrals.row(id) is some(referral)
-    and (referral.sender_id == user.id or rank >= Role.chair.rank())
-    and db.people.row(referral.receiver_id)?.standing == :admitted
-    and referral.has_run_out(now)
-    and (if db.late_reminders.row(id) is some(last) { now - last >= 168h } else { true })
+  After(OutcomeReminder { id })
 }
 
 // ## The book's own mail
@@ -122,7 +76,8 @@ fn mark_missed(edit db: State, edit tx: Tx, id: Str) {
   claim identical(db, State { ..old db, referrals: db.referrals })
   claim db.referrals.differs_only_at(old db.referrals, id)
   claim if (old db).referrals.row(id) is some(was) {
-    db.referrals.row(id) is some(now) and now == Referral { ..was, last_missed: now.last_missed }
+    db.referrals.row(id) is some(changed)
+      and changed == Referral { ..was, last_missed: changed.last_missed }
   }
 
   referral = db.referrals.get(id) else panic("a referral is never deleted")

@@ -56,14 +56,14 @@ fn Lead.due(self) -> Int? {
 
 fn date_of(number: Int) -> time.Date { on("03-01").plus_days(number) else panic("too far") }
 
-// `chased` has the receiver of each mail about a late referral, and `told` of each about a
-// reopening.
+// `told_late` has the receiver of each mail about a late referral, and `told_reopened` of each
+// about a reopening.
 data Model {
   leads: List<Lead> = [],
   removed: List<Tiler> = [],
   today: Int = 0,
-  chased: List<Tiler> = [],
-  told: List<Tiler> = [],
+  told_late: List<Tiler> = [],
+  told_reopened: List<Tiler> = [],
 }
 
 fn Model.is_late(self, it: Lead) -> Bool { it.due() is some(due) and @today > due }
@@ -75,7 +75,7 @@ fn Model.notice_missed_dates(edit self) {
   for at, it in copy @leads {
     if it.due() is some(due) and @today > due and not it.missed.has(due) {
       @leads[at].missed.push(due)
-      if @is_in(it.receiver) { @chased.push(it.receiver) }
+      if @is_in(it.receiver) { @told_late.push(it.receiver) }
     }
   }
 }
@@ -225,7 +225,7 @@ fn Circle.move(edit self, at: Int, to: Status) {
     if is_saved { @model.leads[at].status = to }
     if is_saved and to is :accepted and it.status is :lost {
       @model.leads[at].times_reopened += 1
-      if @model.is_in(it.sender) { @model.told.push(it.sender) }
+      if @model.is_in(it.sender) { @model.told_reopened.push(it.sender) }
       @model.notice_missed_dates()
       wait(5s)
     }
@@ -290,7 +290,7 @@ fn Circle.remind(edit self, at: Int) {
     expect status < 500 and (status == 200) == is_allowed
     if is_allowed {
       @model.leads[at].reminded_on.push(@model.today)
-      @model.chased.push(it.receiver)
+      @model.told_late.push(it.receiver)
     }
   }
 
@@ -338,8 +338,9 @@ fn Circle.compare(self) {
       .map(it => (it.id, it.dates.size - 1))
   for who in Tiler.all {
     mails = @since.outgoing_calls("MAIL {who.name}@example.com")
-    expect mails.count(it => it.contains("is late")) == @model.chased.count(it => it == who)
-    expect mails.count(it => it.contains("has reopened")) == @model.told.count(it => it == who)
+    expect mails.count(it => it.contains("is late")) == @model.told_late.count(it => it == who)
+    expect mails.count(it => it.contains("has reopened"))
+      == @model.told_reopened.count(it => it == who)
   }
 
   for who in Tiler.all.filter(it => @model.is_in(it)) {

@@ -12,13 +12,14 @@ import ./mail_settings
 import ./names
 import ./state { database, State }
 
+// `reminder` is the reminder to answer, and keeps that name because notices are saved.
 pub type Topic = sent | reminder | withdrawn | declined | won | reopened
 pub Topic is Json { is_saved = true }
 
 pub type Notice =
   | admitted(person_id: Text)
   | about(referral_id: Text, topic: Topic)
-  | late(referral_id: Text, due: time.Date, asker_id: Text?)  // The book's own has no asker.
+  | late(referral_id: Text, due: time.Date, asker_id: Text?)  // With an asker, it's a reminder.
 
 pub Notice is Json { is_saved = true }
 

@@ -98,7 +98,7 @@ test "the mail about a missed date goes once the relay is back, days or months l
   })
 }
 
-test "after a win during an outage, the sender hears of it, and the receiver isn't chased" {
+test "after a win during an outage, the sender hears of it, and the receiver isn't told it's late" {
   play(() => {
     (id, since) = (accepted_in_march().id, checkpoint())
     skip_to("04-02")

@@ -6,10 +6,9 @@ import ./access { Viewer }
 import ./business { Trade }
 import ./customer { Customer }
 import ./history_rows { saved_entries }
-import ./late
 import ./lifecycle { Side, Status }
+import ./reminders { Reminding }
 import ./state { Entry, Event, State }
-import ./unanswered { Reminding }
 
 // When an accepted referral's outcome is due.
 pub data Due { date: time.Date, is_late: Bool, times_put_off: Int = 0 }
@@ -81,8 +80,8 @@ spec fn line_for(db: State, entry: Entry) -> HistoryLine {
   }
 }
 
-// `moves` has the statuses that the viewer may move it to. `reminding` is for its sender, while
-// it's late.
+// `moves` has the statuses that the viewer may move it to. `reminding` is for the reminder about
+// its outcome, and only its sender has that, while it's late.
 pub data Dossier {
   summary: Summary,
   history: List<HistoryLine>,
@@ -99,14 +98,18 @@ export query one(user: User, db: State, now: Now, id: Text) -> Dossier {
 
   viewer = access.viewer(db, user)
   referral = access.referral(db, viewer, id)
-  is_to_chase = access.side_of(viewer, referral) is :sender and referral.is_late(now)
+  is_late_for_sender = access.side_of(viewer, referral) is :sender and referral.is_late(now)
   Dossier {
     summary: summarize(db, viewer, id, now),
     history: history_of(db, viewer, id),
     moves: Status.all.filter(to => access.move_refusal(db, viewer, referral, to) is none),
     may_correct: access.correction_refusal(viewer, referral) is none,
     may_put_off: access.put_off_refusal(viewer, referral) is none,
-    reminding: if is_to_chase { late.reminding_for(db, id, referral, now) } else { none },
+    reminding: if is_late_for_sender {
+      reminders.reminding_for(db, :outcome, id, referral, now)
+    } else {
+      none
+    },
   }
 }
 

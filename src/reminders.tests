@@ -1,4 +1,4 @@
-// Both kinds of reminder. A session lasts 30 days, so people sign in for each step.
+// A session lasts 30 days, so people sign in for each step.
 import tasks
 import test_tabs { BrowserTab, css }
 import server/scenarios { checkpoint, wait }

@@ -229,7 +229,7 @@ test "of a reopening and another move that are sent at once, just one is saved" 
 
 // ## Following it up
 
-test "a reopened referral goes late, and is chased like any other" {
+test "a reopened referral goes late, and is followed up like any other" {
   play(() => {
     (id, since) = (lost_in_march().id, checkpoint())
     move_through(signed_in("bo"), id, [:accepted])

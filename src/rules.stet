@@ -313,11 +313,11 @@ fn ceiling(referral: Referral, size: Size) -> Int {
   max(size, 200) + 2 * moves_left + max(3 - referral.times_put_off, 0)
 }
 
-pub fn sends_no_reminder(before: State, after: State) -> Bool {
+pub fn sends_no_answer_reminder(before: State, after: State) -> Bool {
   after.reminders.all_changes(before.reminders, (_, _, _) => false)
 }
 
-pub fn only_chases_late(
+pub fn limits_who_reminds_of_outcome(
   before: State,
   after: State,
   actor: Str,
@@ -334,7 +334,7 @@ pub fn only_chases_late(
 }
 
 // A false time, or a row that was deleted, would get round the limit.
-pub fn chases_once_a_week(before: State, after: State, now: Moment) -> Bool {
+pub fn reminds_of_outcome_once_a_week(before: State, after: State, now: Moment) -> Bool {
   after.late_reminders.all_changes(before.late_reminders, (_, old_time, new_time) => {
     if old_time is some(last) and now - last < 168h { return false }
     new_time == now

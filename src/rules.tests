@@ -573,33 +573,34 @@ test "only the chair sends reminders to answer" {
     == unless(actor == "chair", "only the chair sends reminders to answer")
 }
 
-fn chasing(before: State, actor: Str, at: Moment = Moment.epoch()) -> Text? {
+fn reminding_of_outcome(before: State, actor: Str, at: Moment = Moment.epoch()) -> Text? {
   broken_by(before, actor, db => db.late_reminders.put("1", at))
 }
 
 test "only its sender or a chair reminds a member about a late referral" {
   rule = "only its sender or a chair reminds a member about a late referral"
   for actor in ["", "ann", "bo", "cy", "chair"] {
-    expect chasing(due_on(-1), actor) == unless(actor is "ann" | "chair", rule)
-    expect chasing(due_on(0), actor) == rule and chasing(circle(), actor) == rule
+    expect reminding_of_outcome(due_on(-1), actor) == unless(actor is "ann" | "chair", rule)
+    expect reminding_of_outcome(due_on(0), actor) == rule
+      and reminding_of_outcome(circle(), actor) == rule
   }
 
   var before = due_on(-1), lost = due_on(-1)
   removed = each("ann", "bo")
   set_standing(edit before, removed, :removed)
-  expect chasing(before, "ann") == rule
-  expect chasing(before, "chair") == unless(removed == "ann", rule)
+  expect reminding_of_outcome(before, "ann") == rule
+  expect reminding_of_outcome(before, "chair") == unless(removed == "ann", rule)
   _ = lost.referrals.update("1", it => { it.status = :lost })
-  expect chasing(lost, "ann") == rule
+  expect reminding_of_outcome(lost, "ann") == rule
 }
 
 test "a late referral has one reminder in any 168 hours" {
   rule = "a late referral has one reminder in any 168 hours"
   (actor, age) = (each("ann", "chair"), each(168h - 1ms, 168h))
   var before = due_on(-9)
-  expect chasing(before, actor, at: Moment.epoch() - 168h) == rule
+  expect reminding_of_outcome(before, actor, at: Moment.epoch() - 168h) == rule
   before.late_reminders.put("1", Moment.epoch() - age)
-  expect chasing(before, actor) == unless(age == 168h, rule)
+  expect reminding_of_outcome(before, actor) == unless(age == 168h, rule)
   expect broken_by(before, actor, db => db.late_reminders.remove("1")) == rule
 }
 

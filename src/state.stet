@@ -106,9 +106,9 @@ pub type State {
   pub businesses: store.Table<Text, Business> = store.Table(),  // by their owner's id
   pub referrals: store.Table<Text, Referral, store.InMemory, ReferralIndexes> = store.Table(),
 
-  // The latest reminder to answer, and the latest to record a late outcome, by referral id.
-  pub reminders: store.Table<Text, Moment> = store.Table(),
-  pub late_reminders: store.Table<Text, Moment> = store.Table(),
+  // When each referral last had each kind of reminder, by its id. These names are saved.
+  pub reminders: store.Table<Text, Moment> = store.Table(),       // to answer
+  pub late_reminders: store.Table<Text, Moment> = store.Table(),  // about its outcome
 
   // How many of a sender's referrals to a receiver have been won, by their ids in that order.
   pub wins: store.Table<(Text, Text), Size> = store.Table(),
@@ -319,19 +319,25 @@ pub State is saved_state.Stored {
 
     kept_reminders = tx.keeps_rule(
       "only the chair sends reminders to answer",
-      tx.role >= Role.chair.rank() or rules.sends_no_reminder(before, after),
+      tx.role >= Role.chair.rank() or rules.sends_no_answer_reminder(before, after),
     )
     proved require kept_reminders
 
     kept_chasers = tx.keeps_rule(
       "only its sender or a chair reminds a member about a late referral",
-      rules.only_chases_late(before, after, tx.user_id, tx.role >= Role.chair.rank(), tx.now),
+      rules.limits_who_reminds_of_outcome(
+        before,
+        after,
+        tx.user_id,
+        tx.role >= Role.chair.rank(),
+        tx.now,
+      ),
     )
     proved require kept_chasers
 
     kept_weekly = tx.keeps_rule(
       "a late referral has one reminder in any 168 hours",
-      rules.chases_once_a_week(before, after, tx.now),
+      rules.reminds_of_outcome_once_a_week(before, after, tx.now),
     )
     proved require kept_weekly
 

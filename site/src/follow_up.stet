@@ -6,7 +6,7 @@ import widgets/dialog
 import ../../src/late
 import ../../src/progress
 import ../../src/referrals { Dossier, Due }
-import ../../src/unanswered { Reminding }
+import ../../src/reminders { Reminding }
 import ./layout { Field }
 import ./parts { DueDate }
 
