@@ -1,15 +1,16 @@
 // What's waiting for the chair. For anyone else the queries are refused, and they get the error
 // page.
 import calls
+import fields
 import locale
-import extra/data_table
+import extra/data_table { Column }
 import widgets/relative_time { RelativeTime }
 import ../../src/late { LateReferral }
 import ../../src/people { Account, Candidate }
 import ../../src/unanswered { Waiting }
-import ./follow_up { LateReminder }
 import ./layout { Shell }
 import ./parts { BusinessFacts }
+import ./reminder_buttons { AnswerReminderButton, OutcomeReminderButton }
 
 view ChairScreen() at "/chair" in Shell {
   live accounts = await Server.people.list()
@@ -49,73 +50,68 @@ view ChairScreen() at "/chair" in Shell {
 }
 
 view UnansweredTable(waiting: List<Waiting>) {
-  live columns = [
-    data_table.column("receiver", "Waiting for"),
-    data_table.column("sender", "From", cell_class: "name"),
-    data_table.column("trade", "Trade"),
-    data_table.column("sent_at", "Sent"),
-    data_table.column("reminding", "Reminder", sortable: false),
-  ]
-  live table = data_table.table(waiting, it => it.id, @columns, default_sort: "sent_at")
-
-  <data_table.Table
-    table={@table}
+  <DeskTable
+    referrals={waiting}
+    id_of={it => it.id}
+    date_column={data_table.column("sent_at", "Sent")}
     label="Unanswered referrals"
     empty="Every referral has been answered."
   >
-    view cell(referral, field) {
-      match field {
-        "sent_at" => {
-          <span>
-            <RelativeTime at={referral.sent_at} is_past={true}/>
-            if referral.is_overdue { " " <span class="badge warning">"Overdue"</span> }
-          </span>
-        }
-        "reminding" => <RemindButton referral={referral}/>
-        else => "{@table.cell_text(referral, field)}"
-      }
+    view date(it) {
+      <span>
+        <RelativeTime at={it.sent_at} is_past={true}/>
+        if it.is_overdue { " " <span class="badge warning">"Overdue"</span> }
+      </span>
     }
-  </data_table.Table>
-  if @table.page_count > 1 { <data_table.Footer table={@table}/> }
-}
-
-view RemindButton(referral: Waiting) {
-  match referral.reminding {
-    :possible => {
-      <button
-        class="small"
-        aria-label="Remind {referral.receiver}"
-        on.click={await Server.unanswered.remind(referral.id)}
-      >
-        "Remind by email"
-      </button>
+    view reminder(it) {
+      <AnswerReminderButton id={it.id} receiver={it.receiver} reminding={it.reminding}/>
     }
-    :too_soon => <span class="muted">"Reminded in the last day"</span>
-    :receiver_left => <span class="muted">"They've left the circle"</span>
-  }
+  </DeskTable>
 }
 
 view LateTable(referrals: List<LateReferral>) {
+  <DeskTable
+    referrals={referrals}
+    id_of={it => it.id}
+    date_column={data_table.column("due", "Due")}
+    more_columns={[data_table.column("times_put_off", "Times put off", numeric: true)]}
+    label="Late referrals"
+    empty="No outcome is late."
+  >
+    view date(it) { "{locale.date(it.due)}" }
+    view reminder(it) {
+      <OutcomeReminderButton id={it.id} receiver={it.receiver} reminding={it.reminding}/>
+    }
+  </DeskTable>
+}
+
+// Referrals whose receivers the chair may remind, in the order of their dates.
+view DeskTable<T: fields.Fields + Owned + Copy>(
+  referrals: List<T>,
+  id_of: fn(T) -> Text,
+  date_column: Column,
+  more_columns: List<Column> = [],
+  label: Str,
+  empty: Str,
+  date: view(T),
+  reminder: view(T),
+) {
   live columns = [
     data_table.column("receiver", "Waiting for"),
     data_table.column("sender", "From", cell_class: "name"),
     data_table.column("trade", "Trade"),
-    data_table.column("due", "Due"),
-    data_table.column("times_put_off", "Times put off", numeric: true),
-    data_table.column("reminding", "Reminder", sortable: false),
-  ]
-  live table = data_table.table(referrals, it => it.id, @columns, default_sort: "due")
+    date_column,
+  ] + more_columns + [data_table.column("reminding", "Reminder", sortable: false)]
+  live table = data_table.table(referrals, id_of, @columns, default_sort: date_column.field)
 
-  <data_table.Table table={@table} label="Late referrals" empty="No outcome is late.">
+  <data_table.Table table={@table} label={label} empty={empty}>
     view cell(referral, field) {
-      match field {
-        "due" => "{locale.date(referral.due)}"
-        "reminding" => <LateReminder
-          id={referral.id}
-          receiver={referral.receiver}
-          reminding={referral.reminding}
-        />
-        else => "{@table.cell_text(referral, field)}"
+      if field == date_column.field {
+        date(referral)
+      } else if field == "reminding" {
+        reminder(referral)
+      } else {
+        "{@table.cell_text(referral, field)}"
       }
     }
   </data_table.Table>

@@ -3,12 +3,11 @@ import calls
 import icons { Icon }
 import locale
 import widgets/dialog
-import ../../src/late
 import ../../src/progress
 import ../../src/referrals { Dossier, Due }
-import ../../src/reminders { Reminding }
 import ./layout { Field }
 import ./parts { DueDate }
+import ./reminder_buttons { OutcomeReminderButton }
 
 pub view FollowUp(dossier: Dossier, due: Due) {
   live decision = calls.deciding_on(due.date)
@@ -24,7 +23,7 @@ pub view FollowUp(dossier: Dossier, due: Due) {
     }
     if dossier.reminding is some(reminding) {
       <span class="end">
-        <LateReminder
+        <OutcomeReminderButton
           id={dossier.summary.id}
           receiver={dossier.summary.partner}
           reminding={reminding}
@@ -54,21 +53,5 @@ pub view FollowUp(dossier: Dossier, due: Due) {
         </footer>
       </form>
     </dialog.Dialog>
-  }
-}
-
-pub view LateReminder(id: Text, receiver: Text, reminding: Reminding) {
-  match reminding {
-    :possible => {
-      <button
-        class="small"
-        aria-label="Remind {receiver} about the outcome"
-        on.click={await Server.late.remind(id)}
-      >
-        "Remind by email"
-      </button>
-    }
-    :too_soon => <span class="muted">"Reminded in the last week"</span>
-    :receiver_left => <span class="muted">"They've left the circle"</span>
   }
 }
