@@ -1,11 +1,15 @@
 // The tests behind `State.rules`. Each compares the State before and after a change that `actor`
 // made. They share no helpers with the mutations, so one mistake can't get into both.
+//
+// A row is `was` before the change and `changed` after it, and `now` is always the time.
 import time
 import server/members
 import server/private_rows
 import ./customer { NewEmail }
 import ./names { NewName }
 import ./state { Referral, State }
+
+// ## The circle
 
 fn is_admitted(db: State, id: Str) -> Bool { db.people.get(id)?.standing == :admitted }
 
@@ -24,8 +28,8 @@ pub fn keeps_actor_in_circle(before: State, after: State, actor: Str) -> Bool {
 // Members pick a receiver by name, and the chair admits an applicant by it.
 pub fn only_right_person_renames(before: State, after: State, actor: Str, is_chair: Bool) -> Bool {
   after.people.all_changes(before.people, (id, old_person, new_person) => {
-    (some(was), some(now)) = (old_person, new_person) else return true
-    now.name == was.name or match was.standing {
+    (some(was), some(changed)) = (old_person, new_person) else return true
+    changed.name == was.name or match was.standing {
       :admitted | :removed => is_chair
       :applied | :turned_down => id == actor
     }
@@ -35,8 +39,8 @@ pub fn only_right_person_renames(before: State, after: State, actor: Str, is_cha
 // They could then rename themselves, in all of their referrals and balances.
 pub fn makes_no_member_an_applicant(before: State, after: State) -> Bool {
   after.people.all_changes(before.people, (_, old_person, new_person) => {
-    (some(was), some(now)) = (old_person, new_person) else return true
-    was.standing is :applied | :turned_down or now.standing is :admitted | :removed
+    (some(was), some(changed)) = (old_person, new_person) else return true
+    was.standing is :applied | :turned_down or changed.standing is :admitted | :removed
   })
 }
 
@@ -54,6 +58,8 @@ pub fn only_describes_own_business(before: State, after: State, actor: Str) -> B
   after.businesses.all_changes(before.businesses, (id, _, _) => id == actor)
 }
 
+// ## Referrals and their customers
+
 pub fn only_sends_as_self(before: State, after: State, actor: Str) -> Bool {
   after.referrals.all_changes(before.referrals, (_, old_referral, new_referral) => {
     (none, some(sent)) = (old_referral, new_referral) else return true
@@ -68,28 +74,31 @@ pub fn only_sends_as_self(before: State, after: State, actor: Str) -> Bool {
 // Someone who has been removed is still named by their referrals, so being a party isn't enough.
 pub fn only_members_touch_referrals(before: State, after: State, actor: Str) -> Bool {
   is_admitted(before, actor)
-    or (after.referrals.all_changes(before.referrals, (_, was, now) => is_only_marked(was, now))
+    or (after.referrals.all_changes(
+      before.referrals,
+      (_, was, changed) => is_only_marked(was, changed),
+    )
       and after.customers.all_changes(before.customers, (_, _, _) => false)
       and after.history.all_changes(before.history, (_, _, _) => false))
 }
 
 // The book's note to itself that a date has gone by isn't a change that anyone sees.
 fn is_only_marked(old_referral: Referral?, new_referral: Referral?) -> Bool {
-  (some(was), some(now)) = (old_referral, new_referral) else return false
-  now == Referral { ..was, last_missed: now.last_missed }
+  (some(was), some(changed)) = (old_referral, new_referral) else return false
+  changed == Referral { ..was, last_missed: changed.last_missed }
 }
 
 pub fn keeps_referrals(before: State, after: State) -> Bool {
   after.referrals.all_changes(before.referrals, (_, old_referral, new_referral) => {
     was = old_referral else return true
-    new_referral is some(now)
-      and now == Referral {
+    new_referral is some(changed)
+      and changed == Referral {
         ..was,
-        status: now.status,
-        deadline: now.deadline,
-        times_put_off: now.times_put_off,
-        last_missed: now.last_missed,
-        times_reopened: now.times_reopened,
+        status: changed.status,
+        deadline: changed.deadline,
+        times_put_off: changed.times_put_off,
+        last_missed: changed.last_missed,
+        times_reopened: changed.times_reopened,
       }
   })
 }
@@ -116,22 +125,24 @@ pub fn saves_only_usable_addresses(before: State, after: State) -> Bool {
   })
 }
 
+// ## Moves
+
 pub fn only_right_side_moves(before: State, after: State, actor: Str) -> Bool {
   after.referrals.all_changes(before.referrals, (_, old_referral, new_referral) => {
-    (some(was), some(now)) = (old_referral, new_referral) else return true
-    if now.status == was.status { return true }
-    if now.status is :withdrawn { actor == was.sender_id } else { actor == was.receiver_id }
+    (some(was), some(changed)) = (old_referral, new_referral) else return true
+    if changed.status == was.status { return true }
+    if changed.status is :withdrawn { actor == was.sender_id } else { actor == was.receiver_id }
   })
 }
 
 pub fn moves_in_order(before: State, after: State) -> Bool {
   after.referrals.all_changes(before.referrals, (_, old_referral, new_referral) => {
-    (some(was), some(now)) = (old_referral, new_referral) else return true
-    now.status == was.status or match was.status {
-      :unanswered => now.status is :accepted | :declined | :withdrawn
-      :accepted if now.status is :withdrawn => not is_admitted(before, was.receiver_id)
-      :accepted => now.status is :won | :lost
-      :lost => now.status is :won | :accepted
+    (some(was), some(changed)) = (old_referral, new_referral) else return true
+    changed.status == was.status or match was.status {
+      :unanswered => changed.status is :accepted | :declined | :withdrawn
+      :accepted if changed.status is :withdrawn => not is_admitted(before, was.receiver_id)
+      :accepted => changed.status is :won | :lost
+      :lost => changed.status is :won | :accepted
       :won | :declined | :withdrawn => false
     }
   })
@@ -140,20 +151,22 @@ pub fn moves_in_order(before: State, after: State) -> Bool {
 // The count is what tells a screen from before a reopening from one that's up to date.
 pub fn counts_reopenings(before: State, after: State) -> Bool {
   after.referrals.all_changes(before.referrals, (_, old_referral, new_referral) => {
-    now = new_referral else return true
-    was = old_referral else return now.times_reopened == 0
-    added = if was.status is :lost and now.status is :accepted { 1 } else { 0 }
-    now.times_reopened == was.times_reopened + added
+    changed = new_referral else return true
+    was = old_referral else return changed.times_reopened == 0
+    added = if was.status is :lost and changed.status is :accepted { 1 } else { 0 }
+    changed.times_reopened == was.times_reopened + added
   })
 }
 
 // An older book may have a referral that has had more.
 pub fn limits_reopenings(before: State, after: State) -> Bool {
   after.referrals.all_changes(before.referrals, (_, old_referral, new_referral) => {
-    (some(was), some(now)) = (old_referral, new_referral) else return true
-    was.status is not :lost or now.status is not :accepted or was.times_reopened < 3
+    (some(was), some(changed)) = (old_referral, new_referral) else return true
+    was.status is not :lost or changed.status is not :accepted or was.times_reopened < 3
   })
 }
+
+// ## Due dates
 
 pub fn gives_thirty_days(before: State, after: State, now: Moment) -> Bool {
   after.referrals.all_changes(before.referrals, (_, old_referral, new_referral) => {
@@ -179,16 +192,16 @@ fn due_day(referral: Referral) -> Int {
 // The count goes up with each new date, and in no other way.
 pub fn only_receiver_puts_off(before: State, after: State, actor: Str) -> Bool {
   after.referrals.all_changes(before.referrals, (_, old_referral, new_referral) => {
-    now = new_referral else return true
-    was = old_referral else return now.times_put_off == 0
-    if was.status is not :accepted or now.deadline == was.deadline {
-      return now.times_put_off == was.times_put_off
+    changed = new_referral else return true
+    was = old_referral else return changed.times_put_off == 0
+    if was.status is not :accepted or changed.deadline == was.deadline {
+      return changed.times_put_off == was.times_put_off
     }
 
     actor == was.receiver_id
-      and now.status is :accepted
+      and changed.status is :accepted
       and was.times_put_off < 3
-      and now.times_put_off == was.times_put_off + 1
+      and changed.times_put_off == was.times_put_off + 1
   })
 }
 
@@ -216,6 +229,8 @@ pub fn marks_only_missed_dates(before: State, after: State, actor: Str, now: Mom
 fn is_late(referral: Referral, now: Moment) -> Bool {
   referral.status is :accepted and due_day(referral) < time.date(now).day_number()
 }
+
+// ## Histories
 
 pub fn only_pair_adds_history(before: State, after: State, actor: Str) -> Bool {
   after.history.all_changes(before.history, (key, old_row, new_row) => {
@@ -249,13 +264,13 @@ fn was_reopened(before: State, after: State, id: Str) -> Bool {
 }
 
 fn was_put_off(before: State, after: State, id: Str) -> Bool {
-  (some(was), some(now)) = (before.referrals.get(id), after.referrals.get(id)) else return false
-  now.times_put_off > was.times_put_off
+  (some(was), some(changed)) = (before.referrals.get(id), after.referrals.get(id)) else return false
+  changed.times_put_off > was.times_put_off
 }
 
 pub fn records_changes(before: State, after: State) -> Bool {
-  after.referrals.all_changes(before.referrals, (id, was, now) => {
-    is_only_marked(was, now) or has_new_entry(before, after, id)
+  after.referrals.all_changes(before.referrals, (id, was, changed) => {
+    is_only_marked(was, changed) or has_new_entry(before, after, id)
   })
     and after.customers.all_changes(
       before.customers,
@@ -267,6 +282,8 @@ fn has_new_entry(before: State, after: State, id: Str) -> Bool {
   after.history.count_under(id) > before.history.count_under(id)
 }
 
+// ## Limits
+
 // A false date would get round the limit.
 pub fn sends_few_a_day(before: State, after: State, now: Moment) -> Bool {
   after.referrals.all_changes(before.referrals, (_, old_referral, new_referral) => {
@@ -276,6 +293,9 @@ pub fn sends_few_a_day(before: State, after: State, now: Moment) -> Bool {
   })
 }
 
+// This limits each change, and `raises_no_ceiling` limits them all together. Only this one stops a
+// change from adding entries in bulk: with a new referral, which has no ceiling yet, to a history
+// that's far from full, or with a move such as a decline, which gives up the room for later moves.
 pub fn keeps_histories_short(before: State, after: State) -> Bool {
   after.history.all_changes(before.history, (key, _, _) => {
     (earlier, size) = (before.history.count_under(key.0), after.history.count_under(key.0))
@@ -285,8 +305,9 @@ pub fn keeps_histories_short(before: State, after: State) -> Bool {
   })
 }
 
-// Whatever takes a history past 200 entries has to use up something that its referral has only so
-// much of. So no series of changes, by any call, makes a history longer than its ceiling.
+// The rule above would let moves add to a full history for ever. Under this one, whatever takes a
+// history past 200 entries has to use up something that its referral has only so much of. So no
+// series of changes, by any call, makes a history longer than its ceiling.
 pub fn raises_no_ceiling(before: State, after: State) -> Bool {
   after.history.all_changes(before.history, (key, _, _) => keeps_ceiling(before, after, key.0))
     and after.referrals.all_changes(
@@ -296,13 +317,19 @@ pub fn raises_no_ceiling(before: State, after: State) -> Bool {
 }
 
 fn keeps_ceiling(before: State, after: State, id: Str) -> Bool {
-  (some(was), some(now)) = (before.referrals.get(id), after.referrals.get(id)) else return true
-  ceiling(now, after.history.count_under(id)) <= ceiling(was, before.history.count_under(id))
+  (some(was), some(changed)) = (before.referrals.get(id), after.referrals.get(id)) else return true
+  ceiling(changed, after.history.count_under(id)) <= ceiling(was, before.history.count_under(id))
 }
 
-// The most entries that a history of this size can come to have, if each move brings a note.
+// The most entries that a history of this size can come to have. Notes and corrections fill it to
+// 200. Each move that's left can then add two, itself and its note, and each new date adds one.
+// For a new referral that's 200 + 2 * 9 + 3, which is 221.
 fn ceiling(referral: Referral, size: Size) -> Int {
+  // A referral has three of each, though an older book may have had more reopenings.
   reopenings_left = max(3 - referral.times_reopened, 0)
+  new_dates_left = max(3 - referral.times_put_off, 0)
+
+  // The longest way is to be accepted, lost and won. A reopening adds itself and another loss.
   moves_left = match referral.status {
     :unanswered => 3 + 2 * reopenings_left
     :accepted => 2 + 2 * reopenings_left
@@ -310,8 +337,10 @@ fn ceiling(referral: Referral, size: Size) -> Int {
     :won | :declined | :withdrawn => 0
   }
 
-  max(size, 200) + 2 * moves_left + max(3 - referral.times_put_off, 0)
+  max(size, 200) + 2 * moves_left + new_dates_left
 }
+
+// ## Reminders
 
 pub fn sends_no_answer_reminder(before: State, after: State) -> Bool {
   after.reminders.all_changes(before.reminders, (_, _, _) => false)

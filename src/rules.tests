@@ -121,7 +121,7 @@ test "only its owner describes a business" {
     == unless(actor == "ann", "only its owner describes a business")
 }
 
-// ## Referrals
+// ## Referrals and their customers
 
 fn referral(sender_id: Str, receiver_id: Str, status: Status = :unanswered) -> Referral {
   Referral { sender_id, receiver_id, trade: "Tiler", sent_at: Moment.epoch(), status }
@@ -242,6 +242,8 @@ test "a new or corrected customer has a usable email address, or none" {
   expect moving(saved, "bo", :accepted) is none
 }
 
+// ## Moves
+
 const right_side = "only the receiver answers or records an outcome, and only the sender withdraws"
 const in_order = "a referral moves in order, and isn't taken back from a member who accepted it"
 
@@ -317,7 +319,7 @@ test "a referral is reopened three times at most, and one that has had more can 
   expect broken == unless(earlier == 2 or to is :won, "a referral is reopened three times at most")
 }
 
-// ## Following up
+// ## Due dates
 
 test "an outcome is first due 30 days after the day of acceptance" {
   deadline = each(none, some(day(29)), some(day(30)), some(day(31)))
@@ -551,21 +553,7 @@ test "every history has a bound, which is 221 entries for a new referral" {
   expect raises_no_ceiling(before, after) == is_kept
 }
 
-// ## Balances and reminders
-
-test "a won referral counts exactly once, and no other counts" {
-  rule = "a won referral counts exactly once, and no other counts"
-  (pair, count) = (each(("ann", "bo"), ("bo", "ann")), each(0..=2))
-  broken = broken_by(with_referral(:accepted), "bo", db => {
-    db.referrals.put("1", referral("ann", "bo", :won))
-    db.history.put(("1", "a"), Private("1", entry("bo", :moved(:won))))
-    db.wins.put((pair.0, pair.1), count)
-  })
-
-  expect broken == unless(pair == ("ann", "bo") and count == 1, rule)
-  expect broken_by(with_referral(:lost), "bo", db => db.wins.put(("ann", "bo"), 1)) == rule
-  expect broken_by(with_referral(:won), "bo", db => db.wins.remove(("ann", "bo"))) == rule
-}
+// ## Reminders
 
 test "only the chair sends reminders to answer" {
   actor = each("ann", "bo", "chair")
@@ -604,7 +592,21 @@ test "a late referral has one reminder in any 168 hours" {
   expect broken_by(before, actor, db => db.late_reminders.remove("1")) == rule
 }
 
-// ## What rows refer to
+// ## Invariants
+
+test "a won referral counts exactly once, and no other counts" {
+  rule = "a won referral counts exactly once, and no other counts"
+  (pair, count) = (each(("ann", "bo"), ("bo", "ann")), each(0..=2))
+  broken = broken_by(with_referral(:accepted), "bo", db => {
+    db.referrals.put("1", referral("ann", "bo", :won))
+    db.history.put(("1", "a"), Private("1", entry("bo", :moved(:won))))
+    db.wins.put((pair.0, pair.1), count)
+  })
+
+  expect broken == unless(pair == ("ann", "bo") and count == 1, rule)
+  expect broken_by(with_referral(:lost), "bo", db => db.wins.put(("ann", "bo"), 1)) == rule
+  expect broken_by(with_referral(:won), "bo", db => db.wins.remove(("ann", "bo"))) == rule
+}
 
 // A new release tests the rows that it starts with in this way, so they can be anything.
 fn broken_at_start(make_edit: fn(edit State)) -> List<Text> {
