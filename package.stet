@@ -17,4 +17,4 @@ limits site
 ui site/
 
 // Both the server and the page may import these files, so anyone can read them.
-shared share/, src/lifecycle.stet
+shared src/lifecycle.stet

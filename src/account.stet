@@ -1,14 +1,11 @@
 // Joining, signing in, and a user's own account.
 import calls { Edit }
 import server/backend { Password, Session, User }
-import ../share/joining { anyone_may_join }
 import ./access
 import ./account_mail
 import ./names
 import ./roles
-import ./state { database, Person, Standing, State }
-
-pub type UserName = state.UserName
+import ./state { database, Person, Standing, State, UserName }
 
 pub data Me { name: UserName, standing: Standing, is_chair: Bool, may_rename: Bool }
 
@@ -44,7 +41,6 @@ export mutation join(
 ) by anyone {
   safe to repeat
 
-  if not anyone_may_join { fail calls.forbidden("You need an invitation to join.") }
   account_mail.check_can_send()
   new_name = names.checked(name)
   backend.sign_up_with_code(edit session, email, password, code, database, (draft, user) => {

@@ -7,14 +7,13 @@ import calls { Edit, Seen }
 import server/backend { After, Staff, Tx }
 import server/members
 import server/password_reset
-import ./account { UserName }
 import ./account_mail
 import ./business { Business }
 import ./names
 import ./notices
 import ./roles
 import ./roles { Role }
-import ./state { database, Person, Standing, State }
+import ./state { database, Person, Standing, State, UserName }
 import ./access
 
 // If the role went to whoever joined first, a stranger could take over a new server. If no chair

@@ -1,9 +1,10 @@
 // A user's own account.
 import editing { Draft }
 import widgets/toasts
-import ../../src/account { UserName }
+import ../../src/account
 import ../../src/business { Business }
 import ../../src/directory
+import ../../src/state { UserName }
 import ./business_form { BusinessForm }
 import ./layout { Field, Shell }
 

@@ -1,8 +1,8 @@
 // Signing in and joining. Either one loads the page afresh, at the same address.
 import calls
 import icons { Icon }
-import ../../share/joining { anyone_may_join }
 import ../../src/account
+import ../../src/state { UserName }
 import ./layout { Field }
 
 pub view Welcome() {
@@ -44,11 +44,9 @@ view SignInForm() {
         <a href="/forgot-password" rel="external">"Forgot your password?"</a>
       </form>
     }
-    if anyone_may_join {
-      <button on.click={@is_joining = not @is_joining}>
-        if @is_joining { "Back" } else { "Apply to join" }
-      </button>
-    }
+    <button on.click={@is_joining = not @is_joining}>
+      if @is_joining { "Back" } else { "Apply to join" }
+    </button>
   </div>
 }
 
@@ -56,7 +54,7 @@ view SignInForm() {
 view JoinForm() {
   var needs_code = false
 
-  action join(name: account.UserName, email: Text, password: Text, code: Text?) {
+  action join(name: UserName, email: Text, password: Text, code: Text?) {
     skip if running
 
     await Server.account.join(name, email, password, code) catch error {
