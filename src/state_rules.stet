@@ -199,7 +199,8 @@ pub State is saved_state.Stored {
     )
     proved require kept_entries_per_change
 
-    kept_history_ceiling = tx.keeps_rule("every history has a bound", rules.raises_no_ceiling(before, after))
+    kept_history_ceiling =
+      tx.keeps_rule("every history has a bound", rules.raises_no_ceiling(before, after))
     proved require kept_history_ceiling
 
     // ## Reminders
@@ -212,13 +213,7 @@ pub State is saved_state.Stored {
 
     kept_who_reminds_of_outcome = tx.keeps_rule(
       "only its sender or a chair reminds a member about a late referral",
-      rules.limits_who_reminds_of_outcome(
-        before,
-        after,
-        tx.user_id,
-        is_chair,
-        tx.now,
-      ),
+      rules.limits_who_reminds_of_outcome(before, after, tx.user_id, is_chair, tx.now),
     )
     proved require kept_who_reminds_of_outcome
 

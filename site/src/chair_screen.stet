@@ -101,7 +101,9 @@ view DeskTable<T: fields.Fields + Owned + Copy>(
     data_table.column("sender", "From", cell_class: "name"),
     data_table.column("trade", "Trade"),
     date_column,
-  ] + more_columns + [data_table.column("reminding", "Reminder", sortable: false)]
+  ]
+    + more_columns
+    + [data_table.column("reminding", "Reminder", sortable: false)]
   live table = data_table.table(referrals, id_of, @columns, default_sort: date_column.field)
 
   <data_table.Table table={@table} label={label} empty={empty}>

@@ -3,33 +3,19 @@ import editing { Draft }
 import unicode
 import ../../src/customer { Customer }
 import ../../src/sending
-import ./layout { Field, PrivateText }
+import ./layout { PrivateField, PrivateText }
 
 // These are someone else's details, so they're kept out of the browser's autofill and its storage.
 pub view CustomerFields(edit details: Draft<Customer>) {
-  <Field
-    label="Customer's name"
-    value={edit @details.name}
-    required
-    autocomplete="off"
-    data-never-store=""
-  />
+  <PrivateField label="Customer's name" value={edit @details.name} required/>
   <div class="columns field-pair">
-    <Field
-      label="Phone"
-      type="tel"
-      value={edit @details.phone}
-      autocomplete="off"
-      data-never-store=""
-    />
+    <PrivateField label="Phone" type="tel" value={edit @details.phone}/>
     // With type="email", a browser would refuse addresses that the server takes.
-    <Field
+    <PrivateField
       label="Email"
       inputmode="email"
       autocapitalize="none"
       value={edit @details.email}
-      autocomplete="off"
-      data-never-store=""
     />
   </div>
   <div>

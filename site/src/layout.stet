@@ -80,6 +80,11 @@ view NavLink(address: Href, children: view()) {
 // the div.
 pub view Field(label: Str, ...input) {<div><label>{label} <input .../></label></div>}
 
-// A textarea for a customer's details or a note. Businesses share computers, and without these
-// attributes its text would stay in the browser's saved sessions, and in the page's storage.
+// These two are for a customer's details or a note. Businesses share computers, and without these
+// attributes the text would stay in the browser's autofill and saved sessions, and in the page's
+// storage.
+pub view PrivateField(label: Str, ...input) {
+  <Field label={label} autocomplete="off" data-never-store="" .../>
+}
+
 pub view PrivateText(...textarea) {<textarea autocomplete="off" data-never-store="" ...></textarea>}

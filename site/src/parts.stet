@@ -14,10 +14,23 @@ pub view BusinessFacts(listed: Business) {
 }
 
 pub view PhoneLink(number: Str) {
-  if Href.tel(number) is some(link) {
-    <a class="contact" href={link}><Icon name={icons.phone}/>{number}</a>
-  } else if not number.is_blank() {
-    <span class="contact"><Icon name={icons.phone}/>{number}</span>
+  <Contact icon={icons.phone} text={number} link={Href.tel(number)}/>
+}
+
+// The server takes some addresses that can't go in a link.
+pub view EmailLink(address: Str) {
+  link: Href = "mailto:{address}"
+
+  <Contact icon={icons.mail} text={address} link={if link.is_valid() { some(link) } else { none }}/>
+}
+
+// A way to reach someone. It's plain text if it has no link, and is left out if it's blank.
+view Contact(icon: icons.Drawing, text: Str, link: Href?) {
+  if text.is_blank() { return }
+  if link is some(address) {
+    <a class="contact" href={address}><Icon name={icon}/>{text}</a>
+  } else {
+    <span class="contact"><Icon name={icon}/>{text}</span>
   }
 }
 

@@ -7,7 +7,7 @@ import ./follow_up { FollowUp }
 import ./history { History }
 import ./layout { Shell }
 import ./next_step { NextStep }
-import ./parts { PhoneLink, StatusBadge }
+import ./parts { EmailLink, PhoneLink, StatusBadge }
 
 view ReferralScreen(id: Text) at "/referrals/{id}" in Shell {
   live dossier = await Server.referrals.one(id)
@@ -51,22 +51,11 @@ view CustomerSection(dossier: Dossier) {
       <div class="card stack">
         <p class="typed">{@customer.job}</p>
         <PhoneLink number={@customer.phone}/>
-        if not @customer.email.is_empty() { <EmailLink address={@customer.email}/> }
+        <EmailLink address={@customer.email}/>
       </div>
     }
     <small class="contact muted">
       <Icon name={icons.lock}/>"Only you and {dossier.summary.partner} can see this page."
     </small>
   </section>
-}
-
-// The server takes some addresses that can't go in a link.
-view EmailLink(address: Str) {
-  link: Href = "mailto:{address}"
-
-  if link.is_valid() {
-    <a class="contact" href={link}><Icon name={icons.mail}/>{address}</a>
-  } else {
-    <span class="contact"><Icon name={icons.mail}/>{address}</span>
-  }
 }

@@ -24,7 +24,9 @@ pub view OutcomeReminderButton(id: Text, receiver: Text, reminding: Reminding) {
 view ReminderButton(reminding: Reminding, label: Str, too_soon: Str, on.remind) {
   match reminding {
     :possible => {
-      <button class="small" aria-label={label} on.click={await on.remind()}>"Remind by email"</button>
+      <button class="small" aria-label={label} on.click={await on.remind()}>
+        "Remind by email"
+      </button>
     }
     :too_soon => <span class="muted">{too_soon}</span>
     :receiver_left => <span class="muted">"They've left the circle"</span>
