@@ -1,67 +1,87 @@
 # Referral Book
 
-A referral book for a circle of local businesses. A member passes a customer to another, who accepts or declines, and later records whether it became paid work. Only then does the sender get credit. If it came to nothing, the receiver can reopen it, three times at most. The book shows each pair's balance, and when you need a tiler, it suggests the one whom you owe most. An accepted referral's outcome is due in 30 days, which the receiver can put off three times. Once it's late, the book mails them, and the sender or the chair can send reminders. The chair admits members, changes their names, and chases referrals that are left unanswered or late.
+This is a web app for a circle of local businesses that pass customers to one another. When a plumber refers a customer to a tiler, the tiler accepts or declines, and later records whether it became paid work. Only then does the plumber get credit. The book shows each pair's balance, and when you need a tiler, it suggests the one whom you owe most. A chair decides who is in the circle, and can remind members about referrals that are unanswered or late.
 
-SPEC.md is the brief. NOTES.md has the rules.
+SPEC.md is the owner's brief, and NOTES.md has the rules.
 
-## Starting it
+## Trying it
+You need Stet, and Node 22.15 or later. Start the server from this folder:
 
-    ADMIN_EMAIL=you@example.com ADMIN_PASSWORD=a-long-password stet run --watch
+    ADMIN_EMAIL=you@example.com ADMIN_PASSWORD=a-long-password stet run
 
-Open http://127.0.0.1:8081 and sign in with those as the chair. Anyone else applies there, or is invited. `stet run` prints each email in place of sending it. It needs Node 22.15 or later, and so does `stet test`.
+It saves the book in data/, and prints each email in place of sending it. These steps take one referral from Ann to Bo, in one browser.
+
+1. Open http://127.0.0.1:8080, and sign in with that address and password. You're the chair.
+2. Go to **Chair**, and then **Manage people**. With **Invite someone**, invite Ann at ann@example.com, and then Bo at bo@example.com. The server prints a link for each of them.
+3. Open Bo's link, choose a password, and sign in with it as bo@example.com. Press **List your business**, give it a name, type "Tiler" under **Trades** and press Enter. Then press **Save business**.
+4. Open Ann's link, choose a password, and sign in as ann@example.com. Press **Refer a customer**, and choose **Tiler** and then Bo. Give the name "Mrs Patel", a phone number and what she needs, tick the box, and press **Send referral**.
+5. Sign out, and sign in as Bo. Open **Mrs Patel**, and press **Accept**, **It became paid work** and **Confirm the win**.
+6. Go to **Balances**. Bo sees "You owe 1" beside Ann's name, and when Ann signs in, she sees "Owes you 1" beside his.
+
+People can also apply at the first screen, and wait for a chair to admit them.
 
 ## What's proved
-The proofs are about the server. What the page shows and sends, and every email, is only tested. The proofs trust Stet's store, and its accounts to say who is calling and in what role. They don't rule out a call failing on a full disk or a panic in a library.
+The proofs are about the server. They trust Stet's store, and its accounts to say who is calling and in what role. They don't rule out a call failing on a full disk or a panic in a library.
 
-### What can be saved
-These hold for every change that the server can make, including any that's added later (src/state.stet and src/rules.stet).
+These hold for every change that the server can save, including any that's added later:
 
-- **Sending.** A referral is sent by a member, in their own name, to another member. It's never deleted, and never changes hands. One member sends another at most 50 in a day, though counting that pair's referrals for that day is only tested.
-- **Answers and outcomes.** Only the receiver accepts, declines or records an outcome. An outcome follows acceptance, and a referral that's won, declined or withdrawn stays so.
-- **Reopening.** Only the receiver reopens a referral, and only one that's lost and has had fewer than three reopenings. That changes no balance, and the history never calls it an acceptance. It gets back the due date that it had, and no more chances to put that off.
-- **Withdrawing and correcting.** Only the sender withdraws a referral, and never one that's accepted by someone who is still a member. Only the sender changes its customer's details, and only while it's unanswered or accepted.
-- **Credit.** A won referral counts exactly once in its pair's count of wins, and nothing else counts.
-- **History.** Only the sender and the receiver add to a referral's history, each in their own name and with the real time, and nobody rewrites it. No entry reports a move or a due date that wasn't made. Every move, correction and new due date adds an entry, but that a move's or a correction's entry says what was done is only tested.
-- **Full histories.** Once a history has 200 entries, only a move or a new due date adds to it: two entries at most for a move and its note, and one for a date. Each of those uses up one of the few that its referral has left, so every history has a bound. That comes to 221 entries, or more for one that an older book has as reopened over three times.
-- **Due dates.** Accepting a referral makes it due 30 days after that day. Only the receiver changes the date, three times at most, and only to a later day that isn't past and is at most 90 days away.
-- **Reminders.** Only the sender or a chair can ask for a reminder about an outcome, and between them once in any 168 hours. The referral has to be late, and its receiver still a member. Only a chair can ask for a reminder to answer, and its limit of one a day is only tested. Nobody can stop the book's own mail by marking a date as missed: only the book does that, and only once the date has gone by.
-- **The circle.** Only a chair changes who is in the circle, and no chair takes themselves out of it. Someone who has been removed can't move a referral, correct it or add to it. Only its owner describes a business.
-- **Names.** Only a chair renames someone who is or has been in the circle, and such a person never becomes an applicant again. An applicant, or one who was turned down, is renamed only by themselves.
-- **Valid names and addresses.** Each new name for a person is checked for line breaks and other control characters, and each new or corrected customer's email address is checked too. What those checks accept is only tested, and older names and addresses may fail them.
-- **Nothing goes missing.** Each referral keeps its customer, and nobody whom a referral, a history or a count of wins names is deleted.
+- **The circle.** Only a chair changes who is in it, and no chair takes themselves out. Only a chair renames a past or present member, and only its owner describes a business.
+- **Referrals.** A member sends one in their own name, to another member. It never changes hands, and neither it, its customer nor anyone it names is deleted. Only the sender corrects the customer, and only while it's unanswered or accepted. Someone who has been removed can't change it.
+- **Moves.** A referral makes only the moves in NOTES.md's table, each by the side that's named there. So only the receiver records an outcome, and reopens it three times at most.
+- **Credit.** A won referral counts exactly once for its pair, and nothing else counts.
+- **Histories.** Only the sender and the receiver add to one, in their own names and with the real time. Nobody rewrites it, it reports no move or date that wasn't made, and its length has a bound.
+- **Due dates.** Accepting a referral makes its outcome due 30 days after that day. Only the receiver puts that off, three times at most, and never to over 90 days away.
+- **Reminders.** Only a chair sends a reminder to answer. Only the sender or a chair sends one about an outcome, while it's late, and between them once in 168 hours.
 
-### What the server answers
-These are proved of the calls that it has today.
+These hold for the calls that it has today:
 
-- **Privacy** (src/privacy.stet). Nothing that someone can look up depends on the customer or the history of a referral that isn't theirs. Nor does the answer to their correction, move or note, or the refusal of their new referral. Other calls and the mailer can't open a customer or a history at all. Sending, correcting, moving or adding a note changes no other referral, and no person or business, so nothing is copied there. That no customer gets into an email, the log or what a browser keeps is only tested, and nothing covers how long a reply takes.
-- **Who gets in.** Members, and nobody else, can get their referrals, the balances and the suggestions.
-- **Balances.** A member's own list has each partner with whom they've had a win, once, with the largest debt first. The whole circle's table has each pair with a win, once, and never has the debt the wrong way round. Both give the saved counts beside the right names, so the two sides get the same figure.
-- **Suggestions** are all the other members in the trade, once each, under their own names and businesses, with the largest debt first. Of two who are owed the same, the one that shows fewer late referrals is first. Counting those, matching a trade's spelling and breaking other ties are only tested.
-- **Repeats.** Neither a new referral nor a correction makes a copy of a job that could still earn the same sender a credit with that receiver, in that trade. What counts as the same job is only tested, and a small change of wording makes it another job (see NOTES.md).
-- **Lists.** The chair's two lists have just the unanswered referrals, oldest first, and just the late ones, earliest due first. Each late one has its due date and how often it was put off. The search for a member's own referrals finds just those that they've given or received, but passing them on to their list and first screen is only tested. So is all else that a list or a referral's page says, such as its customer, its status or that it's overdue.
-- **Moves and notes.** A move that's a member's to make is accepted from a screen that's up to date, with its note, however full the history is. A note on its own is accepted while the history has room. A move is refused from a screen that shows another status, or has missed a reopening. That it's refused after a correction that the screen missed is only tested.
-- **What's saved** is the move, note, receiver, trade or customer that was asked for. That a valid new referral or correction is accepted is only tested.
-- **Following up.** Every accepted referral has a due date, and no other has. A new date is accepted exactly when the receiver asks for a valid one from a screen that's up to date, however full the history is. It's saved and put in the history. A reminder about an outcome is accepted exactly when the rules above allow it. No new date, reminder about an outcome or missed date changes a status or a balance.
-- **Admitting and renaming.** An admission admits just that person, and only under the name that the chair's page sent. An invitation saves the name that it was given. A chair's rename changes that name and nothing else. It's accepted exactly when the person is or has been in the circle, still has the name that the page sent, and is given a valid one. That a valid admission or an applicant's own rename is accepted is only tested.
-
-An invitation and a reminder begin with a step that's only tested, which checks that mail is set up and hands the request on.
+- **Privacy.** Nothing that someone can look up depends on the customer or the history of a referral that isn't theirs. Nor does the answer to their correction, move or note, or the refusal of their new referral. Other calls and the mailer can't open a customer or a history at all.
+- **Balances and suggestions** are given to members and to nobody else. The balances have each pair with a win once, with the saved counts beside the right names. The suggestions have each other member in the trade once, with the largest debt first.
+- **The chair's lists** have just the unanswered referrals, oldest first, and just the late ones, earliest due first.
+- **Valid requests work.** A member's move or new due date, or a chair's rename, is accepted if it's valid and comes from a screen that's up to date. So is a note while the history has room, and a reminder about an outcome that the rules allow.
+- **What's saved** is the receiver, customer, move, note or date that was asked for. Nobody is admitted under a name other than the one that the chair's page sent.
+- **Repeats.** Neither a new referral nor a correction copies a job that could still earn its sender a credit with that receiver, in that trade.
 
 ## What's checked as it runs
 - A change that deletes a person but leaves their account saves nothing.
-- Canceling an invitation is the only way to delete a person. It checks on every call that no referral or count names them, and panics if one does, and the proof that nothing goes missing rests on that check.
-- An invitation checks on every call that it replaces nobody who is outside the circle, and panics if it would. Stet's accounts refuse that first, and the proof about applicants' names rests on this check.
+- Canceling an invitation is the only way to delete a person. It checks on every call that no referral or count names them, and panics if one does. The proof that nobody who is named is deleted rests on that check.
+- An invitation checks on every call that it replaces nobody who is outside the circle, and panics if it would. The proof about who renames whom rests on that check.
 - A new release tests the rows that it starts with, and doesn't start if a count is wrong or a row refers to one that's missing.
 
 ## What's only tested
-Everything else: the page and the figures on it, what's on the first screen, sign-in, that each account has a person, appointing chairs and that one is always left, keeping applicants out of the directory, email, and that books from earlier builds (test/old_book, test/book_without_due_dates, test/book_before_reopening and test/book_with_many_reopenings) still open. The tests compare the server with plain models of referrals and of names, search for a call that panics or breaks a rule, and cover races, stale screens, lost replies, crashes and outages of the mail relay. Two scripts drive the built server in Chromium: test/browser_files.mjs searches its files for customers after a sign-out, and test/widths.mjs looks for split words and text that runs out of its card. Whoever runs the server can read its files, which aren't encrypted.
+Take anything that isn't listed above as only tested. That includes:
 
-## Reading the code
-Start with src/state.stet for the data, src/lifecycle.stet for a referral's moves, src/late.stet for chasing its outcome, and src/access.stet for who may see what. src/privacy.stet has only proofs. Most other files in src/ export what the screens in site/src/ call, and each has its tests beside it. src/screens.tests has what must be true of every screen. After changing a saved type, run `stet accept`.
+- Everything that the page shows and sends, and every email. So it's only tested that no customer gets into an email, the log or what a browser keeps.
+- Which referrals are in a member's own list and on their first screen, and what the server says there about each, such as its customer or its status.
+- Signing in, appointing chairs, and that one chair is always left.
+- That a valid new referral, correction, admission or reminder to answer is accepted, and the step before an invitation or a reminder that checks that mail is set up.
+- Which names and email addresses are valid, which spellings are the same trade, what counts as the same job, and how ties among suggestions are broken.
+- Counting towards the limit of 50 referrals a day, and the limit of one reminder to answer a day.
+- That a history's entry for a move or a correction says what was done, and that a move is refused from a screen that has missed a correction.
+- That the books in test/, which earlier builds saved, still open.
+
+The tests compare the server with plain models of referrals and of names, and search for a call that panics or breaks a rule. They also cover races, stale screens, lost replies, crashes, outages of the mail relay, and the steps under "Trying it". Two scripts drive the built server in Chromium: test/browser_files.mjs searches its files for customers after a sign-out, and test/widths.mjs looks for split words and text that runs out of its card. Nothing checks whether the time that a reply takes gives anything away.
+
+## Working on it
+`stet prove` runs the proofs, and `stet test --scripts` runs the tests. After changing a saved type, run `stet accept`. `stet run --watch` rebuilds as you edit, but serves the page at port 8081, so change the port in a mail's link to that.
+
+| To find | Read |
+|-|-|
+| What's saved | src/state.stet |
+| The rules that every change has to follow | src/state_rules.stet, and src/rules.stet for the test behind each |
+| The words that claims use | src/state_vocabulary.stet |
+| A referral's moves, and who may make each | src/lifecycle.stet |
+| Who may see what | src/access.stet, and src/privacy.stet for the proofs |
+| How the two reminders differ | src/reminders.stet |
+| The helpers that tests share | src/scenes.tests |
+| What must be true of every screen | src/screens.tests |
+
+Most other files in src/ export what the screens in site/src/ call, and have their tests beside them.
 
 The page uses Stet's look, data table, dialog, toasts, tooltips, tabs, menus, MultiSelect, relative time, avatars and icons. The wanted trade is picked from buttons and not a combobox, so that members see at a glance what the circle offers. The balance bars are drawn by hand, since there's no part for charts.
 
 ## Putting it online
-Stet's pages are experimental.
+Stet's pages are experimental. Whoever runs the server can read its files, which aren't encrypted.
 
 **Calls have no rate limit,** apart from those that Stet's accounts put on signing in and the like. Anyone can apply, and can then call as fast as the server answers. If you need a limit, set one in your proxy, or see `config` in src/routes.stet.
 
