@@ -50,74 +50,69 @@ view ChairScreen() at "/chair" in Shell {
 }
 
 view UnansweredTable(waiting: List<Waiting>) {
-  <DeskTable
-    referrals={waiting}
-    id_of={it => it.id}
-    date_column={data_table.column("sent_at", "Sent")}
-    label="Unanswered referrals"
-    empty="Every referral has been answered."
-  >
-    view date(it) {
-      <span>
-        <RelativeTime at={it.sent_at} is_past={true}/>
-        if it.is_overdue { " " <span class="badge warning">"Overdue"</span> }
-      </span>
-    }
-    view reminder(it) {
-      <AnswerReminderButton id={it.id} receiver={it.receiver} reminding={it.reminding}/>
+  live columns = desk_columns([data_table.column("sent_at", "Sent")])
+  live table = data_table.table(waiting, it => it.id, @columns, default_sort: "sent_at")
+
+  <DeskTable table={@table} label="Unanswered referrals" empty="Every referral has been answered.">
+    view cell(it, field) {
+      match field {
+        "sent_at" => {
+          <span>
+            <RelativeTime at={it.sent_at} is_past={true}/>
+            if it.is_overdue { " " <span class="badge warning">"Overdue"</span> }
+          </span>
+        }
+        "reminding" => <AnswerReminderButton
+          id={it.id}
+          receiver={it.receiver}
+          reminding={it.reminding}
+        />
+        else => "{@table.cell_text(it, field)}"
+      }
     }
   </DeskTable>
 }
 
 view LateTable(referrals: List<LateReferral>) {
-  <DeskTable
-    referrals={referrals}
-    id_of={it => it.id}
-    date_column={data_table.column("due", "Due")}
-    more_columns={[data_table.column("times_put_off", "Times put off", numeric: true)]}
-    label="Late referrals"
-    empty="No outcome is late."
-  >
-    view date(it) { "{locale.date(it.due)}" }
-    view reminder(it) {
-      <OutcomeReminderButton id={it.id} receiver={it.receiver} reminding={it.reminding}/>
+  live columns = desk_columns([
+    data_table.column("due", "Due"),
+    data_table.column("times_put_off", "Times put off", numeric: true),
+  ])
+  live table = data_table.table(referrals, it => it.id, @columns, default_sort: "due")
+
+  <DeskTable table={@table} label="Late referrals" empty="No outcome is late.">
+    view cell(it, field) {
+      match field {
+        "due" => "{locale.date(it.due)}"
+        "reminding" => <OutcomeReminderButton
+          id={it.id}
+          receiver={it.receiver}
+          reminding={it.reminding}
+        />
+        else => "{@table.cell_text(it, field)}"
+      }
     }
   </DeskTable>
 }
 
-// Referrals whose receivers the chair may remind, in the order of their dates.
-view DeskTable<T: fields.Fields + Owned + Copy>(
-  referrals: List<T>,
-  id_of: fn(T) -> Text,
-  date_column: Column,
-  more_columns: List<Column> = [],
-  label: Str,
-  empty: Str,
-  date: view(T),
-  reminder: view(T),
-) {
-  live columns = [
+// Each table's own columns go between those that both have.
+fn desk_columns(own: List<Column>) -> List<Column> {
+  first: List<Column> = [
     data_table.column("receiver", "Waiting for"),
     data_table.column("sender", "From", cell_class: "name"),
     data_table.column("trade", "Trade"),
-    date_column,
   ]
-    + more_columns
-    + [data_table.column("reminding", "Reminder", sortable: false)]
-  live table = data_table.table(referrals, id_of, @columns, default_sort: date_column.field)
+  first + own + [data_table.column("reminding", "Reminder", sortable: false)]
+}
 
-  <data_table.Table table={@table} label={label} empty={empty}>
-    view cell(referral, field) {
-      if field == date_column.field {
-        date(referral)
-      } else if field == "reminding" {
-        reminder(referral)
-      } else {
-        "{@table.cell_text(referral, field)}"
-      }
-    }
-  </data_table.Table>
-  if @table.page_count > 1 { <data_table.Footer table={@table}/> }
+view DeskTable<T: fields.Fields + Owned + Copy>(
+  table: data_table.table<T>,
+  label: Str,
+  empty: Str,
+  cell: view(T, Text),
+) {
+  <data_table.Table table={table} label={label} empty={empty} cell={cell}/>
+  if table.page_count > 1 { <data_table.Footer table={table}/> }
 }
 
 view Applicant(account: Account) {
